@@ -1,0 +1,15 @@
+// An allocation round: the processor hours on offer, and the machine that they're for.
+import json { Json }
+import ./units { Hours, Megabytes, Name, Processors }
+
+pub data Machine is Json { processors: Processors, memory_mb_per_processor: Megabytes }
+
+pub data Round {
+  name: Name,
+  machine: Machine,
+  available_hours: Hours,
+  awarded_hours: Hours = 0,
+  is_open: Bool = true,
+} where awarded_hours <= available_hours
+
+pub fn Round.remaining_hours(self) -> Hours { @available_hours - @awarded_hours }

@@ -1,0 +1,24 @@
+// These tests break each rule in `State.rules` on purpose. The routes never do, so nothing else
+// would notice if a rule were weakened or removed.
+import ./round { Machine }
+
+const spring = Round {
+  name: "Spring",
+  machine: Machine { processors: 4096, memory_mb_per_processor: 4000 },
+  available_hours: 1000,
+}
+
+// Returns the name of the rule that this edit breaks, or "" if it's allowed.
+fn broken_rule(before: State, user_id: Str, make_edit: fn(edit State)) -> Text {
+  role = if user_id == "admin" { admin_role } else { 0 }
+  var after = copy before, tx = saved_state.fake_tx(user_id, Moment.epoch(), role)
+  make_edit(edit after)
+  saved_state.run_rules(before, after, edit tx)
+  if tx.broken_rule is some(broken) { "{broken.text()}" } else { "" }
+}
+
+test "only the administrator sets up a round" {
+  expect broken_rule(State {}, "admin", state => state.rounds.put("spring", spring)) == ""
+  expect broken_rule(State {}, "ann", state => state.rounds.put("spring", spring))
+    == "only the administrator sets up a round"
+}

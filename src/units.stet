@@ -1,0 +1,19 @@
+// The quantities and texts that come in from callers. Each is tested as a request is read. The
+// upper limits are far beyond any real machine, and keep the arithmetic on hours exact.
+
+pub const max_hours = 1_000_000_000_000
+pub const max_megabytes = 1_000_000_000
+
+// Whole processor hours.
+pub type Hours = Int where 0 <= it <= max_hours
+pub type Processors = Int where 1 <= it <= 100_000_000
+pub type Megabytes = Int where 1 <= it <= max_megabytes
+
+pub type Name = Text where is_one_line(it, 200), "must be one line of 1 to 200 characters"
+
+// These texts are quoted in award letters, where a line break could pass for the panel's own words.
+fn is_one_line(text: Str, max_chars: Int) -> Bool {
+  not text.is_blank()
+    and text.char_count() <= max_chars
+    and text.char_list().all(char => not char.is_unsafe_to_print())
+}
