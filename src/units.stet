@@ -8,6 +8,10 @@ pub const max_megabytes = 1_000_000_000
 pub type Hours = Int where 0 <= it <= max_hours
 pub type Processors = Int where 1 <= it <= 100_000_000
 pub type Megabytes = Int where 1 <= it <= max_megabytes
+pub type Seconds = F64 where 0.001 <= it <= 100_000_000.0
+
+// In basis functions, atoms or any other unit, as long as a group keeps to one.
+pub type MoleculeSize = Int where 1 <= it <= 1_000_000_000
 
 pub type Name = Text where is_one_line(it, 200), "must be one line of 1 to 200 characters"
 
