@@ -1,0 +1,59 @@
+import ./plan { Trials }
+import ./samples { dft_trials, run, trial }
+
+test "hours, memory and waste match a plan worked out by hand" {
+  :estimated(estimate) = assess(dft_trials(), [run(400, 128, count: 10), run(100, 16)])
+    else panic("the runs are in reach")
+
+  // 64 times 1.5 hours on 128 processors, ten times over.
+  large = estimate.runs[0]
+  expect large.milliseconds == 96 * 3_600_000 and large.hours == 122_880
+  expect large.memory_mb_per_processor == 2_400
+  expect (large.waste - (1.0 - 80.0 / 192.0)).abs() < 0.000001
+
+  expect estimate.runs[1].hours == 80 and estimate.runs[1].waste == 0.0
+  expect estimate.hours == 122_960
+}
+
+test "a run's hours are rounded up once, and not for each calculation" {
+  trials = [trial(5, 1, 2.0), trial(5, 2, 1.0)]
+  for (count, hours) in [(1, 1), (1800, 1), (1801, 2)] {
+    expect assess(trials, [run(5, 2, count)]) is :estimated(estimate) and estimate.hours == hours
+  }
+}
+
+test "a run that's out of reach gets no estimate" {
+  expect assess(dft_trials(), [run(100, 16), run(401, 64)]) is :needs_trials([:size(1, _)])
+}
+
+test "a plan that no round could hold gets no estimate" {
+  trials = [trial(5, 1_000, 3_600.0), trial(5, 2_000, 1_800.0)]
+  most = run(5, 1_000, count: 1_000_000_000)
+  expect assess(trials, [most]) is :estimated(Estimate { hours: 1_000_000_000_000, .. })
+  expect assess(trials, [most, run(5, 1_000)]) is :needs_trials([:off_scale])
+  expect assess(trials, [run(5, 4_000, count: 1_000_000_000), most]) is :needs_trials([:off_scale])
+}
+
+test "wild timings between neighboring sizes don't break the fit" {
+  trials = [
+    trial(999_999_998, 1, 0.001),
+    trial(999_999_998, 2, 0.001),
+    trial(999_999_999, 2, 100_000_000.0),
+  ]
+
+  expect assess(trials, [run(999_999_999, 2)]) is :estimated(Estimate { hours: 55_556, .. })
+  expect assess(trials, [run(1_000_000_000, 2)]) is :needs_trials([:off_scale])
+}
+
+test "any trials give numbers that can be shown, or a reason why not" (extra: Trials) {
+  trials = dft_trials() + extra
+  match assess(trials, trials.map(it => run(it.size, it.processors))) {
+    :needs_trials(gaps) => expect gaps == [:off_scale]
+    :estimated(estimate) => {
+      expect estimate.runs.all(it => it.hours >= 1 and 0.0 <= it.waste < 1.0)
+      for fitted in [estimate.time, estimate.memory] {
+        expect fitted.worst_miss.is_finite() and fitted.curve.exponent.is_finite()
+      }
+    }
+  }
+}
