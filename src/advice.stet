@@ -1,0 +1,50 @@
+// What an estimate suggests that staff should look at. It's only advice: the verdict is theirs.
+import json { Json }
+import ./estimate { Estimate, RunEstimate }
+import ./plan { Run }
+import ./round { Machine }
+import ./units { Processors }
+
+const tolerable_waste = 0.3
+const tolerable_miss = 0.2
+
+pub type FitWarning = poor_time_fit | poor_memory_fit | faster_when_larger
+pub type RunWarning = wasteful | more_processors_than_machine | more_memory_than_machine
+pub FitWarning is Json
+pub RunWarning is Json
+
+pub fn fit_warnings(estimate: Estimate) -> List<FitWarning> {
+  FitWarning.all.filter(warning => match warning {
+    :poor_time_fit => estimate.time.worst_miss > tolerable_miss
+    :poor_memory_fit => estimate.memory.worst_miss > tolerable_miss
+    :faster_when_larger => estimate.time.curve.exponent < -0.001  // and not just by rounding
+  })
+}
+
+pub fn run_warnings(run: Run, estimate: RunEstimate, machine: Machine) -> List<RunWarning> {
+  RunWarning.all.filter(warning => match warning {
+    :wasteful => estimate.waste > tolerable_waste
+    :more_processors_than_machine => run.processors > machine.processors
+    :more_memory_than_machine => estimate.memory_mb_per_processor > machine.memory_mb_per_processor
+  })
+}
+
+// Halves the processors until the run is efficient and fits the machine. It stops at the fewest
+// that were measured, or before each would need more memory than it has. Returns none if it can't
+// or needn't go down at all.
+pub fn leaner_processors(run: Run, estimate: Estimate, machine: Machine) -> Processors? {
+  claim if result is some(fewer) { estimate.baseline <= fewer < run.processors }
+
+  var processors = run.processors
+  while processors > estimate.baseline {
+    waste = estimate.time.curve.waste(estimate.baseline, processors)
+    if waste <= tolerable_waste and processors <= machine.processors { break }
+
+    fewer = max(processors / 2, estimate.baseline)
+    memory = estimate.memory.curve.at(run.size, fewer).round()
+    if memory > F64(machine.memory_mb_per_processor) { break }
+    processors = fewer
+  }
+
+  if processors < run.processors { processors } else { none }
+}

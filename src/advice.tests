@@ -1,0 +1,53 @@
+import ./plan { Trial }
+import ./samples { dft_trials, run, trial }
+import ./units { Megabytes }
+
+fn estimate_of(trials: [Trial], planned: Run) -> Estimate {
+  :estimated(found) = estimate.assess(trials, [planned]) else panic("the run is in reach")
+  found
+}
+
+fn machine(processors: Processors, memory: Megabytes) -> Machine {
+  Machine { processors, memory_mb_per_processor: memory }
+}
+
+fn warnings(planned: Run, on: Machine) -> List<RunWarning> {
+  run_warnings(planned, estimate_of(dft_trials(), planned).runs[0], on)
+}
+
+fn suggestion(planned: Run, on: Machine) -> Processors? {
+  leaner_processors(planned, estimate_of(dft_trials(), planned), on)
+}
+
+// On 128, 64 and 32 processors, size 100 wastes 58%, 38% and 17%, and needs 150, 200 and 300 MB.
+test "a run is flagged if it's wasteful or doesn't fit the machine" {
+  expect warnings(run(100, 32), machine(32, 300)) == []
+  expect warnings(run(100, 64), machine(64, 300)) == [:wasteful]
+  expect warnings(run(100, 32), machine(31, 299))
+    == [:more_processors_than_machine, :more_memory_than_machine]
+}
+
+test "the suggestion is the first halving that's efficient and fits the machine" {
+  expect suggestion(run(100, 128), machine(4096, 300)) == 32
+  expect suggestion(run(100, 128), machine(20, 4000)) == 16
+  expect suggestion(run(100, 32), machine(4096, 4000)) is none
+}
+
+test "the suggestion stops before memory runs out" {
+  expect suggestion(run(100, 128), machine(4096, 299)) == 64
+  expect suggestion(run(100, 128), machine(4096, 199)) is none
+}
+
+test "trials that the curves don't describe are flagged" {
+  planned = run(100, 16)
+  expect fit_warnings(estimate_of(dft_trials(), planned)) == []
+
+  slower = [trial(100, 16, 100.0), trial(100, 64, 300.0)]
+  expect fit_warnings(estimate_of(slower, planned)) == [:poor_time_fit]
+
+  hungrier = [trial(100, 16, 100.0, 100), trial(100, 64, 50.0, 300)]
+  expect fit_warnings(estimate_of(hungrier, planned)) == [:poor_memory_fit]
+
+  backwards = [trial(100, 16, 100.0), trial(100, 64, 50.0), trial(200, 64, 40.0)]
+  expect fit_warnings(estimate_of(backwards, planned)) == [:faster_when_larger]
+}
