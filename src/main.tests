@@ -21,6 +21,10 @@ fn round_body(hours: Str) -> Text {
   "\{\"name\":\"Spring\",\"machine\":{machine},\"available_hours\":{hours}}"
 }
 
+fn open_round(admin: TestClient, hours: Int) -> Text {
+  admin.post("/rounds", round_body("{hours}")).text_at("id")
+}
+
 test "only the administrator opens a round, and its hours are whole" with scenarios {
   with_server(() => {
     admin = log_in("admin")
@@ -34,16 +38,39 @@ test "only the administrator opens a round, and its hours are whole" with scenar
   })
 }
 
+test "every member sees the rounds, and the administrator resizes and closes them" with scenarios {
+  with_server(() => {
+    (admin, ann) = (log_in("admin"), sign_up("ann"))
+    (first, second) = (open_round(admin, 10), open_round(admin, 20))
+    newest = ann.get("/rounds?limit=1")
+    expect newest.text_at("items.0.id") == second
+    expect ann.get("/rounds?from={newest.text_at("next")}").text_at("items.0.id") == first
+
+    expect admin.put("/rounds/{first}/hours", `{"available_hours":7}`).status() == 200
+    expect admin.post("/rounds/{first}/close", "").status() == 200
+    shown = ann.get("/rounds/{first}")
+    expect shown.int_at("available_hours") == 7 and shown.json_at("is_open") == "false"
+    expect ann.get("/rounds/none").status() == 404
+  })
+}
+
 // Creates one applicant for the generated tests below, which find each route by themselves.
 fn set_up_customer(name: Str) -> Customer {
   (owner, admin) = (sign_up(name), log_in("admin"))
-  _ = admin.post("/rounds", round_body("5000"))
-  Customer { people: [owner], staff: [admin], staff_only: ["POST /rounds"] }
+  _ = open_round(admin, 5000)
+  Customer {
+    people: [owner],
+    staff: [admin],
+    staff_only: ["POST /rounds", "PUT /rounds/:id/hours", "POST /rounds/:id/close"],
+  }
 }
 
 test "each route keeps applicants apart" with scenarios {
   set_time_limit(5m)
-  access_test.run(with_server, set_up_customer)
+  access_test.run(with_server, set_up_customer, [
+    :shared("GET /rounds"),
+    :shared("GET /rounds/:id"),
+  ])
 }
 
 // This sends thousands of generated requests, and fails if one breaks a rule in state.stet, causes

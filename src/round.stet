@@ -1,4 +1,5 @@
 // An allocation round: the processor hours on offer, and the machine that they're for.
+import error
 import json { Json }
 import ./units { Hours, Megabytes, Name, Processors }
 
@@ -13,3 +14,11 @@ pub data Round {
 } where awarded_hours <= available_hours
 
 pub fn Round.remaining_hours(self) -> Hours { @available_hours - @awarded_hours }
+
+pub fn Round.set_available(edit self, hours: Hours) {
+  if hours < @awarded_hours {
+    fail error.conflict("{@awarded_hours} hours have already been awarded", code: "over_budget")
+  }
+
+  @available_hours = hours
+}

@@ -2,7 +2,12 @@
 import ./plan { Run, Trial }
 import ./units { Megabytes, MoleculeSize, Processors, Seconds }
 
-pub fn trial(size: MoleculeSize, processors: Processors, seconds: Seconds = 1.0, memory: Megabytes = 1) -> Trial {
+pub fn trial(
+  size: MoleculeSize,
+  processors: Processors,
+  seconds: Seconds = 1.0,
+  memory: Megabytes = 1,
+) -> Trial {
   Trial { size, processors, seconds, memory_mb_per_processor: memory }
 }
 
