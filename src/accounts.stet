@@ -1,6 +1,7 @@
 // Signing up, and logging in and out.
 import server/http { Anyone, NoLimit, Request, Response, SignedIn }
 import server/members
+import server/saved_state { Tx }
 import server/verbs { Verbs }
 import ./state { database }
 
@@ -25,4 +26,9 @@ fn log_in(_: Anyone<NoLimit>, request: Request) -> Response {
 
 fn log_out(caller: SignedIn<Text>, request: Request) -> Response {
   members.log_out(request, caller, database)
+}
+
+// The name of the member who's making this change.
+pub fn name_of_user(tx: Tx) -> Text {
+  tx.members.get(tx.user_id)?.name else panic("whoever is signed in is a member")
 }

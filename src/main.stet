@@ -8,14 +8,21 @@ import server/auth
 import server/config
 import server/http
 import server/members
+import server/private_rows
 import server/saved_state
+import ./access
 import ./accounts
+import ./applicant_routes
 import ./round_routes
 import ./state { admin_role, database }
+
+// A saved proposal is only opened by the function that tests who is asking.
+claim never uses private_rows.read_as except [access.read_proposal]
 
 fn add_routes(edit router: http.Router<Text>) {
   accounts.add_routes(edit router)
   round_routes.add_routes(edit router)
+  applicant_routes.add_routes(edit router)
   router.health("/healthz", () => true)
 }
 

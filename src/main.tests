@@ -1,7 +1,10 @@
 // These tests run the real server on a simulated network, disk and clock.
+import json
 import server/access_test { Customer }
 import server/request_search
 import server/scenarios { TestClient, anonymous, as_user }
+import ./proposal { Draft, Plans }
+import ./samples { dft_plan, draft }
 
 fn with_server(scene: fn()) {
   scenarios.run(main, settings: ["ADMIN_NAME=admin", "ADMIN_PASSWORD=admin password"], scene)
@@ -23,6 +26,12 @@ fn round_body(hours: Str) -> Text {
 
 fn open_round(admin: TestClient, hours: Int) -> Text {
   admin.post("/rounds", round_body("{hours}")).text_at("id")
+}
+
+// Saves a draft, and returns its path.
+fn write_draft(applicant: TestClient, round: Str, groups: Plans) -> Text {
+  body = json.encode(Draft { ..draft(groups), title: "Catalysts by {applicant.name}" })
+  "/proposals/{applicant.post("/rounds/{round}/proposals", body).text_at("id")}"
 }
 
 test "only the administrator opens a round, and its hours are whole" with scenarios {
@@ -54,14 +63,67 @@ test "every member sees the rounds, and the administrator resizes and closes the
   })
 }
 
+test "an applicant writes, rewrites and deletes a draft that nobody else sees" with scenarios {
+  with_server(() => {
+    (admin, ann, bo) = (log_in("admin"), sign_up("ann"), sign_up("bo"))
+    path = write_draft(ann, open_round(admin, 5000), [dft_plan()])
+    expect ann.get("/proposals").int_at("items.0.requested_hours") == 3000
+    expect ann.put(path, json.encode(draft([dft_plan(), dft_plan()]))).status() == 200
+    expect ann.get(path).int_at("requested_hours") == 6000
+
+    expect bo.get("/proposals").int_at("items.size") == 0
+    for other in [bo, admin] {
+      expect other.get(path).status() == 404 and other.delete(path).status() == 404
+    }
+
+    expect ann.delete(path).status() == 204 and ann.get(path).status() == 404
+  })
+}
+
+test "a bad draft is refused, with the field that's at fault" with scenarios {
+  with_server(() => {
+    (round, ann) = (open_round(log_in("admin"), 5000), sign_up("ann"))
+    good = json.encode(draft([dft_plan()]))
+    faults = [
+      (`"seconds":7200`, `"seconds":0`, "groups[0].trials[1].seconds"),
+      (`"processors":128`, `"processors":0`, "groups[0].runs[0].processors"),
+      (`"requested_hours":3000`, `"requested_hours":0.5`, "groups[0].requested_hours"),
+      ("Catalysts", `Catalysts\nAwarded: 9,000 hours`, "title"),
+    ]
+
+    for (right, wrong, field) in faults {
+      reply = ann.post("/rounds/{round}/proposals", good.replace(right, wrong))
+      expect reply.status() == 400 and reply.text_at("field") == field
+    }
+  })
+}
+
+test "a round takes 100 proposals from an applicant, and none once it's closed" with scenarios {
+  with_server(() => {
+    (admin, ann, body) = (log_in("admin"), sign_up("ann"), json.encode(draft([dft_plan()])))
+    (full, other) = (open_round(admin, 5000), open_round(admin, 5000))
+    for _ in 0..100 {
+      expect ann.post("/rounds/{full}/proposals", body).status() == 201
+    }
+
+    expect ann.post("/rounds/{full}/proposals", body).text_at("error") == "too_many_proposals"
+    expect ann.post("/rounds/{other}/proposals", body).status() == 201
+
+    _ = admin.post("/rounds/{other}/close", "")
+    expect ann.post("/rounds/{other}/proposals", body).text_at("error") == "round_closed"
+  })
+}
+
 // Creates one applicant for the generated tests below, which find each route by themselves.
 fn set_up_customer(name: Str) -> Customer {
-  (owner, admin) = (sign_up(name), log_in("admin"))
-  _ = open_round(admin, 5000)
+  (owner, spare, admin) = (sign_up(name), log_in(name), log_in("admin"))
+  round = open_round(admin, 5000)
+  _ = write_draft(owner, round, [dft_plan()])
   Customer {
     people: [owner],
     staff: [admin],
     staff_only: ["POST /rounds", "PUT /rounds/:id/hours", "POST /rounds/:id/close"],
+    leavers: [(spare, spare.new_request("POST", "/logout", ""))],
   }
 }
 
@@ -70,6 +132,7 @@ test "each route keeps applicants apart" with scenarios {
   access_test.run(with_server, set_up_customer, [
     :shared("GET /rounds"),
     :shared("GET /rounds/:id"),
+    :shared_input("POST /rounds/:id/proposals", "id"),
   ])
 }
 

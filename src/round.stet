@@ -22,3 +22,9 @@ pub fn Round.set_available(edit self, hours: Hours) {
 
   @available_hours = hours
 }
+
+pub fn Round.check_open(self) {
+  if not @is_open {
+    fail error.conflict("the round takes no more proposals", code: "round_closed")
+  }
+}

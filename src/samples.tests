@@ -1,5 +1,6 @@
 // Plans that several files' tests share.
-import ./plan { Run, Trial }
+import ./plan { Plan, Run, Trial }
+import ./proposal { Draft }
 import ./units { Megabytes, MoleculeSize, Processors, Seconds }
 
 pub fn trial(
@@ -19,4 +20,18 @@ pub fn run(size: MoleculeSize, processors: Processors, count: plan.Count = 1) ->
 // takes 8 times as long, and 4 times the memory.
 pub fn dft_trials() -> List<Trial> {
   [trial(100, 16, 18_000.0, 500), trial(100, 64, 7_200.0, 200), trial(200, 64, 57_600.0, 800)]
+}
+
+// This needs 1,920 hours on 128 processors, 1,280 on 64 and 960 on 32.
+pub fn dft_plan() -> Plan {
+  Plan {
+    name: "DFT",
+    requested_hours: 3_000,
+    trials: dft_trials(),
+    runs: [run(100, 128, count: 10)],
+  }
+}
+
+pub fn draft(groups: proposal.Plans) -> Draft {
+  Draft { title: "Catalysts", science_case: "Cheaper ammonia.", groups }
 }

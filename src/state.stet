@@ -1,13 +1,35 @@
 // The stored data, and the rules that it follows. Rows are kept in memory, and each change is
 // synced to a log on disk before its response is sent.
+import server/private_rows { Private }
 import server/saved_state { Tx }
 import server/store
+import ./proposal { Proposal }
 import ./round { Round }
 
 // The role that server/members gives the administrator.
 pub const admin_role = 1
 
-pub type State { pub rounds: store.Table<Text, Round> = store.Table() }
+pub data ProposalIndexes {
+  applicant: store.Index<Text>,
+  applicant_and_round: store.Index<(Text, Text)>,
+}
+
+pub ProposalIndexes is store.Indexes<Text, Private<Proposal>> {
+  fn add_keys(edit self, _id: Text, stored: Private<Proposal>) {
+    proposal = stored.read_for_index(@applicant_and_round)
+    @applicant.add(stored.owner)
+    @applicant_and_round.add((stored.owner, proposal.round_id))
+  }
+}
+
+// A proposal's owner is its applicant. Any module can find and save one, but can only look inside
+// it through access.stet.
+pub type State {
+  pub rounds: store.Table<Text, Round> = store.Table(),
+  pub proposals: store.Table<Text, Private<Proposal>, store.InMemory, ProposalIndexes> =
+    store.Table(),
+}
+
 pub State is store.Tables
 
 pub const database = saved_state.Database<State>.new()
@@ -18,9 +40,13 @@ pub State is saved_state.Stored {
   // This runs after every change, whichever route made it. If a rule is broken, nothing is saved.
   fn rules(before: State, after: State, edit tx: Tx) {
     // A new table won't compile until it's listed here.
-    State { rounds } = after
+    State { rounds, proposals } = after
 
     only_admin = tx.role >= admin_role or rounds.all_changes(before.rounds, (_, _, _) => false)
     tx.guard_rule("only the administrator sets up a round", only_admin)
+
+    only_own = proposals.all_old_rows(before.proposals, row => row.owner == tx.user_id)
+      and proposals.all_new_values(before.proposals, row => row.owner, id => id == tx.user_id)
+    tx.guard_rule("an applicant can change only their own proposals", only_own)
   }
 }

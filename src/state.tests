@@ -1,6 +1,7 @@
 // These tests break each rule in `State.rules` on purpose. The routes never do, so nothing else
 // would notice if a rule were weakened or removed.
 import ./round { Machine }
+import ./samples { dft_plan, draft }
 
 const spring = Round {
   name: "Spring",
@@ -21,4 +22,24 @@ test "only the administrator sets up a round" {
   expect broken_rule(State {}, "admin", state => state.rounds.put("spring", spring)) == ""
   expect broken_rule(State {}, "ann", state => state.rounds.put("spring", spring))
     == "only the administrator sets up a round"
+}
+
+// A State in which Ann has this proposal, under the id "p".
+fn with_proposal(proposal: Proposal) -> State {
+  var state = State {}
+  state.rounds.put("spring", spring)
+  state.proposals.put("p", Private("ann", proposal))
+  state
+}
+
+fn drafted() -> Proposal { Proposal("spring", "ann", draft([dft_plan()])) }
+
+test "an applicant can change only their own proposals" {
+  (before, rule) = (with_proposal(drafted()), "an applicant can change only their own proposals")
+  expect broken_rule(before, "ann", state => state.proposals.remove("p")) == ""
+  expect broken_rule(before, "bo", state => state.proposals.remove("p")) == rule
+  expect broken_rule(before, "bo", state => state.proposals.put("p", Private("bo", drafted())))
+    == rule
+  expect broken_rule(before, "bo", state => state.proposals.put("q", Private("ann", drafted())))
+    == rule
 }

@@ -1,0 +1,70 @@
+// The routes by which applicants write and follow their proposals.
+import error
+import server/http { Created, Reply, Request, Response, SignedIn }
+import server/private_rows { Private }
+import server/verbs { Verbs }
+import ./access
+import ./accounts
+import ./pages { Page }
+import ./proposal { Draft, Proposal }
+import ./state { database }
+import ./views { ProposalView, Summary }
+
+const max_proposals_per_round = 100
+
+// Enough for a draft that's at every limit.
+const whole_draft = http.Options { max_body: 4_000_000, cpu: 2s }
+
+pub fn add_routes(edit router: http.Router<Text>) {
+  router.read("GET /proposals", list_own)
+  router.read("GET /proposals/:id", show)
+  router.write("DELETE /proposals/:id", delete)
+  router.with(whole_draft, routes => {
+    routes.write("POST /rounds/:id/proposals", create)
+    routes.write("PUT /proposals/:id", redraft)
+  })
+}
+
+fn list_own(caller: SignedIn<Text>, request: Request, wanted: pages.Wanted) -> Page<Summary> {
+  database.read(request, state => {
+    viewer = access.viewer_for(caller)
+    rows = state.proposals.all_with_key(it => it.applicant, caller.id).reversed()
+    pages.of(rows.page(wanted.from, wanted.limit, (id, stored) => {
+      views.summary(id, try access.read_proposal(viewer, stored))
+    }))
+  })
+}
+
+fn show(caller: SignedIn<Text>, request: Request, id: Str) -> ProposalView {
+  database.read(request, state => {
+    views.of_proposal(id, access.proposal(state, access.viewer_for(caller), id))
+  })
+}
+
+fn create(caller: SignedIn<Text>, request: Request, id: Str, draft: Draft) -> Response {
+  database.write(request, caller, (state, tx) => {
+    error.found(state.rounds.get(id)).check_open()
+    written = state.proposals.count_by(it => it.applicant_and_round, (tx.user_id, id))
+    if written >= max_proposals_per_round {
+      fail error.conflict("you have {written} proposals in this round", code: "too_many_proposals")
+    }
+
+    (proposal_id, proposal) = (tx.new_id(), Proposal(id, accounts.name_of_user(tx), draft))
+    state.proposals.insert(proposal_id, Private(tx.user_id, proposal))
+    Created(views.of_proposal(proposal_id, proposal)).respond()
+  })
+}
+
+fn redraft(caller: SignedIn<Text>, request: Request, id: Str, draft: Draft) -> Response {
+  database.write(request, caller, (state, tx) => {
+    proposal = access.change_proposal(edit state, tx, id, it => it.redraft(draft))
+    http.json_of(200, views.of_proposal(id, proposal))
+  })
+}
+
+fn delete(caller: SignedIn<Text>, request: Request, id: Str) -> Response {
+  database.write(request, caller, (state, tx) => {
+    access.delete_draft(edit state, tx, id)
+    http.empty(204)
+  })
+}
