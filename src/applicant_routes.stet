@@ -37,7 +37,7 @@ fn list_own(caller: SignedIn<Text>, request: Request, wanted: pages.Wanted) -> P
 
 fn show(caller: SignedIn<Text>, request: Request, id: Str) -> ProposalView {
   database.read(request, state => {
-    views.of_proposal(id, access.proposal(state, access.viewer_for(caller), id))
+    views.of_proposal(state, id, access.proposal(state, access.viewer_for(caller), id))
   })
 }
 
@@ -51,14 +51,14 @@ fn create(caller: SignedIn<Text>, request: Request, id: Str, draft: Draft) -> Re
 
     (proposal_id, proposal) = (tx.new_id(), Proposal(id, accounts.name_of_user(tx), draft))
     state.proposals.insert(proposal_id, Private(tx.user_id, proposal))
-    Created(views.of_proposal(proposal_id, proposal)).respond()
+    Created(views.of_proposal(state, proposal_id, proposal)).respond()
   })
 }
 
 fn redraft(caller: SignedIn<Text>, request: Request, id: Str, draft: Draft) -> Response {
   database.write(request, caller, (state, tx) => {
     proposal = access.change_proposal(edit state, tx, id, it => it.redraft(draft))
-    http.json_of(200, views.of_proposal(id, proposal))
+    http.json_of(200, views.of_proposal(state, id, proposal))
   })
 }
 

@@ -3,8 +3,9 @@ import json
 import server/access_test { Customer }
 import server/request_search
 import server/scenarios { TestClient, anonymous, as_user }
+import ./plan { Plan }
 import ./proposal { Draft, Plans }
-import ./samples { dft_plan, draft }
+import ./samples { dft_plan, draft, run }
 
 fn with_server(scene: fn()) {
   scenarios.run(main, settings: ["ADMIN_NAME=admin", "ADMIN_PASSWORD=admin password"], scene)
@@ -27,6 +28,9 @@ fn round_body(hours: Str) -> Text {
 fn open_round(admin: TestClient, hours: Int) -> Text {
   admin.post("/rounds", round_body("{hours}")).text_at("id")
 }
+
+// Its run is ten times the size of any trial.
+fn far_plan() -> Plan { Plan { ..dft_plan(), name: "Enzyme", runs: [run(2000, 64)] } }
 
 // Saves a draft, and returns its path.
 fn write_draft(applicant: TestClient, round: Str, groups: Plans) -> Text {
@@ -111,6 +115,25 @@ test "a round takes 100 proposals from an applicant, and none once it's closed" 
 
     _ = admin.post("/rounds/{other}/close", "")
     expect ann.post("/rounds/{other}/proposals", body).text_at("error") == "round_closed"
+  })
+}
+
+test "a draft shows each group's estimate, or the trial that it lacks" with scenarios {
+  with_server(() => {
+    (round, ann) = (open_round(log_in("admin"), 5000), sign_up("ann"))
+    shown = ann.get(write_draft(ann, round, [dft_plan(), far_plan()]))
+    expect shown.int_at("groups.0.estimate.hours") == 1920
+    expect shown.int_at("groups.0.estimate.wasted_hours") == 1120
+    expect shown.json_at("groups.0.estimate.time_curve")
+      == `{"size_exponent":3,"serial_percent":1.5385,"worst_miss_percent":0}`
+    expect shown.json_at("groups.0.estimate.runs.0")
+      == `{"name":"size 100","processors":128,"seconds_each":5400,"hours":1920,`
+        + `"memory_mb_per_processor":150,"waste_percent":58.3,"wasted_hours":1120,`
+        + `"warnings":["wasteful"],"suggested_processors":32}`
+
+    expect not shown.json_at("groups.1").contains("estimate")
+    expect shown.text_at("groups.1.trials_needed.0")
+      .starts_with("Run 1 has size 2000, but the trials only support sizes 50 to 400.")
   })
 }
 

@@ -34,6 +34,10 @@ pub State is store.Tables
 
 pub const database = saved_state.Database<State>.new()
 
+pub fn State.round_of(self, proposal: Proposal) -> Round {
+  @rounds.get(proposal.round_id) else panic("a round is never removed")
+}
+
 pub State is saved_state.Stored {
   keeps_members = true
 

@@ -2,8 +2,11 @@
 // a stored row isn't sent by accident.
 import format
 import json { Json }
+import ./estimate
+import ./estimate_views { EstimateView }
 import ./plan { Plan }
 import ./proposal { Proposal, Status }
+import ./state { State }
 
 pub data Summary is Json {
   id: Text,
@@ -28,13 +31,33 @@ pub fn summary(id: Str, proposal: Proposal) -> Summary {
 pub data ProposalView is Json {
   summary: format.Flat<Summary>,
   science_case: Text,
-  groups: List<Plan>,
+  groups: List<GroupView>,
 }
 
-pub fn of_proposal(id: Str, proposal: Proposal) -> ProposalView {
+pub fn of_proposal(state: State, id: Str, proposal: Proposal) -> ProposalView {
   ProposalView {
     summary: format.Flat(summary(id, proposal)),
     science_case: proposal.science_case,
-    groups: proposal.groups.map(group => group.plan),
+    groups: List.filled_by(proposal.groups.size, at => of_group(state, proposal, at)),
   }
+}
+
+// A group has either an `estimate`, or `trials_needed` that say why it can't.
+pub data GroupView is Json {
+  number: Int,
+  plan: format.Flat<Plan>,
+  estimate: EstimateView? = none,
+  trials_needed: List<Text> = [],
+}
+
+pub fn of_group(state: State, proposal: Proposal, at: Size) -> GroupView {
+  (plan, machine) = (proposal.groups[at].plan, state.round_of(proposal).machine)
+  var view = GroupView { number: at + 1, plan: format.Flat(plan) }
+  match estimate.assess(plan.trials, plan.runs) {
+    :estimated(found) => view.estimate = estimate_views.of_estimate(found, plan.runs, machine)
+    :needs_trials(gaps) =>
+      view.trials_needed = gaps.map(gap => estimate_views.describe_gap(gap, plan.runs))
+  }
+
+  view
 }
