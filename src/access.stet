@@ -39,6 +39,6 @@ pub fn change_proposal(
 }
 
 pub fn delete_draft(edit state: State, tx: Tx, id: Str) {
-  _ = proposal(state, Viewer { id: tx.user_id }, id)
+  proposal(state, Viewer { id: tx.user_id }, id).check_draft()
   state.proposals.remove(id)
 }

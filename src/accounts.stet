@@ -3,6 +3,7 @@ import server/http { Anyone, NoLimit, Request, Response, SignedIn }
 import server/members
 import server/saved_state { Tx }
 import server/verbs { Verbs }
+import ./group { Signature }
 import ./state { database }
 
 pub fn add_routes(edit router: http.Router<Text>) {
@@ -32,3 +33,5 @@ fn log_out(caller: SignedIn<Text>, request: Request) -> Response {
 pub fn name_of_user(tx: Tx) -> Text {
   tx.members.get(tx.user_id)?.name else panic("whoever is signed in is a member")
 }
+
+pub fn signature(tx: Tx) -> Signature { Signature { by: name_of_user(tx), at: tx.now } }

@@ -1,12 +1,14 @@
 // The routes by which applicants write and follow their proposals.
 import error
+import json { Json }
 import server/http { Created, Reply, Request, Response, SignedIn }
 import server/private_rows { Private }
 import server/verbs { Verbs }
 import ./access
 import ./accounts
 import ./pages { Page }
-import ./proposal { Draft, Proposal }
+import ./plan { Trial }
+import ./proposal { Draft, GroupNumber, Proposal }
 import ./state { database }
 import ./views { ProposalView, Summary }
 
@@ -19,6 +21,9 @@ pub fn add_routes(edit router: http.Router<Text>) {
   router.read("GET /proposals", list_own)
   router.read("GET /proposals/:id", show)
   router.write("DELETE /proposals/:id", delete)
+  router.write("POST /proposals/:id/submit", submit)
+  router.write("POST /proposals/:id/groups/:number/trials", add_trials)
+  router.write("POST /proposals/:id/groups/:number/withdraw", withdraw)
   router.with(whole_draft, routes => {
     routes.write("POST /rounds/:id/proposals", create)
     routes.write("PUT /proposals/:id", redraft)
@@ -66,5 +71,42 @@ fn delete(caller: SignedIn<Text>, request: Request, id: Str) -> Response {
   database.write(request, caller, (state, tx) => {
     access.delete_draft(edit state, tx, id)
     http.empty(204)
+  })
+}
+
+fn submit(caller: SignedIn<Text>, request: Request, id: Str) -> Response {
+  database.write(request, caller, (state, tx) => {
+    proposal = access.change_proposal(edit state, tx, id, it => it.submit(accounts.signature(tx)))
+    state.round_of(proposal).check_open()
+    http.json_of(200, views.of_proposal(state, id, proposal))
+  })
+}
+
+type SomeTrials = List<Trial> where it.size > 0, "must have a trial"
+data NewTrials is Json { trials: SomeTrials }
+
+fn add_trials(
+  caller: SignedIn<Text>,
+  request: Request,
+  id: Str,
+  number: GroupNumber,
+  new: NewTrials,
+) -> Response {
+  database.write(request, caller, (state, tx) => {
+    proposal = access.change_proposal(edit state, tx, id, it => {
+      it.change_group(number, group => group.add_trials(new.trials, accounts.signature(tx)))
+    })
+
+    http.json_of(200, views.of_group(state, proposal, number - 1))
+  })
+}
+
+fn withdraw(caller: SignedIn<Text>, request: Request, id: Str, number: GroupNumber) -> Response {
+  database.write(request, caller, (state, tx) => {
+    proposal = access.change_proposal(edit state, tx, id, it => {
+      it.change_group(number, group => group.withdraw(accounts.signature(tx)))
+    })
+
+    http.json_of(200, views.of_group(state, proposal, number - 1))
   })
 }

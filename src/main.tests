@@ -3,9 +3,9 @@ import json
 import server/access_test { Customer }
 import server/request_search
 import server/scenarios { TestClient, anonymous, as_user }
-import ./plan { Plan }
 import ./proposal { Draft, Plans }
-import ./samples { dft_plan, draft, run }
+import ./samples { dft_plan, draft, far_plan }
+import ./units { MoleculeSize }
 
 fn with_server(scene: fn()) {
   scenarios.run(main, settings: ["ADMIN_NAME=admin", "ADMIN_PASSWORD=admin password"], scene)
@@ -29,13 +29,22 @@ fn open_round(admin: TestClient, hours: Int) -> Text {
   admin.post("/rounds", round_body("{hours}")).text_at("id")
 }
 
-// Its run is ten times the size of any trial.
-fn far_plan() -> Plan { Plan { ..dft_plan(), name: "Enzyme", runs: [run(2000, 64)] } }
-
 // Saves a draft, and returns its path.
 fn write_draft(applicant: TestClient, round: Str, groups: Plans) -> Text {
   body = json.encode(Draft { ..draft(groups), title: "Catalysts by {applicant.name}" })
   "/proposals/{applicant.post("/rounds/{round}/proposals", body).text_at("id")}"
+}
+
+fn submit(applicant: TestClient, round: Str, groups: Plans) -> Text {
+  path = write_draft(applicant, round, groups)
+  expect applicant.post("{path}/submit", "").status() == 200
+  path
+}
+
+// One more trial on 64 processors, which follows the same law as `dft_trials`.
+fn trials_body(size: MoleculeSize) -> Text {
+  seconds = 7_200.0 * (F64(size) / 100.0).powi(3)
+  json.object().put("trials", [samples.trial(size, 64, seconds, size * size / 50)]).finish()
 }
 
 test "only the administrator opens a round, and its hours are whole" with scenarios {
@@ -137,11 +146,58 @@ test "a draft shows each group's estimate, or the trial that it lacks" with scen
   })
 }
 
+test "a submitted proposal is fixed, except that a far estimate goes back for trials"
+    with scenarios {
+  with_server(() => {
+    (admin, ann) = (log_in("admin"), sign_up("ann"))
+    round = open_round(admin, 5000)
+    (path, late) =
+      (submit(ann, round, [dft_plan(), far_plan()]), write_draft(ann, round, [dft_plan()]))
+    shown = ann.get(path)
+    expect shown.text_at("status") == "technical_review"
+    expect shown.text_at("groups.0.stage") == "in_review"
+      and shown.text_at("groups.1.stage") == "needs_trials"
+    for reply in [
+      ann.put(path, json.encode(draft([dft_plan()]))),
+      ann.delete(path),
+      ann.post("{path}/submit", ""),
+    ] {
+      expect reply.text_at("error") == "submitted"
+    }
+
+    // Closing the round stops new submissions, but not the ones that are under way.
+    _ = admin.post("/rounds/{round}/close", "")
+    expect ann.post("{late}/submit", "").text_at("error") == "round_closed"
+    expect ann.get(late).text_at("status") == "draft"
+    expect ann.post("{path}/groups/2/trials", trials_body(1000)).text_at("stage") == "in_review"
+  })
+}
+
+test "an applicant withdraws a proposal group by group" with scenarios {
+  with_server(() => {
+    ann = sign_up("ann")
+    path = submit(ann, open_round(log_in("admin"), 5000), [dft_plan(), far_plan()])
+    for number in [0, 3] {
+      expect ann.post("{path}/groups/{number}/withdraw", "").status() == 404
+    }
+
+    for number in [1, 2] {
+      expect ann.post("{path}/groups/{number}/withdraw", "").status() == 200
+    }
+
+    expect ann.get(path).text_at("status") == "withdrawn"
+    expect ann.post("{path}/groups/2/trials", trials_body(1000)).text_at("error") == "wrong_stage"
+  })
+}
+
 // Creates one applicant for the generated tests below, which find each route by themselves.
 fn set_up_customer(name: Str) -> Customer {
   (owner, spare, admin) = (sign_up(name), log_in(name), log_in("admin"))
   round = open_round(admin, 5000)
   _ = write_draft(owner, round, [dft_plan()])
+  path = submit(owner, round, [far_plan(), dft_plan()])
+  _ = owner.post("{path}/groups/1/trials", trials_body(300))
+  _ = owner.post("{path}/groups/2/withdraw", "")
   Customer {
     people: [owner],
     staff: [admin],

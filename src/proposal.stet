@@ -1,7 +1,8 @@
 // An applicant's request for time in one round.
+import error
 import json { Json }
 import server/store
-import ./group { Group }
+import ./group { Group, Signature }
 import ./plan { Plan }
 import ./units { Name }
 
@@ -21,11 +22,12 @@ pub type Proposal {
   pub readonly title: Name,
   pub readonly science_case: ScienceCase,
   pub readonly groups: List<Group>,
+  pub readonly submitted_at: Moment? = none,
 } where 1 <= groups.size <= max_groups
 
 pub Proposal is store.Row
 
-pub type Status = draft
+pub type Status = draft | technical_review | withdrawn
 pub Status is Json
 
 pub fn Proposal.new(round_id: Str, applicant_name: Str, draft: Draft) -> Proposal {
@@ -39,12 +41,42 @@ pub fn Proposal.new(round_id: Str, applicant_name: Str, draft: Draft) -> Proposa
   }
 }
 
-pub fn Proposal.status(self) -> Status { :draft }
+pub fn Proposal.status(self) -> Status {
+  if @is_draft() { return :draft }
+  if @groups.all(group => group.stage is :withdrawn) { :withdrawn } else { :technical_review }
+}
+
+pub fn Proposal.is_draft(self) -> Bool { @submitted_at is none }
+
+pub fn Proposal.check_draft(self) {
+  if not @is_draft() {
+    fail error.conflict("the proposal has been submitted", code: "submitted")
+  }
+}
 
 pub fn Proposal.requested_hours(self) -> Int {
   @groups.sum(group => Int(group.plan.requested_hours))
 }
 
 pub fn Proposal.redraft(edit self, draft: Draft) {
+  @check_draft()
   self = Proposal(@round_id, @applicant_name, draft)
+}
+
+pub fn Proposal.submit(edit self, signature: Signature) {
+  @check_draft()
+  @submitted_at = signature.at
+  for edit group in @groups { group.submit(signature) }
+}
+
+// A group's place in its proposal, counting from 1.
+pub type GroupNumber = Int where 1 <= it <= max_groups
+
+pub fn Proposal.change_group(
+  edit self,
+  number: GroupNumber,
+  change: fn(edit Group) fails error.Error,
+) {
+  if number > @groups.size { fail error.not_found() }
+  change(edit @groups[number - 1])
 }

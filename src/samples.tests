@@ -1,4 +1,5 @@
 // Plans that several files' tests share.
+import ./group { Signature }
 import ./plan { Plan, Run, Trial }
 import ./proposal { Draft }
 import ./units { Megabytes, MoleculeSize, Processors, Seconds }
@@ -31,6 +32,11 @@ pub fn dft_plan() -> Plan {
     runs: [run(100, 128, count: 10)],
   }
 }
+
+// Its run is ten times the size of any trial.
+pub fn far_plan() -> Plan { Plan { ..dft_plan(), name: "Enzyme", runs: [run(2000, 64)] } }
+
+pub fn signed(by: Str) -> Signature { Signature { by, at: Moment.epoch() } }
 
 pub fn draft(groups: proposal.Plans) -> Draft {
   Draft { title: "Catalysts", science_case: "Cheaper ammonia.", groups }

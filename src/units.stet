@@ -14,6 +14,7 @@ pub type Seconds = F64 where 0.001 <= it <= 100_000_000.0
 pub type MoleculeSize = Int where 1 <= it <= 1_000_000_000
 
 pub type Name = Text where is_one_line(it, 200), "must be one line of 1 to 200 characters"
+pub type Note = Text where is_one_line(it, 2_000), "must be one line of 1 to 2,000 characters"
 
 // These texts are quoted in award letters, where a line break could pass for the panel's own words.
 fn is_one_line(text: Str, max_chars: Int) -> Bool {

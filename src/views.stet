@@ -4,6 +4,7 @@ import format
 import json { Json }
 import ./estimate
 import ./estimate_views { EstimateView }
+import ./group { Entry }
 import ./plan { Plan }
 import ./proposal { Proposal, Status }
 import ./state { State }
@@ -14,6 +15,7 @@ pub data Summary is Json {
   applicant: Text,
   title: Text,
   status: Status,
+  submitted_at: Moment?,
   requested_hours: Int,
 }
 
@@ -24,6 +26,7 @@ pub fn summary(id: Str, proposal: Proposal) -> Summary {
     applicant: proposal.applicant_name,
     title: proposal.title,
     status: proposal.status(),
+    submitted_at: proposal.submitted_at,
     requested_hours: proposal.requested_hours(),
   }
 }
@@ -45,14 +48,23 @@ pub fn of_proposal(state: State, id: Str, proposal: Proposal) -> ProposalView {
 // A group has either an `estimate`, or `trials_needed` that say why it can't.
 pub data GroupView is Json {
   number: Int,
+  stage: Text,
   plan: format.Flat<Plan>,
   estimate: EstimateView? = none,
   trials_needed: List<Text> = [],
+  history: List<Entry>,
 }
 
 pub fn of_group(state: State, proposal: Proposal, at: Size) -> GroupView {
-  (plan, machine) = (proposal.groups[at].plan, state.round_of(proposal).machine)
-  var view = GroupView { number: at + 1, plan: format.Flat(plan) }
+  group = proposal.groups[at]
+  (plan, machine) = (group.plan, state.round_of(proposal).machine)
+  var view = GroupView {
+    number: at + 1,
+    stage: group.stage.label(),
+    plan: format.Flat(plan),
+    history: group.history,
+  }
+
   match estimate.assess(plan.trials, plan.runs) {
     :estimated(found) => view.estimate = estimate_views.of_estimate(found, plan.runs, machine)
     :needs_trials(gaps) =>

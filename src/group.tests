@@ -1,0 +1,32 @@
+import ./samples { dft_plan, far_plan, signed, trial }
+
+fn submitted(plan: Plan) -> Group {
+  var group = Group(plan)
+  group.submit(signed("ann"))
+  group
+}
+
+test "a group that's in reach goes to the staff, and its trials are then fixed" {
+  var group = submitted(dft_plan())
+  expect group.stage is :in_review
+  expect group.add_trials([trial(100, 16)], signed("ann")) fails error.Error { status: 409, .. }
+  expect group.submit(signed("ann")) fails error.Error { status: 409, .. }
+}
+
+test "a group that's out of reach goes back until a trial is near enough" {
+  var group = submitted(far_plan())
+  expect group.stage is :needs_trials
+  group.add_trials([trial(999, 64)], signed("ann"))
+  expect group.stage is :needs_trials
+  group.add_trials([trial(1000, 64)], signed("ann"))
+  expect group.stage is :in_review and group.plan.trials.size == 5
+  expect group.history.map(entry => entry.event)
+    == [:submitted, :sent_back, :trials_added, :sent_back, :trials_added]
+}
+
+test "a group holds 200 trials" {
+  var group = submitted(far_plan())
+  group.add_trials(List.filled(197, trial(100, 16)), signed("ann"))
+  expect group.add_trials([trial(1000, 64)], signed("ann")) fails error.Error { status: 409, .. }
+  expect group.plan.trials.size == 200
+}
