@@ -5,24 +5,54 @@ import server/http
 import server/private_rows { Private }
 import server/saved_state { Tx }
 import ./proposal { Proposal }
-import ./state { State }
+import ./state { Duty, State }
 
 // Who is asking.
-pub check Viewer { id: Text }
+pub check Viewer { id: Text, duty: Duty? }
 
-pub fn viewer_for(caller: http.SignedIn<Text>) -> Viewer { Viewer { id: caller.id } }
+pub fn viewer_for(state: State, caller: http.SignedIn<Text>) -> Viewer {
+  claim result.id == caller.id and result.duty == state.duties.get(caller.id)
+
+  Viewer { id: caller.id, duty: state.duties.get(caller.id) }
+}
+
+fn writer_for(state: State, tx: Tx) -> Viewer {
+  Viewer { id: tx.user_id, duty: state.duties.get(tx.user_id) }
+}
+
+pub fn Viewer.check_has_duty(self) {
+  if @duty is none {
+    fail error.forbidden("that's for support staff and the panel", code: "no_duty")
+  }
+}
 
 // Returns none if the viewer may not see this proposal.
 pub fn read_proposal(viewer: Viewer, stored: Private<Proposal>) -> read Proposal? {
-  claim if result is not none { stored.owner == viewer.id }
+  claim if result is some(shown) {
+    stored.owner == viewer.id or (viewer.duty is not none and shown.submitted_at is not none)
+  }
 
-  stored.read(private_rows.read_as(viewer.id))
+  found = try stored.read(private_rows.read_as(stored.owner))
+  if stored.owner == viewer.id or (viewer.duty is not none and not found.is_draft()) {
+    found
+  } else {
+    none
+  }
 }
 
 // A proposal that the viewer may not see gets 404, as if it didn't exist.
 pub fn proposal(state: State, viewer: Viewer, id: Str) -> Proposal {
   stored = error.found(state.proposals.get(id))
   error.found(read_proposal(viewer, stored))
+}
+
+fn own_proposal(state: State, tx: Tx, id: Str) -> Proposal {
+  found = proposal(state, writer_for(state, tx), id)
+  if state.proposals.get(id)?.owner != tx.user_id {
+    fail error.forbidden("only its applicant can do that", code: "not_applicant")
+  }
+
+  found
 }
 
 // Changes a proposal for the member who's making the change, and returns it as it's saved.
@@ -32,13 +62,13 @@ pub fn change_proposal(
   id: Str,
   change: fn(edit Proposal) fails error.Error,
 ) -> Proposal {
-  var changed = proposal(state, Viewer { id: tx.user_id }, id)
+  var changed = own_proposal(state, tx, id)
   change(edit changed)
   state.proposals.put(id, Private(tx.user_id, changed))
   changed
 }
 
 pub fn delete_draft(edit state: State, tx: Tx, id: Str) {
-  proposal(state, Viewer { id: tx.user_id }, id).check_draft()
+  own_proposal(state, tx, id).check_draft()
   state.proposals.remove(id)
 }

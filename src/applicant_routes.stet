@@ -32,7 +32,7 @@ pub fn add_routes(edit router: http.Router<Text>) {
 
 fn list_own(caller: SignedIn<Text>, request: Request, wanted: pages.Wanted) -> Page<Summary> {
   database.read(request, state => {
-    viewer = access.viewer_for(caller)
+    viewer = access.viewer_for(state, caller)
     rows = state.proposals.all_with_key(it => it.applicant, caller.id).reversed()
     pages.of(rows.page(wanted.from, wanted.limit, (id, stored) => {
       views.summary(id, try access.read_proposal(viewer, stored))
@@ -42,7 +42,7 @@ fn list_own(caller: SignedIn<Text>, request: Request, wanted: pages.Wanted) -> P
 
 fn show(caller: SignedIn<Text>, request: Request, id: Str) -> ProposalView {
   database.read(request, state => {
-    views.of_proposal(state, id, access.proposal(state, access.viewer_for(caller), id))
+    views.of_proposal(state, id, access.proposal(state, access.viewer_for(state, caller), id))
   })
 }
 

@@ -14,6 +14,7 @@ import ./access
 import ./accounts
 import ./applicant_routes
 import ./round_routes
+import ./staff_routes
 import ./state { admin_role, database }
 
 // A saved proposal is only opened by the function that tests who is asking.
@@ -23,6 +24,7 @@ fn add_routes(edit router: http.Router<Text>) {
   accounts.add_routes(edit router)
   round_routes.add_routes(edit router)
   applicant_routes.add_routes(edit router)
+  staff_routes.add_routes(edit router)
   router.health("/healthz", () => true)
 }
 

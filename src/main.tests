@@ -20,6 +20,12 @@ fn log_in(name: Str) -> TestClient {
     .with_login(anonymous().post("/login", "name={name}&password={name}+password", :form))
 }
 
+fn appoint(admin: TestClient, name: Str, duty: Str) -> TestClient {
+  member = sign_up(name)
+  expect admin.put("/staff/{name}", json.object().put("duty", duty).finish()).status() == 200
+  member
+}
+
 fn round_body(hours: Str) -> Text {
   machine = `{"processors":4096,"memory_mb_per_processor":4000}`
   "\{\"name\":\"Spring\",\"machine\":{machine},\"available_hours\":{hours}}"
@@ -190,9 +196,36 @@ test "an applicant withdraws a proposal group by group" with scenarios {
   })
 }
 
+test "staff see submitted proposals but no drafts, until they're dismissed" with scenarios {
+  with_server(() => {
+    (admin, ann) = (log_in("admin"), sign_up("ann"))
+    (sam, round) = (appoint(admin, "sam", "support"), open_round(admin, 5000))
+    expect admin.get("/staff").json_at("items") == `[{"name":"sam","duty":"support"}]`
+
+    (sent, kept) = (submit(ann, round, [dft_plan()]), write_draft(ann, round, [dft_plan()]))
+    expect sam.get(sent).status() == 200 and sam.get(kept).status() == 404
+    expect sam.post("{sent}/groups/1/withdraw", "").text_at("error") == "not_applicant"
+    list = "/rounds/{round}/proposals"
+    for (query, size) in [
+      ("", 1),
+      ("?status=technical_review", 1),
+      ("?status=withdrawn", 0),
+      ("?status=draft", 0),
+    ] {
+      expect sam.get("{list}{query}").int_at("items.size") == size
+    }
+
+    expect ann.get(list).status() == 403
+    expect sam.put("/staff/ann", `{"duty":"panel"}`).status() == 403
+    expect admin.delete("/staff/sam").status() == 204
+    expect sam.get(sent).status() == 404 and sam.get(list).status() == 403
+  })
+}
+
 // Creates one applicant for the generated tests below, which find each route by themselves.
 fn set_up_customer(name: Str) -> Customer {
   (owner, spare, admin) = (sign_up(name), log_in(name), log_in("admin"))
+  support = appoint(admin, "{name}-support", "support")
   round = open_round(admin, 5000)
   _ = write_draft(owner, round, [dft_plan()])
   path = submit(owner, round, [far_plan(), dft_plan()])
@@ -200,8 +233,14 @@ fn set_up_customer(name: Str) -> Customer {
   _ = owner.post("{path}/groups/2/withdraw", "")
   Customer {
     people: [owner],
-    staff: [admin],
-    staff_only: ["POST /rounds", "PUT /rounds/:id/hours", "POST /rounds/:id/close"],
+    staff: [admin, support],
+    staff_only: [
+      "POST /rounds",
+      "PUT /rounds/:id/hours",
+      "POST /rounds/:id/close",
+      "/staff/*",
+      "GET /rounds/:id/proposals",
+    ],
     leavers: [(spare, spare.new_request("POST", "/logout", ""))],
   }
 }

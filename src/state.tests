@@ -24,6 +24,12 @@ test "only the administrator sets up a round" {
     == "only the administrator sets up a round"
 }
 
+test "only the administrator appoints staff" {
+  expect broken_rule(State {}, "admin", state => state.duties.put("ann", :panel)) == ""
+  expect broken_rule(State {}, "ann", state => state.duties.put("ann", :panel))
+    == "only the administrator appoints staff"
+}
+
 // A State in which Ann has this proposal, under the id "p".
 fn with_proposal(proposal: Proposal) -> State {
   var state = State {}
