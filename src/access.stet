@@ -46,29 +46,41 @@ pub fn proposal(state: State, viewer: Viewer, id: Str) -> Proposal {
   error.found(read_proposal(viewer, stored))
 }
 
-fn own_proposal(state: State, tx: Tx, id: Str) -> Proposal {
-  found = proposal(state, writer_for(state, tx), id)
-  if state.proposals.get(id)?.owner != tx.user_id {
-    fail error.forbidden("only its applicant can do that", code: "not_applicant")
+// The capacity in which someone acts on a proposal.
+pub type Capacity = applicant | staff(Duty)
+
+// Returns the proposal if the member who's making this change may act on it in that capacity.
+pub fn proposal_for(state: State, tx: Tx, id: Str, capacity: Capacity) -> Proposal {
+  viewer = writer_for(state, tx)
+  if capacity is :staff(duty) and viewer.duty != duty {
+    fail error.forbidden("that needs the duty {duty}", code: "wrong_duty")
+  }
+
+  found = proposal(state, viewer, id)
+  is_own = state.proposals.get(id)?.owner == viewer.id
+  match capacity {
+    :applicant => if not is_own {
+      fail error.forbidden("only its applicant can do that", code: "not_applicant")
+    }
+    :staff(_) => if is_own {
+      fail error.forbidden("you can't judge your own proposal", code: "own_proposal")
+    }
   }
 
   found
 }
 
-// Changes a proposal for the member who's making the change, and returns it as it's saved.
+// Changes a proposal, and returns it as it's saved.
 pub fn change_proposal(
   edit state: State,
   tx: Tx,
   id: Str,
+  capacity: Capacity,
   change: fn(edit Proposal) fails error.Error,
 ) -> Proposal {
-  var changed = own_proposal(state, tx, id)
+  var changed = proposal_for(state, tx, id, capacity)
   change(edit changed)
-  state.proposals.put(id, Private(tx.user_id, changed))
+  applicant = state.proposals.get(id)?.owner else panic("proposal_for has just found it")
+  state.proposals.put(id, Private(applicant, changed))
   changed
-}
-
-pub fn delete_draft(edit state: State, tx: Tx, id: Str) {
-  own_proposal(state, tx, id).check_draft()
-  state.proposals.remove(id)
 }

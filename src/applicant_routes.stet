@@ -62,21 +62,28 @@ fn create(caller: SignedIn<Text>, request: Request, id: Str, draft: Draft) -> Re
 
 fn redraft(caller: SignedIn<Text>, request: Request, id: Str, draft: Draft) -> Response {
   database.write(request, caller, (state, tx) => {
-    proposal = access.change_proposal(edit state, tx, id, it => it.redraft(draft))
+    proposal = access.change_proposal(edit state, tx, id, :applicant, it => it.redraft(draft))
     http.json_of(200, views.of_proposal(state, id, proposal))
   })
 }
 
 fn delete(caller: SignedIn<Text>, request: Request, id: Str) -> Response {
   database.write(request, caller, (state, tx) => {
-    access.delete_draft(edit state, tx, id)
+    access.proposal_for(state, tx, id, :applicant).check_draft()
+    state.proposals.remove(id)
     http.empty(204)
   })
 }
 
 fn submit(caller: SignedIn<Text>, request: Request, id: Str) -> Response {
   database.write(request, caller, (state, tx) => {
-    proposal = access.change_proposal(edit state, tx, id, it => it.submit(accounts.signature(tx)))
+    proposal = access.change_proposal(
+      edit state,
+      tx,
+      id,
+      :applicant,
+      it => it.submit(accounts.signature(tx)),
+    )
     state.round_of(proposal).check_open()
     http.json_of(200, views.of_proposal(state, id, proposal))
   })
@@ -93,7 +100,7 @@ fn add_trials(
   new: NewTrials,
 ) -> Response {
   database.write(request, caller, (state, tx) => {
-    proposal = access.change_proposal(edit state, tx, id, it => {
+    proposal = access.change_proposal(edit state, tx, id, :applicant, it => {
       it.change_group(number, group => group.add_trials(new.trials, accounts.signature(tx)))
     })
 
@@ -103,7 +110,7 @@ fn add_trials(
 
 fn withdraw(caller: SignedIn<Text>, request: Request, id: Str, number: GroupNumber) -> Response {
   database.write(request, caller, (state, tx) => {
-    proposal = access.change_proposal(edit state, tx, id, it => {
+    proposal = access.change_proposal(edit state, tx, id, :applicant, it => {
       it.change_group(number, group => group.withdraw(accounts.signature(tx)))
     })
 

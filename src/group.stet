@@ -4,23 +4,56 @@ import error
 import json { Json }
 import server/store
 import ./estimate
-import ./plan { Plan, Trial }
+import ./plan { Plan, Run, Trial }
 import ./reach
-import ./units { Note }
+import ./units { Hours, Note }
 
-pub type Stage = draft | needs_trials | in_review | withdrawn
+// What support staff have agreed that a group needs.
+pub data Approval { estimated_hours: Hours }
+
+pub fn Approval.hours(self) -> Hours { @estimated_hours }
+
+pub type Stage =
+  | draft
+  | needs_trials
+  | in_review
+  | passed(Approval)
+  | failed(reason: Note)
+  | withdrawn
+
+pub fn Stage.is_under_review(self) -> Bool { self is :needs_trials | :in_review }
+
+pub fn Stage.approval(self) -> Approval? {
+  match self {
+    :passed(approval) => approval
+    :draft | :needs_trials | :in_review | :failed(_) | :withdrawn => none
+  }
+}
 
 pub table Stage.label(self) -> Literal {
   :draft        => "draft"
   :needs_trials => "needs_trials"
   :in_review    => "in_review"
+  :passed(_)    => "passed"
+  :failed(_)    => "failed"
   :withdrawn    => "withdrawn"
 }
 
 // Who takes a step, by name, and when.
 pub data Signature { by: Text, at: Moment }
 
-pub type Event = submitted | trials_added | sent_back | withdrawn
+pub type Event =
+  | submitted
+  | trials_added
+  | sent_back
+  | trials_requested
+  | accepted
+  | rejected
+  | withdrawn
+
+pub type Verdict = accept | request_trials(Reason) | reject(Reason)
+pub data Reason { reason: Note }
+pub Verdict is Json { tag = :member("verdict") }
 
 // `by` is none if the service took the step by itself.
 pub data Entry is Json { event: Event, by: Text?, at: Moment, note: Note? = none }
@@ -33,6 +66,13 @@ pub type Group {
   // Whatever the step, a group only comes before the staff with trials that support its runs.
   claim every method {
     if @stage is :in_review and old @stage is not :in_review {
+      reach.supports(@plan.trials, @plan.runs)
+    }
+  }
+
+  // Nor does it get a new approval without them.
+  claim every method {
+    if @stage.approval() is not none and @stage.approval() != (old @stage).approval() {
       reach.supports(@plan.trials, @plan.runs)
     }
   }
@@ -72,8 +112,46 @@ fn Group.send_on(edit self, now: Moment) {
   }
 }
 
+// This goes up with every step, so that a verdict can say which version of the group it's about.
+pub fn Group.revision(self) -> Int { @history.size }
+
+pub fn Group.check_revision(self, seen: Int) {
+  if seen != @revision() {
+    fail error.conflict("the group is now at revision {@revision()}", code: "stale_revision")
+  }
+}
+
+pub fn Group.review(edit self, verdict: Verdict, is_round_open: Bool, signature: Signature) {
+  // An applicant who never answers mustn't hold up the panel, but has until the round closes.
+  ends_the_wait = verdict is :reject(_) and not is_round_open and @stage.is_under_review()
+  if @stage is not :in_review and not ends_the_wait { fail wrong_stage(@stage) }
+
+  match verdict {
+    :accept => {
+      @stage = :passed(Approval { estimated_hours: hours_for(@plan.trials, @plan.runs) })
+      @record(:accepted, signature)
+    }
+    :request_trials(Reason { reason }) => {
+      @stage = :needs_trials
+      @record(:trials_requested, signature, reason)
+    }
+    :reject(Reason { reason }) => {
+      @stage = :failed(reason)
+      @record(:rejected, signature, reason)
+    }
+  }
+}
+
+fn hours_for(trials: [Trial], runs: [Run]) -> Hours {
+  claim if succeeds { reach.supports(trials, runs) }
+
+  :estimated(found) = estimate.assess(trials, runs)
+    else fail error.conflict("that's too far from the trials to estimate", code: "out_of_reach")
+  found.hours
+}
+
 pub fn Group.withdraw(edit self, signature: Signature) {
-  if @stage is not (:needs_trials | :in_review) { fail wrong_stage(@stage) }
+  if not @stage.is_under_review() and @stage is not :passed(_) { fail wrong_stage(@stage) }
   @stage = :withdrawn
   @record(:withdrawn, signature)
 }

@@ -30,3 +30,33 @@ test "a group holds 200 trials" {
   expect group.add_trials([trial(1000, 64)], signed("ann")) fails error.Error { status: 409, .. }
   expect group.plan.trials.size == 200
 }
+
+const why = Reason { reason: "The timings are from another machine." }
+
+test "staff accept the estimate, ask for trials or reject" {
+  var group = submitted(dft_plan())
+  group.review(:request_trials(why), true, signed("sam"))
+  expect group.stage is :needs_trials and group.history[1].note == why.reason
+  group.add_trials([trial(100, 32, 10_800.0, 300)], signed("ann"))
+
+  var rejected = copy group
+  rejected.review(:reject(why), true, signed("sam"))
+  expect rejected.stage == :failed(why.reason)
+  expect rejected.review(:accept, true, signed("sam")) fails error.Error { status: 409, .. }
+  expect rejected.withdraw(signed("ann")) fails error.Error { status: 409, .. }
+
+  group.review(:accept, true, signed("sam"))
+  expect group.stage is :passed(approval) and approval.hours() == 1920
+}
+
+test "staff can't accept a group that's waiting for trials, nor reject it while the round is open" {
+  var group = submitted(far_plan())
+  expect group.review(:accept, each(true, false), signed("sam")) fails error.Error {
+    status: 409,
+    ..,
+  }
+
+  expect group.review(:reject(why), true, signed("sam")) fails error.Error { status: 409, .. }
+  group.review(:reject(why), false, signed("sam"))
+  expect group.stage is :failed(_)
+}

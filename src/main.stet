@@ -13,18 +13,20 @@ import server/saved_state
 import ./access
 import ./accounts
 import ./applicant_routes
+import ./review_routes
 import ./round_routes
 import ./staff_routes
 import ./state { admin_role, database }
 
-// A saved proposal is only opened by the function that tests who is asking.
-claim never uses private_rows.read_as except [access.read_proposal]
+// A saved proposal is only opened by the function that tests who is asking, and by the rules.
+claim never uses private_rows.read_as except [access.read_proposal, state.State.rules]
 
 fn add_routes(edit router: http.Router<Text>) {
   accounts.add_routes(edit router)
   round_routes.add_routes(edit router)
   applicant_routes.add_routes(edit router)
   staff_routes.add_routes(edit router)
+  review_routes.add_routes(edit router)
   router.health("/healthz", () => true)
 }
 

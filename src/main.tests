@@ -2,7 +2,7 @@
 import json
 import server/access_test { Customer }
 import server/request_search
-import server/scenarios { TestClient, anonymous, as_user }
+import server/scenarios { Reply, TestClient, anonymous, as_user }
 import ./proposal { Draft, Plans }
 import ./samples { dft_plan, draft, far_plan }
 import ./units { MoleculeSize }
@@ -52,6 +52,16 @@ fn trials_body(size: MoleculeSize) -> Text {
   seconds = 7_200.0 * (F64(size) / 100.0).powi(3)
   json.object().put("trials", [samples.trial(size, 64, seconds, size * size / 50)]).finish()
 }
+
+// Gives a verdict on a group as it is now. `fields` is the inside of a JSON object.
+fn review(staff: TestClient, path: Str, number: Int, fields: Str) -> Reply {
+  revision = staff.get(path).int_at("groups.{number - 1}.revision")
+  staff.post("{path}/groups/{number}/review", "\{\"revision\":{revision},{fields}}")
+}
+
+const accept = `"verdict":"accept"`
+const reject = `"verdict":"reject","reason":"The method can't describe this system."`
+const request_trials = `"verdict":"request_trials","reason":"Try a larger cluster."`
 
 test "only the administrator opens a round, and its hours are whole" with scenarios {
   with_server(() => {
@@ -222,13 +232,49 @@ test "staff see submitted proposals but no drafts, until they're dismissed" with
   })
 }
 
+test "a proposal reaches the panel once support staff have judged every group" with scenarios {
+  with_server(() => {
+    (admin, ann) = (log_in("admin"), sign_up("ann"))
+    (sam, pat) = (appoint(admin, "sam", "support"), appoint(admin, "pat", "panel"))
+    path = submit(ann, open_round(admin, 5000), [dft_plan(), far_plan()])
+    for other in [ann, pat] {
+      expect review(other, path, 1, accept).text_at("error") == "wrong_duty"
+    }
+
+    expect review(sam, path, 1, accept).int_at("approved_hours") == 1920
+    expect review(sam, path, 2, accept).text_at("error") == "wrong_stage"
+    expect ann.get(path).text_at("status") == "technical_review"
+
+    _ = ann.post("{path}/groups/2/trials", trials_body(1000))
+    expect review(sam, path, 2, `"verdict":"reject"`).status() == 400
+    expect review(sam, path, 2, reject).text_at("stage") == "failed"
+    expect ann.get(path).text_at("status") == "awaiting_panel"
+  })
+}
+
+test "a verdict is refused if it's on old trials, or on the reviewer's own proposal"
+    with scenarios {
+  with_server(() => {
+    (admin, ann) = (log_in("admin"), sign_up("ann"))
+    (sam, round) = (appoint(admin, "sam", "support"), open_round(admin, 5000))
+    path = submit(ann, round, [dft_plan()])
+    expect review(sam, path, 1, request_trials).text_at("history.1.note") == "Try a larger cluster."
+    _ = ann.post("{path}/groups/1/trials", trials_body(300))
+    expect sam.post("{path}/groups/1/review", `{"revision":1,"verdict":"accept"}`).text_at("error")
+      == "stale_revision"
+    expect review(sam, submit(sam, round, [dft_plan()]), 1, accept).text_at("error")
+      == "own_proposal"
+  })
+}
+
 // Creates one applicant for the generated tests below, which find each route by themselves.
 fn set_up_customer(name: Str) -> Customer {
   (owner, spare, admin) = (sign_up(name), log_in(name), log_in("admin"))
   support = appoint(admin, "{name}-support", "support")
   round = open_round(admin, 5000)
   _ = write_draft(owner, round, [dft_plan()])
-  path = submit(owner, round, [far_plan(), dft_plan()])
+  path = submit(owner, round, [far_plan(), dft_plan(), dft_plan()])
+  _ = review(support, path, 3, accept)
   _ = owner.post("{path}/groups/1/trials", trials_body(300))
   _ = owner.post("{path}/groups/2/withdraw", "")
   Customer {
@@ -239,6 +285,7 @@ fn set_up_customer(name: Str) -> Customer {
       "PUT /rounds/:id/hours",
       "POST /rounds/:id/close",
       "/staff/*",
+      "POST /proposals/:id/groups/:number/review",
       "GET /rounds/:id/proposals",
     ],
     leavers: [(spare, spare.new_request("POST", "/logout", ""))],

@@ -27,7 +27,7 @@ pub type Proposal {
 
 pub Proposal is store.Row
 
-pub type Status = draft | technical_review | withdrawn
+pub type Status = draft | technical_review | awaiting_panel | withdrawn
 pub Status is Json
 
 pub fn Proposal.new(round_id: Str, applicant_name: Str, draft: Draft) -> Proposal {
@@ -43,7 +43,12 @@ pub fn Proposal.new(round_id: Str, applicant_name: Str, draft: Draft) -> Proposa
 
 pub fn Proposal.status(self) -> Status {
   if @is_draft() { return :draft }
-  if @groups.all(group => group.stage is :withdrawn) { :withdrawn } else { :technical_review }
+  if @groups.all(group => group.stage is :withdrawn) { return :withdrawn }
+  if @groups.any(group => group.stage.is_under_review()) {
+    :technical_review
+  } else {
+    :awaiting_panel
+  }
 }
 
 pub fn Proposal.is_draft(self) -> Bool { @submitted_at is none }

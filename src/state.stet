@@ -4,6 +4,7 @@ import json { Json }
 import server/private_rows { Private }
 import server/saved_state { Tx }
 import server/store
+import ./group { Group }
 import ./proposal { Proposal }
 import ./round { Round }
 
@@ -64,8 +65,48 @@ pub State is saved_state.Stored {
     only_admin = tx.role >= admin_role or rounds.all_changes(before.rounds, (_, _, _) => false)
     tx.guard_rule("only the administrator sets up a round", only_admin)
 
-    only_own = proposals.all_old_rows(before.proposals, row => row.owner == tx.user_id)
-      and proposals.all_new_values(before.proposals, row => row.owner, id => id == tx.user_id)
+    duty = before.duties.get(tx.user_id)
+    only_own = proposals.all_changes(
+      before.proposals,
+      (_, was, now) => match (was?.owner, now?.owner) {
+        (some(owner), some(new_owner)) =>
+          new_owner == owner and (owner == tx.user_id or duty is not none)
+        (some(owner), none) | (none, some(owner)) => owner == tx.user_id
+        (none, none) => true
+      },
+    )
+
     tx.guard_rule("an applicant can change only their own proposals", only_own)
+
+    staff_approve = proposals.all_changes(before.proposals, (_, was, now) => {
+      (duty == :support and now?.owner != tx.user_id)
+        or every_group(was, now, (old_group, group) => {
+          group.stage.approval() is none
+            or (group.stage.approval() == old_group?.stage.approval()
+              and group.plan.runs == old_group?.plan.runs)
+        })
+    })
+
+    tx.guard_rule("only support staff approve a group, and never their own", staff_approve)
   }
+}
+
+// Only the rules may call this, which a claim in main.stet sees to.
+fn contents(stored: Private<Proposal>) -> read Proposal {
+  stored.read(private_rows.read_as(stored.owner)) else panic("that's its owner")
+}
+
+// Tests each group that a proposal has now, beside the same group as it was.
+fn every_group(
+  was: Private<Proposal>?,
+  now: Private<Proposal>?,
+  rule: fn(Group?, Group) -> Bool,
+) -> Bool {
+  stored = now else return true
+  old_groups = if was is some(old_row) { contents(old_row).groups } else { [] }
+  for at, group in contents(stored).groups {
+    if not rule(old_groups.get(at), group) { return false }
+  }
+
+  true
 }

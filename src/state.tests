@@ -1,7 +1,7 @@
 // These tests break each rule in `State.rules` on purpose. The routes never do, so nothing else
 // would notice if a rule were weakened or removed.
 import ./round { Machine }
-import ./samples { dft_plan, draft }
+import ./samples { dft_plan, draft, signed }
 
 const spring = Round {
   name: "Spring",
@@ -33,6 +33,7 @@ test "only the administrator appoints staff" {
 // A State in which Ann has this proposal, under the id "p".
 fn with_proposal(proposal: Proposal) -> State {
   var state = State {}
+  for (name, duty) in [("sam", Duty.support), ("pat", Duty.panel)] { state.duties.put(name, duty) }
   state.rounds.put("spring", spring)
   state.proposals.put("p", Private("ann", proposal))
   state
@@ -48,4 +49,28 @@ test "an applicant can change only their own proposals" {
     == rule
   expect broken_rule(before, "bo", state => state.proposals.put("q", Private("ann", drafted())))
     == rule
+}
+
+fn submitted() -> Proposal {
+  var proposal = drafted()
+  proposal.submit(signed("ann"))
+  proposal
+}
+
+fn passed() -> Proposal {
+  var proposal = submitted()
+  proposal.change_group(1, group => group.review(:accept, true, signed("sam")))
+  proposal
+}
+
+test "only support staff approve a group, and never their own" {
+  var before = with_proposal(submitted())
+  (approved, rule) =
+    (Private("ann", passed()), "only support staff approve a group, and never their own")
+  expect broken_rule(before, "sam", state => state.proposals.put("p", approved)) == ""
+  expect broken_rule(before, "pat", state => state.proposals.put("p", approved)) == rule
+  expect broken_rule(before, "ann", state => state.proposals.put("new", approved)) == rule
+
+  before.duties.put("ann", :support)
+  expect broken_rule(before, "ann", state => state.proposals.put("p", approved)) == rule
 }

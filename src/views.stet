@@ -49,9 +49,11 @@ pub fn of_proposal(state: State, id: Str, proposal: Proposal) -> ProposalView {
 pub data GroupView is Json {
   number: Int,
   stage: Text,
+  revision: Int,
   plan: format.Flat<Plan>,
   estimate: EstimateView? = none,
   trials_needed: List<Text> = [],
+  approved_hours: Int?,
   history: List<Entry>,
 }
 
@@ -61,7 +63,9 @@ pub fn of_group(state: State, proposal: Proposal, at: Size) -> GroupView {
   var view = GroupView {
     number: at + 1,
     stage: group.stage.label(),
+    revision: group.revision(),
     plan: format.Flat(plan),
+    approved_hours: if group.stage is :passed(approval) { approval.hours() } else { none },
     history: group.history,
   }
 
