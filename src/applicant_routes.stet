@@ -6,6 +6,7 @@ import server/private_rows { Private }
 import server/verbs { Verbs }
 import ./access
 import ./accounts
+import ./group { Group, Reason, Signature }
 import ./pages { Page }
 import ./plan { Trial }
 import ./proposal { Draft, GroupNumber, Proposal }
@@ -23,6 +24,8 @@ pub fn add_routes(edit router: http.Router<Text>) {
   router.write("DELETE /proposals/:id", delete)
   router.write("POST /proposals/:id/submit", submit)
   router.write("POST /proposals/:id/groups/:number/trials", add_trials)
+  router.write("POST /proposals/:id/groups/:number/agree", agree_to_setup)
+  router.write("POST /proposals/:id/groups/:number/decline", decline_setup)
   router.write("POST /proposals/:id/groups/:number/withdraw", withdraw)
   router.with(whole_draft, routes => {
     routes.write("POST /rounds/:id/proposals", create)
@@ -99,19 +102,48 @@ fn add_trials(
   number: GroupNumber,
   new: NewTrials,
 ) -> Response {
-  database.write(request, caller, (state, tx) => {
-    proposal = access.change_proposal(edit state, tx, id, :applicant, it => {
-      it.change_group(number, group => group.add_trials(new.trials, accounts.signature(tx)))
-    })
+  change_group(caller, request, id, number, (group, signed) => group.add_trials(new.trials, signed))
+}
 
-    http.json_of(200, views.of_group(state, proposal, number - 1))
-  })
+fn agree_to_setup(
+  caller: SignedIn<Text>,
+  request: Request,
+  id: Str,
+  number: GroupNumber,
+) -> Response {
+  change_group(caller, request, id, number, (group, signed) => group.agree_to_setup(signed))
+}
+
+fn decline_setup(
+  caller: SignedIn<Text>,
+  request: Request,
+  id: Str,
+  number: GroupNumber,
+  given: Reason,
+) -> Response {
+  change_group(
+    caller,
+    request,
+    id,
+    number,
+    (group, signed) => group.decline_setup(given.reason, signed),
+  )
 }
 
 fn withdraw(caller: SignedIn<Text>, request: Request, id: Str, number: GroupNumber) -> Response {
+  change_group(caller, request, id, number, (group, signed) => group.withdraw(signed))
+}
+
+fn change_group(
+  caller: SignedIn<Text>,
+  request: Request,
+  id: Str,
+  number: GroupNumber,
+  step: pure fn(edit Group, Signature) fails error.Error,
+) -> Response {
   database.write(request, caller, (state, tx) => {
     proposal = access.change_proposal(edit state, tx, id, :applicant, it => {
-      it.change_group(number, group => group.withdraw(accounts.signature(tx)))
+      it.change_group(number, group => step(edit group, accounts.signature(tx)))
     })
 
     http.json_of(200, views.of_group(state, proposal, number - 1))

@@ -6,37 +6,45 @@ import server/store
 import ./estimate
 import ./plan { Plan, Run, Trial }
 import ./reach
-import ./units { Hours, Note }
+import ./units { Hours, Note, Processors }
 
 // What support staff have agreed that a group needs.
-pub data Approval { estimated_hours: Hours }
+pub data Approval { estimated_hours: Hours, leaner: Setup? = none }
+  where leaner is none or (leaner is some(setup) and setup.hours <= estimated_hours)
 
-pub fn Approval.hours(self) -> Hours { @estimated_hours }
+// The planned runs, in the same order, on fewer processors.
+pub data Setup { runs: List<Run>, hours: Hours, reason: Note }
+
+pub fn Approval.hours(self) -> Hours { @leaner?.hours else @estimated_hours }
 
 pub type Stage =
   | draft
   | needs_trials
   | in_review
+  | setup_proposed(Approval)  // It passes if the applicant agrees.
   | passed(Approval)
   | failed(reason: Note)
   | withdrawn
 
-pub fn Stage.is_under_review(self) -> Bool { self is :needs_trials | :in_review }
+pub fn Stage.is_under_review(self) -> Bool {
+  self is :needs_trials | :in_review | :setup_proposed(_)
+}
 
 pub fn Stage.approval(self) -> Approval? {
   match self {
-    :passed(approval) => approval
+    :setup_proposed(approval) | :passed(approval) => approval
     :draft | :needs_trials | :in_review | :failed(_) | :withdrawn => none
   }
 }
 
 pub table Stage.label(self) -> Literal {
-  :draft        => "draft"
-  :needs_trials => "needs_trials"
-  :in_review    => "in_review"
-  :passed(_)    => "passed"
-  :failed(_)    => "failed"
-  :withdrawn    => "withdrawn"
+  :draft             => "draft"
+  :needs_trials      => "needs_trials"
+  :in_review         => "in_review"
+  :setup_proposed(_) => "setup_proposed"
+  :passed(_)         => "passed"
+  :failed(_)         => "failed"
+  :withdrawn         => "withdrawn"
 }
 
 // Who takes a step, by name, and when.
@@ -47,12 +55,16 @@ pub type Event =
   | trials_added
   | sent_back
   | trials_requested
+  | setup_proposed
+  | setup_agreed
+  | setup_declined
   | accepted
   | rejected
   | withdrawn
 
-pub type Verdict = accept | request_trials(Reason) | reject(Reason)
-pub data Reason { reason: Note }
+pub type Verdict = accept | request_trials(Reason) | propose_setup(Offer) | reject(Reason)
+pub data Reason is Json { reason: Note }
+pub data Offer { processors: List<Processors>, reason: Note }  // one count for each planned run
 pub Verdict is Json { tag = :member("verdict") }
 
 // `by` is none if the service took the step by itself.
@@ -72,8 +84,9 @@ pub type Group {
 
   // Nor does it get a new approval without them.
   claim every method {
-    if @stage.approval() is not none and @stage.approval() != (old @stage).approval() {
+    if @stage.approval() is some(approval) and approval != (old @stage).approval() {
       reach.supports(@plan.trials, @plan.runs)
+        and if approval.leaner is some(setup) { reach.supports(@plan.trials, setup.runs) }
     }
   }
 
@@ -135,11 +148,38 @@ pub fn Group.review(edit self, verdict: Verdict, is_round_open: Bool, signature:
       @stage = :needs_trials
       @record(:trials_requested, signature, reason)
     }
+    :propose_setup(offer) => {
+      @stage = :setup_proposed(price_offer(@plan, offer))
+      @record(:setup_proposed, signature, offer.reason)
+    }
     :reject(Reason { reason }) => {
       @stage = :failed(reason)
       @record(:rejected, signature, reason)
     }
   }
+}
+
+fn price_offer(planned: Plan, offer: Offer) -> Approval {
+  error.check(
+    offer.processors.size == planned.runs.size,
+    "give a processor count for each run",
+    code: "wrong_run_count",
+  )
+  runs = List.filled_by(planned.runs.size, at => Run {
+    ..planned.runs[at],
+    processors: offer.processors[at],
+  })
+
+  not_leaner = error.conflict("that isn't leaner than the plan", code: "not_leaner")
+  if runs == planned.runs { fail not_leaner }
+  for at, run in runs {
+    if run.processors > planned.runs[at].processors { fail not_leaner }
+  }
+
+  (estimated_hours, hours) =
+    (hours_for(planned.trials, planned.runs), hours_for(planned.trials, runs))
+  if hours > estimated_hours { fail not_leaner }
+  Approval { estimated_hours, leaner: Setup { runs, hours, reason: offer.reason } }
 }
 
 fn hours_for(trials: [Trial], runs: [Run]) -> Hours {
@@ -148,6 +188,18 @@ fn hours_for(trials: [Trial], runs: [Run]) -> Hours {
   :estimated(found) = estimate.assess(trials, runs)
     else fail error.conflict("that's too far from the trials to estimate", code: "out_of_reach")
   found.hours
+}
+
+pub fn Group.agree_to_setup(edit self, signature: Signature) {
+  :setup_proposed(approval) = @stage else fail wrong_stage(@stage)
+  @stage = :passed(approval)
+  @record(:setup_agreed, signature)
+}
+
+pub fn Group.decline_setup(edit self, reason: Note, signature: Signature) {
+  if @stage is not :setup_proposed(_) { fail wrong_stage(@stage) }
+  @record(:setup_declined, signature, reason)
+  @send_on(signature.at)
 }
 
 pub fn Group.withdraw(edit self, signature: Signature) {

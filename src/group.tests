@@ -1,4 +1,4 @@
-import ./samples { dft_plan, far_plan, signed, trial }
+import ./samples { dft_plan, far_plan, run, signed, trial }
 
 fn submitted(plan: Plan) -> Group {
   var group = Group(plan)
@@ -59,4 +59,40 @@ test "staff can't accept a group that's waiting for trials, nor reject it while 
   expect group.review(:reject(why), true, signed("sam")) fails error.Error { status: 409, .. }
   group.review(:reject(why), false, signed("sam"))
   expect group.stage is :failed(_)
+}
+
+fn offer(processors: List<Processors>) -> Verdict {
+  :propose_setup(Offer { processors, reason: "It scales badly." })
+}
+
+test "a leaner setup passes only if the applicant agrees" {
+  var group = submitted(dft_plan())
+  group.review(offer([32]), true, signed("sam"))
+  expect group.review(:accept, true, signed("sam")) fails error.Error { status: 409, .. }
+  group.decline_setup("We need the answers within a day.", signed("ann"))
+  expect group.stage is :in_review
+  expect group.agree_to_setup(signed("ann")) fails error.Error { status: 409, .. }
+
+  group.review(offer([64]), true, signed("sam"))
+  group.agree_to_setup(signed("ann"))
+  expect group.stage is :passed(approval)
+    and approval.estimated_hours == 1920
+    and approval.hours() == 1280
+}
+
+test "a setup has to be leaner, cover each run and be in reach of the trials" {
+  var group = submitted(Plan { ..dft_plan(), runs: [run(100, 128), run(100, 32)] })
+  refusals: List<(List<Processors>, Text)> = [
+    ([128, 32], "not_leaner"),
+    ([16, 33], "not_leaner"),
+    ([7, 32], "out_of_reach"),
+    ([32], "wrong_run_count"),
+  ]
+  for (processors, code) in refusals {
+    expect group.review(offer(processors), true, signed("sam")) fails error.Error(e)
+      and e.client_code() == code
+  }
+
+  group.review(offer([8, 32]), true, signed("sam"))
+  expect group.stage.approval()?.hours() == 72 + 96
 }

@@ -61,6 +61,7 @@ fn review(staff: TestClient, path: Str, number: Int, fields: Str) -> Reply {
 
 const accept = `"verdict":"accept"`
 const reject = `"verdict":"reject","reason":"The method can't describe this system."`
+const propose_32 = `"verdict":"propose_setup","processors":[32],"reason":"It scales badly."`
 const request_trials = `"verdict":"request_trials","reason":"Try a larger cluster."`
 
 test "only the administrator opens a round, and its hours are whole" with scenarios {
@@ -267,13 +268,35 @@ test "a verdict is refused if it's on old trials, or on the reviewer's own propo
   })
 }
 
+test "an applicant sees what a leaner setup would need, and declines or agrees" with scenarios {
+  with_server(() => {
+    (admin, ann) = (log_in("admin"), sign_up("ann"))
+    sam = appoint(admin, "sam", "support")
+    path = submit(ann, open_round(admin, 5000), [dft_plan()])
+    expect review(sam, path, 1, propose_32).text_at("stage") == "setup_proposed"
+    shown = ann.get(path)
+    expect shown.text_at("status") == "technical_review"
+    expect shown.int_at("groups.0.leaner_setup.hours") == 960
+    expect shown.int_at("groups.0.leaner_setup.estimate.runs.0.memory_mb_per_processor") == 300
+    expect sam.post("{path}/groups/1/agree", "").text_at("error") == "not_applicant"
+    expect ann.post("{path}/groups/1/decline", `{"reason":"Too slow."}`).text_at("stage")
+      == "in_review"
+
+    _ = review(sam, path, 1, propose_32)
+    expect ann.post("{path}/groups/1/agree", "").int_at("approved_hours") == 960
+  })
+}
+
 // Creates one applicant for the generated tests below, which find each route by themselves.
 fn set_up_customer(name: Str) -> Customer {
   (owner, spare, admin) = (sign_up(name), log_in(name), log_in("admin"))
   support = appoint(admin, "{name}-support", "support")
   round = open_round(admin, 5000)
   _ = write_draft(owner, round, [dft_plan()])
-  path = submit(owner, round, [far_plan(), dft_plan(), dft_plan()])
+  path = submit(owner, round, [far_plan()] + List.filled(4, dft_plan()))
+  for number in [4, 5] { _ = review(support, path, number, propose_32) }
+  _ = owner.post("{path}/groups/4/agree", "")
+  _ = owner.post("{path}/groups/5/decline", `{"reason":"That's too slow."}`)
   _ = review(support, path, 3, accept)
   _ = owner.post("{path}/groups/1/trials", trials_body(300))
   _ = owner.post("{path}/groups/2/withdraw", "")

@@ -4,9 +4,10 @@ import format
 import json { Json }
 import ./estimate
 import ./estimate_views { EstimateView }
-import ./group { Entry }
+import ./group { Entry, Setup }
 import ./plan { Plan }
 import ./proposal { Proposal, Status }
+import ./round { Machine }
 import ./state { State }
 
 pub data Summary is Json {
@@ -53,8 +54,16 @@ pub data GroupView is Json {
   plan: format.Flat<Plan>,
   estimate: EstimateView? = none,
   trials_needed: List<Text> = [],
+  leaner_setup: SetupView? = none,
   approved_hours: Int?,
   history: List<Entry>,
+}
+
+pub data SetupView is Json {
+  reason: Text,
+  processors: List<Int>,
+  hours: Int,
+  estimate: EstimateView? = none,
 }
 
 pub fn of_group(state: State, proposal: Proposal, at: Size) -> GroupView {
@@ -73,6 +82,20 @@ pub fn of_group(state: State, proposal: Proposal, at: Size) -> GroupView {
     :estimated(found) => view.estimate = estimate_views.of_estimate(found, plan.runs, machine)
     :needs_trials(gaps) =>
       view.trials_needed = gaps.map(gap => estimate_views.describe_gap(gap, plan.runs))
+  }
+
+  if group.stage.approval()?.leaner is some(setup) {
+    view.leaner_setup = of_setup(setup, plan, machine)
+  }
+
+  view
+}
+
+fn of_setup(setup: Setup, plan: Plan, machine: Machine) -> SetupView {
+  processors = setup.runs.map(run => Int(run.processors))
+  var view = SetupView { reason: setup.reason, processors, hours: setup.hours }
+  if estimate.assess(plan.trials, setup.runs) is :estimated(found) {
+    view.estimate = estimate_views.of_estimate(found, setup.runs, machine)
   }
 
   view
