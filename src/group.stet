@@ -25,6 +25,8 @@ pub type Stage =
   | passed(Approval)
   | failed(reason: Note)
   | withdrawn
+  | funded(Approval)
+  | not_funded(Approval, reason: Note)
 
 pub fn Stage.is_under_review(self) -> Bool {
   self is :needs_trials | :in_review | :setup_proposed(_)
@@ -32,7 +34,8 @@ pub fn Stage.is_under_review(self) -> Bool {
 
 pub fn Stage.approval(self) -> Approval? {
   match self {
-    :setup_proposed(approval) | :passed(approval) => approval
+    :setup_proposed(approval) | :passed(approval) | :funded(approval) | :not_funded(approval, _) =>
+      approval
     :draft | :needs_trials | :in_review | :failed(_) | :withdrawn => none
   }
 }
@@ -45,6 +48,8 @@ pub table Stage.label(self) -> Literal {
   :passed(_)         => "passed"
   :failed(_)         => "failed"
   :withdrawn         => "withdrawn"
+  :funded(_)         => "funded"
+  :not_funded(_, _)  => "not_funded"
 }
 
 // Who takes a step, by name, and when.
@@ -61,6 +66,8 @@ pub type Event =
   | accepted
   | rejected
   | withdrawn
+  | funded
+  | not_funded
 
 pub type Verdict = accept | request_trials(Reason) | propose_setup(Offer) | reject(Reason)
 pub data Reason is Json { reason: Note }
@@ -208,6 +215,22 @@ pub fn Group.withdraw(edit self, signature: Signature) {
   @record(:withdrawn, signature)
 }
 
+pub fn Group.fund(edit self, signature: Signature) {
+  :passed(approval) = @stage else fail not_passed(@stage)
+  @stage = :funded(approval)
+  @record(:funded, signature)
+}
+
+pub fn Group.leave_unfunded(edit self, reason: Note, signature: Signature) {
+  :passed(approval) = @stage else fail not_passed(@stage)
+  @stage = :not_funded(approval, reason)
+  @record(:not_funded, signature, reason)
+}
+
+pub fn Group.awarded_hours(self) -> Hours {
+  if @stage is :funded(approval) { approval.hours() } else { 0 }
+}
+
 fn Group.record(edit self, event: Event, signature: Signature, note: Note? = none) {
   @history.push(Entry { event, by: signature.by, at: signature.at, note })
 }
@@ -217,4 +240,8 @@ fn wrong_stage(stage: Stage) -> error.Error {
     "that can't be done while the group's stage is {stage.label()}",
     code: "wrong_stage",
   )
+}
+
+fn not_passed(stage: Stage) -> error.Error {
+  error.conflict("a group that's {stage.label()} isn't the panel's to decide", code: "not_passed")
 }

@@ -13,6 +13,7 @@ import server/saved_state
 import ./access
 import ./accounts
 import ./applicant_routes
+import ./panel_routes
 import ./review_routes
 import ./round_routes
 import ./staff_routes
@@ -27,6 +28,7 @@ fn add_routes(edit router: http.Router<Text>) {
   applicant_routes.add_routes(edit router)
   staff_routes.add_routes(edit router)
   review_routes.add_routes(edit router)
+  panel_routes.add_routes(edit router)
   router.health("/healthz", () => true)
 }
 

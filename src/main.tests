@@ -3,8 +3,9 @@ import json
 import server/access_test { Customer }
 import server/request_search
 import server/scenarios { Reply, TestClient, anonymous, as_user }
+import ./plan { Plan }
 import ./proposal { Draft, Plans }
-import ./samples { dft_plan, draft, far_plan }
+import ./samples { dft_plan, draft, far_plan, run }
 import ./units { MoleculeSize }
 
 fn with_server(scene: fn()) {
@@ -63,6 +64,17 @@ const accept = `"verdict":"accept"`
 const reject = `"verdict":"reject","reason":"The method can't describe this system."`
 const propose_32 = `"verdict":"propose_setup","processors":[32],"reason":"It scales badly."`
 const request_trials = `"verdict":"request_trials","reason":"Try a larger cluster."`
+
+const fund_first = `{"fund":[1]}`
+
+// Returns the path of a proposal that awaits the panel. Its first group has passed for 1,920 hours,
+// and its second has failed.
+fn reviewed(applicant: TestClient, support: TestClient, round: Str) -> Text {
+  path = submit(applicant, round, [dft_plan(), dft_plan()])
+  expect review(support, path, 1, accept).status() == 200
+  expect review(support, path, 2, reject).status() == 200
+  path
+}
 
 test "only the administrator opens a round, and its hours are whole" with scenarios {
   with_server(() => {
@@ -287,27 +299,69 @@ test "an applicant sees what a leaner setup would need, and declines or agrees" 
   })
 }
 
+test "the panel funds work that passed, up to the round's last hour" with scenarios {
+  with_server(() => {
+    (admin, ann) = (log_in("admin"), sign_up("ann"))
+    (sam, pat) = (appoint(admin, "sam", "support"), appoint(admin, "pat", "panel"))
+    round = open_round(admin, 3839)
+    (first, second) = (reviewed(ann, sam, round), reviewed(ann, sam, round))
+    expect pat.get("/rounds/{round}/proposals?status=awaiting_panel")
+        .int_at("items.1.fundable_hours")
+      == 1920
+    expect sam.post("{first}/decision", fund_first).text_at("error") == "wrong_duty"
+    expect pat.post("{reviewed(pat, sam, round)}/decision", fund_first).text_at("error")
+      == "own_proposal"
+    expect pat.post("{first}/decision", `{"fund":[1,2]}`).text_at("error") == "not_passed"
+    expect pat.post("{first}/decision", fund_first).int_at("awarded_hours") == 1920
+
+    expect pat.post("{second}/decision", fund_first).text_at("error") == "over_budget"
+    expect ann.get(second).text_at("status") == "awaiting_panel"
+    expect admin.put("/rounds/{round}/hours", `{"available_hours":1919}`).text_at("error")
+      == "over_budget"
+    _ = admin.put("/rounds/{round}/hours", `{"available_hours":3840}`)
+    expect pat.post("{second}/decision", fund_first).status() == 200
+    expect ann.get("/rounds/{round}").int_at("remaining_hours") == 0
+  })
+}
+
+// Sends one working request for each step of a technical review.
+fn take_every_step(applicant: TestClient, support: TestClient, round: Str) {
+  two_runs = Plan { ..dft_plan(), runs: [run(100, 128), run(200, 128)] }
+  path = submit(applicant, round, [two_runs, far_plan(), dft_plan()])
+  offer = `"verdict":"propose_setup","processors":[32,64],"reason":"It scales badly."`
+  replies = [
+    review(support, path, 1, request_trials),
+    applicant.post("{path}/groups/1/trials", trials_body(300)),
+    review(support, path, 1, offer),
+    applicant.post("{path}/groups/1/decline", `{"reason":"That's too slow."}`),
+    review(support, path, 1, offer),
+    applicant.post("{path}/groups/1/agree", ""),
+    applicant.post("{path}/groups/3/withdraw", ""),
+  ]
+
+  expect replies.all(reply => reply.status() == 200)
+}
+
 // Creates one applicant for the generated tests below, which find each route by themselves.
 fn set_up_customer(name: Str) -> Customer {
   (owner, spare, admin) = (sign_up(name), log_in(name), log_in("admin"))
   support = appoint(admin, "{name}-support", "support")
+  panel = appoint(admin, "{name}-panel", "panel")
   round = open_round(admin, 5000)
-  _ = write_draft(owner, round, [dft_plan()])
-  path = submit(owner, round, [far_plan()] + List.filled(4, dft_plan()))
-  for number in [4, 5] { _ = review(support, path, number, propose_32) }
-  _ = owner.post("{path}/groups/4/agree", "")
-  _ = owner.post("{path}/groups/5/decline", `{"reason":"That's too slow."}`)
-  _ = review(support, path, 3, accept)
-  _ = owner.post("{path}/groups/1/trials", trials_body(300))
-  _ = owner.post("{path}/groups/2/withdraw", "")
+  _ = panel.post("{reviewed(owner, support, round)}/decision", fund_first)
+  _ = reviewed(owner, support, round)
+  _ = owner.put(write_draft(owner, round, [dft_plan()]), json.encode(draft([far_plan()])))
+  _ = owner.delete(write_draft(owner, round, [dft_plan()]))
+  take_every_step(owner, support, round)
   Customer {
     people: [owner],
-    staff: [admin, support],
+    staff: [admin, support, panel],
     staff_only: [
       "POST /rounds",
       "PUT /rounds/:id/hours",
       "POST /rounds/:id/close",
       "/staff/*",
+      "POST /proposals/:id/decision",
       "POST /proposals/:id/groups/:number/review",
       "GET /rounds/:id/proposals",
     ],
@@ -327,5 +381,6 @@ test "each route keeps applicants apart" with scenarios {
 // This sends thousands of generated requests, and fails if one breaks a rule in state.stet, causes
 // a panic or gets a 500.
 test "no sequence of requests breaks a rule" (seed: request_search.Seed) with scenarios {
+  set_time_limit(5m)
   request_search.run(with_server, seed, set_up_customer)
 }

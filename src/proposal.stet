@@ -4,7 +4,7 @@ import json { Json }
 import server/store
 import ./group { Group, Signature }
 import ./plan { Plan }
-import ./units { Name }
+import ./units { Name, Note }
 
 pub const max_groups = 20
 
@@ -16,6 +16,8 @@ pub type Plans = List<Plan> where 1 <= it.size <= max_groups, "must have 1 to 20
 // The part of a proposal that its applicant writes.
 pub data Draft is Json { title: Name, science_case: ScienceCase, groups: Plans }
 
+pub data Decision { at: Moment, comment: Note? }
+
 pub type Proposal {
   pub readonly round_id: Text,
   pub readonly applicant_name: Text,
@@ -23,11 +25,12 @@ pub type Proposal {
   pub readonly science_case: ScienceCase,
   pub readonly groups: List<Group>,
   pub readonly submitted_at: Moment? = none,
+  pub readonly decision: Decision? = none,
 } where 1 <= groups.size <= max_groups
 
 pub Proposal is store.Row
 
-pub type Status = draft | technical_review | awaiting_panel | withdrawn
+pub type Status = draft | technical_review | awaiting_panel | decided | withdrawn
 pub Status is Json
 
 pub fn Proposal.new(round_id: Str, applicant_name: Str, draft: Draft) -> Proposal {
@@ -43,6 +46,7 @@ pub fn Proposal.new(round_id: Str, applicant_name: Str, draft: Draft) -> Proposa
 
 pub fn Proposal.status(self) -> Status {
   if @is_draft() { return :draft }
+  if @decision is not none { return :decided }
   if @groups.all(group => group.stage is :withdrawn) { return :withdrawn }
   if @groups.any(group => group.stage.is_under_review()) {
     :technical_review
@@ -84,4 +88,44 @@ pub fn Proposal.change_group(
 ) {
   if number > @groups.size { fail error.not_found() }
   change(edit @groups[number - 1])
+}
+
+// The panel names each group that passed technical review once, to fund it or to say why not.
+pub data Choices is Json {
+  fund: List<GroupNumber> = [],
+  decline: List<Declined> = [],
+  comment: Note? = none,
+}
+
+pub data Declined { group: GroupNumber, reason: Note }
+
+pub fn Proposal.decide(edit self, choices: Choices, signature: Signature) {
+  if @status() is not :awaiting_panel {
+    fail error.conflict("the proposal's status is {@status()}", code: "wrong_status")
+  }
+
+  var named = Set<Int>()
+  for number in choices.fund + choices.decline.map(declined => declined.group) {
+    error.check(number <= @groups.size, "there's no group {number}", code: "no_such_group")
+    error.check(not named.has(number), "group {number} is named twice", code: "repeated_group")
+    named.add(number)
+  }
+
+  for number in choices.fund { @groups[number - 1].fund(signature) }
+  for declined in choices.decline {
+    @groups[declined.group - 1].leave_unfunded(declined.reason, signature)
+  }
+
+  if @groups.find_where(group => group.stage is :passed(_)) is some(at) {
+    fail error.bad_request("fund group {at + 1}, or say why not", code: "undecided_group")
+  }
+
+  @decision = Decision { at: signature.at, comment: choices.comment }
+}
+
+pub fn Proposal.awarded_hours(self) -> Int { @groups.sum(group => Int(group.awarded_hours())) }
+
+// What the panel would award by funding every group that has passed so far.
+pub fn Proposal.fundable_hours(self) -> Int {
+  @groups.sum(group => if group.stage is :passed(approval) { Int(approval.hours()) } else { 0 })
 }

@@ -13,6 +13,9 @@ pub data Round {
   is_open: Bool = true,
 } where awarded_hours <= available_hours
 
+// The part of a round that the administrator sets.
+pub fn Round.terms(self) -> Round { Round { ..self, awarded_hours: 0 } }
+
 pub fn Round.remaining_hours(self) -> Hours { @available_hours - @awarded_hours }
 
 pub fn Round.set_available(edit self, hours: Hours) {
@@ -21,6 +24,21 @@ pub fn Round.set_available(edit self, hours: Hours) {
   }
 
   @available_hours = hours
+}
+
+pub fn Round.award(edit self, hours: Int) {
+  require hours >= 0
+  claim fails == (old @awarded_hours + hours > @available_hours)
+  claim if succeeds { @awarded_hours == old @awarded_hours + hours }
+
+  if hours > @remaining_hours() {
+    fail error.conflict(
+      "that needs {hours} hours, and the round has {@remaining_hours()} left",
+      code: "over_budget",
+    )
+  }
+
+  @awarded_hours += hours
 }
 
 pub fn Round.check_open(self) {

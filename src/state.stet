@@ -62,7 +62,10 @@ pub State is saved_state.Stored {
     admin_appoints = tx.role >= admin_role or duties.all_changes(before.duties, (_, _, _) => false)
     tx.guard_rule("only the administrator appoints staff", admin_appoints)
 
-    only_admin = tx.role >= admin_role or rounds.all_changes(before.rounds, (_, _, _) => false)
+    only_admin = tx.role >= admin_role or rounds.all_changes(before.rounds, (_, was, now) => {
+      was is some(old_round) and now is some(round) and round.terms() == old_round.terms()
+    })
+
     tx.guard_rule("only the administrator sets up a round", only_admin)
 
     duty = before.duties.get(tx.user_id)
@@ -88,6 +91,29 @@ pub State is saved_state.Stored {
     })
 
     tx.guard_rule("only support staff approve a group, and never their own", staff_approve)
+
+    panel_funds = proposals.all_changes(before.proposals, (_, was, now) => {
+      every_group(was, now, (old_group, group) => {
+        :funded(approval) = group.stage else return true
+        duty == :panel and now?.owner != tx.user_id and old_group?.stage == :passed(approval)
+      })
+    })
+
+    tx.guard_rule("only the panel funds, only work that passed, and never their own", panel_funds)
+
+    is_final = proposals.all_old_rows(before.proposals, row => contents(row).decision is none)
+    tx.guard_rule("a decided proposal never changes", is_final)
+
+    // A Round can't hold a total that's over what it has available.
+    awards_add_up = proposals.totals_match(
+      before.proposals,
+      key: row => contents(row).round_id,
+      amount: row => contents(row).awarded_hours(),
+      totals: rounds,
+      totals_before: before.rounds,
+      total: round => round.awarded_hours,
+    )
+    tx.guard_rule("a round's awarded hours are the sum of its awards", awards_add_up)
   }
 }
 

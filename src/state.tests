@@ -1,12 +1,14 @@
 // These tests break each rule in `State.rules` on purpose. The routes never do, so nothing else
 // would notice if a rule were weakened or removed.
+import ./proposal { Choices }
 import ./round { Machine }
 import ./samples { dft_plan, draft, signed }
+import ./units
 
 const spring = Round {
   name: "Spring",
   machine: Machine { processors: 4096, memory_mb_per_processor: 4000 },
-  available_hours: 1000,
+  available_hours: 5000,
 }
 
 // Returns the name of the rule that this edit breaks, or "" if it's allowed.
@@ -21,6 +23,9 @@ fn broken_rule(before: State, user_id: Str, make_edit: fn(edit State)) -> Text {
 test "only the administrator sets up a round" {
   expect broken_rule(State {}, "admin", state => state.rounds.put("spring", spring)) == ""
   expect broken_rule(State {}, "ann", state => state.rounds.put("spring", spring))
+    == "only the administrator sets up a round"
+  richer = Round { ..spring, available_hours: 9000 }
+  expect broken_rule(with_proposal(passed()), "pat", state => state.rounds.put("spring", richer))
     == "only the administrator sets up a round"
 }
 
@@ -73,4 +78,41 @@ test "only support staff approve a group, and never their own" {
 
   before.duties.put("ann", :support)
   expect broken_rule(before, "ann", state => state.proposals.put("p", approved)) == rule
+}
+
+// Saves the proposal as funded, and adds `counted` to its round's total.
+fn fund(edit state: State, counted: units.Hours) {
+  var proposal = passed()
+  proposal.decide(Choices { fund: [1] }, signed("pat")) catch _ { panic("it has passed") }
+  state.proposals.put("p", Private("ann", proposal))
+  state.rounds.put("spring", Round { ..spring, awarded_hours: counted })
+}
+
+test "only the panel funds, only work that passed, and never their own" {
+  var before = with_proposal(passed())
+  rule = "only the panel funds, only work that passed, and never their own"
+  expect broken_rule(before, "pat", state => fund(edit state, 1920)) == ""
+  expect broken_rule(before, "sam", state => fund(edit state, 1920)) == rule
+  expect broken_rule(
+    with_proposal(submitted()),
+    each("sam", "pat"),
+    state => fund(edit state, 1920),
+  ) != ""
+
+  before.duties.put("ann", :panel)
+  expect broken_rule(before, "ann", state => fund(edit state, 1920)) == rule
+}
+
+test "a round's awarded hours are the sum of its awards" {
+  expect broken_rule(with_proposal(passed()), "pat", state => fund(edit state, each(0, 1919, 1921)))
+    == "a round's awarded hours are the sum of its awards"
+}
+
+test "a decided proposal never changes" {
+  var before = with_proposal(passed())
+  fund(edit before, 1920)
+  expect broken_rule(before, "ann", state => {
+    state.proposals.remove("p")
+    state.rounds.put("spring", spring)
+  }) == "a decided proposal never changes"
 }

@@ -18,6 +18,8 @@ pub data Summary is Json {
   status: Status,
   submitted_at: Moment?,
   requested_hours: Int,
+  fundable_hours: Int,
+  awarded_hours: Int,
 }
 
 pub fn summary(id: Str, proposal: Proposal) -> Summary {
@@ -29,6 +31,8 @@ pub fn summary(id: Str, proposal: Proposal) -> Summary {
     status: proposal.status(),
     submitted_at: proposal.submitted_at,
     requested_hours: proposal.requested_hours(),
+    fundable_hours: proposal.fundable_hours(),
+    awarded_hours: proposal.awarded_hours(),
   }
 }
 
@@ -74,7 +78,11 @@ pub fn of_group(state: State, proposal: Proposal, at: Size) -> GroupView {
     stage: group.stage.label(),
     revision: group.revision(),
     plan: format.Flat(plan),
-    approved_hours: if group.stage is :passed(approval) { approval.hours() } else { none },
+    approved_hours: if group.stage.is_under_review() {
+      none
+    } else {
+      group.stage.approval()?.hours()
+    },
     history: group.history,
   }
 

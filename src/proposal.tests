@@ -1,0 +1,66 @@
+import ./group { Offer, Reason }
+import ./samples { dft_plan, draft, signed }
+
+// Groups 1 and 2 have passed, for 1,920 and 960 hours. Group 3 has failed, and 4 is withdrawn.
+fn reviewed() -> Proposal {
+  var proposal = Proposal("spring", "ann", draft(List.filled(4, dft_plan())))
+  proposal.submit(signed("ann"))
+  proposal.change_group(1, group => group.review(:accept, true, signed("sam")))
+  proposal.change_group(2, group => {
+    group.review(
+      :propose_setup(Offer { processors: [32], reason: "Wasteful." }),
+      true,
+      signed("sam"),
+    )
+    group.agree_to_setup(signed("ann"))
+  })
+
+  proposal.change_group(
+    3,
+    group => group.review(:reject(Reason { reason: "No." }), true, signed("sam")),
+  )
+  proposal.change_group(4, group => group.withdraw(signed("ann")))
+  proposal
+}
+
+fn choices(fund: List<GroupNumber>, decline: [GroupNumber]) -> Choices {
+  Choices { fund, decline: decline.map(group => Declined { group, reason: "Less novel." }) }
+}
+
+// Returns the code that the choices are refused with, or else the hours that they award.
+fn outcome(take proposal: Proposal, chosen: Choices) -> Text {
+  proposal.decide(chosen, signed("pat")) catch e { return e.client_code() }
+  "{proposal.awarded_hours()}"
+}
+
+test "the panel funds each group that passed in full, or not at all" {
+  expect outcome(reviewed(), choices([2, 1], [])) == "2880"
+  expect outcome(reviewed(), choices([2], [1])) == "960"
+  expect outcome(reviewed(), choices([], [1, 2])) == "0"
+}
+
+test "the panel can't fund a group that failed or was withdrawn" {
+  expect outcome(reviewed(), choices([1, 2, each(3, 4)], [])) == "not_passed"
+  expect outcome(reviewed(), choices([1, 2, 5], [])) == "no_such_group"
+}
+
+test "the panel has to decide each group that passed exactly once" {
+  expect outcome(reviewed(), choices([1], [])) == "undecided_group"
+  expect outcome(reviewed(), choices([1, 1, 2], [])) == "repeated_group"
+  expect outcome(reviewed(), choices([1, 2], [2])) == "repeated_group"
+}
+
+test "the panel decides once, and only after the technical review" {
+  var early = Proposal("spring", "ann", draft([dft_plan()]))
+  expect outcome(early, choices([], [])) == "wrong_status"
+  early.submit(signed("ann"))
+  expect outcome(early, choices([1], [])) == "wrong_status"
+
+  var decided = reviewed()
+  decided.decide(choices([1], [2]), signed("pat"))
+  expect outcome(decided, choices([2], [])) == "wrong_status"
+  expect decided.change_group(
+    each(1, 2),
+    group => group.withdraw(signed("ann")),
+  ) fails error.Error { status: 409, .. }
+}
