@@ -32,6 +32,10 @@ pub fn Stage.is_under_review(self) -> Bool {
   self is :needs_trials | :in_review | :setup_proposed(_)
 }
 
+pub fn Stage.is_final(self) -> Bool {
+  self is :failed(_) | :withdrawn | :funded(_) | :not_funded(_, _)
+}
+
 pub fn Stage.approval(self) -> Approval? {
   match self {
     :setup_proposed(approval) | :passed(approval) | :funded(approval) | :not_funded(approval, _) =>

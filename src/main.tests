@@ -342,6 +342,24 @@ fn take_every_step(applicant: TestClient, support: TestClient, round: Str) {
   expect replies.all(reply => reply.status() == 200)
 }
 
+test "the applicant gets a letter once the panel has decided, and no other applicant does"
+    with scenarios {
+  with_server(() => {
+    (admin, ann) = (log_in("admin"), sign_up("ann"))
+    path = reviewed(ann, appoint(admin, "sam", "support"), open_round(admin, 5000))
+    expect ann.get("{path}/letter").status() == 404
+
+    decided = appoint(admin, "pat", "panel").post("{path}/decision", fund_first)
+    letter = ann.get("{path}/letter")
+    expect letter.body == decided.body
+    expect letter.int_at("requested_hours") == 6000 and letter.int_at("awarded_hours") == 1920
+    expect letter.int_at("groups.0.differences.0.hours") == -1080
+    expect letter.text_at("groups.1.differences.0.cause") == "failed_review"
+    expect ann.get("{path}/letter.txt").contains("6,000 processor hours, and are awarded 1,920.")
+    expect sign_up("bo").get("{path}/letter.txt").status() == 404
+  })
+}
+
 // Creates one applicant for the generated tests below, which find each route by themselves.
 fn set_up_customer(name: Str) -> Customer {
   (owner, spare, admin) = (sign_up(name), log_in(name), log_in("admin"))

@@ -1,14 +1,17 @@
-// The routes by which the science panel funds a proposal.
+// The routes by which the science panel funds a proposal, and its letter is read.
+import error
 import server/http { Request, Response, SignedIn }
 import server/verbs { Verbs }
 import ./access
 import ./accounts
-import ./proposal { Choices }
-import ./state { database }
-import ./views
+import ./letter { Letter }
+import ./proposal { Choices, Proposal }
+import ./state { database, State }
 
 pub fn add_routes(edit router: http.Router<Text>) {
   router.write("POST /proposals/:id/decision", decide)
+  router.read("GET /proposals/:id/letter", show_letter)
+  router.read("GET /proposals/:id/letter.txt", print_letter)
 }
 
 // The proposal and the round's total are saved together, or neither is.
@@ -21,6 +24,22 @@ fn decide(caller: SignedIn<Text>, request: Request, id: Str, choices: Choices) -
     var round = state.round_of(proposal)
     round.award(proposal.awarded_hours())
     state.rounds.put(proposal.round_id, round)
-    http.json_of(200, views.summary(id, proposal))
+    http.json_of(200, letter_for(state, proposal))
   })
+}
+
+fn show_letter(caller: SignedIn<Text>, request: Request, id: Str) -> Letter {
+  database.read(
+    request,
+    state => letter_for(state, access.proposal(state, access.viewer_for(state, caller), id)),
+  )
+}
+
+fn print_letter(caller: SignedIn<Text>, request: Request, id: Str) -> Response {
+  http.text(200, show_letter(caller, request, id).as_text())
+}
+
+fn letter_for(state: State, proposal: Proposal) -> Letter {
+  letter.write(proposal, state.round_of(proposal).name)
+    else fail error.not_found("the panel hasn't decided")
 }

@@ -1,0 +1,148 @@
+// The award letter, as data and as plain text.
+import json { Json }
+import time
+import ./award { Cause, Difference }
+import ./group { Group }
+import ./plan { Run }
+import ./proposal { Proposal }
+
+pub data Letter is Json {
+  round: Text,
+  applicant: Text,
+  title: Text,
+  decided_at: Moment,
+  requested_hours: Int,
+  awarded_hours: Int,
+  groups: List<Section>,
+  comment: Text?,
+}
+
+pub data Section {
+  name: Text,
+  requested_hours: Int,
+  awarded_hours: Int,
+  funded_runs: List<Run>,
+  differences: List<Line>,
+}
+
+pub data Line { cause: Text, hours: Int, explanation: Text }
+
+// Returns none until the panel has decided.
+pub fn write(proposal: Proposal, round_name: Str) -> Letter? {
+  claim (result is none) == (proposal.decision is none)
+  claim if result is some(letter) {
+    letter.groups.size == proposal.groups.size
+      and letter.awarded_hours == proposal.awarded_hours()
+      and letter.requested_hours == proposal.requested_hours()
+      and letter.requested_hours
+          + letter.groups.sum(section => section.differences.sum(line => line.hours))
+        == letter.awarded_hours
+  }
+
+  decision = try proposal.decision
+  Letter {
+    round: round_name,
+    applicant: proposal.applicant_name,
+    title: proposal.title,
+    decided_at: decision.at,
+    requested_hours: proposal.requested_hours(),
+    awarded_hours: proposal.awarded_hours(),
+    groups: proposal.groups.map(group => section_for(group)),
+    comment: decision.comment,
+  }
+}
+
+fn section_for(group: Group) -> Section {
+  claim result.requested_hours == group.plan.requested_hours
+    and result.awarded_hours == group.awarded_hours()
+  claim result.requested_hours + result.differences.sum(line => line.hours) == result.awarded_hours
+
+  Section {
+    name: group.plan.name,
+    requested_hours: group.plan.requested_hours,
+    awarded_hours: group.awarded_hours(),
+    funded_runs: if group.stage is :funded(approval) {
+      approval.leaner?.runs else group.plan.runs
+    } else {
+      []
+    },
+    differences: award.differences(group).map(difference => {
+      (cause, explanation) = explain(difference.cause, group.plan.runs)
+      Line { cause, hours: difference.hours, explanation }
+    }),
+  }
+}
+
+fn explain(cause: Cause, planned: [Run]) -> (Text, Text) {
+  match cause {
+    :benchmarks(estimated) =>
+      ("benchmarks", "Your benchmarks put the planned runs at {hours(estimated)}.")
+    :leaner_setup(setup) => {
+      moves = processor_changes(planned, setup.runs).join("; ")
+      (
+        "leaner_setup",
+        "You agreed to a leaner setup ({moves}). Support staff wrote: {setup.reason}",
+      )
+    }
+    :failed_review(reason) =>
+      ("failed_review", "It failed technical review. Support staff wrote: {reason}")
+    :withdrawn => ("withdrawn", "You withdrew it.")
+    :not_funded(reason) => ("not_funded", "The panel chose not to fund it, and wrote: {reason}")
+  }
+}
+
+fn processor_changes(planned: [Run], leaner: [Run]) -> List<Text> {
+  var changes = List<Text>()
+  for at, run in planned {
+    now = leaner[at].processors
+    if now != run.processors {
+      changes.push("\"{run.name}\" on {processors(now)} instead of {run.processors.with_commas()}")
+    }
+  }
+
+  changes
+}
+
+pub fn Letter.as_text(self) -> Text {
+  var lines: List<Text> = [
+    "{@round}, {time.date(@decided_at)}",
+    "",
+    "Dear {@applicant},",
+    "",
+    "The science panel has considered \"{@title}\".",
+    "You requested {hours(@requested_hours)}, and are awarded {@awarded_hours.with_commas()}.",
+  ]
+
+  for at, section in @groups {
+    lines.extend([
+      "",
+      "Group {at + 1}: {section.name}",
+      amount(section.requested_hours.with_commas(), "Requested"),
+    ])
+    for line in section.differences {
+      sign = if line.hours > 0 { "+" } else { "" }
+      lines.push(amount("{sign}{line.hours.with_commas()}", line.explanation))
+    }
+
+    lines.push(amount(section.awarded_hours.with_commas(), "Awarded"))
+    for run in section.funded_runs {
+      lines.push(
+        amount(
+          "",
+          "{run.count.with_commas()} x \"{run.name}\", size {run.size.with_commas()}, on {processors(run.processors)}",
+        )
+      )
+    }
+  }
+
+  if @comment is some(comment) { lines.extend(["", "The panel adds: {comment}"]) }
+  lines.join("\n") + "\n"
+}
+
+fn amount(figure: Str, words: Str) -> Text { "{figure.pad_start(14)}  {words}" }
+fn hours(count: Int) -> Text { counted(count, "processor hour") }
+fn processors(count: Int) -> Text { counted(count, "processor") }
+
+fn counted(count: Int, noun: Str) -> Text {
+  "{count.with_commas()} {noun}{if count == 1 { "" } else { "s" }}"
+}

@@ -1,0 +1,95 @@
+import ./group { Offer, Reason }
+import ./plan { Plan }
+import ./proposal { Choices, Declined }
+import ./samples { dft_plan, draft, run, signed }
+import ./units { Hours }
+
+fn plan_for(name: Str, requested_hours: Hours) -> Plan {
+  Plan { ..dft_plan(), name, requested_hours }
+}
+
+fn every_outcome() -> Proposal {
+  two_runs = [run(100, 128, count: 10), run(200, 16)]
+  var proposal = Proposal("spring", "ann", draft([
+    plan_for("Exact", 1_920),
+    plan_for("Too few", 1_000),
+    Plan { ..plan_for("Wasteful", 3_000), runs: two_runs },
+    plan_for("Unsound", 500),
+    plan_for("Dropped", 600),
+    plan_for("Routine", 700),
+  ]))
+
+  proposal.submit(signed("ann"))
+  for number in [1, 2, 6] {
+    proposal.change_group(number, group => group.review(:accept, true, signed("sam")))
+  }
+
+  proposal.change_group(3, group => {
+    group.review(
+      :propose_setup(Offer { processors: [32, 16], reason: "It scales badly." }),
+      true,
+      signed("sam"),
+    )
+    group.agree_to_setup(signed("ann"))
+  })
+
+  proposal.change_group(
+    4,
+    group => group.review(:reject(Reason { reason: "Wrong method." }), true, signed("sam")),
+  )
+  proposal.change_group(5, group => group.withdraw(signed("ann")))
+  proposal
+}
+
+test "the letter explains each kind of difference" {
+  var proposal = every_outcome()
+  expect write(proposal, "Spring") is none
+
+  decline: List<Declined> = [Declined { group: 6, reason: "It's been done." }]
+  proposal.decide(Choices { fund: [1, 2, 3], decline, comment: "Good luck." }, signed("pat"))
+  expect write(proposal, "Spring")?.as_text() == """
+    Spring, 1970-01-01
+
+    Dear ann,
+
+    The science panel has considered "Catalysts".
+    You requested 7,720 processor hours, and are awarded 5,440.
+
+    Group 1: Exact
+             1,920  Requested
+             1,920  Awarded
+                    10 x "size 100", size 100, on 128 processors
+
+    Group 2: Too few
+             1,000  Requested
+              +920  Your benchmarks put the planned runs at 1,920 processor hours.
+             1,920  Awarded
+                    10 x "size 100", size 100, on 128 processors
+
+    Group 3: Wasteful
+             3,000  Requested
+              -440  Your benchmarks put the planned runs at 2,560 processor hours.
+              -960  You agreed to a leaner setup ("size 100" on 32 processors instead of 128). Support staff wrote: It scales badly.
+             1,600  Awarded
+                    10 x "size 100", size 100, on 32 processors
+                    1 x "size 200", size 200, on 16 processors
+
+    Group 4: Unsound
+               500  Requested
+              -500  It failed technical review. Support staff wrote: Wrong method.
+                 0  Awarded
+
+    Group 5: Dropped
+               600  Requested
+              -600  You withdrew it.
+                 0  Awarded
+
+    Group 6: Routine
+               700  Requested
+              -700  The panel chose not to fund it, and wrote: It's been done.
+                 0  Awarded
+
+    The panel adds: Good luck.
+
+    """
+}
