@@ -101,11 +101,31 @@ pub type Group {
     }
   }
 
+  // It's only funded once it has passed, and then for just what was approved.
+  claim every method {
+    if @stage is :funded(approval) { old @stage == :passed(approval) or old @stage == @stage }
+  }
+
+  // So that holds over many steps too, a failure is as final as the panel's decision.
+  claim every method {
+    if old @stage is :failed(_) | :withdrawn | :funded(_) | :not_funded(_, _) {
+      @stage == old @stage
+    }
+  }
+
+  // The request that the letter is set against stays as it was submitted.
+  claim every method {
+    @plan.runs == old @plan.runs and @plan.requested_hours == old @plan.requested_hours
+  }
+
 pub Group is store.Row
 
 pub fn Group.new(take plan: Plan) -> Group { Group { plan } }
 
 pub fn Group.submit(edit self, signature: Signature) {
+  claim if old @stage is :draft { succeeds and @stage is :in_review | :needs_trials } else { fails }
+  claim if succeeds and not reach.supports(@plan.trials, @plan.runs) { @stage is :needs_trials }
+
   if @stage is not :draft { fail wrong_stage(@stage) }
   @record(:submitted, signature)
   @send_on(signature.at)
@@ -113,6 +133,8 @@ pub fn Group.submit(edit self, signature: Signature) {
 
 // Trials are never removed or replaced once they're submitted, so bad timings can't be hidden.
 pub fn Group.add_trials(edit self, trials: [Trial], signature: Signature) {
+  claim if succeeds and not reach.supports(@plan.trials, @plan.runs) { @stage is :needs_trials }
+
   if @stage is not :needs_trials { fail wrong_stage(@stage) }
   if @plan.trials.size + trials.size > plan.max_trials {
     fail error.conflict("a group can have {plan.max_trials} trials", code: "too_many_trials")
@@ -125,7 +147,7 @@ pub fn Group.add_trials(edit self, trials: [Trial], signature: Signature) {
 
 // Sends the group to the staff if its runs can be estimated, and otherwise back for another trial.
 fn Group.send_on(edit self, now: Moment) {
-  claim if not reach.supports(@plan.trials, @plan.runs) { @stage is :needs_trials }
+  require not @stage.is_final()
 
   match estimate.assess(@plan.trials, @plan.runs) {
     :estimated(_) => @stage = :in_review
@@ -232,6 +254,12 @@ pub fn Group.leave_unfunded(edit self, reason: Note, signature: Signature) {
 }
 
 pub fn Group.awarded_hours(self) -> Hours {
+  claim result == match @stage {
+    :funded(Approval { leaner: some(setup), .. }) => setup.hours
+    :funded(approval) => approval.estimated_hours
+    else => 0
+  }
+
   if @stage is :funded(approval) { approval.hours() } else { 0 }
 }
 

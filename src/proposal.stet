@@ -16,7 +16,7 @@ pub type Plans = List<Plan> where 1 <= it.size <= max_groups, "must have 1 to 20
 // The part of a proposal that its applicant writes.
 pub data Draft is Json { title: Name, science_case: ScienceCase, groups: Plans }
 
-pub data Decision { at: Moment, comment: Note? }
+pub data Decision { at: Moment, awarded_hours: Size, comment: Note? }
 
 pub type Proposal {
   pub readonly round_id: Text,
@@ -27,6 +27,12 @@ pub type Proposal {
   pub readonly submitted_at: Moment? = none,
   pub readonly decision: Decision? = none,
 } where 1 <= groups.size <= max_groups
+  // A decision settles every group, and awards the hours of those that it funds.
+  claim if @decision is some(decision) {
+    @submitted_at is not none
+      and @groups.all(group => group.stage.is_final())
+      and decision.awarded_hours == @groups.sum(group => Int(group.awarded_hours()))
+  }
 
 pub Proposal is store.Row
 
@@ -48,11 +54,8 @@ pub fn Proposal.status(self) -> Status {
   if @is_draft() { return :draft }
   if @decision is not none { return :decided }
   if @groups.all(group => group.stage is :withdrawn) { return :withdrawn }
-  if @groups.any(group => group.stage.is_under_review()) {
-    :technical_review
-  } else {
-    :awaiting_panel
-  }
+  is_reviewed = @groups.all(group => group.stage is :passed(_) or group.stage.is_final())
+  if is_reviewed { :awaiting_panel } else { :technical_review }
 }
 
 pub fn Proposal.is_draft(self) -> Bool { @submitted_at is none }
@@ -73,6 +76,10 @@ pub fn Proposal.redraft(edit self, draft: Draft) {
 }
 
 pub fn Proposal.submit(edit self, signature: Signature) {
+  claim if succeeds {
+    every group in @groups { group.stage is :in_review | :needs_trials }
+  }
+
   @check_draft()
   @submitted_at = signature.at
   for edit group in @groups { group.submit(signature) }
@@ -87,6 +94,10 @@ pub fn Proposal.change_group(
   change: fn(edit Group) fails error.Error,
 ) {
   if number > @groups.size { fail error.not_found() }
+  if @decision is not none {
+    fail error.conflict("the panel has decided", code: "decided")
+  }
+
   change(edit @groups[number - 1])
 }
 
@@ -100,6 +111,8 @@ pub data Choices is Json {
 pub data Declined { group: GroupNumber, reason: Note }
 
 pub fn Proposal.decide(edit self, choices: Choices, signature: Signature) {
+  claim if succeeds { are_decided_from(old @groups, @groups) }
+
   if @status() is not :awaiting_panel {
     fail error.conflict("the proposal's status is {@status()}", code: "wrong_status")
   }
@@ -111,8 +124,15 @@ pub fn Proposal.decide(edit self, choices: Choices, signature: Signature) {
     named.add(number)
   }
 
-  for number in choices.fund { @groups[number - 1].fund(signature) }
+  for number in choices.fund {
+    invariant are_decided_from(old @groups, @groups)
+
+    @groups[number - 1].fund(signature)
+  }
+
   for declined in choices.decline {
+    invariant are_decided_from(old @groups, @groups)
+
     @groups[declined.group - 1].leave_unfunded(declined.reason, signature)
   }
 
@@ -120,10 +140,21 @@ pub fn Proposal.decide(edit self, choices: Choices, signature: Signature) {
     fail error.bad_request("fund group {at + 1}, or say why not", code: "undecided_group")
   }
 
-  @decision = Decision { at: signature.at, comment: choices.comment }
+  awarded_hours = @groups.sum(group => Int(group.awarded_hours()))
+  @decision = Decision { at: signature.at, awarded_hours, comment: choices.comment }
 }
 
-pub fn Proposal.awarded_hours(self) -> Int { @groups.sum(group => Int(group.awarded_hours())) }
+// Only groups that had passed have moved, and they've kept their approvals.
+spec fn are_decided_from(before: [Group], after: [Group]) -> Bool {
+  after.size == before.size and every at, group in after {
+    group.plan.runs == before[at].plan.runs and match group.stage {
+      :funded(approval) | :not_funded(approval, _) if before[at].stage == :passed(approval) => true
+      else => group.stage == before[at].stage
+    }
+  }
+}
+
+pub fn Proposal.awarded_hours(self) -> Int { @decision?.awarded_hours else 0 }
 
 // What the panel would award by funding every group that has passed so far.
 pub fn Proposal.fundable_hours(self) -> Int {

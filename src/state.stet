@@ -60,13 +60,15 @@ pub State is saved_state.Stored {
     State { duties, rounds, proposals } = after
 
     admin_appoints = tx.role >= admin_role or duties.all_changes(before.duties, (_, _, _) => false)
-    tx.guard_rule("only the administrator appoints staff", admin_appoints)
+    kept_admin_appoints = tx.keeps_rule("only the administrator appoints staff", admin_appoints)
+    proved require kept_admin_appoints
 
     only_admin = tx.role >= admin_role or rounds.all_changes(before.rounds, (_, was, now) => {
       was is some(old_round) and now is some(round) and round.terms() == old_round.terms()
     })
 
-    tx.guard_rule("only the administrator sets up a round", only_admin)
+    kept_only_admin = tx.keeps_rule("only the administrator sets up a round", only_admin)
+    proved require kept_only_admin
 
     duty = before.duties.get(tx.user_id)
     only_own = proposals.all_changes(
@@ -79,7 +81,8 @@ pub State is saved_state.Stored {
       },
     )
 
-    tx.guard_rule("an applicant can change only their own proposals", only_own)
+    kept_only_own = tx.keeps_rule("an applicant can change only their own proposals", only_own)
+    proved require kept_only_own
 
     staff_approve = proposals.all_changes(before.proposals, (_, was, now) => {
       (duty == :support and now?.owner != tx.user_id)
@@ -90,30 +93,40 @@ pub State is saved_state.Stored {
         })
     })
 
-    tx.guard_rule("only support staff approve a group, and never their own", staff_approve)
+    kept_staff_approve =
+      tx.keeps_rule("only support staff approve a group, and never their own", staff_approve)
+    proved require kept_staff_approve
 
     panel_funds = proposals.all_changes(before.proposals, (_, was, now) => {
       every_group(was, now, (old_group, group) => {
         :funded(approval) = group.stage else return true
-        duty == :panel and now?.owner != tx.user_id and old_group?.stage == :passed(approval)
+        old_group?.stage == group.stage
+          or (duty == :panel and now?.owner != tx.user_id and old_group?.stage == :passed(approval))
       })
     })
 
-    tx.guard_rule("only the panel funds, only work that passed, and never their own", panel_funds)
+    kept_panel_funds =
+      tx.keeps_rule("only the panel funds, only work that passed, and never their own", panel_funds)
+    proved require kept_panel_funds
 
     is_final = proposals.all_old_rows(before.proposals, row => contents(row).decision is none)
-    tx.guard_rule("a decided proposal never changes", is_final)
+    kept_is_final = tx.keeps_rule("a decided proposal never changes", is_final)
+    proved require kept_is_final
 
-    // A Round can't hold a total that's over what it has available.
+    // A Round can't hold a total that's over what it has available. A row can always be read as its
+    // owner, but the proof of a total can't follow the `panic` in `contents`, so this reads it
+    // here.
     awards_add_up = proposals.totals_match(
       before.proposals,
-      key: row => contents(row).round_id,
-      amount: row => contents(row).awarded_hours(),
+      key: row => row.read(private_rows.read_as(row.owner))?.round_id else "",
+      amount: row => row.read(private_rows.read_as(row.owner))?.awarded_hours() else 0,
       totals: rounds,
       totals_before: before.rounds,
       total: round => round.awarded_hours,
     )
-    tx.guard_rule("a round's awarded hours are the sum of its awards", awards_add_up)
+    kept_awards_add_up =
+      tx.keeps_rule("a round's awarded hours are the sum of its awards", awards_add_up)
+    proved require kept_awards_add_up
   }
 }
 
