@@ -1,8 +1,10 @@
 // These tests run the real server on a simulated network, disk and clock.
 import json
+import tasks
 import server/access_test { Customer }
 import server/request_search
 import server/scenarios { Reply, TestClient, anonymous, as_user }
+import server/two_worlds
 import ./plan { Plan }
 import ./proposal { Draft, Plans }
 import ./samples { dft_plan, draft, far_plan, run }
@@ -321,6 +323,89 @@ test "the panel funds work that passed, up to the round's last hour" with scenar
     _ = admin.put("/rounds/{round}/hours", `{"available_hours":3840}`)
     expect pat.post("{second}/decision", fund_first).status() == 200
     expect ann.get("/rounds/{round}").int_at("remaining_hours") == 0
+  })
+}
+
+// `simulate(only: [])` runs many times with no faults, and changes the order of the server's tasks.
+test "panel members who decide at once can't overspend the round, or fund a proposal twice"
+    with scenarios {
+  with_server(() => {
+    (admin, ann) = (log_in("admin"), sign_up("ann"))
+    (sam, pat, pia) = (
+      appoint(admin, "sam", "support"),
+      appoint(admin, "pat", "panel"),
+      appoint(admin, "pia", "panel"),
+    )
+    round = open_round(admin, 4000)
+    paths = List.filled_by(3, _ => reviewed(ann, sam, round))
+    statuses = simulate(only: [], () => tasks.map_index(6, i => {
+      (if i < 3 { pat } else { pia }).post("{paths[i % 3]}/decision", fund_first).status()
+    }))
+
+    expect statuses.sorted() == [200, 200, 409, 409, 409, 409]
+    expect paths.sum(path => ann.get(path).int_at("awarded_hours")) == 3840
+    expect ann.get("/rounds/{round}").int_at("awarded_hours") == 3840
+  })
+}
+
+test "of an award and a cut or a withdrawal that race, only one is saved" with scenarios {
+  with_server(() => {
+    (admin, ann) = (log_in("admin"), sign_up("ann"))
+    (sam, pat) = (appoint(admin, "sam", "support"), appoint(admin, "pat", "panel"))
+    round = open_round(admin, 4000)
+    (path, is_cut) = (reviewed(ann, sam, round), each(true, false))
+    statuses = simulate(only: [], () => tasks.map_index(2, i => {
+      if i == 0 { return pat.post("{path}/decision", fund_first).status() }
+      if is_cut {
+        return admin.put("/rounds/{round}/hours", `{"available_hours":1000}`).status()
+      }
+
+      ann.post("{path}/groups/1/withdraw", "").status()
+    }))
+
+    expect statuses.sorted() == [200, 409]
+    expect ann.get("/rounds/{round}").int_at("awarded_hours")
+      == if statuses[0] == 200 { 1920 } else { 0 }
+  })
+}
+
+// Each run has a different fault: a crash, a power loss, a full disk or a failed sync.
+test "whatever fails, an acknowledged award is kept and a retry doesn't count it twice"
+    with scenarios {
+  with_server(() => {
+    (admin, ann) = (log_in("admin"), sign_up("ann"))
+    (sam, round) = (appoint(admin, "sam", "support"), open_round(admin, 5000))
+    pat = appoint(admin, "pat", "panel").with_header("idempotency-key", "first")
+    path = reviewed(ann, sam, round)
+    reply = simulate(() => pat.post("{path}/decision", fund_first))
+    if reply.end is :status(200) { expect ann.get("{path}/letter").body == reply.body }
+    expect ann.get("/rounds/{round}").int_at("awarded_hours")
+      == ann.get(path).int_at("awarded_hours")
+
+    expect pat.post("{path}/decision", fund_first).status() == 200
+    expect ann.get("/rounds/{round}").int_at("awarded_hours") == 1920
+  })
+}
+
+// This runs in two worlds, and Ann writes her draft in only one. The others then try every route.
+test "nobody else can tell that Ann has a draft" with scenarios {
+  two_worlds.run(with_server, worlds => {
+    (admin, ann, bo) = (log_in("admin"), sign_up("ann"), sign_up("bo"))
+    (sam, round) = (appoint(admin, "sam", "support"), open_round(admin, 5000))
+    body = json.encode(draft([dft_plan()]))
+    created = worlds.secretly(owner: ann, outsiders: [bo, sam, anonymous()], () => {
+      ann.post("/rounds/{round}/proposals", body)
+    })
+
+    // These writes have bodies that the test can't make up by itself.
+    path = "/proposals/{created.text_at("id")}"
+    for outsider in [bo, sam] {
+      _ = outsider.put(path, body)
+      _ = outsider.post("{path}/groups/1/trials", trials_body(300))
+      _ = outsider.post("{path}/groups/1/agree", "")
+      _ = outsider.post("{path}/groups/1/decline", `{"reason":"No."}`)
+      _ = outsider.post("{path}/groups/1/review", `{"revision":0,"verdict":"accept"}`)
+    }
   })
 }
 
