@@ -15,8 +15,8 @@ import ./views { ProposalView, Summary }
 
 const max_proposals_per_round = 100
 
-// Enough for a draft that's at every limit.
-const whole_draft = http.Options { max_body: 4_000_000, cpu: 2s }
+// Enough for a draft that's at every limit, even with each character escaped.
+const whole_draft = http.Options { max_body: 6_000_000, cpu: 2s }
 
 pub fn add_routes(edit router: http.Router<Text>) {
   router.read("GET /proposals", list_own)

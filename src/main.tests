@@ -6,7 +6,7 @@ import server/request_search
 import server/scenarios { Reply, TestClient, anonymous, as_user }
 import server/two_worlds
 import ./plan { Plan }
-import ./proposal { Draft, Plans }
+import ./proposal { Choices, Declined, Draft, Plans }
 import ./samples { dft_plan, draft, far_plan, run }
 import ./units { MoleculeSize }
 
@@ -323,6 +323,19 @@ test "the panel funds work that passed, up to the round's last hour" with scenar
     _ = admin.put("/rounds/{round}/hours", `{"available_hours":3840}`)
     expect pat.post("{second}/decision", fund_first).status() == 200
     expect ann.get("/rounds/{round}").int_at("remaining_hours") == 0
+  })
+}
+
+test "the panel can decline twenty groups with the longest reasons" with scenarios {
+  with_server(() => {
+    (admin, ann) = (log_in("admin"), sign_up("ann"))
+    (sam, pat) = (appoint(admin, "sam", "support"), appoint(admin, "pat", "panel"))
+    path = submit(ann, open_round(admin, 0), List.filled(20, dft_plan()))
+    for number in 1..=20 { _ = review(sam, path, number, accept) }
+    decline = List.filled_by(20, at => Declined { group: at + 1, reason: "𝛼".repeat(2000) })
+    expect pat.post("{path}/decision", json.encode(Choices { decline })).int_at("awarded_hours")
+      == 0
+    expect ann.get(path).text_at("status") == "decided"
   })
 }
 

@@ -9,7 +9,11 @@ import ./proposal { Choices, Proposal }
 import ./state { database, State }
 
 pub fn add_routes(edit router: http.Router<Text>) {
-  router.write("POST /proposals/:id/decision", decide)
+  // Enough to decline every group with the longest reason.
+  router.with(http.Options { max_body: 1_000_000 }, routes => {
+    routes.write("POST /proposals/:id/decision", decide)
+  })
+
   router.read("GET /proposals/:id/letter", show_letter)
   router.read("GET /proposals/:id/letter.txt", print_letter)
 }
