@@ -147,10 +147,13 @@ pub fn Proposal.decide(edit self, choices: Choices, signature: Signature) {
 // Only groups that had passed have moved, and they've kept their approvals.
 spec fn are_decided_from(before: [Group], after: [Group]) -> Bool {
   after.size == before.size and every at, group in after {
-    group.plan.runs == before[at].plan.runs and match group.stage {
-      :funded(approval) | :not_funded(approval, _) if before[at].stage == :passed(approval) => true
-      else => group.stage == before[at].stage
-    }
+    group.plan.runs == before[at].plan.runs
+      and group.plan.requested_hours == before[at].plan.requested_hours
+      and match group.stage {
+        :funded(approval) | :not_funded(approval, _) if before[at].stage == :passed(approval) =>
+          true
+        else => group.stage == before[at].stage
+      }
   }
 }
 

@@ -109,6 +109,23 @@ pub State is saved_state.Stored {
       tx.keeps_rule("only the panel funds, only work that passed, and never their own", panel_funds)
     proved require kept_panel_funds
 
+    request_is_fixed = proposals.all_changes(before.proposals, (_, was, now) => {
+      old_row = was else return true
+      if contents(old_row).is_draft() { return true }
+      now is some(row)
+        and not contents(row).is_draft()
+        and contents(row).groups.size == contents(old_row).groups.size
+        and every_group(
+          was,
+          now,
+          (old_group, group) => old_group is some(earlier) and keeps_request(earlier, group),
+        )
+    })
+
+    kept_request_is_fixed =
+      tx.keeps_rule("a submitted request stays, and so does a failed review", request_is_fixed)
+    proved require kept_request_is_fixed
+
     is_final = proposals.all_old_rows(before.proposals, row => contents(row).decision is none)
     kept_is_final = tx.keeps_rule("a decided proposal never changes", is_final)
     proved require kept_is_final
@@ -133,6 +150,12 @@ pub State is saved_state.Stored {
 // Only the rules may call this, which a claim in main.stet sees to.
 fn contents(stored: Private<Proposal>) -> read Proposal {
   stored.read(private_rows.read_as(stored.owner)) else panic("that's its owner")
+}
+
+fn keeps_request(earlier: Group, group: Group) -> Bool {
+  group.plan.runs == earlier.plan.runs
+    and group.plan.requested_hours == earlier.plan.requested_hours
+    and (earlier.stage is not :failed(_) or group.stage == earlier.stage)
 }
 
 // Tests each group that a proposal has now, beside the same group as it was.

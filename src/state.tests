@@ -1,8 +1,9 @@
 // These tests break each rule in `State.rules` on purpose. The routes never do, so nothing else
 // would notice if a rule were weakened or removed.
+import ./group { Reason }
 import ./proposal { Choices }
 import ./round { Machine }
-import ./samples { dft_plan, draft, signed }
+import ./samples { dft_plan, draft, far_plan, signed }
 import ./units
 
 const spring = Round {
@@ -108,11 +109,33 @@ test "a round's awarded hours are the sum of its awards" {
     == "a round's awarded hours are the sum of its awards"
 }
 
+test "a submitted request stays, and so does a failed review" {
+  var failed = submitted()
+  failed.change_group(
+    1,
+    group => group.review(:reject(Reason { reason: "No." }), true, signed("sam")),
+  )
+  (before, rule) = (with_proposal(failed), "a submitted request stays, and so does a failed review")
+  expect broken_rule(before, "ann", state => state.proposals.remove("p")) == rule
+  for reset in [drafted(), submitted()] {
+    expect broken_rule(before, "ann", state => state.proposals.put("p", Private("ann", reset)))
+      == rule
+  }
+
+  var other = Proposal("spring", "ann", draft([far_plan()]))
+  other.submit(signed("ann"))
+  expect broken_rule(
+    with_proposal(submitted()),
+    "ann",
+    state => state.proposals.put("p", Private("ann", other)),
+  ) == rule
+}
+
 test "a decided proposal never changes" {
   var before = with_proposal(passed())
   fund(edit before, 1920)
   expect broken_rule(before, "ann", state => {
-    state.proposals.remove("p")
+    state.proposals.put("p", Private("ann", passed()))
     state.rounds.put("spring", spring)
   }) == "a decided proposal never changes"
 }
