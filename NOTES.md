@@ -3,7 +3,8 @@
 ## Open questions
 - **How far is "too far beyond the measured sizes"?** SPEC.md gives no number. We allow a factor of
   two past either end of the trials, and less if the trials span less than a factor of two. The
-  same goes for processor counts, since a guess about those is just as unsafe.
+  same goes for processor counts, since a guess about those is just as unsafe. The two are
+  judged apart, so the largest molecule needn't have been timed on the most processors.
 - **May an award be more than was requested?** We say yes. The panel funds whole groups, so a group
   gets the hours that its benchmarks say it needs, even if the applicant asked for too few.
 
@@ -15,3 +16,24 @@
 5. The award letter explains every difference from the request.
 6. Nobody reviews or funds their own proposal.
 7. One applicant can't see or change another's proposal.
+
+## Other rules
+- A member has at most one duty, support or panel. The administrator sees no proposals without one.
+- Once it's submitted, a proposal's runs and requested hours are fixed. Trials can only be added,
+  and only to a group that has been sent back.
+- Staff can reject a group that's waiting on its applicant only after the round has closed.
+- A verdict on an old `revision` of a group is refused.
+- A leaner setup gives no run more processors, gives some run fewer, and costs no more hours.
+- An applicant may withdraw a group until it has failed or the panel has decided. That's final.
+- The panel decides a proposal once, when no group is still under review. It has to fund or decline
+  each group that passed. If those it funds don't fit in the round, nothing is saved.
+- Closing a round is final. Proposals that were already submitted go on to review and funding.
+- A round's hours can be changed, but not to less than it has awarded.
+- Warnings don't block a verdict. They're for over 30% waste, a curve that misses a trial by over
+  20%, larger molecules that ran faster, and runs that need more than the round's machine has.
+- The suggested processor count halves the plan's until the run is efficient and fits the machine.
+  It stops at the fewest that were measured, or before memory would run out.
+- An estimate of over a trillion hours, or of a time or memory that's as absurd, goes back too.
+- An applicant may have 100 proposals in a round, each of 20 groups, each of 200 trials and 100
+  runs. Names are one line of 200 characters, reasons one line of 2,000, and a science case 20,000.
+- Accounts aren't deleted, since awards name them.

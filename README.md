@@ -2,3 +2,133 @@
 
 An HTTP service that tests chemists' requests for supercomputer time against their own benchmarks,
 before technical staff and a science panel may approve them.
+
+1. An **applicant** submits groups of calculations, each with trial timings and planned runs.
+2. The service fits scaling curves, and estimates each run's hours, memory and wasted capacity. A
+   group that's too far from its trials goes straight back for another.
+3. **Support staff** accept each estimate, ask for more trials, propose a leaner setup or reject it.
+4. The **panel** funds whole groups, and the award letter explains every difference from the request.
+
+## Running it
+
+    stet build
+    ADMIN_NAME=admin ADMIN_PASSWORD='a long password' tmp/main
+
+It listens on `HOST` (127.0.0.1) and `PORT` (8080), and keeps its data in the folder `DATA` (data).
+The two `ADMIN_` settings create the administrator, who opens rounds and appoints staff. Anyone may
+join as an applicant.
+
+## From request to letter
+
+```sh
+api() { curl -s "127.0.0.1:8080$3" -X "$2" -H "Authorization: Bearer $1" ${4:+--json} ${4:+"$4"}; }
+field() { python3 -c "import json, sys; print(json.load(sys.stdin)['$1'])"; }
+token() { curl -s "127.0.0.1:8080/$1" -d "name=$2" -d 'password=a long password' | field token; }
+admin=$(token login admin) ann=$(token join ann) sam=$(token join sam) pat=$(token join pat)
+
+api $admin PUT /staff/sam '{"duty": "support"}'
+api $admin PUT /staff/pat '{"duty": "panel"}'
+round=$(api $admin POST /rounds '{"name": "Spring 2027", "available_hours": 100000,
+  "machine": {"processors": 4096, "memory_mb_per_processor": 4000}}' | field id)
+
+id=$(api $ann POST /rounds/$round/proposals '{
+  "title": "Iron catalysts", "science_case": "Cheaper ammonia.",
+  "groups": [{"name": "DFT screening", "requested_hours": 3000,
+    "trials": [
+      {"size": 100, "processors": 16, "seconds": 18000, "memory_mb_per_processor": 500},
+      {"size": 100, "processors": 64, "seconds": 7200, "memory_mb_per_processor": 200},
+      {"size": 200, "processors": 64, "seconds": 57600, "memory_mb_per_processor": 800}],
+    "runs": [{"name": "Fe4 clusters", "size": 100, "processors": 128, "count": 10}]}]}' | field id)
+api $ann POST /proposals/$id/submit    # 1,920 hours, 58% wasted, and 32 processors suggested
+
+api $sam POST /proposals/$id/groups/1/review \
+  '{"revision": 1, "verdict": "propose_setup", "processors": [32], "reason": "It scales badly."}'
+api $ann POST /proposals/$id/groups/1/agree
+api $pat POST /proposals/$id/decision '{"fund": [1]}'
+api $ann GET /proposals/$id/letter.txt
+```
+
+The letter ends:
+
+    You requested 3,000 processor hours, and are awarded 960.
+
+    Group 1: DFT screening
+             3,000  Requested
+            -1,080  Your benchmarks put the planned runs at 1,920 processor hours.
+              -960  You agreed to a leaner setup ("Fe4 clusters" on 32 processors instead of 128). Support staff wrote: It scales badly.
+               960  Awarded
+                    10 x "Fe4 clusters", size 100, on 32 processors
+
+## Routes
+
+| Who | Route | Body, or what it does |
+|-|-|-|
+| Anyone | `POST /join`, `POST /login` | `name`, `password`. Returns a bearer `token` |
+| | `GET /healthz` | |
+| Any member | `POST /logout` | |
+| | `GET /rounds`, `GET /rounds/:id` | Hours available, awarded and remaining |
+| Administrator | `POST /rounds` | `name`, `available_hours`, `machine` |
+| | `PUT /rounds/:id/hours` | `available_hours` |
+| | `POST /rounds/:id/close` | Stops new submissions |
+| | `GET /staff`, `PUT` or `DELETE /staff/:name` | `duty`: `support` or `panel` |
+| Applicant | `POST /rounds/:id/proposals` | `title`, `science_case`, `groups`. Saves a draft |
+| | `PUT` or `DELETE /proposals/:id` | Replaces or deletes a draft |
+| | `POST /proposals/:id/submit` | |
+| | `GET /proposals` | Their own |
+| | `POST /proposals/:id/groups/:number/trials` | `trials`, for a group that was sent back |
+| | `POST …/agree`, `POST …/decline` | Answers a leaner setup. To decline, give a `reason` |
+| | `POST …/withdraw` | Takes the group out of the request |
+| Applicant, support, panel | `GET /proposals/:id` | Each group's `stage`, `revision`, `history`, and its `estimate` or `trials_needed` |
+| | `GET /proposals/:id/letter`, `…/letter.txt` | The award letter |
+| Support, panel | `GET /rounds/:id/proposals?status=` | `technical_review`, `awaiting_panel`, `decided`, `withdrawn`, or all |
+| Support | `POST /proposals/:id/groups/:number/review` | `revision` and a `verdict`: `accept`, `request_trials`, `propose_setup` or `reject`. All but `accept` need a `reason`, and `propose_setup` needs `processors` for each run |
+| Panel | `POST /proposals/:id/decision` | `fund`: group numbers, `decline`: `[{group, reason}]`, and an optional `comment` |
+
+Groups are numbered from 1. A list returns `items` and `next`, and takes `limit` and `from`, which is
+the last page's `next`. A refusal is `{"error": code, "message": …}`. A write that's repeated with the
+same `idempotency-key` header is done once.
+
+## How estimates are made
+
+Wall time, and memory per processor, are each fitted by least squares on their logarithms to
+
+    value = scale * size^exponent * (serial + (1 - serial) / processors)
+
+`size` is in basis functions, atoms or any other unit that the group keeps to. A run's hours are its
+wall time, times its processors and its count, rounded up. Its waste is the share of those hours that
+it wouldn't need on the fewest processors that any trial used.
+
+A group is estimated only if its trials **support** it:
+- Some size was timed on two processor counts, one at least twice the other.
+- Each run's size is at most twice the largest trial's, and at least half the smallest's. If the
+  trials span less than a factor of two, that smaller factor is the limit. So trials of 100 and 400
+  support 50 to 800, trials of 100 and 110 support 91 to 121, and one size supports only itself.
+- The same holds for each run's processor count.
+
+The curve can't show a job that slows down as processors are added. Such trials get a `poor_time_fit`
+warning once the curve misses one by over 20%, and staff have to judge them.
+
+## What's proved, and what's only tested
+
+Proved, taking the library's store and sign-in on trust:
+- A group whose trials don't support its runs goes back for trials when it's submitted, and stays
+  there while added trials still don't. No group or leaner setup is approved without that support.
+- No route lets anyone but support staff approve a group, or anyone but the panel fund one, and
+  neither can do so for their own proposal.
+- Only a group that has passed is funded, and it gets exactly its approved hours. A group that has
+  failed stays failed, and a decided proposal never changes.
+- A submitted proposal's runs and requested hours never change.
+- A round's awarded hours are the sum of its awards, and an award that would take them over what's
+  available is refused. That the total is never over is also checked whenever a round is changed.
+- In a letter, the requested hours plus the listed differences equal the awarded hours, for each
+  group and in all. Each difference that it's written from has a cause that really applied.
+- A run's hours are the fewest whole hours that cover its estimated wall time.
+- A proposal is only opened for its applicant or, once it's submitted, for support staff and the
+  panel. Nobody else can change it. Only the administrator appoints staff or sets up a round.
+
+Only tested:
+- The curve fits, and so the estimated times, memory, waste, warnings and suggestions. They're tested
+  against known scaling laws and a grid search, and not against real chemistry programs.
+- That an approval holds the estimate's hours, and that the panel's choices go to the groups named.
+- The letter's wording, and the JSON that's sent.
+- Races between callers, crashes and disk faults, and the largest proposal that the limits allow.
