@@ -361,6 +361,21 @@ test "panel members who decide at once can't overspend the round, or fund a prop
   })
 }
 
+// This is short enough to be run in more orders than the one above.
+test "of two awards that race for the round's last hours, only one is saved" with scenarios {
+  with_server(() => {
+    (admin, ann) = (log_in("admin"), sign_up("ann"))
+    (sam, pat) = (appoint(admin, "sam", "support"), appoint(admin, "pat", "panel"))
+    round = open_round(admin, 1920)
+    paths = List.filled_by(2, _ => reviewed(ann, sam, round))
+    statuses = simulate(
+      only: [],
+      () => tasks.map(paths, path => pat.post("{path}/decision", fund_first).status()),
+    )
+    expect statuses.sorted() == [200, 409]
+  })
+}
+
 test "of an award and a cut or a withdrawal that race, only one is saved" with scenarios {
   with_server(() => {
     (admin, ann) = (log_in("admin"), sign_up("ann"))
