@@ -30,11 +30,54 @@ const milliseconds_per_hour = 3_600_000
 
 pub type Milliseconds = Int where 1 <= it <= max_milliseconds
 
+// The only reasons not to estimate runs are that the trials don't support them, or that they'd need
+// more than any round or machine could have.
+pub spec fn can_estimate(trials: [Trial], runs: [Run]) -> Bool {
+  reach.supports(trials, runs)
+    and runs.all(run => wall_milliseconds(trials, run) is not none)
+    and runs.all(run => megabytes_each(trials, run) is not none)
+    and needed_hours(trials, runs) <= 1_000_000_000_000
+}
+
+// The hours as README.md defines them. `assess` is proved to give these.
+pub spec fn needed_hours(trials: [Trial], runs: [Run]) -> Int {
+  runs.sum(run => run_hours(trials, run))
+}
+
+spec fn run_hours(trials: [Trial], run: Run) -> Int {
+  claim result >= 0
+
+  milliseconds = wall_milliseconds(trials, run) else return 0
+  (max(milliseconds, 1) * run.processors * run.count).ceil_div(3_600_000)
+}
+
+// These two are only for claims, and are where the proofs stop: `curve.fit` is only tested.
+fn wall_milliseconds(trials: [Trial], run: Run) -> Int? {
+  if trials.is_empty() { return none }
+  points = trials.map(it => Point { size: it.size, processors: it.processors, value: it.seconds })
+  seconds = curve.fit(points).at(run.size, run.processors)
+  (1000.0 * seconds).round().to_int(0, 1_000_000_000_000_000)
+}
+
+fn megabytes_each(trials: [Trial], run: Run) -> Int? {
+  if trials.is_empty() { return none }
+  points = trials.map(it => Point {
+    size: it.size,
+    processors: it.processors,
+    value: F64(it.memory_mb_per_processor),
+  })
+
+  curve.fit(points).at(run.size, run.processors).round().to_int(0, 1_000_000_000)
+}
+
 pub fn assess(trials: [Trial], runs: [Run]) -> Assessment {
+  claim (result is :estimated(_)) == can_estimate(trials, runs)
   claim if result is :estimated(estimate) {
     reach.supports(trials, runs)
       and estimate.runs.size == runs.size
       and estimate.hours == estimate.runs.sum(run => run.hours)
+      and estimate.hours == needed_hours(trials, runs)
+      and every at, run in runs { estimate.runs[at].hours == run_hours(trials, run) }
   }
 
   claim if result is :needs_trials(gaps) { not gaps.is_empty() }
@@ -46,7 +89,19 @@ pub fn assess(trials: [Trial], runs: [Run]) -> Assessment {
   memory = fit(trials, trial => F64(trial.memory_mb_per_processor))
   baseline = trials.map(trial => trial.processors).min() else panic("no trials would be a gap")
   var estimates = List<RunEstimate>()
-  for run in runs {
+  prove every run in runs {
+    wall_milliseconds(trials, run)
+      == (1000.0 * time.curve.at(run.size, run.processors)).round().to_int(0, 1_000_000_000_000_000)
+  }
+
+  for at, run in runs {
+    invariant estimates.sum(it => it.hours) == needed_hours(trials, runs[..at])
+    invariant estimates.size == at
+    invariant every i in 0..at { wall_milliseconds(trials, runs[i]) is not none }
+    invariant every i in 0..at { megabytes_each(trials, runs[i]) is not none }
+    invariant every i in 0..at { estimates[i].hours == run_hours(trials, runs[i]) }
+
+    prove run_hours(trials, run) <= needed_hours(trials, runs)
     estimates.push(estimate_run(time.curve, memory.curve, baseline, run)
       else return :needs_trials([:off_scale]))
   }

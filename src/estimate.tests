@@ -34,6 +34,12 @@ test "a plan that no round could hold gets no estimate" {
   expect assess(trials, [run(5, 4_000, count: 1_000_000_000), most]) is :needs_trials([:off_scale])
 }
 
+test "a run that no machine has the memory for gets no estimate" {
+  trials = [trial(5, 2, 2.0, 1_000_000_000), trial(5, 4, 1.0, 500_000_000)]
+  expect assess(trials, [run(5, 2)]) is :estimated(_)
+  expect assess(trials, [run(5, 1)]) is :needs_trials([:off_scale])
+}
+
 test "wild timings between neighboring sizes don't break the fit" {
   trials = [
     trial(999_999_998, 1, 0.001),
