@@ -125,6 +125,7 @@ pub fn Group.new(take plan: Plan) -> Group { Group { plan } }
 pub fn Group.submit(edit self, signature: Signature) {
   claim if old @stage is :draft { succeeds and @stage is :in_review | :needs_trials } else { fails }
   claim if succeeds and not reach.supports(@plan.trials, @plan.runs) { @stage is :needs_trials }
+  claim if succeeds { @stage == stage_for(@plan) }
 
   if @stage is not :draft { fail wrong_stage(@stage) }
   @record(:submitted, signature)
@@ -134,6 +135,8 @@ pub fn Group.submit(edit self, signature: Signature) {
 // Trials are never removed or replaced once they're submitted, so bad timings can't be hidden.
 pub fn Group.add_trials(edit self, trials: [Trial], signature: Signature) {
   claim if succeeds and not reach.supports(@plan.trials, @plan.runs) { @stage is :needs_trials }
+  claim succeeds == (old @stage is :needs_trials and (old @plan.trials).size + trials.size <= 200)
+  claim if succeeds { @stage == stage_for(@plan) }
 
   if @stage is not :needs_trials { fail wrong_stage(@stage) }
   if @plan.trials.size + trials.size > plan.max_trials {
@@ -145,9 +148,14 @@ pub fn Group.add_trials(edit self, trials: [Trial], signature: Signature) {
   @send_on(signature.at)
 }
 
-// Sends the group to the staff if its runs can be estimated, and otherwise back for another trial.
+// A group goes to the staff if its runs can be estimated, and otherwise back for another trial.
+pub spec fn stage_for(planned: Plan) -> Stage {
+  if estimate.can_estimate(planned.trials, planned.runs) { :in_review } else { :needs_trials }
+}
+
 fn Group.send_on(edit self, now: Moment) {
   require not @stage.is_final()
+  claim @stage == stage_for(@plan)
 
   match estimate.assess(@plan.trials, @plan.runs) {
     :estimated(_) => @stage = :in_review
@@ -230,6 +238,12 @@ pub fn Group.agree_to_setup(edit self, signature: Signature) {
 }
 
 pub fn Group.decline_setup(edit self, reason: Note, signature: Signature) {
+  claim if old @stage is :setup_proposed(_) {
+    succeeds and @stage == stage_for(@plan)
+  } else {
+    fails
+  }
+
   if @stage is not :setup_proposed(_) { fail wrong_stage(@stage) }
   @record(:setup_declined, signature, reason)
   @send_on(signature.at)

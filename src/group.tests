@@ -24,6 +24,12 @@ test "a group that's out of reach goes back until a trial is near enough" {
     == [:submitted, :sent_back, :trials_added, :sent_back, :trials_added]
 }
 
+test "a group that's in reach goes back if no round could hold it" {
+  huge = Plan { ..dft_plan(), runs: [run(400, 128, count: 1_000_000_000)] }
+  expect reach.find_gaps(huge.trials, huge.runs) == []
+  expect submitted(huge).stage is :needs_trials
+}
+
 test "a group holds 200 trials" {
   var group = submitted(far_plan())
   group.add_trials(List.filled(197, trial(100, 16)), signed("ann"))

@@ -80,6 +80,12 @@ pub fn Proposal.submit(edit self, signature: Signature) {
     every group in @groups { group.stage is :in_review | :needs_trials }
   }
 
+  claim if succeeds {
+    every at, submitted in @groups { submitted.stage == group.stage_for((old @groups)[at].plan) }
+  }
+
+  claim succeeds == (old @submitted_at is none and (old @groups).all(it => it.stage is :draft))
+
   @check_draft()
   @submitted_at = signature.at
   for edit group in @groups { group.submit(signature) }
