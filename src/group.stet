@@ -37,6 +37,9 @@ pub fn Stage.is_final(self) -> Bool {
 }
 
 pub fn Stage.approval(self) -> Approval? {
+  // The rules on approvals all go through this, so one that it missed would escape them.
+  claim if self is :passed(approval) | :funded(approval) { result == approval }
+
   match self {
     :setup_proposed(approval) | :passed(approval) | :funded(approval) | :not_funded(approval, _) =>
       approval
@@ -98,6 +101,16 @@ pub type Group {
     if @stage.approval() is some(approval) and approval != (old @stage).approval() {
       reach.supports(@plan.trials, @plan.runs)
         and if approval.leaner is some(setup) { reach.supports(@plan.trials, setup.runs) }
+    }
+  }
+
+  // A new approval's hours are the estimate from the group's own trials.
+  claim every method {
+    if @stage.approval() is some(approval) and approval != (old @stage).approval() {
+      approval.estimated_hours == estimate.needed_hours(@plan.trials, @plan.runs)
+        and if approval.leaner is some(setup) {
+          setup.hours == estimate.needed_hours(@plan.trials, setup.runs)
+        }
     }
   }
 
@@ -224,7 +237,10 @@ fn price_offer(planned: Plan, offer: Offer) -> Approval {
 }
 
 fn hours_for(trials: [Trial], runs: [Run]) -> Hours {
-  claim if succeeds { reach.supports(trials, runs) }
+  claim succeeds == estimate.can_estimate(trials, runs)
+  claim if succeeds {
+    reach.supports(trials, runs) and result == estimate.needed_hours(trials, runs)
+  }
 
   :estimated(found) = estimate.assess(trials, runs)
     else fail error.conflict("that's too far from the trials to estimate", code: "out_of_reach")

@@ -86,6 +86,19 @@ test "a leaner setup passes only if the applicant agrees" {
     and approval.hours() == 1280
 }
 
+test "an approval is priced from all the trials, including those that were added" {
+  var group = submitted(dft_plan())
+  group.review(:request_trials(why), true, signed("sam"))
+
+  // With a repeat of each trial that takes four times as long, the curve is twice as high.
+  slower = dft_plan().trials.map(it => Trial { ..it, seconds: 4.0 * it.seconds })
+  group.add_trials(slower, signed("ann"))
+  group.review(offer([32]), true, signed("sam"))
+  expect group.stage is :setup_proposed(approval)
+    and approval.estimated_hours == 3840
+    and approval.hours() == 1920
+}
+
 test "a setup has to be leaner, cover each run and be in reach of the trials" {
   var group = submitted(Plan { ..dft_plan(), runs: [run(100, 128), run(100, 32)] })
   refusals: List<(List<Processors>, Text)> = [
