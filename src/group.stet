@@ -15,6 +15,20 @@ pub data Approval { estimated_hours: Hours, leaner: Setup? = none }
 // The planned runs, in the same order, on fewer processors.
 pub data Setup { runs: List<Run>, hours: Hours, reason: Note }
 
+pub spec fn is_leaner(runs: [Run], planned: [Run]) -> Bool {
+  is_same_work(runs, planned) and any at, run in runs { run.processors < planned[at].processors }
+}
+
+// Each planned calculation is there, and none is on more processors.
+pub spec fn is_same_work(runs: [Run], planned: [Run]) -> Bool {
+  runs.size == planned.size and every at, run in runs {
+    run.name == planned[at].name
+      and run.size == planned[at].size
+      and run.count == planned[at].count
+      and run.processors <= planned[at].processors
+  }
+}
+
 pub fn Approval.hours(self) -> Hours { @leaner?.hours else @estimated_hours }
 
 pub type Stage =
@@ -89,6 +103,9 @@ pub type Group {
   pub readonly stage: Stage = :draft,
   pub readonly history: List<Entry> = [],
 }
+  // A leaner setup is still the whole group, so funding one leaves no work out.
+  claim if @stage.approval()?.leaner is some(setup) { is_leaner(setup.runs, @plan.runs) }
+
   // Whatever the step, a group only comes before the staff with trials that support its runs.
   claim every method {
     if @stage is :in_review and old @stage is not :in_review {
@@ -189,6 +206,24 @@ pub fn Group.check_revision(self, seen: Int) {
 }
 
 pub fn Group.review(edit self, verdict: Verdict, is_round_open: Bool, signature: Signature) {
+  claim if succeeds {
+    match verdict {
+      :accept => @stage is :passed(approval) and approval.leaner is none
+      :request_trials(_) => @stage is :needs_trials
+      :propose_setup(offer) => @stage is :setup_proposed(approval) and is_offered(approval, offer)
+      :reject(given) => @stage == :failed(given.reason)
+    }
+  }
+
+  claim match verdict {
+    :accept => succeeds == (old @stage is :in_review and stage_for(@plan) is :in_review)
+    :request_trials(_) => succeeds == (old @stage is :in_review)
+    :propose_setup(_) => fails or old @stage is :in_review
+    :reject(_) => succeeds
+      == (old @stage is :in_review
+        or (old @stage is :needs_trials | :setup_proposed(_) and not is_round_open))
+  }
+
   // An applicant who never answers mustn't hold up the panel, but has until the round closes.
   ends_the_wait = verdict is :reject(_) and not is_round_open and @stage.is_under_review()
   if @stage is not :in_review and not ends_the_wait { fail wrong_stage(@stage) }
@@ -213,7 +248,23 @@ pub fn Group.review(edit self, verdict: Verdict, is_round_open: Bool, signature:
   }
 }
 
+spec fn is_offered(approval: Approval, offer: Offer) -> Bool {
+  approval.leaner is some(setup)
+    and setup.reason == offer.reason
+    and has_processors(setup.runs, offer.processors)
+}
+
+spec fn has_processors(runs: [Run], processors: [Processors]) -> Bool {
+  runs.size == processors.size and every at, run in runs { run.processors == processors[at] }
+}
+
 fn price_offer(planned: Plan, offer: Offer) -> Approval {
+  claim if succeeds {
+    is_offered(result, offer)
+      and result.leaner is some(setup)
+      and is_leaner(setup.runs, planned.runs)
+  }
+
   error.check(
     offer.processors.size == planned.runs.size,
     "give a processor count for each run",

@@ -115,3 +115,37 @@ test "a setup has to be leaner, cover each run and be in reach of the trials" {
   group.review(offer([8, 32]), true, signed("sam"))
   expect group.stage.approval()?.hours() == 72 + 96
 }
+
+type FewProcessors = Int where 1 <= it <= 140
+
+// The trials support 8 processors or more, and each processor that's taken away saves time.
+test "every offer that's leaner and in reach is taken" (
+  first: FewProcessors,
+  second: FewProcessors,
+) {
+  var group =
+    submitted(Plan { ..dft_plan(), runs: [run(100, 128, count: 10), run(200, 32, count: 3)] })
+  if 8 <= first <= 128 and 8 <= second <= 32 and (first, second) != (128, 32) {
+    group.review(offer([first, second]), true, signed("sam"))
+    expect group.stage.approval()?.leaner is some(setup)
+      and setup.runs == [run(100, first, count: 10), run(200, second, count: 3)]
+  } else {
+    expect group.review(offer([first, second]), true, signed("sam")) fails error.Error {
+      status: 409,
+      ..,
+    }
+  }
+}
+
+// This job scales perfectly, so only the rounding of its milliseconds can change what it costs.
+test "a setup may cost the same hours as the plan, but no more" {
+  runs: List<Run> = [run(5, 4, count: 3_600_000)]
+  var same = submitted(Plan { ..dft_plan(), trials: [trial(5, 2, 0.2), trial(5, 4, 0.1)], runs })
+  same.review(offer([2]), true, signed("sam"))
+  expect same.stage.approval()?.estimated_hours == 400 and same.stage.approval()?.hours() == 400
+
+  var more =
+    submitted(Plan { ..dft_plan(), trials: [trial(5, 2, 0.2008), trial(5, 4, 0.1004)], runs })
+  expect more.review(offer([2]), true, signed("sam")) fails error.Error(e)
+    and e.client_code() == "not_leaner"
+}
