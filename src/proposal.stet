@@ -51,6 +51,14 @@ pub fn Proposal.new(round_id: Str, applicant_name: Str, draft: Draft) -> Proposa
 }
 
 pub fn Proposal.status(self) -> Status {
+  claim (result is :awaiting_panel)
+    == (@submitted_at is not none
+      and @decision is none
+      and @groups.all(
+        it => it.stage is not :draft | :needs_trials | :in_review | :setup_proposed(_)
+      )
+      and @groups.any(it => it.stage is not :withdrawn))
+
   if @is_draft() { return :draft }
   if @decision is not none { return :decided }
   if @groups.all(group => group.stage is :withdrawn) { return :withdrawn }
@@ -119,25 +127,67 @@ pub data Declined { group: GroupNumber, reason: Note }
 pub fn Proposal.decide(edit self, choices: Choices, signature: Signature) {
   claim if succeeds { are_decided_from(old @groups, @groups) }
 
+  // Each group gets what the panel chose for it, and one that it didn't name is left alone.
+  claim if succeeds {
+    are_funded(choices.fund, @groups) and are_declined(choices.decline, @groups)
+  }
+
+  claim if succeeds {
+    every at, group in @groups {
+      choices.names(at + 1) or group.stage == (old @groups)[at].stage
+    }
+  }
+
+  claim if succeeds {
+    @decision is some(decision) and decision.comment == choices.comment
+  }
+
+  claim succeeds == ((old self).status() is :awaiting_panel and choices.suit(old @groups))
+
   if @status() is not :awaiting_panel {
     fail error.conflict("the proposal's status is {@status()}", code: "wrong_status")
   }
 
+  numbers = choices.fund + choices.decline.map(declined => declined.group)
   var named = Set<Int>()
-  for number in choices.fund + choices.decline.map(declined => declined.group) {
+  for done, number in numbers {
+    invariant every seen: Int {
+      named.has(seen) == any i in 0..done { numbers[i] == seen }
+    }
+
+    invariant every i in 0..done {
+      every j in 0..i { numbers[i] != numbers[j] }
+    }
+
     error.check(number <= @groups.size, "there's no group {number}", code: "no_such_group")
     error.check(not named.has(number), "group {number} is named twice", code: "repeated_group")
     named.add(number)
   }
 
-  for number in choices.fund {
+  for done, number in choices.fund {
     invariant are_decided_from(old @groups, @groups)
+    invariant are_funded(choices.fund[..done], @groups)
+    invariant every at, group in @groups {
+      choices.fund[..done].any(it => it == at + 1) or group.stage == (old @groups)[at].stage
+    }
+
+    invariant every i in 0..done { (old @groups)[choices.fund[i] - 1].stage is :passed(_) }
 
     @groups[number - 1].fund(signature)
   }
 
-  for declined in choices.decline {
+  for done, declined in choices.decline {
     invariant are_decided_from(old @groups, @groups)
+    invariant are_funded(choices.fund, @groups) and are_declined(choices.decline[..done], @groups)
+    invariant every at, group in @groups {
+      choices.fund.any(it => it == at + 1)
+        or choices.decline[..done].any(it => it.group == at + 1)
+        or group.stage == (old @groups)[at].stage
+    }
+
+    invariant every i in 0..done {
+      (old @groups)[choices.decline[i].group - 1].stage is :passed(_)
+    }
 
     @groups[declined.group - 1].leave_unfunded(declined.reason, signature)
   }
@@ -148,6 +198,34 @@ pub fn Proposal.decide(edit self, choices: Choices, signature: Signature) {
 
   awarded_hours = @groups.sum(group => Int(group.awarded_hours()))
   @decision = Decision { at: signature.at, awarded_hours, comment: choices.comment }
+}
+
+spec fn Choices.names(self, number: Int) -> Bool {
+  @fund.any(it => it == number) or @decline.any(it => it.group == number)
+}
+
+// They name each group that has passed, no other, and none twice.
+spec fn Choices.suit(self, groups: [Group]) -> Bool {
+  numbers = @fund + @decline.map(declined => declined.group)
+  numbers.all(number => number <= groups.size)
+    and (every i in 0..numbers.size {
+      every j in 0..i { numbers[i] != numbers[j] }
+    })
+    and every at, group in groups { (group.stage is :passed(_)) == @names(at + 1) }
+}
+
+spec fn are_funded(numbers: [GroupNumber], groups: [Group]) -> Bool {
+  every number in numbers {
+    number <= groups.size and groups[number - 1].stage is :funded(_)
+  }
+}
+
+spec fn are_declined(declines: [Declined], groups: [Group]) -> Bool {
+  every declined in declines {
+    declined.group <= groups.size
+      and groups[declined.group - 1].stage is :not_funded(_, reason)
+      and reason == declined.reason
+  }
 }
 
 // Only groups that had passed have moved, and they've kept their approvals.

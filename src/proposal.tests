@@ -39,6 +39,22 @@ test "the panel funds each group that passed in full, or not at all" {
   expect outcome(reviewed(), choices([], [1, 2])) == "0"
 }
 
+test "each group gets the panel's own choice and reason, in whatever order they're named" {
+  var mixed = reviewed()
+  mixed.decide(choices([2], [1]), signed("pat"))
+  expect mixed.groups.map(it => "{it.stage.label()}")
+    == ["not_funded", "funded", "failed", "withdrawn"]
+
+  var declined = reviewed()
+  decline: List<Declined> = [
+    Declined { group: 2, reason: "Routine." },
+    Declined { group: 1, reason: "Costly." },
+  ]
+  declined.decide(Choices { decline }, signed("pat"))
+  expect declined.groups[0].stage is :not_funded(_, "Costly.")
+  expect declined.groups[1].stage is :not_funded(_, "Routine.")
+}
+
 test "the panel can't fund a group that failed or was withdrawn" {
   expect outcome(reviewed(), choices([1, 2, each(3, 4)], [])) == "not_passed"
   expect outcome(reviewed(), choices([1, 2, 5], [])) == "no_such_group"
