@@ -2,7 +2,7 @@
 import json { Json }
 import time
 import ./award { Cause, Difference }
-import ./group { Group }
+import ./group { Approval, Group, Stage }
 import ./plan { Run }
 import ./proposal { Proposal }
 
@@ -39,6 +39,20 @@ pub fn write(proposal: Proposal, round_name: Str) -> Letter? {
         == letter.awarded_hours
   }
 
+  claim if result is some(letter) {
+    letter.comment == proposal.decision?.comment
+      and every at, section in letter.groups { describes(section, proposal.groups[at]) }
+  }
+
+  // Nobody is awarded hours for part of a group, or for runs that the letter doesn't list.
+  claim if result is some(letter) {
+    letter.awarded_hours == letter.groups.sum(section => section.awarded_hours)
+      and every at, section in letter.groups {
+        section.awarded_hours == 0
+          or group.is_same_work(section.funded_runs, proposal.groups[at].plan.runs)
+      }
+  }
+
   decision = try proposal.decision
   Letter {
     round: round_name,
@@ -52,7 +66,63 @@ pub fn write(proposal: Proposal, round_name: Str) -> Letter? {
   }
 }
 
+spec fn describes(section: Section, group: Group) -> Bool {
+  section.name == group.plan.name
+    and section.requested_hours == group.plan.requested_hours
+    and section.awarded_hours == group.awarded_hours()
+    and are_funded_runs(section.funded_runs, group)
+    and accounts_for(section.differences, group.plan.requested_hours, group.stage)
+}
+
+spec fn are_funded_runs(runs: [Run], group: Group) -> Bool {
+  match group.stage {
+    :funded(Approval { leaner: some(setup), .. }) => runs == setup.runs
+    :funded(_) => runs == group.plan.runs
+    else => runs.is_empty()
+  }
+}
+
+// There's one line for each cause that applied, with that cause's hours, and no other line.
+spec fn accounts_for(lines: [Line], requested: Int, stage: Stage) -> Bool {
+  :funded(approval) = stage
+    else return lines.size == 1
+      and lines[0].hours == -requested
+      and says_why_unfunded(lines[0], stage)
+
+  estimated = approval.estimated_hours
+  benchmark_lines = if estimated == requested { 0 } else { 1 }
+  setup_lines = if approval.leaner is none { 0 } else { 1 }
+  lines.size == benchmark_lines + setup_lines
+    and (if estimated != requested {
+      names_cause(lines[0], "benchmarks", "Your benchmarks")
+        and lines[0].hours == estimated - requested
+    })
+    and if approval.leaner is some(setup) {
+      line = lines[benchmark_lines]
+      names_cause(line, "leaner_setup", "You agreed to a leaner setup")
+        and line.explanation.ends_with(setup.reason)
+        and line.hours == setup.hours - estimated
+    }
+}
+
+spec fn says_why_unfunded(line: Line, stage: Stage) -> Bool {
+  match stage {
+    :failed(reason) => names_cause(line, "failed_review", "It failed technical review")
+      and line.explanation.ends_with(reason)
+    :not_funded(_, reason) => names_cause(line, "not_funded", "The panel chose not to fund it")
+      and line.explanation.ends_with(reason)
+    :withdrawn => names_cause(line, "withdrawn", "You withdrew it")
+    else => false
+  }
+}
+
+// The text of a letter has only the explanations, so those have to name the cause too.
+spec fn names_cause(line: Line, cause: Str, opening: Str) -> Bool {
+  line.cause == cause and line.explanation.starts_with(opening)
+}
+
 fn section_for(group: Group) -> Section {
+  claim describes(result, group)
   claim result.requested_hours == group.plan.requested_hours
     and result.awarded_hours == group.awarded_hours()
   claim result.requested_hours + result.differences.sum(line => line.hours) == result.awarded_hours

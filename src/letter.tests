@@ -93,3 +93,22 @@ test "the letter explains each kind of difference" {
 
     """
 }
+
+test "a letter gives its reasons even if they cost no hours, or cancel out" {
+  var proposal = Proposal("spring", "ann", draft([plan_for("Even", 960), plan_for("Free", 0)]))
+  proposal.submit(signed("ann"))
+  proposal.change_group(1, group => {
+    group.review(
+      :propose_setup(Offer { processors: [32], reason: "Wasteful." }),
+      true,
+      signed("sam"),
+    )
+    group.agree_to_setup(signed("ann"))
+  })
+
+  proposal.change_group(2, group => group.withdraw(signed("ann")))
+  proposal.decide(Choices { fund: [1] }, signed("pat"))
+  letter = write(proposal, "Spring") else panic("it has been decided")
+  expect letter.groups.map(section => section.differences.map(it => "{it.cause} {it.hours}"))
+    == [["benchmarks 960", "leaner_setup -960"], ["withdrawn 0"]]
+}
