@@ -148,6 +148,16 @@ pub type Group {
     @plan.runs == old @plan.runs and @plan.requested_hours == old @plan.requested_hours
   }
 
+  // Trials are never removed or replaced once they're submitted, so bad timings can't be hidden.
+  // Nor are any added under a reviewer's eyes, or once the hours have been approved.
+  claim every method {
+    if old @stage is :needs_trials {
+      identical(@plan.trials.first_items((old @plan.trials).size), old @plan.trials)
+    } else {
+      identical(@plan.trials, old @plan.trials)
+    }
+  }
+
 pub Group is store.Row
 
 pub fn Group.new(take plan: Plan) -> Group { Group { plan } }
@@ -162,11 +172,11 @@ pub fn Group.submit(edit self, signature: Signature) {
   @send_on(signature.at)
 }
 
-// Trials are never removed or replaced once they're submitted, so bad timings can't be hidden.
 pub fn Group.add_trials(edit self, trials: [Trial], signature: Signature) {
   claim if succeeds and not reach.supports(@plan.trials, @plan.runs) { @stage is :needs_trials }
   claim succeeds == (old @stage is :needs_trials and (old @plan.trials).size + trials.size <= 200)
   claim if succeeds { @stage == stage_for(@plan) }
+  claim if succeeds { identical(@plan.trials, old @plan.trials + trials) }
 
   if @stage is not :needs_trials { fail wrong_stage(@stage) }
   if @plan.trials.size + trials.size > plan.max_trials {
@@ -323,7 +333,11 @@ pub fn Group.withdraw(edit self, signature: Signature) {
 }
 
 pub fn Group.fund(edit self, signature: Signature) {
-  claim if old @stage is :passed(approval) { succeeds and @stage == :funded(approval) } else { fails }
+  claim if old @stage is :passed(approval) {
+    succeeds and @stage == :funded(approval)
+  } else {
+    fails
+  }
 
   :passed(approval) = @stage else fail not_passed(@stage)
   @stage = :funded(approval)
@@ -331,7 +345,11 @@ pub fn Group.fund(edit self, signature: Signature) {
 }
 
 pub fn Group.leave_unfunded(edit self, reason: Note, signature: Signature) {
-  claim if old @stage is :passed(approval) { succeeds and @stage == :not_funded(approval, reason) } else { fails }
+  claim if old @stage is :passed(approval) {
+    succeeds and @stage == :not_funded(approval, reason)
+  } else {
+    fails
+  }
 
   :passed(approval) = @stage else fail not_passed(@stage)
   @stage = :not_funded(approval, reason)

@@ -67,6 +67,8 @@ pub fn write(proposal: Proposal, round_name: Str) -> Letter? {
 }
 
 spec fn describes(section: Section, group: Group) -> Bool {
+  opaque
+
   section.name == group.plan.name
     and section.requested_hours == group.plan.requested_hours
     and section.awarded_hours == group.awarded_hours()

@@ -126,20 +126,10 @@ pub data Declined { group: GroupNumber, reason: Note }
 
 pub fn Proposal.decide(edit self, choices: Choices, signature: Signature) {
   claim if succeeds { are_decided_from(old @groups, @groups) }
-
-  // Each group gets what the panel chose for it, and one that it didn't name is left alone.
+  claim if succeeds { choices.are_followed(old @groups, @groups) }
+  claim identical(self, Proposal { ..old self, groups: @groups, decision: @decision })
   claim if succeeds {
-    are_funded(choices.fund, @groups) and are_declined(choices.decline, @groups)
-  }
-
-  claim if succeeds {
-    every at, group in @groups {
-      choices.names(at + 1) or group.stage == (old @groups)[at].stage
-    }
-  }
-
-  claim if succeeds {
-    @decision is some(decision) and decision.comment == choices.comment
+    old @decision is none and @decision is some(decision) and decision.comment == choices.comment
   }
 
   claim succeeds == ((old self).status() is :awaiting_panel and choices.suit(old @groups))
@@ -206,12 +196,24 @@ spec fn Choices.names(self, number: Int) -> Bool {
 
 // They name each group that has passed, no other, and none twice.
 spec fn Choices.suit(self, groups: [Group]) -> Bool {
+  opaque
+
   numbers = @fund + @decline.map(declined => declined.group)
   numbers.all(number => number <= groups.size)
     and (every i in 0..numbers.size {
       every j in 0..i { numbers[i] != numbers[j] }
     })
     and every at, group in groups { (group.stage is :passed(_)) == @names(at + 1) }
+}
+
+// Each group gets what the panel chose for it, and one that it didn't name is left alone.
+spec fn Choices.are_followed(self, before: [Group], after: [Group]) -> Bool {
+  opaque
+
+  after.size == before.size
+    and are_funded(@fund, after)
+    and are_declined(@decline, after)
+    and every at, group in after { @names(at + 1) or group.stage == before[at].stage }
 }
 
 spec fn are_funded(numbers: [GroupNumber], groups: [Group]) -> Bool {
@@ -228,16 +230,13 @@ spec fn are_declined(declines: [Declined], groups: [Group]) -> Bool {
   }
 }
 
-// Only groups that had passed have moved, and they've kept their approvals.
+// Only groups that had passed have moved, and they've kept their plans and approvals.
 spec fn are_decided_from(before: [Group], after: [Group]) -> Bool {
   after.size == before.size and every at, group in after {
-    group.plan.runs == before[at].plan.runs
-      and group.plan.requested_hours == before[at].plan.requested_hours
-      and match group.stage {
-        :funded(approval) | :not_funded(approval, _) if before[at].stage == :passed(approval) =>
-          true
-        else => group.stage == before[at].stage
-      }
+    group.plan == before[at].plan and match group.stage {
+      :funded(approval) | :not_funded(approval, _) if before[at].stage == :passed(approval) => true
+      else => group.stage == before[at].stage
+    }
   }
 }
 

@@ -126,6 +126,24 @@ pub State is saved_state.Stored {
       tx.keeps_rule("a submitted request stays, and so does a failed review", request_is_fixed)
     proved require kept_request_is_fixed
 
+    trials_stay = proposals.all_changes(before.proposals, (_, was, now) => {
+      old_row = was else return true
+      contents(old_row).is_draft() or every_group(was, now, (old_group, group) => {
+        earlier = old_group else return false
+        if earlier.stage is :needs_trials and old_row.owner == tx.user_id {
+          group.plan.trials.first_items(earlier.plan.trials.size) == earlier.plan.trials
+        } else {
+          group.plan.trials == earlier.plan.trials
+        }
+      })
+    })
+
+    kept_trials_stay = tx.keeps_rule(
+      "trials are only added, by the applicant, to a group that's sent back",
+      trials_stay,
+    )
+    proved require kept_trials_stay
+
     is_final = proposals.all_old_rows(before.proposals, row => contents(row).decision is none)
     kept_is_final = tx.keeps_rule("a decided proposal never changes", is_final)
     proved require kept_is_final

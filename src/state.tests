@@ -1,9 +1,10 @@
 // These tests break each rule in `State.rules` on purpose. The routes never do, so nothing else
 // would notice if a rule were weakened or removed.
 import ./group { Reason }
+import ./plan { Plan, Trials }
 import ./proposal { Choices }
 import ./round { Machine }
-import ./samples { dft_plan, draft, far_plan, signed }
+import ./samples { dft_plan, draft, far_plan, signed, trial }
 import ./units
 
 const spring = Round {
@@ -129,6 +130,33 @@ test "a submitted request stays, and so does a failed review" {
     "ann",
     state => state.proposals.put("p", Private("ann", other)),
   ) == rule
+}
+
+// Returns the rule that it breaks for this user to replace one of Ann's proposals with the other.
+fn broken_by_saving(user_id: Str, was: Proposal, now: Proposal) -> Text {
+  broken_rule(with_proposal(was), user_id, state => state.proposals.put("p", Private("ann", now)))
+}
+
+fn submitted_with(planned: Plan, trials: Trials) -> Proposal {
+  var proposal = Proposal("spring", "ann", draft([Plan { ..planned, trials }]))
+  proposal.submit(signed("ann"))
+  proposal
+}
+
+test "trials are only added, by the applicant, to a group that's sent back" {
+  rule = "trials are only added, by the applicant, to a group that's sent back"
+  (trials, extra) = (far_plan().trials, trial(1000, 64))
+  (sent_back, added) =
+    (submitted_with(far_plan(), trials), submitted_with(far_plan(), trials + [extra]))
+  expect broken_by_saving("ann", sent_back, added) == ""
+  expect broken_by_saving("sam", sent_back, added) == rule
+  expect broken_by_saving("ann", submitted(), submitted_with(dft_plan(), trials + [extra])) == rule
+
+  var faster = copy trials
+  faster[2].seconds = 1.0
+  for forged in [faster, faster + [extra], copy trials[..2], trials.reversed()] {
+    expect broken_by_saving("ann", sent_back, submitted_with(far_plan(), forged)) == rule
+  }
 }
 
 test "a decided proposal never changes" {
