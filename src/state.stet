@@ -148,6 +148,54 @@ pub State is saved_state.Stored {
     kept_is_final = tx.keeps_rule("a decided proposal never changes", is_final)
     proved require kept_is_final
 
+    own_draft = proposals.all_old_rows(
+      before.proposals,
+      row => row.owner == tx.user_id or not contents(row).is_draft(),
+    )
+    kept_own_draft = tx.keeps_rule("only its applicant can change a draft", own_draft)
+    proved require kept_own_draft
+
+    // A letter says "you withdrew it", "you agreed", "support staff wrote" and "the panel chose".
+    // The next three rules make those true.
+    applicant_consents = proposals.all_changes(before.proposals, (_, was, now) => {
+      every_group(was, now, (old_group, group) => {
+        old_group?.stage == group.stage or match group.stage {
+          :withdrawn => now?.owner == tx.user_id
+          :passed(approval) if approval.leaner is not none =>
+            now?.owner == tx.user_id and old_group?.stage == :setup_proposed(approval)
+          else => true
+        }
+      })
+    })
+
+    kept_applicant_consents =
+      tx.keeps_rule("only the applicant withdraws, or agrees to a setup", applicant_consents)
+    proved require kept_applicant_consents
+
+    staff_reject = proposals.all_changes(before.proposals, (_, was, now) => {
+      (duty == :support and now?.owner != tx.user_id)
+        or every_group(was, now, (old_group, group) => {
+          group.stage is not :failed(_) or old_group?.stage == group.stage
+        })
+    })
+
+    kept_staff_reject =
+      tx.keeps_rule("only support staff reject a group, and never their own", staff_reject)
+    proved require kept_staff_reject
+
+    // A group that was funded with no decision wouldn't be in its round's total either.
+    panel_decides = proposals.all_changes(before.proposals, (_, was, now) => {
+      row = now else return true
+      if contents(row).decision is not none { return duty == :panel and row.owner != tx.user_id }
+      every_group(was, now, (old_group, group) => {
+        group.stage is not :funded(_) | :not_funded(_, _) or old_group?.stage == group.stage
+      })
+    })
+
+    kept_panel_decides =
+      tx.keeps_rule("only the panel decides, all at once, and never their own", panel_decides)
+    proved require kept_panel_decides
+
     // A Round can't hold a total that's over what it has available. A row can always be read as its
     // owner, but the proof of a total can't follow the `panic` in `contents`, so this reads it
     // here.

@@ -1,8 +1,9 @@
 // These tests break each rule in `State.rules` on purpose. The routes never do, so nothing else
 // would notice if a rule were weakened or removed.
-import ./group { Reason }
+import error
+import ./group { Offer, Reason }
 import ./plan { Plan, Trials }
-import ./proposal { Choices }
+import ./proposal { Choices, Declined }
 import ./round { Machine }
 import ./samples { dft_plan, draft, far_plan, signed, trial }
 import ./units
@@ -166,4 +167,67 @@ test "a decided proposal never changes" {
     state.proposals.put("p", Private("ann", passed()))
     state.rounds.put("spring", spring)
   }) == "a decided proposal never changes"
+}
+
+test "only its applicant can change a draft" {
+  (staff, rule) = (each("sam", "pat"), "only its applicant can change a draft")
+  for changed in [Proposal("spring", "ann", draft([far_plan()])), submitted()] {
+    expect broken_by_saving("ann", drafted(), changed) == ""
+    expect broken_by_saving(staff, drafted(), changed) == rule
+  }
+}
+
+fn after_step(take proposal: Proposal, step: fn(edit Group) fails error.Error) -> Proposal {
+  proposal.change_group(1, step)
+  proposal
+}
+
+test "only the applicant withdraws, or agrees to a setup" {
+  rule = "only the applicant withdraws, or agrees to a setup"
+  offer = Offer { processors: [32], reason: "Wasteful." }
+  offered =
+    after_step(submitted(), group => group.review(:propose_setup(offer), true, signed("sam")))
+  agreed = after_step(offered, group => group.agree_to_setup(signed("ann")))
+  withdrawn = after_step(offered, group => group.withdraw(signed("ann")))
+  for answered in [agreed, withdrawn] {
+    expect broken_by_saving("ann", offered, answered) == ""
+    for staff in ["sam", "pat"] { expect broken_by_saving(staff, offered, answered) == rule }
+  }
+
+  expect broken_by_saving("sam", submitted(), agreed) == rule
+}
+
+test "only support staff reject a group, and never their own" {
+  rule = "only support staff reject a group, and never their own"
+  failed = after_step(
+    submitted(),
+    group => group.review(:reject(Reason { reason: "No." }), true, signed("sam")),
+  )
+  expect broken_by_saving("sam", submitted(), failed) == ""
+  expect broken_by_saving(each("ann", "pat"), submitted(), failed) == rule
+
+  var before = with_proposal(submitted())
+  before.duties.put("ann", :support)
+  expect broken_rule(before, "ann", state => state.proposals.put("p", Private("ann", failed)))
+    == rule
+}
+
+test "only the panel decides, all at once, and never their own" {
+  rule = "only the panel decides, all at once, and never their own"
+  var declined = passed()
+  declined.decide(Choices { decline: [Declined { group: 1, reason: "No." }] }, signed("pat"))
+  expect broken_by_saving("pat", passed(), declined) == ""
+  expect broken_by_saving(each("ann", "sam"), passed(), declined) == rule
+
+  var before = with_proposal(passed())
+  before.duties.put("ann", :panel)
+  expect broken_rule(before, "ann", state => state.proposals.put("p", Private("ann", declined)))
+    == rule
+
+  for early in [
+    after_step(passed(), group => group.fund(signed("pat"))),
+    after_step(passed(), group => group.leave_unfunded("No.", signed("pat"))),
+  ] {
+    expect broken_by_saving("pat", passed(), early) == rule
+  }
 }
