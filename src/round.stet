@@ -19,6 +19,9 @@ pub fn Round.terms(self) -> Round { Round { ..self, awarded_hours: 0 } }
 pub fn Round.remaining_hours(self) -> Hours { @available_hours - @awarded_hours }
 
 pub fn Round.set_available(edit self, hours: Hours) {
+  claim fails == (hours < @awarded_hours)
+  claim if succeeds { self == Round { ..old self, available_hours: hours } }
+
   if hours < @awarded_hours {
     fail error.conflict("{@awarded_hours} hours have already been awarded", code: "over_budget")
   }

@@ -70,6 +70,24 @@ pub State is saved_state.Stored {
     kept_only_admin = tx.keeps_rule("only the administrator sets up a round", only_admin)
     proved require kept_only_admin
 
+    rounds_stay = rounds.all_changes(before.rounds, (_, was, now) => {
+      old_round = was else return true
+      now is some(round) and (old_round.is_open or not round.is_open)
+    })
+
+    kept_rounds_stay = tx.keeps_rule("a round is never removed or reopened", rounds_stay)
+    proved require kept_rounds_stay
+
+    in_time = proposals.all_changes(before.proposals, (_, was, now) => {
+      row = now else return true
+      contents(row).is_draft()
+        or (was is some(old_row) and not contents(old_row).is_draft())
+        or (rounds.get(contents(row).round_id) is some(round) and round.is_open)
+    })
+
+    kept_in_time = tx.keeps_rule("a proposal is only submitted to an open round", in_time)
+    proved require kept_in_time
+
     duty = before.duties.get(tx.user_id)
     only_own = proposals.all_changes(
       before.proposals,
@@ -114,6 +132,7 @@ pub State is saved_state.Stored {
       if contents(old_row).is_draft() { return true }
       now is some(row)
         and not contents(row).is_draft()
+        and contents(row).round_id == contents(old_row).round_id
         and contents(row).groups.size == contents(old_row).groups.size
         and every_group(
           was,
@@ -122,8 +141,10 @@ pub State is saved_state.Stored {
         )
     })
 
-    kept_request_is_fixed =
-      tx.keeps_rule("a submitted request stays, and so does a failed review", request_is_fixed)
+    kept_request_is_fixed = tx.keeps_rule(
+      "a submitted request stays, and so does a failure or a withdrawal",
+      request_is_fixed,
+    )
     proved require kept_request_is_fixed
 
     trials_stay = proposals.all_changes(before.proposals, (_, was, now) => {
@@ -221,7 +242,7 @@ fn contents(stored: Private<Proposal>) -> read Proposal {
 fn keeps_request(earlier: Group, group: Group) -> Bool {
   group.plan.runs == earlier.plan.runs
     and group.plan.requested_hours == earlier.plan.requested_hours
-    and (earlier.stage is not :failed(_) or group.stage == earlier.stage)
+    and (earlier.stage is not :failed(_) | :withdrawn or group.stage == earlier.stage)
 }
 
 // Tests each group that a proposal has now, beside the same group as it was.

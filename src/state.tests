@@ -111,13 +111,14 @@ test "a round's awarded hours are the sum of its awards" {
     == "a round's awarded hours are the sum of its awards"
 }
 
-test "a submitted request stays, and so does a failed review" {
+test "a submitted request stays, and so does a failure or a withdrawal" {
   var failed = submitted()
   failed.change_group(
     1,
     group => group.review(:reject(Reason { reason: "No." }), true, signed("sam")),
   )
-  (before, rule) = (with_proposal(failed), "a submitted request stays, and so does a failed review")
+  (before, rule) =
+    (with_proposal(failed), "a submitted request stays, and so does a failure or a withdrawal")
   expect broken_rule(before, "ann", state => state.proposals.remove("p")) == rule
   for reset in [drafted(), submitted()] {
     expect broken_rule(before, "ann", state => state.proposals.put("p", Private("ann", reset)))
@@ -230,4 +231,40 @@ test "only the panel decides, all at once, and never their own" {
   ] {
     expect broken_by_saving("pat", passed(), early) == rule
   }
+}
+
+test "a submitted proposal can't move to another round, nor a withdrawn group come back" {
+  rule = "a submitted request stays, and so does a failure or a withdrawal"
+  var moved = Proposal("autumn", "ann", draft([dft_plan()]))
+  moved.submit(signed("ann"))
+  expect broken_by_saving("ann", submitted(), moved) == rule
+
+  withdrawn = after_step(submitted(), group => group.withdraw(signed("ann")))
+  expect broken_by_saving("ann", withdrawn, submitted()) == rule
+}
+
+const closed = Round { ..spring, is_open: false }
+
+test "a round is never removed or reopened" {
+  var before = with_proposal(drafted())
+  rule = "a round is never removed or reopened"
+  expect broken_rule(before, "admin", state => state.rounds.put("spring", closed)) == ""
+  expect broken_rule(before, "admin", state => state.rounds.remove("spring")) == rule
+
+  before.rounds.put("spring", closed)
+  expect broken_rule(before, "admin", state => state.rounds.put("spring", spring)) == rule
+}
+
+test "a proposal is only submitted to an open round" {
+  var before = with_proposal(drafted())
+  before.rounds.put("spring", closed)
+  expect broken_rule(
+    before,
+    "ann",
+    state => state.proposals.put(each("p", "new"), Private("ann", submitted())),
+  ) == "a proposal is only submitted to an open round"
+
+  before.proposals.put("p", Private("ann", submitted()))
+  expect broken_rule(before, "sam", state => state.proposals.put("p", Private("ann", passed())))
+    == ""
 }
