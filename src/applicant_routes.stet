@@ -10,7 +10,7 @@ import ./group { Group, Reason, Signature }
 import ./pages { Page }
 import ./plan { Trial }
 import ./proposal { Draft, GroupNumber, Proposal }
-import ./state { database }
+import ./state { database, State }
 import ./views { ProposalView, Summary }
 
 const max_proposals_per_round = 100
@@ -44,9 +44,12 @@ fn list_own(caller: SignedIn<Text>, request: Request, wanted: pages.Wanted) -> P
 }
 
 fn show(caller: SignedIn<Text>, request: Request, id: Str) -> ProposalView {
-  database.read(request, state => {
-    views.of_proposal(state, id, access.proposal(state, access.viewer_for(state, caller), id))
-  })
+  database.read(request, state => shown_proposal(state, caller, id))
+}
+
+// privacy.stet's proof covers this and not its handler, so put any new logic here.
+pub fn shown_proposal(state: State, caller: SignedIn<Text>, id: Str) -> ProposalView {
+  views.of_proposal(state, id, access.proposal(state, access.viewer_for(state, caller), id))
 }
 
 fn create(caller: SignedIn<Text>, request: Request, id: Str, draft: Draft) -> Response {

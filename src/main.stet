@@ -14,6 +14,7 @@ import ./access
 import ./accounts
 import ./applicant_routes
 import ./panel_routes
+import ./privacy
 import ./review_routes
 import ./round_routes
 import ./staff_routes

@@ -425,15 +425,57 @@ test "nobody else can tell that Ann has a draft" with scenarios {
       ann.post("/rounds/{round}/proposals", body)
     })
 
-    // These writes have bodies that the test can't make up by itself.
-    path = "/proposals/{created.text_at("id")}"
-    for outsider in [bo, sam] {
-      _ = outsider.put(path, body)
-      _ = outsider.post("{path}/groups/1/trials", trials_body(300))
-      _ = outsider.post("{path}/groups/1/agree", "")
-      _ = outsider.post("{path}/groups/1/decline", `{"reason":"No."}`)
-      _ = outsider.post("{path}/groups/1/review", `{"revision":0,"verdict":"accept"}`)
+    for outsider in [bo, sam] { try_writes(outsider, "/proposals/{created.text_at("id")}") }
+  })
+}
+
+// These writes have bodies that a two-worlds test can't make up by itself.
+fn try_writes(outsider: TestClient, path: Str) {
+  _ = outsider.put(path, json.encode(draft([dft_plan()])))
+  _ = outsider.post("{path}/groups/1/trials", trials_body(300))
+  _ = outsider.post("{path}/groups/1/agree", "")
+  _ = outsider.post("{path}/groups/1/decline", `{"reason":"No."}`)
+  _ = outsider.post("{path}/groups/1/review", `{"revision":0,"verdict":"accept"}`)
+}
+
+// Neither proposal is funded, since every member may see a round's total.
+test "no other applicant can tell that Ann's proposals were reviewed or declined" with scenarios {
+  set_time_limit(5m)
+  two_worlds.run(with_server, worlds => {
+    (admin, ann, bo) = (log_in("admin"), sign_up("ann"), sign_up("bo"))
+    (sam, pat) = (appoint(admin, "sam", "support"), appoint(admin, "pat", "panel"))
+    round = open_round(admin, 5000)
+    shown = worlds.secretly(owner: ann, outsiders: [bo, anonymous()], () => {
+      (_, declined) = (reviewed(ann, sam, round), reviewed(ann, sam, round))
+      expect pat.post("{declined}/decision", `{"decline":[{"group":1,"reason":"No."}]}`).status()
+        == 200
+      ann.get(declined)
+    })
+
+    path = "/proposals/{shown.text_at("id")}"
+    try_writes(bo, path)
+    _ = bo.delete(path)
+    _ = submit(bo, round, [dft_plan()])
+
+    // Nor can the administrator, short of taking a duty.
+    for route in [path, "{path}/letter", "{path}/letter.txt"] {
+      expect admin.get(route).status() == 404
     }
+
+    expect admin.get("/rounds/{round}/proposals").status() == 403
+  })
+}
+
+test "a dismissed reviewer can't see a proposal by repeating an old verdict" with scenarios {
+  with_server(() => {
+    (admin, ann) = (log_in("admin"), sign_up("ann"))
+    sam = appoint(admin, "sam", "support").with_header("idempotency-key", "first")
+    route = "{submit(ann, open_round(admin, 5000), [dft_plan()])}/groups/1/review"
+    verdict = `{"revision":1,"verdict":"accept"}`
+    for _ in 0..2 { expect sam.post(route, verdict).text_at("name") == "DFT" }
+
+    expect admin.delete("/staff/sam").status() == 204
+    expect sam.post(route, verdict).text_at("error") == "already_done"
   })
 }
 

@@ -33,10 +33,12 @@ fn decide(caller: SignedIn<Text>, request: Request, id: Str, choices: Choices) -
 }
 
 fn show_letter(caller: SignedIn<Text>, request: Request, id: Str) -> Letter {
-  database.read(
-    request,
-    state => letter_for(state, access.proposal(state, access.viewer_for(state, caller), id)),
-  )
+  database.read(request, state => shown_letter(state, caller, id))
+}
+
+// privacy.stet's proof covers this and not its handlers, so put any new logic here.
+pub fn shown_letter(state: State, caller: SignedIn<Text>, id: Str) -> Letter {
+  letter_for(state, access.proposal(state, access.viewer_for(state, caller), id))
 }
 
 fn print_letter(caller: SignedIn<Text>, request: Request, id: Str) -> Response {
