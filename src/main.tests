@@ -515,6 +515,222 @@ test "the applicant gets a letter once the panel has decided, and no other appli
   })
 }
 
+// A plain model of one group, written from README.md and NOTES.md. It checks what the proofs leave
+// out: that each route takes the step that was asked for, and that the replies say what's stored.
+data Modeled {
+  size: MoleculeSize,
+  requested: units.Hours,
+  stage: Text = "",
+  trial_sizes: List<Int> = [100, 100, 200],
+  is_leaner: Bool = false,
+}
+
+type Step =
+  | accept
+  | request_trials
+  | propose
+  | reject
+  | add_small
+  | add_large
+  | agree
+  | decline
+  | withdraw
+
+fn Modeled.plan(self) -> Plan {
+  Plan { ..dft_plan(), requested_hours: @requested, runs: [run(@size, 128, count: 10)] }
+}
+
+fn Modeled.processors(self) -> units.Processors {
+  if @is_leaner { 32 } else { 128 }
+}
+
+fn Modeled.hours_on(self, processors: Int) -> Int {
+  10 * (64 + processors) * (Int(@size) / 100).pow(3)
+}
+
+fn Modeled.awarded(self) -> Int {
+  if @stage == "funded" { @hours_on(@processors()) } else { 0 }
+}
+
+fn Modeled.send_on(edit self) {
+  @stage = if @trial_sizes.any(size => 2 * size >= @size) { "in_review" } else { "needs_trials" }
+  @is_leaner = false
+}
+
+fn Modeled.allows(self, step: Step, is_open: Bool) -> Bool {
+  is_waiting = @stage is "needs_trials" | "setup_proposed"
+  match step {
+    :accept | :request_trials | :propose => @stage == "in_review"
+    :reject => @stage == "in_review" or (is_waiting and not is_open)
+    :add_small | :add_large => @stage == "needs_trials"
+    :agree | :decline => @stage == "setup_proposed"
+    :withdraw => is_waiting or @stage is "in_review" | "passed"
+  }
+}
+
+fn Modeled.apply(edit self, step: Step) {
+  match step {
+    :accept | :agree => @stage = "passed"
+    :request_trials => @stage = "needs_trials"
+    :propose => {
+      @stage = "setup_proposed"
+      @is_leaner = true
+    }
+    :reject => @stage = "failed"
+    :add_small | :add_large => {
+      @trial_sizes.push(if step is :add_small { 200 } else { 300 })
+      @send_on()
+    }
+    :decline => @send_on()
+    :withdraw => @stage = "withdrawn"
+  }
+}
+
+fn Modeled.differences(self) -> List<(Text, Int)> {
+  if @stage == "failed" { return [("failed_review", -Int(@requested))] }
+  if @stage != "funded" { return [(@stage, -Int(@requested))] }
+
+  var lines = List<(Text, Int)>()
+  if @hours_on(128) != @requested { lines.push(("benchmarks", @hours_on(128) - @requested)) }
+  if @is_leaner { lines.push(("leaner_setup", @hours_on(32) - @hours_on(128))) }
+  lines
+}
+
+fn send_step(
+  applicant: TestClient,
+  support: TestClient,
+  path: Str,
+  number: Int,
+  step: Step,
+) -> Reply {
+  route = "{path}/groups/{number}"
+  match step {
+    :accept => review(support, path, number, accept)
+    :request_trials => review(support, path, number, request_trials)
+    :propose => review(support, path, number, propose_32)
+    :reject => review(support, path, number, reject)
+    :add_small => applicant.post("{route}/trials", trials_body(200))
+    :add_large => applicant.post("{route}/trials", trials_body(300))
+    :agree => applicant.post("{route}/agree", "")
+    :decline => applicant.post("{route}/decline", `{"reason":"Too slow."}`)
+    :withdraw => applicant.post("{route}/withdraw", "")
+  }
+}
+
+fn expect_groups(shown: Reply, model: [Modeled]) {
+  for at, group in model {
+    expect shown.text_at("groups.{at}.stage") == group.stage
+    trials = json.decode<List<plan.Trial>>(shown.json_at("groups.{at}.trials"))
+    expect trials.map(trial => Int(trial.size)) == group.trial_sizes
+  }
+
+  expect shown.int_at("fundable_hours")
+    == model.filter(it => it.stage == "passed").sum(it => it.hours_on(it.processors()))
+}
+
+fn expect_letter(letter: Reply, model: [Modeled]) {
+  expect letter.int_at("awarded_hours") == model.sum(group => group.awarded())
+  for at, group in model {
+    lines = List.filled_by(letter.int_at("groups.{at}.differences.size"), i => {
+      line = "groups.{at}.differences.{i}"
+      (letter.text_at("{line}.cause"), letter.int_at("{line}.hours"))
+    })
+
+    expect lines == group.differences()
+    expect letter.int_at("groups.{at}.awarded_hours") == group.awarded()
+    funded_run = json.encode(run(group.size, group.processors(), count: 10))
+    expect letter.json_at("groups.{at}.funded_runs")
+      == if group.stage == "funded" { "[{funded_run}]" } else { "[]" }
+  }
+}
+
+type Place = Int where 0 <= it < 3
+type Action = step(Place, Step) | close
+type Actions = List<Action> where it.size <= 16
+
+test "the server agrees with a plain model, from submission to letter" (
+  actions: Actions,
+  funds: [Bool; 3],
+) with scenarios {
+  set_time_limit(5m)
+  with_server(() => {
+    (admin, ann) = (log_in("admin"), sign_up("ann"))
+    (sam, pat) = (appoint(admin, "sam", "support"), appoint(admin, "pat", "panel"))
+    round = open_round(admin, 1_000_000)
+    var model = [
+      Modeled { size: 100, requested: 1_920 },
+      Modeled { size: 200, requested: 20_000 },
+      Modeled { size: 500, requested: 3_000 },
+    ]
+
+    path = submit(ann, round, model.map(group => group.plan()))
+    for edit group in model { group.send_on() }
+
+    // The steps at the end take every group that's still under review on to the panel.
+    var steps: List<Action> = copy actions, is_open = true
+    for at in 0..3 {
+      for step in [Step.add_large, :agree, :accept] { steps.push(:step(at, step)) }
+    }
+
+    for action in steps {
+      match action {
+        :close => {
+          expect admin.post("/rounds/{round}/close", "").status() == 200
+          is_open = false
+        }
+        :step(at, step) => {
+          is_allowed = model[at].allows(step, is_open)
+          expect send_step(ann, sam, path, at + 1, step).status()
+            == if is_allowed { 200 } else { 409 }
+          if is_allowed { model[at].apply(step) }
+        }
+      }
+
+      expect_groups(ann.get(path), model)
+    }
+
+    var choices = Choices { comment: "Good luck." }
+    for at in 0..3 {
+      if model[at].stage != "passed" { continue }
+      model[at].stage = if funds[at] { "funded" } else { "not_funded" }
+      if funds[at] {
+        choices.fund.push(at + 1)
+      } else {
+        choices.decline.push(Declined { group: at + 1, reason: "Routine." })
+      }
+    }
+
+    decided = pat.post("{path}/decision", json.encode(choices))
+    if model.all(group => group.stage == "withdrawn") {
+      expect decided.status() == 409
+      return
+    }
+
+    expect decided.text_at("comment") == "Good luck."
+    expect_groups(ann.get(path), model)
+    expect_letter(ann.get("{path}/letter"), model)
+    expect ann.get("/rounds/{round}").int_at("awarded_hours") == model.sum(group => group.awarded())
+  })
+}
+
+test "staff can reject a group that waits on its applicant only once the round has closed"
+    with scenarios {
+  with_server(() => {
+    (admin, ann) = (log_in("admin"), sign_up("ann"))
+    (sam, round) = (appoint(admin, "sam", "support"), open_round(admin, 5000))
+    path = submit(ann, round, [dft_plan(), far_plan()])
+    expect review(sam, path, 1, propose_32).status() == 200
+    for number in [1, 2] {
+      expect review(sam, path, number, reject).text_at("error") == "wrong_stage"
+    }
+
+    _ = admin.post("/rounds/{round}/close", "")
+    for number in [1, 2] {
+      expect review(sam, path, number, reject).text_at("stage") == "failed"
+    }
+  })
+}
+
 // Creates one applicant for the generated tests below, which find each route by themselves.
 fn set_up_customer(name: Str) -> Customer {
   (owner, spare, admin) = (sign_up(name), log_in(name), log_in("admin"))
