@@ -34,6 +34,7 @@ pub fn write(proposal: Proposal, round_name: Str) -> Letter? {
     letter.groups.size == proposal.groups.size
       and letter.awarded_hours == proposal.awarded_hours()
       and letter.requested_hours == proposal.requested_hours()
+      and letter.requested_hours == letter.groups.sum(section => section.requested_hours)
       and letter.requested_hours
           + letter.groups.sum(section => section.differences.sum(line => line.hours))
         == letter.awarded_hours
