@@ -7,6 +7,10 @@
   judged apart, so the largest molecule needn't have been timed on the most processors.
 - **May an award be more than was requested?** We say yes. The panel funds whole groups, so a group
   gets the hours that its benchmarks say it needs, even if the applicant asked for too few.
+- **What should happen to a group that's sent back when it already has 200 trials?** Today it can't
+  take another, so it can only be withdrawn, or rejected once the round has closed.
+- **May one person both review and fund a group?** Today they can, if the administrator moves them
+  from support to the panel in between.
 
 ## Rules that must always hold
 1. An estimate too far beyond the measured sizes always goes back for another trial.
@@ -16,11 +20,15 @@
 5. The award letter explains every difference from the request.
 6. Nobody reviews or funds their own proposal.
 7. One applicant can't see or change another's proposal.
+8. An approval's hours are the estimate from the group's own trials.
+9. A leaner setup keeps every run's name, size and count, and only lowers processors.
+10. Submitted trials can only be added to, by the applicant, and only while the group is sent back.
+11. Only the applicant changes a draft, withdraws a group or agrees to a setup. Only support staff
+    approve or reject, and only the panel decides.
 
 ## Other rules
 - A member has at most one duty, support or panel. The administrator sees no proposals without one.
-- Once it's submitted, a proposal's runs and requested hours are fixed. Trials can only be added,
-  and only to a group that has been sent back.
+- Once it's submitted, a proposal's round, runs and requested hours are fixed.
 - Staff can reject a group that's waiting on its applicant only after the round has closed.
 - A verdict on an old `revision` of a group is refused.
 - A leaner setup gives no run more processors, gives some run fewer, and costs no more hours.

@@ -110,25 +110,65 @@ warning once the curve misses one by over 20%, and staff have to judge them.
 
 ## What's proved, and what's only tested
 
-Proved, taking the library's store and sign-in on trust:
-- A group whose trials don't support its runs goes back for trials when it's submitted, and stays
-  there while added trials still don't. No group or leaner setup is approved without that support.
-- No route lets anyone but support staff approve a group, or anyone but the panel fund one, and
-  neither can do so for their own proposal.
-- Only a group that has passed is funded, and it gets exactly its approved hours. A group that has
-  failed stays failed, and a decided proposal never changes.
-- A submitted proposal's runs and requested hours never change.
-- A round's awarded hours are the sum of its awards, and an award that would take them over what's
-  available is refused. That the total is never over is also checked whenever a round is changed.
-- In a letter, the requested hours plus the listed differences equal the awarded hours, for each
-  group and in all. Each difference that it's written from has a cause that really applied.
-- A run's hours are the fewest whole hours that cover its estimated wall time.
-- A proposal is only opened for its applicant or, once it's submitted, for support staff and the
-  panel. Nobody else can change it. Only the administrator appoints staff or sets up a round.
+The proofs take the library's store and sign-in on trust.
 
-Only tested:
+### Proved of estimates, reviews, decisions and letters
+- A group is estimated exactly when its trials support its runs, and its hours, times and memory
+  aren't absurd (NOTES.md). A run's hours are the fewest whole hours that cover the wall time on the
+  fitted curve, to the millisecond, and a group's are the sum of its runs'.
+- When a group is submitted, gets more trials or has a setup declined, it goes to the staff if it can
+  be estimated, and back for trials if it can't. No group or leaner setup is approved unless the
+  trials support it.
+- An approval's hours are the estimate from that group's trials, for the plan and for a leaner setup.
+- A leaner setup has every planned run, with the same name, size and count, on the processors that
+  staff offered. No run has more than was planned, and at least one has fewer.
+- Each verdict does what it says. Staff can always accept a group that's in review and can be
+  estimated, ask for trials or reject it.
+- A decision funds just the groups that the panel chose, declines the others that passed with the
+  panel's reasons, and leaves the rest alone. If a proposal awaits the panel, choices are valid
+  exactly when they name each group that passed once, and no other.
+- A round refuses an award exactly when it would take the total over what's available, and a change
+  of its hours exactly when it would leave fewer than it has awarded.
+- In a letter, the requested hours plus the listed differences equal the awarded hours, for each
+  group and in all. There's one line for each cause that applied, which names that cause, has its
+  hours and quotes any reason. The runs that it lists are the ones that were funded.
+
+These proofs are about the functions that take each step. That a route calls the right one, with what
+the caller sent, is only tested. They use whatever curve the fit gives, good or bad.
+
+### Proved of the stored data, for every route
+These are also checked at each change.
+- Only the administrator appoints staff or sets up a round. A round is never removed or reopened,
+  and nothing is submitted to a closed one.
+- Only its applicant can change a draft. Only they, support staff and the panel can change a
+  submitted proposal.
+- A submitted proposal's round, runs and requested hours never change. Its trials are only added to,
+  by the applicant, and only while the group is sent back.
+- Only the applicant withdraws a group, or agrees to a leaner setup.
+- Only support staff approve or reject a group, and only the panel decides. Neither can do so for
+  their own proposal.
+- Only a group that has passed is funded, as part of a decision, and for exactly its approved hours.
+  A group that has failed or is withdrawn stays so, and a decided proposal never changes.
+- A round's awarded hours are the sum of its awards.
+
+### Proved of privacy
+- A proposal is only opened for its applicant or, once it's submitted, for support staff and the panel.
+- Anyone else who asks for a proposal or a letter gets the same reply or refusal whether or not the
+  hidden one exists, and whatever is in it. So does the step by which a write finds its proposal.
+
+That the handlers use those functions is only tested, and so are the lists. Nothing covers how long
+a reply takes. A round's awarded total is meant for every member, though it shows the size of each
+award as it's made.
+
+### Checked at run time
+- A round can't be changed to, or read with, a total that's over what it has available.
+- A leaner setup costs no more hours than its plan.
+
+### Only tested
 - The curve fits, and so the estimated times, memory, waste, warnings and suggestions. They're tested
   against known scaling laws and a grid search, and not against real chemistry programs.
-- That an approval holds the estimate's hours, and that the panel's choices go to the groups named.
-- The letter's wording, and the JSON that's sent.
+- That a fair offer of a leaner setup is taken, and that people who may use a route are let in.
+- The routes from submission to letter, against a plain model, and the refusal of an old `revision`.
+- The rest of the letter's wording, including the figures inside its sentences, its layout as text,
+  and the JSON that's sent.
 - Races between callers, crashes and disk faults, and the largest proposal that the limits allow.
