@@ -301,6 +301,39 @@ test "an applicant sees what a leaner setup would need, and declines or agrees" 
   })
 }
 
+// As in molecular dynamics, where one step is timed and a billion are planned.
+test "many short calculations get the hours that their trials measured" with scenarios {
+  with_server(() => {
+    (admin, ann) = (log_in("admin"), sign_up("ann"))
+    steps = Plan {
+      ..dft_plan(),
+      trials: [samples.trial(50_000, 32, 0.0028), samples.trial(50_000, 64, 0.0014)],
+      runs: [run(50_000, 64, count: 1_000_000_000)],
+    }
+
+    path = submit(ann, open_round(admin, 5000), [steps])
+    accepted = review(appoint(admin, "sam", "support"), path, 1, accept)
+    expect accepted.int_at("approved_hours") == 24_889
+    expect accepted.json_at("estimate.runs.0.seconds_each") == "0.0014"
+  })
+}
+
+test "staff can offer the suggested setup for a job that scales perfectly" with scenarios {
+  with_server(() => {
+    (admin, ann) = (log_in("admin"), sign_up("ann"))
+    too_wide = Plan {
+      ..dft_plan(),
+      trials: [samples.trial(900, 2_048, 3_137.0), samples.trial(900, 4_096, 1_531.0)],
+      runs: [run(900, 8_192, count: 1_000)],
+    }
+
+    path = submit(ann, open_round(admin, 5000), [too_wide])
+    expect ann.get(path).int_at("groups.0.estimate.runs.0.suggested_processors") == 4_096
+    offer = `"verdict":"propose_setup","processors":[4096],"reason":"The machine has no more."`
+    expect review(appoint(admin, "sam", "support"), path, 1, offer).status() == 200
+  })
+}
+
 test "the panel funds work that passed, up to the round's last hour" with scenarios {
   with_server(() => {
     (admin, ann) = (log_in("admin"), sign_up("ann"))
