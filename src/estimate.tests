@@ -22,6 +22,42 @@ test "a run's hours are rounded up once, and not for each calculation" {
   }
 }
 
+type Microseconds = Int where 1_000 <= it <= 100_000_000_000
+type Half = Int where 1 <= it <= 100_000
+type SpeedUpPercent = Int where 100 <= it <= 200
+
+// Two trials that a curve can pass through leave nothing to estimate.
+test "a run that was itself timed gets the hours that were measured" (
+  microseconds: Microseconds,
+  half: Half,
+  speed_up: SpeedUpPercent,
+  count: Count,
+) {
+  seconds = F64(microseconds) / 1_000_000.0
+  trials = [trial(5, half, seconds * F64(speed_up) / 100.0), trial(5, 2 * half, seconds)]
+  measured = seconds * F64(2 * half) * F64(count) / 3_600.0
+  match assess(trials, [run(5, 2 * half, count)]) {
+    :estimated(estimate) =>
+      expect 0.999_998 * measured <= F64(estimate.hours) <= 1.000_001 * measured + 1.0
+    :needs_trials(_) => expect measured > 0.999_999e12
+  }
+}
+
+type Reached = Int where 512 <= it <= 8_192
+
+test "fewer processors never cost more hours" (
+  seconds: [units.Seconds; 2],
+  processors: [Reached; 2],
+  count: Count,
+) {
+  trials = [trial(5, 1_024, seconds[0]), trial(5, 4_096, seconds[1])]
+  (fewer, more) = (min(processors[0], processors[1]), max(processors[0], processors[1]))
+  if assess(trials, [run(5, more, count)]) is :estimated(planned) {
+    expect assess(trials, [run(5, fewer, count)]) is :estimated(leaner)
+      and leaner.hours <= planned.hours
+  }
+}
+
 test "a run that's out of reach gets no estimate" {
   expect assess(dft_trials(), [run(100, 16), run(401, 64)]) is :needs_trials([:size(1, _)])
 }

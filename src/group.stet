@@ -228,7 +228,7 @@ pub fn Group.review(edit self, verdict: Verdict, is_round_open: Bool, signature:
   claim match verdict {
     :accept => succeeds == (old @stage is :in_review and stage_for(@plan) is :in_review)
     :request_trials(_) => succeeds == (old @stage is :in_review)
-    :propose_setup(_) => fails or old @stage is :in_review
+    :propose_setup(offer) => succeeds == (old @stage is :in_review and is_fair(offer, @plan))
     :reject(_) => succeeds
       == (old @stage is :in_review
         or (old @stage is :needs_trials | :setup_proposed(_) and not is_round_open))
@@ -268,7 +268,21 @@ spec fn has_processors(runs: [Run], processors: [Processors]) -> Bool {
   runs.size == processors.size and every at, run in runs { run.processors == processors[at] }
 }
 
+// It only lowers processors, and the trials give an estimate for both it and the plan.
+spec fn is_fair(offer: Offer, planned: Plan) -> Bool {
+  if offer.processors.size != planned.runs.size { return false }
+  runs = List.filled_by(planned.runs.size, at => Run {
+    ..planned.runs[at],
+    processors: offer.processors[at],
+  })
+
+  is_leaner(runs, planned.runs)
+    and estimate.can_estimate(planned.trials, planned.runs)
+    and estimate.can_estimate(planned.trials, runs)
+}
+
 fn price_offer(planned: Plan, offer: Offer) -> Approval {
+  claim succeeds == is_fair(offer, planned)
   claim if succeeds {
     is_offered(result, offer)
       and result.leaner is some(setup)
