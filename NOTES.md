@@ -31,7 +31,8 @@
 - Once it's submitted, a proposal's round, runs and requested hours are fixed.
 - Staff can reject a group that's waiting on its applicant only after the round has closed.
 - A verdict on an old `revision` of a group is refused.
-- A leaner setup gives no run more processors, gives some run fewer, and costs no more hours.
+- A leaner setup gives no run more processors, and gives some run fewer. It never costs more hours,
+  but may cost the same.
 - An applicant may withdraw a group until it has failed or the panel has decided. That's final.
 - The panel decides a proposal once, when no group is still under review. It has to fund or decline
   each group that passed. If those it funds don't fit in the round, nothing is saved.

@@ -95,8 +95,9 @@ Wall time, and memory per processor, are each fitted by least squares on their l
     value = scale * size^exponent * (serial + (1 - serial) / processors)
 
 `size` is in basis functions, atoms or any other unit that the group keeps to. A run's hours are its
-wall time, times its processors and its count, rounded up. Its waste is the share of those hours that
-it wouldn't need on the fewest processors that any trial used.
+wall time, times its processors and its count, rounded up. So that the fit's own error can't add an
+hour, a millionth of the total is let off first, up to half an hour. Its waste is the share of those
+hours that it wouldn't need on the fewest processors that any trial used.
 
 A group is estimated only if its trials **support** it:
 - Some size was timed on two processor counts, one at least twice the other.
@@ -114,8 +115,8 @@ The proofs take the library's store and sign-in on trust.
 
 ### Proved of estimates, reviews, decisions and letters
 - A group is estimated exactly when its trials support its runs, and its hours, times and memory
-  aren't absurd (NOTES.md). A run's hours are the fewest whole hours that cover the wall time on the
-  fitted curve, to the millisecond, and a group's are the sum of its runs'.
+  aren't absurd (NOTES.md). A run's hours are its processor time on the fitted curve, rounded up as
+  described above, and a group's are the sum of its runs'.
 - When a group is submitted, gets more trials or has a setup declined, it goes to the staff if it can
   be estimated, and back for trials if it can't. No group or leaner setup is approved unless the
   trials support it.
@@ -123,7 +124,8 @@ The proofs take the library's store and sign-in on trust.
 - A leaner setup has every planned run, with the same name, size and count, on the processors that
   staff offered. No run has more than was planned, and at least one has fewer.
 - Each verdict does what it says. Staff can always accept a group that's in review and can be
-  estimated, ask for trials or reject it.
+  estimated, ask for trials or reject it. Their offer of a setup for such a group is refused only if
+  it isn't leaner, or can't be estimated.
 - A decision funds just the groups that the panel chose, declines the others that passed with the
   panel's reasons, and leaves the rest alone. If a proposal awaits the panel, choices are valid
   exactly when they name each group that passed once, and no other.
@@ -162,12 +164,12 @@ award as it's made.
 
 ### Checked at run time
 - A round can't be changed to, or read with, a total that's over what it has available.
-- A leaner setup costs no more hours than its plan.
+- A leaner setup costs no more hours than its plan. That no offer fails this check is only tested.
 
 ### Only tested
 - The curve fits, and so the estimated times, memory, waste, warnings and suggestions. They're tested
   against known scaling laws and a grid search, and not against real chemistry programs.
-- That a fair offer of a leaner setup is taken, and that people who may use a route are let in.
+- That people who may use a route are let in.
 - The routes from submission to letter, against a plain model, and the refusal of an old `revision`.
 - The rest of the letter's wording, including the figures inside its sentences, its layout as text,
   and the JSON that's sent.

@@ -16,8 +16,17 @@ pub data Curve {
 }
 
 pub fn Curve.at(self, size: Int, processors: Int) -> F64 {
-  growth = @exponent * log_ratio(size, @reference_size)
-  (@log_scale + growth).exp() * share_each(@serial_share, processors)
+  @on_one_processor(size) * share_each(@serial_share, processors)
+}
+
+// The value for all the processors together. It never falls as they're added, even by rounding,
+// which `at(size, processors) * processors` could.
+pub fn Curve.total(self, size: Int, processors: Int) -> F64 {
+  @on_one_processor(size) * total_work(@serial_share, processors)
+}
+
+fn Curve.on_one_processor(self, size: Int) -> F64 {
+  (@log_scale + @exponent * log_ratio(size, @reference_size)).exp()
 }
 
 // The share of the processor time that's lost by running on `processors` instead of `baseline`.

@@ -1,6 +1,6 @@
 // Estimates the hours, memory and wasted capacity of a group's planned runs from its trials.
 import ./curve { Curve, Point }
-import ./plan { Count, Run, Trial }
+import ./plan { Run, Trial }
 import ./reach { Gap }
 import ./units { Hours, Megabytes, Processors, max_megabytes }
 
@@ -17,24 +17,23 @@ pub data Estimate {
 
 pub data Fit { curve: Curve, worst_miss: F64 }
 
-// `milliseconds` is the wall time of one calculation, and `hours` is for all `count` of them.
-pub data RunEstimate {
-  milliseconds: Milliseconds,
-  hours: Hours,
-  memory_mb_per_processor: Megabytes,
-  waste: F64,
-}
+// `seconds` is the wall time of one calculation, and `hours` is for all `count` of them.
+pub data RunEstimate { seconds: F64, hours: Hours, memory_mb_per_processor: Megabytes, waste: F64 }
 
-const max_milliseconds = 1_000_000_000_000_000
+const max_seconds = 1_000_000_000_000.0
 const milliseconds_per_hour = 3_600_000
 
-pub type Milliseconds = Int where 1 <= it <= max_milliseconds
+// The milliseconds that a run takes, over all its processors and calculations. The limit is a
+// little over the most hours that a round can have.
+const max_work = 4_000_000_000_000_000_000
+type Work = Int where 1 <= it <= max_work
 
 // The only reasons not to estimate runs are that the trials don't support them, or that they'd need
 // more than any round or machine could have.
 pub spec fn can_estimate(trials: [Trial], runs: [Run]) -> Bool {
   reach.supports(trials, runs)
-    and runs.all(run => wall_milliseconds(trials, run) is not none)
+    and runs.all(run => has_sane_time(trials, run))
+    and runs.all(run => run_work(trials, run) is not none)
     and runs.all(run => megabytes_each(trials, run) is not none)
     and needed_hours(trials, runs) <= 1_000_000_000_000
 }
@@ -47,16 +46,24 @@ pub spec fn needed_hours(trials: [Trial], runs: [Run]) -> Int {
 spec fn run_hours(trials: [Trial], run: Run) -> Int {
   claim result >= 0
 
-  milliseconds = wall_milliseconds(trials, run) else return 0
-  (max(milliseconds, 1) * run.processors * run.count).ceil_div(3_600_000)
+  rounded = run_work(trials, run) else return 0
+  work = max(rounded, 1)
+  (work - min(work / 1_000_000, 1_800_000)).ceil_div(3_600_000)
 }
 
-// These two are only for claims, and are where the proofs stop: `curve.fit` is only tested.
-fn wall_milliseconds(trials: [Trial], run: Run) -> Int? {
+// These are only for claims, and are where the proofs stop: `curve.fit` is only tested.
+fn time_curve(trials: [Trial]) -> Curve? {
   if trials.is_empty() { return none }
-  points = trials.map(it => Point { size: it.size, processors: it.processors, value: it.seconds })
-  seconds = curve.fit(points).at(run.size, run.processors)
-  (1000.0 * seconds).round().to_int(0, 1_000_000_000_000_000)
+  curve.fit(trials.map(it => Point { size: it.size, processors: it.processors, value: it.seconds }))
+}
+
+fn has_sane_time(trials: [Trial], run: Run) -> Bool {
+  time_curve(trials) is some(time) and time.at(run.size, run.processors) <= 1_000_000_000_000.0
+}
+
+fn run_work(trials: [Trial], run: Run) -> Int? {
+  seconds = (try time_curve(trials)).total(run.size, run.processors) * F64(run.count)
+  (1000.0 * seconds).round().to_int(0, 4_000_000_000_000_000_000)
 }
 
 fn megabytes_each(trials: [Trial], run: Run) -> Int? {
@@ -89,15 +96,13 @@ pub fn assess(trials: [Trial], runs: [Run]) -> Assessment {
   memory = fit(trials, trial => F64(trial.memory_mb_per_processor))
   baseline = trials.map(trial => trial.processors).min() else panic("no trials would be a gap")
   var estimates = List<RunEstimate>()
-  prove every run in runs {
-    wall_milliseconds(trials, run)
-      == (1000.0 * time.curve.at(run.size, run.processors)).round().to_int(0, 1_000_000_000_000_000)
-  }
+  prove identical(time_curve(trials), some(time.curve))
 
   for at, run in runs {
     invariant estimates.sum(it => it.hours) == needed_hours(trials, runs[..at])
     invariant estimates.size == at
-    invariant every i in 0..at { wall_milliseconds(trials, runs[i]) is not none }
+    invariant every i in 0..at { has_sane_time(trials, runs[i]) }
+    invariant every i in 0..at { run_work(trials, runs[i]) is not none }
     invariant every i in 0..at { megabytes_each(trials, runs[i]) is not none }
     invariant every i in 0..at { estimates[i].hours == run_hours(trials, runs[i]) }
 
@@ -123,10 +128,14 @@ fn fit(trials: [Trial], measured: fn(Trial) -> F64) -> Fit {
 
 // Returns none if the run would need more than any round or machine could have.
 fn estimate_run(time: Curve, memory: Curve, baseline: Processors, run: Run) -> RunEstimate? {
-  milliseconds = try nearest_whole(1000.0 * time.at(run.size, run.processors), max_milliseconds)
+  seconds = time.at(run.size, run.processors)
+  if not (seconds <= max_seconds) { return none }
+
+  // Only the whole run is rounded, or its processors and its count would multiply the error.
+  all_seconds = time.total(run.size, run.processors) * F64(run.count)
   RunEstimate {
-    milliseconds,
-    hours: try processor_hours(milliseconds, run.processors, run.count),
+    seconds,
+    hours: try processor_hours(try nearest_whole(1000.0 * all_seconds, max_work)),
     memory_mb_per_processor: try nearest_whole(memory.at(run.size, run.processors), max_megabytes),
     waste: time.waste(baseline, run.processors),
   }
@@ -140,12 +149,15 @@ fn nearest_whole(value: F64, most: Int) -> Int? {
   max(try value.round().to_int(0, most), 1)
 }
 
-// The fewest whole hours that cover the work. This starts from whole milliseconds so that a
-// rounding error in the curve can't add an hour.
-fn processor_hours(milliseconds: Milliseconds, processors: Processors, count: Count) -> Hours? {
-  spec work = milliseconds * processors * count
-  claim (result is none) == (work > 1_000_000_000_000 * 3_600_000)
-  claim if result is some(hours) { (hours - 1) * 3_600_000 < work <= hours * 3_600_000 }
+// The fewest whole hours that cover the work. The curve isn't exact, and its error mustn't add an
+// hour, so this lets off a millionth of the work, up to half an hour.
+fn processor_hours(work: Work) -> Hours? {
+  claim (result is none) == (work > 1_000_000_000_000 * 3_600_000 + 1_800_000)
+  claim if result is some(hours) {
+    uncovered = work - hours * 3_600_000
+    -3_600_000 < uncovered <= 1_800_000 and 1_000_000 * uncovered <= work
+  }
 
-  Hours.of((try milliseconds.checked_mul(Int(processors) * count)).ceil_div(milliseconds_per_hour))
+  let_off = min(work / 1_000_000, milliseconds_per_hour / 2)
+  Hours.of((work - let_off).ceil_div(milliseconds_per_hour))
 }

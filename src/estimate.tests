@@ -1,4 +1,4 @@
-import ./plan { Trials }
+import ./plan { Count, Trials }
 import ./samples { dft_trials, run, trial }
 
 test "hours, memory and waste match a plan worked out by hand" {
@@ -7,7 +7,7 @@ test "hours, memory and waste match a plan worked out by hand" {
 
   // 64 times 1.5 hours on 128 processors, ten times over.
   large = estimate.runs[0]
-  expect large.milliseconds == 96 * 3_600_000 and large.hours == 122_880
+  expect (1000.0 * large.seconds).round() == 96.0 * 3_600_000.0 and large.hours == 122_880
   expect large.memory_mb_per_processor == 2_400
   expect (large.waste - (1.0 - 80.0 / 192.0)).abs() < 0.000001
 
@@ -20,6 +20,14 @@ test "a run's hours are rounded up once, and not for each calculation" {
   for (count, hours) in [(1, 1), (1800, 1), (1801, 2)] {
     expect assess(trials, [run(5, 2, count)]) is :estimated(estimate) and estimate.hours == hours
   }
+}
+
+test "the curve's error adds no hour, but more than a millionth does" {
+  expect processor_hours(3_600_003) == 1 and processor_hours(3_600_004) == 2
+
+  million_hours = 1_000_000 * 3_600_000
+  expect processor_hours(million_hours + 1_800_000) == 1_000_000
+  expect processor_hours(million_hours + 1_800_001) == 1_000_001
 }
 
 type Microseconds = Int where 1_000 <= it <= 100_000_000_000

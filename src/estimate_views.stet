@@ -37,7 +37,7 @@ pub fn of_estimate(estimate: Estimate, runs: [Run], machine: Machine) -> Estimat
     RunView {
       name: run.name,
       processors: run.processors,
-      seconds_each: F64(needs.milliseconds) / 1000.0,
+      seconds_each: rounded(needs.seconds, if needs.seconds < 1.0 { 6 } else { 3 }),
       hours: needs.hours,
       memory_mb_per_processor: needs.memory_mb_per_processor,
       waste_percent: rounded(100.0 * needs.waste, 1),

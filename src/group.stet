@@ -305,9 +305,14 @@ fn price_offer(planned: Plan, offer: Offer) -> Approval {
     if run.processors > planned.runs[at].processors { fail not_leaner }
   }
 
+  prove is_leaner(runs, planned.runs)
+  prove is_fair(offer, planned)
+    == (estimate.can_estimate(planned.trials, planned.runs)
+      and estimate.can_estimate(planned.trials, runs))
+
+  // Fewer processors never cost more hours, so this is a valid Approval.
   (estimated_hours, hours) =
     (hours_for(planned.trials, planned.runs), hours_for(planned.trials, runs))
-  if hours > estimated_hours { fail not_leaner }
   Approval { estimated_hours, leaner: Setup { runs, hours, reason: offer.reason } }
 }
 

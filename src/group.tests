@@ -137,15 +137,12 @@ test "every offer that's leaner and in reach is taken" (
   }
 }
 
-// This job scales perfectly, so only the rounding of its milliseconds can change what it costs.
-test "a setup may cost the same hours as the plan, but no more" {
-  runs: List<Run> = [run(5, 4, count: 3_600_000)]
-  var same = submitted(Plan { ..dft_plan(), trials: [trial(5, 2, 0.2), trial(5, 4, 0.1)], runs })
-  same.review(offer([2]), true, signed("sam"))
-  expect same.stage.approval()?.estimated_hours == 400 and same.stage.approval()?.hours() == 400
-
-  var more =
-    submitted(Plan { ..dft_plan(), trials: [trial(5, 2, 0.2008), trial(5, 4, 0.1004)], runs })
-  expect more.review(offer([2]), true, signed("sam")) fails error.Error(e)
-    and e.client_code() == "not_leaner"
+test "a setup for a job that scales perfectly costs the same hours as the plan" {
+  (seconds, hours) = each((0.1, 400), (0.1004, 402))
+  trials = [trial(5, 2, 2.0 * seconds), trial(5, 4, seconds)]
+  var group = submitted(Plan { ..dft_plan(), trials, runs: [run(5, 4, count: 3_600_000)] })
+  group.review(offer([2]), true, signed("sam"))
+  expect group.stage is :setup_proposed(approval)
+    and approval.estimated_hours == hours
+    and approval.hours() == hours
 }
