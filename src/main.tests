@@ -247,6 +247,20 @@ test "staff see submitted proposals but no drafts, until they're dismissed" with
   })
 }
 
+test "a member who joined under an email address can be appointed and dismissed" with scenarios {
+  with_server(() => {
+    (admin, ann) = (log_in("admin"), sign_up("ann"))
+    path = submit(ann, open_round(admin, 5000), [dft_plan()])
+    kim = appoint(admin, "kim@example.org", each("support", "panel"))
+    expect admin.get("/staff").text_at("items.0.name") == "kim@example.org"
+    expect kim.get(path).status() == 200
+
+    expect admin.delete("/staff/kim@example.org").status() == 204
+    expect kim.get(path).status() == 404
+    expect admin.put("/staff/lee@example.org", `{"duty":"panel"}`).status() == 404
+  })
+}
+
 test "a proposal reaches the panel once support staff have judged every group" with scenarios {
   with_server(() => {
     (admin, ann) = (log_in("admin"), sign_up("ann"))
