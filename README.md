@@ -16,7 +16,8 @@ before technical staff and a science panel may approve them.
 
 It listens on `HOST` (127.0.0.1) and `PORT` (8080), and keeps its data in the folder `DATA` (data).
 The two `ADMIN_` settings create the administrator, who opens rounds and appoints staff. Anyone may
-join as an applicant.
+join as an applicant, under any name that's free. Nothing checks a name, even if it's an email
+address, so ask someone which account is theirs before you appoint them.
 
 ## From request to letter
 

@@ -3,6 +3,8 @@
 import error
 import json { Json }
 import server/http { Request, Response, SignedIn, Staff }
+import server/members { Member }
+import server/saved_state { Tx }
 import server/verbs { Verbs }
 import ./access
 import ./pages { Page }
@@ -32,7 +34,7 @@ data Appointment is Json { duty: Duty }
 
 fn appoint(admin: Staff<Text>, request: Request, name: Str, new: Appointment) -> Response {
   database.write(request, admin, (state, tx) => {
-    member = error.found(tx.members.by_name(name))
+    member = member_named(tx, name)
     state.duties.put(member.id, new.duty)
     http.json_of(200, StaffView { name: member.name, duty: new.duty })
   })
@@ -40,12 +42,16 @@ fn appoint(admin: Staff<Text>, request: Request, name: Str, new: Appointment) ->
 
 fn dismiss(admin: Staff<Text>, request: Request, name: Str) -> Response {
   database.write(request, admin, (state, tx) => {
-    member = error.found(tx.members.by_name(name))
+    member = member_named(tx, name)
     state.duties.remove(member.id)
     tx.withhold_stored_responses(member.id)  // or repeating an old request would show a proposal
     http.empty(204)
   })
 }
+
+// `by_name` would skip a name that's an email address, since this service never confirms one. No
+// name proves who holds it, so that's for the administrator to check.
+fn member_named(tx: Tx, name: Str) -> Member { error.found(tx.members.any_by_name(name)) }
 
 data Filter is http.Query { status: Status? = none }
 
