@@ -31,6 +31,8 @@ type Work = Int where 1 <= it <= max_work
 // The only reasons not to estimate runs are that the trials don't support them, or that they'd need
 // more than any round or machine could have.
 pub spec fn can_estimate(trials: [Trial], runs: [Run]) -> Bool {
+  opaque
+
   reach.supports(trials, runs)
     and runs.all(run => has_sane_time(trials, run))
     and runs.all(run => run_work(trials, run) is not none)

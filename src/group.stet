@@ -270,6 +270,8 @@ spec fn has_processors(runs: [Run], processors: [Processors]) -> Bool {
 
 // It only lowers processors, and the trials give an estimate for both it and the plan.
 spec fn is_fair(offer: Offer, planned: Plan) -> Bool {
+  opaque
+
   if offer.processors.size != planned.runs.size { return false }
   runs = List.filled_by(planned.runs.size, at => Run {
     ..planned.runs[at],
