@@ -4,13 +4,29 @@
 - **How far is "too far beyond the measured sizes"?** SPEC.md gives no number. We allow a factor of
   two past either end of the trials, and less if the trials span less than a factor of two. The
   same goes for processor counts, since a guess about those is just as unsafe. The two are
-  judged apart, so the largest molecule needn't have been timed on the most processors.
+  judged apart, so the largest molecule needn't have been timed on the most processors. So size
+  2,000 on 4,096 processors is estimated with no warning about the fit, though only size 10 was
+  timed on more than one, and size 1,000 on just one.
+- **Should waste be judged against fewer processors than any trial used?** Today it isn't. A job
+  that takes an hour on both 1,024 and 2,048 processors, and is planned on 1,024, shows no waste and
+  no warning. Only its `serial_percent` of 100 gives it away. A warning could go by that instead.
+- **Should a job that slows down on more processors go back for trials?** Today it's estimated as if
+  it stayed level. Trials of 10,000 s on 16 and 14,000 s on 64 give 11,832 s on 64, which is 15%
+  less than was measured. That's flagged as wasteful, but not as a poor fit.
+- **May a run be funded if it doesn't fit the round's machine?** Today staff only get a warning, even
+  if it's their own leaner setup that runs out of memory, and the letter doesn't mention it.
 - **May an award be more than was requested?** We say yes. The panel funds whole groups, so a group
   gets the hours that its benchmarks say it needs, even if the applicant asked for too few.
 - **What should happen to a group that's sent back when it already has 200 trials?** Today it can't
-  take another, so it can only be withdrawn, or rejected once the round has closed.
+  take another, so it can only be withdrawn, or rejected once the round has closed. Staff can put a
+  sound group there by asking for trials. We could refuse that request, or let them take it back.
 - **May one person both review and fund a group?** Today they can, if the administrator moves them
   from support to the panel in between.
+- **Should agreeing to a setup name a `revision`, as a verdict does?** Today it takes the current
+  offer. If two people share an account and one declines, the other may agree to the next one unseen.
+- **Should joining be limited, or drafts have a quota in bytes?** Today anyone may join and keep
+  over 150 MB of drafts in each open round, which only they can delete. With 512 MB of memory, two
+  such accounts left no room for another large draft.
 
 ## Rules that must always hold
 1. An estimate too far beyond the measured sizes always goes back for another trial.
@@ -33,6 +49,7 @@
 - A verdict on an old `revision` of a group is refused.
 - A leaner setup gives no run more processors, and gives some run fewer. It never costs more hours,
   but may cost the same.
+- An approval keeps its hours, even if a later release would estimate the group differently.
 - An applicant may withdraw a group until it has failed or the panel has decided. That's final.
 - The panel decides a proposal once, when no group is still under review. It has to fund or decline
   each group that passed. If those it funds don't fit in the round, nothing is saved.
