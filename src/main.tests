@@ -5,9 +5,9 @@ import server/access_test { Customer }
 import server/request_search
 import server/scenarios { Reply, TestClient, anonymous, as_user }
 import server/two_worlds
-import ./plan { Plan }
+import ./plan { Plan, Trial }
 import ./proposal { Choices, Declined, Draft, Plans }
-import ./samples { dft_plan, draft, far_plan, run }
+import ./samples { dft_plan, draft, far_plan, plan_of, run, trial }
 import ./units { MoleculeSize }
 
 fn with_server(scene: fn()) {
@@ -53,7 +53,7 @@ fn submit(applicant: TestClient, round: Str, groups: Plans) -> Text {
 // One more trial on 64 processors, which follows the same law as `dft_trials`.
 fn trials_body(size: MoleculeSize) -> Text {
   seconds = 7_200.0 * (F64(size) / 100.0).powi(3)
-  json.object().put("trials", [samples.trial(size, 64, seconds, size * size / 50)]).finish()
+  json.object().put("trials", [trial(size, 64, seconds, size * size / 50)]).finish()
 }
 
 // Gives a verdict on a group as it is now. `fields` is the inside of a JSON object.
@@ -62,10 +62,18 @@ fn review(staff: TestClient, path: Str, number: Int, fields: Str) -> Reply {
   staff.post("{path}/groups/{number}/review", "\{\"revision\":{revision},{fields}}")
 }
 
+fn expect_refusal(reply: Reply, code: Str) {
+  expect reply.status() == 409 and reply.text_at("error") == code
+}
+
 const accept = `"verdict":"accept"`
 const reject = `"verdict":"reject","reason":"The method can't describe this system."`
 const propose_32 = `"verdict":"propose_setup","processors":[32],"reason":"It scales badly."`
 const request_trials = `"verdict":"request_trials","reason":"Try a larger cluster."`
+
+fn propose(processors: Int) -> Text {
+  `"verdict":"propose_setup","reason":"It needs fewer.",` + "\"processors\":[{processors}]"
+}
 
 const fund_first = `{"fund":[1]}`
 
@@ -321,7 +329,7 @@ test "many short calculations get the hours that their trials measured" with sce
     (admin, ann) = (log_in("admin"), sign_up("ann"))
     steps = Plan {
       ..dft_plan(),
-      trials: [samples.trial(50_000, 32, 0.0028), samples.trial(50_000, 64, 0.0014)],
+      trials: [trial(50_000, 32, 0.0028), trial(50_000, 64, 0.0014)],
       runs: [run(50_000, 64, count: 1_000_000_000)],
     }
 
@@ -337,7 +345,7 @@ test "staff can offer the suggested setup for a job that scales perfectly" with 
     (admin, ann) = (log_in("admin"), sign_up("ann"))
     too_wide = Plan {
       ..dft_plan(),
-      trials: [samples.trial(900, 2_048, 3_137.0), samples.trial(900, 4_096, 1_531.0)],
+      trials: [trial(900, 2_048, 3_137.0), trial(900, 4_096, 1_531.0)],
       runs: [run(900, 8_192, count: 1_000)],
     }
 
@@ -345,6 +353,90 @@ test "staff can offer the suggested setup for a job that scales perfectly" with 
     expect ann.get(path).int_at("groups.0.estimate.runs.0.suggested_processors") == 4_096
     offer = `"verdict":"propose_setup","processors":[4096],"reason":"The machine has no more."`
     expect review(appoint(admin, "sam", "support"), path, 1, offer).status() == 200
+  })
+}
+
+test "a small molecule's scaling doesn't vouch for a large one" with scenarios {
+  with_server(() => {
+    (round, ann) = (open_round(log_in("admin"), 5000), sign_up("ann"))
+    trials: List<Trial> = [
+      trial(200, 16, 3_200.0),
+      trial(200, 64, 800.0),
+      trial(200, 512, 100.0),
+      trial(500, 16, 50_000.0),
+      trial(1_000, 16, 400_000.0),
+    ]
+
+    shown = ann.get(submit(ann, round, [plan_of(trials, run(2_000, 1_024))]))
+    expect shown.text_at("groups.0.stage") == "needs_trials"
+  })
+}
+
+// Only size 100 is timed on two processor counts.
+fn scaled_at_100() -> List<Trial> {
+  [
+    trial(100, 16, 18_000.0, 500),
+    trial(100, 64, 7_200.0, 500),
+    trial(200, 64, 57_600.0, 500),
+    trial(400, 64, 460_800.0, 500),
+  ]
+}
+
+fn expect_in_review(shown: Reply, hours: Int) {
+  expect shown.text_at("groups.0.stage") == "in_review"
+  expect shown.int_at("groups.0.estimate.hours") == hours
+}
+
+test "a run's scaling has to be timed at a quarter of its size or more" with scenarios {
+  with_server(() => {
+    (round, ann) = (open_round(log_in("admin"), 5000), sign_up("ann"))
+    expect_in_review(ann.get(submit(ann, round, [plan_of(scaled_at_100(), run(400, 64))])), 8_192)
+
+    path = submit(ann, round, [plan_of(scaled_at_100(), run(401, 64))])
+    expect ann.get(path).text_at("groups.0.stage") == "needs_trials"
+    expect json.decode<List<Text>>(ann.get(path).json_at("groups.0.trials_needed")) == [
+      "Run 1 needs its scaling timed at size 101 or more. Time one such size on two processor "
+        + "counts, one at least twice the other.",
+    ]
+
+    added = json.object().put("trials", [trial(200, 32, 86_400.0, 500)]).finish()
+    expect ann.post("{path}/groups/1/trials", added).status() == 200
+    expect_in_review(ann.get(path), 8_254)
+  })
+}
+
+test "a run's processors have to be in reach of its near trials" with scenarios {
+  with_server(() => {
+    (round, ann) = (open_round(log_in("admin"), 5000), sign_up("ann"))
+    trials = scaled_at_100() + [trial(200, 32, 86_400.0, 500)]
+    expect_in_review(ann.get(submit(ann, round, [plan_of(trials, run(800, 16))])), 40_960)
+    expect_in_review(ann.get(submit(ann, round, [plan_of(trials, run(400, 8))])), 4_608)
+
+    shown = ann.get(submit(ann, round, [plan_of(trials, run(800, 15))]))
+    expect shown.text_at("groups.0.stage") == "needs_trials"
+    expect json.decode<List<Text>>(shown.json_at("groups.0.trials_needed")) == [
+      "Run 1 uses 15 processors, but the trials of size 200 or more only support 16 to 128. Time "
+        + "such a size on a count that's nearer to it.",
+    ]
+  })
+}
+
+test "a leaner setup, offered or suggested, rests on the run's near trials" with scenarios {
+  with_server(() => {
+    (admin, ann) = (log_in("admin"), sign_up("ann"))
+    sam = appoint(admin, "sam", "support")
+    trials: List<Trial> = [
+      trial(100, 16, 18_000.0, 500),
+      trial(100, 64, 7_200.0, 500),
+      trial(800, 128, 2_764_800.0, 500),
+      trial(800, 256, 2_304_000.0, 500),
+    ]
+
+    path = submit(ann, open_round(admin, 5000), [plan_of(trials, run(800, 256))])
+    expect_in_review(ann.get(path), 163_840)
+    expect ann.get(path).int_at("groups.0.estimate.runs.0.suggested_processors") == 128
+    expect_refusal(review(sam, path, 1, propose(32)), "out_of_reach")
+    expect review(sam, path, 1, propose(64)).int_at("leaner_setup.hours") == 65_536
   })
 }
 
@@ -667,8 +759,8 @@ fn send_step(
 fn expect_groups(shown: Reply, model: [Modeled]) {
   for at, group in model {
     expect shown.text_at("groups.{at}.stage") == group.stage
-    trials = json.decode<List<plan.Trial>>(shown.json_at("groups.{at}.trials"))
-    expect trials.map(trial => Int(trial.size)) == group.trial_sizes
+    trials = json.decode<List<Trial>>(shown.json_at("groups.{at}.trials"))
+    expect trials.map(it => Int(it.size)) == group.trial_sizes
   }
 
   expect shown.int_at("fundable_hours")

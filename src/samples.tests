@@ -36,6 +36,10 @@ pub fn dft_plan() -> Plan {
 // Its run is ten times the size of any trial.
 pub fn far_plan() -> Plan { Plan { ..dft_plan(), name: "Enzyme", runs: [run(2000, 64)] } }
 
+pub fn plan_of(trials: plan.Trials, planned: Run) -> Plan {
+  Plan { ..dft_plan(), trials, runs: [planned] }
+}
+
 pub fn signed(by: Str) -> Signature { Signature { by, at: Moment.epoch() } }
 
 pub fn draft(groups: proposal.Plans) -> Draft {
