@@ -92,3 +92,23 @@ pub proof fn no_run_is_over_twice_every_trial(trials: [Trial], runs: [Run]) {
     any trial in trials { run.processors <= 2 * trial.processors }
   }
 }
+
+// Nor may a small molecule vouch for a large one.
+pub proof fn scaling_was_timed_near_each_run(trials: [Trial], runs: [Run]) {
+  require supports(trials, runs)
+  claim every run in runs {
+    any few in trials {
+      any many in trials {
+        run.size <= 4 * few.size and few.size == many.size and few.processors < many.processors
+      }
+    }
+  }
+
+  claim every run in runs {
+    any trial in trials { run.size <= 4 * trial.size and run.processors <= 2 * trial.processors }
+  }
+
+  claim every run in runs {
+    any trial in trials { run.size <= 4 * trial.size and trial.processors <= 2 * run.processors }
+  }
+}
