@@ -1,12 +1,6 @@
 # Notes
 
 ## Open questions
-- **How far is "too far beyond the measured sizes"?** SPEC.md gives no number. We allow a factor of
-  two past either end of the trials, and less if the trials span less than a factor of two. The
-  same goes for processor counts, since a guess about those is just as unsafe. The two are
-  judged apart, so the largest molecule needn't have been timed on the most processors. So size
-  2,000 on 4,096 processors is estimated with no warning about the fit, though only size 10 was
-  timed on more than one, and size 1,000 on just one.
 - **Should waste be judged against fewer processors than any trial used?** Today it isn't. A job
   that takes an hour on both 1,024 and 2,048 processors, and is planned on 1,024, shows no waste and
   no warning. Only its `serial_percent` of 100 gives it away. A warning could go by that instead.
@@ -41,6 +35,7 @@
 10. Submitted trials can only be added to, by the applicant, and only while the group is sent back.
 11. Only the applicant changes a draft, withdraws a group or agrees to a setup. Only support staff
     approve or reject, and only the panel decides.
+12. No run is newly approved unless its scaling was timed at a quarter of its size or more.
 
 ## Other rules
 - A member has at most one duty, support or panel. The administrator sees no proposals without one.
@@ -49,7 +44,10 @@
 - A verdict on an old `revision` of a group is refused.
 - A leaner setup gives no run more processors, and gives some run fewer. It never costs more hours,
   but may cost the same.
-- An approval keeps its hours, even if a later release would estimate the group differently.
+- An offer or an approval stands, with its hours, even if a later release would estimate the group
+  differently, or shows `trials_needed` in place of its estimate.
+- A stored group in review that's no longer supported can't be approved (`out_of_reach`), but can be
+  sent back or rejected.
 - An applicant may withdraw a group until it has failed or the panel has decided. That's final.
 - The panel decides a proposal once, when no group is still under review. It has to fund or decline
   each group that passed. If those it funds don't fit in the round, nothing is saved.
@@ -58,7 +56,7 @@
 - Warnings don't block a verdict. They're for over 30% waste, a curve that misses a trial by over
   20%, larger molecules that ran faster, and runs that need more than the round's machine has.
 - The suggested processor count halves the plan's until the run is efficient and fits the machine.
-  It stops at the fewest that were measured, or before memory would run out.
+  It stops at the fewest among the run's near trials, or before memory would run out.
 - An estimate of over a trillion hours, or of a time or memory that's as absurd, goes back too.
 - An applicant may have 100 proposals in a round, each of 20 groups, each of 200 trials and 100
   runs. Names are one line of 200 characters, reasons one line of 2,000, and a science case 20,000.

@@ -100,12 +100,15 @@ wall time, times its processors and its count, rounded up. So that the fit's own
 hour, a millionth of the total is let off first, up to half an hour. Its waste is the share of those
 hours that it wouldn't need on the fewest processors that any trial used.
 
-A group is estimated only if its trials **support** it:
-- Some size was timed on two processor counts, one at least twice the other.
-- Each run's size is at most twice the largest trial's, and at least half the smallest's. If the
+A group is estimated only if its trials **support** each of its runs. A trial is **near** a run if its
+size is at least a quarter of the run's.
+- The run's size is at most twice the largest trial's, and at least half the smallest's. If the
   trials span less than a factor of two, that smaller factor is the limit. So trials of 100 and 400
   support 50 to 800, trials of 100 and 110 support 91 to 121, and one size supports only itself.
-- The same holds for each run's processor count.
+- The same holds for its processor count, but among its near trials alone.
+- Its near trials include one size on two processor counts, one at least twice the other.
+
+Otherwise `trials_needed` names the run, and what to time. The curves and the waste use every trial.
 
 The curve can't show a job that slows down as processors are added. Such trials get a `poor_time_fit`
 warning once the curve misses one by over 20%, and staff have to judge them.

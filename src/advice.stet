@@ -1,7 +1,8 @@
 // What an estimate suggests that staff should look at. It's only advice: the verdict is theirs.
 import json { Json }
 import ./estimate { Estimate, RunEstimate }
-import ./plan { Run }
+import ./plan { Run, Trial }
+import ./reach
 import ./round { Machine }
 import ./units { Processors }
 
@@ -30,17 +31,30 @@ pub fn run_warnings(run: Run, estimate: RunEstimate, machine: Machine) -> List<R
 }
 
 // Halves the processors until the run is efficient and fits the machine. It stops at the fewest
-// that were measured, or before each would need more memory than it has. Returns none if it can't
-// or needn't go down at all.
-pub fn leaner_processors(run: Run, estimate: Estimate, machine: Machine) -> Processors? {
-  claim if result is some(fewer) { estimate.baseline <= fewer < run.processors }
+// among the run's near trials, or before each would need more memory than it has. Returns none if
+// it can't or needn't go down at all.
+pub fn leaner_processors(
+  run: Run,
+  trials: [Trial],
+  estimate: Estimate,
+  machine: Machine,
+) -> Processors? {
+  claim if result is some(fewer) {
+    fewer < run.processors
+      and trials.any(trial => 4 * trial.size >= run.size and trial.processors <= fewer)
+  }
 
+  claim if result is some(fewer) and reach.supports_run(trials, run) {
+    reach.supports_run(trials, Run { ..run, processors: fewer })
+  }
+
+  fewest = reach.near_counts(trials, run).min() else panic("an estimated run has near trials")
   var processors = run.processors
-  while processors > estimate.baseline {
+  while processors > fewest {
     waste = estimate.time.curve.waste(estimate.baseline, processors)
     if waste <= tolerable_waste and processors <= machine.processors { break }
 
-    fewer = max(processors / 2, estimate.baseline)
+    fewer = max(processors / 2, fewest)
     memory = estimate.memory.curve.at(run.size, fewer).round()
     if memory > F64(machine.memory_mb_per_processor) { break }
     processors = fewer

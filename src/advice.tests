@@ -16,7 +16,7 @@ fn warnings(planned: Run, on: Machine) -> List<RunWarning> {
 }
 
 fn suggestion(planned: Run, on: Machine) -> Processors? {
-  leaner_processors(planned, estimate_of(dft_trials(), planned), on)
+  leaner_processors(planned, dft_trials(), estimate_of(dft_trials(), planned), on)
 }
 
 // On 128, 64 and 32 processors, size 100 wastes 58%, 38% and 17%, and needs 150, 200 and 300 MB.

@@ -80,6 +80,7 @@ fn megabytes_each(trials: [Trial], run: Run) -> Int? {
 }
 
 pub fn assess(trials: [Trial], runs: [Run]) -> Assessment {
+  require runs.size > 0
   claim (result is :estimated(_)) == can_estimate(trials, runs)
   claim if result is :estimated(estimate) {
     reach.supports(trials, runs)

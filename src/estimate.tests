@@ -67,7 +67,8 @@ test "fewer processors never cost more hours" (
 }
 
 test "a run that's out of reach gets no estimate" {
-  expect assess(dft_trials(), [run(100, 16), run(401, 64)]) is :needs_trials([:size(1, _)])
+  expect assess(dft_trials(), [run(100, 16), run(401, 64)])
+    is :needs_trials([:size(1, _), :no_scaling_pair(1)])
 }
 
 test "a plan that no round could hold gets no estimate" {
@@ -96,7 +97,10 @@ test "wild timings between neighboring sizes don't break the fit" {
 }
 
 test "any trials give numbers that can be shown, or a reason why not" (extra: Trials) {
-  trials = dft_trials() + extra
+  // The largest size is near every run, so timing its scaling supports them all.
+  drawn = dft_trials() + extra
+  largest = drawn.max_by(it => it.size) else panic("there are trials")
+  trials = drawn + [Trial { ..largest, processors: 1 }, Trial { ..largest, processors: 2 }]
   match assess(trials, trials.map(it => run(it.size, it.processors))) {
     :needs_trials(gaps) => expect gaps == [:off_scale]
     :estimated(estimate) => {

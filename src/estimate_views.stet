@@ -2,7 +2,7 @@
 import json { Json }
 import ./advice { FitWarning, RunWarning }
 import ./estimate { Estimate, Fit }
-import ./plan { Run }
+import ./plan { Run, Trial }
 import ./reach { Gap }
 import ./round { Machine }
 
@@ -29,7 +29,12 @@ pub data RunView is Json {
   suggested_processors: Int?,
 }
 
-pub fn of_estimate(estimate: Estimate, runs: [Run], machine: Machine) -> EstimateView {
+pub fn of_estimate(
+  estimate: Estimate,
+  trials: [Trial],
+  runs: [Run],
+  machine: Machine,
+) -> EstimateView {
   require estimate.runs.size == runs.size
 
   shown = List.filled_by(runs.size, at => {
@@ -44,7 +49,7 @@ pub fn of_estimate(estimate: Estimate, runs: [Run], machine: Machine) -> Estimat
       wasted_hours: (needs.waste * F64(needs.hours)).round().to_int()
         else panic("waste is under 1"),
       warnings: advice.run_warnings(run, needs, machine),
-      suggested_processors: advice.leaner_processors(run, estimate, machine),
+      suggested_processors: advice.leaner_processors(run, trials, estimate, machine),
     }
   })
 
@@ -75,13 +80,15 @@ fn rounded(value: F64, places: Int) -> F64 {
 // Tells the applicant which trial to run next.
 pub fn describe_gap(gap: Gap, runs: [Run]) -> Text {
   match gap {
-    :no_scaling_pair =>
-      "Time one molecule size on two processor counts, one at least twice the other."
-    :size(at, reach) => "Run {at + 1} has size {runs[at].size}, but the trials only support sizes "
-      + "{reach.least} to {reach.most}. Time a size that's nearer to it."
-    :processors(at, reach) =>
-      "Run {at + 1} uses {runs[at].processors} processors, but the trials only "
-        + "support {reach.least} to {reach.most}. Time a count that's nearer to it."
+    :size(at, span) => "Run {at + 1} has size {runs[at].size}, but the trials only support sizes "
+      + "{span.least} to {span.most}. Time a size that's nearer to it."
+    :no_scaling_pair(at) =>
+      "Run {at + 1} needs its scaling timed at size {reach.least_near_size(runs[at])} or more. "
+        + "Time one such size on two processor counts, one at least twice the other."
+    :processors(at, span) =>
+      "Run {at + 1} uses {runs[at].processors} processors, but the trials of size "
+        + "{reach.least_near_size(runs[at])} or more only support {span.least} to {span.most}. "
+        + "Time such a size on a count that's nearer to it."
     :off_scale =>
       "These trials predict more time or memory than any machine has. Check them and the runs."
   }

@@ -1,4 +1,4 @@
-import ./samples { dft_plan, far_plan, run, signed, trial }
+import ./samples { dft_plan, far_plan, plan_of, run, signed, trial }
 
 fn submitted(plan: Plan) -> Group {
   var group = Group(plan)
@@ -16,10 +16,10 @@ test "a group that's in reach goes to the staff, and its trials are then fixed" 
 test "a group that's out of reach goes back until a trial is near enough" {
   var group = submitted(far_plan())
   expect group.stage is :needs_trials
-  group.add_trials([trial(999, 64)], signed("ann"))
+  group.add_trials([trial(999, 32), trial(999, 64)], signed("ann"))
   expect group.stage is :needs_trials
   group.add_trials([trial(1000, 64)], signed("ann"))
-  expect group.stage is :in_review and group.plan.trials.size == 5
+  expect group.stage is :in_review and group.plan.trials.size == 6
   expect group.history.map(entry => entry.event)
     == [:submitted, :sent_back, :trials_added, :sent_back, :trials_added]
 }
@@ -65,6 +65,35 @@ test "staff can't accept a group that's waiting for trials, nor reject it while 
   expect group.review(:reject(why), true, signed("sam")) fails error.Error { status: 409, .. }
   group.review(:reject(why), false, signed("sam"))
   expect group.stage is :failed(_)
+}
+
+// Earlier releases let such a group through, and it may still be stored.
+fn unsupported(stage: Stage) -> Group {
+  trials = samples.dft_trials() + [trial(400, 64, 460_800.0, 3_200)]
+  Group { plan: plan_of(trials, run(401, 64)), stage }
+}
+
+test "a group in review that isn't supported can be sent back or rejected, but not approved" {
+  var group = unsupported(:in_review)
+  expect group.review(each(Verdict.accept, offer([32])), true, signed("sam")) fails error.Error(e)
+    and e.client_code() == "out_of_reach"
+
+  var rejected = copy group
+  rejected.review(:reject(why), true, signed("sam"))
+  group.review(:request_trials(why), true, signed("sam"))
+  expect rejected.stage is :failed(_) and group.stage is :needs_trials
+}
+
+test "a stored offer stands though it isn't supported, unless it's declined" {
+  setup = Setup { runs: [run(401, 32)], hours: 6_191, reason: "It scales badly." }
+  approval = Approval { estimated_hours: 8_254, leaner: setup }
+  var agreed = unsupported(:setup_proposed(approval)), declined = copy agreed
+  agreed.agree_to_setup(signed("ann"))
+  agreed.fund(signed("pat"))
+  expect agreed.stage == :funded(approval)
+
+  declined.decline_setup("Too slow.", signed("ann"))
+  expect declined.stage is :needs_trials
 }
 
 fn offer(processors: List<Processors>) -> Verdict {

@@ -50,10 +50,14 @@ fn submit(applicant: TestClient, round: Str, groups: Plans) -> Text {
   path
 }
 
-// One more trial on 64 processors, which follows the same law as `dft_trials`.
-fn trials_body(size: MoleculeSize) -> Text {
-  seconds = 7_200.0 * (F64(size) / 100.0).powi(3)
-  json.object().put("trials", [trial(size, 64, seconds, size * size / 50)]).finish()
+// More trials of one size, which follow the same law as `dft_trials`.
+fn trials_body(size: MoleculeSize, counts: List<units.Processors> = [64]) -> Text {
+  trials = counts.map(processors => {
+    seconds = 3_600.0 * (1.0 + 64.0 / F64(processors)) * (F64(size) / 100.0).powi(3)
+    trial(size, processors, seconds, (1 + 64 / processors) * size * size / 100)
+  })
+
+  json.object().put("trials", trials).finish()
 }
 
 // Gives a verdict on a group as it is now. `fields` is the inside of a JSON object.
@@ -208,7 +212,8 @@ test "a submitted proposal is fixed, except that a far estimate goes back for tr
     _ = admin.post("/rounds/{round}/close", "")
     expect ann.post("{late}/submit", "").text_at("error") == "round_closed"
     expect ann.get(late).text_at("status") == "draft"
-    expect ann.post("{path}/groups/2/trials", trials_body(1000)).text_at("stage") == "in_review"
+    expect ann.post("{path}/groups/2/trials", trials_body(1000, [32, 64])).text_at("stage")
+      == "in_review"
   })
 }
 
@@ -282,7 +287,7 @@ test "a proposal reaches the panel once support staff have judged every group" w
     expect review(sam, path, 2, accept).text_at("error") == "wrong_stage"
     expect ann.get(path).text_at("status") == "technical_review"
 
-    _ = ann.post("{path}/groups/2/trials", trials_body(1000))
+    _ = ann.post("{path}/groups/2/trials", trials_body(1000, [32, 64]))
     expect review(sam, path, 2, `"verdict":"reject"`).status() == 400
     expect review(sam, path, 2, reject).text_at("stage") == "failed"
     expect ann.get(path).text_at("status") == "awaiting_panel"
@@ -660,7 +665,7 @@ data Modeled {
   size: MoleculeSize,
   requested: units.Hours,
   stage: Text = "",
-  trial_sizes: List<Int> = [100, 100, 200],
+  trials: List<(Int, Int)> = [(100, 16), (100, 64), (200, 64)],  // sizes and processors
   is_leaner: Bool = false,
 }
 
@@ -692,7 +697,10 @@ fn Modeled.awarded(self) -> Int {
 }
 
 fn Modeled.send_on(edit self) {
-  @stage = if @trial_sizes.any(size => 2 * size >= @size) { "in_review" } else { "needs_trials" }
+  near = @trials.filter(((size, _)) => 4 * size >= @size)
+  shows_scaling = near.any(few => near.any(many => many.0 == few.0 and many.1 >= 2 * few.1))
+  is_in_reach = @trials.any(((size, _)) => 2 * size >= @size)
+  @stage = if shows_scaling and is_in_reach { "in_review" } else { "needs_trials" }
   @is_leaner = false
 }
 
@@ -717,7 +725,7 @@ fn Modeled.apply(edit self, step: Step) {
     }
     :reject => @stage = "failed"
     :add_small | :add_large => {
-      @trial_sizes.push(if step is :add_small { 200 } else { 300 })
+      @trials.push(if step is :add_small { (200, 32) } else { (300, 64) })
       @send_on()
     }
     :decline => @send_on()
@@ -748,7 +756,7 @@ fn send_step(
     :request_trials => review(support, path, number, request_trials)
     :propose => review(support, path, number, propose_32)
     :reject => review(support, path, number, reject)
-    :add_small => applicant.post("{route}/trials", trials_body(200))
+    :add_small => applicant.post("{route}/trials", trials_body(200, [32]))
     :add_large => applicant.post("{route}/trials", trials_body(300))
     :agree => applicant.post("{route}/agree", "")
     :decline => applicant.post("{route}/decline", `{"reason":"Too slow."}`)
@@ -760,7 +768,7 @@ fn expect_groups(shown: Reply, model: [Modeled]) {
   for at, group in model {
     expect shown.text_at("groups.{at}.stage") == group.stage
     trials = json.decode<List<Trial>>(shown.json_at("groups.{at}.trials"))
-    expect trials.map(it => Int(it.size)) == group.trial_sizes
+    expect trials.map(it => (Int(it.size), Int(it.processors))) == group.trials
   }
 
   expect shown.int_at("fundable_hours")
@@ -808,7 +816,7 @@ test "the server agrees with a plain model, from submission to letter" (
     // The steps at the end take every group that's still under review on to the panel.
     var steps: List<Action> = copy actions, is_open = true
     for at in 0..3 {
-      for step in [Step.add_large, :agree, :accept] { steps.push(:step(at, step)) }
+      for step in [Step.add_small, :add_large, :agree, :accept] { steps.push(:step(at, step)) }
     }
 
     for action in steps {

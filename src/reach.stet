@@ -3,8 +3,8 @@ import ./plan { Run, Trial }
 
 // A reason to go back for another trial. `run` is a position in the plan.
 pub type Gap =
-  | no_scaling_pair
   | size(run: Size, reach: Span)
+  | no_scaling_pair(run: Size)
   | processors(run: Size, reach: Span)
   | off_scale
 
@@ -14,10 +14,16 @@ fn Span.has(self, value: Int) -> Bool { @least <= value <= @most }
 
 // The rule as README.md words it. `find_gaps` is proved to follow it.
 pub spec fn supports(trials: [Trial], runs: [Run]) -> Bool {
-  shows_scaling(trials) and every run in runs {
-    is_in_reach(trials.map(trial => Int(trial.size)), run.size)
-      and is_in_reach(trials.map(trial => Int(trial.processors)), run.processors)
-  }
+  every run in runs { supports_run(trials, run) }
+}
+
+pub spec fn supports_run(trials: [Trial], run: Run) -> Bool {
+  opaque
+
+  near = trials.filter(trial => 4 * trial.size >= run.size)
+  is_in_reach(trials.map(trial => Int(trial.size)), run.size)
+    and shows_scaling(near)
+    and is_in_reach(near.map(trial => Int(trial.processors)), run.processors)
 }
 
 spec fn shows_scaling(trials: [Trial]) -> Bool {
@@ -40,26 +46,45 @@ spec fn is_in_reach(measured: [Int], value: Int) -> Bool {
 pub fn find_gaps(trials: [Trial], runs: [Run]) -> List<Gap> {
   claim result.is_empty() == supports(trials, runs)
 
-  var gaps = List<Gap>()
-  if not has_scaling_pair(trials) { gaps.push(:no_scaling_pair) }
-  if trials.is_empty() { return gaps }
+  if trials.is_empty() {
+    return List.filled_by(runs.size, at => Gap.no_scaling_pair(at))
+  }
 
+  var gaps = List<Gap>()
   sizes = reach_of(trials.map(trial => Int(trial.size)))
-  processors = reach_of(trials.map(trial => Int(trial.processors)))
+  paired = paired_trials(trials)
   for at, run in runs {
+    invariant gaps.is_empty() == every i in 0..at { supports_run(trials, runs[i]) }
+
     if not sizes.has(run.size) { gaps.push(:size(at, sizes)) }
+    if not paired.any(trial => is_near(trial, run)) { gaps.push(:no_scaling_pair(at)) }
+
+    counts = near_counts(trials, run)
+    spec near = trials.filter(trial => 4 * trial.size >= run.size)
+    prove paired.any(trial => is_near(trial, run)) == shows_scaling(near)
+    prove counts == near.map(trial => Int(trial.processors))
+    if counts.is_empty() { continue }
+    processors = reach_of(counts)
     if not processors.has(run.processors) { gaps.push(:processors(at, processors)) }
   }
 
   gaps
 }
 
-// Unless one size is timed on two processor counts, the effect of size can't be told from the
-// effect of processors.
-fn has_scaling_pair(trials: [Trial]) -> Bool {
-  claim result == shows_scaling(trials)
+// How a much smaller molecule scales says little about the run's.
+pub fn least_near_size(run: Run) -> Int { Int(run.size).ceil_div(4) }
 
-  trials.any(
+fn is_near(trial: Trial, run: Run) -> Bool { trial.size >= least_near_size(run) }
+
+// The processor counts of the trials that are near the run.
+pub fn near_counts(trials: [Trial], run: Run) -> List<Int> {
+  trials.filter(trial => is_near(trial, run)).map(trial => Int(trial.processors))
+}
+
+// The trials whose size was also timed on at least twice the processors. Without such a pair, the
+// effect of size can't be told from the effect of processors.
+fn paired_trials(trials: [Trial]) -> List<Trial> {
+  trials.filter(
     few => trials.any(many => few.size == many.size and many.processors >= 2 * few.processors)
   )
 }
@@ -105,10 +130,14 @@ pub proof fn scaling_was_timed_near_each_run(trials: [Trial], runs: [Run]) {
   }
 
   claim every run in runs {
-    any trial in trials { run.size <= 4 * trial.size and run.processors <= 2 * trial.processors }
+    any trial in trials {
+      run.size <= 4 * trial.size and run.processors <= 2 * trial.processors
+    }
   }
 
   claim every run in runs {
-    any trial in trials { run.size <= 4 * trial.size and trial.processors <= 2 * run.processors }
+    any trial in trials {
+      run.size <= 4 * trial.size and trial.processors <= 2 * run.processors
+    }
   }
 }

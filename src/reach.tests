@@ -1,6 +1,8 @@
 import ./samples { run, trial }
 
-fn wide() -> List<Trial> { [trial(400, 64), trial(100, 16), trial(100, 64)] }
+fn wide() -> List<Trial> {
+  [trial(400, 16), trial(400, 64), trial(100, 16), trial(100, 64)]
+}
 
 test "a run may be twice the largest trial or half the smallest, and no further" {
   expect find_gaps(wide(), [run(800, 128), run(50, 8), run(250, 32)]) == []
@@ -24,12 +26,25 @@ test "trials of one size support only that size" {
 }
 
 test "one size has to be timed on two processor counts, a factor of two apart" {
-  expect find_gaps([], [run(100, 16)]) == [:no_scaling_pair]
-  expect find_gaps([trial(100, 16), trial(200, 32)], [run(100, 16)]) == [:no_scaling_pair]
-  expect find_gaps([trial(100, 16), trial(100, 31)], [run(100, 16)]) == [:no_scaling_pair]
+  expect find_gaps([], [run(100, 16)]) == [:no_scaling_pair(0)]
+  expect find_gaps([trial(100, 16), trial(200, 32)], [run(100, 16)]) == [:no_scaling_pair(0)]
+  expect find_gaps([trial(100, 16), trial(100, 31)], [run(100, 16)]) == [:no_scaling_pair(0)]
+}
+
+test "each run has its own near trials, which may be any amount larger" {
+  trials = [trial(100, 16), trial(100, 64), trial(400, 64)]
+  expect find_gaps(trials, [run(400, 8), run(401, 64), run(401, 63), run(1_601, 8)]) == [
+    :no_scaling_pair(1),
+    :no_scaling_pair(2),
+    :processors(2, Span { least: 64, most: 64 }),
+    :size(3, Span { least: 50, most: 800 }),
+    :no_scaling_pair(3),
+  ]
+
+  expect find_gaps([trial(10, 16), trial(1_000, 16), trial(1_000, 32)], [run(10, 64)]) == []
 }
 
 test "a run that was itself measured is always in reach" (trials: plan.Trials) {
   runs = trials.map(it => run(it.size, it.processors))
-  expect find_gaps(trials, runs).all(gap => gap is :no_scaling_pair)
+  expect find_gaps(trials, runs).all(gap => gap is :no_scaling_pair(_))
 }

@@ -87,7 +87,8 @@ pub fn of_group(state: State, proposal: Proposal, at: Size) -> GroupView {
   }
 
   match estimate.assess(plan.trials, plan.runs) {
-    :estimated(found) => view.estimate = estimate_views.of_estimate(found, plan.runs, machine)
+    :estimated(found) =>
+      view.estimate = estimate_views.of_estimate(found, plan.trials, plan.runs, machine)
     :needs_trials(gaps) =>
       view.trials_needed = gaps.map(gap => estimate_views.describe_gap(gap, plan.runs))
   }
@@ -103,7 +104,7 @@ fn of_setup(setup: Setup, plan: Plan, machine: Machine) -> SetupView {
   processors = setup.runs.map(run => Int(run.processors))
   var view = SetupView { reason: setup.reason, processors, hours: setup.hours }
   if estimate.assess(plan.trials, setup.runs) is :estimated(found) {
-    view.estimate = estimate_views.of_estimate(found, setup.runs, machine)
+    view.estimate = estimate_views.of_estimate(found, plan.trials, setup.runs, machine)
   }
 
   view
