@@ -6,6 +6,7 @@ import server/store
 import ./estimate
 import ./plan { Plan, Run, Trial }
 import ./reach
+import ./round { Round }
 import ./units { Hours, Note, Processors }
 
 // What support staff have agreed that a group needs.
@@ -215,7 +216,7 @@ pub fn Group.check_revision(self, seen: Int) {
   }
 }
 
-pub fn Group.review(edit self, verdict: Verdict, is_round_open: Bool, signature: Signature) {
+pub fn Group.review(edit self, verdict: Verdict, round: Round, signature: Signature) {
   claim if succeeds {
     match verdict {
       :accept => @stage is :passed(approval) and approval.leaner is none
@@ -231,11 +232,11 @@ pub fn Group.review(edit self, verdict: Verdict, is_round_open: Bool, signature:
     :propose_setup(offer) => succeeds == (old @stage is :in_review and is_fair(offer, @plan))
     :reject(_) => succeeds
       == (old @stage is :in_review
-        or (old @stage is :needs_trials | :setup_proposed(_) and not is_round_open))
+        or (old @stage is :needs_trials | :setup_proposed(_) and not round.is_open))
   }
 
   // An applicant who never answers mustn't hold up the panel, but has until the round closes.
-  ends_the_wait = verdict is :reject(_) and not is_round_open and @stage.is_under_review()
+  ends_the_wait = verdict is :reject(_) and not round.is_open and @stage.is_under_review()
   if @stage is not :in_review and not ends_the_wait { fail wrong_stage(@stage) }
 
   match verdict {

@@ -1,4 +1,4 @@
-import ./samples { dft_plan, far_plan, plan_of, run, signed, trial }
+import ./samples { closed, dft_plan, far_plan, plan_of, run, signed, spring, trial }
 
 fn submitted(plan: Plan) -> Group {
   var group = Group(plan)
@@ -41,29 +41,29 @@ const why = Reason { reason: "The timings are from another machine." }
 
 test "staff accept the estimate, ask for trials or reject" {
   var group = submitted(dft_plan())
-  group.review(:request_trials(why), true, signed("sam"))
+  group.review(:request_trials(why), spring, signed("sam"))
   expect group.stage is :needs_trials and group.history[1].note == why.reason
   group.add_trials([trial(100, 32, 10_800.0, 300)], signed("ann"))
 
   var rejected = copy group
-  rejected.review(:reject(why), true, signed("sam"))
+  rejected.review(:reject(why), spring, signed("sam"))
   expect rejected.stage == :failed(why.reason)
-  expect rejected.review(:accept, true, signed("sam")) fails error.Error { status: 409, .. }
+  expect rejected.review(:accept, spring, signed("sam")) fails error.Error { status: 409, .. }
   expect rejected.withdraw(signed("ann")) fails error.Error { status: 409, .. }
 
-  group.review(:accept, true, signed("sam"))
+  group.review(:accept, spring, signed("sam"))
   expect group.stage is :passed(approval) and approval.hours() == 1920
 }
 
 test "staff can't accept a group that's waiting for trials, nor reject it while the round is open" {
   var group = submitted(far_plan())
-  expect group.review(:accept, each(true, false), signed("sam")) fails error.Error {
+  expect group.review(:accept, each(spring, closed), signed("sam")) fails error.Error {
     status: 409,
     ..,
   }
 
-  expect group.review(:reject(why), true, signed("sam")) fails error.Error { status: 409, .. }
-  group.review(:reject(why), false, signed("sam"))
+  expect group.review(:reject(why), spring, signed("sam")) fails error.Error { status: 409, .. }
+  group.review(:reject(why), closed, signed("sam"))
   expect group.stage is :failed(_)
 }
 
@@ -75,12 +75,12 @@ fn unsupported(stage: Stage) -> Group {
 
 test "a group in review that isn't supported can be sent back or rejected, but not approved" {
   var group = unsupported(:in_review)
-  expect group.review(each(Verdict.accept, offer([32])), true, signed("sam")) fails error.Error(e)
+  expect group.review(each(Verdict.accept, offer([32])), spring, signed("sam")) fails error.Error(e)
     and e.client_code() == "out_of_reach"
 
   var rejected = copy group
-  rejected.review(:reject(why), true, signed("sam"))
-  group.review(:request_trials(why), true, signed("sam"))
+  rejected.review(:reject(why), spring, signed("sam"))
+  group.review(:request_trials(why), spring, signed("sam"))
   expect rejected.stage is :failed(_) and group.stage is :needs_trials
 }
 
@@ -102,13 +102,13 @@ fn offer(processors: List<Processors>) -> Verdict {
 
 test "a leaner setup passes only if the applicant agrees" {
   var group = submitted(dft_plan())
-  group.review(offer([32]), true, signed("sam"))
-  expect group.review(:accept, true, signed("sam")) fails error.Error { status: 409, .. }
+  group.review(offer([32]), spring, signed("sam"))
+  expect group.review(:accept, spring, signed("sam")) fails error.Error { status: 409, .. }
   group.decline_setup("We need the answers within a day.", signed("ann"))
   expect group.stage is :in_review
   expect group.agree_to_setup(signed("ann")) fails error.Error { status: 409, .. }
 
-  group.review(offer([64]), true, signed("sam"))
+  group.review(offer([64]), spring, signed("sam"))
   group.agree_to_setup(signed("ann"))
   expect group.stage is :passed(approval)
     and approval.estimated_hours == 1920
@@ -117,12 +117,12 @@ test "a leaner setup passes only if the applicant agrees" {
 
 test "an approval is priced from all the trials, including those that were added" {
   var group = submitted(dft_plan())
-  group.review(:request_trials(why), true, signed("sam"))
+  group.review(:request_trials(why), spring, signed("sam"))
 
   // With a repeat of each trial that takes four times as long, the curve is twice as high.
   slower = dft_plan().trials.map(it => Trial { ..it, seconds: 4.0 * it.seconds })
   group.add_trials(slower, signed("ann"))
-  group.review(offer([32]), true, signed("sam"))
+  group.review(offer([32]), spring, signed("sam"))
   expect group.stage is :setup_proposed(approval)
     and approval.estimated_hours == 3840
     and approval.hours() == 1920
@@ -137,11 +137,11 @@ test "a setup has to be leaner, cover each run and be in reach of the trials" {
     ([32], "wrong_run_count"),
   ]
   for (processors, code) in refusals {
-    expect group.review(offer(processors), true, signed("sam")) fails error.Error(e)
+    expect group.review(offer(processors), spring, signed("sam")) fails error.Error(e)
       and e.client_code() == code
   }
 
-  group.review(offer([8, 32]), true, signed("sam"))
+  group.review(offer([8, 32]), spring, signed("sam"))
   expect group.stage.approval()?.hours() == 72 + 96
 }
 
@@ -155,11 +155,11 @@ test "every offer that's leaner and in reach is taken" (
   var group =
     submitted(Plan { ..dft_plan(), runs: [run(100, 128, count: 10), run(200, 32, count: 3)] })
   if 8 <= first <= 128 and 8 <= second <= 32 and (first, second) != (128, 32) {
-    group.review(offer([first, second]), true, signed("sam"))
+    group.review(offer([first, second]), spring, signed("sam"))
     expect group.stage.approval()?.leaner is some(setup)
       and setup.runs == [run(100, first, count: 10), run(200, second, count: 3)]
   } else {
-    expect group.review(offer([first, second]), true, signed("sam")) fails error.Error {
+    expect group.review(offer([first, second]), spring, signed("sam")) fails error.Error {
       status: 409,
       ..,
     }
@@ -170,7 +170,7 @@ test "a setup for a job that scales perfectly costs the same hours as the plan" 
   (seconds, hours) = each((0.1, 400), (0.1004, 402))
   trials = [trial(5, 2, 2.0 * seconds), trial(5, 4, seconds)]
   var group = submitted(Plan { ..dft_plan(), trials, runs: [run(5, 4, count: 3_600_000)] })
-  group.review(offer([2]), true, signed("sam"))
+  group.review(offer([2]), spring, signed("sam"))
   expect group.stage is :setup_proposed(approval)
     and approval.estimated_hours == hours
     and approval.hours() == hours

@@ -1,7 +1,7 @@
 import ./group { Offer, Reason }
 import ./plan { Plan }
 import ./proposal { Choices, Declined }
-import ./samples { dft_plan, draft, run, signed }
+import ./samples { dft_plan, draft, run, signed, spring }
 import ./units { Hours }
 
 fn plan_for(name: Str, requested_hours: Hours) -> Plan {
@@ -21,13 +21,13 @@ fn every_outcome() -> Proposal {
 
   proposal.submit(signed("ann"))
   for number in [1, 2, 6] {
-    proposal.change_group(number, group => group.review(:accept, true, signed("sam")))
+    proposal.change_group(number, group => group.review(:accept, spring, signed("sam")))
   }
 
   proposal.change_group(3, group => {
     group.review(
       :propose_setup(Offer { processors: [32, 16], reason: "It scales badly." }),
-      true,
+      spring,
       signed("sam"),
     )
     group.agree_to_setup(signed("ann"))
@@ -35,7 +35,7 @@ fn every_outcome() -> Proposal {
 
   proposal.change_group(
     4,
-    group => group.review(:reject(Reason { reason: "Wrong method." }), true, signed("sam")),
+    group => group.review(:reject(Reason { reason: "Wrong method." }), spring, signed("sam")),
   )
   proposal.change_group(5, group => group.withdraw(signed("ann")))
   proposal
@@ -100,7 +100,7 @@ test "a letter gives its reasons even if they cost no hours, or cancel out" {
   proposal.change_group(1, group => {
     group.review(
       :propose_setup(Offer { processors: [32], reason: "Wasteful." }),
-      true,
+      spring,
       signed("sam"),
     )
     group.agree_to_setup(signed("ann"))

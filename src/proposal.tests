@@ -1,15 +1,15 @@
 import ./group { Offer, Reason }
-import ./samples { dft_plan, draft, signed }
+import ./samples { dft_plan, draft, signed, spring }
 
 // Groups 1 and 2 have passed, for 1,920 and 960 hours. Group 3 has failed, and 4 is withdrawn.
 fn reviewed() -> Proposal {
   var proposal = Proposal("spring", "ann", draft(List.filled(4, dft_plan())))
   proposal.submit(signed("ann"))
-  proposal.change_group(1, group => group.review(:accept, true, signed("sam")))
+  proposal.change_group(1, group => group.review(:accept, spring, signed("sam")))
   proposal.change_group(2, group => {
     group.review(
       :propose_setup(Offer { processors: [32], reason: "Wasteful." }),
-      true,
+      spring,
       signed("sam"),
     )
     group.agree_to_setup(signed("ann"))
@@ -17,7 +17,7 @@ fn reviewed() -> Proposal {
 
   proposal.change_group(
     3,
-    group => group.review(:reject(Reason { reason: "No." }), true, signed("sam")),
+    group => group.review(:reject(Reason { reason: "No." }), spring, signed("sam")),
   )
   proposal.change_group(4, group => group.withdraw(signed("ann")))
   proposal

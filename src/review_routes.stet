@@ -25,11 +25,11 @@ fn review(
   given: Review,
 ) -> Response {
   database.write(request, caller, (state, tx) => {
-    is_round_open = state.round_of(access.proposal_for(state, tx, id, :staff(:support))).is_open
+    round = state.round_of(access.proposal_for(state, tx, id, :staff(:support)))
     proposal = access.change_proposal(edit state, tx, id, :staff(:support), it => {
       it.change_group(number, group => {
         group.check_revision(given.revision)
-        group.review(given.verdict.value, is_round_open, accounts.signature(tx))
+        group.review(given.verdict.value, round, accounts.signature(tx))
       })
     })
 

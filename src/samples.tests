@@ -2,6 +2,7 @@
 import ./group { Signature }
 import ./plan { Plan, Run, Trial }
 import ./proposal { Draft }
+import ./round { Machine, Round }
 import ./units { Megabytes, MoleculeSize, Processors, Seconds }
 
 pub fn trial(
@@ -39,6 +40,14 @@ pub fn far_plan() -> Plan { Plan { ..dft_plan(), name: "Enzyme", runs: [run(2000
 pub fn plan_of(trials: plan.Trials, planned: Run) -> Plan {
   Plan { ..dft_plan(), trials, runs: [planned] }
 }
+
+pub const spring = Round {
+  name: "Spring",
+  machine: Machine { processors: 4096, memory_mb_per_processor: 4000 },
+  available_hours: 5000,
+}
+
+pub const closed = Round { ..spring, is_open: false }
 
 pub fn signed(by: Str) -> Signature { Signature { by, at: Moment.epoch() } }
 

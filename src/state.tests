@@ -4,15 +4,8 @@ import error
 import ./group { Offer, Reason }
 import ./plan { Plan, Trials }
 import ./proposal { Choices, Declined }
-import ./round { Machine }
-import ./samples { dft_plan, draft, far_plan, signed, trial }
+import ./samples { closed, dft_plan, draft, far_plan, signed, spring, trial }
 import ./units
-
-const spring = Round {
-  name: "Spring",
-  machine: Machine { processors: 4096, memory_mb_per_processor: 4000 },
-  available_hours: 5000,
-}
 
 // Returns the name of the rule that this edit breaks, or "" if it's allowed.
 fn broken_rule(before: State, user_id: Str, make_edit: fn(edit State)) -> Text {
@@ -67,7 +60,7 @@ fn submitted() -> Proposal {
 
 fn passed() -> Proposal {
   var proposal = submitted()
-  proposal.change_group(1, group => group.review(:accept, true, signed("sam")))
+  proposal.change_group(1, group => group.review(:accept, spring, signed("sam")))
   proposal
 }
 
@@ -115,7 +108,7 @@ test "a submitted request stays, and so does a failure or a withdrawal" {
   var failed = submitted()
   failed.change_group(
     1,
-    group => group.review(:reject(Reason { reason: "No." }), true, signed("sam")),
+    group => group.review(:reject(Reason { reason: "No." }), spring, signed("sam")),
   )
   (before, rule) =
     (with_proposal(failed), "a submitted request stays, and so does a failure or a withdrawal")
@@ -187,7 +180,7 @@ test "only the applicant withdraws, or agrees to a setup" {
   rule = "only the applicant withdraws, or agrees to a setup"
   offer = Offer { processors: [32], reason: "Wasteful." }
   offered =
-    after_step(submitted(), group => group.review(:propose_setup(offer), true, signed("sam")))
+    after_step(submitted(), group => group.review(:propose_setup(offer), spring, signed("sam")))
   agreed = after_step(offered, group => group.agree_to_setup(signed("ann")))
   withdrawn = after_step(offered, group => group.withdraw(signed("ann")))
   for answered in [agreed, withdrawn] {
@@ -202,7 +195,7 @@ test "only support staff reject a group, and never their own" {
   rule = "only support staff reject a group, and never their own"
   failed = after_step(
     submitted(),
-    group => group.review(:reject(Reason { reason: "No." }), true, signed("sam")),
+    group => group.review(:reject(Reason { reason: "No." }), spring, signed("sam")),
   )
   expect broken_by_saving("sam", submitted(), failed) == ""
   expect broken_by_saving(each("ann", "pat"), submitted(), failed) == rule
@@ -242,8 +235,6 @@ test "a submitted proposal can't move to another round, nor a withdrawn group co
   withdrawn = after_step(submitted(), group => group.withdraw(signed("ann")))
   expect broken_by_saving("ann", withdrawn, submitted()) == rule
 }
-
-const closed = Round { ..spring, is_open: false }
 
 test "a round is never removed or reopened" {
   var before = with_proposal(drafted())
