@@ -445,6 +445,62 @@ test "a leaner setup, offered or suggested, rests on the run's near trials" with
   })
 }
 
+fn wider_than_machine() -> Plan {
+  trials: List<Trial> = [trial(100, 2_048, 3_600.0, 500), trial(100, 4_096, 1_800.0, 500)]
+  plan_of(trials, run(100, 8_192, count: 10))
+}
+
+test "a run on more processors than the machine has passes only in a setup that fits"
+    with scenarios {
+  with_server(() => {
+    (admin, ann) = (log_in("admin"), sign_up("ann"))
+    sam = appoint(admin, "sam", "support")
+    path = submit(ann, open_round(admin, 5000), [wider_than_machine()])
+    submitted = ann.get(path)
+    expect submitted.text_at("groups.0.stage") == "in_review"
+    expect submitted.json_at("groups.0.estimate.runs.0.warnings")
+      == `["more_processors_than_machine"]`
+    for verdict in ["{accept}", propose(4_097)] {
+      expect_refusal(review(sam, path, 1, verdict), "does_not_fit")
+      expect ann.get(path).body == submitted.body
+    }
+
+    expect review(sam, path, 1, propose(4_096)).int_at("leaner_setup.hours") == 20_480
+  })
+}
+
+test "a setup may need all of the machine's memory, and no more" with scenarios {
+  with_server(() => {
+    (admin, ann) = (log_in("admin"), sign_up("ann"))
+    sam = appoint(admin, "sam", "support")
+    trials: List<Trial> = [trial(100, 16, 18_000.0, 8_000), trial(100, 64, 7_200.0, 2_000)]
+    path = submit(ann, open_round(admin, 5000), [plan_of(trials, run(100, 64, count: 10))])
+    refused = review(sam, path, 1, propose(31))
+    expect_refusal(refused, "does_not_fit")
+    expect refused.text_at("message")
+      == "run 1 needs 31 processors with 4129 MB each, and the machine has 4096 with 4000 MB each"
+
+    taken = review(sam, path, 1, propose(32))
+    expect taken.int_at("leaner_setup.estimate.runs.0.memory_mb_per_processor") == 4_000
+    expect taken.int_at("leaner_setup.hours") == 960
+  })
+}
+
+test "a run is held to its own round's machine, and gets no suggestion that wouldn't fit"
+    with scenarios {
+  with_server(() => {
+    (admin, ann) = (log_in("admin"), sign_up("ann"))
+    _ = open_round(admin, 5000)
+    small = admin.post("/rounds", round_body("5000").replace("4096", "1024")).text_at("id")
+    path = submit(ann, small, [wider_than_machine()])
+    expect not ann.get(path).json_at("groups.0.estimate.runs.0").contains("suggested_processors")
+    expect_refusal(
+      review(appoint(admin, "sam", "support"), path, 1, propose(2_048)),
+      "does_not_fit",
+    )
+  })
+}
+
 test "the panel funds work that passed, up to the round's last hour" with scenarios {
   with_server(() => {
     (admin, ann) = (log_in("admin"), sign_up("ann"))
