@@ -48,6 +48,11 @@ pub fn leaner_processors(
     reach.supports_run(trials, Run { ..run, processors: fewer })
   }
 
+  claim if result is some(fewer) {
+    fewer <= machine.processors
+      and estimate.memory.curve.at(run.size, fewer).round() <= F64(machine.memory_mb_per_processor)
+  }
+
   fewest = reach.near_counts(trials, run).min() else panic("an estimated run has near trials")
   var processors = run.processors
   while processors > fewest {

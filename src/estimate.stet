@@ -2,6 +2,7 @@
 import ./curve { Curve, Point }
 import ./plan { Run, Trial }
 import ./reach { Gap }
+import ./round { Machine }
 import ./units { Hours, Megabytes, Processors, max_megabytes }
 
 pub type Assessment = estimated(Estimate) | needs_trials(List<Gap>)
@@ -38,6 +39,17 @@ pub spec fn can_estimate(trials: [Trial], runs: [Run]) -> Bool {
     and runs.all(run => run_work(trials, run) is not none)
     and runs.all(run => megabytes_each(trials, run) is not none)
     and needed_hours(trials, runs) <= 1_000_000_000_000
+}
+
+// The machine has the processors for each run, and the memory that's estimated for each of those.
+pub spec fn fits(trials: [Trial], runs: [Run], machine: Machine) -> Bool {
+  opaque
+
+  every run in runs {
+    run.processors <= machine.processors
+      and megabytes_each(trials, run) is some(needed)
+      and needed <= machine.memory_mb_per_processor
+  }
 }
 
 // The hours as README.md defines them. `assess` is proved to give these.

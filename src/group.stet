@@ -32,6 +32,10 @@ pub spec fn is_same_work(runs: [Run], planned: [Run]) -> Bool {
 
 pub fn Approval.hours(self) -> Hours { @leaner?.hours else @estimated_hours }
 
+pub fn Approval.runs(self, planned: Plan) -> [Run] {
+  if @leaner is some(setup) { setup.runs } else { planned.runs }
+}
+
 pub type Stage =
   | draft
   | needs_trials
@@ -224,6 +228,11 @@ pub fn Group.review(edit self, verdict: Verdict, round: Round, signature: Signat
       :propose_setup(offer) => @stage is :setup_proposed(approval) and is_offered(approval, offer)
       :reject(given) => @stage == :failed(given.reason)
     }
+  }
+
+  // Whatever the verdict, nothing is approved that can't run.
+  claim if succeeds and @stage.approval() is some(approval) {
+    estimate.fits(@plan.trials, approval.runs(@plan), round.machine)
   }
 
   claim match verdict {

@@ -1,3 +1,5 @@
+import ./advice
+import ./round { Machine }
 import ./samples { closed, dft_plan, far_plan, plan_of, run, signed, spring, trial }
 
 fn submitted(plan: Plan) -> Group {
@@ -163,6 +165,46 @@ test "every offer that's leaner and in reach is taken" (
       status: 409,
       ..,
     }
+  }
+}
+
+type SmallMemory = Int where 100 <= it <= 1_000
+
+fn round_on(processors: Processors, memory: units.Megabytes) -> Round {
+  Round { ..spring, machine: Machine { processors, memory_mb_per_processor: memory } }
+}
+
+type InReach = Int where 8 <= it <= 128
+
+// Each processor needs 100 + 6,400 / processors MB, to the nearest megabyte.
+test "a plan or a setup is approved exactly when it fits the machine" (
+  planned: InReach,
+  approved: InReach,
+  processors: FewProcessors,
+  memory: SmallMemory,
+) {
+  var group = submitted(plan_of(samples.dft_trials(), run(100, max(planned, approved))))
+  verdict = if approved < planned { offer([approved]) } else { Verdict.accept }
+  round = round_on(processors, memory)
+  if approved <= processors and (100.0 + 6_400.0 / F64(approved)).round() <= F64(memory) {
+    expect group.review(verdict, round, signed("sam")) succeeds
+  } else {
+    expect group.review(verdict, round, signed("sam")) fails error.Error(e)
+      and e.client_code() == "does_not_fit"
+  }
+}
+
+test "whatever the machine, a suggested count fits it and can be offered" (
+  planned: InReach,
+  processors: FewProcessors,
+  memory: SmallMemory,
+) {
+  (trials, wanted, round) = (samples.dft_trials(), run(100, planned), round_on(processors, memory))
+  :estimated(found) = estimate.assess(trials, [wanted]) else panic("the run is in reach")
+  if advice.leaner_processors(wanted, trials, found, round.machine) is some(fewer) {
+    expect fewer <= processors and (100.0 + 6_400.0 / F64(fewer)).round() <= F64(memory)
+    var group = submitted(plan_of(trials, wanted))
+    expect group.review(offer([fewer]), round, signed("sam")) succeeds
   }
 }
 
