@@ -7,8 +7,6 @@
 - **Should a job that slows down on more processors go back for trials?** Today it's estimated as if
   it stayed level. Trials of 10,000 s on 16 and 14,000 s on 64 give 11,832 s on 64, which is 15%
   less than was measured. That's flagged as wasteful, but not as a poor fit.
-- **May a run be funded if it doesn't fit the round's machine?** Today staff only get a warning, even
-  if it's their own leaner setup that runs out of memory, and the letter doesn't mention it.
 - **May an award be more than was requested?** We say yes. The panel funds whole groups, so a group
   gets the hours that its benchmarks say it needs, even if the applicant asked for too few.
 - **What should happen to a group that's sent back when it already has 200 trials?** Today it can't
@@ -36,6 +34,8 @@
 11. Only the applicant changes a draft, withdraws a group or agrees to a setup. Only support staff
     approve or reject, and only the panel decides.
 12. No run is newly approved unless its scaling was timed at a quarter of its size or more.
+13. No run is newly approved that needs more than its round's machine has.
+14. A suggested count is one that the trials support, and that fits the machine.
 
 ## Other rules
 - A member has at most one duty, support or panel. The administrator sees no proposals without one.
@@ -53,10 +53,12 @@
   each group that passed. If those it funds don't fit in the round, nothing is saved.
 - Closing a round is final. Proposals that were already submitted go on to review and funding.
 - A round's hours can be changed, but not to less than it has awarded.
-- Warnings don't block a verdict. They're for over 30% waste, a curve that misses a trial by over
-  20%, larger molecules that ran faster, and runs that need more than the round's machine has.
+- Warnings are for over 30% waste, a curve that misses a trial by over 20%, larger molecules that
+  ran faster, and runs that need more than the round's machine has. Only the last blocks a verdict.
+- `does_not_fit` comes after every other refusal of a verdict.
 - The suggested processor count halves the plan's until the run is efficient and fits the machine.
-  It stops at the fewest among the run's near trials, or before memory would run out.
+  It stops at the fewest among the run's near trials, or before memory would run out, and is left out
+  if it then doesn't fit.
 - An estimate of over a trillion hours, or of a time or memory that's as absurd, goes back too.
 - An applicant may have 100 proposals in a round, each of 20 groups, each of 200 trials and 100
   runs. Names are one line of 200 characters, reasons one line of 2,000, and a science case 20,000.

@@ -113,6 +113,13 @@ Otherwise `trials_needed` names the run, and what to time. The curves and the wa
 The curve can't show a job that slows down as processors are added. Such trials get a `poor_time_fit`
 warning once the curve misses one by over 20%, and staff have to judge them.
 
+## What staff can't do
+
+They can't accept a plan or offer a setup if one of its runs needs more processors than the round's
+machine has, or more memory per processor, as the estimate shows it. That gets 409 `does_not_fit`,
+which names the first such run. Such a plan still reaches them with its warnings, and they may offer
+a setup that fits.
+
 ## What's proved, and what's only tested
 
 The proofs take the library's store and sign-in on trust.

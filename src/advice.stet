@@ -32,7 +32,7 @@ pub fn run_warnings(run: Run, estimate: RunEstimate, machine: Machine) -> List<R
 
 // Halves the processors until the run is efficient and fits the machine. It stops at the fewest
 // among the run's near trials, or before each would need more memory than it has. Returns none if
-// it can't or needn't go down at all.
+// it can't or needn't go down at all, or if it stops at more than the machine has.
 pub fn leaner_processors(
   run: Run,
   trials: [Trial],
@@ -61,9 +61,9 @@ pub fn leaner_processors(
 
     fewer = max(processors / 2, fewest)
     memory = estimate.memory.curve.at(run.size, fewer).round()
-    if memory > F64(machine.memory_mb_per_processor) { break }
+    if not (memory <= F64(machine.memory_mb_per_processor)) { break }
     processors = fewer
   }
 
-  if processors < run.processors { processors } else { none }
+  if processors < run.processors and processors <= machine.processors { processors } else { none }
 }

@@ -38,6 +38,11 @@ test "the suggestion stops before memory runs out" {
   expect suggestion(run(100, 128), machine(4096, 199)) is none
 }
 
+test "there's no suggestion if it stops at more processors than the machine has" {
+  expect suggestion(run(100, 128), machine(15, 4000)) is none
+  expect suggestion(run(100, 128), machine(63, 299)) is none
+}
+
 test "trials that the curves don't describe are flagged" {
   planned = run(100, 16)
   expect fit_warnings(estimate_of(dft_trials(), planned)) == []

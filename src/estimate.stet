@@ -65,6 +65,10 @@ spec fn run_hours(trials: [Trial], run: Run) -> Int {
   (work - min(work / 1_000_000, 1_800_000)).ceil_div(3_600_000)
 }
 
+spec fn has_memory(needs: RunEstimate, trials: [Trial], run: Run) -> Bool {
+  megabytes_each(trials, run) is some(needed) and needs.memory_mb_per_processor == max(needed, 1)
+}
+
 // These are only for claims, and are where the proofs stop: `curve.fit` is only tested.
 fn time_curve(trials: [Trial]) -> Curve? {
   if trials.is_empty() { return none }
@@ -102,6 +106,10 @@ pub fn assess(trials: [Trial], runs: [Run]) -> Assessment {
       and every at, run in runs { estimate.runs[at].hours == run_hours(trials, run) }
   }
 
+  claim if result is :estimated(estimate) {
+    every at, run in runs { has_memory(estimate.runs[at], trials, run) }
+  }
+
   claim if result is :needs_trials(gaps) { not gaps.is_empty() }
 
   gaps = reach.find_gaps(trials, runs)
@@ -120,6 +128,7 @@ pub fn assess(trials: [Trial], runs: [Run]) -> Assessment {
     invariant every i in 0..at { run_work(trials, runs[i]) is not none }
     invariant every i in 0..at { megabytes_each(trials, runs[i]) is not none }
     invariant every i in 0..at { estimates[i].hours == run_hours(trials, runs[i]) }
+    invariant every i in 0..at { has_memory(estimates[i], trials, runs[i]) }
 
     prove run_hours(trials, run) <= needed_hours(trials, runs)
     estimates.push(estimate_run(time.curve, memory.curve, baseline, run)

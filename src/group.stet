@@ -3,10 +3,10 @@
 import error
 import json { Json }
 import server/store
-import ./estimate
+import ./estimate { Estimate }
 import ./plan { Plan, Run, Trial }
 import ./reach
-import ./round { Round }
+import ./round { Machine, Round }
 import ./units { Hours, Note, Processors }
 
 // What support staff have agreed that a group needs.
@@ -231,14 +231,17 @@ pub fn Group.review(edit self, verdict: Verdict, round: Round, signature: Signat
   }
 
   // Whatever the verdict, nothing is approved that can't run.
-  claim if succeeds and @stage.approval() is some(approval) {
-    estimate.fits(@plan.trials, approval.runs(@plan), round.machine)
-  }
+  claim if succeeds { approves_only_what_fits(@stage, @plan, round.machine) }
+  claim identical(@plan, old @plan)
 
   claim match verdict {
-    :accept => succeeds == (old @stage is :in_review and stage_for(@plan) is :in_review)
+    :accept => succeeds
+      == (old @stage is :in_review
+        and stage_for(@plan) is :in_review
+        and estimate.fits(@plan.trials, @plan.runs, round.machine))
     :request_trials(_) => succeeds == (old @stage is :in_review)
-    :propose_setup(offer) => succeeds == (old @stage is :in_review and is_fair(offer, @plan))
+    :propose_setup(offer) =>
+      succeeds == (old @stage is :in_review and is_fair(offer, @plan, round.machine))
     :reject(_) => succeeds
       == (old @stage is :in_review
         or (old @stage is :needs_trials | :setup_proposed(_) and not round.is_open))
@@ -250,7 +253,10 @@ pub fn Group.review(edit self, verdict: Verdict, round: Round, signature: Signat
 
   match verdict {
     :accept => {
-      @stage = :passed(Approval { estimated_hours: hours_for(@plan.trials, @plan.runs) })
+      @stage = :passed(Approval {
+        estimated_hours: hours_to_approve(@plan.trials, @plan.runs, round.machine),
+      })
+
       @record(:accepted, signature)
     }
     :request_trials(Reason { reason }) => {
@@ -258,7 +264,7 @@ pub fn Group.review(edit self, verdict: Verdict, round: Round, signature: Signat
       @record(:trials_requested, signature, reason)
     }
     :propose_setup(offer) => {
-      @stage = :setup_proposed(price_offer(@plan, offer))
+      @stage = :setup_proposed(price_offer(@plan, offer, round.machine))
       @record(:setup_proposed, signature, offer.reason)
     }
     :reject(Reason { reason }) => {
@@ -266,6 +272,13 @@ pub fn Group.review(edit self, verdict: Verdict, round: Round, signature: Signat
       @record(:rejected, signature, reason)
     }
   }
+}
+
+spec fn approves_only_what_fits(stage: Stage, planned: Plan, machine: Machine) -> Bool {
+  opaque
+
+  approval = stage.approval() else return true
+  estimate.fits(planned.trials, approval.runs(planned), machine)
 }
 
 spec fn is_offered(approval: Approval, offer: Offer) -> Bool {
@@ -278,8 +291,9 @@ spec fn has_processors(runs: [Run], processors: [Processors]) -> Bool {
   runs.size == processors.size and every at, run in runs { run.processors == processors[at] }
 }
 
-// It only lowers processors, and the trials give an estimate for both it and the plan.
-spec fn is_fair(offer: Offer, planned: Plan) -> Bool {
+// It only lowers processors, the trials give an estimate for both it and the plan, and it fits the
+// machine. The plan needn't.
+spec fn is_fair(offer: Offer, planned: Plan, machine: Machine) -> Bool {
   opaque
 
   if offer.processors.size != planned.runs.size { return false }
@@ -291,14 +305,16 @@ spec fn is_fair(offer: Offer, planned: Plan) -> Bool {
   is_leaner(runs, planned.runs)
     and estimate.can_estimate(planned.trials, planned.runs)
     and estimate.can_estimate(planned.trials, runs)
+    and estimate.fits(planned.trials, runs, machine)
 }
 
-fn price_offer(planned: Plan, offer: Offer) -> Approval {
-  claim succeeds == is_fair(offer, planned)
+fn price_offer(planned: Plan, offer: Offer, machine: Machine) -> Approval {
+  claim succeeds == is_fair(offer, planned, machine)
   claim if succeeds {
     is_offered(result, offer)
       and result.leaner is some(setup)
       and is_leaner(setup.runs, planned.runs)
+      and estimate.fits(planned.trials, setup.runs, machine)
   }
 
   error.check(
@@ -318,25 +334,40 @@ fn price_offer(planned: Plan, offer: Offer) -> Approval {
   }
 
   prove is_leaner(runs, planned.runs)
-  prove is_fair(offer, planned)
+  prove is_fair(offer, planned, machine)
     == (estimate.can_estimate(planned.trials, planned.runs)
-      and estimate.can_estimate(planned.trials, runs))
+      and estimate.can_estimate(planned.trials, runs)
+      and estimate.fits(planned.trials, runs, machine))
 
   // Fewer processors never cost more hours, so this is a valid Approval.
-  (estimated_hours, hours) =
-    (hours_for(planned.trials, planned.runs), hours_for(planned.trials, runs))
+  estimated_hours = estimate_for(planned.trials, planned.runs).hours
+  hours = hours_to_approve(planned.trials, runs, machine)
   Approval { estimated_hours, leaner: Setup { runs, hours, reason: offer.reason } }
 }
 
-fn hours_for(trials: [Trial], runs: [Run]) -> Hours {
-  claim succeeds == estimate.can_estimate(trials, runs)
+fn hours_to_approve(trials: [Trial], runs: [Run], machine: Machine) -> Hours {
+  claim succeeds == (estimate.can_estimate(trials, runs) and estimate.fits(trials, runs, machine))
   claim if succeeds {
     reach.supports(trials, runs) and result == estimate.needed_hours(trials, runs)
   }
 
+  found = estimate_for(trials, runs)
+  for at, run in runs {
+    memory = found.runs[at].memory_mb_per_processor
+    if run.processors > machine.processors or memory > machine.memory_mb_per_processor {
+      needs: error.Sentence = "run {at + 1} needs {run.processors} processors with {memory} MB each"
+      has: error.Sentence = "{machine.processors} with {machine.memory_mb_per_processor} MB each"
+      fail error.conflict("{needs}, and the machine has {has}", code: "does_not_fit")
+    }
+  }
+
+  found.hours
+}
+
+fn estimate_for(trials: [Trial], runs: [Run]) -> Estimate {
   :estimated(found) = estimate.assess(trials, runs)
     else fail error.conflict("that's too far from the trials to estimate", code: "out_of_reach")
-  found.hours
+  found
 }
 
 pub fn Group.agree_to_setup(edit self, signature: Signature) {

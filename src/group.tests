@@ -194,6 +194,30 @@ test "a plan or a setup is approved exactly when it fits the machine" (
   }
 }
 
+test "the first run that doesn't fit is named, once no other refusal applies" {
+  runs: plan.Runs = [run(100, 32), run(200, 32), run(100, 128)]
+  var group = submitted(Plan { ..dft_plan(), runs })
+  small = round_on(64, 1_000)
+  expect group.review(:accept, small, signed("sam")) fails error.Error(e)
+    and e.public_message()
+      == "run 2 needs 32 processors with 1200 MB each, and the machine has 64 with 1000 MB each"
+
+  refusals: List<(List<Processors>, Text)> = [
+    ([32, 32], "wrong_run_count"),
+    ([32, 32, 128], "not_leaner"),
+    ([32, 32, 7], "out_of_reach"),
+    ([32, 32, 64], "does_not_fit"),
+  ]
+  for (processors, code) in refusals {
+    expect group.review(offer(processors), small, signed("sam")) fails error.Error(e)
+      and e.client_code() == code
+  }
+
+  group.review(:reject(why), small, signed("sam"))
+  expect group.review(:accept, small, signed("sam")) fails error.Error(e)
+    and e.client_code() == "wrong_stage"
+}
+
 test "whatever the machine, a suggested count fits it and can be offered" (
   planned: InReach,
   processors: FewProcessors,

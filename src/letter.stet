@@ -134,11 +134,7 @@ fn section_for(group: Group) -> Section {
     name: group.plan.name,
     requested_hours: group.plan.requested_hours,
     awarded_hours: group.awarded_hours(),
-    funded_runs: if group.stage is :funded(approval) {
-      approval.leaner?.runs else group.plan.runs
-    } else {
-      []
-    },
+    funded_runs: if group.stage is :funded(approval) { approval.runs(group.plan) } else { [] },
     differences: award.differences(group).map(difference => {
       (cause, explanation) = explain(difference.cause, group.plan.runs)
       Line { cause, hours: difference.hours, explanation }

@@ -748,6 +748,10 @@ fn Modeled.hours_on(self, processors: Int) -> Int {
   10 * (64 + processors) * (Int(@size) / 100).pow(3)
 }
 
+fn Modeled.fits_on(self, processors: Int) -> Bool {
+  (100 + 6_400 / processors) * (Int(@size) / 100).pow(2) <= 4_000
+}
+
 fn Modeled.awarded(self) -> Int {
   if @stage == "funded" { @hours_on(@processors()) } else { 0 }
 }
@@ -763,7 +767,9 @@ fn Modeled.send_on(edit self) {
 fn Modeled.allows(self, step: Step, is_open: Bool) -> Bool {
   is_waiting = @stage is "needs_trials" | "setup_proposed"
   match step {
-    :accept | :request_trials | :propose => @stage == "in_review"
+    :accept => @stage == "in_review" and @fits_on(128)
+    :propose => @stage == "in_review" and @fits_on(32)
+    :request_trials => @stage == "in_review"
     :reject => @stage == "in_review" or (is_waiting and not is_open)
     :add_small | :add_large => @stage == "needs_trials"
     :agree | :decline => @stage == "setup_proposed"
