@@ -501,6 +501,32 @@ test "a run is held to its own round's machine, and gets no suggestion that woul
   })
 }
 
+test "a job that's only timed where it no longer scales gets a warning" with scenarios {
+  with_server(() => {
+    (round, ann) = (open_round(log_in("admin"), 5000), sign_up("ann"))
+    (warned, none_given) = (`["try_fewer_processors"]`, "[]")
+
+    // At 2,880 s, half as many would save exactly 30%.
+    cases: List<(units.Seconds, Str)> = [
+      (3_600.0, warned),
+      (2_900.0, warned),
+      (2_880.0, none_given),
+      (2_860.0, none_given),
+      (1_800.0, none_given),
+    ]
+    for (seconds, warnings) in cases {
+      trials: List<Trial> = [trial(100, 1_024, 3_600.0, 500), trial(100, 2_048, seconds, 500)]
+      shown = ann.get(submit(ann, round, [plan_of(trials, run(100, 1_024, count: 10))]))
+      expect shown.json_at("groups.0.estimate.warnings") == warnings
+      expect_in_review(shown, 10_240)
+      expect shown.int_at("groups.0.estimate.wasted_hours") == 0
+    }
+
+    serial = plan_of([trial(100, 1, 3_600.0, 500), trial(100, 2, 3_600.0, 500)], run(100, 1))
+    expect ann.get(submit(ann, round, [serial])).json_at("groups.0.estimate.warnings") == "[]"
+  })
+}
+
 test "the panel funds work that passed, up to the round's last hour" with scenarios {
   with_server(() => {
     (admin, ann) = (log_in("admin"), sign_up("ann"))
