@@ -56,3 +56,22 @@ test "trials that the curves don't describe are flagged" {
   backwards = [trial(100, 16, 100.0), trial(100, 64, 50.0), trial(200, 64, 40.0)]
   expect fit_warnings(estimate_of(backwards, planned)) == [:faster_when_larger]
 }
+
+type Fewest = Int where 1 <= it <= 2_000
+type Part = Int where 1 <= it <= 100_000
+
+// The job takes `serial + divisible / processors` seconds, so its true cost is known on any count.
+test "staff are warned exactly when half the fewest timed processors would save over 30%" (
+  fewest: Fewest,
+  serial: Part,
+  divisible: Part,
+) {
+  trials = [fewest, 2 * fewest].map(
+    processors => trial(100, processors, F64(serial) + F64(divisible) / F64(processors))
+  )
+
+  (cost, cost_on_half) = (serial * fewest + divisible, serial * (fewest / 2) + divisible)
+  given = fit_warnings(estimate_of(trials, run(100, 2 * fewest)))
+  expect given.any(it => it.name == "try_fewer_processors")
+    == (fewest >= 2 and 10 * cost_on_half < 7 * cost)
+}
