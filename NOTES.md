@@ -1,9 +1,6 @@
 # Notes
 
 ## Open questions
-- **Should waste be judged against fewer processors than any trial used?** Today it isn't. A job
-  that takes an hour on both 1,024 and 2,048 processors, and is planned on 1,024, shows no waste and
-  no warning. Only its `serial_percent` of 100 gives it away. A warning could go by that instead.
 - **Should a job that slows down on more processors go back for trials?** Today it's estimated as if
   it stayed level. Trials of 10,000 s on 16 and 14,000 s on 64 give 11,832 s on 64, which is 15%
   less than was measured. That's flagged as wasteful, but not as a poor fit.
@@ -53,8 +50,6 @@
   each group that passed. If those it funds don't fit in the round, nothing is saved.
 - Closing a round is final. Proposals that were already submitted go on to review and funding.
 - A round's hours can be changed, but not to less than it has awarded.
-- Warnings are for over 30% waste, a curve that misses a trial by over 20%, larger molecules that
-  ran faster, and runs that need more than the round's machine has. Only the last blocks a verdict.
 - `does_not_fit` comes after every other refusal of a verdict.
 - The suggested processor count halves the plan's until the run is efficient and fits the machine.
   It stops at the fewest among the run's near trials, or before memory would run out, and is left out

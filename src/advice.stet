@@ -9,7 +9,7 @@ import ./units { Processors }
 const tolerable_waste = 0.3
 const tolerable_miss = 0.2
 
-pub type FitWarning = poor_time_fit | poor_memory_fit | faster_when_larger
+pub type FitWarning = poor_time_fit | poor_memory_fit | faster_when_larger | try_fewer_processors
 pub type RunWarning = wasteful | more_processors_than_machine | more_memory_than_machine
 pub FitWarning is Json
 pub RunWarning is Json
@@ -19,7 +19,15 @@ pub fn fit_warnings(estimate: Estimate) -> List<FitWarning> {
     :poor_time_fit => estimate.time.worst_miss > tolerable_miss
     :poor_memory_fit => estimate.memory.worst_miss > tolerable_miss
     :faster_when_larger => estimate.time.curve.exponent < -0.001  // and not just by rounding
+    :try_fewer_processors => hides_waste(estimate)
   })
+}
+
+// A run's waste is measured from the baseline, so it leaves out what's already lost there.
+fn hides_waste(estimate: Estimate) -> Bool {
+  if estimate.baseline < 2 { return false }
+  saving = estimate.time.curve.waste(estimate.baseline / 2, estimate.baseline)
+  saving > tolerable_waste + 0.000_000_1  // and not just by the fit's error
 }
 
 pub fn run_warnings(run: Run, estimate: RunEstimate, machine: Machine) -> List<RunWarning> {

@@ -48,7 +48,7 @@ test "trials that the curves don't describe are flagged" {
   expect fit_warnings(estimate_of(dft_trials(), planned)) == []
 
   slower = [trial(100, 16, 100.0), trial(100, 64, 300.0)]
-  expect fit_warnings(estimate_of(slower, planned)) == [:poor_time_fit]
+  expect fit_warnings(estimate_of(slower, planned)) == [:poor_time_fit, :try_fewer_processors]
 
   hungrier = [trial(100, 16, 100.0, 100), trial(100, 64, 50.0, 300)]
   expect fit_warnings(estimate_of(hungrier, planned)) == [:poor_memory_fit]
@@ -72,6 +72,5 @@ test "staff are warned exactly when half the fewest timed processors would save 
 
   (cost, cost_on_half) = (serial * fewest + divisible, serial * (fewest / 2) + divisible)
   given = fit_warnings(estimate_of(trials, run(100, 2 * fewest)))
-  expect given.any(it => it.name == "try_fewer_processors")
-    == (fewest >= 2 and 10 * cost_on_half < 7 * cost)
+  expect given.has(:try_fewer_processors) == (fewest >= 2 and 10 * cost_on_half < 7 * cost)
 }
