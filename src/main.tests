@@ -527,6 +527,18 @@ test "a job that's only timed where it no longer scales gets a warning" with sce
   })
 }
 
+test "a job that slows down on more processors gets a warning, and can still pass" with scenarios {
+  with_server(() => {
+    (admin, ann) = (log_in("admin"), sign_up("ann"))
+    trials: List<Trial> = [trial(100, 16, 10_000.0, 500), trial(100, 64, 14_000.0, 500)]
+    path = submit(ann, open_round(admin, 5000), [plan_of(trials, run(100, 64, count: 10))])
+    expect ann.get(path).json_at("groups.0.estimate.warnings")
+      == `["try_fewer_processors","slower_on_more_processors"]`
+    expect review(appoint(admin, "sam", "support"), path, 1, accept).int_at("approved_hours")
+      == 2_104
+  })
+}
+
 test "the panel funds work that passed, up to the round's last hour" with scenarios {
   with_server(() => {
     (admin, ann) = (log_in("admin"), sign_up("ann"))
