@@ -74,3 +74,16 @@ test "staff are warned exactly when half the fewest timed processors would save 
   given = fit_warnings(estimate_of(trials, run(100, 2 * fewest)))
   expect given.has(:try_fewer_processors) == (fewest >= 2 and 10 * cost_on_half < 7 * cost)
 }
+
+type Timing = Int where 1 <= it <= 100_000
+
+test "the widest trial isn't estimated under its own time without a warning" (
+  on_few: Timing,
+  on_many: Timing,
+) {
+  trials = [trial(100, 16, F64(on_few)), trial(100, 64, F64(on_many))]
+  found = estimate_of(trials, run(100, 64))
+  if found.runs[0].seconds < 0.999_999 * F64(on_many) {
+    expect fit_warnings(found).any(it => it.name == "slower_on_more_processors")
+  }
+}
