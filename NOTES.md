@@ -1,9 +1,6 @@
 # Notes
 
 ## Open questions
-- **Should a job that slows down on more processors go back for trials?** Today it's estimated as if
-  it stayed level. Trials of 10,000 s on 16 and 14,000 s on 64 give 11,832 s on 64, which is 15%
-  less than was measured. That's flagged as wasteful, but not as a poor fit.
 - **May an award be more than was requested?** We say yes. The panel funds whole groups, so a group
   gets the hours that its benchmarks say it needs, even if the applicant asked for too few.
 - **What should happen to a group that's sent back when it already has 200 trials?** Today it can't

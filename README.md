@@ -117,12 +117,10 @@ An estimate's `warnings` are about the fit. They come in this order, and block n
 | `poor_time_fit`, `poor_memory_fit` | The curve misses a trial by over 20% |
 | `faster_when_larger` | By the time curve, larger molecules run faster |
 | `try_fewer_processors` | The fewest processors that any trial used is at least 2, and by the time curve, half as many (rounded down) would save over 30% of the hours on that count. A run's waste doesn't show this |
+| `slower_on_more_processors` | A trial took longer than one of the same size on fewer processors. The curve can't show that, so **the hours may be too few** |
 
 A run's own `warnings` are `wasteful`, for over 30% waste, `more_processors_than_machine` and
 `more_memory_than_machine`.
-
-The curve can't show a job that slows down as processors are added. Such trials get a `poor_time_fit`
-warning once the curve misses one by over 20%, and staff have to judge them.
 
 ## What staff can't do
 

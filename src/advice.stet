@@ -9,17 +9,24 @@ import ./units { Processors }
 const tolerable_waste = 0.3
 const tolerable_miss = 0.2
 
-pub type FitWarning = poor_time_fit | poor_memory_fit | faster_when_larger | try_fewer_processors
+pub type FitWarning =
+  | poor_time_fit
+  | poor_memory_fit
+  | faster_when_larger
+  | try_fewer_processors
+  | slower_on_more_processors
+
 pub type RunWarning = wasteful | more_processors_than_machine | more_memory_than_machine
 pub FitWarning is Json
 pub RunWarning is Json
 
-pub fn fit_warnings(estimate: Estimate) -> List<FitWarning> {
+pub fn fit_warnings(trials: [Trial], estimate: Estimate) -> List<FitWarning> {
   FitWarning.all.filter(warning => match warning {
     :poor_time_fit => estimate.time.worst_miss > tolerable_miss
     :poor_memory_fit => estimate.memory.worst_miss > tolerable_miss
     :faster_when_larger => estimate.time.curve.exponent < -0.001  // and not just by rounding
     :try_fewer_processors => hides_waste(estimate)
+    :slower_on_more_processors => slows_down(trials)
   })
 }
 
@@ -28,6 +35,13 @@ fn hides_waste(estimate: Estimate) -> Bool {
   if estimate.baseline < 2 { return false }
   saving = estimate.time.curve.waste(estimate.baseline / 2, estimate.baseline)
   saving > tolerable_waste + 0.000_000_1  // and not just by the fit's error
+}
+
+// The curve can't rise as processors are added, so this goes by the trials themselves.
+fn slows_down(trials: [Trial]) -> Bool {
+  trials.any(few => trials.any(many => {
+    many.size == few.size and many.processors > few.processors and many.seconds > few.seconds
+  }))
 }
 
 pub fn run_warnings(run: Run, estimate: RunEstimate, machine: Machine) -> List<RunWarning> {

@@ -15,6 +15,10 @@ fn warnings(planned: Run, on: Machine) -> List<RunWarning> {
   run_warnings(planned, estimate_of(dft_trials(), planned).runs[0], on)
 }
 
+fn warnings_on_fit(trials: [Trial], planned: Run) -> List<FitWarning> {
+  fit_warnings(trials, estimate_of(trials, planned))
+}
+
 fn suggestion(planned: Run, on: Machine) -> Processors? {
   leaner_processors(planned, dft_trials(), estimate_of(dft_trials(), planned), on)
 }
@@ -45,16 +49,24 @@ test "there's no suggestion if it stops at more processors than the machine has"
 
 test "trials that the curves don't describe are flagged" {
   planned = run(100, 16)
-  expect fit_warnings(estimate_of(dft_trials(), planned)) == []
+  expect warnings_on_fit(dft_trials(), planned) == []
 
   slower = [trial(100, 16, 100.0), trial(100, 64, 300.0)]
-  expect fit_warnings(estimate_of(slower, planned)) == [:poor_time_fit, :try_fewer_processors]
+  expect warnings_on_fit(slower, planned)
+    == [:poor_time_fit, :try_fewer_processors, :slower_on_more_processors]
 
   hungrier = [trial(100, 16, 100.0, 100), trial(100, 64, 50.0, 300)]
-  expect fit_warnings(estimate_of(hungrier, planned)) == [:poor_memory_fit]
+  expect warnings_on_fit(hungrier, planned) == [:poor_memory_fit]
 
   backwards = [trial(100, 16, 100.0), trial(100, 64, 50.0), trial(200, 64, 40.0)]
-  expect fit_warnings(estimate_of(backwards, planned)) == [:faster_when_larger]
+  expect warnings_on_fit(backwards, planned) == [:faster_when_larger]
+}
+
+test "only a trial of the same size, on more processors and slower, shows a slowdown" {
+  expect slows_down([trial(100, 65, 7_200.001)] + dft_trials())
+  for other in [trial(100, 65, 7_200.0), trial(100, 64, 7_300.0), trial(101, 65, 20_000.0)] {
+    expect not slows_down(dft_trials() + [other])
+  }
 }
 
 type Fewest = Int where 1 <= it <= 2_000
@@ -71,7 +83,7 @@ test "staff are warned exactly when half the fewest timed processors would save 
   )
 
   (cost, cost_on_half) = (serial * fewest + divisible, serial * (fewest / 2) + divisible)
-  given = fit_warnings(estimate_of(trials, run(100, 2 * fewest)))
+  given = warnings_on_fit(trials, run(100, 2 * fewest))
   expect given.has(:try_fewer_processors) == (fewest >= 2 and 10 * cost_on_half < 7 * cost)
 }
 
@@ -84,6 +96,6 @@ test "the widest trial isn't estimated under its own time without a warning" (
   trials = [trial(100, 16, F64(on_few)), trial(100, 64, F64(on_many))]
   found = estimate_of(trials, run(100, 64))
   if found.runs[0].seconds < 0.999_999 * F64(on_many) {
-    expect fit_warnings(found).any(it => it.name == "slower_on_more_processors")
+    expect fit_warnings(trials, found).has(:slower_on_more_processors)
   }
 }

@@ -58,7 +58,7 @@ pub fn of_estimate(
     wasted_hours: shown.sum(run => run.wasted_hours),
     time_curve: of_fit(estimate.time),
     memory_curve: of_fit(estimate.memory),
-    warnings: advice.fit_warnings(estimate),
+    warnings: advice.fit_warnings(trials, estimate),
     runs: shown,
   }
 }
