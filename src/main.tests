@@ -7,7 +7,7 @@ import server/scenarios { Reply, TestClient, anonymous, as_user }
 import server/two_worlds
 import ./plan { Plan, Trial }
 import ./proposal { Choices, Declined, Draft, Plans }
-import ./samples { dft_plan, draft, far_plan, plan_of, run, trial }
+import ./samples { dft_plan, draft, far_plan, plan_of, plan_with_trials, run, trial }
 import ./units { MoleculeSize }
 
 fn with_server(scene: fn()) {
@@ -536,6 +536,19 @@ test "a job that slows down on more processors gets a warning, and can still pas
       == `["try_fewer_processors","slower_on_more_processors"]`
     expect review(appoint(admin, "sam", "support"), path, 1, accept).int_at("approved_hours")
       == 2_104
+  })
+}
+
+test "staff can ask for a trial only if the group has room for one" with scenarios {
+  with_server(() => {
+    (admin, ann) = (log_in("admin"), sign_up("ann"))
+    sam = appoint(admin, "sam", "support")
+    path = submit(ann, open_round(admin, 5000), [plan_with_trials(200), plan_with_trials(199)])
+    expect_refusal(review(sam, path, 1, request_trials), "too_many_trials")
+    expect sam.post("{path}/groups/1/review", `{"revision":1,"verdict":"accept"}`).status() == 200
+
+    expect review(sam, path, 2, request_trials).text_at("stage") == "needs_trials"
+    expect ann.post("{path}/groups/2/trials", trials_body(200)).text_at("stage") == "in_review"
   })
 }
 

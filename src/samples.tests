@@ -41,6 +41,11 @@ pub fn plan_of(trials: plan.Trials, planned: Run) -> Plan {
   Plan { ..dft_plan(), trials, runs: [planned] }
 }
 
+// Repeats `dft_plan`'s trials until there are this many.
+pub fn plan_with_trials(count: Size) -> Plan {
+  Plan { ..dft_plan(), trials: List.filled_by(count, at => dft_trials()[at % 3]) }
+}
+
 pub const spring = Round {
   name: "Spring",
   machine: Machine { processors: 4096, memory_mb_per_processor: 4000 },
