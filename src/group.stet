@@ -136,6 +136,11 @@ pub type Group {
     }
   }
 
+  // A group is only taken out of review for a trial that its applicant can add.
+  claim every method {
+    if old @stage is :in_review and @stage is :needs_trials { @plan.trials.size < 200 }
+  }
+
   // It's only funded once it has passed, and then for just what was approved.
   claim every method {
     if @stage is :funded(approval) { old @stage == :passed(approval) or old @stage == @stage }
@@ -199,7 +204,7 @@ pub spec fn stage_for(planned: Plan) -> Stage {
 }
 
 fn Group.send_on(edit self, now: Moment) {
-  require not @stage.is_final()
+  require @stage is :draft | :needs_trials | :setup_proposed(_)
   claim @stage == stage_for(@plan)
 
   match estimate.assess(@plan.trials, @plan.runs) {
