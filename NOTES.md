@@ -3,9 +3,6 @@
 ## Open questions
 - **May an award be more than was requested?** We say yes. The panel funds whole groups, so a group
   gets the hours that its benchmarks say it needs, even if the applicant asked for too few.
-- **What should happen to a group that's sent back when it already has 200 trials?** Today it can't
-  take another, so it can only be withdrawn, or rejected once the round has closed. Staff can put a
-  sound group there by asking for trials. We could refuse that request, or let them take it back.
 - **May one person both review and fund a group?** Today they can, if the administrator moves them
   from support to the panel in between.
 - **Should agreeing to a setup name a `revision`, as a verdict does?** Today it takes the current

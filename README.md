@@ -129,6 +129,9 @@ machine has, or more memory per processor, as the estimate shows it. That gets 4
 which names the first such run. Such a plan still reaches them with its warnings, and they may offer
 a setup that fits.
 
+A group can have at most 200 trials. Once it has that many, staff can't ask for another, and get 409
+`too_many_trials`.
+
 ## What's proved, and what's only tested
 
 The proofs take the library's store and sign-in on trust.

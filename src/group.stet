@@ -189,13 +189,16 @@ pub fn Group.add_trials(edit self, trials: [Trial], signature: Signature) {
   claim if succeeds { identical(@plan.trials, old @plan.trials + trials) }
 
   if @stage is not :needs_trials { fail wrong_stage(@stage) }
-  if @plan.trials.size + trials.size > plan.max_trials {
-    fail error.conflict("a group can have {plan.max_trials} trials", code: "too_many_trials")
-  }
-
+  @check_room_for(trials.size)
   @plan.trials.extend(trials)
   @record(:trials_added, signature)
   @send_on(signature.at)
+}
+
+fn Group.check_room_for(self, more_trials: Size) {
+  if @plan.trials.size + more_trials > plan.max_trials {
+    fail error.conflict("a group can have {plan.max_trials} trials", code: "too_many_trials")
+  }
 }
 
 // A group goes to the staff if its runs can be estimated, and otherwise back for another trial.
@@ -244,7 +247,7 @@ pub fn Group.review(edit self, verdict: Verdict, round: Round, signature: Signat
       == (old @stage is :in_review
         and stage_for(@plan) is :in_review
         and estimate.fits(@plan.trials, @plan.runs, round.machine))
-    :request_trials(_) => succeeds == (old @stage is :in_review)
+    :request_trials(_) => succeeds == (old @stage is :in_review and @plan.trials.size < 200)
     :propose_setup(offer) =>
       succeeds == (old @stage is :in_review and is_fair(offer, @plan, round.machine))
     :reject(_) => succeeds
@@ -265,6 +268,7 @@ pub fn Group.review(edit self, verdict: Verdict, round: Round, signature: Signat
       @record(:accepted, signature)
     }
     :request_trials(Reason { reason }) => {
+      @check_room_for(1)
       @stage = :needs_trials
       @record(:trials_requested, signature, reason)
     }
