@@ -1,15 +1,9 @@
 # Notes
 
 ## Open questions
-- **May an award be more than was requested?** We say yes. The panel funds whole groups, so a group
-  gets the hours that its benchmarks say it needs, even if the applicant asked for too few.
-- **May one person both review and fund a group?** Today they can, if the administrator moves them
-  from support to the panel in between.
-- **Should agreeing to a setup name a `revision`, as a verdict does?** Today it takes the current
-  offer. If two people share an account and one declines, the other may agree to the next one unseen.
-- **Should joining be limited, or drafts have a quota in bytes?** Today anyone may join and keep
-  over 150 MB of drafts in each open round, which only they can delete. With 512 MB of memory, two
-  such accounts left no room for another large draft.
+- **Is agreeing to an old offer a new approval?** We say no, since stored offers stay as they are. So
+  an offer that was made before rules 12 and 13 can still be agreed to and funded, even if it breaks
+  them, as can a group that had passed. The panel can decline such a group.
 
 ## Rules that must always hold
 1. An estimate too far beyond the measured sizes always goes back for another trial.
@@ -30,18 +24,21 @@
 
 ## Other rules
 - A member has at most one duty, support or panel. The administrator sees no proposals without one.
+- Someone who is moved from support to the panel may fund what they reviewed.
 - Once it's submitted, a proposal's round, runs and requested hours are fixed.
 - Staff can reject a group that's waiting on its applicant only after the round has closed.
-- A verdict on an old `revision` of a group is refused.
+- A verdict on an old `revision` of a group is refused. Agreeing names none, and takes the current offer.
 - A leaner setup gives no run more processors, and gives some run fewer. It never costs more hours,
   but may cost the same.
 - An offer or an approval stands, with its hours, even if a later release would estimate the group
   differently, or shows `trials_needed` in place of its estimate.
 - A stored group in review that's no longer supported can't be approved (`out_of_reach`), but can be
-  sent back or rejected.
+  rejected, or sent back if it has room for a trial.
+- A group whose 200 trials don't support it can't take another, so it can only be withdrawn or rejected.
 - An applicant may withdraw a group until it has failed or the panel has decided. That's final.
 - The panel decides a proposal once, when no group is still under review. It has to fund or decline
   each group that passed. If those it funds don't fit in the round, nothing is saved.
+- An award may exceed its request, since a group gets the hours that its benchmarks say it needs.
 - Closing a round is final. Proposals that were already submitted go on to review and funding.
 - A round's hours can be changed, but not to less than it has awarded.
 - `does_not_fit` comes after every other refusal of a verdict.

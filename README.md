@@ -19,6 +19,9 @@ The two `ADMIN_` settings create the administrator, who opens rounds and appoint
 join as an applicant, under any name that's free. Nothing checks a name, even if it's an email
 address, so ask someone which account is theirs before you appoint them.
 
+**Serve only a trusted network.** Joining is open and there's no quota in bytes, so anyone who can
+reach the service can fill its memory and disk with drafts, which only they can delete.
+
 ## From request to letter
 
 ```sh
@@ -141,14 +144,19 @@ The proofs take the library's store and sign-in on trust.
   aren't absurd (NOTES.md). A run's hours are its processor time on the fitted curve, rounded up as
   described above, and a group's are the sum of its runs'.
 - When a group is submitted, gets more trials or has a setup declined, it goes to the staff if it can
-  be estimated, and back for trials if it can't. No group or leaner setup is approved unless the
-  trials support it.
+  be estimated, and back for trials if it can't. No group or leaner setup is newly approved unless
+  the trials support it, and so unless each run's scaling was timed at a quarter of its size or more.
+- No verdict approves a run that needs more processors or estimated memory than its round's machine
+  has. An offer counts as approved when staff make it, and isn't judged again when it's agreed to.
+- A suggested count is under the run's own, and is supported by the trials. The machine has that many
+  processors and, by the estimate's memory curve, enough memory for each.
 - An approval's hours are the estimate from that group's trials, for the plan and for a leaner setup.
 - A leaner setup has every planned run, with the same name, size and count, on the processors that
   staff offered. No run has more than was planned, and at least one has fewer.
-- Each verdict does what it says. Staff can always accept a group that's in review and can be
-  estimated, ask for trials or reject it. Their offer of a setup for such a group is refused only if
-  it isn't leaner, or can't be estimated.
+- Each verdict does what it says. For a group that's in review, staff can always reject it, can accept
+  it exactly when it can be estimated and fits the machine, and can ask for trials exactly when it
+  has under 200. Their offer of a setup is refused only if it isn't leaner, if it or the plan can't
+  be estimated, or if it doesn't fit.
 - A decision funds just the groups that the panel chose, declines the others that passed with the
   panel's reasons, and leaves the rest alone. If a proposal awaits the panel, choices are valid
   exactly when they name each group that passed once, and no other.
@@ -159,7 +167,8 @@ The proofs take the library's store and sign-in on trust.
   hours and quotes any reason. The runs that it lists are the ones that were funded.
 
 These proofs are about the functions that take each step. That a route calls the right one, with what
-the caller sent, is only tested. They use whatever curve the fit gives, good or bad.
+the caller sent and the proposal's own round, is only tested. They use whatever curve the fit gives,
+good or bad.
 
 ### Proved of the stored data, for every route
 These are also checked at each change.
@@ -190,8 +199,10 @@ award as it's made.
 - A leaner setup costs no more hours than its plan. That no offer fails this check is only tested.
 
 ### Only tested
-- The curve fits, and so the estimated times, memory, waste, warnings and suggestions. They're tested
-  against known scaling laws and a grid search, and not against real chemistry programs.
+- The curve fits, and so the estimated times, memory and waste. They're tested against known scaling
+  laws and a grid search, and not against real chemistry programs.
+- The warnings, whether a count is suggested and which, the wording of `trials_needed`, and which
+  refusal a verdict gets.
 - That people who may use a route are let in.
 - The routes from submission to letter, against a plain model, and the refusal of an old `revision`.
 - The rest of the letter's wording, including the figures inside its sentences, its layout as text,
