@@ -187,6 +187,7 @@ pub fn Group.add_trials(edit self, trials: [Trial], signature: Signature) {
   claim succeeds == (old @stage is :needs_trials and (old @plan.trials).size + trials.size <= 200)
   claim if succeeds { @stage == stage_for(@plan) }
   claim if succeeds { identical(@plan.trials, old @plan.trials + trials) }
+  claim if succeeds { @stage is :in_review | :needs_trials }
 
   if @stage is not :needs_trials { fail wrong_stage(@stage) }
   @check_room_for(trials.size)
@@ -364,9 +365,7 @@ fn hours_to_approve(trials: [Trial], runs: [Run], machine: Machine) -> Hours {
   for at, run in runs {
     memory = found.runs[at].memory_mb_per_processor
     if run.processors > machine.processors or memory > machine.memory_mb_per_processor {
-      needs: error.Sentence = "run {at + 1} needs {run.processors} processors with {memory} MB each"
-      has: error.Sentence = "{machine.processors} with {machine.memory_mb_per_processor} MB each"
-      fail error.conflict("{needs}, and the machine has {has}", code: "does_not_fit")
+      fail does_not_fit(at + 1, run.processors, memory, machine)
     }
   }
 
@@ -374,6 +373,11 @@ fn hours_to_approve(trials: [Trial], runs: [Run], machine: Machine) -> Hours {
 }
 
 fn estimate_for(trials: [Trial], runs: [Run]) -> Estimate {
+  claim succeeds == estimate.can_estimate(trials, runs)
+  claim if succeeds {
+    reach.supports(trials, runs) and result.hours == estimate.needed_hours(trials, runs)
+  }
+
   :estimated(found) = estimate.assess(trials, runs)
     else fail error.conflict("that's too far from the trials to estimate", code: "out_of_reach")
   found
@@ -387,7 +391,7 @@ pub fn Group.agree_to_setup(edit self, signature: Signature) {
 
 pub fn Group.decline_setup(edit self, reason: Note, signature: Signature) {
   claim if old @stage is :setup_proposed(_) {
-    succeeds and @stage == stage_for(@plan)
+    succeeds and @stage == stage_for(@plan) and @stage is :in_review | :needs_trials
   } else {
     fails
   }
@@ -450,4 +454,10 @@ fn wrong_stage(stage: Stage) -> error.Error {
 
 fn not_passed(stage: Stage) -> error.Error {
   error.conflict("a group that's {stage.label()} isn't the panel's to decide", code: "not_passed")
+}
+
+fn does_not_fit(number: Int, processors: Int, memory: Int, machine: Machine) -> error.Error {
+  needs: error.Sentence = "run {number} needs {processors} processors with {memory} MB each"
+  has: error.Sentence = "{machine.processors} with {machine.memory_mb_per_processor} MB each"
+  error.conflict("{needs}, and the machine has {has}", code: "does_not_fit")
 }

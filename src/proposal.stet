@@ -107,19 +107,6 @@ pub fn Proposal.change_group(
   number: GroupNumber,
   change: fn(edit Group) fails error.Error,
 ) {
-  // Only that group changes, and none loses a trial. The proofs of the store's rules need these.
-  claim identical(self, Proposal { ..old self, groups: @groups })
-  claim @groups.size == (old @groups).size
-  claim every at, group in @groups { at == number - 1 or identical(group, (old @groups)[at]) }
-  claim every at, group in @groups {
-    earlier = (old @groups)[at]
-    if earlier.stage is :needs_trials {
-      group.plan.trials.first_items(earlier.plan.trials.size) == earlier.plan.trials
-    } else {
-      group.plan.trials == earlier.plan.trials
-    }
-  }
-
   if number > @groups.size { fail error.not_found() }
   if @decision is not none {
     fail error.conflict("the panel has decided", code: "decided")

@@ -5,6 +5,7 @@ import server/private_rows { Private }
 import server/saved_state { Tx }
 import server/store
 import ./group { Group }
+import ./plan { Trial }
 import ./proposal { Proposal }
 import ./round { Round }
 
@@ -151,11 +152,8 @@ pub State is saved_state.Stored {
       old_row = was else return true
       contents(old_row).is_draft() or every_group(was, now, (old_group, group) => {
         earlier = old_group else return false
-        if earlier.stage is :needs_trials and old_row.owner == tx.user_id {
-          group.plan.trials.first_items(earlier.plan.trials.size) == earlier.plan.trials
-        } else {
-          group.plan.trials == earlier.plan.trials
-        }
+        may_add = earlier.stage is :needs_trials and old_row.owner == tx.user_id
+        keeps_trials(earlier.plan.trials, group.plan.trials, may_add)
       })
     })
 
@@ -243,6 +241,14 @@ fn keeps_request(earlier: Group, group: Group) -> Bool {
   group.plan.runs == earlier.plan.runs
     and group.plan.requested_hours == earlier.plan.requested_hours
     and (earlier.stage is not :failed(_) | :withdrawn or group.stage == earlier.stage)
+}
+
+fn keeps_trials(earlier: [Trial], trials: [Trial], may_add: Bool) -> Bool {
+  // These spare the rule's proof from comparing floats.
+  claim if identical(trials, earlier) { result }
+  claim if may_add and identical(trials.first_items(earlier.size), earlier) { result }
+
+  if may_add { trials.first_items(earlier.size) == earlier } else { trials == earlier }
 }
 
 // Tests each group that a proposal has now, beside the same group as it was.
