@@ -1,40 +1,54 @@
 # Notes
 
 ## Open questions
-- **Is agreeing to an old offer a new approval?** We say no, since stored offers stay as they are. So
-  an offer that was made before rules 12 and 13 can still be agreed to and funded, even if it breaks
-  them, as can a group that had passed. The panel can decline such a group.
+- **Should revisions be limited?** The ticket gives no limit, so there's none. Each one adds its
+  reason to the group's history, and needs nobody but the applicant, who can so grow a proposal
+  without end.
 
 ## Rules that must always hold
 1. An estimate too far beyond the measured sizes always goes back for another trial.
 2. The panel can't fund work that hasn't passed technical review.
 3. A group is funded whole or not at all, in whole processor hours.
 4. A round's awards never total more than it has available.
-5. The award letter explains every difference from the request.
+5. The award letter explains every difference from the request, and never quotes an estimate that
+   the trials didn't support.
 6. Nobody reviews or funds their own proposal.
 7. One applicant can't see or change another's proposal.
-8. An approval's hours are the estimate from the group's own trials.
-9. A leaner setup keeps every run's name, size and count, and only lowers processors.
+8. An approval's hours are the estimate from the group's own trials, less any that are set aside.
+9. A leaner setup keeps every current run's name, size and count, and only lowers processors.
 10. Submitted trials can only be added to, by the applicant, and only while the group is sent back.
-11. Only the applicant changes a draft, withdraws a group or agrees to a setup. Only support staff
-    approve or reject, and only the panel decides.
+    Setting one aside (rule 16) doesn't remove or change it.
+11. Only the applicant changes a draft, revises or withdraws a group, or agrees to a setup. Only
+    support staff approve or reject, and only the panel decides.
 12. No run is newly approved unless its scaling was timed at a quarter of its size or more.
 13. No run is newly approved that needs more than its round's machine has.
 14. A suggested count is one that the trials support, and that fits the machine.
+15. A revision never adds work. Each funded run is a different submitted run, of no greater size or
+    count, and the submitted runs stay on record.
+16. Only support staff set a trial aside, never on their own proposal. It stays on record, and
+    affects no later estimate.
 
 ## Other rules
 - A member has at most one duty, support or panel. The administrator sees no proposals without one.
 - Someone who is moved from support to the panel may fund what they reviewed.
-- Once it's submitted, a proposal's round, runs and requested hours are fixed.
+- Once it's submitted, a proposal's round and requested hours are fixed. Its runs change only by a
+  revision.
 - Staff can reject a group that's waiting on its applicant only after the round has closed.
 - A verdict on an old `revision` of a group is refused. Agreeing names none, and takes the current offer.
 - A leaner setup gives no run more processors, and gives some run fewer. It never costs more hours,
   but may cost the same.
 - An offer or an approval stands, with its hours, even if a later release would estimate the group
-  differently, or shows `trials_needed` in place of its estimate.
+  differently, or shows `trials_needed` in place of its estimate. Agreeing to an old offer isn't a
+  new approval, so it isn't held to rules 12 and 13.
 - A stored group in review that's no longer supported can't be approved (`out_of_reach`), but can be
-  rejected, or sent back if it has room for a trial.
-- A group whose 200 trials don't support it can't take another, so it can only be withdrawn or rejected.
+  corrected, rejected, or sent back if it has room for a trial.
+- A group whose 200 trials don't support it can't take another. It can be withdrawn or rejected, or
+  corrected in one step that makes it fit for review.
+- A correction sends a group to review if it can be estimated, even if staff had asked for a trial.
+- A revision is `unchanged` if it keeps the same submitted runs with the same figures. So it may swap
+  a run for another that looks the same.
+- A correction is checked for its stage, then for its numbers (400), then for `more_work`,
+  `unchanged` or `already_set_aside`, and last for `too_many_trials`.
 - An applicant may withdraw a group until it has failed or the panel has decided. That's final.
 - The panel decides a proposal once, when no group is still under review. It has to fund or decline
   each group that passed. If those it funds don't fit in the round, nothing is saved.
