@@ -4,9 +4,10 @@ import error
 import json { Json }
 import server/store
 import ./estimate { Estimate }
-import ./plan { Plan, Run, Trial }
+import ./plan { Plan, Run, Runs, Trial, Trials }
 import ./reach
 import ./round { Machine, Round }
+import ./set_aside { SetAside }
 import ./units { Hours, Note, Processors }
 
 // What support staff have agreed that a group needs.
@@ -94,8 +95,15 @@ pub type Event =
   | withdrawn
   | funded
   | not_funded
+  | trials_set_aside
 
-pub type Verdict = accept | request_trials(Reason) | propose_setup(Offer) | reject(Reason)
+pub type Verdict =
+  | accept
+  | request_trials(Reason)
+  | propose_setup(Offer)
+  | reject(Reason)
+  | set_aside(SetAside)
+
 pub data Reason is Json { reason: Note }
 pub data Offer { processors: List<Processors>, reason: Note }  // one count for each planned run
 pub Verdict is Json { tag = :member("verdict") }
@@ -107,31 +115,32 @@ pub type Group {
   pub readonly plan: Plan,
   pub readonly stage: Stage = :draft,
   pub readonly history: List<Entry> = [],
+  pub readonly set_aside: List<SetAside> = [],  // oldest first
 }
   // A leaner setup is still the whole group, so funding one leaves no work out.
   claim if @stage.approval()?.leaner is some(setup) { is_leaner(setup.runs, @plan.runs) }
 
   // Whatever the step, a group only comes before the staff with trials that support its runs.
   claim every method {
-    if @stage is :in_review and old @stage is not :in_review {
-      reach.supports(@plan.trials, @plan.runs)
+    if @stage is :in_review and (old @stage is not :in_review or @set_aside != old @set_aside) {
+      reach.supports(@counted_trials(), @plan.runs)
     }
   }
 
   // Nor does it get a new approval without them.
   claim every method {
     if @stage.approval() is some(approval) and approval != (old @stage).approval() {
-      reach.supports(@plan.trials, @plan.runs)
-        and if approval.leaner is some(setup) { reach.supports(@plan.trials, setup.runs) }
+      reach.supports(@counted_trials(), @plan.runs)
+        and if approval.leaner is some(setup) { reach.supports(@counted_trials(), setup.runs) }
     }
   }
 
-  // A new approval's hours are the estimate from the group's own trials.
+  // A new approval's hours are the estimate from those of the group's own trials that count.
   claim every method {
     if @stage.approval() is some(approval) and approval != (old @stage).approval() {
-      approval.estimated_hours == estimate.needed_hours(@plan.trials, @plan.runs)
+      approval.estimated_hours == estimate.needed_hours(@counted_trials(), @plan.runs)
         and if approval.leaner is some(setup) {
-          setup.hours == estimate.needed_hours(@plan.trials, setup.runs)
+          setup.hours == estimate.needed_hours(@counted_trials(), setup.runs)
         }
     }
   }
@@ -168,14 +177,30 @@ pub type Group {
     }
   }
 
+  // A trial is set aside for good, and never once there's an offer or an approval.
+  claim every method {
+    @set_aside == old @set_aside
+      or (old @stage is :needs_trials | :in_review
+        and @stage is :needs_trials | :in_review
+        and @set_aside.first_items((old @set_aside).size) == old @set_aside)
+  }
+
 pub Group is store.Row
 
 pub fn Group.new(take plan: Plan) -> Group { Group { plan } }
 
+pub fn Group.counted_trials(self) -> Trials { set_aside.counted(@plan.trials, @set_aside) }
+
+// The plan as it has been corrected, which is what every estimate goes by.
+pub fn Group.current_plan(self) -> Plan { Plan { ..@plan, trials: @counted_trials() } }
+
 pub fn Group.submit(edit self, signature: Signature) {
   claim if old @stage is :draft { succeeds and @stage is :in_review | :needs_trials } else { fails }
-  claim if succeeds and not reach.supports(@plan.trials, @plan.runs) { @stage is :needs_trials }
-  claim if succeeds { @stage == stage_for(@plan) }
+  claim if succeeds and not reach.supports(@counted_trials(), @plan.runs) {
+    @stage is :needs_trials
+  }
+
+  claim if succeeds { @stage == stage_for(@current_plan()) }
 
   if @stage is not :draft { fail wrong_stage(@stage) }
   @record(:submitted, signature)
@@ -183,9 +208,12 @@ pub fn Group.submit(edit self, signature: Signature) {
 }
 
 pub fn Group.add_trials(edit self, trials: [Trial], signature: Signature) {
-  claim if succeeds and not reach.supports(@plan.trials, @plan.runs) { @stage is :needs_trials }
+  claim if succeeds and not reach.supports(@counted_trials(), @plan.runs) {
+    @stage is :needs_trials
+  }
+
   claim succeeds == (old @stage is :needs_trials and (old @plan.trials).size + trials.size <= 200)
-  claim if succeeds { @stage == stage_for(@plan) }
+  claim if succeeds { @stage == stage_for(@current_plan()) }
   claim if succeeds { identical(@plan.trials, old @plan.trials + trials) }
   claim if succeeds { @stage is :in_review | :needs_trials }
 
@@ -202,6 +230,13 @@ fn Group.check_room_for(self, more_trials: Size) {
   }
 }
 
+// A correction mustn't leave a group waiting for a trial that its applicant can't add.
+fn Group.check_can_go_on(self, trials: [Trial], runs: Runs) {
+  claim succeeds == (@plan.trials.size < 200 or estimate.can_estimate(trials, runs))
+
+  if estimate.assess(trials, runs) is :needs_trials(_) { @check_room_for(1) }
+}
+
 // A group goes to the staff if its runs can be estimated, and otherwise back for another trial.
 pub spec fn stage_for(planned: Plan) -> Stage {
   if estimate.can_estimate(planned.trials, planned.runs) { :in_review } else { :needs_trials }
@@ -209,9 +244,9 @@ pub spec fn stage_for(planned: Plan) -> Stage {
 
 fn Group.send_on(edit self, now: Moment) {
   require @stage is :draft | :needs_trials | :setup_proposed(_)
-  claim @stage == stage_for(@plan)
+  claim @stage == stage_for(@current_plan())
 
-  match estimate.assess(@plan.trials, @plan.runs) {
+  match estimate.assess(@counted_trials(), @plan.runs) {
     :estimated(_) => @stage = :in_review
     :needs_trials(_) => {
       @stage = :needs_trials
@@ -236,34 +271,45 @@ pub fn Group.review(edit self, verdict: Verdict, round: Round, signature: Signat
       :request_trials(_) => @stage is :needs_trials
       :propose_setup(offer) => @stage is :setup_proposed(approval) and is_offered(approval, offer)
       :reject(given) => @stage == :failed(given.reason)
+      :set_aside(given) =>
+        @set_aside == old @set_aside + [given] and @stage == stage_for(@current_plan())
     }
   }
 
   // Whatever the verdict, nothing is approved that can't run.
-  claim if succeeds { approves_only_what_fits(@stage, @plan, round.machine) }
+  claim if succeeds {
+    approves_only_what_fits(@stage, @current_plan(), round.machine)
+  }
+
   claim identical(@plan, old @plan)
+  claim verdict is :set_aside(_) or @set_aside == old @set_aside
+  claim if fails { identical(self, old self) }
 
   claim match verdict {
     :accept => succeeds
       == (old @stage is :in_review
-        and stage_for(@plan) is :in_review
-        and estimate.fits(@plan.trials, @plan.runs, round.machine))
+        and stage_for(@current_plan()) is :in_review
+        and estimate.fits(@counted_trials(), @plan.runs, round.machine))
     :request_trials(_) => succeeds == (old @stage is :in_review and @plan.trials.size < 200)
     :propose_setup(offer) =>
-      succeeds == (old @stage is :in_review and is_fair(offer, @plan, round.machine))
+      succeeds == (old @stage is :in_review and is_fair(offer, @current_plan(), round.machine))
     :reject(_) => succeeds
       == (old @stage is :in_review
         or (old @stage is :needs_trials | :setup_proposed(_) and not round.is_open))
+    :set_aside(given) => succeeds == may_set_aside(old self, given)
   }
 
   // An applicant who never answers mustn't hold up the panel, but has until the round closes.
   ends_the_wait = verdict is :reject(_) and not round.is_open and @stage.is_under_review()
-  if @stage is not :in_review and not ends_the_wait { fail wrong_stage(@stage) }
+  corrects_trials = verdict is :set_aside(_) and @stage is :needs_trials
+  if @stage is not :in_review and not ends_the_wait and not corrects_trials {
+    fail wrong_stage(@stage)
+  }
 
   match verdict {
     :accept => {
       @stage = :passed(Approval {
-        estimated_hours: hours_to_approve(@plan.trials, @plan.runs, round.machine),
+        estimated_hours: hours_to_approve(@counted_trials(), @plan.runs, round.machine),
       })
 
       @record(:accepted, signature)
@@ -274,14 +320,30 @@ pub fn Group.review(edit self, verdict: Verdict, round: Round, signature: Signat
       @record(:trials_requested, signature, reason)
     }
     :propose_setup(offer) => {
-      @stage = :setup_proposed(price_offer(@plan, offer, round.machine))
+      @stage = :setup_proposed(price_offer(@current_plan(), offer, round.machine))
       @record(:setup_proposed, signature, offer.reason)
     }
     :reject(Reason { reason }) => {
       @stage = :failed(reason)
       @record(:rejected, signature, reason)
     }
+    :set_aside(given) => {
+      set_aside.check_numbers(given.trials, @plan.trials.size, @set_aside)
+      verdicts = @set_aside + [given]
+      @check_can_go_on(set_aside.counted(@plan.trials, verdicts), @plan.runs)
+      @set_aside = verdicts
+      @stage = :needs_trials
+      @record(:trials_set_aside, signature, given.reason)
+      @send_on(signature.at)
+    }
   }
+}
+
+spec fn may_set_aside(group: Group, given: SetAside) -> Bool {
+  left = set_aside.remaining(group.plan.trials, group.set_aside + [given])
+  group.stage is :needs_trials | :in_review
+    and set_aside.are_valid(given.trials, group.plan.trials.size, group.set_aside)
+    and (group.plan.trials.size < 200 or estimate.can_estimate(left, group.plan.runs))
 }
 
 spec fn approves_only_what_fits(stage: Stage, planned: Plan, machine: Machine) -> Bool {
@@ -391,7 +453,7 @@ pub fn Group.agree_to_setup(edit self, signature: Signature) {
 
 pub fn Group.decline_setup(edit self, reason: Note, signature: Signature) {
   claim if old @stage is :setup_proposed(_) {
-    succeeds and @stage == stage_for(@plan) and @stage is :in_review | :needs_trials
+    succeeds and @stage == stage_for(@current_plan()) and @stage is :in_review | :needs_trials
   } else {
     fails
   }

@@ -241,3 +241,49 @@ test "a setup for a job that scales perfectly costs the same hours as the plan" 
     and approval.estimated_hours == hours
     and approval.hours() == hours
 }
+
+fn aside(trials: set_aside.TrialNumbers) -> Verdict {
+  :set_aside(SetAside { trials, reason: "It's mistyped." })
+}
+
+test "trials are set aside only while a group is in review or sent back" {
+  approval = Approval { estimated_hours: 1_920 }
+  stage = each(
+    Stage.draft,
+    :needs_trials,
+    :in_review,
+    :setup_proposed(approval),
+    :passed(approval),
+    :failed("No."),
+    :withdrawn,
+    :funded(approval),
+    :not_funded(approval, "No."),
+  )
+
+  var group = Group { plan: dft_plan(), stage }
+  if stage is :needs_trials | :in_review {
+    group.review(aside([3]), each(spring, closed), signed("sam"))
+    expect group.stage is :in_review
+  } else {
+    expect group.review(aside([3]), each(spring, closed), signed("sam")) fails error.Error(e)
+      and e.client_code() == "wrong_stage"
+  }
+}
+
+type TrialPlace = Int where 0 <= it <= 3
+
+test "whatever a trial says, once it's set aside the group is priced as if it had never been run" (
+  stray: Trial,
+  at: TrialPlace,
+) {
+  var planned = dft_plan()
+  planned.trials.insert(at, stray)
+  var group = submitted(planned), clean = submitted(dft_plan())
+  group.review(aside([at + 1]), spring, signed("sam"))
+  expect group.plan.trials == planned.trials
+
+  verdict = each(Verdict.accept, offer([32]))
+  group.review(verdict, spring, signed("sam"))
+  clean.review(verdict, spring, signed("sam"))
+  expect group.stage == clean.stage
+}

@@ -79,6 +79,10 @@ fn propose(processors: Int) -> Text {
   `"verdict":"propose_setup","reason":"It needs fewer.",` + "\"processors\":[{processors}]"
 }
 
+fn set_aside(trials: List<Int>, reason: Str = "It's mistyped.") -> Text {
+  `"verdict":"set_aside",` + "\"trials\":{json.encode(trials)},\"reason\":{json.quote(reason)}"
+}
+
 const fund_first = `{"fund":[1]}`
 
 // Returns the path of a proposal that awaits the panel. Its first group has passed for 1,920 hours,
@@ -549,6 +553,100 @@ test "staff can ask for a trial only if the group has room for one" with scenari
 
     expect review(sam, path, 2, request_trials).text_at("stage") == "needs_trials"
     expect ann.post("{path}/groups/2/trials", trials_body(200)).text_at("stage") == "in_review"
+  })
+}
+
+fn usual_trials() -> List<Trial> {
+  [trial(100, 16, 18_000.0, 500), trial(100, 64, 7_200.0, 500), trial(200, 64, 57_600.0, 500)]
+}
+
+// Its third trial should be 57,600 seconds.
+fn mistyped_plan() -> Plan {
+  trials = usual_trials()[..2] + [trial(200, 64, 576_000.0, 500)]
+  Plan { ..plan_of(trials, run(400, 64)), requested_hours: 8_000 }
+}
+
+test "a mistyped trial is set aside, and keeps its place beside the right one" with scenarios {
+  with_server(() => {
+    (admin, ann) = (log_in("admin"), sign_up("ann"))
+    (sam, round) = (appoint(admin, "sam", "support"), open_round(admin, 10_000))
+    path = submit(ann, round, [mistyped_plan()])
+    expect_in_review(ann.get(path), 819_200)
+    expect ann.get(path).json_at("groups.0.set_aside") == "[]"
+    if each(false, true) {
+      expect admin.post("/rounds/{round}/close", "").status() == 200
+    }
+
+    sent_back = review(sam, path, 1, set_aside([3]))
+    expect sent_back.text_at("stage") == "needs_trials"
+    expect sent_back.text_at("trials_needed.0").contains("only support sizes 100 to 100")
+    expect sent_back.text_at("history.1.event") == "trials_set_aside"
+      and sent_back.text_at("history.1.by") == "sam"
+      and sent_back.text_at("history.1.note") == "It's mistyped."
+      and sent_back.text_at("history.2.event") == "sent_back"
+
+    right = json.object().put("trials", [usual_trials()[2]]).finish()
+    expect ann.post("{path}/groups/1/trials", right).status() == 200
+    shown = ann.get(path)
+    expect_in_review(shown, 8_192)
+    expect shown.json_at("groups.0.trials")
+      == json.encode(mistyped_plan().trials + [usual_trials()[2]])
+    expect shown.json_at("groups.0.set_aside") == `[{"trial":3,"reason":"It's mistyped."}]`
+
+    expect_refusal(review(sam, path, 1, set_aside([1, 3])), "already_set_aside")
+    expect_refusal(review(sam, path, 1, set_aside([3])), "already_set_aside")
+    bad_lists: List<List<Int>> = [[5], [], [0], [-1], [1, 1], [3, 5]]
+    for trials in bad_lists {
+      expect review(sam, path, 1, set_aside(trials)).status() == 400
+    }
+
+    expect ann.get(path).body == shown.body
+    expect review(sam, path, 1, accept).int_at("approved_hours") == 8_192
+  })
+}
+
+test "a trial that's set aside counts for no warning, waste, suggestion or offer" with scenarios {
+  with_server(() => {
+    (admin, ann) = (log_in("admin"), sign_up("ann"))
+    sam = appoint(admin, "sam", "support")
+    trials = [trial(100, 4, 1_000.0, 500)] + usual_trials()[..2]
+    path = submit(ann, open_round(admin, 5000), [plan_of(trials, run(100, 64, count: 10))])
+    expect ann.get(path).json_at("groups.0.estimate.warnings").contains("slower_on_more_processors")
+
+    shown = review(sam, path, 1, set_aside([1]))
+    expect_in_review(ann.get(path), 1_280)
+    expect shown.json_at("estimate.warnings") == "[]"
+    expect shown.json_at("estimate.runs.0.waste_percent") == "37.5"
+    expect shown.int_at("estimate.runs.0.suggested_processors") == 32
+    expect_refusal(review(sam, path, 1, propose(4)), "out_of_reach")
+    expect review(sam, path, 1, propose_32).int_at("leaner_setup.estimate.hours") == 960
+    expect ann.post("{path}/groups/1/decline", `{"reason":"Too slow."}`).status() == 200
+
+    emptied = review(sam, path, 1, set_aside([3, 2], "Old."))
+    expect emptied.text_at("stage") == "needs_trials"
+    expect emptied.json_at("set_aside")
+      == `[{"trial":1,"reason":"It's mistyped."},{"trial":2,"reason":"Old."},`
+        + `{"trial":3,"reason":"Old."}]`
+  })
+}
+
+// Only the last of its 200 trials is on a second processor count.
+fn full_plan() -> Plan {
+  plan_of(List.filled(199, usual_trials()[0]) + [usual_trials()[1]], run(100, 64))
+}
+
+test "a trial isn't set aside if the group would need a 201st" with scenarios {
+  with_server(() => {
+    (admin, ann) = (log_in("admin"), sign_up("ann"))
+    sam = appoint(admin, "sam", "support")
+    path = submit(ann, open_round(admin, 5000), [full_plan()])
+    submitted = ann.get(path)
+    expect_refusal(review(sam, path, 1, set_aside([200])), "too_many_trials")
+    expect ann.get(path).body == submitted.body
+
+    expect review(sam, path, 1, set_aside([1])).status() == 200
+    expect_in_review(ann.get(path), 128)
+    expect_refusal(review(sam, path, 1, request_trials), "too_many_trials")
   })
 }
 

@@ -89,7 +89,9 @@ pub fn Proposal.submit(edit self, signature: Signature) {
   }
 
   claim if succeeds {
-    every at, submitted in @groups { submitted.stage == group.stage_for((old @groups)[at].plan) }
+    every at, submitted in @groups {
+      submitted.stage == group.stage_for((old @groups)[at].current_plan())
+    }
   }
 
   claim succeeds == (old @submitted_at is none and (old @groups).all(it => it.stage is :draft))

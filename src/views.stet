@@ -4,10 +4,11 @@ import format
 import json { Json }
 import ./estimate
 import ./estimate_views { EstimateView }
-import ./group { Entry, Setup }
+import ./group { Entry, Group, Setup }
 import ./plan { Plan }
 import ./proposal { Proposal, Status }
 import ./round { Machine }
+import ./set_aside
 import ./state { State }
 
 pub data Summary is Json {
@@ -56,12 +57,15 @@ pub data GroupView is Json {
   stage: Text,
   revision: Int,
   plan: format.Flat<Plan>,
+  set_aside: List<SetAsideView>,
   estimate: EstimateView? = none,
   trials_needed: List<Text> = [],
   leaner_setup: SetupView? = none,
   approved_hours: Int?,
   history: List<Entry>,
 }
+
+pub data SetAsideView is Json { trial: Int, reason: Text }
 
 pub data SetupView is Json {
   reason: Text,
@@ -72,12 +76,13 @@ pub data SetupView is Json {
 
 pub fn of_group(state: State, proposal: Proposal, at: Size) -> GroupView {
   group = proposal.groups[at]
-  (plan, machine) = (group.plan, state.round_of(proposal).machine)
+  (plan, machine) = (group.current_plan(), state.round_of(proposal).machine)
   var view = GroupView {
     number: at + 1,
     stage: group.stage.label(),
     revision: group.revision(),
-    plan: format.Flat(plan),
+    plan: format.Flat(group.plan),
+    set_aside: set_aside_trials(group),
     approved_hours: if group.stage.is_under_review() {
       none
     } else {
@@ -98,6 +103,16 @@ pub fn of_group(state: State, proposal: Proposal, at: Size) -> GroupView {
   }
 
   view
+}
+
+fn set_aside_trials(group: Group) -> List<SetAsideView> {
+  var shown = List<SetAsideView>()
+  for trial in 1..=group.plan.trials.size {
+    verdict = set_aside.verdict_on(trial, group.set_aside) else continue
+    shown.push(SetAsideView { trial, reason: verdict.reason })
+  }
+
+  shown
 }
 
 fn of_setup(setup: Setup, plan: Plan, machine: Machine) -> SetupView {
