@@ -163,6 +163,28 @@ pub State is saved_state.Stored {
     )
     proved require kept_trials_stay
 
+    staff_set_aside = proposals.all_changes(before.proposals, (_, was, now) => {
+      (duty == :support and now?.owner != tx.user_id)
+        or every_group(was, now, (old_group, group) => {
+          group.set_aside.is_empty() or old_group?.set_aside == group.set_aside
+        })
+    })
+
+    kept_staff_set_aside =
+      tx.keeps_rule("only support staff set a trial aside, and never their own", staff_set_aside)
+    proved require kept_staff_set_aside
+
+    aside_for_good = proposals.all_changes(before.proposals, (_, was, now) => {
+      old_row = was else return true
+      contents(old_row).is_draft() or every_group(was, now, (old_group, group) => {
+        old_group is some(earlier) and keeps_set_aside(earlier, group)
+      })
+    })
+
+    kept_aside_for_good =
+      tx.keeps_rule("a trial is set aside for good, and only before an approval", aside_for_good)
+    proved require kept_aside_for_good
+
     is_final = proposals.all_old_rows(before.proposals, row => contents(row).decision is none)
     kept_is_final = tx.keeps_rule("a decided proposal never changes", is_final)
     proved require kept_is_final
@@ -249,6 +271,13 @@ fn keeps_trials(earlier: [Trial], trials: [Trial], may_add: Bool) -> Bool {
   claim if may_add and identical(trials.first_items(earlier.size), earlier) { result }
 
   if may_add { trials.first_items(earlier.size) == earlier } else { trials == earlier }
+}
+
+fn keeps_set_aside(earlier: Group, group: Group) -> Bool {
+  group.set_aside == earlier.set_aside
+    or (earlier.stage is :needs_trials | :in_review
+      and group.stage is :needs_trials | :in_review
+      and group.set_aside.first_items(earlier.set_aside.size) == earlier.set_aside)
 }
 
 // Tests each group that a proposal has now, beside the same group as it was.

@@ -5,6 +5,7 @@ import ./group { Offer, Reason }
 import ./plan { Plan, Trials }
 import ./proposal { Choices, Declined }
 import ./samples { closed, dft_plan, draft, far_plan, signed, spring, trial }
+import ./set_aside { SetAside }
 import ./units
 
 // Returns the name of the rule that this edit breaks, or "" if it's allowed.
@@ -258,4 +259,35 @@ test "a proposal is only submitted to an open round" {
   before.proposals.put("p", Private("ann", submitted()))
   expect broken_rule(before, "sam", state => state.proposals.put("p", Private("ann", passed())))
     == ""
+}
+
+fn without_trial(take proposal: Proposal, number: Int) -> Proposal {
+  verdict = SetAside { trials: [number], reason: "It's mistyped." }
+  after_step(proposal, group => group.review(:set_aside(verdict), spring, signed("sam")))
+}
+
+test "only support staff set a trial aside, and never their own" {
+  (corrected, rule) =
+    (without_trial(submitted(), 3), "only support staff set a trial aside, and never their own")
+  expect broken_by_saving("sam", submitted(), corrected) == ""
+  expect broken_by_saving(each("ann", "pat"), submitted(), corrected) == rule
+
+  var before = with_proposal(submitted())
+  before.duties.put("ann", :support)
+  for id in ["p", "new"] {
+    expect broken_rule(before, "ann", state => state.proposals.put(id, Private("ann", corrected)))
+      == rule
+  }
+}
+
+test "a trial is set aside for good, and only before an approval" {
+  (corrected, rule) =
+    (without_trial(submitted(), 3), "a trial is set aside for good, and only before an approval")
+  expect broken_by_saving("sam", corrected, without_trial(corrected, 1)) == ""
+  expect broken_by_saving(each("ann", "sam"), corrected, submitted()) == rule
+  expect broken_by_saving("sam", corrected, without_trial(submitted(), 1)) == rule
+
+  accepted = after_step(corrected, group => group.review(:accept, spring, signed("sam")))
+  expect broken_by_saving("sam", passed(), corrected) == rule
+  expect broken_by_saving("sam", submitted(), accepted) == rule
 }
