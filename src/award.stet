@@ -1,8 +1,10 @@
 // Accounts for the gap between the hours that a group requested and those that it was awarded.
-import ./group { Approval, Group, Setup, Stage }
+import ./group { Approval, Group, Setup }
+import ./set_aside { SetAside }
 import ./units { Hours, Note }
 
 pub type Cause =
+  | trials_set_aside(List<SetAside>)
   | benchmarks(estimated_hours: Hours)
   | leaner_setup(Setup)
   | failed_review(reason: Note)
@@ -17,7 +19,7 @@ pub fn differences(group: Group) -> List<Difference> {
 
   // No hour goes unexplained, and each explanation is true.
   claim group.plan.requested_hours + result.sum(it => it.hours) == group.awarded_hours()
-  claim every difference in result { is_true(difference, group.plan.requested_hours, group.stage) }
+  claim every difference in result { is_true(difference, group) }
 
   // Some differences matter even if they cost no hours.
   claim if group.stage is not :funded(_) { result.size == 1 }
@@ -25,9 +27,13 @@ pub fn differences(group: Group) -> List<Difference> {
     result.any(it => it.cause is :leaner_setup(_))
   }
 
+  claim if group.stage is :funded(_) and not group.set_aside.is_empty() {
+    result.any(it => it.cause is :trials_set_aside(_))
+  }
+
   requested = Int(group.plan.requested_hours)
   match group.stage {
-    :funded(approval) => differences_of_funded(requested, approval)
+    :funded(approval) => differences_of_funded(group, approval)
     :not_funded(_, reason) => [Difference { cause: :not_funded(reason), hours: -requested }]
     :failed(reason) => [Difference { cause: :failed_review(reason), hours: -requested }]
     :withdrawn => [Difference { cause: :withdrawn, hours: -requested }]
@@ -36,9 +42,13 @@ pub fn differences(group: Group) -> List<Difference> {
   }
 }
 
-fn differences_of_funded(requested: Int, approval: Approval) -> List<Difference> {
+fn differences_of_funded(group: Group, approval: Approval) -> List<Difference> {
   var found = List<Difference>()
-  estimated = approval.estimated_hours
+  if not group.set_aside.is_empty() {
+    found.push(Difference { cause: :trials_set_aside(group.set_aside), hours: 0 })
+  }
+
+  (requested, estimated) = (Int(group.plan.requested_hours), approval.estimated_hours)
   if estimated != requested {
     found.push(Difference { cause: :benchmarks(estimated), hours: Int(estimated) - requested })
   }
@@ -50,8 +60,10 @@ fn differences_of_funded(requested: Int, approval: Approval) -> List<Difference>
   found
 }
 
-spec fn is_true(difference: Difference, requested: Int, stage: Stage) -> Bool {
+spec fn is_true(difference: Difference, group: Group) -> Bool {
+  (requested, stage) = (group.plan.requested_hours, group.stage)
   match difference.cause {
+    :trials_set_aside(verdicts) => verdicts == group.set_aside and difference.hours == 0
     :benchmarks(estimated) => stage is :funded(approval)
       and estimated == approval.estimated_hours
       and requested + difference.hours == estimated

@@ -5,6 +5,7 @@ import ./award { Cause, Difference }
 import ./group { Approval, Group, Stage }
 import ./plan { Run }
 import ./proposal { Proposal }
+import ./set_aside { SetAside }
 
 pub data Letter is Json {
   round: Text,
@@ -74,7 +75,7 @@ spec fn describes(section: Section, group: Group) -> Bool {
     and section.requested_hours == group.plan.requested_hours
     and section.awarded_hours == group.awarded_hours()
     and are_funded_runs(section.funded_runs, group)
-    and accounts_for(section.differences, group.plan.requested_hours, group.stage)
+    and accounts_for(section.differences, group)
 }
 
 spec fn are_funded_runs(runs: [Run], group: Group) -> Bool {
@@ -86,22 +87,27 @@ spec fn are_funded_runs(runs: [Run], group: Group) -> Bool {
 }
 
 // There's one line for each cause that applied, with that cause's hours, and no other line.
-spec fn accounts_for(lines: [Line], requested: Int, stage: Stage) -> Bool {
+spec fn accounts_for(lines: [Line], group: Group) -> Bool {
+  (requested, stage) = (group.plan.requested_hours, group.stage)
   :funded(approval) = stage
     else return lines.size == 1
       and lines[0].hours == -requested
       and says_why_unfunded(lines[0], stage)
 
   estimated = approval.estimated_hours
+  aside_lines = if group.set_aside.is_empty() { 0 } else { 1 }
   benchmark_lines = if estimated == requested { 0 } else { 1 }
   setup_lines = if approval.leaner is none { 0 } else { 1 }
-  lines.size == benchmark_lines + setup_lines
+  lines.size == aside_lines + benchmark_lines + setup_lines
+    and (if aside_lines == 1 {
+      names_cause(lines[0], "trials_set_aside", "Support staff set aside") and lines[0].hours == 0
+    })
     and (if estimated != requested {
-      names_cause(lines[0], "benchmarks", "Your benchmarks")
-        and lines[0].hours == estimated - requested
+      line = lines[aside_lines]
+      names_cause(line, "benchmarks", "Your benchmarks") and line.hours == estimated - requested
     })
     and if approval.leaner is some(setup) {
-      line = lines[benchmark_lines]
+      line = lines[aside_lines + benchmark_lines]
       names_cause(line, "leaner_setup", "You agreed to a leaner setup")
         and line.explanation.ends_with(setup.reason)
         and line.hours == setup.hours - estimated
@@ -144,6 +150,10 @@ fn section_for(group: Group) -> Section {
 
 fn explain(cause: Cause, planned: [Run]) -> (Text, Text) {
   match cause {
+    :trials_set_aside(verdicts) => {
+      listed = verdicts.map(verdict => trials_and_reason(verdict)).join("; ")
+      ("trials_set_aside", "Support staff set aside {listed}.")
+    }
     :benchmarks(estimated) =>
       ("benchmarks", "Your benchmarks put the planned runs at {hours(estimated)}.")
     :leaner_setup(setup) => {
@@ -158,6 +168,12 @@ fn explain(cause: Cause, planned: [Run]) -> (Text, Text) {
     :withdrawn => ("withdrawn", "You withdrew it.")
     :not_funded(reason) => ("not_funded", "The panel chose not to fund it, and wrote: {reason}")
   }
+}
+
+// A reason is quoted once, however many trials it covers.
+fn trials_and_reason(verdict: SetAside) -> Text {
+  numbers = verdict.trials.sorted().map(number => "{number}").join(", ")
+  "{if verdict.trials.size == 1 { "trial" } else { "trials" }} {numbers} (\"{verdict.reason}\")"
 }
 
 fn processor_changes(planned: [Run], leaner: [Run]) -> List<Text> {

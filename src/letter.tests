@@ -2,6 +2,7 @@ import ./group { Offer, Reason }
 import ./plan { Plan }
 import ./proposal { Choices, Declined }
 import ./samples { dft_plan, draft, run, signed, spring }
+import ./set_aside { SetAside }
 import ./units { Hours }
 
 fn plan_for(name: Str, requested_hours: Hours) -> Plan {
@@ -111,4 +112,28 @@ test "a letter gives its reasons even if they cost no hours, or cancel out" {
   letter = write(proposal, "Spring") else panic("it has been decided")
   expect letter.groups.map(section => section.differences.map(it => "{it.cause} {it.hours}"))
     == [["benchmarks 960", "leaner_setup -960"], ["withdrawn 0"]]
+}
+
+// Has staff accept the proposal's only group and the panel fund it, and returns its lines.
+fn funded_lines(take proposal: Proposal) -> List<Line> {
+  proposal.change_group(1, group => group.review(:accept, spring, signed("sam")))
+  proposal.decide(Choices { fund: [1] }, signed("pat"))
+  letter = write(proposal, "Spring") else panic("it has been decided")
+  letter.groups[0].differences
+}
+
+test "the letter gives the number and the reason of each trial that was set aside" {
+  planned = Plan { ..samples.plan_with_trials(6), requested_hours: 1_920 }
+  var proposal = Proposal("spring", "ann", draft([planned]))
+  proposal.submit(signed("ann"))
+  verdicts: List<SetAside> = [
+    SetAside { trials: [4, 2], reason: "Repeats." },
+    SetAside { trials: [6], reason: "Old code." },
+  ]
+  for verdict in verdicts {
+    proposal.change_group(1, group => group.review(:set_aside(verdict), spring, signed("sam")))
+  }
+
+  explanation = `Support staff set aside trials 2, 4 ("Repeats."); trial 6 ("Old code.").`
+  expect funded_lines(proposal) == [Line { cause: "trials_set_aside", hours: 0, explanation }]
 }

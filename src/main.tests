@@ -560,6 +560,14 @@ fn usual_trials() -> List<Trial> {
   [trial(100, 16, 18_000.0, 500), trial(100, 64, 7_200.0, 500), trial(200, 64, 57_600.0, 500)]
 }
 
+// The cause and the hours of each line that a letter has for the group at this position.
+fn lines_of(letter: Reply, at: Int = 0) -> List<(Text, Int)> {
+  List.filled_by(letter.int_at("groups.{at}.differences.size"), i => {
+    line = "groups.{at}.differences.{i}"
+    (letter.text_at("{line}.cause"), letter.int_at("{line}.hours"))
+  })
+}
+
 // Its third trial should be 57,600 seconds.
 fn mistyped_plan() -> Plan {
   trials = usual_trials()[..2] + [trial(200, 64, 576_000.0, 500)]
@@ -602,6 +610,13 @@ test "a mistyped trial is set aside, and keeps its place beside the right one" w
 
     expect ann.get(path).body == shown.body
     expect review(sam, path, 1, accept).int_at("approved_hours") == 8_192
+
+    letter = appoint(admin, "pat", "panel").post("{path}/decision", fund_first)
+    expect lines_of(letter) == [("trials_set_aside", 0), ("benchmarks", 192)]
+    funded = ann.get(path)
+    scenarios.kill()
+    scenarios.start([])
+    expect ann.get(path).body == funded.body and ann.get("{path}/letter").body == letter.body
   })
 }
 
@@ -989,12 +1004,7 @@ fn expect_groups(shown: Reply, model: [Modeled]) {
 fn expect_letter(letter: Reply, model: [Modeled]) {
   expect letter.int_at("awarded_hours") == model.sum(group => group.awarded())
   for at, group in model {
-    lines = List.filled_by(letter.int_at("groups.{at}.differences.size"), i => {
-      line = "groups.{at}.differences.{i}"
-      (letter.text_at("{line}.cause"), letter.int_at("{line}.hours"))
-    })
-
-    expect lines == group.differences()
+    expect lines_of(letter, at) == group.differences()
     expect letter.int_at("groups.{at}.awarded_hours") == group.awarded()
     funded_run = json.encode(run(group.size, group.processors(), count: 10))
     expect letter.json_at("groups.{at}.funded_runs")
