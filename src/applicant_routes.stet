@@ -10,6 +10,7 @@ import ./group { Group, Reason, Signature }
 import ./pages { Page }
 import ./plan { Trial }
 import ./proposal { Draft, GroupNumber, Proposal }
+import ./revision { Revision }
 import ./state { database, State }
 import ./views { ProposalView, Summary }
 
@@ -24,6 +25,7 @@ pub fn add_routes(edit router: http.Router<Text>) {
   router.write("DELETE /proposals/:id", delete)
   router.write("POST /proposals/:id/submit", submit)
   router.write("POST /proposals/:id/groups/:number/trials", add_trials)
+  router.write("POST /proposals/:id/groups/:number/revise", revise)
   router.write("POST /proposals/:id/groups/:number/agree", agree_to_setup)
   router.write("POST /proposals/:id/groups/:number/decline", decline_setup)
   router.write("POST /proposals/:id/groups/:number/withdraw", withdraw)
@@ -106,6 +108,16 @@ fn add_trials(
   new: NewTrials,
 ) -> Response {
   change_group(caller, request, id, number, (group, signed) => group.add_trials(new.trials, signed))
+}
+
+fn revise(
+  caller: SignedIn<Text>,
+  request: Request,
+  id: Str,
+  number: GroupNumber,
+  wanted: Revision,
+) -> Response {
+  change_group(caller, request, id, number, (group, signed) => group.revise(wanted, signed))
 }
 
 fn agree_to_setup(

@@ -6,6 +6,7 @@ import server/store
 import ./estimate { Estimate }
 import ./plan { Plan, Run, Runs, Trial, Trials }
 import ./reach
+import ./revision { Revised, Revision }
 import ./round { Machine, Round }
 import ./set_aside { SetAside }
 import ./units { Hours, Note, Processors }
@@ -33,8 +34,8 @@ pub spec fn is_same_work(runs: [Run], planned: [Run]) -> Bool {
 
 pub fn Approval.hours(self) -> Hours { @leaner?.hours else @estimated_hours }
 
-pub fn Approval.runs(self, planned: Plan) -> [Run] {
-  if @leaner is some(setup) { setup.runs } else { planned.runs }
+pub fn Approval.runs(self, planned: [Run]) -> [Run] {
+  if @leaner is some(setup) { setup.runs } else { planned }
 }
 
 pub type Stage =
@@ -96,6 +97,7 @@ pub type Event =
   | funded
   | not_funded
   | trials_set_aside
+  | revised
 
 pub type Verdict =
   | accept
@@ -111,26 +113,35 @@ pub Verdict is Json { tag = :member("verdict") }
 // `by` is none if the service took the step by itself.
 pub data Entry is Json { event: Event, by: Text?, at: Moment, note: Note? = none }
 
+// `plan` has the runs as they were submitted and every trial, whatever has been corrected since.
 pub type Group {
   pub readonly plan: Plan,
   pub readonly stage: Stage = :draft,
   pub readonly history: List<Entry> = [],
   pub readonly set_aside: List<SetAside> = [],  // oldest first
+  pub readonly revised: Revised? = none,        // none while the runs are as submitted
 }
   // A leaner setup is still the whole group, so funding one leaves no work out.
-  claim if @stage.approval()?.leaner is some(setup) { is_leaner(setup.runs, @plan.runs) }
+  claim if @stage.approval()?.leaner is some(setup) { is_leaner(setup.runs, @runs()) }
+
+  claim if @revised is some(revised) {
+    revision.adds_no_work(revised, @plan.runs) and revised.runs != @plan.runs
+  }
 
   // Whatever the step, a group only comes before the staff with trials that support its runs.
   claim every method {
-    if @stage is :in_review and (old @stage is not :in_review or @set_aside != old @set_aside) {
-      reach.supports(@counted_trials(), @plan.runs)
+    if @stage is :in_review
+        and (old @stage is not :in_review
+          or @set_aside != old @set_aside
+          or @revised != old @revised) {
+      reach.supports(@counted_trials(), @runs())
     }
   }
 
   // Nor does it get a new approval without them.
   claim every method {
     if @stage.approval() is some(approval) and approval != (old @stage).approval() {
-      reach.supports(@counted_trials(), @plan.runs)
+      reach.supports(@counted_trials(), @runs())
         and if approval.leaner is some(setup) { reach.supports(@counted_trials(), setup.runs) }
     }
   }
@@ -138,7 +149,7 @@ pub type Group {
   // A new approval's hours are the estimate from those of the group's own trials that count.
   claim every method {
     if @stage.approval() is some(approval) and approval != (old @stage).approval() {
-      approval.estimated_hours == estimate.needed_hours(@counted_trials(), @plan.runs)
+      approval.estimated_hours == estimate.needed_hours(@counted_trials(), @runs())
         and if approval.leaner is some(setup) {
           setup.hours == estimate.needed_hours(@counted_trials(), setup.runs)
         }
@@ -185,20 +196,31 @@ pub type Group {
         and @set_aside.first_items((old @set_aside).size) == old @set_aside)
   }
 
+  // No offer or approval outlasts the runs that it was for.
+  claim every method {
+    @revised == old @revised
+      or (old @stage is :needs_trials | :in_review | :setup_proposed(_)
+        and @stage is :needs_trials | :in_review)
+  }
+
 pub Group is store.Row
 
 pub fn Group.new(take plan: Plan) -> Group { Group { plan } }
 
+pub fn Group.runs(self) -> read Runs {
+  if @revised is some(revised) { revised.runs } else { @plan.runs }
+}
+
 pub fn Group.counted_trials(self) -> Trials { set_aside.counted(@plan.trials, @set_aside) }
 
 // The plan as it has been corrected, which is what every estimate goes by.
-pub fn Group.current_plan(self) -> Plan { Plan { ..@plan, trials: @counted_trials() } }
+pub fn Group.current_plan(self) -> Plan {
+  Plan { ..@plan, trials: @counted_trials(), runs: @runs() }
+}
 
 pub fn Group.submit(edit self, signature: Signature) {
   claim if old @stage is :draft { succeeds and @stage is :in_review | :needs_trials } else { fails }
-  claim if succeeds and not reach.supports(@counted_trials(), @plan.runs) {
-    @stage is :needs_trials
-  }
+  claim if succeeds and not reach.supports(@counted_trials(), @runs()) { @stage is :needs_trials }
 
   claim if succeeds { @stage == stage_for(@current_plan()) }
 
@@ -208,9 +230,7 @@ pub fn Group.submit(edit self, signature: Signature) {
 }
 
 pub fn Group.add_trials(edit self, trials: [Trial], signature: Signature) {
-  claim if succeeds and not reach.supports(@counted_trials(), @plan.runs) {
-    @stage is :needs_trials
-  }
+  claim if succeeds and not reach.supports(@counted_trials(), @runs()) { @stage is :needs_trials }
 
   claim succeeds == (old @stage is :needs_trials and (old @plan.trials).size + trials.size <= 200)
   claim if succeeds { @stage == stage_for(@current_plan()) }
@@ -221,6 +241,32 @@ pub fn Group.add_trials(edit self, trials: [Trial], signature: Signature) {
   @check_room_for(trials.size)
   @plan.trials.extend(trials)
   @record(:trials_added, signature)
+  @send_on(signature.at)
+}
+
+pub fn Group.revise(edit self, wanted: Revision, signature: Signature) {
+  claim if succeeds {
+    wanted.asks_for(@runs()) and @stage == stage_for(@current_plan())
+  }
+
+  claim if succeeds and @revised is some(revised) {
+    revised.numbers == wanted.runs.map(kept => kept.run) and revised.reason == wanted.reason
+  }
+
+  claim if succeeds and @stage is :needs_trials { @plan.trials.size < 200 }
+  claim identical(@plan, old @plan) and @set_aside == old @set_aside
+  claim if fails { identical(self, old self) }
+
+  if not @stage.is_under_review() { fail wrong_stage(@stage) }
+  revised = wanted.apply_to(@plan.runs)
+  if revised.runs == @runs() and (@revised is none or @revised?.numbers == revised.numbers) {
+    fail error.conflict("those are the group's runs already", code: "unchanged")
+  }
+
+  @check_can_go_on(@counted_trials(), revised.runs)
+  @stage = :needs_trials  // Any offer lapses.
+  @revised = if revised.runs == @plan.runs { none } else { revised }
+  @record(:revised, signature, wanted.reason)
   @send_on(signature.at)
 }
 
@@ -246,7 +292,7 @@ fn Group.send_on(edit self, now: Moment) {
   require @stage is :draft | :needs_trials | :setup_proposed(_)
   claim @stage == stage_for(@current_plan())
 
-  match estimate.assess(@counted_trials(), @plan.runs) {
+  match estimate.assess(@counted_trials(), @runs()) {
     :estimated(_) => @stage = :in_review
     :needs_trials(_) => {
       @stage = :needs_trials
@@ -282,6 +328,7 @@ pub fn Group.review(edit self, verdict: Verdict, round: Round, signature: Signat
   }
 
   claim identical(@plan, old @plan)
+  claim @revised == old @revised
   claim verdict is :set_aside(_) or @set_aside == old @set_aside
   claim if fails { identical(self, old self) }
 
@@ -289,7 +336,7 @@ pub fn Group.review(edit self, verdict: Verdict, round: Round, signature: Signat
     :accept => succeeds
       == (old @stage is :in_review
         and stage_for(@current_plan()) is :in_review
-        and estimate.fits(@counted_trials(), @plan.runs, round.machine))
+        and estimate.fits(@counted_trials(), @runs(), round.machine))
     :request_trials(_) => succeeds == (old @stage is :in_review and @plan.trials.size < 200)
     :propose_setup(offer) =>
       succeeds == (old @stage is :in_review and is_fair(offer, @current_plan(), round.machine))
@@ -309,7 +356,7 @@ pub fn Group.review(edit self, verdict: Verdict, round: Round, signature: Signat
   match verdict {
     :accept => {
       @stage = :passed(Approval {
-        estimated_hours: hours_to_approve(@counted_trials(), @plan.runs, round.machine),
+        estimated_hours: hours_to_approve(@counted_trials(), @runs(), round.machine),
       })
 
       @record(:accepted, signature)
@@ -330,7 +377,7 @@ pub fn Group.review(edit self, verdict: Verdict, round: Round, signature: Signat
     :set_aside(given) => {
       set_aside.check_numbers(given.trials, @plan.trials.size, @set_aside)
       verdicts = @set_aside + [given]
-      @check_can_go_on(set_aside.counted(@plan.trials, verdicts), @plan.runs)
+      @check_can_go_on(set_aside.counted(@plan.trials, verdicts), @runs())
       @set_aside = verdicts
       @stage = :needs_trials
       @record(:trials_set_aside, signature, given.reason)
@@ -343,14 +390,14 @@ spec fn may_set_aside(group: Group, given: SetAside) -> Bool {
   left = set_aside.remaining(group.plan.trials, group.set_aside + [given])
   group.stage is :needs_trials | :in_review
     and set_aside.are_valid(given.trials, group.plan.trials.size, group.set_aside)
-    and (group.plan.trials.size < 200 or estimate.can_estimate(left, group.plan.runs))
+    and (group.plan.trials.size < 200 or estimate.can_estimate(left, group.runs()))
 }
 
 spec fn approves_only_what_fits(stage: Stage, planned: Plan, machine: Machine) -> Bool {
   opaque
 
   approval = stage.approval() else return true
-  estimate.fits(planned.trials, approval.runs(planned), machine)
+  estimate.fits(planned.trials, approval.runs(planned.runs), machine)
 }
 
 spec fn is_offered(approval: Approval, offer: Offer) -> Bool {

@@ -1,6 +1,8 @@
 import ./advice
 import ./round { Machine }
-import ./samples { closed, dft_plan, far_plan, plan_of, run, signed, spring, trial }
+import ./samples {
+  closed, dft_plan, far_plan, kept, plan_of, revision_to, run, signed, spring, trial,
+}
 
 fn submitted(plan: Plan) -> Group {
   var group = Group(plan)
@@ -246,9 +248,9 @@ fn aside(trials: set_aside.TrialNumbers) -> Verdict {
   :set_aside(SetAside { trials, reason: "It's mistyped." })
 }
 
-test "trials are set aside only while a group is in review or sent back" {
+fn each_stage() -> Stage {
   approval = Approval { estimated_hours: 1_920 }
-  stage = each(
+  each(
     Stage.draft,
     :needs_trials,
     :in_review,
@@ -259,7 +261,10 @@ test "trials are set aside only while a group is in review or sent back" {
     :funded(approval),
     :not_funded(approval, "No."),
   )
+}
 
+test "trials are set aside only while a group is in review or sent back" {
+  stage = each_stage()
   var group = Group { plan: dft_plan(), stage }
   if stage is :needs_trials | :in_review {
     group.review(aside([3]), each(spring, closed), signed("sam"))
@@ -286,4 +291,35 @@ test "whatever a trial says, once it's set aside the group is priced as if it ha
   group.review(verdict, spring, signed("sam"))
   clean.review(verdict, spring, signed("sam"))
   expect group.stage == clean.stage
+}
+
+test "runs are revised only while a group is under review" {
+  (stage, wanted) = (each_stage(), revision_to([kept(1, 100, 64)]))
+  var group = Group { plan: dft_plan(), stage }
+  if stage is :needs_trials | :in_review | :setup_proposed(_) {
+    group.revise(wanted, signed("ann"))
+    expect group.stage is :in_review and group.runs() == [run(100, 64)]
+  } else {
+    expect group.revise(wanted, signed("ann")) fails error.Error(e)
+      and e.client_code() == "wrong_stage"
+  }
+}
+
+test "a revision may swap a run for its twin, but not repeat itself" {
+  var group = submitted(Plan { ..dft_plan(), runs: [run(100, 64), run(100, 64)] })
+  for number in [1, 2] {
+    wanted = revision_to([kept(number, 100, 64)])
+    group.revise(wanted, signed("ann"))
+    expect group.revised?.numbers == [number]
+    expect group.revise(wanted, signed("ann")) fails error.Error(e)
+      and e.client_code() == "unchanged"
+  }
+}
+
+test "a group that's stuck with 200 trials is revised only to runs that they support" {
+  var group = submitted(Plan { ..samples.plan_with_trials(200), runs: far_plan().runs })
+  expect group.revise(revision_to([kept(1, 401, 64)]), signed("ann")) fails error.Error(e)
+    and e.client_code() == "too_many_trials"
+  group.revise(revision_to([kept(1, 400, 64)]), signed("ann"))
+  expect group.stage is :in_review
 }

@@ -51,7 +51,7 @@ pub fn write(proposal: Proposal, round_name: Str) -> Letter? {
     letter.awarded_hours == letter.groups.sum(section => section.awarded_hours)
       and every at, section in letter.groups {
         section.awarded_hours == 0
-          or group.is_same_work(section.funded_runs, proposal.groups[at].plan.runs)
+          or group.is_same_work(section.funded_runs, proposal.groups[at].runs())
       }
   }
 
@@ -81,7 +81,7 @@ spec fn describes(section: Section, group: Group) -> Bool {
 spec fn are_funded_runs(runs: [Run], group: Group) -> Bool {
   match group.stage {
     :funded(Approval { leaner: some(setup), .. }) => runs == setup.runs
-    :funded(_) => runs == group.plan.runs
+    :funded(_) => runs == group.runs()
     else => runs.is_empty()
   }
 }
@@ -140,9 +140,9 @@ fn section_for(group: Group) -> Section {
     name: group.plan.name,
     requested_hours: group.plan.requested_hours,
     awarded_hours: group.awarded_hours(),
-    funded_runs: if group.stage is :funded(approval) { approval.runs(group.plan) } else { [] },
+    funded_runs: if group.stage is :funded(approval) { approval.runs(group.runs()) } else { [] },
     differences: award.differences(group).map(difference => {
-      (cause, explanation) = explain(difference.cause, group.plan.runs)
+      (cause, explanation) = explain(difference.cause, group.runs())
       Line { cause, hours: difference.hours, explanation }
     }),
   }

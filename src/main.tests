@@ -5,9 +5,10 @@ import server/access_test { Customer }
 import server/request_search
 import server/scenarios { Reply, TestClient, anonymous, as_user }
 import server/two_worlds
-import ./plan { Plan, Trial }
+import ./plan { Plan, Run, Trial }
 import ./proposal { Choices, Declined, Draft, Plans }
-import ./samples { dft_plan, draft, far_plan, plan_of, plan_with_trials, run, trial }
+import ./revision { KeptRun }
+import ./samples { dft_plan, draft, far_plan, kept, plan_of, plan_with_trials, run, trial }
 import ./units { MoleculeSize }
 
 fn with_server(scene: fn()) {
@@ -64,6 +65,17 @@ fn trials_body(size: MoleculeSize, counts: List<units.Processors> = [64]) -> Tex
 fn review(staff: TestClient, path: Str, number: Int, fields: Str) -> Reply {
   revision = staff.get(path).int_at("groups.{number - 1}.revision")
   staff.post("{path}/groups/{number}/review", "\{\"revision\":{revision},{fields}}")
+}
+
+fn revise(
+  applicant: TestClient,
+  path: Str,
+  runs: List<KeptRun>,
+  reason: Str = "We planned it badly.",
+  number: Int = 1,
+) -> Reply {
+  body = json.object().put("runs", runs).put("reason", reason).finish()
+  applicant.post("{path}/groups/{number}/revise", body)
 }
 
 fn expect_refusal(reply: Reply, code: Str) {
@@ -244,8 +256,8 @@ test "staff see submitted proposals but no drafts, until they're dismissed" with
     (sam, round) = (appoint(admin, "sam", "support"), open_round(admin, 5000))
     expect admin.get("/staff").json_at("items") == `[{"name":"sam","duty":"support"}]`
 
-    (sent, kept) = (submit(ann, round, [dft_plan()]), write_draft(ann, round, [dft_plan()]))
-    expect sam.get(sent).status() == 200 and sam.get(kept).status() == 404
+    (sent, unsent) = (submit(ann, round, [dft_plan()]), write_draft(ann, round, [dft_plan()]))
+    expect sam.get(sent).status() == 200 and sam.get(unsent).status() == 404
     expect sam.post("{sent}/groups/1/withdraw", "").text_at("error") == "not_applicant"
     list = "/rounds/{round}/proposals"
     for (query, size) in [
@@ -650,18 +662,128 @@ fn full_plan() -> Plan {
   plan_of(List.filled(199, usual_trials()[0]) + [usual_trials()[1]], run(100, 64))
 }
 
-test "a trial isn't set aside if the group would need a 201st" with scenarios {
+test "a group isn't corrected if it would need a 201st" with scenarios {
   with_server(() => {
     (admin, ann) = (log_in("admin"), sign_up("ann"))
     sam = appoint(admin, "sam", "support")
     path = submit(ann, open_round(admin, 5000), [full_plan()])
     submitted = ann.get(path)
     expect_refusal(review(sam, path, 1, set_aside([200])), "too_many_trials")
+    expect_refusal(revise(ann, path, [kept(1, 100, 256)]), "too_many_trials")
     expect ann.get(path).body == submitted.body
 
     expect review(sam, path, 1, set_aside([1])).status() == 200
     expect_in_review(ann.get(path), 128)
     expect_refusal(review(sam, path, 1, request_trials), "too_many_trials")
+  })
+}
+
+fn usual_plan(requested_hours: units.Hours, runs: plan.Runs) -> Plan {
+  Plan { ..dft_plan(), requested_hours, trials: usual_trials(), runs }
+}
+
+test "a molecule that's too large to time is dropped, even after the round has closed"
+    with scenarios {
+  with_server(() => {
+    (admin, ann) = (log_in("admin"), sign_up("ann"))
+    (sam, round) = (appoint(admin, "sam", "support"), open_round(admin, 5000))
+    small = Run { name: "small", size: 100, processors: 64, count: 10 }
+    runs: plan.Runs = [small, Run { name: "big", size: 1_000, processors: 64 }]
+    path = submit(ann, round, [usual_plan(3_000, runs)])
+    expect ann.get(path).text_at("groups.0.stage") == "needs_trials"
+    expect ann.get(path).json_at("groups.0.submitted_runs") == json.encode(runs)
+    expect admin.post("/rounds/{round}/close", "").status() == 200
+
+    revised = revise(ann, path, [kept(1, 100, 64, count: 10)])
+    expect_in_review(ann.get(path), 1_280)
+    expect revised.json_at("runs") == "[{json.encode(small)}]"
+    expect revised.json_at("submitted_runs") == json.encode(runs)
+    expect revised.int_at("requested_hours") == 3_000
+    expect revised.text_at("history.2.event") == "revised"
+      and revised.text_at("history.2.by") == "ann"
+      and revised.text_at("history.2.note") == "We planned it badly."
+    expect review(sam, path, 1, accept).int_at("approved_hours") == 1_280
+  })
+}
+
+test "a run that needs more processors for its memory is revised to have them" with scenarios {
+  with_server(() => {
+    (admin, ann) = (log_in("admin"), sign_up("ann"))
+    sam = appoint(admin, "sam", "support")
+    trials: List<Trial> = [trial(100, 16, 18_000.0, 8_000), trial(100, 64, 7_200.0, 2_000)]
+    planned = Plan { ..plan_of(trials, run(100, 16, count: 10)), requested_hours: 1_000 }
+    path = submit(ann, open_round(admin, 5000), [planned])
+    expect_refusal(review(sam, path, 1, accept), "does_not_fit")
+    expect revise(ann, path, [kept(1, 100, 64, count: 10)]).int_at("estimate.hours") == 1_280
+    expect review(sam, path, 1, propose_32).status() == 200
+    expect ann.post("{path}/groups/1/agree", "").int_at("approved_hours") == 960
+  })
+}
+
+test "a revision numbers the runs as they were submitted, and never adds work" with scenarios {
+  with_server(() => {
+    (admin, ann) = (log_in("admin"), sign_up("ann"))
+    sam = appoint(admin, "sam", "support")
+    planned = usual_plan(3_328, [run(100, 64, count: 10), run(200, 64, count: 2)])
+    path = submit(ann, open_round(admin, 5000), [planned])
+    (submitted, first, second) =
+      (ann.get(path), kept(1, 100, 64, count: 10), kept(2, 200, 64, count: 2))
+    for more in [kept(1, 100, 64, count: 11), kept(1, 101, 64, count: 10)] {
+      expect_refusal(revise(ann, path, [more]), "more_work")
+    }
+
+    bad_lists: List<List<KeptRun>> = [
+      [],
+      [kept(3, 100, 64)],
+      [kept(0, 100, 64)],
+      [first, first],
+      [second, first],
+      [kept(1, 101, 64), kept(3, 100, 64)],
+    ]
+    for runs in bad_lists { expect revise(ann, path, runs).status() == 400 }
+    expect_refusal(revise(ann, path, [first, second]), "unchanged")
+    expect ann.get(path).body == submitted.body
+
+    expect revise(ann, path, [kept(2, 200, 64)]).int_at("estimate.hours") == 1_024
+    expect review(sam, path, 1, propose_32).json_at("leaner_setup.processors") == "[32]"
+    expect revise(ann, path, [first, second]).int_at("estimate.hours") == 3_328
+    expect review(sam, path, 1, accept).status() == 200
+    expect lines_of(appoint(admin, "pat", "panel").post("{path}/decision", fund_first)) == []
+  })
+}
+
+test "an offer lapses with a revision, and each correction is for one side alone" with scenarios {
+  with_server(() => {
+    (admin, ann) = (log_in("admin"), sign_up("ann"))
+    (sam, pat) = (appoint(admin, "sam", "support"), appoint(admin, "pat", "panel"))
+    path = submit(ann, open_round(admin, 5000), [usual_plan(3_000, [run(100, 64, count: 10)])])
+    expect review(sam, path, 1, propose_32).int_at("revision") == 2
+    expect_refusal(review(sam, path, 1, set_aside([3])), "wrong_stage")
+
+    expect not revise(ann, path, [kept(1, 100, 64, count: 5)]).contains("leaner_setup")
+    expect_in_review(ann.get(path), 640)
+    expect_refusal(ann.post("{path}/groups/1/agree", ""), "wrong_stage")
+    for verdict in ["{accept}", set_aside([3])] {
+      stale = sam.post("{path}/groups/1/review", "\{\"revision\":2,{verdict}}")
+      expect_refusal(stale, "stale_revision")
+    }
+
+    fewer: List<KeptRun> = [kept(1, 100, 64)]
+    for staff in [sam, pat] {
+      expect revise(staff, path, fewer).text_at("error") == "not_applicant"
+    }
+
+    expect revise(sign_up("bo"), path, fewer).status() == 404
+    for other in [ann, pat] {
+      expect review(other, path, 1, set_aside([3])).text_at("error") == "wrong_duty"
+    }
+
+    expect admin.put("/staff/ann", `{"duty":"support"}`).status() == 200
+    expect review(ann, path, 1, set_aside([3])).text_at("error") == "own_proposal"
+
+    expect review(sam, path, 1, accept).status() == 200
+    expect_refusal(revise(ann, path, fewer), "wrong_stage")
+    expect_refusal(review(sam, path, 1, set_aside([3])), "wrong_stage")
   })
 }
 
@@ -781,6 +903,7 @@ test "whatever fails, an acknowledged award is kept and a retry doesn't count it
 
 // This runs in two worlds, and Ann writes her draft in only one. The others then try every route.
 test "nobody else can tell that Ann has a draft" with scenarios {
+  set_time_limit(5m)
   two_worlds.run(with_server, worlds => {
     (admin, ann, bo) = (log_in("admin"), sign_up("ann"), sign_up("bo"))
     (sam, round) = (appoint(admin, "sam", "support"), open_round(admin, 5000))
@@ -797,6 +920,7 @@ test "nobody else can tell that Ann has a draft" with scenarios {
 fn try_writes(outsider: TestClient, path: Str) {
   _ = outsider.put(path, json.encode(draft([dft_plan()])))
   _ = outsider.post("{path}/groups/1/trials", trials_body(300))
+  _ = revise(outsider, path, [kept(1, 100, 64)])
   _ = outsider.post("{path}/groups/1/agree", "")
   _ = outsider.post("{path}/groups/1/decline", `{"reason":"No."}`)
   _ = outsider.post("{path}/groups/1/review", `{"revision":0,"verdict":"accept"}`)
@@ -855,6 +979,8 @@ fn take_every_step(applicant: TestClient, support: TestClient, round: Str) {
     applicant.post("{path}/groups/1/decline", `{"reason":"That's too slow."}`),
     review(support, path, 1, offer),
     applicant.post("{path}/groups/1/agree", ""),
+    revise(applicant, path, [kept(1, 1_000, 64)], number: 2),
+    review(support, path, 2, set_aside([3])),
     applicant.post("{path}/groups/3/withdraw", ""),
   ]
 

@@ -2,6 +2,7 @@
 import ./group { Signature }
 import ./plan { Plan, Run, Trial }
 import ./proposal { Draft }
+import ./revision { KeptRun, KeptRuns, Revision }
 import ./round { Machine, Round }
 import ./units { Megabytes, MoleculeSize, Processors, Seconds }
 
@@ -17,6 +18,17 @@ pub fn trial(
 pub fn run(size: MoleculeSize, processors: Processors, count: plan.Count = 1) -> Run {
   Run { name: "size {size}", size, processors, count }
 }
+
+pub fn kept(
+  number: Int,
+  size: MoleculeSize,
+  processors: Processors,
+  count: plan.Count = 1,
+) -> KeptRun {
+  KeptRun { run: number, size, processors, count }
+}
+
+pub fn revision_to(runs: KeptRuns) -> Revision { Revision { runs, reason: "We planned it badly." } }
 
 // At size 100 this takes 1 + 64 / processors hours, and 100 + 6,400 / processors MB. Twice the size
 // takes 8 times as long, and 4 times the memory.

@@ -5,7 +5,7 @@ import json { Json }
 import ./estimate
 import ./estimate_views { EstimateView }
 import ./group { Entry, Group, Setup }
-import ./plan { Plan }
+import ./plan { Plan, Run }
 import ./proposal { Proposal, Status }
 import ./round { Machine }
 import ./set_aside
@@ -57,6 +57,7 @@ pub data GroupView is Json {
   stage: Text,
   revision: Int,
   plan: format.Flat<Plan>,
+  submitted_runs: List<Run>,
   set_aside: List<SetAsideView>,
   estimate: EstimateView? = none,
   trials_needed: List<Text> = [],
@@ -81,7 +82,8 @@ pub fn of_group(state: State, proposal: Proposal, at: Size) -> GroupView {
     number: at + 1,
     stage: group.stage.label(),
     revision: group.revision(),
-    plan: format.Flat(group.plan),
+    plan: format.Flat(Plan { ..plan, trials: group.plan.trials }),
+    submitted_runs: group.plan.runs,
     set_aside: set_aside_trials(group),
     approved_hours: if group.stage.is_under_review() {
       none
