@@ -1,11 +1,13 @@
 // Accounts for the gap between the hours that a group requested and those that it was awarded.
 import ./group { Approval, Group, Setup }
+import ./revision { Revised }
 import ./set_aside { SetAside }
 import ./units { Hours, Note }
 
 pub type Cause =
   | trials_set_aside(List<SetAside>)
   | benchmarks(estimated_hours: Hours)
+  | revised(Revised, estimated_hours: Hours, is_from_request: Bool)
   | leaner_setup(Setup)
   | failed_review(reason: Note)
   | withdrawn
@@ -31,6 +33,10 @@ pub fn differences(group: Group) -> List<Difference> {
     result.any(it => it.cause is :trials_set_aside(_))
   }
 
+  claim if group.stage is :funded(_) and group.revised is not none {
+    result.any(it => it.cause is :revised(_, _, _))
+  }
+
   requested = Int(group.plan.requested_hours)
   match group.stage {
     :funded(approval) => differences_of_funded(group, approval)
@@ -49,8 +55,16 @@ fn differences_of_funded(group: Group, approval: Approval) -> List<Difference> {
   }
 
   (requested, estimated) = (Int(group.plan.requested_hours), approval.estimated_hours)
-  if estimated != requested {
-    found.push(Difference { cause: :benchmarks(estimated), hours: Int(estimated) - requested })
+  submitted = if group.revised is none { some(estimated) } else { approval.submitted_hours }
+  if submitted is some(hours) and hours != requested {
+    found.push(Difference { cause: :benchmarks(hours), hours: Int(hours) - requested })
+  }
+
+  if group.revised is some(revised) {
+    found.push(Difference {
+      cause: :revised(revised, estimated, submitted is none),
+      hours: Int(estimated) - (submitted else group.plan.requested_hours),
+    })
   }
 
   if approval.leaner is some(setup) {
@@ -65,8 +79,17 @@ spec fn is_true(difference: Difference, group: Group) -> Bool {
   match difference.cause {
     :trials_set_aside(verdicts) => verdicts == group.set_aside and difference.hours == 0
     :benchmarks(estimated) => stage is :funded(approval)
-      and estimated == approval.estimated_hours
+      and (if group.revised is none {
+        estimated == approval.estimated_hours
+      } else {
+        approval.submitted_hours == estimated
+      })
       and requested + difference.hours == estimated
+    :revised(revised, estimated, is_from_request) => stage is :funded(approval)
+      and group.revised == revised
+      and estimated == approval.estimated_hours
+      and is_from_request == (approval.submitted_hours is none)
+      and (approval.submitted_hours else requested) + difference.hours == estimated
     :leaner_setup(setup) => stage is :funded(approval)
       and approval.leaner == setup
       and approval.estimated_hours + difference.hours == setup.hours

@@ -12,8 +12,11 @@ import ./set_aside { SetAside }
 import ./units { Hours, Note, Processors }
 
 // What support staff have agreed that a group needs.
-pub data Approval { estimated_hours: Hours, leaner: Setup? = none }
-  where leaner is none or (leaner is some(setup) and setup.hours <= estimated_hours)
+pub data Approval {
+  estimated_hours: Hours,
+  leaner: Setup? = none,
+  submitted_hours: Hours? = none,  // for a revised group, if its submitted runs could be estimated
+} where leaner is none or (leaner is some(setup) and setup.hours <= estimated_hours)
 
 // The planned runs, in the same order, on fewer processors.
 pub data Setup { runs: List<Run>, hours: Hours, reason: Note }
@@ -153,6 +156,17 @@ pub type Group {
         and if approval.leaner is some(setup) {
           setup.hours == estimate.needed_hours(@counted_trials(), setup.runs)
         }
+    }
+  }
+
+  // So is the figure for the submitted runs, and there's none unless those trials support them.
+  claim every method {
+    if @stage.approval() is some(approval) and approval != (old @stage).approval() {
+      match approval.submitted_hours {
+        some(hours) => reach.supports(@counted_trials(), @plan.runs)
+          and hours == estimate.needed_hours(@counted_trials(), @plan.runs)
+        none => @revised is none or not estimate.can_estimate(@counted_trials(), @plan.runs)
+      }
     }
   }
 
@@ -357,6 +371,7 @@ pub fn Group.review(edit self, verdict: Verdict, round: Round, signature: Signat
     :accept => {
       @stage = :passed(Approval {
         estimated_hours: hours_to_approve(@counted_trials(), @runs(), round.machine),
+        submitted_hours: @submitted_hours(),
       })
 
       @record(:accepted, signature)
@@ -367,7 +382,8 @@ pub fn Group.review(edit self, verdict: Verdict, round: Round, signature: Signat
       @record(:trials_requested, signature, reason)
     }
     :propose_setup(offer) => {
-      @stage = :setup_proposed(price_offer(@current_plan(), offer, round.machine))
+      priced = price_offer(@current_plan(), offer, round.machine)
+      @stage = :setup_proposed(Approval { ..priced, submitted_hours: @submitted_hours() })
       @record(:setup_proposed, signature, offer.reason)
     }
     :reject(Reason { reason }) => {
@@ -384,6 +400,13 @@ pub fn Group.review(edit self, verdict: Verdict, round: Round, signature: Signat
       @send_on(signature.at)
     }
   }
+}
+
+// The submitted runs won't be run, so they needn't fit the machine.
+fn Group.submitted_hours(self) -> Hours? {
+  if @revised is none { return none }
+  :estimated(found) = estimate.assess(@counted_trials(), @plan.runs) else return none
+  found.hours
 }
 
 spec fn may_set_aside(group: Group, given: SetAside) -> Bool {

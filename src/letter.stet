@@ -5,6 +5,7 @@ import ./award { Cause, Difference }
 import ./group { Approval, Group, Stage }
 import ./plan { Run }
 import ./proposal { Proposal }
+import ./revision { Revised }
 import ./set_aside { SetAside }
 
 pub data Letter is Json {
@@ -95,19 +96,32 @@ spec fn accounts_for(lines: [Line], group: Group) -> Bool {
       and says_why_unfunded(lines[0], stage)
 
   estimated = approval.estimated_hours
+  submitted = if group.revised is none {
+    estimated
+  } else {
+    approval.submitted_hours else requested
+  }
+
   aside_lines = if group.set_aside.is_empty() { 0 } else { 1 }
-  benchmark_lines = if estimated == requested { 0 } else { 1 }
+  benchmark_lines = if submitted == requested { 0 } else { 1 }
+  revised_lines = if group.revised is none { 0 } else { 1 }
   setup_lines = if approval.leaner is none { 0 } else { 1 }
-  lines.size == aside_lines + benchmark_lines + setup_lines
+  lines.size == aside_lines + benchmark_lines + revised_lines + setup_lines
     and (if aside_lines == 1 {
       names_cause(lines[0], "trials_set_aside", "Support staff set aside") and lines[0].hours == 0
     })
-    and (if estimated != requested {
+    and (if submitted != requested {
       line = lines[aside_lines]
-      names_cause(line, "benchmarks", "Your benchmarks") and line.hours == estimated - requested
+      names_cause(line, "benchmarks", "Your benchmarks") and line.hours == submitted - requested
+    })
+    and (if group.revised is some(revised) {
+      line = lines[aside_lines + benchmark_lines]
+      names_cause(line, "revised", "You revised the runs")
+        and line.explanation.ends_with(revised.reason)
+        and line.hours == estimated - submitted
     })
     and if approval.leaner is some(setup) {
-      line = lines[aside_lines + benchmark_lines]
+      line = lines[aside_lines + benchmark_lines + revised_lines]
       names_cause(line, "leaner_setup", "You agreed to a leaner setup")
         and line.explanation.ends_with(setup.reason)
         and line.hours == setup.hours - estimated
@@ -142,13 +156,13 @@ fn section_for(group: Group) -> Section {
     awarded_hours: group.awarded_hours(),
     funded_runs: if group.stage is :funded(approval) { approval.runs(group.runs()) } else { [] },
     differences: award.differences(group).map(difference => {
-      (cause, explanation) = explain(difference.cause, group.runs())
+      (cause, explanation) = explain(difference.cause, group)
       Line { cause, hours: difference.hours, explanation }
     }),
   }
 }
 
-fn explain(cause: Cause, planned: [Run]) -> (Text, Text) {
+fn explain(cause: Cause, group: Group) -> (Text, Text) {
   match cause {
     :trials_set_aside(verdicts) => {
       listed = verdicts.map(verdict => trials_and_reason(verdict)).join("; ")
@@ -156,8 +170,21 @@ fn explain(cause: Cause, planned: [Run]) -> (Text, Text) {
     }
     :benchmarks(estimated) =>
       ("benchmarks", "Your benchmarks put the planned runs at {hours(estimated)}.")
+    :revised(revised, estimated, is_from_request) => {
+      changes = run_changes(group.plan.runs, revised).join("; ")
+      basis = if is_from_request {
+        " That's set against your request, since the submitted runs couldn't be estimated."
+      } else {
+        ""
+      }
+
+      (
+        "revised",
+        "You revised the runs ({changes}), which puts them at {hours(estimated)}.{basis} You wrote: {revised.reason}",
+      )
+    }
     :leaner_setup(setup) => {
-      moves = processor_changes(planned, setup.runs).join("; ")
+      moves = processor_changes(group.runs(), setup.runs).join("; ")
       (
         "leaner_setup",
         "You agreed to a leaner setup ({moves}). Support staff wrote: {setup.reason}",
@@ -174,6 +201,39 @@ fn explain(cause: Cause, planned: [Run]) -> (Text, Text) {
 fn trials_and_reason(verdict: SetAside) -> Text {
   numbers = verdict.trials.sorted().map(number => "{number}").join(", ")
   "{if verdict.trials.size == 1 { "trial" } else { "trials" }} {numbers} (\"{verdict.reason}\")"
+}
+
+// Runs may share a name, so each is given its number as submitted too.
+fn run_changes(submitted: [Run], revised: Revised) -> List<Text> {
+  var changes = List<Text>()
+  for at, run in submitted {
+    named = "run {at + 1} \"{run.name}\""
+    match revised.numbers.find(at + 1) {
+      none => changes.push("{named} was dropped")
+      some(place) => if revised.runs[place] != run {
+        changes.push("{named} went {figure_changes(run, revised.runs[place]).join(" and ")}")
+      }
+    }
+  }
+
+  changes
+}
+
+fn figure_changes(was: Run, now: Run) -> List<Text> {
+  var changes = List<Text>()
+  if now.size != was.size {
+    changes.push("from size {was.size.with_commas()} to {now.size.with_commas()}")
+  }
+
+  if now.processors != was.processors {
+    changes.push("from {processors(was.processors)} to {now.processors.with_commas()}")
+  }
+
+  if now.count != was.count {
+    changes.push("from a count of {was.count.with_commas()} to {now.count.with_commas()}")
+  }
+
+  changes
 }
 
 fn processor_changes(planned: [Run], leaner: [Run]) -> List<Text> {

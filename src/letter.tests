@@ -1,7 +1,7 @@
 import ./group { Offer, Reason }
 import ./plan { Plan }
 import ./proposal { Choices, Declined }
-import ./samples { dft_plan, draft, run, signed, spring }
+import ./samples { dft_plan, draft, kept, revision_to, run, signed, spring }
 import ./set_aside { SetAside }
 import ./units { Hours }
 
@@ -136,4 +136,38 @@ test "the letter gives the number and the reason of each trial that was set asid
 
   explanation = `Support staff set aside trials 2, 4 ("Repeats."); trial 6 ("Old code.").`
   expect funded_lines(proposal) == [Line { cause: "trials_set_aside", hours: 0, explanation }]
+}
+
+test "the letter sets the latest revision against the submitted runs, figure by figure" {
+  runs: plan.Runs = [run(100, 16), run(100, 16), run(200, 64, count: 1_000), run(100, 32)]
+  var proposal = Proposal("spring", "ann", draft([Plan { ..plan_for("Mixed", 1_024_256), runs }]))
+  proposal.submit(signed("ann"))
+  latest = revision.Revision {
+    runs: [kept(2, 100, 16), kept(3, 100, 32, count: 2), kept(4, 100, 32)],
+    reason: "Smaller ones will do.",
+  }
+
+  for wanted in [revision_to([kept(1, 100, 64)]), latest] {
+    proposal.change_group(1, group => group.revise(wanted, signed("ann")))
+  }
+
+  explanation =
+    `You revised the runs (run 1 "size 100" was dropped; run 3 "size 200" went from size `
+      + "200 to 100 and from 64 processors to 32 and from a count of 1,000 to 2), which puts them at "
+      + "368 processor hours. You wrote: Smaller ones will do."
+  expect funded_lines(proposal) == [Line { cause: "revised", hours: 368 - 1_024_256, explanation }]
+}
+
+// When the run is revised, the third trial still supports its submitted size of 200.
+test "the submitted runs are estimated from the trials that count at the approval" {
+  var proposal = Proposal("spring", "ann", draft([Plan { ..dft_plan(), runs: [run(200, 64)] }]))
+  proposal.submit(signed("ann"))
+  proposal.change_group(1, group => group.revise(revision_to([kept(1, 100, 64)]), signed("ann")))
+  expect funded_lines(proposal).map(it => "{it.cause} {it.hours}")
+    == ["benchmarks -1976", "revised -896"]
+
+  verdict = SetAside { trials: [3], reason: "Old code." }
+  proposal.change_group(1, group => group.review(:set_aside(verdict), spring, signed("sam")))
+  expect funded_lines(proposal).map(it => "{it.cause} {it.hours}")
+    == ["trials_set_aside 0", "revised -2872"]
 }

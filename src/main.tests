@@ -703,6 +703,14 @@ test "a molecule that's too large to time is dropped, even after the round has c
       and revised.text_at("history.2.by") == "ann"
       and revised.text_at("history.2.note") == "We planned it badly."
     expect review(sam, path, 1, accept).int_at("approved_hours") == 1_280
+
+    letter = appoint(admin, "pat", "panel").post("{path}/decision", fund_first)
+    expect lines_of(letter) == [("revised", -1_720)]
+    expect letter.json_at("groups.0.funded_runs") == "[{json.encode(small)}]"
+    expect letter.text_at("groups.0.differences.0.explanation")
+      == `You revised the runs (run 2 "big" was dropped), which puts them at 1,280 processor hours. `
+        + "That's set against your request, since the submitted runs couldn't be estimated. "
+        + "You wrote: We planned it badly."
   })
 }
 
@@ -717,6 +725,37 @@ test "a run that needs more processors for its memory is revised to have them" w
     expect revise(ann, path, [kept(1, 100, 64, count: 10)]).int_at("estimate.hours") == 1_280
     expect review(sam, path, 1, propose_32).status() == 200
     expect ann.post("{path}/groups/1/agree", "").int_at("approved_hours") == 960
+
+    letter = appoint(admin, "pat", "panel").post("{path}/decision", fund_first)
+    expect lines_of(letter) == [("benchmarks", -200), ("revised", 480), ("leaner_setup", -320)]
+    expect letter.int_at("awarded_hours") == 960
+    expect letter.text_at("groups.0.differences.1.explanation").contains("from 16 processors to 64")
+    expect letter.text_at("groups.0.differences.2.explanation")
+      .contains("32 processors instead of 64")
+
+    funded = ann.get(path)
+    scenarios.kill()
+    scenarios.start([])
+    expect ann.get(path).body == funded.body and ann.get("{path}/letter").body == letter.body
+  })
+}
+
+test "a revision that costs no hours is in the letter, unless the group isn't funded"
+    with scenarios {
+  with_server(() => {
+    (admin, ann) = (log_in("admin"), sign_up("ann"))
+    (sam, pat) = (appoint(admin, "sam", "support"), appoint(admin, "pat", "panel"))
+    trials: List<Trial> = [trial(100, 16, 3_600.0, 500), trial(100, 64, 900.0, 500)]
+    planned = Plan { ..plan_of(trials, run(100, 64, count: 10)), requested_hours: 160 }
+    path = submit(ann, open_round(admin, 5000), [planned, planned])
+    for number in [1, 2] {
+      expect revise(ann, path, [kept(1, 100, 32, count: 10)], number: number).status() == 200
+      expect review(sam, path, number, accept).status() == 200
+    }
+
+    letter = pat.post("{path}/decision", `{"fund":[1],"decline":[{"group":2,"reason":"No."}]}`)
+    expect lines_of(letter, 0) == [("revised", 0)]
+    expect lines_of(letter, 1) == [("not_funded", -160)]
   })
 }
 
