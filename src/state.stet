@@ -163,6 +163,19 @@ pub State is saved_state.Stored {
     )
     proved require kept_trials_stay
 
+    applicant_revises = proposals.all_changes(before.proposals, (_, was, now) => {
+      old_row = was else return true
+      contents(old_row).is_draft() or every_group(was, now, (old_group, group) => {
+        old_group is some(earlier) and keeps_runs(earlier, group, old_row.owner == tx.user_id)
+      })
+    })
+
+    kept_applicant_revises = tx.keeps_rule(
+      "only the applicant revises runs, and no approval outlasts that",
+      applicant_revises,
+    )
+    proved require kept_applicant_revises
+
     staff_set_aside = proposals.all_changes(before.proposals, (_, was, now) => {
       (duty == :support and now?.owner != tx.user_id)
         or every_group(was, now, (old_group, group) => {
@@ -271,6 +284,13 @@ fn keeps_trials(earlier: [Trial], trials: [Trial], may_add: Bool) -> Bool {
   claim if may_add and identical(trials.first_items(earlier.size), earlier) { result }
 
   if may_add { trials.first_items(earlier.size) == earlier } else { trials == earlier }
+}
+
+fn keeps_runs(earlier: Group, group: Group, may_revise: Bool) -> Bool {
+  group.revised == earlier.revised
+    or (may_revise
+      and earlier.stage.is_under_review()
+      and group.stage is :needs_trials | :in_review)
 }
 
 fn keeps_set_aside(earlier: Group, group: Group) -> Bool {

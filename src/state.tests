@@ -291,3 +291,15 @@ test "a trial is set aside for good, and only before an approval" {
   expect broken_by_saving("sam", passed(), corrected) == rule
   expect broken_by_saving("sam", submitted(), accepted) == rule
 }
+
+test "only the applicant revises runs, and no approval outlasts that" {
+  rule = "only the applicant revises runs, and no approval outlasts that"
+  wanted = samples.revision_to([samples.kept(1, 100, 64)])
+  revised = after_step(submitted(), group => group.revise(wanted, signed("ann")))
+  for (was, now) in [(submitted(), revised), (revised, submitted())] {
+    expect broken_by_saving("ann", was, now) == ""
+    for staff in ["sam", "pat"] { expect broken_by_saving(staff, was, now) == rule }
+  }
+
+  expect broken_by_saving("ann", passed(), revised) == rule
+}
