@@ -922,6 +922,26 @@ test "of an award and a cut or a withdrawal that race, only one is saved" with s
   })
 }
 
+test "of a revision and an approval that race, only one is saved" with scenarios {
+  with_server(() => {
+    (admin, ann) = (log_in("admin"), sign_up("ann"))
+    sam = appoint(admin, "sam", "support")
+    path = submit(ann, open_round(admin, 5000), [dft_plan()])
+    is_offered = each(true, false)
+    if is_offered { expect review(sam, path, 1, propose_32).status() == 200 }
+    statuses = simulate(only: [], () => tasks.map_index(2, i => {
+      if i == 0 { return revise(ann, path, [kept(1, 100, 64)]).status() }
+      if is_offered { return ann.post("{path}/groups/1/agree", "").status() }
+      sam.post("{path}/groups/1/review", `{"revision":1,"verdict":"accept"}`).status()
+    }))
+
+    expect statuses.sorted() == [200, 409]
+    shown = ann.get(path)
+    expect (shown.text_at("groups.0.stage"), shown.int_at("groups.0.runs.0.count"))
+      == if statuses[0] == 200 { ("in_review", 1) } else { ("passed", 10) }
+  })
+}
+
 // Each run has a different fault: a crash, a power loss, a full disk or a failed sync.
 test "whatever fails, an acknowledged award is kept and a retry doesn't count it twice"
     with scenarios {
@@ -1052,6 +1072,8 @@ data Modeled {
   stage: Text = "",
   trials: List<(Int, Int)> = [(100, 16), (100, 64), (200, 64)],  // sizes and processors
   is_leaner: Bool = false,
+  revised: (MoleculeSize, plan.Count)? = none,
+  is_third_aside: Bool = false,
 }
 
 type Step =
@@ -1064,32 +1086,62 @@ type Step =
   | agree
   | decline
   | withdraw
+  | halve
+  | shrink
+  | restore
+  | set_aside_third
 
 fn Modeled.plan(self) -> Plan {
   Plan { ..dft_plan(), requested_hours: @requested, runs: [run(@size, 128, count: 10)] }
+}
+
+fn Modeled.run_on(self, processors: units.Processors) -> Run {
+  Run { ..@plan().runs[0], size: @work().0, processors, count: @work().1 }
 }
 
 fn Modeled.processors(self) -> units.Processors {
   if @is_leaner { 32 } else { 128 }
 }
 
+// The size and the count of its run.
+fn Modeled.work(self) -> (MoleculeSize, plan.Count) { @revised else (@size, 10) }
+
+// The size and the count that a revising step asks for.
+fn Modeled.work_for(self, step: Step) -> (MoleculeSize, plan.Count) {
+  if step is :shrink {
+    (100, 2)
+  } else {
+    (@size, if step is :halve { 5 } else { 10 })
+  }
+}
+
+fn modeled_hours(size: Int, processors: Int, count: Int) -> Int {
+  count * (64 + processors) * (size / 100).pow(3)
+}
+
 fn Modeled.hours_on(self, processors: Int) -> Int {
-  10 * (64 + processors) * (Int(@size) / 100).pow(3)
+  modeled_hours(@work().0, processors, @work().1)
 }
 
 fn Modeled.fits_on(self, processors: Int) -> Bool {
-  (100 + 6_400 / processors) * (Int(@size) / 100).pow(2) <= 4_000
+  (100 + 6_400 / processors) * (Int(@work().0) / 100).pow(2) <= 4_000
 }
 
 fn Modeled.awarded(self) -> Int {
   if @stage == "funded" { @hours_on(@processors()) } else { 0 }
 }
 
-fn Modeled.send_on(edit self) {
-  near = @trials.filter(((size, _)) => 4 * size >= @size)
+// Every size here is 100 or more, and near trials that show scaling reach 32 to 128 processors.
+fn Modeled.supports(self, size: Int) -> Bool {
+  var counted = copy @trials
+  if @is_third_aside { _ = counted.remove(2) }
+  near = counted.filter(trial => 4 * trial.0 >= size)
   shows_scaling = near.any(few => near.any(many => many.0 == few.0 and many.1 >= 2 * few.1))
-  is_in_reach = @trials.any(((size, _)) => 2 * size >= @size)
-  @stage = if shows_scaling and is_in_reach { "in_review" } else { "needs_trials" }
+  shows_scaling and (size == 100 or counted.any(trial => trial.0 > 100 and 2 * trial.0 >= size))
+}
+
+fn Modeled.send_on(edit self) {
+  @stage = if @supports(@work().0) { "in_review" } else { "needs_trials" }
   @is_leaner = false
 }
 
@@ -1103,6 +1155,9 @@ fn Modeled.allows(self, step: Step, is_open: Bool) -> Bool {
     :add_small | :add_large => @stage == "needs_trials"
     :agree | :decline => @stage == "setup_proposed"
     :withdraw => is_waiting or @stage is "in_review" | "passed"
+    :halve | :shrink | :restore =>
+      (is_waiting or @stage == "in_review") and @work_for(step) != @work()
+    :set_aside_third => @stage is "needs_trials" | "in_review" and not @is_third_aside
   }
 }
 
@@ -1121,6 +1176,14 @@ fn Modeled.apply(edit self, step: Step) {
     }
     :decline => @send_on()
     :withdraw => @stage = "withdrawn"
+    :halve | :shrink | :restore => {
+      @revised = if step is :restore { none } else { @work_for(step) }
+      @send_on()
+    }
+    :set_aside_third => {
+      @is_third_aside = true
+      @send_on()
+    }
   }
 }
 
@@ -1129,7 +1192,10 @@ fn Modeled.differences(self) -> List<(Text, Int)> {
   if @stage != "funded" { return [(@stage, -Int(@requested))] }
 
   var lines = List<(Text, Int)>()
-  if @hours_on(128) != @requested { lines.push(("benchmarks", @hours_on(128) - @requested)) }
+  if @is_third_aside { lines.push(("trials_set_aside", 0)) }
+  submitted = if @supports(@size) { modeled_hours(@size, 128, 10) } else { Int(@requested) }
+  if submitted != @requested { lines.push(("benchmarks", submitted - @requested)) }
+  if @revised is not none { lines.push(("revised", @hours_on(128) - submitted)) }
   if @is_leaner { lines.push(("leaner_setup", @hours_on(32) - @hours_on(128))) }
   lines
 }
@@ -1139,6 +1205,7 @@ fn send_step(
   support: TestClient,
   path: Str,
   number: Int,
+  group: Modeled,
   step: Step,
 ) -> Reply {
   route = "{path}/groups/{number}"
@@ -1152,6 +1219,11 @@ fn send_step(
     :agree => applicant.post("{route}/agree", "")
     :decline => applicant.post("{route}/decline", `{"reason":"Too slow."}`)
     :withdraw => applicant.post("{route}/withdraw", "")
+    :halve | :shrink | :restore => {
+      (size, count) = group.work_for(step)
+      revise(applicant, path, [kept(1, size, 128, count)], number: number)
+    }
+    :set_aside_third => review(support, path, number, set_aside([3]))
   }
 }
 
@@ -1160,6 +1232,9 @@ fn expect_groups(shown: Reply, model: [Modeled]) {
     expect shown.text_at("groups.{at}.stage") == group.stage
     trials = json.decode<List<Trial>>(shown.json_at("groups.{at}.trials"))
     expect trials.map(it => (Int(it.size), Int(it.processors))) == group.trials
+    expect shown.int_at("groups.{at}.set_aside.size") == if group.is_third_aside { 1 } else { 0 }
+    expect shown.json_at("groups.{at}.runs") == "[{json.encode(group.run_on(128))}]"
+    expect shown.json_at("groups.{at}.submitted_runs") == json.encode(group.plan().runs)
   }
 
   expect shown.int_at("fundable_hours")
@@ -1171,7 +1246,7 @@ fn expect_letter(letter: Reply, model: [Modeled]) {
   for at, group in model {
     expect lines_of(letter, at) == group.differences()
     expect letter.int_at("groups.{at}.awarded_hours") == group.awarded()
-    funded_run = json.encode(run(group.size, group.processors(), count: 10))
+    funded_run = json.encode(group.run_on(group.processors()))
     expect letter.json_at("groups.{at}.funded_runs")
       == if group.stage == "funded" { "[{funded_run}]" } else { "[]" }
   }
@@ -1202,7 +1277,9 @@ test "the server agrees with a plain model, from submission to letter" (
     // The steps at the end take every group that's still under review on to the panel.
     var steps: List<Action> = copy actions, is_open = true
     for at in 0..3 {
-      for step in [Step.add_small, :add_large, :agree, :accept] { steps.push(:step(at, step)) }
+      for step in [Step.add_small, :add_large, :agree, :accept, :shrink, :accept] {
+        steps.push(:step(at, step))
+      }
     }
 
     for action in steps {
@@ -1213,7 +1290,7 @@ test "the server agrees with a plain model, from submission to letter" (
         }
         :step(at, step) => {
           is_allowed = model[at].allows(step, is_open)
-          expect send_step(ann, sam, path, at + 1, step).status()
+          expect send_step(ann, sam, path, at + 1, model[at], step).status()
             == if is_allowed { 200 } else { 409 }
           if is_allowed { model[at].apply(step) }
         }
