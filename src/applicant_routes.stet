@@ -19,9 +19,12 @@ const max_proposals_per_round = 100
 // Enough for a draft that's at every limit, even with each character escaped.
 const whole_draft = http.Options { max_body: 6_000_000, cpu: 2s }
 
+// Each trial that's set aside is shown with its reason, which can make a reply of 40 MB.
+const whole_proposal = http.Options { cpu: 2s }
+
 pub fn add_routes(edit router: http.Router<Text>) {
   router.read("GET /proposals", list_own)
-  router.read("GET /proposals/:id", show)
+  router.with(whole_proposal, routes => routes.read("GET /proposals/:id", show))
   router.write("DELETE /proposals/:id", delete)
   router.write("POST /proposals/:id/submit", submit)
   router.write("POST /proposals/:id/groups/:number/trials", add_trials)

@@ -32,6 +32,7 @@ fn start() -> exec.Child {
 fn call(client: web.Client, method: Str, path: Url, body: Str = "") -> json.Doc {
   request = web.Request {
     method,
+    max_body: 64 << 20,
     body: if body == "" { :empty } else { :bytes("application/json", body) },
   }
 
@@ -52,6 +53,8 @@ fn longest(chars: Int) -> Text { "𝛼".repeat(chars) }
 data Trial is json.Json { size: Int, processors: Int, seconds: F64, memory_mb_per_processor: Int }
 data Run is json.Json { name: Text, size: Int, processors: Int, count: Int }
 data Plan is json.Json { name: Text, requested_hours: Int, trials: List<Trial>, runs: List<Run> }
+
+data KeptRun is json.Json { run: Int, size: Int, processors: Int, count: Int }
 
 // A calculation takes 1 + 64 / processors hours at size 100, and grows with the cube of its size.
 fn largest_draft() -> Text {
@@ -92,14 +95,36 @@ fn main() {
   id = call(ann, "POST", "/rounds/{round}/proposals", largest_draft()).at("id").text()
   _ = call(ann, "PUT", "/proposals/{id}", largest_draft())
   _ = call(ann, "POST", "/proposals/{id}/submit")
-  offer = json.object()
+
+  // The first and last two trials are enough to estimate the runs, and each figure of each run is
+  // revised.
+  set_aside = json.object()
     .put("revision", 1)
+    .put("verdict", "set_aside")
+    .put("trials", List.filled_by(trials - 4, i => i + 3))
+    .put("reason", longest(2_000))
+    .finish()
+
+  revision = json.object()
+    .put("runs", List.filled_by(runs, i => KeptRun {
+      run: i + 1,
+      size: 100,
+      processors: 64,
+      count: 999,
+    }))
+    .put("reason", longest(2_000))
+    .finish()
+
+  offer = json.object()
+    .put("revision", 3)
     .put("verdict", "propose_setup")
     .put("processors", List.filled(runs, 32))
     .put("reason", longest(2_000))
     .finish()
 
   for number in 1..=groups {
+    _ = call(sam, "POST", "/proposals/{id}/groups/{number}/review", set_aside)
+    _ = call(ann, "POST", "/proposals/{id}/groups/{number}/revise", revision)
     _ = call(sam, "POST", "/proposals/{id}/groups/{number}/review", offer)
     _ = call(ann, "POST", "/proposals/{id}/groups/{number}/agree")
   }
@@ -112,10 +137,10 @@ fn main() {
     json.object().put("fund", List.filled_by(groups, i => i + 1)).finish(),
   )
 
-  // The award is really on the disk. Each calculation is 24 hours on 32 processors.
+  // The award is really on the disk. Each calculation is 3 hours on 32 processors.
   _ = exec.stop(server, :kill, 0s)
   server = start()
-  hours = groups * runs * 1000 * 24 * 32
+  hours = groups * runs * 999 * 3 * 32
   if call(ann, "GET", "/proposals/{id}/letter").at("awarded_hours").int() != hours {
     panic("the letter is wrong")
   }
