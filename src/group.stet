@@ -125,7 +125,9 @@ pub type Group {
   pub readonly revised: Revised? = none,        // none while the runs are as submitted
 }
   // A leaner setup is still the whole group, so funding one leaves no work out.
-  claim if @stage.approval()?.leaner is some(setup) { is_leaner(setup.runs, @runs()) }
+  claim if @stage.approval()?.leaner is some(setup) {
+    is_leaner(setup.runs, if @revised is some(revised) { revised.runs } else { @plan.runs })
+  }
 
   claim if @revised is some(revised) {
     revision.adds_no_work(revised, @plan.runs) and revised.runs != @plan.runs
