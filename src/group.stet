@@ -224,13 +224,21 @@ pub Group is store.Row
 pub fn Group.new(take plan: Plan) -> Group { Group { plan } }
 
 pub fn Group.runs(self) -> read Runs {
+  claim if @revised is some(revised) { result == revised.runs } else { result == @plan.runs }
+
   if @revised is some(revised) { revised.runs } else { @plan.runs }
 }
 
-pub fn Group.counted_trials(self) -> Trials { set_aside.counted(@plan.trials, @set_aside) }
+pub fn Group.counted_trials(self) -> Trials {
+  claim identical(result[..], set_aside.remaining(@plan.trials, @set_aside))
+
+  set_aside.counted(@plan.trials, @set_aside)
+}
 
 // The plan as it has been corrected, which is what every estimate goes by.
 pub fn Group.current_plan(self) -> Plan {
+  claim identical(result.trials, @counted_trials()) and result.runs == @runs()
+
   Plan { ..@plan, trials: @counted_trials(), runs: @runs() }
 }
 
@@ -246,12 +254,11 @@ pub fn Group.submit(edit self, signature: Signature) {
 }
 
 pub fn Group.add_trials(edit self, trials: [Trial], signature: Signature) {
-  claim if succeeds and not reach.supports(@counted_trials(), @runs()) { @stage is :needs_trials }
-
   claim succeeds == (old @stage is :needs_trials and (old @plan.trials).size + trials.size <= 200)
-  claim if succeeds { @stage == stage_for(@current_plan()) }
+  claim if succeeds { was_sent_on(self) }
   claim if succeeds { identical(@plan.trials, old @plan.trials + trials) }
   claim if succeeds { @stage is :in_review | :needs_trials }
+  claim identical(@set_aside, old @set_aside) and identical(@revised, old @revised)
 
   if @stage is not :needs_trials { fail wrong_stage(@stage) }
   @check_room_for(trials.size)
@@ -262,7 +269,7 @@ pub fn Group.add_trials(edit self, trials: [Trial], signature: Signature) {
 
 pub fn Group.revise(edit self, wanted: Revision, signature: Signature) {
   claim if succeeds {
-    wanted.asks_for(@runs()) and @stage == stage_for(@current_plan())
+    @runs() == wanted.runs_from(@plan.runs) and @stage == stage_for(@current_plan())
   }
 
   claim if succeeds and @revised is some(revised) {
@@ -270,6 +277,7 @@ pub fn Group.revise(edit self, wanted: Revision, signature: Signature) {
   }
 
   claim if succeeds and @stage is :needs_trials { @plan.trials.size < 200 }
+  claim succeeds == may_revise(old self, wanted)
   claim identical(@plan, old @plan) and @set_aside == old @set_aside
   claim if fails { identical(self, old self) }
 
@@ -284,6 +292,18 @@ pub fn Group.revise(edit self, wanted: Revision, signature: Signature) {
   @revised = if revised.runs == @plan.runs { none } else { revised }
   @record(:revised, signature, wanted.reason)
   @send_on(signature.at)
+}
+
+spec fn may_revise(group: Group, wanted: Revision) -> Bool {
+  opaque
+
+  if group.stage is not :needs_trials | :in_review | :setup_proposed(_) { return false }
+  if not wanted.suits(group.plan.runs) { return false }
+  (runs, numbers) = (wanted.runs_from(group.plan.runs), wanted.runs.map(kept => kept.run))
+  is_unchanged = runs == group.runs()
+    and if group.revised is some(revised) { revised.numbers == numbers }
+  not is_unchanged
+    and (group.plan.trials.size < 200 or estimate.can_estimate(group.counted_trials(), runs))
 }
 
 fn Group.check_room_for(self, more_trials: Size) {
@@ -302,6 +322,14 @@ fn Group.check_can_go_on(self, trials: [Trial], runs: Runs) {
 // A group goes to the staff if its runs can be estimated, and otherwise back for another trial.
 pub spec fn stage_for(planned: Plan) -> Stage {
   if estimate.can_estimate(planned.trials, planned.runs) { :in_review } else { :needs_trials }
+}
+
+// This is opaque to keep the trials' floats out of the proofs of the store's rules.
+spec fn was_sent_on(group: Group) -> Bool {
+  opaque
+
+  group.stage == stage_for(group.current_plan())
+    and if not reach.supports(group.counted_trials(), group.runs()) { group.stage is :needs_trials }
 }
 
 fn Group.send_on(edit self, now: Moment) {
@@ -397,7 +425,7 @@ pub fn Group.review(edit self, verdict: Verdict, round: Round, signature: Signat
       verdicts = @set_aside + [given]
       @check_can_go_on(set_aside.counted(@plan.trials, verdicts), @runs())
       @set_aside = verdicts
-      @stage = :needs_trials
+      @stage = :needs_trials  // until send_on has judged the trials that are left
       @record(:trials_set_aside, signature, given.reason)
       @send_on(signature.at)
     }

@@ -56,6 +56,13 @@ pub fn write(proposal: Proposal, round_name: Str) -> Letter? {
       }
   }
 
+  // Nor, whatever was revised, for more or larger calculations than they submitted.
+  claim if result is some(letter) {
+    every at, section in letter.groups {
+      is_within(section.funded_runs, proposal.groups[at].plan.runs)
+    }
+  }
+
   decision = try proposal.decision
   Letter {
     round: round_name,
@@ -66,6 +73,16 @@ pub fn write(proposal: Proposal, round_name: Str) -> Letter? {
     awarded_hours: proposal.awarded_hours(),
     groups: proposal.groups.map(group => section_for(group)),
     comment: decision.comment,
+  }
+}
+
+spec fn is_within(funded: [Run], submitted: [Run]) -> Bool {
+  opaque
+
+  funded.size <= submitted.size and every run in funded {
+    any asked in submitted {
+      run.name == asked.name and run.size <= asked.size and run.count <= asked.count
+    }
   }
 }
 
@@ -146,6 +163,7 @@ spec fn names_cause(line: Line, cause: Str, opening: Str) -> Bool {
 
 fn section_for(group: Group) -> Section {
   claim describes(result, group)
+  claim is_within(result.funded_runs, group.plan.runs)
   claim result.requested_hours == group.plan.requested_hours
     and result.awarded_hours == group.awarded_hours()
   claim result.requested_hours + result.differences.sum(line => line.hours) == result.awarded_hours
@@ -178,10 +196,8 @@ fn explain(cause: Cause, group: Group) -> (Text, Text) {
         ""
       }
 
-      (
-        "revised",
-        "You revised the runs ({changes}), which puts them at {hours(estimated)}.{basis} You wrote: {revised.reason}",
-      )
+      effect = "which puts them at {hours(estimated)}.{basis}"
+      ("revised", "You revised the runs ({changes}), {effect} You wrote: {revised.reason}")
     }
     :leaner_setup(setup) => {
       moves = processor_changes(group.runs(), setup.runs).join("; ")

@@ -16,7 +16,7 @@ pub data Revised { runs: Runs, numbers: List<Int>, reason: Note }
 // Each run is a different submitted run, of no greater size or count.
 pub spec fn adds_no_work(revised: Revised, submitted: [Run]) -> Bool {
   revised.numbers.size == revised.runs.size and every at, number in revised.numbers {
-    1 <= number <= submitted.size
+    at < number <= submitted.size
       and (every earlier in 0..at { revised.numbers[earlier] < number })
       and revised.runs[at].name == submitted[number - 1].name
       and revised.runs[at].size <= submitted[number - 1].size
@@ -36,24 +36,28 @@ pub spec fn Revision.suits(self, submitted: [Run]) -> Bool {
   }
 }
 
-pub spec fn Revision.asks_for(self, runs: [Run]) -> Bool {
-  runs.size == @runs.size and every at, kept in @runs {
-    runs[at].size == kept.size
-      and runs[at].processors == kept.processors
-      and runs[at].count == kept.count
-  }
+// The figures that were sent, under the names that were submitted. `suits` rules out "unknown".
+pub spec fn Revision.runs_from(self, submitted: [Run]) -> [Run] {
+  @runs.map(kept => Run {
+    name: submitted.get(kept.run - 1)?.name else "unknown",
+    size: kept.size,
+    processors: kept.processors,
+    count: kept.count,
+  })
 }
 
 pub fn Revision.apply_to(self, submitted: Runs) -> Revised {
   claim succeeds == @suits(submitted)
   claim if succeeds {
     adds_no_work(result, submitted)
-      and @asks_for(result.runs)
+      and result.runs == @runs_from(submitted)
       and result.numbers == @runs.map(kept => kept.run)
       and result.reason == @reason
   }
 
   for at, kept in @runs {
+    invariant every i in 0..at { i < @runs[i].run }
+
     error.check(1 <= kept.run <= submitted.size, "there's no run {kept.run}", code: "no_such_run")
     error.check(
       at == 0 or @runs[at - 1].run < kept.run,
@@ -66,7 +70,7 @@ pub fn Revision.apply_to(self, submitted: Runs) -> Revised {
     original = submitted[kept.run - 1]
     if kept.size > original.size or kept.count > original.count {
       fail error.conflict(
-        "run {kept.run} was submitted with size {original.size} and count {original.count}, which can't go up",
+        "run {kept.run} can have at most size {original.size} and count {original.count}",
         code: "more_work",
       )
     }

@@ -65,3 +65,13 @@ pub fn check_numbers(numbers: [Int], trial_count: Size, earlier: [SetAside]) {
     }
   }
 }
+
+// What a trial said makes no difference once it's set aside.
+pub proof fn has_no_effect(trials: [Trial], others: [Trial], verdicts: [SetAside]) {
+  require others.size == trials.size
+  require every at, trial in trials {
+    is_set_aside(at + 1, verdicts) or identical(others[at], trial)
+  }
+
+  claim identical(remaining(trials, verdicts), remaining(others, verdicts))
+}
