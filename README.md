@@ -7,6 +7,7 @@ before technical staff and a science panel may approve them.
 2. The service fits scaling curves, and estimates each run's hours, memory and wasted capacity. A
    group that's too far from its trials goes straight back for another.
 3. **Support staff** accept each estimate, ask for more trials, propose a leaner setup or reject it.
+   Until it passes, they can set a bad trial aside, and the applicant can revise the runs.
 4. The **panel** funds whole groups, and the award letter explains every difference from the request.
 
 ## Running it
@@ -80,12 +81,13 @@ The letter ends:
 | | `POST /proposals/:id/submit` | |
 | | `GET /proposals` | Their own |
 | | `POST /proposals/:id/groups/:number/trials` | `trials`, for a group that was sent back |
+| | `POST …/revise` | `reason`, and `runs`: `[{run, size, processors, count}]` |
 | | `POST …/agree`, `POST …/decline` | Answers a leaner setup. To decline, give a `reason` |
 | | `POST …/withdraw` | Takes the group out of the request |
-| Applicant, support, panel | `GET /proposals/:id` | Each group's `stage`, `revision`, `history`, and its `estimate` or `trials_needed` |
+| Applicant, support, panel | `GET /proposals/:id` | Each group's `stage`, `revision`, `history`, `submitted_runs`, `set_aside`, and its `estimate` or `trials_needed` |
 | | `GET /proposals/:id/letter`, `…/letter.txt` | The award letter |
 | Support, panel | `GET /rounds/:id/proposals?status=` | `technical_review`, `awaiting_panel`, `decided`, `withdrawn`, or all |
-| Support | `POST /proposals/:id/groups/:number/review` | `revision` and a `verdict`: `accept`, `request_trials`, `propose_setup` or `reject`. All but `accept` need a `reason`, and `propose_setup` needs `processors` for each run |
+| Support | `POST /proposals/:id/groups/:number/review` | `revision` and a `verdict`: `accept`, `request_trials`, `propose_setup`, `set_aside` or `reject`. All but `accept` need a `reason`, `propose_setup` needs `processors` for each run, and `set_aside` needs `trials` |
 | Panel | `POST /proposals/:id/decision` | `fund`: group numbers, `decline`: `[{group, reason}]`, and an optional `comment` |
 
 Groups are numbered from 1. A list returns `items` and `next`, and takes `limit` and `from`, which is
@@ -111,7 +113,8 @@ size is at least a quarter of the run's.
 - The same holds for its processor count, but among its near trials alone.
 - Its near trials include one size on two processor counts, one at least twice the other.
 
-Otherwise `trials_needed` names the run, and what to time. The curves and the waste use every trial.
+Otherwise `trials_needed` names the run, and what to time. The curves and the waste use every trial
+that isn't set aside.
 
 An estimate's `warnings` are about the fit. They come in this order, and block nothing.
 
@@ -135,27 +138,67 @@ a setup that fits.
 A group can have at most 200 trials. Once it has that many, staff can't ask for another, and get 409
 `too_many_trials`.
 
+## Correcting a group
+
+**The applicant revises its runs** while it's `needs_trials`, `in_review` or `setup_proposed`, and any
+offer lapses. `run` is a run's number in `submitted_runs`, whose name it keeps, and all three figures
+are required. Runs that are left out are dropped, and a later revision may bring them back. Processors
+may go up or down. The group's `runs` become the revised ones, numbered afresh from 1, and its
+requested hours stay.
+
+**Support staff set trials aside**, by their numbers from 1, while it's `needs_trials` or `in_review`.
+That's final. Such a trial keeps its place in `trials` and counts toward the 200, but for nothing else.
+
+Both work in a closed round too, and go in the history with their reason. The group then goes to
+review or back for trials, as at submission.
+
+| Refusal | When |
+|-|-|
+| 400 | The list is empty, a number is unknown or repeated, or the run numbers don't rise |
+| 409 `more_work` | A size or a count is above the submitted one |
+| 409 `unchanged` | Those are the group's runs already |
+| 409 `already_set_aside` | One of the trials is |
+| 409 `too_many_trials` | The group has 200 trials, and would need another |
+
+A funded group's letter has these lines, in this order, where they apply. Both estimates come from
+the trials that count when staff approve, and are fixed then.
+
+| Line | Its hours |
+|-|-|
+| `trials_set_aside` | 0. It gives the trials' numbers and the reasons |
+| `benchmarks` | The submitted runs' estimate, less the request. It's left out if that's 0, or if they can't be estimated. They needn't fit the machine |
+| `revised` | The revised runs' estimate less the submitted runs', or else less the request. It says what changed, and quotes the latest reason |
+| `leaner_setup` | The setup's estimate, less that of the runs as revised |
+
 ## What's proved, and what's only tested
 
 The proofs take the library's store and sign-in on trust.
 
 ### Proved of estimates, reviews, decisions and letters
+Here a group's trials are those that aren't set aside, and its plan has its runs as last revised.
 - A group is estimated exactly when its trials support its runs, and its hours, times and memory
   aren't absurd (NOTES.md). A run's hours are its processor time on the fitted curve, rounded up as
   described above, and a group's are the sum of its runs'.
-- When a group is submitted, gets more trials or has a setup declined, it goes to the staff if it can
-  be estimated, and back for trials if it can't. No group or leaner setup is newly approved unless
-  the trials support it, and so unless each run's scaling was timed at a quarter of its size or more.
+- When a group is submitted, corrected, gets more trials or has a setup declined, it goes to the staff
+  if it can be estimated, and back for trials if it can't. No group or leaner setup is newly approved
+  unless the trials support it, and so unless each run's scaling was timed at a quarter of its size
+  or more.
 - No verdict approves a run that needs more processors or estimated memory than its round's machine
   has. An offer counts as approved when staff make it, and isn't judged again when it's agreed to.
 - A suggested count is under the run's own, and is supported by the trials. The machine has that many
   processors and, by the estimate's memory curve, enough memory for each.
 - An approval's hours are the estimate from that group's trials, for the plan and for a leaner setup.
+  A revised group's approval also has the estimate of its submitted runs, unless they can't be
+  estimated, and never has one that the trials didn't support.
+- Each revised run is a different submitted run, with its name and no greater size or count. A
+  revision gives the runs just the figures that were sent.
+- A correction is refused exactly at the wrong stage or as the table above says, and then changes
+  nothing. Once a trial is set aside, what it says makes no difference to the group's stage or hours.
 - A leaner setup has every planned run, with the same name, size and count, on the processors that
   staff offered. No run has more than was planned, and at least one has fewer.
 - Each verdict does what it says. For a group that's in review, staff can always reject it, can accept
   it exactly when it can be estimated and fits the machine, and can ask for trials exactly when it
-  has under 200. Their offer of a setup is refused only if it isn't leaner, if it or the plan can't
+  has under 200, counting any set aside. Their offer of a setup is refused only if it isn't leaner, if it or the plan can't
   be estimated, or if it doesn't fit.
 - A decision funds just the groups that the panel chose, declines the others that passed with the
   panel's reasons, and leaves the rest alone. If a proposal awaits the panel, choices are valid
@@ -164,7 +207,9 @@ The proofs take the library's store and sign-in on trust.
   of its hours exactly when it would leave fewer than it has awarded.
 - In a letter, the requested hours plus the listed differences equal the awarded hours, for each
   group and in all. There's one line for each cause that applied, which names that cause, has its
-  hours and quotes any reason. The runs that it lists are the ones that were funded.
+  hours and quotes any reason, though the numbers and reasons of trials that were set aside are only
+  tested. The runs that it lists are the ones that were funded, and are no more or larger than those
+  submitted.
 
 These proofs are about the functions that take each step. That a route calls the right one, with what
 the caller sent and the proposal's own round, is only tested. They use whatever curve the fit gives,
@@ -176,8 +221,11 @@ These are also checked at each change.
   and nothing is submitted to a closed one.
 - Only its applicant can change a draft. Only they, support staff and the panel can change a
   submitted proposal.
-- A submitted proposal's round, runs and requested hours never change. Its trials are only added to,
-  by the applicant, and only while the group is sent back.
+- A submitted proposal's round, submitted runs and requested hours never change. Its trials are only
+  added to, by the applicant, and only while the group is sent back.
+- Only the applicant revises a group's runs, while it's under review, and no offer outlasts that.
+- Only support staff set a trial aside, never on their own proposal, and only while the group is in
+  review or sent back. It stays set aside, with its reason.
 - Only the applicant withdraws a group, or agrees to a leaner setup.
 - Only support staff approve or reject a group, and only the panel decides. Neither can do so for
   their own proposal.
@@ -202,7 +250,8 @@ award as it's made.
 - The curve fits, and so the estimated times, memory and waste. They're tested against known scaling
   laws and a grid search, and not against real chemistry programs.
 - The warnings, whether a count is suggested and which, the wording of `trials_needed`, and which
-  refusal a verdict gets.
+  refusal a verdict or a revision gets.
+- That the estimate which a group shows goes by its revised runs and the trials that count.
 - That people who may use a route are let in.
 - The routes from submission to letter, against a plain model, and the refusal of an old `revision`.
 - The rest of the letter's wording, including the figures inside its sentences, its layout as text,
