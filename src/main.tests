@@ -1261,6 +1261,15 @@ test "the server agrees with a plain model, from submission to letter" (
   funds: [Bool; 3],
 ) with scenarios {
   set_time_limit(5m)
+  compare_with_model(actions, funds)
+}
+
+// Drawn steps seldom do this.
+test "the server agrees with the model when every group is withdrawn" with scenarios {
+  compare_with_model(List.filled_by(3, at => Action.step(at, :withdraw)), [true; 3])
+}
+
+fn compare_with_model(actions: Actions, funds: [Bool; 3]) {
   with_server(() => {
     (admin, ann) = (log_in("admin"), sign_up("ann"))
     (sam, pat) = (appoint(admin, "sam", "support"), appoint(admin, "pat", "panel"))
