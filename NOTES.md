@@ -1,9 +1,7 @@
 # Notes
 
 ## Open questions
-- **Should revisions be limited?** The ticket gives no limit, so there's none. Each one adds its
-  reason to the group's history, and needs nobody but the applicant, who can so grow a proposal
-  without end.
+None.
 
 ## Rules that must always hold
 1. An estimate too far beyond the measured sizes always goes back for another trial.
@@ -27,6 +25,8 @@
     count, and the submitted runs stay on record.
 16. Only support staff set a trial aside, never on their own proposal. It stays on record, and
     affects no later estimate.
+17. Only a funded group gets a margin, and only by the panel's decision.
+18. A margin changes no estimate, no approval and no run.
 
 ## Other rules
 - A member has at most one duty, support or panel. The administrator sees no proposals without one.
@@ -51,8 +51,11 @@
   `unchanged` or `already_set_aside`, and last for `too_many_trials`.
 - An applicant may withdraw a group until it has failed or the panel has decided. That's final.
 - The panel decides a proposal once, when no group is still under review. It has to fund or decline
-  each group that passed. If those it funds don't fit in the round, nothing is saved.
-- An award may exceed its request, since a group gets the hours that its benchmarks say it needs.
+  each group that passed. If those it funds don't fit in the round with their margins, nothing is
+  saved. A margin is never trimmed to fit.
+- A decision that funds no group may still give a margin, which then adds nothing.
+- An award may exceed its request, since a group gets the hours that its benchmarks say it needs,
+  and any margin on top.
 - Closing a round is final. Proposals that were already submitted go on to review and funding.
 - A round's hours can be changed, but not to less than it has awarded.
 - `does_not_fit` comes after every other refusal of a verdict.

@@ -21,7 +21,9 @@ join as an applicant, under any name that's free. Nothing checks a name, even if
 address, so ask someone which account is theirs before you appoint them.
 
 **Serve only a trusted network.** Joining is open and there's no quota in bytes, so anyone who can
-reach the service can fill its memory and disk with drafts, which only they can delete.
+reach the service can fill its memory and disk with drafts, which only they can delete. Revisions
+are unlimited too, and each stays in its group's history, so an applicant can grow a proposal that's
+under review without end.
 
 ## From request to letter
 
