@@ -8,7 +8,8 @@ before technical staff and a science panel may approve them.
    group that's too far from its trials goes straight back for another.
 3. **Support staff** accept each estimate, ask for more trials, propose a leaner setup or reject it.
    Until it passes, they can set a bad trial aside, and the applicant can revise the runs.
-4. The **panel** funds whole groups, and the award letter explains every difference from the request.
+4. The **panel** funds whole groups, and may add a margin for failed jobs. The award letter explains
+   every difference from the request.
 
 ## Running it
 
@@ -90,7 +91,7 @@ The letter ends:
 | | `GET /proposals/:id/letter`, `…/letter.txt` | The award letter |
 | Support, panel | `GET /rounds/:id/proposals?status=` | `technical_review`, `awaiting_panel`, `decided`, `withdrawn`, or all |
 | Support | `POST /proposals/:id/groups/:number/review` | `revision` and a `verdict`: `accept`, `request_trials`, `propose_setup`, `set_aside` or `reject`. All but `accept` need a `reason`, `propose_setup` needs `processors` for each run, and `set_aside` needs `trials` |
-| Panel | `POST /proposals/:id/decision` | `fund`: group numbers, `decline`: `[{group, reason}]`, and an optional `comment` |
+| Panel | `POST /proposals/:id/decision` | `fund`: group numbers, `decline`: `[{group, reason}]`, and optionally `comment` and `margin_percent` |
 
 Groups are numbered from 1. A list returns `items` and `next`, and takes `limit` and `from`, which is
 the last page's `next`. A refusal is `{"error": code, "message": …}`. A write that's repeated with the
@@ -162,6 +163,14 @@ review or back for trials, as at submission.
 | 409 `already_set_aside` | One of the trials is |
 | 409 `too_many_trials` | The group has 200 trials, and would need another |
 
+## Awards
+
+A decision may give `margin_percent`, a whole number from 0 to 50, for jobs that fail and have to be
+run again. It's 0 if it's left out, and any other number gets 400. Each funded group is awarded its
+approved hours plus that percentage of them, rounded up for each group, even if that's more than it
+requested. Every `awarded_hours` includes the margins, so they have to fit in the round too, or the
+decision gets 409 `over_budget`. `approved_hours` and `fundable_hours` leave them out.
+
 A funded group's letter has these lines, in this order, where they apply. Both estimates come from
 the trials that count when staff approve, and are fixed then.
 
@@ -171,6 +180,7 @@ the trials that count when staff approve, and are fixed then.
 | `benchmarks` | The submitted runs' estimate, less the request. It's left out if that's 0, or if they can't be estimated. They needn't fit the machine |
 | `revised` | The revised runs' estimate less the submitted runs', or else less the request. It says what changed, and quotes the latest reason |
 | `leaner_setup` | The setup's estimate, less that of the runs as revised |
+| `margin` | The panel's margin, with its percentage. It's left out if that's 0 hours |
 
 ## What's proved, and what's only tested
 

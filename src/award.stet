@@ -2,13 +2,14 @@
 import ./group { Approval, Group, Setup }
 import ./revision { Revised }
 import ./set_aside { SetAside }
-import ./units { Hours, Note }
+import ./units { Hours, MarginPercent, Note }
 
 pub type Cause =
   | trials_set_aside(List<SetAside>)
   | benchmarks(estimated_hours: Hours)
   | revised(Revised, estimated_hours: Hours, is_from_request: Bool)
   | leaner_setup(Setup)
+  | margin(MarginPercent)
   | failed_review(reason: Note)
   | withdrawn
   | not_funded(reason: Note)
@@ -16,12 +17,13 @@ pub type Cause =
 // `hours` is what the cause adds to the request, so it's negative for a cut.
 pub data Difference { cause: Cause, hours: Int }
 
-pub fn differences(group: Group) -> List<Difference> {
+pub fn differences(group: Group, margin_percent: MarginPercent) -> List<Difference> {
   require group.stage.is_final()
 
   // No hour goes unexplained, and each explanation is true.
-  claim group.plan.requested_hours + result.sum(it => it.hours) == group.awarded_hours()
-  claim every difference in result { is_true(difference, group) }
+  claim group.plan.requested_hours + result.sum(it => it.hours)
+    == group.awarded_hours(margin_percent)
+  claim every difference in result { is_true(difference, group, margin_percent) }
 
   // Some differences matter even if they cost no hours.
   claim if group.stage is not :funded(_) { result.size == 1 }
@@ -39,7 +41,7 @@ pub fn differences(group: Group) -> List<Difference> {
 
   requested = Int(group.plan.requested_hours)
   match group.stage {
-    :funded(approval) => differences_of_funded(group, approval)
+    :funded(approval) => differences_of_funded(group, approval, margin_percent)
     :not_funded(_, reason) => [Difference { cause: :not_funded(reason), hours: -requested }]
     :failed(reason) => [Difference { cause: :failed_review(reason), hours: -requested }]
     :withdrawn => [Difference { cause: :withdrawn, hours: -requested }]
@@ -48,7 +50,11 @@ pub fn differences(group: Group) -> List<Difference> {
   }
 }
 
-fn differences_of_funded(group: Group, approval: Approval) -> List<Difference> {
+fn differences_of_funded(
+  group: Group,
+  approval: Approval,
+  margin_percent: MarginPercent,
+) -> List<Difference> {
   var found = List<Difference>()
   if not group.set_aside.is_empty() {
     found.push(Difference { cause: :trials_set_aside(group.set_aside), hours: 0 })
@@ -71,10 +77,15 @@ fn differences_of_funded(group: Group, approval: Approval) -> List<Difference> {
     found.push(Difference { cause: :leaner_setup(setup), hours: Int(setup.hours) - estimated })
   }
 
+  margin = approval.margin_hours(margin_percent)
+  if margin > 0 {
+    found.push(Difference { cause: :margin(margin_percent), hours: margin })
+  }
+
   found
 }
 
-spec fn is_true(difference: Difference, group: Group) -> Bool {
+spec fn is_true(difference: Difference, group: Group, margin_percent: MarginPercent) -> Bool {
   (requested, stage) = (group.plan.requested_hours, group.stage)
   match difference.cause {
     :trials_set_aside(verdicts) => verdicts == group.set_aside and difference.hours == 0
@@ -93,6 +104,9 @@ spec fn is_true(difference: Difference, group: Group) -> Bool {
     :leaner_setup(setup) => stage is :funded(approval)
       and approval.leaner == setup
       and approval.estimated_hours + difference.hours == setup.hours
+    :margin(percent) => stage is :funded(approval)
+      and percent == margin_percent
+      and difference.hours == approval.margin_hours(percent)
     :failed_review(reason) => stage == :failed(reason)
     :withdrawn => stage is :withdrawn
     :not_funded(reason) => stage is :not_funded(_, given) and reason == given

@@ -9,7 +9,7 @@ import ./reach
 import ./revision { Revised, Revision }
 import ./round { Machine, Round }
 import ./set_aside { SetAside }
-import ./units { Hours, Note, Processors }
+import ./units { Hours, MarginPercent, Note, Processors }
 
 // What support staff have agreed that a group needs.
 pub data Approval {
@@ -36,6 +36,13 @@ pub spec fn is_same_work(runs: [Run], planned: [Run]) -> Bool {
 }
 
 pub fn Approval.hours(self) -> Hours { @leaner?.hours else @estimated_hours }
+
+pub fn Approval.margin_hours(self, percent: MarginPercent) -> Hours {
+  // It covers that share of the approved hours, with less than an hour to spare.
+  claim 100 * (result - 1) < @hours() * percent <= 100 * result
+
+  (Int(@hours()) * percent).ceil_div(100)
+}
 
 pub fn Approval.runs(self, planned: [Run]) -> [Run] {
   if @leaner is some(setup) { setup.runs } else { planned }
@@ -593,14 +600,17 @@ pub fn Group.leave_unfunded(edit self, reason: Note, signature: Signature) {
   @record(:not_funded, signature, reason)
 }
 
-pub fn Group.awarded_hours(self) -> Hours {
+// A margin can take this past the most that an `Hours` holds, and no round has room for it then.
+pub fn Group.awarded_hours(self, margin_percent: MarginPercent) -> Size {
   claim result == match @stage {
-    :funded(Approval { leaner: some(setup), .. }) => setup.hours
-    :funded(approval) => approval.estimated_hours
+    :funded(approval) if approval.leaner is some(setup) =>
+      setup.hours + approval.margin_hours(margin_percent)
+    :funded(approval) => approval.estimated_hours + approval.margin_hours(margin_percent)
     else => 0
   }
 
-  if @stage is :funded(approval) { approval.hours() } else { 0 }
+  :funded(approval) = @stage else return 0
+  Int(approval.hours()) + approval.margin_hours(margin_percent)
 }
 
 fn Group.record(edit self, event: Event, signature: Signature, note: Note? = none) {

@@ -7,6 +7,7 @@ import ./plan { Run }
 import ./proposal { Proposal }
 import ./revision { Revised }
 import ./set_aside { SetAside }
+import ./units { MarginPercent }
 
 pub data Letter is Json {
   round: Text,
@@ -43,8 +44,11 @@ pub fn write(proposal: Proposal, round_name: Str) -> Letter? {
   }
 
   claim if result is some(letter) {
-    letter.comment == proposal.decision?.comment
-      and every at, section in letter.groups { describes(section, proposal.groups[at]) }
+    proposal.decision is some(decided)
+      and letter.comment == decided.comment
+      and every at, section in letter.groups {
+        describes(section, proposal.groups[at], decided.margin_percent)
+      }
   }
 
   // Nobody is awarded hours for part of a group, or for runs that the letter doesn't list.
@@ -71,7 +75,7 @@ pub fn write(proposal: Proposal, round_name: Str) -> Letter? {
     decided_at: decision.at,
     requested_hours: proposal.requested_hours(),
     awarded_hours: proposal.awarded_hours(),
-    groups: proposal.groups.map(group => section_for(group)),
+    groups: proposal.groups.map(group => section_for(group, decision.margin_percent)),
     comment: decision.comment,
   }
 }
@@ -86,14 +90,14 @@ spec fn is_within(funded: [Run], submitted: [Run]) -> Bool {
   }
 }
 
-spec fn describes(section: Section, group: Group) -> Bool {
+spec fn describes(section: Section, group: Group, margin_percent: MarginPercent) -> Bool {
   opaque
 
   section.name == group.plan.name
     and section.requested_hours == group.plan.requested_hours
-    and section.awarded_hours == group.awarded_hours()
+    and section.awarded_hours == group.awarded_hours(margin_percent)
     and are_funded_runs(section.funded_runs, group)
-    and accounts_for(section.differences, group)
+    and accounts_for(section.differences, group, margin_percent)
 }
 
 spec fn are_funded_runs(runs: [Run], group: Group) -> Bool {
@@ -105,7 +109,7 @@ spec fn are_funded_runs(runs: [Run], group: Group) -> Bool {
 }
 
 // There's one line for each cause that applied, with that cause's hours, and no other line.
-spec fn accounts_for(lines: [Line], group: Group) -> Bool {
+spec fn accounts_for(lines: [Line], group: Group, margin_percent: MarginPercent) -> Bool {
   (requested, stage) = (group.plan.requested_hours, group.stage)
   :funded(approval) = stage
     else return lines.size == 1
@@ -123,7 +127,9 @@ spec fn accounts_for(lines: [Line], group: Group) -> Bool {
   benchmark_lines = if submitted == requested { 0 } else { 1 }
   revised_lines = if group.revised is none { 0 } else { 1 }
   setup_lines = if approval.leaner is none { 0 } else { 1 }
-  lines.size == aside_lines + benchmark_lines + revised_lines + setup_lines
+  margin = approval.margin_hours(margin_percent)
+  margin_lines = if margin == 0 { 0 } else { 1 }
+  lines.size == aside_lines + benchmark_lines + revised_lines + setup_lines + margin_lines
     and (if aside_lines == 1 {
       names_cause(lines[0], "trials_set_aside", "Support staff set aside") and lines[0].hours == 0
     })
@@ -137,11 +143,15 @@ spec fn accounts_for(lines: [Line], group: Group) -> Bool {
         and line.explanation.ends_with(revised.reason)
         and line.hours == estimated - submitted
     })
-    and if approval.leaner is some(setup) {
+    and (if approval.leaner is some(setup) {
       line = lines[aside_lines + benchmark_lines + revised_lines]
       names_cause(line, "leaner_setup", "You agreed to a leaner setup")
         and line.explanation.ends_with(setup.reason)
         and line.hours == setup.hours - estimated
+    })
+    and if margin != 0 {
+      line = lines[lines.size - 1]
+      names_cause(line, "margin", "The panel added a margin") and line.hours == margin
     }
 }
 
@@ -161,19 +171,19 @@ spec fn names_cause(line: Line, cause: Str, opening: Str) -> Bool {
   line.cause == cause and line.explanation.starts_with(opening)
 }
 
-fn section_for(group: Group) -> Section {
-  claim describes(result, group)
+fn section_for(group: Group, margin_percent: MarginPercent) -> Section {
+  claim describes(result, group, margin_percent)
   claim is_within(result.funded_runs, group.plan.runs)
   claim result.requested_hours == group.plan.requested_hours
-    and result.awarded_hours == group.awarded_hours()
+    and result.awarded_hours == group.awarded_hours(margin_percent)
   claim result.requested_hours + result.differences.sum(line => line.hours) == result.awarded_hours
 
   Section {
     name: group.plan.name,
     requested_hours: group.plan.requested_hours,
-    awarded_hours: group.awarded_hours(),
+    awarded_hours: group.awarded_hours(margin_percent),
     funded_runs: if group.stage is :funded(approval) { approval.runs(group.runs()) } else { [] },
-    differences: award.differences(group).map(difference => {
+    differences: award.differences(group, margin_percent).map(difference => {
       (cause, explanation) = explain(difference.cause, group)
       Line { cause, hours: difference.hours, explanation }
     }),
@@ -206,6 +216,7 @@ fn explain(cause: Cause, group: Group) -> (Text, Text) {
         "You agreed to a leaner setup ({moves}). Support staff wrote: {setup.reason}",
       )
     }
+    :margin(percent) => ("margin", "The panel added a margin of {percent}% for failed jobs.")
     :failed_review(reason) =>
       ("failed_review", "It failed technical review. Support staff wrote: {reason}")
     :withdrawn => ("withdrawn", "You withdrew it.")

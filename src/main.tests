@@ -851,6 +851,143 @@ test "the panel funds work that passed, up to the round's last hour" with scenar
   })
 }
 
+// A round of 100,000 hours, with an applicant, a reviewer and a panel member.
+data Cast { round: Text, ann: TestClient, sam: TestClient, pat: TestClient }
+
+fn Cast.new() -> Cast {
+  admin = log_in("admin")
+  Cast {
+    round: open_round(admin, 100_000),
+    ann: sign_up("ann"),
+    sam: appoint(admin, "sam", "support"),
+    pat: appoint(admin, "pat", "panel"),
+  }
+}
+
+// Returns the path of a proposal whose groups have all been accepted.
+fn Cast.accepted(self, groups: Plans) -> Text {
+  path = submit(@ann, @round, groups)
+  for number in 1..=groups.size { expect review(@sam, path, number, accept).status() == 200 }
+  path
+}
+
+fn Cast.round_total(self) -> Int { @ann.get("/rounds/{@round}").int_at("awarded_hours") }
+
+// This needs 1,280 hours.
+fn ten_runs(requested_hours: units.Hours) -> Plan {
+  usual_plan(requested_hours, [run(100, 64, count: 10)])
+}
+
+test "a margin is in every awarded total, and changes no estimate, approval or run" with scenarios {
+  with_server(() => {
+    cast = Cast()
+    path = cast.accepted([ten_runs(1_472)])
+    passed = cast.ann.get(path)
+    expect passed.int_at("fundable_hours") == 1_280
+
+    letter = cast.pat.post("{path}/decision", `{"fund":[1],"margin_percent":15}`)
+    expect lines_of(letter) == [("benchmarks", -192), ("margin", 192)]
+    expect cast.ann.get("{path}/letter.txt")
+      .contains("+192  The panel added a margin of 15% for failed jobs.\n")
+    funded = cast.ann.get(path)
+    expect letter.int_at("awarded_hours") == 1_472 and funded.int_at("awarded_hours") == 1_472
+    expect cast.round_total() == 1_472
+    for list in [cast.ann.get("/proposals"), cast.pat.get("/rounds/{cast.round}/proposals")] {
+      expect list.int_at("items.0.awarded_hours") == 1_472
+    }
+
+    expect funded.int_at("groups.0.approved_hours") == 1_280
+    expect letter.int_at("groups.0.funded_runs.0.count") == 10
+    for field in ["groups.0.estimate", "groups.0.runs"] {
+      expect funded.json_at(field) == passed.json_at(field)
+    }
+  })
+}
+
+test "each group's margin is rounded up by itself" with scenarios {
+  with_server(() => {
+    cast = Cast()
+    path = cast.accepted(List.filled(2, usual_plan(128, [run(100, 64)])))
+    letter = cast.pat.post("{path}/decision", `{"fund":[1,2],"margin_percent":1}`)
+    expect letter.int_at("awarded_hours") == 260
+    for at in 0..2 {
+      expect lines_of(letter, at) == [("margin", 2)]
+      expect letter.int_at("groups.{at}.awarded_hours") == 130
+    }
+  })
+}
+
+test "a margin is on the hours after a revision and a leaner setup, and outlasts a restart"
+    with scenarios {
+  with_server(() => {
+    cast = Cast()
+    path = submit(cast.ann, cast.round, [usual_plan(3_000, [run(100, 128, count: 20)])])
+    expect revise(cast.ann, path, [kept(1, 100, 128, count: 10)]).status() == 200
+    expect review(cast.sam, path, 1, propose_32).status() == 200
+    expect cast.ann.post("{path}/groups/1/agree", "").status() == 200
+
+    letter = cast.pat.post("{path}/decision", `{"fund":[1],"margin_percent":10}`)
+    expect lines_of(letter)
+      == [("benchmarks", 840), ("revised", -1_920), ("leaner_setup", -960), ("margin", 96)]
+    expect letter.int_at("awarded_hours") == 1_056
+
+    scenarios.kill()
+    scenarios.start([])
+    expect cast.ann.get("{path}/letter").body == letter.body and cast.round_total() == 1_056
+  })
+}
+
+// In floats, 1,600 * 0.07 is just over 112.
+test "a margin that's a whole number of hours isn't rounded up" with scenarios {
+  with_server(() => {
+    cast = Cast()
+    trials: List<Trial> = [trial(100, 16, 3_600.0, 500), trial(100, 64, 900.0, 500)]
+    planned = Plan { ..plan_of(trials, run(100, 64, count: 100)), requested_hours: 1_600 }
+    letter = cast.pat.post("{cast.accepted([planned])}/decision", `{"fund":[1],"margin_percent":7}`)
+    expect lines_of(letter) == [("margin", 112)] and letter.int_at("awarded_hours") == 1_712
+  })
+}
+
+test "a group that's declined, rejected or withdrawn gets no margin" with scenarios {
+  with_server(() => {
+    cast = Cast()
+    path = submit(cast.ann, cast.round, List.filled(4, ten_runs(1_280)))
+    for at, verdict in [accept, accept, reject] {
+      expect review(cast.sam, path, at + 1, verdict).status() == 200
+    }
+
+    expect cast.ann.post("{path}/groups/4/withdraw", "").status() == 200
+    choices = `{"fund":[1],"decline":[{"group":2,"reason":"No."}],"margin_percent":50}`
+    letter = cast.pat.post("{path}/decision", choices)
+    expect letter.int_at("groups.0.awarded_hours") == 1_920
+    expect cast.ann.get(path).int_at("awarded_hours") == 1_920
+    expect lines_of(letter, 1) == [("not_funded", -1_280)]
+    expect lines_of(letter, 2) == [("failed_review", -1_280)]
+    expect lines_of(letter, 3) == [("withdrawn", -1_280)]
+  })
+}
+
+test "a margin is a whole number from 0 to 50, and is 0 if it's left out" with scenarios {
+  with_server(() => {
+    cast = Cast()
+    (first, second) = (cast.accepted([ten_runs(1_280)]), cast.accepted([ten_runs(1_280)]))
+    passed = cast.ann.get(first)
+    expect passed.text_at("status") == "awaiting_panel"
+    for margin in ["51", "-1", "2.5"] {
+      refused = cast.pat.post("{first}/decision", "\{\"fund\":[1],\"margin_percent\":{margin}}")
+      expect refused.status() == 400 and refused.text_at("field") == "margin_percent"
+      expect cast.ann.get(first).body == passed.body and cast.round_total() == 0
+    }
+
+    for letter in [
+      cast.pat.post("{first}/decision", `{"fund":[1],"margin_percent":0}`),
+      cast.pat.post("{second}/decision", fund_first),
+    ] {
+      expect letter.int_at("awarded_hours") == 1_280 and lines_of(letter) == []
+    }
+  })
+}
+
 test "the panel can decline twenty groups with the longest reasons" with scenarios {
   with_server(() => {
     (admin, ann) = (log_in("admin"), sign_up("ann"))

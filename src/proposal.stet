@@ -4,7 +4,7 @@ import json { Json }
 import server/store
 import ./group { Group, Signature }
 import ./plan { Plan }
-import ./units { Name, Note }
+import ./units { MarginPercent, Name, Note }
 
 pub const max_groups = 20
 
@@ -16,7 +16,12 @@ pub type Plans = List<Plan> where 1 <= it.size <= max_groups, "must have 1 to 20
 // The part of a proposal that its applicant writes.
 pub data Draft is Json { title: Name, science_case: ScienceCase, groups: Plans }
 
-pub data Decision { at: Moment, awarded_hours: Size, comment: Note? }
+pub data Decision {
+  at: Moment,
+  awarded_hours: Size,
+  comment: Note?,
+  margin_percent: MarginPercent = 0,
+}
 
 pub type Proposal {
   pub readonly round_id: Text,
@@ -27,11 +32,12 @@ pub type Proposal {
   pub readonly submitted_at: Moment? = none,
   pub readonly decision: Decision? = none,
 } where 1 <= groups.size <= max_groups
-  // A decision settles every group, and awards the hours of those that it funds.
+  // A decision settles every group, and awards the hours of those that it funds, with its margin.
   claim if @decision is some(decision) {
     @submitted_at is not none
       and @groups.all(group => group.stage.is_final())
-      and decision.awarded_hours == @groups.sum(group => Int(group.awarded_hours()))
+      and decision.awarded_hours
+        == @groups.sum(group => Int(group.awarded_hours(decision.margin_percent)))
   }
 
 pub Proposal is store.Row
@@ -122,6 +128,7 @@ pub data Choices is Json {
   fund: List<GroupNumber> = [],
   decline: List<Declined> = [],
   comment: Note? = none,
+  margin_percent: MarginPercent = 0,
 }
 
 pub data Declined { group: GroupNumber, reason: Note }
@@ -131,7 +138,10 @@ pub fn Proposal.decide(edit self, choices: Choices, signature: Signature) {
   claim if succeeds { choices.are_followed(old @groups, @groups) }
   claim identical(self, Proposal { ..old self, groups: @groups, decision: @decision })
   claim if succeeds {
-    old @decision is none and @decision is some(decision) and decision.comment == choices.comment
+    old @decision is none
+      and @decision is some(decision)
+      and decision.comment == choices.comment
+      and decision.margin_percent == choices.margin_percent
   }
 
   claim succeeds == ((old self).status() is :awaiting_panel and choices.suit(old @groups))
@@ -188,8 +198,9 @@ pub fn Proposal.decide(edit self, choices: Choices, signature: Signature) {
     fail error.bad_request("fund group {at + 1}, or say why not", code: "undecided_group")
   }
 
-  awarded_hours = @groups.sum(group => Int(group.awarded_hours()))
-  @decision = Decision { at: signature.at, awarded_hours, comment: choices.comment }
+  margin_percent = choices.margin_percent
+  awarded_hours = @groups.sum(group => Int(group.awarded_hours(margin_percent)))
+  @decision = Decision { at: signature.at, awarded_hours, comment: choices.comment, margin_percent }
 }
 
 spec fn Choices.names(self, number: Int) -> Bool {
@@ -244,7 +255,7 @@ spec fn are_decided_from(before: [Group], after: [Group]) -> Bool {
 
 pub fn Proposal.awarded_hours(self) -> Int { @decision?.awarded_hours else 0 }
 
-// What the panel would award by funding every group that has passed so far.
+// What the panel would award by funding every group that has passed so far, with no margin.
 pub fn Proposal.fundable_hours(self) -> Int {
   @groups.sum(group => if group.stage is :passed(approval) { Int(approval.hours()) } else { 0 })
 }

@@ -10,6 +10,9 @@ pub type Processors = Int where 1 <= it <= 100_000_000
 pub type Megabytes = Int where 1 <= it <= max_megabytes
 pub type Seconds = F64 where 0.001 <= it <= 100_000_000.0
 
+// What the panel may add to a group's approved hours, for jobs that fail and have to be run again.
+pub type MarginPercent = Int where 0 <= it <= 50
+
 // In basis functions, atoms or any other unit, as long as a group keeps to one.
 pub type MoleculeSize = Int where 1 <= it <= 1_000_000_000
 
