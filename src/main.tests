@@ -851,13 +851,13 @@ test "the panel funds work that passed, up to the round's last hour" with scenar
   })
 }
 
-// A round of 100,000 hours, with an applicant, a reviewer and a panel member.
+// A round, with an applicant, a reviewer and a panel member.
 data Cast { round: Text, ann: TestClient, sam: TestClient, pat: TestClient }
 
-fn Cast.new() -> Cast {
+fn Cast.new(available_hours: Int = 100_000) -> Cast {
   admin = log_in("admin")
   Cast {
-    round: open_round(admin, 100_000),
+    round: open_round(admin, available_hours),
     ann: sign_up("ann"),
     sam: appoint(admin, "sam", "support"),
     pat: appoint(admin, "pat", "panel"),
@@ -985,6 +985,47 @@ test "a margin is a whole number from 0 to 50, and is 0 if it's left out" with s
     ] {
       expect letter.int_at("awarded_hours") == 1_280 and lines_of(letter) == []
     }
+  })
+}
+
+test "a margin has to fit in the round too, to the hour" with scenarios {
+  with_server(() => {
+    cast = Cast()
+    path = cast.accepted([usual_plan(80_000, [run(100, 64, count: 625)])])
+    passed = cast.ann.get(path)
+    expect_refusal(
+      cast.pat.post("{path}/decision", `{"fund":[1],"margin_percent":26}`),
+      "over_budget",
+    )
+    expect cast.ann.get(path).body == passed.body and cast.round_total() == 0
+
+    expect cast.pat.post("{path}/decision", `{"fund":[1],"margin_percent":25}`).status() == 200
+    expect cast.round_total() == 100_000
+  })
+}
+
+test "a margin that takes a group past a trillion hours is over any budget" with scenarios {
+  with_server(() => {
+    cast = Cast(units.max_hours)
+    path = cast.accepted([usual_plan(0, [run(200, 64, count: 900_000_000)])])
+    expect_refusal(
+      cast.pat.post("{path}/decision", `{"fund":[1],"margin_percent":50}`),
+      "over_budget",
+    )
+    expect cast.pat.post("{path}/decision", `{"fund":[1],"margin_percent":8}`).status() == 200
+  })
+}
+
+test "of two awards that race for a round with room for one margin, only one is saved"
+    with scenarios {
+  with_server(() => {
+    cast = Cast(1_472 + 1_280)
+    paths = List.filled_by(2, _ => cast.accepted([ten_runs(1_472)]))
+    statuses = simulate(only: [], () => tasks.map(paths, path => {
+      cast.pat.post("{path}/decision", `{"fund":[1],"margin_percent":15}`).status()
+    }))
+
+    expect statuses.sorted() == [200, 409] and cast.round_total() == 1_472
   })
 }
 

@@ -39,6 +39,18 @@ test "the panel funds each group that passed in full, or not at all" {
   expect outcome(reviewed(), choices([], [1, 2])) == "0"
 }
 
+test "a margin leaves each group as it would be without one" (margin_percent: MarginPercent) {
+  chosen = each(choices([1, 2], []), choices([2], [1]), choices([], [1, 2]))
+  var plain = reviewed(), with_margin = reviewed()
+  plain.decide(chosen, signed("pat"))
+  with_margin.decide(Choices { ..chosen, margin_percent }, signed("pat"))
+  expect with_margin.groups == plain.groups
+}
+
+test "a margin adds nothing to a decision that funds no group" {
+  expect outcome(reviewed(), Choices { ..choices([], [1, 2]), margin_percent: 50 }) == "0"
+}
+
 test "each group gets the panel's own choice and reason, in whatever order they're named" {
   var mixed = reviewed()
   mixed.decide(choices([2], [1]), signed("pat"))
