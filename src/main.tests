@@ -1252,6 +1252,7 @@ data Modeled {
   is_leaner: Bool = false,
   revised: (MoleculeSize, plan.Count)? = none,
   is_third_aside: Bool = false,
+  margin_hours: Int = 0,
 }
 
 type Step =
@@ -1306,7 +1307,12 @@ fn Modeled.fits_on(self, processors: Int) -> Bool {
 }
 
 fn Modeled.awarded(self) -> Int {
-  if @stage == "funded" { @hours_on(@processors()) } else { 0 }
+  if @stage == "funded" { @hours_on(@processors()) + @margin_hours } else { 0 }
+}
+
+fn Modeled.add_margin(edit self, percent: Int) {
+  hundredths = @hours_on(@processors()) * percent
+  @margin_hours = hundredths / 100 + if hundredths % 100 == 0 { 0 } else { 1 }
 }
 
 // Every size here is 100 or more, and near trials that show scaling reach 32 to 128 processors.
@@ -1375,6 +1381,7 @@ fn Modeled.differences(self) -> List<(Text, Int)> {
   if submitted != @requested { lines.push(("benchmarks", submitted - @requested)) }
   if @revised is not none { lines.push(("revised", @hours_on(128) - submitted)) }
   if @is_leaner { lines.push(("leaner_setup", @hours_on(32) - @hours_on(128))) }
+  if @margin_hours != 0 { lines.push(("margin", @margin_hours)) }
   lines
 }
 
@@ -1437,17 +1444,18 @@ type Actions = List<Action> where it.size <= 16
 test "the server agrees with a plain model, from submission to letter" (
   actions: Actions,
   funds: [Bool; 3],
+  margin_percent: units.MarginPercent,
 ) with scenarios {
   set_time_limit(5m)
-  compare_with_model(actions, funds)
+  compare_with_model(actions, funds, margin_percent)
 }
 
 // Drawn steps seldom do this.
 test "the server agrees with the model when every group is withdrawn" with scenarios {
-  compare_with_model(List.filled_by(3, at => Action.step(at, :withdraw)), [true; 3])
+  compare_with_model(List.filled_by(3, at => Action.step(at, :withdraw)), [true; 3], 0)
 }
 
-fn compare_with_model(actions: Actions, funds: [Bool; 3]) {
+fn compare_with_model(actions: Actions, funds: [Bool; 3], margin_percent: units.MarginPercent) {
   with_server(() => {
     (admin, ann) = (log_in("admin"), sign_up("ann"))
     (sam, pat) = (appoint(admin, "sam", "support"), appoint(admin, "pat", "panel"))
@@ -1486,12 +1494,13 @@ fn compare_with_model(actions: Actions, funds: [Bool; 3]) {
       expect_groups(ann.get(path), model)
     }
 
-    var choices = Choices { comment: "Good luck." }
+    var choices = Choices { comment: "Good luck.", margin_percent }
     for at in 0..3 {
       if model[at].stage != "passed" { continue }
       model[at].stage = if funds[at] { "funded" } else { "not_funded" }
       if funds[at] {
         choices.fund.push(at + 1)
+        model[at].add_margin(margin_percent)
       } else {
         choices.decline.push(Declined { group: at + 1, reason: "Routine." })
       }

@@ -134,13 +134,17 @@ fn main() {
     pat,
     "POST",
     "/proposals/{id}/decision",
-    json.object().put("fund", List.filled_by(groups, i => i + 1)).finish(),
+    json.object()
+      .put("fund", List.filled_by(groups, i => i + 1))
+      .put("margin_percent", 50)
+      .finish(),
   )
 
-  // The award is really on the disk. Each calculation is 3 hours on 32 processors.
+  // The award is really on the disk. Each calculation is 3 hours on 32 processors, and the margin
+  // adds half.
   _ = exec.stop(server, :kill, 0s)
   server = start()
-  hours = groups * runs * 999 * 3 * 32
+  hours = groups * runs * 999 * 3 * 32 * 3 / 2
   if call(ann, "GET", "/proposals/{id}/letter").at("awarded_hours").int() != hours {
     panic("the letter is wrong")
   }
