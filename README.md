@@ -215,6 +215,10 @@ Here a group's trials are those that aren't set aside, and its plan has its runs
 - A decision funds just the groups that the panel chose, declines the others that passed with the
   panel's reasons, and leaves the rest alone. If a proposal awaits the panel, choices are valid
   exactly when they name each group that passed once, and no other.
+- A decision awards each funded group its approved hours plus the margin that the panel chose, rounded
+  up for that group, and awards any other group nothing. So a funded group never gets less than was
+  approved, or more than half as much again, rounded up.
+- Whatever its margin, a decision changes no group's trials, runs or approval.
 - A round refuses an award exactly when it would take the total over what's available, and a change
   of its hours exactly when it would leave fewer than it has awarded.
 - In a letter, the requested hours plus the listed differences equal the awarded hours, for each
@@ -241,8 +245,9 @@ These are also checked at each change.
 - Only the applicant withdraws a group, or agrees to a leaner setup.
 - Only support staff approve or reject a group, and only the panel decides. Neither can do so for
   their own proposal.
-- Only a group that has passed is funded, as part of a decision, and for exactly its approved hours.
-  A group that has failed or is withdrawn stays so, and a decided proposal never changes.
+- Only a group that has passed is funded, as part of a decision, and for exactly its approved hours
+  plus that decision's margin. A group that has failed or is withdrawn stays so, and a decided
+  proposal never changes.
 - A round's awarded hours are the sum of its awards.
 
 ### Proved of privacy

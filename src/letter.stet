@@ -67,6 +67,13 @@ pub fn write(proposal: Proposal, round_name: Str) -> Letter? {
     }
   }
 
+  // Whatever the margin, it never cuts an award, inflates one, or pays for work that isn't funded.
+  claim if result is some(letter) {
+    every at, section in letter.groups {
+      is_near_approval(section.awarded_hours, proposal.groups[at].stage)
+    }
+  }
+
   decision = try proposal.decision
   Letter {
     round: round_name,
@@ -78,6 +85,12 @@ pub fn write(proposal: Proposal, round_name: Str) -> Letter? {
     groups: proposal.groups.map(group => section_for(group, decision.margin_percent)),
     comment: decision.comment,
   }
+}
+
+// No less than was approved, and no more than half as much again, to a whole hour.
+spec fn is_near_approval(awarded: Int, stage: Stage) -> Bool {
+  :funded(approval) = stage else return awarded == 0
+  approval.hours() <= awarded and 2 * awarded <= 3 * approval.hours() + 1
 }
 
 spec fn is_within(funded: [Run], submitted: [Run]) -> Bool {
@@ -174,6 +187,7 @@ spec fn names_cause(line: Line, cause: Str, opening: Str) -> Bool {
 fn section_for(group: Group, margin_percent: MarginPercent) -> Section {
   claim describes(result, group, margin_percent)
   claim is_within(result.funded_runs, group.plan.runs)
+  claim is_near_approval(result.awarded_hours, group.stage)
   claim result.requested_hours == group.plan.requested_hours
     and result.awarded_hours == group.awarded_hours(margin_percent)
   claim result.requested_hours + result.differences.sum(line => line.hours) == result.awarded_hours

@@ -243,13 +243,17 @@ spec fn are_declined(declines: [Declined], groups: [Group]) -> Bool {
   }
 }
 
-// Only groups that had passed have moved, and they've kept their plans and approvals.
+// Only groups that had passed have moved, and they've kept their plans, corrections and approvals.
 spec fn are_decided_from(before: [Group], after: [Group]) -> Bool {
   after.size == before.size and every at, group in after {
-    group.plan == before[at].plan and match group.stage {
-      :funded(approval) | :not_funded(approval, _) if before[at].stage == :passed(approval) => true
-      else => group.stage == before[at].stage
-    }
+    group.plan == before[at].plan
+      and group.revised == before[at].revised
+      and group.set_aside == before[at].set_aside
+      and match group.stage {
+        :funded(approval) | :not_funded(approval, _) if before[at].stage == :passed(approval) =>
+          true
+        else => group.stage == before[at].stage
+      }
   }
 }
 

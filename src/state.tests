@@ -78,9 +78,12 @@ test "only support staff approve a group, and never their own" {
 }
 
 // Saves the proposal as funded, and adds `counted` to its round's total.
-fn fund(edit state: State, counted: units.Hours) {
+fn fund(edit state: State, counted: units.Hours, margin_percent: units.MarginPercent = 0) {
   var proposal = passed()
-  proposal.decide(Choices { fund: [1] }, signed("pat")) catch _ { panic("it has passed") }
+  proposal.decide(Choices { fund: [1], margin_percent }, signed("pat")) catch _ {
+    panic("it has passed")
+  }
+
   state.proposals.put("p", Private("ann", proposal))
   state.rounds.put("spring", Round { ..spring, awarded_hours: counted })
 }
@@ -103,6 +106,20 @@ test "only the panel funds, only work that passed, and never their own" {
 test "a round's awarded hours are the sum of its awards" {
   expect broken_rule(with_proposal(passed()), "pat", state => fund(edit state, each(0, 1919, 1921)))
     == "a round's awarded hours are the sum of its awards"
+}
+
+test "a margin is counted in its round, and can't be added after the decision" {
+  var before = with_proposal(passed())
+  expect broken_rule(before, "pat", state => fund(edit state, 2112, margin_percent: 10)) == ""
+  expect broken_rule(before, "pat", state => fund(edit state, 1920, margin_percent: 10))
+    == "a round's awarded hours are the sum of its awards"
+
+  fund(edit before, 1920)
+  expect broken_rule(
+    before,
+    each("ann", "sam", "pat"),
+    state => fund(edit state, 2112, margin_percent: 10),
+  ) == "a decided proposal never changes"
 }
 
 test "a submitted request stays, and so does a failure or a withdrawal" {
