@@ -186,81 +186,101 @@ the trials that count when staff approve, and are fixed then.
 
 The proofs take the library's store and sign-in on trust.
 
-### Proved of estimates, reviews, decisions and letters
-Here a group's trials are those that aren't set aside, and its plan has its runs as last revised.
-- A group is estimated exactly when its trials support its runs, and its hours, times and memory
-  aren't absurd (NOTES.md). A run's hours are its processor time on the fitted curve, rounded up as
-  described above, and a group's are the sum of its runs'.
+### Proved of each step
+Two gaps apply to all of these rules.
+- **The curves are only tested.** The proofs use whatever curve the fit gives, good or bad. An estimate
+  can be under the time or the memory that a trial of the very same run measured, with no warning. So
+  a run that "fits the machine" may still run out of memory (REVIEWS.md has examples).
+- **The routes are only tested.** Each step is proved, but not that its route takes it on the right
+  group, with what the caller sent and the proposal's own round.
+
+Here a group's trials are those that aren't set aside, and its runs are as last revised.
+
+**Estimates**
+- A group can be estimated exactly when its trials support its runs, and its hours, times and memory
+  aren't absurd (NOTES.md).
+- A run's hours are its processor time on the curve, rounded up as described above. A group's hours
+  are the sum of its runs'.
 - When a group is submitted, corrected, gets more trials or has a setup declined, it goes to the staff
-  if it can be estimated, and back for trials if it can't. No group or leaner setup is newly approved
-  unless the trials support it, and so unless each run's scaling was timed at a quarter of its size
-  or more.
-- No verdict approves a run that needs more processors or estimated memory than its round's machine
-  has. An offer counts as approved when staff make it, and isn't judged again when it's agreed to.
-- A suggested count is under the run's own, and is supported by the trials. The machine has that many
-  processors and, by the estimate's memory curve, enough memory for each.
-- An approval's hours are the estimate from that group's trials, for the plan and for a leaner setup.
-  A revised group's approval also has the estimate of its submitted runs, unless they can't be
-  estimated, and never has one that the trials didn't support.
-- Each revised run is a different submitted run, with its name and no greater size or count. A
-  revision gives the runs just the figures that were sent.
-- A correction is refused exactly at the wrong stage or as the table above says, and then changes
-  nothing. Once a trial is set aside, what it says makes no difference to the group's stage or hours.
-- A leaner setup has every planned run, with the same name, size and count, on the processors that
-  staff offered. No run has more than was planned, and at least one has fewer.
-- Each verdict does what it says. For a group that's in review, staff can always reject it, can accept
-  it exactly when it can be estimated and fits the machine, and can ask for trials exactly when it
-  has under 200, counting any set aside. Their offer of a setup is refused only if it isn't leaner, if it or the plan can't
-  be estimated, or if it doesn't fit.
-- A decision funds just the groups that the panel chose, declines the others that passed with the
-  panel's reasons, and leaves the rest alone. If a proposal awaits the panel, choices are valid
-  exactly when they name each group that passed once, and no other.
-- A decision awards each funded group its approved hours plus the margin that the panel chose, rounded
-  up for that group, and awards any other group nothing. So a funded group never gets less than was
-  approved, or more than half as much again, rounded up.
-- Whatever its margin, a decision changes no group's trials, runs or approval.
-- A round refuses an award exactly when it would take the total over what's available, and a change
-  of its hours exactly when it would leave fewer than it has awarded.
-- In a letter, the requested hours plus the listed differences equal the awarded hours, for each
-  group and in all. There's one line for each cause that applied, which names that cause, has its
-  hours and quotes any reason, though the numbers and reasons of trials that were set aside are only
-  tested. The runs that it lists are the ones that were funded, and are no more or larger than those
+  if it can be estimated, and back for trials if it can't.
+- A suggested processor count is under the run's own, is supported by the trials, and fits the machine.
+
+**Technical review**
+- Staff can't approve runs that the trials don't support, or that don't fit the round's machine. An
+  offer of a leaner setup counts as approved when it's made, and isn't judged again when it's agreed to.
+- The approved hours are the estimate from that group's trials, with or without a leaner setup.
+- A leaner setup keeps every run's name, size and count, on the processors that staff offered. No run
+  gets more processors, and at least one gets fewer.
+- Each verdict moves the group to the stage that it should. While a group is in review, staff can:
+  - always reject it
+  - accept it exactly when it can be estimated and fits the machine
+  - ask for trials exactly when it has under 200, counting any that are set aside
+  - offer a setup exactly when that's leaner and fits the machine, and both it and the plan can be
+    estimated
+
+**Corrections**
+- A revision gives the runs just the figures that were sent. Each is a different submitted run, with
+  the same name, and no greater size or count.
+- Once a trial is set aside, its figures make no difference to the group's stage or hours.
+- A correction is refused exactly at the wrong stage, or as the table in "Correcting a group" says. It
+  then changes nothing.
+
+**Decisions**
+- Once a proposal awaits the panel, a decision has to name each group that passed once, and no other.
+  Any such decision is valid, though its hours still have to fit in the round.
+- A decision funds the groups that the panel chose, and declines the others that passed, with the
+  panel's reasons. It changes no group's trials, runs or approval.
+- A funded group is awarded its approved hours plus the panel's margin, rounded up for that group. So
+  it never gets less than was approved, or more than half as much again, rounded up. Other groups get
+  nothing.
+- A round refuses an award, or a cut in its hours, exactly when it would then have awarded more than
+  it has available.
+
+**Letters**
+
+These are about the letter's data. Writing that out, as JSON or as `letter.txt`, is only tested.
+- The requested hours plus the listed differences equal the awarded hours, for each group and in all.
+- Each cause that applied has one line, which names it, has its hours and quotes any reason. The
+  numbers and reasons of trials that were set aside are only tested, and so are the figures inside
+  any line's sentence.
+- For a revised group, the `benchmarks` line goes by the estimate of the runs as submitted. There's no
+  such line if the trials didn't support those.
+- The runs that are listed are the ones that were funded. None has a greater size or count than was
   submitted.
 
-These proofs are about the functions that take each step. That a route calls the right one, with what
-the caller sent and the proposal's own round, is only tested. They use whatever curve the fit gives,
-good or bad.
-
 ### Proved of the stored data, for every route
-These are also checked at each change.
+These are also checked at each change. "Their own" goes by account, so it doesn't stop a member of
+staff who applies under a second name.
 - Only the administrator appoints staff or sets up a round. A round is never removed or reopened,
   and nothing is submitted to a closed one.
 - Only its applicant can change a draft. Only they, support staff and the panel can change a
   submitted proposal.
 - A submitted proposal's round, submitted runs and requested hours never change. Its trials are only
   added to, by the applicant, and only while the group is sent back.
-- Only the applicant revises a group's runs, while it's under review, and no offer outlasts that.
+- Only the applicant revises a group's runs, and only while it's under review. Any offer then lapses.
 - Only support staff set a trial aside, never on their own proposal, and only while the group is in
   review or sent back. It stays set aside, with its reason.
 - Only the applicant withdraws a group, or agrees to a leaner setup.
 - Only support staff approve or reject a group, and only the panel decides. Neither can do so for
   their own proposal.
 - Only a group that has passed is funded, as part of a decision, and for exactly its approved hours
-  plus that decision's margin. A group that has failed or is withdrawn stays so, and a decided
-  proposal never changes.
+  plus that decision's margin.
+- A group that has failed or is withdrawn stays so, and a decided proposal never changes.
 - A round's awarded hours are the sum of its awards.
 
 ### Proved of privacy
 - A proposal is only opened for its applicant or, once it's submitted, for support staff and the panel.
-- Anyone else who asks for a proposal or a letter gets the same reply or refusal whether or not the
-  hidden one exists, and whatever is in it. So does the step by which a write finds its proposal.
+- Anyone else who asks for it or its letter, or tries to change it, gets the same answer whether or
+  not it exists, and whatever is in it.
 
-That the handlers use those functions is only tested, and so are the lists. Nothing covers how long
-a reply takes. A round's awarded total is meant for every member, though it shows the size of each
-award as it's made.
+That's proved of the code that looks a proposal up by its id. These are only tested: that each route
+uses that code, that the lists hide the same proposals, and that someone who's dismissed can't see one
+by repeating an old request. Nothing covers how long a reply takes. Every member can see a round's
+awarded total, and so the size of each award as it's made.
 
 ### Checked at run time
-- A round can't be changed to, or read with, a total that's over what it has available.
+- A round's awarded hours are never over what it has available. That's checked whenever it's changed
+  or read from disk.
 - A leaner setup costs no more hours than its plan. That no offer fails this check is only tested.
 
 ### Only tested
@@ -269,8 +289,9 @@ award as it's made.
 - The warnings, whether a count is suggested and which, the wording of `trials_needed`, and which
   refusal a verdict or a revision gets.
 - That the estimate which a group shows goes by its revised runs and the trials that count.
-- That people who may use a route are let in.
-- The routes from submission to letter, against a plain model, and the refusal of an old `revision`.
-- The rest of the letter's wording, including the figures inside its sentences, its layout as text,
-  and the JSON that's sent.
+- That people who may use a route are let in, and that agreeing and withdrawing take effect.
+- That a submitted proposal's title and science case can't be rewritten.
+- A group's `history`, and the refusal of a verdict on an old `revision`.
+- The routes from submission to letter, against a plain model.
+- The rest of the letter's wording, and the JSON that's sent.
 - Races between callers, crashes and disk faults, and the largest proposal that the limits allow.
