@@ -50,3 +50,58 @@ seconds, MB each), and the machine has 4,096 processors with 4,000 MB each.
 6. **Should a revision answer a request for a trial?** Staff asked for one for 10 of size 100 on 32. The
    applicant only revised the run to 128 processors, and it was back in review with no new trial, at
    1,920 hours instead of 960. Staff can ask again.
+
+## 2027-01-08, of 2fffeb3
+A second look at the same code, where the review above didn't go. **One small bug**, in the advice
+alone, and four more gaps. A trial is (size, processors, seconds), with 500 MB unless a fourth figure
+is given, and the machine is as above.
+
+### Bug: a figure that's exactly at a warning's limit often counts as over it
+README.md gives `wasteful` for "over 30% waste", and `poor_time_fit` and `poor_memory_fit` for a miss
+of "over 20%". By NOTES.md, a suggested count halves only until the run is efficient.
+
+| Trials | Run: 10 of size 100 | Right answer | What it did |
+|-|-|-|-|
+| (100, 32, 5,040), (100, 64, 3,600) | on 64 | No warning or suggestion, since it wastes 192 of 640 hours, exactly 30% | `wasteful`, and suggests 32 |
+| The same | on 128 | Suggests 64, which is efficient | Suggests 32 |
+| (100, 16, 2,880), (100, 32, 1,000, 720) | on 32 | No fit warning, since 1,200 s and 600 MB miss by exactly 20% at worst | `poor_time_fit` and `poor_memory_fit` |
+
+The first row's timings on 16 and 32 processors, for a run on 32, rightly get no warning. Of 55 such
+ties for each warning, 35 got `wasteful`, 35 `poor_time_fit` and 40 `poor_memory_fit`. Nothing is
+blocked and the hours are right, but staff are advised to cut a run that's within the limit.
+
+### What else was tried, on the built server
+- Data written by four earlier releases (7f7ef01, 302ac67, 252fa20 and 56974bd), with groups at every
+  stage, after a clean stop and after a kill. Letters, approvals, lists, sign-ins and a repeated
+  decision were unchanged, and each open group's next step went as NOTES.md says. An older release
+  then refused the folder, and left its data intact.
+- 20 kills, each in the middle of 16 callers' decisions. No answered award was lost or made twice.
+- 100 races each of a decision, a withdrawal and a cut in hours, of agreeing and revising, and of
+  submitting, deleting and closing. 130 drafts racing for an applicant's 100 places.
+- 4,000 groups with figures at the ends of their ranges. None panicked, and each of the 1,233 suggested
+  setups could be offered. 1,500 ordinary groups kept their hours, memory and advice with their trials
+  shuffled, all given twice, or in another unit of size.
+- Working through a list while paging it, and another member's or a made-up `from`. Verdicts with
+  another verdict's fields. Appointing and dismissing odd names. A logout across a restart.
+- 24 of the largest proposals submitted at once, eight readers of a 40 MB proposal, 196 trials set aside
+  one by one, and the longest revision and list of trials.
+
+### More gaps for the owner to decide
+Each was seen, and nothing in SPEC.md, README.md or NOTES.md rules it out. The worst is first.
+
+7. **Should a leaked password be replaceable?** No route changes a password or removes an account.
+   After a restart with a new `ADMIN_PASSWORD`, the old one still logged in and the new one got 401.
+   A new `ADMIN_NAME` adds a second administrator, whose `DELETE /staff/admin` got 204, but the first
+   could still appoint a panel member. README.md warns of none of this.
+8. **Should staff be able to take back a verdict before the panel decides?**
+   - Trials (100, 16, 18,000), (100, 64, 7,200) and a mistyped (200, 64, 576,000), for 1 of size 400 on
+     64, were accepted at 819,200 hours on a request of 8,000. `set_aside`, `request_trials` and
+     `reject` then each got `wrong_stage`. The panel can only fund all of that, or none.
+   - A sound group that was rejected after its round closed couldn't be accepted, funded or sent again.
+9. **Should a body that a route doesn't read be refused?** A draft for 10 calculations was submitted
+   with a corrected draft, for 20, as the body of `POST …/submit`. That got 200 and submitted the 10,
+   and revising to 20 then got `more_work`. `withdraw` drops a `reason` in the same way, and `agree` a
+   wrong `revision`, though a verdict with a stray field gets 400.
+10. **Should copies of one trial move an award?** Trials (100, 16, 36,000) and (100, 64, 7,600) put 100
+    of size 100 on 64 at 14,703 hours. With the first listed 20 times, 15,872 were funded, with no
+    warning. Sending `POST …/trials` twice without a key adds copies too, if the group is still sent back.
