@@ -1029,6 +1029,58 @@ test "of two awards that race for a round with room for one margin, only one is 
   })
 }
 
+// Submits ten calculations of size 100, and returns the proposal's path.
+fn Cast.submit_ten(self, trials: plan.Trials, processors: units.Processors) -> Text {
+  submit(@ann, @round, [plan_of(trials, run(100, processors, count: 10))])
+}
+
+const first_run = "groups.0.estimate.runs.0"
+
+test "a run doesn't fit while a trial of its own used more memory than the machine has"
+    with scenarios {
+  with_server(() => {
+    cast = Cast()
+    trials: plan.Trials = [
+      trial(100, 16, 18_000.0, 3_500),
+      trial(100, 64, 7_200.0, 4_500),
+      trial(100, 64, 7_200.0, 4_000),
+    ]
+
+    path = cast.submit_ten(trials, 64)
+    shown = cast.ann.get(path)
+    expect_in_review(shown, 1_280)
+    expect shown.int_at("{first_run}.memory_mb_per_processor") == 4_500
+    expect shown.json_at("{first_run}.warnings") == `["wasteful","more_memory_than_machine"]`
+    refused = review(cast.sam, path, 1, accept)
+    expect_refusal(refused, "does_not_fit")
+    expect refused.text_at("message")
+      == "run 1 needs 64 processors with 4500 MB each, and the machine has 4096 with 4000 MB each"
+
+    corrected = review(cast.sam, path, 1, set_aside([2]))
+    expect corrected.int_at("estimate.runs.0.memory_mb_per_processor") == 4_000
+    expect corrected.json_at("estimate.runs.0.warnings") == `["wasteful"]`
+    expect review(cast.sam, path, 1, accept).int_at("approved_hours") == 1_280
+  })
+}
+
+test "a count whose own trial used too much memory isn't suggested, and can't be offered"
+    with scenarios {
+  with_server(() => {
+    cast = Cast()
+    path = cast.submit_ten([trial(100, 16, 18_000.0, 4_400), trial(100, 64, 14_000.0, 900)], 64)
+    shown = cast.ann.get(path)
+    expect shown.int_at("{first_run}.memory_mb_per_processor") == 995
+    expect shown.int_at("{first_run}.suggested_processors") == 32
+    refused = review(cast.sam, path, 1, propose(16))
+    expect_refusal(refused, "does_not_fit")
+    expect refused.text_at("message").contains("16 processors with 4400 MB each")
+
+    taken = review(cast.sam, path, 1, propose(32))
+    expect taken.int_at("leaner_setup.hours") == 1_363
+    expect taken.int_at("leaner_setup.estimate.runs.0.memory_mb_per_processor") == 1_990
+  })
+}
+
 test "the panel can decline twenty groups with the longest reasons" with scenarios {
   with_server(() => {
     (admin, ann) = (log_in("admin"), sign_up("ann"))
