@@ -1,6 +1,6 @@
 // What an estimate suggests that staff should look at. It's only advice: the verdict is theirs.
 import json { Json }
-import ./estimate { Estimate, RunEstimate }
+import ./estimate { Estimate, RunEstimate, covers_measured_memory }
 import ./plan { Run, Trial }
 import ./reach
 import ./round { Machine }
@@ -73,6 +73,11 @@ pub fn leaner_processors(
   claim if result is some(fewer) {
     fewer <= machine.processors
       and estimate.memory.curve.at(run.size, fewer).round() <= F64(machine.memory_mb_per_processor)
+  }
+
+  claim if result is some(fewer) {
+    leaner = Run { ..run, processors: fewer }
+    covers_measured_memory(machine.memory_mb_per_processor, trials, leaner)
   }
 
   fewest = reach.near_counts(trials, run).min() else panic("an estimated run has near trials")

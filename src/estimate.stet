@@ -52,6 +52,17 @@ pub spec fn fits(trials: [Trial], runs: [Run], machine: Machine) -> Bool {
   }
 }
 
+// No trial of this very run used more memory than that. It doesn't go by any curve or estimate.
+pub spec fn covers_measured_memory(megabytes: Int, trials: [Trial], run: Run) -> Bool {
+  opaque
+
+  every trial in trials {
+    if trial.size == run.size and trial.processors == run.processors {
+      trial.memory_mb_per_processor <= megabytes
+    }
+  }
+}
+
 // The hours as README.md defines them. `assess` is proved to give these.
 pub spec fn needed_hours(trials: [Trial], runs: [Run]) -> Int {
   runs.sum(run => run_hours(trials, run))

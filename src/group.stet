@@ -378,6 +378,11 @@ pub fn Group.review(edit self, verdict: Verdict, round: Round, signature: Signat
     approves_only_what_fits(@stage, @current_plan(), round.machine)
   }
 
+  // Nor, whatever the estimate, is a run that was measured to need more memory than there is.
+  claim if succeeds {
+    approves_no_known_overflow(@stage, @current_plan(), round.machine)
+  }
+
   claim identical(@plan, old @plan)
   claim @revised == old @revised
   claim verdict is :set_aside(_) or @set_aside == old @set_aside
@@ -458,6 +463,15 @@ spec fn approves_only_what_fits(stage: Stage, planned: Plan, machine: Machine) -
 
   approval = stage.approval() else return true
   estimate.fits(planned.trials, approval.runs(planned.runs), machine)
+}
+
+spec fn approves_no_known_overflow(stage: Stage, planned: Plan, machine: Machine) -> Bool {
+  opaque
+
+  approval = stage.approval() else return true
+  every run in approval.runs(planned.runs) {
+    estimate.covers_measured_memory(machine.memory_mb_per_processor, planned.trials, run)
+  }
 }
 
 spec fn is_offered(approval: Approval, offer: Offer) -> Bool {
