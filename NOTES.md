@@ -27,6 +27,8 @@ None.
     affects no later estimate.
 17. Only a funded group gets a margin, and only by the panel's decision.
 18. A margin changes no estimate, no approval and no run.
+19. No run is newly approved, and no count is suggested, if one of its own trials used more memory
+    than the machine has.
 
 ## Other rules
 - A member has at most one duty, support or panel. The administrator sees no proposals without one.
@@ -39,7 +41,7 @@ None.
   but may cost the same.
 - An offer or an approval stands, with its hours, even if a later release would estimate the group
   differently, or shows `trials_needed` in place of its estimate. Agreeing to an old offer isn't a
-  new approval, so it isn't held to rules 12 and 13.
+  new approval, so it isn't held to rules 12, 13 and 19.
 - A stored group in review that's no longer supported can't be approved (`out_of_reach`), but can be
   corrected, rejected, or sent back if it has room for a trial.
 - A group whose 200 trials don't support it can't take another. It can be withdrawn or rejected, or

@@ -108,6 +108,9 @@ wall time, times its processors and its count, rounded up. So that the fit's own
 hour, a millionth of the total is let off first, up to half an hour. Its waste is the share of those
 hours that it wouldn't need on the fewest processors that any trial used.
 
+A run's **own trials** are those with just its size and processors, less any that are set aside. Its
+memory is the curve's, or the most that any of them used, whichever is greater.
+
 A group is estimated only if its trials **support** each of its runs. A trial is **near** a run if its
 size is at least a quarter of the run's.
 - The run's size is at most twice the largest trial's, and at least half the smallest's. If the

@@ -1,6 +1,6 @@
 // What an estimate suggests that staff should look at. It's only advice: the verdict is theirs.
 import json { Json }
-import ./estimate { Estimate, RunEstimate, covers_measured_memory }
+import ./estimate { Estimate, RunEstimate, covers_measured_memory, memory_for }
 import ./plan { Run, Trial }
 import ./reach
 import ./round { Machine }
@@ -72,7 +72,8 @@ pub fn leaner_processors(
 
   claim if result is some(fewer) {
     fewer <= machine.processors
-      and estimate.memory.curve.at(run.size, fewer).round() <= F64(machine.memory_mb_per_processor)
+      and estimate.memory.curve.at(run.size, fewer).round().to_int(0, 1_000_000_000) is some(needed)
+      and needed <= machine.memory_mb_per_processor
   }
 
   claim if result is some(fewer) {
@@ -87,8 +88,8 @@ pub fn leaner_processors(
     if waste <= tolerable_waste and processors <= machine.processors { break }
 
     fewer = max(processors / 2, fewest)
-    memory = estimate.memory.curve.at(run.size, fewer).round()
-    if not (memory <= F64(machine.memory_mb_per_processor)) { break }
+    memory = memory_for(estimate.memory.curve, trials, Run { ..run, processors: fewer }) else break
+    if memory > machine.memory_mb_per_processor { break }
     processors = fewer
   }
 

@@ -103,7 +103,9 @@ fn megabytes_each(trials: [Trial], run: Run) -> Int? {
     value: F64(it.memory_mb_per_processor),
   })
 
-  curve.fit(points).at(run.size, run.processors).round().to_int(0, 1_000_000_000)
+  on_curve = try curve.fit(points).at(run.size, run.processors).round().to_int(0, 1_000_000_000)
+  own = trials.filter(it => it.size == run.size and it.processors == run.processors)
+  max(on_curve, own.map(it => Int(it.memory_mb_per_processor)).max() else return on_curve)
 }
 
 pub fn assess(trials: [Trial], runs: [Run]) -> Assessment {
@@ -142,8 +144,10 @@ pub fn assess(trials: [Trial], runs: [Run]) -> Assessment {
     invariant every i in 0..at { has_memory(estimates[i], trials, runs[i]) }
 
     prove run_hours(trials, run) <= needed_hours(trials, runs)
-    estimates.push(estimate_run(time.curve, memory.curve, baseline, run)
-      else return :needs_trials([:off_scale]))
+    estimates.push(
+      estimate_run(time.curve, memory.curve, baseline, trials, run)
+        else return :needs_trials([:off_scale])
+    )
   }
 
   hours = Hours.of(estimates.sum(run => run.hours)) else return :needs_trials([:off_scale])
@@ -162,7 +166,13 @@ fn fit(trials: [Trial], measured: fn(Trial) -> F64) -> Fit {
 }
 
 // Returns none if the run would need more than any round or machine could have.
-fn estimate_run(time: Curve, memory: Curve, baseline: Processors, run: Run) -> RunEstimate? {
+fn estimate_run(
+  time: Curve,
+  memory: Curve,
+  baseline: Processors,
+  trials: [Trial],
+  run: Run,
+) -> RunEstimate? {
   seconds = time.at(run.size, run.processors)
   if not (seconds <= max_seconds) { return none }
 
@@ -171,9 +181,24 @@ fn estimate_run(time: Curve, memory: Curve, baseline: Processors, run: Run) -> R
   RunEstimate {
     seconds,
     hours: try processor_hours(try nearest_whole(1000.0 * all_seconds, max_work)),
-    memory_mb_per_processor: try nearest_whole(memory.at(run.size, run.processors), max_megabytes),
+    memory_mb_per_processor: try memory_for(memory, trials, run),
     waste: time.waste(baseline, run.processors),
   }
+}
+
+// The curve's memory, or the most that any of the run's own trials used, whichever is greater.
+// Returns none if that's more than any machine could have.
+pub fn memory_for(memory: Curve, trials: [Trial], run: Run) -> Megabytes? {
+  claim if result is some(megabytes) { covers_measured_memory(megabytes, trials, run) }
+
+  on_curve = try nearest_whole(memory.at(run.size, run.processors), max_megabytes)
+  measured = own_trials(trials, run).map(trial => Int(trial.memory_mb_per_processor))
+  max(on_curve, measured.max() else return on_curve)
+}
+
+// A curve can pass under these, but the run is known to need what they did.
+fn own_trials(trials: [Trial], run: Run) -> List<Trial> {
+  trials.filter(trial => trial.size == run.size and trial.processors == run.processors)
 }
 
 // No calculation is free, so what would round to 0 counts as 1.
