@@ -547,11 +547,18 @@ test "a job that slows down on more processors gets a warning, and can still pas
   with_server(() => {
     (admin, ann) = (log_in("admin"), sign_up("ann"))
     trials: List<Trial> = [trial(100, 16, 10_000.0, 500), trial(100, 64, 14_000.0, 500)]
-    path = submit(ann, open_round(admin, 5000), [plan_of(trials, run(100, 64, count: 10))])
-    expect ann.get(path).json_at("groups.0.estimate.warnings")
+    plans: Plans = [
+      plan_of(trials, run(100, 64, count: 10)),
+      plan_of(trials, run(100, 32, count: 10)),
+    ]
+    path = submit(ann, open_round(admin, 5000), plans)
+    shown = ann.get(path)
+    expect shown.json_at("groups.0.estimate.warnings")
       == `["try_fewer_processors","slower_on_more_processors"]`
+    expect shown.json_at("groups.0.estimate.runs.0.waste_percent") == "75"
+    expect shown.int_at("groups.1.estimate.hours") == 1_052
     expect review(appoint(admin, "sam", "support"), path, 1, accept).int_at("approved_hours")
-      == 2_104
+      == 2_489
   })
 }
 
@@ -1069,6 +1076,7 @@ test "a count whose own trial used too much memory isn't suggested, and can't be
     cast = Cast()
     path = cast.submit_ten([trial(100, 16, 18_000.0, 4_400), trial(100, 64, 14_000.0, 900)], 64)
     shown = cast.ann.get(path)
+    expect_in_review(shown, 2_489)
     expect shown.int_at("{first_run}.memory_mb_per_processor") == 995
     expect shown.int_at("{first_run}.suggested_processors") == 32
     refused = review(cast.sam, path, 1, propose(16))
@@ -1078,6 +1086,54 @@ test "a count whose own trial used too much memory isn't suggested, and can't be
     taken = review(cast.sam, path, 1, propose(32))
     expect taken.int_at("leaner_setup.hours") == 1_363
     expect taken.int_at("leaner_setup.estimate.runs.0.memory_mb_per_processor") == 1_990
+  })
+}
+
+// No curve scales this well. The nearest gives 1,509 hours on any count, but 16 is timed at 1,778.
+fn better_than_perfect() -> Plan {
+  trials: List<Trial> = [trial(100, 16, 40_000.0, 500), trial(100, 64, 7_200.0, 500)]
+  Plan { ..plan_of(trials, run(100, 64, count: 10)), requested_hours: 1_509 }
+}
+
+test "a count that was timed to cost more isn't leaner, and is awarded its hours if it's chosen"
+    with scenarios {
+  with_server(() => {
+    cast = Cast()
+    path = submit(cast.ann, cast.round, [better_than_perfect()])
+    submitted = cast.ann.get(path)
+    expect_in_review(submitted, 1_509)
+    expect_refusal(review(cast.sam, path, 1, propose(16)), "not_leaner")
+    expect cast.ann.get(path).body == submitted.body
+    expect review(cast.sam, path, 1, propose(32)).int_at("leaner_setup.hours") == 1_509
+
+    revised = revise(cast.ann, path, [kept(1, 100, 16, count: 10)])
+    expect revised.json_at("estimate.runs.0.seconds_each") == "40000"
+    expect revised.int_at("estimate.hours") == 1_778
+    expect review(cast.sam, path, 1, accept).status() == 200
+    expect lines_of(cast.pat.post("{path}/decision", fund_first)) == [("revised", 269)]
+  })
+}
+
+test "a count isn't suggested if it would cost more hours than the run" with scenarios {
+  with_server(() => {
+    (admin, ann) = (log_in("admin"), sign_up("ann"))
+    small = admin.post("/rounds", round_body("5000").replace("4096", "16")).text_at("id")
+    path = submit(ann, small, [better_than_perfect()])
+    expect not ann.get(path).json_at(first_run).contains("suggested_processors")
+  })
+}
+
+test "a run takes as long as the quickest of its own trials that isn't set aside" with scenarios {
+  with_server(() => {
+    cast = Cast()
+    path = cast.submit_ten(better_than_perfect().trials + [trial(100, 16, 38_000.0, 500)], 16)
+    shown = cast.ann.get(path)
+    expect_in_review(shown, 1_689)
+    expect shown.json_at("{first_run}.seconds_each") == "38000"
+
+    corrected = review(cast.sam, path, 1, set_aside([3]))
+    expect corrected.int_at("estimate.hours") == 1_778
+    expect corrected.json_at("estimate.runs.0.seconds_each") == "40000"
   })
 }
 
