@@ -76,6 +76,18 @@ spec fn run_hours(trials: [Trial], run: Run) -> Int {
   (work - min(work / 1_000_000, 1_800_000)).ceil_div(3_600_000)
 }
 
+// What the quickest trial of each of these very runs calls for. It doesn't go by any curve.
+pub spec fn measured_hours(trials: [Trial], runs: [Run]) -> Int {
+  opaque
+
+  runs.sum(run => measured_run_hours(trials, run))
+}
+
+spec fn measured_run_hours(trials: [Trial], run: Run) -> Int {
+  work = measured_work(trials, run) else return 1_000_000_000_001  // more than can be approved
+  (work - min(work / 1_000_000, 1_800_000)).ceil_div(3_600_000)
+}
+
 spec fn has_memory(needs: RunEstimate, trials: [Trial], run: Run) -> Bool {
   megabytes_each(trials, run) is some(needed) and needs.memory_mb_per_processor == max(needed, 1)
 }
@@ -92,6 +104,16 @@ fn has_sane_time(trials: [Trial], run: Run) -> Bool {
 
 fn run_work(trials: [Trial], run: Run) -> Int? {
   seconds = (try time_curve(trials)).total(run.size, run.processors) * F64(run.count)
+  (1000.0 * seconds).round().to_int(0, 4_000_000_000_000_000_000)
+}
+
+fn measured_seconds(trials: [Trial], run: Run) -> F64 {
+  own = trials.filter(it => it.size == run.size and it.processors == run.processors)
+  own.map(it => F64(it.seconds)).min() else 0.0
+}
+
+fn measured_work(trials: [Trial], run: Run) -> Int? {
+  seconds = measured_seconds(trials, run) * F64(run.processors) * F64(run.count)
   (1000.0 * seconds).round().to_int(0, 4_000_000_000_000_000_000)
 }
 
@@ -121,6 +143,12 @@ pub fn assess(trials: [Trial], runs: [Run]) -> Assessment {
 
   claim if result is :estimated(estimate) {
     every at, run in runs { has_memory(estimate.runs[at], trials, run) }
+  }
+
+  // Whatever the curve, each run gets the hours that it was timed to need.
+  claim if result is :estimated(estimate) {
+    estimate.hours >= measured_hours(trials, runs)
+      and every at, run in runs { estimate.runs[at].hours >= measured_run_hours(trials, run) }
   }
 
   claim if result is :needs_trials(gaps) { not gaps.is_empty() }

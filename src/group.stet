@@ -179,6 +179,16 @@ pub type Group {
     }
   }
 
+  // However it's priced, a new approval has the hours that its runs were timed to need.
+  claim every method {
+    if @stage.approval() is some(approval) and approval != (old @stage).approval() {
+      approval.estimated_hours >= estimate.measured_hours(@counted_trials(), @runs())
+        and if approval.leaner is some(setup) {
+          setup.hours >= estimate.measured_hours(@counted_trials(), setup.runs)
+        }
+    }
+  }
+
   // A group is only taken out of review for a trial that its applicant can add.
   claim every method {
     if old @stage is :in_review and @stage is :needs_trials { @plan.trials.size < 200 }
