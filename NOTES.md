@@ -29,6 +29,8 @@ None.
 18. A margin changes no estimate, no approval and no run.
 19. No run is newly approved, and no count is suggested, if one of its own trials used more memory
     than the machine has.
+20. No run is newly approved for fewer hours than the quickest of its own trials calls for, rounded
+    as any run's hours are.
 
 ## Other rules
 - A member has at most one duty, support or panel. The administrator sees no proposals without one.
@@ -37,11 +39,11 @@ None.
   revision.
 - Staff can reject a group that's waiting on its applicant only after the round has closed.
 - A verdict on an old `revision` of a group is refused. Agreeing names none, and takes the current offer.
-- A leaner setup gives no run more processors, and gives some run fewer. It never costs more hours,
-  but may cost the same.
+- A leaner setup gives no run more processors, and gives some run fewer. It never costs more hours
+  in all, but may cost the same, and one of its runs may cost more.
 - An offer or an approval stands, with its hours, even if a later release would estimate the group
   differently, or shows `trials_needed` in place of its estimate. Agreeing to an old offer isn't a
-  new approval, so it isn't held to rules 12, 13 and 19.
+  new approval, so it isn't held to rules 12, 13, 19 and 20.
 - A stored group in review that's no longer supported can't be approved (`out_of_reach`), but can be
   corrected, rejected, or sent back if it has room for a trial.
 - A group whose 200 trials don't support it can't take another. It can be withdrawn or rejected, or
@@ -63,7 +65,7 @@ None.
 - `does_not_fit` comes after every other refusal of a verdict.
 - The suggested processor count halves the plan's until the run is efficient and fits the machine.
   It stops at the fewest among the run's near trials, or before memory would run out, and is left out
-  if it then doesn't fit.
+  if it then doesn't fit, or costs more hours than the run. No earlier halving takes its place.
 - An estimate of over a trillion hours, or of a time or memory that's as absurd, goes back too.
 - An applicant may have 100 proposals in a round, each of 20 groups, each of 200 trials and 100
   runs. Names are one line of 200 characters, reasons one line of 2,000, and a science case 20,000.

@@ -109,7 +109,9 @@ hour, a millionth of the total is let off first, up to half an hour. Its waste i
 hours that it wouldn't need on the fewest processors that any trial used.
 
 A run's **own trials** are those with just its size and processors, less any that are set aside. Its
-memory is the curve's, or the most that any of them used, whichever is greater.
+memory is the curve's, or the most that any of them used, whichever is greater. Its wall time is the
+curve's, or that of the quickest of them, whichever is greater. That goes for every estimate, so
+fewer processors may cost more hours. The percentage of waste goes by the curve alone.
 
 A group is estimated only if its trials **support** each of its runs. A trial is **near** a run if its
 size is at least a quarter of the run's.
@@ -140,6 +142,9 @@ They can't accept a plan or offer a setup if one of its runs needs more processo
 machine has, or more memory per processor, as the estimate shows it. That gets 409 `does_not_fit`,
 which names the first such run. Such a plan still reaches them with its warnings, and they may offer
 a setup that fits.
+
+An offer that costs more hours in all than its plan gets 409 `not_leaner`. That comes after
+`out_of_reach`, and before `does_not_fit`.
 
 A group can have at most 200 trials. Once it has that many, staff can't ask for another, and get 409
 `too_many_trials`.

@@ -1,6 +1,6 @@
 // What an estimate suggests that staff should look at. It's only advice: the verdict is theirs.
 import json { Json }
-import ./estimate { Estimate, RunEstimate, covers_measured_memory, memory_for }
+import ./estimate { Estimate, RunEstimate, covers_measured_memory, hours_for, memory_for }
 import ./plan { Run, Trial }
 import ./reach
 import ./round { Machine }
@@ -54,7 +54,8 @@ pub fn run_warnings(run: Run, estimate: RunEstimate, machine: Machine) -> List<R
 
 // Halves the processors until the run is efficient and fits the machine. It stops at the fewest
 // among the run's near trials, or before each would need more memory than it has. Returns none if
-// it can't or needn't go down at all, or if it stops at more than the machine has.
+// it can't or needn't go down at all, or if it stops at more than the machine has, or at a count
+// that costs more hours than the run.
 pub fn leaner_processors(
   run: Run,
   trials: [Trial],
@@ -81,6 +82,12 @@ pub fn leaner_processors(
     covers_measured_memory(machine.memory_mb_per_processor, trials, leaner)
   }
 
+  claim if result is some(fewer) {
+    hours_for(estimate.time.curve, trials, run) is some(planned)
+      and hours_for(estimate.time.curve, trials, Run { ..run, processors: fewer }) is some(hours)
+      and hours <= planned
+  }
+
   fewest = reach.near_counts(trials, run).min() else panic("an estimated run has near trials")
   var processors = run.processors
   while processors > fewest {
@@ -93,5 +100,8 @@ pub fn leaner_processors(
     processors = fewer
   }
 
-  if processors < run.processors and processors <= machine.processors { processors } else { none }
+  if processors == run.processors or processors > machine.processors { return none }
+  planned = hours_for(estimate.time.curve, trials, run) else panic("an estimated run has hours")
+  hours = try hours_for(estimate.time.curve, trials, Run { ..run, processors })
+  if hours <= planned { processors } else { none }
 }

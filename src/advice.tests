@@ -89,13 +89,13 @@ test "staff are warned exactly when half the fewest timed processors would save 
 
 type Timing = Int where 1 <= it <= 100_000
 
-test "the widest trial isn't estimated under its own time without a warning" (
+test "the curve doesn't pass under the widest trial's time without a warning" (
   on_few: Timing,
   on_many: Timing,
 ) {
   trials = [trial(100, 16, F64(on_few)), trial(100, 64, F64(on_many))]
   found = estimate_of(trials, run(100, 64))
-  if found.runs[0].seconds < 0.999_999 * F64(on_many) {
+  if found.time.curve.at(100, 64) < 0.999_999 * F64(on_many) {
     expect fit_warnings(trials, found).has(:slower_on_more_processors)
   }
 }

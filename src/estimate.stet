@@ -69,6 +69,8 @@ pub spec fn needed_hours(trials: [Trial], runs: [Run]) -> Int {
 }
 
 spec fn run_hours(trials: [Trial], run: Run) -> Int {
+  opaque
+
   claim result >= 0
 
   rounded = run_work(trials, run) else return 0
@@ -84,6 +86,8 @@ pub spec fn measured_hours(trials: [Trial], runs: [Run]) -> Int {
 }
 
 spec fn measured_run_hours(trials: [Trial], run: Run) -> Int {
+  opaque
+
   work = measured_work(trials, run) else return 1_000_000_000_001  // more than can be approved
   (work - min(work / 1_000_000, 1_800_000)).ceil_div(3_600_000)
 }
@@ -104,16 +108,14 @@ fn has_sane_time(trials: [Trial], run: Run) -> Bool {
 
 fn run_work(trials: [Trial], run: Run) -> Int? {
   seconds = (try time_curve(trials)).total(run.size, run.processors) * F64(run.count)
-  (1000.0 * seconds).round().to_int(0, 4_000_000_000_000_000_000)
-}
-
-fn measured_seconds(trials: [Trial], run: Run) -> F64 {
-  own = trials.filter(it => it.size == run.size and it.processors == run.processors)
-  own.map(it => F64(it.seconds)).min() else 0.0
+  on_curve = try (1000.0 * seconds).round().to_int(0, 4_000_000_000_000_000_000)
+  max(on_curve, try measured_work(trials, run))
 }
 
 fn measured_work(trials: [Trial], run: Run) -> Int? {
-  seconds = measured_seconds(trials, run) * F64(run.processors) * F64(run.count)
+  own = trials.filter(it => it.size == run.size and it.processors == run.processors)
+  quickest = own.map(it => F64(it.seconds)).min() else return 0
+  seconds = quickest * F64(run.processors) * F64(run.count)
   (1000.0 * seconds).round().to_int(0, 4_000_000_000_000_000_000)
 }
 
@@ -169,6 +171,7 @@ pub fn assess(trials: [Trial], runs: [Run]) -> Assessment {
     invariant every i in 0..at { run_work(trials, runs[i]) is not none }
     invariant every i in 0..at { megabytes_each(trials, runs[i]) is not none }
     invariant every i in 0..at { estimates[i].hours == run_hours(trials, runs[i]) }
+    invariant every i in 0..at { estimates[i].hours >= measured_run_hours(trials, runs[i]) }
     invariant every i in 0..at { has_memory(estimates[i], trials, runs[i]) }
 
     prove run_hours(trials, run) <= needed_hours(trials, runs)
@@ -204,20 +207,50 @@ fn estimate_run(
   seconds = time.at(run.size, run.processors)
   if not (seconds <= max_seconds) { return none }
 
-  // Only the whole run is rounded, or its processors and its count would multiply the error.
-  all_seconds = time.total(run.size, run.processors) * F64(run.count)
   RunEstimate {
-    seconds,
-    hours: try processor_hours(try nearest_whole(1000.0 * all_seconds, max_work)),
+    seconds: max(seconds, quickest_seconds(trials, run) else seconds),
+    hours: try hours_for(time, trials, run),
     memory_mb_per_processor: try memory_for(memory, trials, run),
     waste: time.waste(baseline, run.processors),
   }
+}
+
+// The hours on the curve, or at the pace of the run's quickest own trial, whichever is greater.
+// Returns none if that's more than any round could have.
+pub fn hours_for(time: Curve, trials: [Trial], run: Run) -> Hours? {
+  claim if result is some(hours) { hours >= measured_run_hours(trials, run) }
+  claim if identical(time_curve(trials), some(time)) {
+    match result {
+      some(hours) => run_work(trials, run) is not none and hours == run_hours(trials, run)
+      none => run_work(trials, run) is none or run_hours(trials, run) > 1_000_000_000_000
+    }
+  }
+
+  var work = try work_of(time.total(run.size, run.processors), run.count)
+  if quickest_seconds(trials, run) is some(seconds) {
+    work = max(work, try work_of(seconds * F64(run.processors), run.count))
+  }
+
+  processor_hours(work)
+}
+
+// Only the whole run is rounded, or its processors and its count would multiply the error.
+fn work_of(processor_seconds_each: F64, count: Int) -> Work? {
+  try nearest_whole(1000.0 * (processor_seconds_each * F64(count)), max_work)
+}
+
+fn quickest_seconds(trials: [Trial], run: Run) -> F64? {
+  own_trials(trials, run).map(trial => F64(trial.seconds)).min()
 }
 
 // The curve's memory, or the most that any of the run's own trials used, whichever is greater.
 // Returns none if that's more than any machine could have.
 pub fn memory_for(memory: Curve, trials: [Trial], run: Run) -> Megabytes? {
   claim if result is some(megabytes) { covers_measured_memory(megabytes, trials, run) }
+  claim if result is some(megabytes) {
+    memory.at(run.size, run.processors).round().to_int(0, 1_000_000_000) is some(needed)
+      and needed <= megabytes
+  }
 
   on_curve = try nearest_whole(memory.at(run.size, run.processors), max_megabytes)
   measured = own_trials(trials, run).map(trial => Int(trial.memory_mb_per_processor))

@@ -51,18 +51,51 @@ test "a run that was itself timed gets the hours that were measured" (
   }
 }
 
+type Doublings = Int where 0 <= it <= 2
+type Figure = Int where 1 <= it <= 100_000
+data Timed { is_large: Bool, doublings: Doublings, seconds: Figure, memory: Figure }
+type Timings = List<Timed> where it.size <= 8
+
+// With so few sizes and counts, a run often has several trials of its own, and often has none.
+test "a run goes by the curve, unless its own trials took longer or used more" (drawn: Timings) {
+  trials = dft_trials() + drawn.map(it => {
+    trial(if it.is_large { 200 } else { 100 }, 16 << it.doublings, F64(it.seconds), it.memory)
+  })
+
+  (size, processors) = (each(100, 200), each(16, 32, 64))
+  :estimated(found) =
+    assess(trials, [run(size, processors, count: 10)]) else panic("the run is in reach")
+  (on_curve, needs) = (found.time.curve.at(size, processors), found.runs[0])
+  own = trials.filter(it => it.size == size and it.processors == processors)
+  if own.is_empty() or own.any(it => it.seconds <= on_curve) {
+    expect needs.seconds == on_curve
+  } else {
+    expect needs.seconds == own.sorted_by(it => it.seconds)[0].seconds
+  }
+
+  hours = needs.seconds * F64(processors) * 10.0 / 3_600.0
+  expect 0.999_998 * hours <= F64(needs.hours) < hours + 1.0
+
+  memories = [found.memory.curve.at(size, processors).round()]
+    + own.map(it => F64(it.memory_mb_per_processor))
+  expect memories.max() == F64(needs.memory_mb_per_processor)
+}
+
 type Reached = Int where 512 <= it <= 8_192
 
-test "fewer processors never cost more hours" (
+test "fewer processors cost more hours only where their own trial calls for that" (
   seconds: [units.Seconds; 2],
   processors: [Reached; 2],
   count: Count,
 ) {
   trials = [trial(5, 1_024, seconds[0]), trial(5, 4_096, seconds[1])]
   (fewer, more) = (min(processors[0], processors[1]), max(processors[0], processors[1]))
-  if assess(trials, [run(5, more, count)]) is :estimated(planned) {
-    expect assess(trials, [run(5, fewer, count)]) is :estimated(leaner)
-      and leaner.hours <= planned.hours
+  :estimated(planned) = assess(trials, [run(5, more, count)]) else return
+  timed = trials.first_where(it => it.processors == fewer).map(it => F64(it.seconds)) else 0.0
+  measured = (timed * F64(fewer) * F64(count) / 3_600.0).ceil()
+  match assess(trials, [run(5, fewer, count)]) {
+    :estimated(leaner) => expect F64(leaner.hours) <= max(F64(planned.hours), measured)
+    :needs_trials(_) => expect measured > 1e12
   }
 }
 

@@ -494,8 +494,8 @@ spec fn has_processors(runs: [Run], processors: [Processors]) -> Bool {
   runs.size == processors.size and every at, run in runs { run.processors == processors[at] }
 }
 
-// It only lowers processors, the trials give an estimate for both it and the plan, and it fits the
-// machine. The plan needn't.
+// It only lowers processors, the trials give an estimate for both it and the plan, it costs no more
+// hours, and it fits the machine. The plan needn't.
 spec fn is_fair(offer: Offer, planned: Plan, machine: Machine) -> Bool {
   opaque
 
@@ -508,7 +508,16 @@ spec fn is_fair(offer: Offer, planned: Plan, machine: Machine) -> Bool {
   is_leaner(runs, planned.runs)
     and estimate.can_estimate(planned.trials, planned.runs)
     and estimate.can_estimate(planned.trials, runs)
+    and estimate.needed_hours(planned.trials, runs)
+      <= estimate.needed_hours(planned.trials, planned.runs)
     and estimate.fits(planned.trials, runs, machine)
+}
+
+// What Group's claims ask of any hours that are newly approved.
+spec fn is_priced(hours: Int, trials: [Trial], runs: [Run]) -> Bool {
+  reach.supports(trials, runs)
+    and hours == estimate.needed_hours(trials, runs)
+    and hours >= estimate.measured_hours(trials, runs)
 }
 
 fn price_offer(planned: Plan, offer: Offer, machine: Machine) -> Approval {
@@ -518,6 +527,12 @@ fn price_offer(planned: Plan, offer: Offer, machine: Machine) -> Approval {
       and result.leaner is some(setup)
       and is_leaner(setup.runs, planned.runs)
       and estimate.fits(planned.trials, setup.runs, machine)
+  }
+
+  claim if succeeds {
+    is_priced(result.estimated_hours, planned.trials, planned.runs)
+      and result.leaner is some(setup)
+      and is_priced(setup.hours, planned.trials, setup.runs)
   }
 
   error.check(
@@ -540,19 +555,20 @@ fn price_offer(planned: Plan, offer: Offer, machine: Machine) -> Approval {
   prove is_fair(offer, planned, machine)
     == (estimate.can_estimate(planned.trials, planned.runs)
       and estimate.can_estimate(planned.trials, runs)
+      and estimate.needed_hours(planned.trials, runs)
+        <= estimate.needed_hours(planned.trials, planned.runs)
       and estimate.fits(planned.trials, runs, machine))
 
-  // Fewer processors never cost more hours, so this is a valid Approval.
+  // Fewer processors can cost more hours, where a run was timed on just that many.
   estimated_hours = estimate_for(planned.trials, planned.runs).hours
+  if estimate_for(planned.trials, runs).hours > estimated_hours { fail not_leaner }
   hours = hours_to_approve(planned.trials, runs, machine)
   Approval { estimated_hours, leaner: Setup { runs, hours, reason: offer.reason } }
 }
 
 fn hours_to_approve(trials: [Trial], runs: [Run], machine: Machine) -> Hours {
   claim succeeds == (estimate.can_estimate(trials, runs) and estimate.fits(trials, runs, machine))
-  claim if succeeds {
-    reach.supports(trials, runs) and result == estimate.needed_hours(trials, runs)
-  }
+  claim if succeeds { is_priced(result, trials, runs) }
 
   found = estimate_for(trials, runs)
   for at, run in runs {
@@ -567,9 +583,7 @@ fn hours_to_approve(trials: [Trial], runs: [Run], machine: Machine) -> Hours {
 
 fn estimate_for(trials: [Trial], runs: [Run]) -> Estimate {
   claim succeeds == estimate.can_estimate(trials, runs)
-  claim if succeeds {
-    reach.supports(trials, runs) and result.hours == estimate.needed_hours(trials, runs)
-  }
+  claim if succeeds { is_priced(result.hours, trials, runs) }
 
   :estimated(found) = estimate.assess(trials, runs)
     else fail error.conflict("that's too far from the trials to estimate", code: "out_of_reach")

@@ -244,6 +244,56 @@ test "a setup for a job that scales perfectly costs the same hours as the plan" 
     and approval.hours() == hours
 }
 
+// Size 100 scales better than any curve: ten take 1,778 hours on 16 processors, and 1,509 on
+// others.
+fn superlinear(runs: plan.Runs) -> Plan {
+  Plan { ..dft_plan(), trials: [trial(100, 16, 40_000.0), trial(100, 64, 7_200.0)], runs }
+}
+
+test "an offer that costs more is refused after one that's out of reach, even if it doesn't fit" {
+  var group = submitted(superlinear([run(100, 64, count: 10), run(100, 64)]))
+  refusals: List<(List<Processors>, Text)> = [
+    ([16, 7], "out_of_reach"),
+    ([16, 64], "not_leaner"),
+    ([32, 64], "does_not_fit"),
+  ]
+  for (processors, code) in refusals {
+    expect group.review(offer(processors), round_on(32, 4_000), signed("sam")) fails error.Error(e)
+      and e.client_code() == code
+  }
+}
+
+test "an offer is judged by its hours in all, so one of its runs may cost more" {
+  trials: plan.Trials = [
+    trial(100, 16, 36_000.0),
+    trial(100, 32, 3_600.0),
+    trial(100, 64, 36_000.0),
+  ]
+  runs: plan.Runs = [run(100, 17), run(100, 64)]
+  var group = submitted(Plan { ..dft_plan(), trials, runs })
+  expect group.review(offer([16, 64]), spring, signed("sam")) fails error.Error(e)
+    and e.client_code() == "not_leaner"
+  expect group.review(offer([16, 32]), spring, signed("sam")) succeeds
+}
+
+// Earlier releases went by the curve alone.
+test "a stored approval or offer keeps its hours, though its run's own trial calls for more" {
+  slows = plan_of([trial(100, 16, 10_000.0), trial(100, 64, 14_000.0)], run(100, 64, count: 10))
+  var accepted = Group { plan: slows, stage: :passed(Approval { estimated_hours: 2_104 }) }
+  accepted.fund(signed("pat"))
+  expect accepted.awarded_hours(0) == 2_104
+
+  setup = Setup { runs: [run(100, 16, count: 10)], hours: 1_509, reason: "It needs fewer." }
+  var offered = Group {
+    plan: superlinear([run(100, 64, count: 10)]),
+    stage: :setup_proposed(Approval { estimated_hours: 1_509, leaner: setup }),
+  }
+
+  offered.agree_to_setup(signed("ann"))
+  offered.fund(signed("pat"))
+  expect offered.awarded_hours(0) == 1_509
+}
+
 fn aside(trials: set_aside.TrialNumbers) -> Verdict {
   :set_aside(SetAside { trials, reason: "It's mistyped." })
 }
