@@ -106,6 +106,52 @@ fn reviewed(applicant: TestClient, support: TestClient, round: Str) -> Text {
   path
 }
 
+fn try_log_in(name: Str, password: Str) -> Reply {
+  anonymous().post("/login", json.object().put("name", name).put("password", password).finish())
+}
+
+fn change_password(member: TestClient, from: Str, to: Str) -> Reply {
+  member.post("/password", json.object().put("old_password", from).put("new_password", to).finish())
+}
+
+test "the administrator replaces a leaked password, and a restart doesn't bring it back"
+    with scenarios {
+  with_server(() => {
+    earlier = [log_in("admin"), log_in("admin")]
+    expect change_password(earlier[0], "a wrong guess", "a fresh secret").status() == 403
+    expect change_password(earlier[0], "admin password", "short").status() == 400
+    expect change_password(anonymous(), "admin password", "a fresh secret").status() == 401
+    for client in earlier { expect client.get("/staff").status() == 200 }
+
+    changed = change_password(earlier[0], "admin password", "a fresh secret")
+    expect changed.status() == 200
+    admin = as_user("admin").with_login(changed)
+    if each(false, true) {
+      scenarios.kill()
+      scenarios.start([])
+    }
+
+    for client in earlier { expect client.get("/rounds").status() == 401 }
+    expect try_log_in("admin", "admin password").status() == 401
+    expect try_log_in("admin", "a fresh secret").status() == 200
+    expect admin.post("/rounds", round_body("5000")).status() == 201
+  })
+}
+
+test "a new password keeps a member's proposals and duty, and signs nobody else out"
+    with scenarios {
+  with_server(() => {
+    cast = Cast()
+    path = submit(cast.ann, cast.round, [dft_plan()])
+    ann = as_user("ann").with_login(change_password(cast.ann, "ann password", "a fresh secret"))
+    expect ann.get("/proposals").int_at("items.size") == 1
+    for member in [ann, cast.sam, cast.pat] { expect member.get(path).status() == 200 }
+
+    sam = as_user("sam").with_login(change_password(cast.sam, "sam password", "another secret"))
+    expect review(sam, path, 1, accept).status() == 200
+  })
+}
+
 test "only the administrator opens a round, and its hours are whole" with scenarios {
   with_server(() => {
     admin = log_in("admin")
