@@ -106,6 +106,10 @@ fn reviewed(applicant: TestClient, support: TestClient, round: Str) -> Text {
   path
 }
 
+fn try_join(name: Str, password: Str) -> Reply {
+  anonymous().post("/join", json.object().put("name", name).put("password", password).finish())
+}
+
 fn try_log_in(name: Str, password: Str) -> Reply {
   anonymous().post("/login", json.object().put("name", name).put("password", password).finish())
 }
@@ -149,6 +153,131 @@ test "a new password keeps a member's proposals and duty, and signs nobody else 
 
     sam = as_user("sam").with_login(change_password(cast.sam, "sam password", "another secret"))
     expect review(sam, path, 1, accept).status() == 200
+  })
+}
+
+// Joining would refuse the last two.
+const passwords = ["ann password", "a fresh secret", "another secret", "short", "password"]
+
+type Choice = Int where 0 <= it < 5
+type AccountStep = log_in(Choice) | change(token: Choice, from: Choice, to: Choice) | restart
+
+type AccountSteps = List<AccountStep> where it.size <= 12
+
+test "only the latest password works, and only the tokens that were given since it was set" (
+  steps: AccountSteps,
+) with scenarios {
+  with_server(() => {
+    var tokens: List<TestClient> = [sign_up("ann")], first_live = 0, current = 0
+    for step in steps {
+      match step {
+        :log_in(tried) => {
+          reply = try_log_in("ann", passwords[tried])
+          expect reply.status() == if tried == current { 200 } else { 401 }
+          if tried == current { tokens.push(as_user("ann").with_login(reply)) }
+        }
+        :change(token, from, to) => {
+          at = token % tokens.size
+          reply = change_password(tokens[at], passwords[from], passwords[to])
+          expect reply.status()
+            == status_of_change(at >= first_live, from == current, to < 3 and to != current)
+          if reply.status() == 200 {
+            current = to
+            first_live = tokens.size
+            tokens.push(as_user("ann").with_login(reply))
+          }
+        }
+        :restart => {
+          scenarios.power_loss()
+          scenarios.start([])
+        }
+      }
+
+      for at, client in tokens {
+        expect client.get("/proposals").status() == if at >= first_live { 200 } else { 401 }
+      }
+
+      scenarios.wait(1m)  // or the library would slow a run of wrong guesses down
+    }
+  })
+}
+
+table status_of_change(has_live_token: Bool, knows_password: Bool, is_good_and_new: Bool) -> Int {
+  false | _     | _     => 401
+  true  | false | _     => 403
+  true  | true  | false => 400
+  true  | true  | true  => 200
+}
+
+test "a new password is refused exactly if joining would refuse it" with scenarios {
+  (name, password) = each(
+    ("ann", "7 chars"),
+    ("ann", "8 chars."),
+    ("ann", "ILoveYou"),
+    ("ann", "has a \u{0} in it"),
+    ("rosalind.f", "rosalind.f"),
+    ("rosalind.f", " Rosalind.F "),
+    ("rosalind.f", "rosalind.f\u{a0}"),
+    ("rosalind.f", "rosalind.f."),
+    ("rosalind.f", "ｒosalind.f"),
+    ("rosalind.f", "roſalind.f"),
+    ("rosa lind", "rosa  lind"),
+    ("Émilie.du.C", "e\u{301}milie.du.c"),
+    ("straßmann", "strassmann"),
+    ("İrfan.Acar", "irfan.acar"),
+    ("irfan.acar", "I\u{307}rfan.acar"),
+    ("irfan.acar", "ırfan.acar"),
+    ("δημόκριτος", "ΔΗΜΌΚΡΙΤΟΣ"),
+    ("kim.lee.x@example.org", "KIM.lee.x@example.org"),
+    ("kim.lee.x@example.org", "kim.lee.x"),
+  )
+
+  var is_refused = false
+  with_server(() => is_refused = try_join(name, password).status() == 400)
+  with_server(() => {
+    member = as_user(name).with_login(try_join(name, "a fresh secret"))
+    expect change_password(member, "a fresh secret", password).status()
+      == if is_refused { 400 } else { 200 }
+  })
+}
+
+test "a password isn't replaced by itself, however its accents are typed" with scenarios {
+  with_server(() => {
+    ann = as_user("ann").with_login(try_join("ann", "café au lait"))
+    expect change_password(ann, "café au lait", "cafe\u{301} au lait").status() == 400
+    expect change_password(ann, "café au lait", "Café au lait").status() == 200
+    expect try_log_in("ann", "café au lait").status() == 401
+  })
+}
+
+test "of two changes of a password that race, only one is saved" with scenarios {
+  with_server(() => {
+    clients = [sign_up("ann"), log_in("ann")]
+    replies = simulate(only: [], () => tasks.map_index(2, i => {
+      change_password(clients[i], passwords[0], passwords[i + 1])
+    }))
+
+    expect replies.count(reply => reply.status() == 200) == 1
+    for i, reply in replies {
+      expect try_log_in("ann", passwords[i + 1]).status()
+        == if reply.status() == 200 { 200 } else { 401 }
+    }
+  })
+}
+
+test "a thief who logs in while the password is being changed gets no token that lasts"
+    with scenarios {
+  with_server(() => {
+    ann = sign_up("ann")
+    replies = simulate(only: [], () => tasks.map_index(2, i => {
+      if i == 0 { return change_password(ann, passwords[0], passwords[1]) }
+      try_log_in("ann", passwords[0])
+    }))
+
+    expect replies[0].status() == 200
+    if replies[1].status() == 200 {
+      expect as_user("thief").with_login(replies[1]).get("/proposals").status() == 401
+    }
   })
 }
 
