@@ -1,7 +1,8 @@
 # Notes
 
 ## Open questions
-None.
+- Should a member be able to "change" their password to the same one? It gets 400 for now, since
+  otherwise the old password would still work after a change, against rule 21.
 
 ## Rules that must always hold
 1. An estimate too far beyond the measured sizes always goes back for another trial.
@@ -31,6 +32,7 @@ None.
     than the machine has.
 20. No run is newly approved for fewer hours than the quickest of its own trials calls for, rounded
     as any run's hours are.
+21. Only someone who knows a password can change it, and then neither it nor an earlier token works.
 
 ## Other rules
 - A member has at most one duty, support or panel. The administrator sees no proposals without one.

@@ -21,6 +21,9 @@ The two `ADMIN_` settings create the administrator, who opens rounds and appoint
 join as an applicant, under any name that's free. Nothing checks a name, even if it's an email
 address, so ask someone which account is theirs before you appoint them.
 
+`ADMIN_PASSWORD` only sets the first password, and a new value is ignored. Any member, including the
+administrator, changes theirs with `POST /password`. **A forgotten password can't be reset.**
+
 **Serve only a trusted network.** Joining is open and there's no quota in bytes, so anyone who can
 reach the service can fill its memory and disk with drafts, which only they can delete. Revisions
 are unlimited too, and each stays in its group's history, so an applicant can grow a proposal that's
@@ -74,6 +77,7 @@ The letter ends:
 | Anyone | `POST /join`, `POST /login` | `name`, `password`. Returns a bearer `token` |
 | | `GET /healthz` | |
 | Any member | `POST /logout` | |
+| | `POST /password` | `old_password`, `new_password`. Returns a new `token`, and ends all their earlier ones |
 | | `GET /rounds`, `GET /rounds/:id` | Hours available, awarded and remaining |
 | Administrator | `POST /rounds` | `name`, `available_hours`, `machine` |
 | | `PUT /rounds/:id/hours` | `available_hours` |
@@ -96,6 +100,10 @@ The letter ends:
 Groups are numbered from 1. A list returns `items` and `next`, and takes `limit` and `from`, which is
 the last page's `next`. A refusal is `{"error": code, "message": …}`. A write that's repeated with the
 same `idempotency-key` header is done once.
+
+A wrong `old_password` gets 403, and repeated guesses wait or get 429. A `new_password` gets 400 if
+it's the old one, or if joining would refuse it, as when it's short, well known or the member's name.
+A refusal keeps the password and every token.
 
 ## How estimates are made
 

@@ -1,4 +1,8 @@
-// Signing up, and logging in and out.
+// Signing up, logging in and out, and changing a password.
+import error
+import json { Json }
+import unicode
+import server/account { Password }
 import server/http { Anyone, NoLimit, Request, Response, SignedIn }
 import server/members
 import server/saved_state { Tx }
@@ -13,6 +17,7 @@ pub fn add_routes(edit router: http.Router<Text>) {
   router.with(members.slow, group => {
     group.write("POST /join", join)
     group.write("POST /login", log_in)
+    group.write("POST /password", change_password)
   })
 }
 
@@ -27,6 +32,45 @@ fn log_in(_: Anyone<NoLimit>, request: Request) -> Response {
 
 fn log_out(caller: SignedIn<Text>, request: Request) -> Response {
   members.log_out(request, caller, database)
+}
+
+data PasswordChange is Json { old_password: Password, new_password: Password }
+
+// server/members ends all of the caller's sessions, and adds a new `token` to the reply.
+fn change_password(
+  caller: SignedIn<Text>,
+  request: Request,
+  body: http.Later<json.Doc>,
+  change: PasswordChange,
+) -> Response {
+  sent = body.read()  // since a Password can't be compared
+  name = database.members().get(caller.id)?.name else panic("whoever is signed in is a member")
+  if is_already_known(sent.at("new_password").text(), name, sent.at("old_password").text()) {
+    members.confirm_password(request, caller, change.old_password, database)
+    fail error.bad_request(
+      "the new password can't be your name, or the old one",
+      code: "bad_password",
+    )
+  }
+
+  members.new_password(
+    request,
+    caller,
+    change.old_password,
+    change.new_password,
+    database,
+    (_, member) => member.to_response(),
+  )
+}
+
+// `members.new_password` would take either, though joining refuses the name.
+fn is_already_known(password: Str, name: Str, old_password: Str) -> Bool {
+  as_name(password) == as_name(name) or unicode.nfc(password) == unicode.nfc(old_password)
+}
+
+// Joining ignores case more widely than `unicode.name_key` does, and takes "İ" and "ı" for "i".
+fn as_name(text: Str) -> Text {
+  unicode.lower_simple(unicode.upper(unicode.nfc(unicode.trim(text))))
 }
 
 // The name of the member who's making this change.

@@ -1822,7 +1822,11 @@ test "staff can reject a group that waits on its applicant only once the round h
 
 // Creates one applicant for the generated tests below, which find each route by themselves.
 fn set_up_customer(name: Str) -> Customer {
-  (owner, spare, admin) = (sign_up(name), log_in(name), log_in("admin"))
+  // The password is changed back, so that the first change can be replayed.
+  (usual, other) = ("{name} password", "a fresh secret")
+  changed = as_user(name).with_login(change_password(sign_up(name), usual, other))
+  owner = as_user(name).with_login(change_password(changed, other, usual))
+  (spare, admin) = (log_in(name), log_in("admin"))
   support = appoint(admin, "{name}-support", "support")
   panel = appoint(admin, "{name}-panel", "panel")
   round = open_round(admin, 5000)
