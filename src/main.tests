@@ -1312,6 +1312,28 @@ test "a run takes as long as the quickest of its own trials that isn't set aside
   })
 }
 
+test "a body is refused where it wouldn't be read, unless it's an empty object" with scenarios {
+  with_server(() => {
+    (cast, admin) = (Cast(), log_in("admin"))
+    path = write_draft(cast.ann, cast.round, [ten_runs(3_000)])
+    drafted = cast.ann.get(path)
+    corrected = draft([usual_plan(3_000, [run(100, 64, count: 20)])])
+    expect cast.ann.post("{path}/submit", json.encode(corrected)).status() == 400
+    expect cast.ann.get(path).body == drafted.body
+    expect cast.ann.post("{path}/submit", `{}`).text_at("status") == "technical_review"
+
+    expect review(cast.sam, path, 1, propose_32).status() == 200
+    offered = cast.ann.get(path)
+    expect cast.ann.post("{path}/groups/1/agree", `{"revision": 77}`).status() == 400
+    expect cast.ann.post("{path}/groups/1/withdraw", `{"reason": "Not needed."}`).status() == 400
+    expect cast.ann.get(path).body == offered.body
+    expect cast.ann.post("{path}/groups/1/agree", "").text_at("stage") == "passed"
+
+    expect admin.post("/rounds/{cast.round}/close", `{"at": "2027-06-01"}`).status() == 400
+    expect admin.get("/rounds/{cast.round}").json_at("is_open") == "true"
+  })
+}
+
 test "the panel can decline twenty groups with the longest reasons" with scenarios {
   with_server(() => {
     (admin, ann) = (log_in("admin"), sign_up("ann"))
