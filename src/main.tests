@@ -3,7 +3,7 @@ import json
 import tasks
 import server/access_test { Customer }
 import server/request_search
-import server/scenarios { Reply, TestClient, anonymous, as_user }
+import server/scenarios { BodyType, Reply, TestClient, anonymous, as_user }
 import server/two_worlds
 import ./plan { Plan, Run, Trial }
 import ./proposal { Choices, Declined, Draft, Plans }
@@ -1331,6 +1331,55 @@ test "a body is refused where it wouldn't be read, unless it's an empty object" 
 
     expect admin.post("/rounds/{cast.round}/close", `{"at": "2027-06-01"}`).status() == 400
     expect admin.get("/rounds/{cast.round}").json_at("is_open") == "true"
+  })
+}
+
+// This finds the routes by itself, so it covers any that's added. A logout is never refused.
+test "no route that writes ignores what it's sent" with scenarios {
+  with_server(() => {
+    (cast, admin) = (Cast(), log_in("admin"))
+    offered = submit(cast.ann, cast.round, [dft_plan()])
+    expect review(cast.sam, offered, 1, propose_32).status() == 200
+
+    (empty, empty_type) =
+      each(("", BodyType.json), (`{}`, :json), (" \{\n} ", :json), (`{}`, :form))
+    var take_no_body = List<Text>()
+    for (method, pattern) in scenarios.served_routes().sorted() {
+      if method is "GET" | "HEAD" or pattern == "/logout" { continue }
+      is_applicants = pattern.contains("proposals")
+      proposal = if pattern.contains("groups") {
+        offered
+      } else {
+        write_draft(cast.ann, cast.round, [dft_plan()])
+      }
+
+      path = pattern
+        .replace("/proposals/:id", proposal)
+        .replace(":id", open_round(admin, 5_000))
+        .replace(":number", "1")
+        .replace(":name", "pat")
+      client = if is_applicants { cast.ann } else { admin }
+
+      rows = scenarios.stored_rows()
+      for body in [`{"stray":1}`, `{"stray":null}`, "[]", "null", `""`, `{`, `{}{}`, " "] {
+        expect client.call(method, path, body).status() == 400
+      }
+
+      expect scenarios.stored_rows() == rows
+      if client.call(method, path, empty, empty_type).status() < 300 {
+        take_no_body.push("{method} {pattern}")
+        expect client.call(method, path, "stray=1", :form).status() == 400
+      }
+    }
+
+    expect take_no_body == [
+      "DELETE /proposals/:id",
+      "DELETE /staff/:name",
+      "POST /proposals/:id/groups/:number/agree",
+      "POST /proposals/:id/groups/:number/withdraw",
+      "POST /proposals/:id/submit",
+      "POST /rounds/:id/close",
+    ]
   })
 }
 
