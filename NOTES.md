@@ -71,4 +71,5 @@
 - An estimate of over a trillion hours, or of a time or memory that's as absurd, goes back too.
 - An applicant may have 100 proposals in a round, each of 20 groups, each of 200 trials and 100
   runs. Names are one line of 200 characters, reasons one line of 2,000, and a science case 20,000.
+- A route that takes no body answers one of over 64 KiB with 413. `logout` ignores its body.
 - Accounts aren't deleted, since awards name them.

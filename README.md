@@ -101,6 +101,9 @@ Groups are numbered from 1. A list returns `items` and `next`, and takes `limit`
 the last page's `next`. A refusal is `{"error": code, "message": …}`. A write that's repeated with the
 same `idempotency-key` header is done once.
 
+`submit`, `agree`, `withdraw`, `close` and both `DELETE` routes take no body. They allow an empty JSON
+object, and refuse any other body with 400, changing nothing.
+
 A wrong `old_password` gets 403, and repeated guesses wait or get 429. A `new_password` gets 400 if
 it's the old one, or if joining would refuse it, as when it's short, well known or the member's name.
 A refusal keeps the password and every token.

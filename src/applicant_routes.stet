@@ -7,6 +7,7 @@ import server/verbs { Verbs }
 import ./access
 import ./accounts
 import ./group { Group, Reason, Signature }
+import ./no_body { NoBody }
 import ./pages { Page }
 import ./plan { Trial }
 import ./proposal { Draft, GroupNumber, Proposal }
@@ -78,7 +79,7 @@ fn redraft(caller: SignedIn<Text>, request: Request, id: Str, draft: Draft) -> R
   })
 }
 
-fn delete(caller: SignedIn<Text>, request: Request, id: Str) -> Response {
+fn delete(caller: SignedIn<Text>, request: Request, id: Str, _: NoBody) -> Response {
   database.write(request, caller, (state, tx) => {
     access.proposal_for(state, tx, id, :applicant).check_draft()
     state.proposals.remove(id)
@@ -86,7 +87,7 @@ fn delete(caller: SignedIn<Text>, request: Request, id: Str) -> Response {
   })
 }
 
-fn submit(caller: SignedIn<Text>, request: Request, id: Str) -> Response {
+fn submit(caller: SignedIn<Text>, request: Request, id: Str, _: NoBody) -> Response {
   database.write(request, caller, (state, tx) => {
     proposal = access.change_proposal(
       edit state,
@@ -128,6 +129,7 @@ fn agree_to_setup(
   request: Request,
   id: Str,
   number: GroupNumber,
+  _: NoBody,
 ) -> Response {
   change_group(caller, request, id, number, (group, signed) => group.agree_to_setup(signed))
 }
@@ -148,7 +150,13 @@ fn decline_setup(
   )
 }
 
-fn withdraw(caller: SignedIn<Text>, request: Request, id: Str, number: GroupNumber) -> Response {
+fn withdraw(
+  caller: SignedIn<Text>,
+  request: Request,
+  id: Str,
+  number: GroupNumber,
+  _: NoBody,
+) -> Response {
   change_group(caller, request, id, number, (group, signed) => group.withdraw(signed))
 }
 

@@ -3,6 +3,7 @@ import error
 import json { Json }
 import server/http { Created, Reply, Request, Response, SignedIn, Staff }
 import server/verbs { Verbs }
+import ./no_body { NoBody }
 import ./pages { Page }
 import ./round { Machine, Round }
 import ./state { database }
@@ -72,7 +73,7 @@ fn set_hours(admin: Staff<Text>, request: Request, id: Str, new: NewHours) -> Re
   })
 }
 
-fn close(admin: Staff<Text>, request: Request, id: Str) -> Response {
+fn close(admin: Staff<Text>, request: Request, id: Str, _: NoBody) -> Response {
   database.write(request, admin, (state, _) => {
     var round = error.found(state.rounds.get(id))
     round.is_open = false

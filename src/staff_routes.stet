@@ -7,6 +7,7 @@ import server/members { Member }
 import server/saved_state { Tx }
 import server/verbs { Verbs }
 import ./access
+import ./no_body { NoBody }
 import ./pages { Page }
 import ./proposal { Status }
 import ./state { database, Duty }
@@ -40,7 +41,7 @@ fn appoint(admin: Staff<Text>, request: Request, name: Str, new: Appointment) ->
   })
 }
 
-fn dismiss(admin: Staff<Text>, request: Request, name: Str) -> Response {
+fn dismiss(admin: Staff<Text>, request: Request, name: Str, _: NoBody) -> Response {
   database.write(request, admin, (state, tx) => {
     member = member_named(tx, name)
     state.duties.remove(member.id)
