@@ -1312,6 +1312,41 @@ test "a run takes as long as the quickest of its own trials that isn't set aside
   })
 }
 
+test "waste of exactly 30% is efficient, and a little more isn't" with scenarios {
+  with_server(() => {
+    cast = Cast()
+    trials: plan.Trials = [trial(100, 32, 5_040.0, 500), trial(100, 64, 3_600.0, 500)]
+    at_limit = cast.ann.get(cast.submit_ten(trials, 64))
+    expect_in_review(at_limit, 640)
+    expect at_limit.json_at("{first_run}.warnings") == "[]"
+    expect at_limit.json_at("groups.0.estimate.warnings") == "[]"
+    expect not at_limit.contains("suggested_processors")
+    wider = cast.ann.get(cast.submit_ten(trials, 128))
+    expect wider.int_at("{first_run}.suggested_processors") == 64
+
+    over = cast.ann.get(cast.submit_ten([trial(100, 32, 5_039.0, 500), trials[1]], 64))
+    expect over.json_at("{first_run}.warnings") == `["wasteful"]`
+    expect over.int_at("{first_run}.suggested_processors") == 32
+  })
+}
+
+test "a miss of exactly 20% gets no warning, and a little more does" with scenarios {
+  with_server(() => {
+    cast = Cast()
+    at_limit = cast.ann.get(
+      cast.submit_ten([trial(100, 16, 2_880.0, 500), trial(100, 32, 1_000.0, 720)], 32)
+    )
+    expect_in_review(at_limit, 107)
+    expect at_limit.int_at("{first_run}.memory_mb_per_processor") == 720
+    expect at_limit.json_at("groups.0.estimate.warnings") == "[]"
+
+    over = cast.ann.get(
+      cast.submit_ten([trial(100, 16, 2_881.0, 500), trial(100, 32, 1_000.0, 721)], 32)
+    )
+    expect over.json_at("groups.0.estimate.warnings") == `["poor_time_fit","poor_memory_fit"]`
+  })
+}
+
 test "a body is refused where it wouldn't be read, unless it's an empty object" with scenarios {
   with_server(() => {
     (cast, admin) = (Cast(), log_in("admin"))
