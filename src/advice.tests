@@ -99,3 +99,69 @@ test "the curve doesn't pass under the widest trial's time without a warning" (
     expect fit_warnings(trials, found).has(:slower_on_more_processors)
   }
 }
+
+type Pairs = Int where 0 <= it <= 99
+type ScatterPercent = Int where 101 <= it <= 300
+
+// Doubling the processors wastes just this share of the hours. Each pair of repeats leaves the best
+// curve where it was, but makes it harder to find exactly.
+fn wasting(
+  share: F64,
+  fewest: Fewest,
+  seconds: Timing,
+  pairs: Pairs,
+  scatter: ScatterPercent,
+) -> List<Trial> {
+  (on_fewest, factor) = (2.0 * (1.0 - share) * F64(seconds), F64(scatter) / 100.0)
+  var trials: List<Trial> = [trial(100, fewest, on_fewest), trial(100, 2 * fewest, F64(seconds))]
+  for _ in 0..pairs {
+    trials.extend([trial(100, fewest, on_fewest * factor), trial(100, fewest, on_fewest / factor)])
+  }
+
+  trials
+}
+
+test "whatever the trials, 30% waste is efficient and 30.01% isn't" (
+  fewest: Fewest,
+  seconds: Timing,
+  pairs: Pairs,
+  scatter: ScatterPercent,
+  is_over: Bool,
+) {
+  trials = wasting(if is_over { 0.300_1 } else { 0.3 }, fewest, seconds, pairs, scatter)
+  (planned, roomy) = (run(100, 2 * fewest), machine(4096, 4000))
+  found = estimate_of(trials, planned)
+  expect run_warnings(planned, found.runs[0], roomy).has(:wasteful) == is_over
+  expect (leaner_processors(planned, trials, found, roomy) is not none) == is_over
+}
+
+type Half = Int where 1 <= it <= 1_000
+
+test "whatever the trials, a saving of 30% on half the processors gets no warning and 30.01% does" (
+  half: Half,
+  seconds: Timing,
+  pairs: Pairs,
+  scatter: ScatterPercent,
+  is_over: Bool,
+) {
+  // Doubling the processors adds twice the hours that halving them saves.
+  added = if is_over { 0.600_2 } else { 0.6 }
+  trials = wasting(added / (1.0 + added), 2 * half, seconds, pairs, scatter)
+  expect warnings_on_fit(trials, run(100, 2 * half)).has(:try_fewer_processors) == is_over
+}
+
+// The curves can't rise, so they're level at 1.2 or 1.2001 times the lower trial.
+test "whatever the trials, a miss of 20% gets no warning and 20.01% does" (
+  fewest: Fewest,
+  scale: Timing,
+  is_over: Bool,
+) {
+  low = 10_000 * (1 + scale / 2)
+  high = if is_over { (low * 12_001 * 12_001).ceil_div(100_000_000) } else { low / 100 * 144 }
+  trials = [
+    trial(100, fewest, F64(low) / 1_000.0, low),
+    trial(100, 2 * fewest, F64(high) / 1_000.0, high),
+  ]
+  given = warnings_on_fit(trials, run(100, fewest))
+  expect given.has(:poor_time_fit) == is_over and given.has(:poor_memory_fit) == is_over
+}
