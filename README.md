@@ -147,6 +147,9 @@ An estimate's `warnings` are about the fit. They come in this order, and block n
 A run's own `warnings` are `wasteful`, for over 30% waste, `more_processors_than_machine` and
 `more_memory_than_machine`.
 
+A figure that's exactly at its limit gets no warning, and 30% waste counts as efficient. A thousandth
+of a percentage point is allowed for the fit's own error.
+
 ## What staff can't do
 
 They can't accept a plan or offer a setup if one of its runs needs more processors than the round's

@@ -9,6 +9,11 @@ import ./units { Processors }
 const tolerable_waste = 0.3
 const tolerable_miss = 0.2
 
+// A share that's read from a curve can be off by a few millionths, if its trials are scattered.
+const fit_error = 0.000_01
+
+fn is_over(share: F64, limit: F64) -> Bool { share > limit + fit_error }
+
 pub type FitWarning =
   | poor_time_fit
   | poor_memory_fit
@@ -22,8 +27,8 @@ pub RunWarning is Json
 
 pub fn fit_warnings(trials: [Trial], estimate: Estimate) -> List<FitWarning> {
   FitWarning.all.filter(warning => match warning {
-    :poor_time_fit => estimate.time.worst_miss > tolerable_miss
-    :poor_memory_fit => estimate.memory.worst_miss > tolerable_miss
+    :poor_time_fit => is_over(estimate.time.worst_miss, tolerable_miss)
+    :poor_memory_fit => is_over(estimate.memory.worst_miss, tolerable_miss)
     :faster_when_larger => estimate.time.curve.exponent < -0.001  // and not just by rounding
     :try_fewer_processors => hides_waste(estimate)
     :slower_on_more_processors => slows_down(trials)
@@ -34,7 +39,7 @@ pub fn fit_warnings(trials: [Trial], estimate: Estimate) -> List<FitWarning> {
 fn hides_waste(estimate: Estimate) -> Bool {
   if estimate.baseline < 2 { return false }
   saving = estimate.time.curve.waste(estimate.baseline / 2, estimate.baseline)
-  saving > tolerable_waste + 0.000_000_1  // and not just by the fit's error
+  is_over(saving, tolerable_waste)
 }
 
 // The curve can't rise as processors are added, so this goes by the trials themselves.
@@ -46,7 +51,7 @@ fn slows_down(trials: [Trial]) -> Bool {
 
 pub fn run_warnings(run: Run, estimate: RunEstimate, machine: Machine) -> List<RunWarning> {
   RunWarning.all.filter(warning => match warning {
-    :wasteful => estimate.waste > tolerable_waste
+    :wasteful => is_over(estimate.waste, tolerable_waste)
     :more_processors_than_machine => run.processors > machine.processors
     :more_memory_than_machine => estimate.memory_mb_per_processor > machine.memory_mb_per_processor
   })
@@ -92,7 +97,7 @@ pub fn leaner_processors(
   var processors = run.processors
   while processors > fewest {
     waste = estimate.time.curve.waste(estimate.baseline, processors)
-    if waste <= tolerable_waste and processors <= machine.processors { break }
+    if not is_over(waste, tolerable_waste) and processors <= machine.processors { break }
 
     fewer = max(processors / 2, fewest)
     memory = memory_for(estimate.memory.curve, trials, Run { ..run, processors: fewer }) else break

@@ -84,6 +84,9 @@ test "staff are warned exactly when half the fewest timed processors would save 
 
   (cost, cost_on_half) = (serial * fewest + divisible, serial * (fewest / 2) + divisible)
   given = warnings_on_fit(trials, run(100, 2 * fewest))
+
+  // A saving that's over by under 0.002 of a percentage point may be put down to the fit's error.
+  if fewest >= 2 and 0 < 5_000 * (7 * cost - 10 * cost_on_half) < cost { return }
   expect given.has(:try_fewer_processors) == (fewest >= 2 and 10 * cost_on_half < 7 * cost)
 }
 
