@@ -135,6 +135,11 @@ size is at least a quarter of the run's.
 Otherwise `trials_needed` names the run, and what to time. The curves and the waste use every trial
 that isn't set aside.
 
+Estimates have two limits.
+- A run with no trial of its own goes by the curve alone, which a tiny trial or a much larger molecule
+  can mislead.
+- Each copy of a trial counts in the curves.
+
 An estimate's `warnings` are about the fit. They come in this order, and block nothing.
 
 | Warning | When |
@@ -142,7 +147,7 @@ An estimate's `warnings` are about the fit. They come in this order, and block n
 | `poor_time_fit`, `poor_memory_fit` | The curve misses a trial by over 20% |
 | `faster_when_larger` | By the time curve, larger molecules run faster |
 | `try_fewer_processors` | The fewest processors that any trial used is at least 2, and by the time curve, half as many (rounded down) would save over 30% of the hours on that count. A run's waste doesn't show this |
-| `slower_on_more_processors` | A trial took longer than one of the same size on fewer processors. The curve can't show that, so **the hours may be too few** |
+| `slower_on_more_processors` | A trial took longer than one of the same size on fewer processors. The curve can't show that, so **the hours may be too few** for a run with no trial of its own |
 
 A run's own `warnings` are `wasteful`, for over 30% waste, `more_processors_than_machine` and
 `more_memory_than_machine`.
@@ -162,6 +167,8 @@ An offer that costs more hours in all than its plan gets 409 `not_leaner`. That 
 
 A group can have at most 200 trials. Once it has that many, staff can't ask for another, and get 409
 `too_many_trials`.
+
+Staff can't take back an acceptance or a rejection.
 
 ## Correcting a group
 
@@ -210,9 +217,8 @@ The proofs take the library's store and sign-in on trust.
 
 ### Proved of each step
 Two gaps apply to all of these rules.
-- **The curves are only tested.** The proofs use whatever curve the fit gives, good or bad. An estimate
-  can be under the time or the memory that a trial of the very same run measured, with no warning. So
-  a run that "fits the machine" may still run out of memory (REVIEWS.md has examples).
+- **The curves are only tested.** The proofs use whatever curve the fit gives, good or bad. So a run
+  with no trial of its own may need more hours or memory than it's estimated to.
 - **The routes are only tested.** Each step is proved, but not that its route takes it on the right
   group, with what the caller sent and the proposal's own round.
 
@@ -221,24 +227,28 @@ Here a group's trials are those that aren't set aside, and its runs are as last 
 **Estimates**
 - A group can be estimated exactly when its trials support its runs, and its hours, times and memory
   aren't absurd (NOTES.md).
-- A run's hours are its processor time on the curve, rounded up as described above. A group's hours
-  are the sum of its runs'.
+- A run's hours are its processor time on the curve or in its quickest own trial, whichever is
+  greater, rounded up as described above. A group's hours are the sum of its runs'.
+- A run's memory is the curve's or the most that its own trials used, whichever is greater.
 - When a group is submitted, corrected, gets more trials or has a setup declined, it goes to the staff
   if it can be estimated, and back for trials if it can't.
 - A suggested processor count is under the run's own, is supported by the trials, and fits the machine.
+  It costs no more hours than the run, and none of its own trials used more memory than the machine has.
 
 **Technical review**
 - Staff can't approve runs that the trials don't support, or that don't fit the round's machine. An
   offer of a leaner setup counts as approved when it's made, and isn't judged again when it's agreed to.
 - The approved hours are the estimate from that group's trials, with or without a leaner setup.
+- No run is newly approved if one of its own trials used more memory than the machine has.
+- A new approval has at least the hours that its runs' quickest own trials call for.
 - A leaner setup keeps every run's name, size and count, on the processors that staff offered. No run
   gets more processors, and at least one gets fewer.
 - Each verdict moves the group to the stage that it should. While a group is in review, staff can:
   - always reject it
   - accept it exactly when it can be estimated and fits the machine
   - ask for trials exactly when it has under 200, counting any that are set aside
-  - offer a setup exactly when that's leaner and fits the machine, and both it and the plan can be
-    estimated
+  - offer a setup exactly when that's leaner, costs no more hours in all and fits the machine, and both
+    it and the plan can be estimated
 
 **Corrections**
 - A revision gives the runs just the figures that were sent. Each is a different submitted run, with
@@ -303,15 +313,17 @@ awarded total, and so the size of each award as it's made.
 ### Checked at run time
 - A round's awarded hours are never over what it has available. That's checked whenever it's changed
   or read from disk.
-- A leaner setup costs no more hours than its plan. That no offer fails this check is only tested.
 
 ### Only tested
 - The curve fits, and so the estimated times, memory and waste. They're tested against known scaling
   laws and a grid search, and not against real chemistry programs.
+- That the wall time which a run shows is no less than its quickest own trial's.
 - The warnings, whether a count is suggested and which, the wording of `trials_needed`, and which
   refusal a verdict or a revision gets.
 - That the estimate which a group shows goes by its revised runs and the trials that count.
 - That people who may use a route are let in, and that agreeing and withdrawing take effect.
+- That only someone who knows a password can change it, and that it and earlier tokens then stop working.
+- That a route which takes no body refuses one.
 - That a submitted proposal's title and science case can't be rewritten.
 - A group's `history`, and the refusal of a verdict on an old `revision`.
 - The routes from submission to letter, against a plain model.
