@@ -598,10 +598,12 @@ pub fn Group.agree_to_setup(edit self, signature: Signature) {
 
 pub fn Group.decline_setup(edit self, reason: Note, signature: Signature) {
   claim if old @stage is :setup_proposed(_) {
-    succeeds and @stage == stage_for(@current_plan()) and @stage is :in_review | :needs_trials
+    succeeds and was_sent_on(self) and @stage is :in_review | :needs_trials
   } else {
     fails
   }
+
+  claim identical(@plan, old @plan)
 
   if @stage is not :setup_proposed(_) { fail wrong_stage(@stage) }
   @record(:setup_declined, signature, reason)
