@@ -104,9 +104,9 @@ same `idempotency-key` header is done once.
 `submit`, `agree`, `withdraw`, `close` and both `DELETE` routes take no body. They allow an empty JSON
 object, and refuse any other body with 400, changing nothing.
 
-A wrong `old_password` gets 403, and repeated guesses wait or get 429. A `new_password` gets 400 if
-it's the old one, or if joining would refuse it, as when it's short, well known or the member's name.
-A refusal keeps the password and every token.
+A wrong `old_password` gets 403, and repeated guesses wait or get 429. After that, a `new_password` gets
+400 if it's the old one, or if joining would refuse it, as when it's short, well known or the
+member's name. A refusal keeps the password and every token.
 
 ## How estimates are made
 
@@ -239,7 +239,7 @@ Here a group's trials are those that aren't set aside, and its runs are as last 
 - Staff can't approve runs that the trials don't support, or that don't fit the round's machine. An
   offer of a leaner setup counts as approved when it's made, and isn't judged again when it's agreed to.
 - The approved hours are the estimate from that group's trials, with or without a leaner setup.
-- No run is newly approved if one of its own trials used more memory than the machine has.
+- Staff can't approve a run if one of its own trials used more memory than the machine has.
 - A new approval has at least the hours that its runs' quickest own trials call for.
 - A leaner setup keeps every run's name, size and count, on the processors that staff offered. No run
   gets more processors, and at least one gets fewer.

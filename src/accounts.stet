@@ -43,10 +43,12 @@ fn change_password(
   body: http.Later<json.Doc>,
   change: PasswordChange,
 ) -> Response {
+  // A wrong password gets its 403 whatever the new one is.
+  members.confirm_password(request, caller, change.old_password, database)
+
   sent = body.read()  // since a Password can't be compared
   name = database.members().get(caller.id)?.name else panic("whoever is signed in is a member")
   if is_already_known(sent.at("new_password").text(), name, sent.at("old_password").text()) {
-    members.confirm_password(request, caller, change.old_password, database)
     fail error.bad_request(
       "the new password can't be your name, or the old one",
       code: "bad_password",

@@ -123,6 +123,7 @@ test "the administrator replaces a leaked password, and a restart doesn't bring 
   with_server(() => {
     earlier = [log_in("admin"), log_in("admin")]
     expect change_password(earlier[0], "a wrong guess", "a fresh secret").status() == 403
+    expect change_password(earlier[0], "a wrong guess", "short").status() == 403
     expect change_password(earlier[0], "admin password", "short").status() == 400
     expect change_password(anonymous(), "admin password", "a fresh secret").status() == 401
     for client in earlier { expect client.get("/staff").status() == 200 }
