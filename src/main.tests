@@ -1973,3 +1973,129 @@ test "no sequence of requests breaks a rule" (seed: request_search.Seed) with sc
   set_time_limit(5m)
   request_search.run(with_server, seed, set_up_customer)
 }
+
+test "someone who is moved from support to the panel has one duty, and may fund what they reviewed"
+    with scenarios {
+  with_server(() => {
+    (admin, ann) = (log_in("admin"), sign_up("ann"))
+    (sam, round) = (appoint(admin, "sam", "support"), open_round(admin, 5000))
+    planned = plan_of(copy usual_trials()[..2], run(100, 64, count: 10))
+    (first, second) = (submit(ann, round, [planned]), submit(ann, round, [planned]))
+    expect review(sam, first, 1, accept).status() == 200
+
+    expect admin.put("/staff/sam", `{"duty":"panel"}`).status() == 200
+    expect admin.get("/staff").json_at("items") == `[{"name":"sam","duty":"panel"}]`
+    refused = review(sam, second, 1, accept)
+    expect refused.status() == 403 and refused.text_at("error") == "wrong_duty"
+    expect sam.post("{first}/decision", fund_first).int_at("awarded_hours") == 1_280
+
+    list = "/rounds/{round}/proposals"
+    expect listed_paths(sam.get("{list}?status=decided")) == [first]
+    expect listed_paths(sam.get("{list}?status=technical_review")) == [second]
+    expect listed_paths(sam.get("{list}?status=awaiting_panel")) == []
+  })
+}
+
+// The path of each proposal on a page of a list.
+fn listed_paths(page: Reply) -> List<Text> {
+  List.filled_by(page.int_at("items.size"), at => "/proposals/{page.text_at("items.{at}.id")}")
+}
+
+test "a group that no machine could run goes back, until it's revised" with scenarios {
+  with_server(() => {
+    cast = Cast()
+    path = submit(cast.ann, cast.round, [usual_plan(3_000, [run(400, 128, count: 1_000_000_000)])])
+    shown = cast.ann.get(path)
+    expect shown.text_at("groups.0.stage") == "needs_trials"
+    expect not shown.json_at("groups.0").contains("estimate")
+    expect json.decode<List<Text>>(shown.json_at("groups.0.trials_needed"))
+      == ["These trials predict more time or memory than any machine has. Check them and the runs."]
+
+    expect revise(cast.ann, path, [kept(1, 400, 128, count: 10)]).status() == 200
+    expect_in_review(cast.ann.get(path), 122_880)
+  })
+}
+
+test "a run with no count is done once, and its letter speaks of one hour and one processor"
+    with scenarios {
+  with_server(() => {
+    cast = Cast()
+    water = Run { name: "Water", size: 5, processors: 1 }
+    planned = Plan {
+      ..plan_of([trial(5, 1, 2.0, 500), trial(5, 2, 1.0, 500)], water),
+      requested_hours: 1,
+    }
+
+    body = json.encode(draft([planned])).replace(`,"count":1`, "")
+    expect not body.contains("count")
+    path = "/proposals/{cast.ann.post("/rounds/{cast.round}/proposals", body).text_at("id")}"
+    expect cast.ann.post("{path}/submit", "").status() == 200
+    expect review(cast.sam, path, 1, accept).status() == 200
+    expect cast.pat.post("{path}/decision", fund_first).status() == 200
+
+    letter = cast.ann.get("{path}/letter.txt")
+    expect letter.body.contains("You requested 1 processor hour, and are awarded 1.\n")
+    expect letter.body.contains("1 x \"Water\", size 5, on 1 processor\n")
+  })
+}
+
+test "each copy of a trial counts in the curves, with no warning" with scenarios {
+  with_server(() => {
+    cast = Cast()
+    for (copies, hours) in [(1, 14_703), (20, 15_872)] {
+      trials = List.filled(copies, trial(100, 16, 36_000.0, 500)) + [trial(100, 64, 7_600.0, 500)]
+      shown =
+        cast.ann.get(submit(cast.ann, cast.round, [plan_of(trials, run(100, 64, count: 100))]))
+      expect_in_review(shown, hours)
+      expect shown.json_at("groups.0.estimate.warnings") == "[]"
+    }
+  })
+}
+
+test "an applicant's proposals come newest first, 50 to a page unless they ask for 1 to 200"
+    with scenarios {
+  with_server(() => {
+    cast = Cast()
+    paths = List.filled_by(51, _ => write_draft(cast.ann, cast.round, [dft_plan()]))
+    first = cast.ann.get("/proposals")
+    expect listed_paths(first) == paths[1..].reversed()
+    last = cast.ann.get("/proposals?from={first.text_at("next")}")
+    expect listed_paths(last) == [paths[0]] and last.json_at("next") == "null"
+
+    for (limit, status) in [(0, 400), (1, 200), (200, 200), (201, 400)] {
+      expect cast.ann.get("/proposals?limit={limit}").status() == status
+    }
+  })
+}
+
+test "a body of over 64 KiB is too large, even for a route that takes none" with scenarios {
+  with_server(() => {
+    cast = Cast()
+    path = write_draft(cast.ann, cast.round, [dft_plan()])
+    body = json.object().put("stray", "x".repeat(69_988)).finish()
+    expect body.size == 70_000
+    refused = cast.ann.post("{path}/submit", body)
+    expect refused.status() == 413 and refused.text_at("error") == "too_large"
+    expect cast.ann.get(path).text_at("status") == "draft"
+  })
+}
+
+test "a logout ignores its body, and ends only its own token" with scenarios {
+  with_server(() => {
+    (leaving, staying) = (sign_up("ann"), log_in("ann"))
+    expect leaving.post("/logout", `{"stray": 1}`).status() == 204
+    expect leaving.get("/proposals").status() == 401 and staying.get("/proposals").status() == 200
+  })
+}
+
+test "a new ADMIN_NAME adds a second administrator, unless a member has that name" with scenarios {
+  with_server(() => {
+    (admin, ann) = (log_in("admin"), sign_up("ann"))
+    scenarios.start(["ADMIN_NAME=deputy"])
+    deputy = as_user("deputy").with_login(try_log_in("deputy", "admin password"))
+    for client in [admin, deputy] { expect client.get("/staff").status() == 200 }
+
+    scenarios.start(["ADMIN_NAME=ann"])
+    for client in [ann, log_in("ann")] { expect client.get("/staff").status() == 403 }
+  })
+}
