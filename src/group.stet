@@ -158,7 +158,7 @@ pub type Group {
     }
   }
 
-  // A new approval's hours are the estimate from those of the group's own trials that count.
+  // A new approval's hours are the estimate from the group's trials, less any that are set aside.
   claim every method {
     if @stage.approval() is some(approval) and approval != (old @stage).approval() {
       approval.estimated_hours == estimate.needed_hours(@counted_trials(), @runs())
@@ -363,11 +363,12 @@ fn Group.send_on(edit self, now: Moment) {
 }
 
 // This goes up with every step, so that a verdict can say which version of the group it's about.
-pub fn Group.revision(self) -> Int { @history.size }
+// Requests and replies call it `revision`. In the code, a revision is only ever a change of runs.
+pub fn Group.version(self) -> Int { @history.size }
 
-pub fn Group.check_revision(self, seen: Int) {
-  if seen != @revision() {
-    fail error.conflict("the group is now at revision {@revision()}", code: "stale_revision")
+pub fn Group.check_version(self, seen: Int) {
+  if seen != @version() {
+    fail error.conflict("the group is now at revision {@version()}", code: "stale_revision")
   }
 }
 

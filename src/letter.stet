@@ -326,9 +326,5 @@ pub fn Letter.as_text(self) -> Text {
 }
 
 fn amount(figure: Str, words: Str) -> Text { "{figure.pad_start(14)}  {words}" }
-fn hours(count: Int) -> Text { counted(count, "processor hour") }
-fn processors(count: Int) -> Text { counted(count, "processor") }
-
-fn counted(count: Int, noun: Str) -> Text {
-  "{count.with_commas()} {noun}{if count == 1 { "" } else { "s" }}"
-}
+fn hours(count: Int) -> Text { count.with_noun("processor hour") }
+fn processors(count: Int) -> Text { count.with_noun("processor") }

@@ -14,7 +14,7 @@ pub fn add_routes(edit router: http.Router<Text>) {
   router.write("POST /proposals/:id/groups/:number/review", review)
 }
 
-// `revision` is the group's, as the reviewer last saw it.
+// `revision` is the group's `version`, as the reviewer last saw it.
 data Review is Json { revision: Int, verdict: format.Flat<Verdict> }
 
 fn review(
@@ -28,7 +28,7 @@ fn review(
     round = state.round_of(access.proposal_for(state, tx, id, :staff(:support)))
     proposal = access.change_proposal(edit state, tx, id, :staff(:support), it => {
       it.change_group(number, group => {
-        group.check_revision(given.revision)
+        group.check_version(given.revision)
         group.review(given.verdict.value, round, accounts.signature(tx))
       })
     })

@@ -55,7 +55,7 @@ pub fn of_proposal(state: State, id: Str, proposal: Proposal) -> ProposalView {
 pub data GroupView is Json {
   number: Int,
   stage: Text,
-  revision: Int,
+  revision: Int,  // its `version`, which every step raises
   plan: format.Flat<Plan>,
   submitted_runs: List<Run>,
   set_aside: List<SetAsideView>,
@@ -81,7 +81,7 @@ pub fn of_group(state: State, proposal: Proposal, at: Size) -> GroupView {
   var view = GroupView {
     number: at + 1,
     stage: group.stage.label(),
-    revision: group.revision(),
+    revision: group.version(),
     plan: format.Flat(Plan { ..plan, trials: group.plan.trials }),
     submitted_runs: group.plan.runs,
     set_aside: set_aside_trials(group),
