@@ -1,6 +1,7 @@
 // What an estimate suggests that staff should look at. It's only advice: the verdict is theirs.
 import json { Json }
-import ./estimate { Estimate, RunEstimate, covers_measured_memory, hours_for, memory_for }
+import ./estimate { Estimate, RunEstimate, hours_for, memory_for }
+import ./estimate_spec
 import ./plan { Run, Trial }
 import ./reach
 import ./round { Machine }
@@ -84,7 +85,7 @@ pub fn leaner_processors(
 
   claim if result is some(fewer) {
     leaner = Run { ..run, processors: fewer }
-    covers_measured_memory(machine.memory_mb_per_processor, trials, leaner)
+    estimate_spec.covers_measured_memory(machine.memory_mb_per_processor, trials, leaner)
   }
 
   claim if result is some(fewer) {

@@ -1,8 +1,12 @@
-// Estimates the hours, memory and wasted capacity of a group's planned runs from its trials.
+// Estimates the hours, memory and wasted capacity of a group's planned runs from its trials. All
+// of this code runs, and its claims hold it to the definitions in estimate_spec.stet.
 import ./curve { Curve, Point }
+import ./estimate_spec {
+  can_estimate, covers_measured_memory, has_sane_time, is_needed_memory, measured_hours,
+  measured_run_hours, megabytes_each, needed_hours, run_hours, run_work, time_curve,
+}
 import ./plan { Run, Trial }
 import ./reach { Gap }
-import ./round { Machine }
 import ./units { Hours, Megabytes, Processors, max_megabytes }
 
 pub type Assessment = estimated(Estimate) | needs_trials(List<Gap>)
@@ -29,109 +33,6 @@ const milliseconds_per_hour = 3_600_000
 const max_work = 4_000_000_000_000_000_000
 type Work = Int where 1 <= it <= max_work
 
-// The only reasons not to estimate runs are that the trials don't support them, or that they'd need
-// more than any round or machine could have.
-pub spec fn can_estimate(trials: [Trial], runs: [Run]) -> Bool {
-  opaque
-
-  reach.supports(trials, runs)
-    and runs.all(run => has_sane_time(trials, run))
-    and runs.all(run => run_work(trials, run) is not none)
-    and runs.all(run => megabytes_each(trials, run) is not none)
-    and needed_hours(trials, runs) <= 1_000_000_000_000
-}
-
-// The machine has the processors for each run, and the memory that's estimated for each of those.
-pub spec fn fits(trials: [Trial], runs: [Run], machine: Machine) -> Bool {
-  opaque
-
-  every run in runs {
-    run.processors <= machine.processors
-      and megabytes_each(trials, run) is some(needed)
-      and needed <= machine.memory_mb_per_processor
-  }
-}
-
-// No trial of this very run used more memory than that. It doesn't go by any curve or estimate.
-pub spec fn covers_measured_memory(megabytes: Int, trials: [Trial], run: Run) -> Bool {
-  opaque
-
-  every trial in trials {
-    if trial.size == run.size and trial.processors == run.processors {
-      trial.memory_mb_per_processor <= megabytes
-    }
-  }
-}
-
-// The hours as README.md defines them. `assess` is proved to give these.
-pub spec fn needed_hours(trials: [Trial], runs: [Run]) -> Int {
-  runs.sum(run => run_hours(trials, run))
-}
-
-spec fn run_hours(trials: [Trial], run: Run) -> Int {
-  opaque
-
-  claim result >= 0
-
-  rounded = run_work(trials, run) else return 0
-  work = max(rounded, 1)
-  (work - min(work / 1_000_000, 1_800_000)).ceil_div(3_600_000)
-}
-
-// What the quickest trial of each of these very runs calls for. It doesn't go by any curve.
-pub spec fn measured_hours(trials: [Trial], runs: [Run]) -> Int {
-  opaque
-
-  runs.sum(run => measured_run_hours(trials, run))
-}
-
-spec fn measured_run_hours(trials: [Trial], run: Run) -> Int {
-  opaque
-
-  work = measured_work(trials, run) else return 1_000_000_000_001  // more than can be approved
-  (work - min(work / 1_000_000, 1_800_000)).ceil_div(3_600_000)
-}
-
-spec fn has_memory(needs: RunEstimate, trials: [Trial], run: Run) -> Bool {
-  megabytes_each(trials, run) is some(needed) and needs.memory_mb_per_processor == max(needed, 1)
-}
-
-// These are only for claims, and are where the proofs stop: `curve.fit` is only tested.
-fn time_curve(trials: [Trial]) -> Curve? {
-  if trials.is_empty() { return none }
-  curve.fit(trials.map(it => Point { size: it.size, processors: it.processors, value: it.seconds }))
-}
-
-fn has_sane_time(trials: [Trial], run: Run) -> Bool {
-  time_curve(trials) is some(time) and time.at(run.size, run.processors) <= 1_000_000_000_000.0
-}
-
-fn run_work(trials: [Trial], run: Run) -> Int? {
-  seconds = (try time_curve(trials)).total(run.size, run.processors) * F64(run.count)
-  on_curve = try (1000.0 * seconds).round().to_int(0, 4_000_000_000_000_000_000)
-  max(on_curve, try measured_work(trials, run))
-}
-
-fn measured_work(trials: [Trial], run: Run) -> Int? {
-  own = trials.filter(it => it.size == run.size and it.processors == run.processors)
-  quickest = own.map(it => F64(it.seconds)).min() else return 0
-  seconds = quickest * F64(run.processors) * F64(run.count)
-  (1000.0 * seconds).round().to_int(0, 4_000_000_000_000_000_000)
-}
-
-fn megabytes_each(trials: [Trial], run: Run) -> Int? {
-  if trials.is_empty() { return none }
-  points = trials.map(it => Point {
-    size: it.size,
-    processors: it.processors,
-    value: F64(it.memory_mb_per_processor),
-  })
-
-  on_curve = try curve.fit(points).at(run.size, run.processors).round().to_int(0, 1_000_000_000)
-  own = trials.filter(it => it.size == run.size and it.processors == run.processors)
-  max(on_curve, own.map(it => Int(it.memory_mb_per_processor)).max() else return on_curve)
-}
-
 pub fn assess(trials: [Trial], runs: [Run]) -> Assessment {
   require runs.size > 0
   claim (result is :estimated(_)) == can_estimate(trials, runs)
@@ -144,7 +45,9 @@ pub fn assess(trials: [Trial], runs: [Run]) -> Assessment {
   }
 
   claim if result is :estimated(estimate) {
-    every at, run in runs { has_memory(estimate.runs[at], trials, run) }
+    every at, run in runs {
+      is_needed_memory(estimate.runs[at].memory_mb_per_processor, trials, run)
+    }
   }
 
   // Whatever the curve, each run gets the hours that it was timed to need.
@@ -171,8 +74,12 @@ pub fn assess(trials: [Trial], runs: [Run]) -> Assessment {
     invariant every i in 0..at { run_work(trials, runs[i]) is not none }
     invariant every i in 0..at { megabytes_each(trials, runs[i]) is not none }
     invariant every i in 0..at { estimates[i].hours == run_hours(trials, runs[i]) }
+
     invariant every i in 0..at { estimates[i].hours >= measured_run_hours(trials, runs[i]) }
-    invariant every i in 0..at { has_memory(estimates[i], trials, runs[i]) }
+
+    invariant every i in 0..at {
+      is_needed_memory(estimates[i].memory_mb_per_processor, trials, runs[i])
+    }
 
     prove run_hours(trials, run) <= needed_hours(trials, runs)
     estimates.push(
@@ -247,6 +154,7 @@ fn quickest_seconds(trials: [Trial], run: Run) -> F64? {
 // Returns none if that's more than any machine could have.
 pub fn memory_for(memory: Curve, trials: [Trial], run: Run) -> Megabytes? {
   claim if result is some(megabytes) { covers_measured_memory(megabytes, trials, run) }
+
   claim if result is some(megabytes) {
     memory.at(run.size, run.processors).round().to_int(0, 1_000_000_000) is some(needed)
       and needed <= megabytes

@@ -4,6 +4,7 @@ import error
 import json { Json }
 import server/store
 import ./estimate { Estimate }
+import ./estimate_spec
 import ./plan { Plan, Run, Runs, Trial, Trials }
 import ./reach
 import ./revision { Revised, Revision }
@@ -161,9 +162,9 @@ pub type Group {
   // A new approval's hours are the estimate from the group's trials, less any that are set aside.
   claim every method {
     if @stage.approval() is some(approval) and approval != (old @stage).approval() {
-      approval.estimated_hours == estimate.needed_hours(@counted_trials(), @runs())
+      approval.estimated_hours == estimate_spec.needed_hours(@counted_trials(), @runs())
         and if approval.leaner is some(setup) {
-          setup.hours == estimate.needed_hours(@counted_trials(), setup.runs)
+          setup.hours == estimate_spec.needed_hours(@counted_trials(), setup.runs)
         }
     }
   }
@@ -173,8 +174,8 @@ pub type Group {
     if @stage.approval() is some(approval) and approval != (old @stage).approval() {
       match approval.submitted_hours {
         some(hours) => reach.supports(@counted_trials(), @plan.runs)
-          and hours == estimate.needed_hours(@counted_trials(), @plan.runs)
-        none => @revised is none or not estimate.can_estimate(@counted_trials(), @plan.runs)
+          and hours == estimate_spec.needed_hours(@counted_trials(), @plan.runs)
+        none => @revised is none or not estimate_spec.can_estimate(@counted_trials(), @plan.runs)
       }
     }
   }
@@ -182,9 +183,9 @@ pub type Group {
   // However it's priced, a new approval has the hours that its runs were timed to need.
   claim every method {
     if @stage.approval() is some(approval) and approval != (old @stage).approval() {
-      approval.estimated_hours >= estimate.measured_hours(@counted_trials(), @runs())
+      approval.estimated_hours >= estimate_spec.measured_hours(@counted_trials(), @runs())
         and if approval.leaner is some(setup) {
-          setup.hours >= estimate.measured_hours(@counted_trials(), setup.runs)
+          setup.hours >= estimate_spec.measured_hours(@counted_trials(), setup.runs)
         }
     }
   }
@@ -320,7 +321,7 @@ spec fn may_revise(group: Group, wanted: Revision) -> Bool {
   is_unchanged = runs == group.runs()
     and if group.revised is some(revised) { revised.numbers == numbers }
   not is_unchanged
-    and (group.plan.trials.size < 200 or estimate.can_estimate(group.counted_trials(), runs))
+    and (group.plan.trials.size < 200 or estimate_spec.can_estimate(group.counted_trials(), runs))
 }
 
 fn Group.check_room_for(self, more_trials: Size) {
@@ -331,14 +332,14 @@ fn Group.check_room_for(self, more_trials: Size) {
 
 // A correction mustn't leave a group waiting for a trial that its applicant can't add.
 fn Group.check_can_go_on(self, trials: [Trial], runs: Runs) {
-  claim succeeds == (@plan.trials.size < 200 or estimate.can_estimate(trials, runs))
+  claim succeeds == (@plan.trials.size < 200 or estimate_spec.can_estimate(trials, runs))
 
   if estimate.assess(trials, runs) is :needs_trials(_) { @check_room_for(1) }
 }
 
 // A group goes to the staff if its runs can be estimated, and otherwise back for another trial.
 pub spec fn stage_for(planned: Plan) -> Stage {
-  if estimate.can_estimate(planned.trials, planned.runs) { :in_review } else { :needs_trials }
+  if estimate_spec.can_estimate(planned.trials, planned.runs) { :in_review } else { :needs_trials }
 }
 
 // This is opaque to keep the trials' floats out of the proofs of the store's rules.
@@ -403,7 +404,7 @@ pub fn Group.review(edit self, verdict: Verdict, round: Round, signature: Signat
     :accept => succeeds
       == (old @stage is :in_review
         and stage_for(@current_plan()) is :in_review
-        and estimate.fits(@counted_trials(), @runs(), round.machine))
+        and estimate_spec.fits(@counted_trials(), @runs(), round.machine))
     :request_trials(_) => succeeds == (old @stage is :in_review and @plan.trials.size < 200)
     :propose_setup(offer) =>
       succeeds == (old @stage is :in_review and is_fair(offer, @current_plan(), round.machine))
@@ -466,14 +467,14 @@ spec fn may_set_aside(group: Group, given: SetAside) -> Bool {
   left = set_aside.remaining(group.plan.trials, group.set_aside + [given])
   group.stage is :needs_trials | :in_review
     and set_aside.are_valid(given.trials, group.plan.trials.size, group.set_aside)
-    and (group.plan.trials.size < 200 or estimate.can_estimate(left, group.runs()))
+    and (group.plan.trials.size < 200 or estimate_spec.can_estimate(left, group.runs()))
 }
 
 spec fn approves_only_what_fits(stage: Stage, planned: Plan, machine: Machine) -> Bool {
   opaque
 
   approval = stage.approval() else return true
-  estimate.fits(planned.trials, approval.runs(planned.runs), machine)
+  estimate_spec.fits(planned.trials, approval.runs(planned.runs), machine)
 }
 
 spec fn approves_no_known_overflow(stage: Stage, planned: Plan, machine: Machine) -> Bool {
@@ -481,7 +482,7 @@ spec fn approves_no_known_overflow(stage: Stage, planned: Plan, machine: Machine
 
   approval = stage.approval() else return true
   every run in approval.runs(planned.runs) {
-    estimate.covers_measured_memory(machine.memory_mb_per_processor, planned.trials, run)
+    estimate_spec.covers_measured_memory(machine.memory_mb_per_processor, planned.trials, run)
   }
 }
 
@@ -507,18 +508,18 @@ spec fn is_fair(offer: Offer, planned: Plan, machine: Machine) -> Bool {
   })
 
   is_leaner(runs, planned.runs)
-    and estimate.can_estimate(planned.trials, planned.runs)
-    and estimate.can_estimate(planned.trials, runs)
-    and estimate.needed_hours(planned.trials, runs)
-      <= estimate.needed_hours(planned.trials, planned.runs)
-    and estimate.fits(planned.trials, runs, machine)
+    and estimate_spec.can_estimate(planned.trials, planned.runs)
+    and estimate_spec.can_estimate(planned.trials, runs)
+    and estimate_spec.needed_hours(planned.trials, runs)
+      <= estimate_spec.needed_hours(planned.trials, planned.runs)
+    and estimate_spec.fits(planned.trials, runs, machine)
 }
 
 // What Group's claims ask of any hours that are newly approved.
 spec fn is_priced(hours: Int, trials: [Trial], runs: [Run]) -> Bool {
   reach.supports(trials, runs)
-    and hours == estimate.needed_hours(trials, runs)
-    and hours >= estimate.measured_hours(trials, runs)
+    and hours == estimate_spec.needed_hours(trials, runs)
+    and hours >= estimate_spec.measured_hours(trials, runs)
 }
 
 fn price_offer(planned: Plan, offer: Offer, machine: Machine) -> Approval {
@@ -527,7 +528,7 @@ fn price_offer(planned: Plan, offer: Offer, machine: Machine) -> Approval {
     is_offered(result, offer)
       and result.leaner is some(setup)
       and is_leaner(setup.runs, planned.runs)
-      and estimate.fits(planned.trials, setup.runs, machine)
+      and estimate_spec.fits(planned.trials, setup.runs, machine)
   }
 
   claim if succeeds {
@@ -554,11 +555,11 @@ fn price_offer(planned: Plan, offer: Offer, machine: Machine) -> Approval {
 
   prove is_leaner(runs, planned.runs)
   prove is_fair(offer, planned, machine)
-    == (estimate.can_estimate(planned.trials, planned.runs)
-      and estimate.can_estimate(planned.trials, runs)
-      and estimate.needed_hours(planned.trials, runs)
-        <= estimate.needed_hours(planned.trials, planned.runs)
-      and estimate.fits(planned.trials, runs, machine))
+    == (estimate_spec.can_estimate(planned.trials, planned.runs)
+      and estimate_spec.can_estimate(planned.trials, runs)
+      and estimate_spec.needed_hours(planned.trials, runs)
+        <= estimate_spec.needed_hours(planned.trials, planned.runs)
+      and estimate_spec.fits(planned.trials, runs, machine))
 
   // Fewer processors can cost more hours, where a run was timed on just that many.
   estimated_hours = estimate_for(planned.trials, planned.runs).hours
@@ -568,7 +569,8 @@ fn price_offer(planned: Plan, offer: Offer, machine: Machine) -> Approval {
 }
 
 fn hours_to_approve(trials: [Trial], runs: [Run], machine: Machine) -> Hours {
-  claim succeeds == (estimate.can_estimate(trials, runs) and estimate.fits(trials, runs, machine))
+  claim succeeds
+    == (estimate_spec.can_estimate(trials, runs) and estimate_spec.fits(trials, runs, machine))
   claim if succeeds { is_priced(result, trials, runs) }
 
   found = estimate_for(trials, runs)
@@ -583,7 +585,7 @@ fn hours_to_approve(trials: [Trial], runs: [Run], machine: Machine) -> Hours {
 }
 
 fn estimate_for(trials: [Trial], runs: [Run]) -> Estimate {
-  claim succeeds == estimate.can_estimate(trials, runs)
+  claim succeeds == estimate_spec.can_estimate(trials, runs)
   claim if succeeds { is_priced(result.hours, trials, runs) }
 
   :estimated(found) = estimate.assess(trials, runs)
