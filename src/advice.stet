@@ -1,6 +1,6 @@
 // What an estimate suggests that staff should look at. It's only advice: the verdict is theirs.
 import json { Json }
-import ./estimate { Estimate, RunEstimate, hours_for, memory_for }
+import ./estimate { Estimate, RunEstimate, estimate_hours, estimate_memory }
 import ./estimate_spec
 import ./plan { Run, Trial }
 import ./reach
@@ -89,8 +89,9 @@ pub fn leaner_processors(
   }
 
   claim if result is some(fewer) {
-    hours_for(estimate.time.curve, trials, run) is some(planned)
-      and hours_for(estimate.time.curve, trials, Run { ..run, processors: fewer }) is some(hours)
+    estimate_hours(estimate.time.curve, trials, run) is some(planned)
+      and estimate_hours(estimate.time.curve, trials, Run { ..run, processors: fewer })
+        is some(hours)
       and hours <= planned
   }
 
@@ -101,13 +102,15 @@ pub fn leaner_processors(
     if not is_over(waste, tolerable_waste) and processors <= machine.processors { break }
 
     fewer = max(processors / 2, fewest)
-    memory = memory_for(estimate.memory.curve, trials, Run { ..run, processors: fewer }) else break
+    memory =
+      estimate_memory(estimate.memory.curve, trials, Run { ..run, processors: fewer }) else break
     if memory > machine.memory_mb_per_processor { break }
     processors = fewer
   }
 
   if processors == run.processors or processors > machine.processors { return none }
-  planned = hours_for(estimate.time.curve, trials, run) else panic("an estimated run has hours")
-  hours = try hours_for(estimate.time.curve, trials, Run { ..run, processors })
+  planned =
+    estimate_hours(estimate.time.curve, trials, run) else panic("an estimated run has hours")
+  hours = try estimate_hours(estimate.time.curve, trials, Run { ..run, processors })
   if hours <= planned { processors } else { none }
 }

@@ -23,11 +23,11 @@ test "a run's hours are rounded up once, and not for each calculation" {
 }
 
 test "the curve's error adds no hour, but more than a millionth does" {
-  expect processor_hours(3_600_003) == 1 and processor_hours(3_600_004) == 2
+  expect to_whole_hours(3_600_003) == 1 and to_whole_hours(3_600_004) == 2
 
   million_hours = 1_000_000 * 3_600_000
-  expect processor_hours(million_hours + 1_800_000) == 1_000_000
-  expect processor_hours(million_hours + 1_800_001) == 1_000_001
+  expect to_whole_hours(million_hours + 1_800_000) == 1_000_000
+  expect to_whole_hours(million_hours + 1_800_001) == 1_000_001
 }
 
 type Microseconds = Int where 1_000 <= it <= 100_000_000_000

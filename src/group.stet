@@ -404,7 +404,7 @@ pub fn Group.review(edit self, verdict: Verdict, round: Round, signature: Signat
     :accept => succeeds
       == (old @stage is :in_review
         and stage_for(@current_plan()) is :in_review
-        and estimate_spec.fits(@counted_trials(), @runs(), round.machine))
+        and estimate_spec.fits_machine(@counted_trials(), @runs(), round.machine))
     :request_trials(_) => succeeds == (old @stage is :in_review and @plan.trials.size < 200)
     :propose_setup(offer) =>
       succeeds == (old @stage is :in_review and is_fair(offer, @current_plan(), round.machine))
@@ -474,7 +474,7 @@ spec fn approves_only_what_fits(stage: Stage, planned: Plan, machine: Machine) -
   opaque
 
   approval = stage.approval() else return true
-  estimate_spec.fits(planned.trials, approval.runs(planned.runs), machine)
+  estimate_spec.fits_machine(planned.trials, approval.runs(planned.runs), machine)
 }
 
 spec fn approves_no_known_overflow(stage: Stage, planned: Plan, machine: Machine) -> Bool {
@@ -512,7 +512,7 @@ spec fn is_fair(offer: Offer, planned: Plan, machine: Machine) -> Bool {
     and estimate_spec.can_estimate(planned.trials, runs)
     and estimate_spec.needed_hours(planned.trials, runs)
       <= estimate_spec.needed_hours(planned.trials, planned.runs)
-    and estimate_spec.fits(planned.trials, runs, machine)
+    and estimate_spec.fits_machine(planned.trials, runs, machine)
 }
 
 // What Group's claims ask of any hours that are newly approved.
@@ -528,7 +528,7 @@ fn price_offer(planned: Plan, offer: Offer, machine: Machine) -> Approval {
     is_offered(result, offer)
       and result.leaner is some(setup)
       and is_leaner(setup.runs, planned.runs)
-      and estimate_spec.fits(planned.trials, setup.runs, machine)
+      and estimate_spec.fits_machine(planned.trials, setup.runs, machine)
   }
 
   claim if succeeds {
@@ -559,7 +559,7 @@ fn price_offer(planned: Plan, offer: Offer, machine: Machine) -> Approval {
       and estimate_spec.can_estimate(planned.trials, runs)
       and estimate_spec.needed_hours(planned.trials, runs)
         <= estimate_spec.needed_hours(planned.trials, planned.runs)
-      and estimate_spec.fits(planned.trials, runs, machine))
+      and estimate_spec.fits_machine(planned.trials, runs, machine))
 
   // Fewer processors can cost more hours, where a run was timed on just that many.
   estimated_hours = estimate_for(planned.trials, planned.runs).hours
@@ -570,7 +570,8 @@ fn price_offer(planned: Plan, offer: Offer, machine: Machine) -> Approval {
 
 fn hours_to_approve(trials: [Trial], runs: [Run], machine: Machine) -> Hours {
   claim succeeds
-    == (estimate_spec.can_estimate(trials, runs) and estimate_spec.fits(trials, runs, machine))
+    == (estimate_spec.can_estimate(trials, runs)
+      and estimate_spec.fits_machine(trials, runs, machine))
   claim if succeeds { is_priced(result, trials, runs) }
 
   found = estimate_for(trials, runs)
