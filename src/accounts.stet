@@ -7,7 +7,7 @@ import server/http { Anyone, NoLimit, Request, Response, SignedIn }
 import server/members
 import server/saved_state { Tx }
 import server/verbs { Verbs }
-import ./group { Signature }
+import ./history { Signature }
 import ./state { database }
 
 pub fn add_routes(edit router: http.Router<Text>) {

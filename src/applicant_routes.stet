@@ -6,7 +6,8 @@ import server/private_rows { Private }
 import server/verbs { Verbs }
 import ./access
 import ./accounts
-import ./group { Group, Reason, Signature }
+import ./group { Group, Reason }
+import ./history { Signature }
 import ./no_body { NoBody }
 import ./pages { Page }
 import ./plan { Trial }

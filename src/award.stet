@@ -1,5 +1,6 @@
 // Accounts for the gap between the hours that a group requested and those that it was awarded.
-import ./group { Approval, Group, Setup }
+import ./approval { Approval, Setup }
+import ./group { Group }
 import ./revision { Revised }
 import ./set_aside { SetAside }
 import ./units { Hours, MarginPercent, Note }

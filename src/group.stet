@@ -3,112 +3,17 @@
 import error
 import json { Json }
 import server/store
+import ./approval { Approval, Setup, is_leaner }
 import ./estimate { Estimate }
 import ./estimate_spec
+import ./history { Entry, Event, Signature }
 import ./plan { Plan, Run, Runs, Trial, Trials }
 import ./reach
 import ./revision { Revised, Revision }
 import ./round { Machine, Round }
 import ./set_aside { SetAside }
+import ./stage { Stage }
 import ./units { Hours, MarginPercent, Note, Processors }
-
-// What support staff have agreed that a group needs.
-pub data Approval {
-  estimated_hours: Hours,
-  leaner: Setup? = none,
-  submitted_hours: Hours? = none,  // for a revised group, if its submitted runs could be estimated
-} where leaner is none or (leaner is some(setup) and setup.hours <= estimated_hours)
-
-// The planned runs, in the same order, on fewer processors.
-pub data Setup { runs: List<Run>, hours: Hours, reason: Note }
-
-pub spec fn is_leaner(runs: [Run], planned: [Run]) -> Bool {
-  is_same_work(runs, planned) and any at, run in runs { run.processors < planned[at].processors }
-}
-
-// Each planned calculation is there, and none is on more processors.
-pub spec fn is_same_work(runs: [Run], planned: [Run]) -> Bool {
-  runs.size == planned.size and every at, run in runs {
-    run.name == planned[at].name
-      and run.size == planned[at].size
-      and run.count == planned[at].count
-      and run.processors <= planned[at].processors
-  }
-}
-
-pub fn Approval.hours(self) -> Hours { @leaner?.hours else @estimated_hours }
-
-pub fn Approval.margin_hours(self, percent: MarginPercent) -> Hours {
-  // It covers that share of the approved hours, with less than an hour to spare.
-  claim 100 * (result - 1) < @hours() * percent <= 100 * result
-
-  (Int(@hours()) * percent).ceil_div(100)
-}
-
-pub fn Approval.runs(self, planned: [Run]) -> [Run] {
-  if @leaner is some(setup) { setup.runs } else { planned }
-}
-
-pub type Stage =
-  | draft
-  | needs_trials
-  | in_review
-  | setup_proposed(Approval)  // It passes if the applicant agrees.
-  | passed(Approval)
-  | failed(reason: Note)
-  | withdrawn
-  | funded(Approval)
-  | not_funded(Approval, reason: Note)
-
-pub fn Stage.is_under_review(self) -> Bool {
-  self is :needs_trials | :in_review | :setup_proposed(_)
-}
-
-pub fn Stage.is_final(self) -> Bool {
-  self is :failed(_) | :withdrawn | :funded(_) | :not_funded(_, _)
-}
-
-pub fn Stage.approval(self) -> Approval? {
-  // The rules on approvals all go through this, so one that it missed would escape them.
-  claim if self is :passed(approval) | :funded(approval) { result == approval }
-
-  match self {
-    :setup_proposed(approval) | :passed(approval) | :funded(approval) | :not_funded(approval, _) =>
-      approval
-    :draft | :needs_trials | :in_review | :failed(_) | :withdrawn => none
-  }
-}
-
-pub table Stage.label(self) -> Literal {
-  :draft             => "draft"
-  :needs_trials      => "needs_trials"
-  :in_review         => "in_review"
-  :setup_proposed(_) => "setup_proposed"
-  :passed(_)         => "passed"
-  :failed(_)         => "failed"
-  :withdrawn         => "withdrawn"
-  :funded(_)         => "funded"
-  :not_funded(_, _)  => "not_funded"
-}
-
-// Who takes a step, by name, and when.
-pub data Signature { by: Text, at: Moment }
-
-pub type Event =
-  | submitted
-  | trials_added
-  | sent_back
-  | trials_requested
-  | setup_proposed
-  | setup_agreed
-  | setup_declined
-  | accepted
-  | rejected
-  | withdrawn
-  | funded
-  | not_funded
-  | trials_set_aside
-  | revised
 
 pub type Verdict =
   | accept
@@ -120,9 +25,6 @@ pub type Verdict =
 pub data Reason is Json { reason: Note }
 pub data Offer { processors: List<Processors>, reason: Note }  // one count for each planned run
 pub Verdict is Json { tag = :member("verdict") }
-
-// `by` is none if the service took the step by itself.
-pub data Entry is Json { event: Event, by: Text?, at: Moment, note: Note? = none }
 
 // `plan` has the runs as they were submitted and every trial, whatever has been corrected since.
 pub type Group {

@@ -1,12 +1,14 @@
 // The award letter, as data and as plain text.
 import json { Json }
 import time
+import ./approval { Approval, is_same_work }
 import ./award { Cause, Difference }
-import ./group { Approval, Group, Stage }
+import ./group { Group }
 import ./plan { Run }
 import ./proposal { Proposal }
 import ./revision { Revised }
 import ./set_aside { SetAside }
+import ./stage { Stage }
 import ./units { MarginPercent }
 
 pub data Letter is Json {
@@ -55,8 +57,7 @@ pub fn write(proposal: Proposal, round_name: Str) -> Letter? {
   claim if result is some(letter) {
     letter.awarded_hours == letter.groups.sum(section => section.awarded_hours)
       and every at, section in letter.groups {
-        section.awarded_hours == 0
-          or group.is_same_work(section.funded_runs, proposal.groups[at].runs())
+        section.awarded_hours == 0 or is_same_work(section.funded_runs, proposal.groups[at].runs())
       }
   }
 

@@ -2,7 +2,8 @@
 import error
 import json { Json }
 import server/store
-import ./group { Group, Signature }
+import ./group { Group }
+import ./history { Signature }
 import ./plan { Plan }
 import ./units { MarginPercent, Name, Note }
 

@@ -1,5 +1,5 @@
 // Plans that several files' tests share.
-import ./group { Signature }
+import ./history { Signature }
 import ./plan { Plan, Run, Trial }
 import ./proposal { Draft }
 import ./revision { KeptRun, KeptRuns, Revision }

@@ -2,9 +2,11 @@
 // a stored row isn't sent by accident.
 import format
 import json { Json }
+import ./approval { Setup }
 import ./estimate
 import ./estimate_views { EstimateView }
-import ./group { Entry, Group, Setup }
+import ./group { Group }
+import ./history { Entry }
 import ./plan { Plan, Run }
 import ./proposal { Proposal, Status }
 import ./round { Machine }
