@@ -3,17 +3,18 @@
 import error
 import json { Json }
 import server/store
-import ./approval { Approval, Setup, is_leaner }
-import ./estimate { Estimate }
+import ./approval { Approval, is_leaner }
+import ./estimate
 import ./estimate_spec
 import ./history { Entry, Event, Signature }
 import ./plan { Plan, Run, Runs, Trial, Trials }
+import ./pricing { Offer }
 import ./reach
 import ./revision { Revised, Revision }
 import ./round { Machine, Round }
 import ./set_aside { SetAside }
 import ./stage { Stage }
-import ./units { Hours, MarginPercent, Note, Processors }
+import ./units { Hours, MarginPercent, Note }
 
 pub type Verdict =
   | accept
@@ -23,7 +24,6 @@ pub type Verdict =
   | set_aside(SetAside)
 
 pub data Reason is Json { reason: Note }
-pub data Offer { processors: List<Processors>, reason: Note }  // one count for each planned run
 pub Verdict is Json { tag = :member("verdict") }
 
 // `plan` has the runs as they were submitted and every trial, whatever has been corrected since.
@@ -280,7 +280,8 @@ pub fn Group.review(edit self, verdict: Verdict, round: Round, signature: Signat
     match verdict {
       :accept => @stage is :passed(approval) and approval.leaner is none
       :request_trials(_) => @stage is :needs_trials
-      :propose_setup(offer) => @stage is :setup_proposed(approval) and is_offered(approval, offer)
+      :propose_setup(offer) =>
+        @stage is :setup_proposed(approval) and pricing.is_offered(approval, offer)
       :reject(given) => @stage == :failed(given.reason)
       :set_aside(given) =>
         @set_aside == old @set_aside + [given] and @stage == stage_for(@current_plan())
@@ -308,8 +309,8 @@ pub fn Group.review(edit self, verdict: Verdict, round: Round, signature: Signat
         and stage_for(@current_plan()) is :in_review
         and estimate_spec.fits_machine(@counted_trials(), @runs(), round.machine))
     :request_trials(_) => succeeds == (old @stage is :in_review and @plan.trials.size < 200)
-    :propose_setup(offer) =>
-      succeeds == (old @stage is :in_review and is_fair(offer, @current_plan(), round.machine))
+    :propose_setup(offer) => succeeds
+      == (old @stage is :in_review and pricing.is_fair(offer, @current_plan(), round.machine))
     :reject(_) => succeeds
       == (old @stage is :in_review
         or (old @stage is :needs_trials | :setup_proposed(_) and not round.is_open))
@@ -326,7 +327,7 @@ pub fn Group.review(edit self, verdict: Verdict, round: Round, signature: Signat
   match verdict {
     :accept => {
       @stage = :passed(Approval {
-        estimated_hours: hours_to_approve(@counted_trials(), @runs(), round.machine),
+        estimated_hours: pricing.price_plan(@counted_trials(), @runs(), round.machine),
         submitted_hours: @submitted_hours(),
       })
 
@@ -338,7 +339,7 @@ pub fn Group.review(edit self, verdict: Verdict, round: Round, signature: Signat
       @record(:trials_requested, signature, reason)
     }
     :propose_setup(offer) => {
-      priced = price_offer(@current_plan(), offer, round.machine)
+      priced = pricing.price_offer(@current_plan(), offer, round.machine)
       @stage = :setup_proposed(Approval { ..priced, submitted_hours: @submitted_hours() })
       @record(:setup_proposed, signature, offer.reason)
     }
@@ -386,114 +387,6 @@ spec fn approves_no_known_overflow(stage: Stage, planned: Plan, machine: Machine
   every run in approval.runs(planned.runs) {
     estimate_spec.covers_measured_memory(machine.memory_mb_per_processor, planned.trials, run)
   }
-}
-
-spec fn is_offered(approval: Approval, offer: Offer) -> Bool {
-  approval.leaner is some(setup)
-    and setup.reason == offer.reason
-    and has_processors(setup.runs, offer.processors)
-}
-
-spec fn has_processors(runs: [Run], processors: [Processors]) -> Bool {
-  runs.size == processors.size and every at, run in runs { run.processors == processors[at] }
-}
-
-// It only lowers processors, the trials give an estimate for both it and the plan, it costs no more
-// hours, and it fits the machine. The plan needn't.
-spec fn is_fair(offer: Offer, planned: Plan, machine: Machine) -> Bool {
-  opaque
-
-  if offer.processors.size != planned.runs.size { return false }
-  runs = List.filled_by(planned.runs.size, at => Run {
-    ..planned.runs[at],
-    processors: offer.processors[at],
-  })
-
-  is_leaner(runs, planned.runs)
-    and estimate_spec.can_estimate(planned.trials, planned.runs)
-    and estimate_spec.can_estimate(planned.trials, runs)
-    and estimate_spec.needed_hours(planned.trials, runs)
-      <= estimate_spec.needed_hours(planned.trials, planned.runs)
-    and estimate_spec.fits_machine(planned.trials, runs, machine)
-}
-
-// What Group's claims ask of any hours that are newly approved.
-spec fn is_priced(hours: Int, trials: [Trial], runs: [Run]) -> Bool {
-  reach.supports(trials, runs)
-    and hours == estimate_spec.needed_hours(trials, runs)
-    and hours >= estimate_spec.measured_hours(trials, runs)
-}
-
-fn price_offer(planned: Plan, offer: Offer, machine: Machine) -> Approval {
-  claim succeeds == is_fair(offer, planned, machine)
-  claim if succeeds {
-    is_offered(result, offer)
-      and result.leaner is some(setup)
-      and is_leaner(setup.runs, planned.runs)
-      and estimate_spec.fits_machine(planned.trials, setup.runs, machine)
-  }
-
-  claim if succeeds {
-    is_priced(result.estimated_hours, planned.trials, planned.runs)
-      and result.leaner is some(setup)
-      and is_priced(setup.hours, planned.trials, setup.runs)
-  }
-
-  error.check(
-    offer.processors.size == planned.runs.size,
-    "give a processor count for each run",
-    code: "wrong_run_count",
-  )
-  runs = List.filled_by(planned.runs.size, at => Run {
-    ..planned.runs[at],
-    processors: offer.processors[at],
-  })
-
-  not_leaner = error.conflict("that isn't leaner than the plan", code: "not_leaner")
-  if runs == planned.runs { fail not_leaner }
-  for at, run in runs {
-    if run.processors > planned.runs[at].processors { fail not_leaner }
-  }
-
-  prove is_leaner(runs, planned.runs)
-  prove is_fair(offer, planned, machine)
-    == (estimate_spec.can_estimate(planned.trials, planned.runs)
-      and estimate_spec.can_estimate(planned.trials, runs)
-      and estimate_spec.needed_hours(planned.trials, runs)
-        <= estimate_spec.needed_hours(planned.trials, planned.runs)
-      and estimate_spec.fits_machine(planned.trials, runs, machine))
-
-  // Fewer processors can cost more hours, where a run was timed on just that many.
-  estimated_hours = estimate_for(planned.trials, planned.runs).hours
-  if estimate_for(planned.trials, runs).hours > estimated_hours { fail not_leaner }
-  hours = hours_to_approve(planned.trials, runs, machine)
-  Approval { estimated_hours, leaner: Setup { runs, hours, reason: offer.reason } }
-}
-
-fn hours_to_approve(trials: [Trial], runs: [Run], machine: Machine) -> Hours {
-  claim succeeds
-    == (estimate_spec.can_estimate(trials, runs)
-      and estimate_spec.fits_machine(trials, runs, machine))
-  claim if succeeds { is_priced(result, trials, runs) }
-
-  found = estimate_for(trials, runs)
-  for at, run in runs {
-    memory = found.runs[at].memory_mb_per_processor
-    if run.processors > machine.processors or memory > machine.memory_mb_per_processor {
-      fail does_not_fit(at + 1, run.processors, memory, machine)
-    }
-  }
-
-  found.hours
-}
-
-fn estimate_for(trials: [Trial], runs: [Run]) -> Estimate {
-  claim succeeds == estimate_spec.can_estimate(trials, runs)
-  claim if succeeds { is_priced(result.hours, trials, runs) }
-
-  :estimated(found) = estimate.assess(trials, runs)
-    else fail error.conflict("that's too far from the trials to estimate", code: "out_of_reach")
-  found
 }
 
 pub fn Group.agree_to_setup(edit self, signature: Signature) {
@@ -572,10 +465,4 @@ fn wrong_stage(stage: Stage) -> error.Error {
 
 fn not_passed(stage: Stage) -> error.Error {
   error.conflict("a group that's {stage.label()} isn't the panel's to decide", code: "not_passed")
-}
-
-fn does_not_fit(number: Int, processors: Int, memory: Int, machine: Machine) -> error.Error {
-  needs: error.Sentence = "run {number} needs {processors} processors with {memory} MB each"
-  has: error.Sentence = "{machine.processors} with {machine.memory_mb_per_processor} MB each"
-  error.conflict("{needs}, and the machine has {has}", code: "does_not_fit")
 }

@@ -1,8 +1,10 @@
 import ./advice
+import ./approval { Setup }
 import ./round { Machine }
 import ./samples {
   closed, dft_plan, far_plan, kept, plan_of, revision_to, run, signed, spring, trial,
 }
+import ./units { Processors }
 
 fn submitted(plan: Plan) -> Group {
   var group = Group(plan)

@@ -1,5 +1,6 @@
-import ./group { Offer, Reason }
+import ./group { Reason }
 import ./plan { Plan }
+import ./pricing { Offer }
 import ./proposal { Choices, Declined }
 import ./samples { dft_plan, draft, kept, revision_to, run, signed, spring }
 import ./set_aside { SetAside }

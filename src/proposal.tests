@@ -1,4 +1,5 @@
-import ./group { Offer, Reason }
+import ./group { Reason }
+import ./pricing { Offer }
 import ./samples { dft_plan, draft, signed, spring }
 
 // Groups 1 and 2 have passed, for 1,920 and 960 hours. Group 3 has failed, and 4 is withdrawn.

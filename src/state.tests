@@ -1,8 +1,9 @@
 // These tests break each rule in `State.rules` on purpose. The routes never do, so nothing else
 // would notice if a rule were weakened or removed.
 import error
-import ./group { Offer, Reason }
+import ./group { Reason }
 import ./plan { Plan, Trials }
+import ./pricing { Offer }
 import ./proposal { Choices, Declined }
 import ./samples { closed, dft_plan, draft, far_plan, signed, spring, trial }
 import ./set_aside { SetAside }
