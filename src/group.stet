@@ -163,10 +163,8 @@ pub fn Group.current_plan(self) -> Plan {
 }
 
 pub fn Group.submit(edit self, signature: Signature) {
-  claim if old @stage is :draft { succeeds and @stage is :in_review | :needs_trials } else { fails }
-  claim if succeeds and not reach.supports(@counted_trials(), @runs()) { @stage is :needs_trials }
-
-  claim if succeeds { @stage == stage_for(@current_plan()) }
+  claim succeeds == (old @stage is :draft)
+  claim if succeeds { was_sent_on(self) }
 
   if @stage is not :draft { fail wrong_stage(@stage) }
   @record(:submitted, signature)
@@ -177,7 +175,6 @@ pub fn Group.add_trials(edit self, trials: [Trial], signature: Signature) {
   claim succeeds == (old @stage is :needs_trials and (old @plan.trials).size + trials.size <= 200)
   claim if succeeds { was_sent_on(self) }
   claim if succeeds { identical(@plan.trials, old @plan.trials + trials) }
-  claim if succeeds { @stage is :in_review | :needs_trials }
   claim identical(@set_aside, old @set_aside) and identical(@revised, old @revised)
 
   if @stage is not :needs_trials { fail wrong_stage(@stage) }
@@ -188,16 +185,14 @@ pub fn Group.add_trials(edit self, trials: [Trial], signature: Signature) {
 }
 
 pub fn Group.revise(edit self, wanted: Revision, signature: Signature) {
-  claim if succeeds {
-    @runs() == wanted.runs_from(@plan.runs) and @stage == stage_for(@current_plan())
-  }
-
+  claim succeeds == may_revise(old self, wanted)
+  claim if succeeds { was_sent_on(self) }
+  claim if succeeds { @runs() == wanted.runs_from(@plan.runs) }
   claim if succeeds and @revised is some(revised) {
     revised.numbers == wanted.runs.map(kept => kept.run) and revised.reason == wanted.reason
   }
 
   claim if succeeds and @stage is :needs_trials { @plan.trials.size < 200 }
-  claim succeeds == may_revise(old self, wanted)
   claim identical(@plan, old @plan) and @set_aside == old @set_aside
   claim if fails { identical(self, old self) }
 
@@ -207,11 +202,10 @@ pub fn Group.revise(edit self, wanted: Revision, signature: Signature) {
     fail error.conflict("those are the group's runs already", code: "unchanged")
   }
 
-  @check_can_go_on(@counted_trials(), revised.runs)
-  @stage = :needs_trials  // Any offer lapses.
+  @stage = @stage_after_correction(@counted_trials(), revised.runs)  // Any offer lapses.
   @revised = if revised.runs == @plan.runs { none } else { revised }
   @record(:revised, signature, wanted.reason)
-  @send_on(signature.at)
+  @record_if_sent_back(signature.at)
 }
 
 spec fn may_revise(group: Group, wanted: Revision) -> Bool {
@@ -232,20 +226,18 @@ fn Group.check_room_for(self, more_trials: Size) {
   }
 }
 
-// A correction mustn't leave a group waiting for a trial that its applicant can't add.
-fn Group.check_can_go_on(self, trials: [Trial], runs: Runs) {
-  claim succeeds == (@plan.trials.size < 200 or estimate_spec.can_estimate(trials, runs))
-
-  if estimate.assess(trials, runs) is :needs_trials(_) { @check_room_for(1) }
-}
-
 // A group goes to the staff if its runs can be estimated, and otherwise back for another trial.
 pub spec fn stage_for(planned: Plan) -> Stage {
   if estimate_spec.can_estimate(planned.trials, planned.runs) { :in_review } else { :needs_trials }
 }
 
-// This is opaque to keep the trials' floats out of the proofs of the store's rules.
+// This is the promise of every step after which the group's trials are judged afresh.
 spec fn was_sent_on(group: Group) -> Bool {
+  group.stage is :in_review | :needs_trials and stage_suits_trials(group)
+}
+
+// This is opaque to keep the trials' floats out of the proofs of the store's rules.
+spec fn stage_suits_trials(group: Group) -> Bool {
   opaque
 
   group.stage == stage_for(group.current_plan())
@@ -254,14 +246,26 @@ spec fn was_sent_on(group: Group) -> Bool {
 
 fn Group.send_on(edit self, now: Moment) {
   require @stage is :draft | :needs_trials | :setup_proposed(_)
-  claim @stage == stage_for(@current_plan())
+  claim was_sent_on(self)
 
-  match estimate.assess(@counted_trials(), @runs()) {
-    :estimated(_) => @stage = :in_review
-    :needs_trials(_) => {
-      @stage = :needs_trials
-      @history.push(Entry { event: :sent_back, by: none, at: now })
-    }
+  @stage = next_stage(@counted_trials(), @runs())
+  @record_if_sent_back(now)
+}
+
+// A correction mustn't leave a group waiting for a trial that its applicant can't add. So it's
+// judged before anything changes, by the trials and runs that it would leave.
+fn Group.stage_after_correction(self, trials: [Trial], runs: Runs) -> Stage {
+  claim succeeds == (@plan.trials.size < 200 or estimate_spec.can_estimate(trials, runs))
+
+  next = next_stage(trials, runs)
+  if next is :needs_trials { @check_room_for(1) }
+  next
+}
+
+fn next_stage(trials: [Trial], runs: Runs) -> Stage {
+  match estimate.assess(trials, runs) {
+    :estimated(_) => :in_review
+    :needs_trials(_) => :needs_trials
   }
 }
 
@@ -283,8 +287,7 @@ pub fn Group.review(edit self, verdict: Verdict, round: Round, signature: Signat
       :propose_setup(offer) =>
         @stage is :setup_proposed(approval) and pricing.is_offered(approval, offer)
       :reject(given) => @stage == :failed(given.reason)
-      :set_aside(given) =>
-        @set_aside == old @set_aside + [given] and @stage == stage_for(@current_plan())
+      :set_aside(given) => @set_aside == old @set_aside + [given] and was_sent_on(self)
     }
   }
 
@@ -350,11 +353,10 @@ pub fn Group.review(edit self, verdict: Verdict, round: Round, signature: Signat
     :set_aside(given) => {
       set_aside.check_numbers(given.trials, @plan.trials.size, @set_aside)
       verdicts = @set_aside + [given]
-      @check_can_go_on(set_aside.counted(@plan.trials, verdicts), @runs())
+      @stage = @stage_after_correction(set_aside.counted(@plan.trials, verdicts), @runs())
       @set_aside = verdicts
-      @stage = :needs_trials  // until send_on has judged the trials that are left
       @record(:trials_set_aside, signature, given.reason)
-      @send_on(signature.at)
+      @record_if_sent_back(signature.at)
     }
   }
 }
@@ -396,12 +398,8 @@ pub fn Group.agree_to_setup(edit self, signature: Signature) {
 }
 
 pub fn Group.decline_setup(edit self, reason: Note, signature: Signature) {
-  claim if old @stage is :setup_proposed(_) {
-    succeeds and was_sent_on(self) and @stage is :in_review | :needs_trials
-  } else {
-    fails
-  }
-
+  claim succeeds == (old @stage is :setup_proposed(_))
+  claim if succeeds { was_sent_on(self) }
   claim identical(@plan, old @plan)
 
   if @stage is not :setup_proposed(_) { fail wrong_stage(@stage) }
@@ -454,6 +452,12 @@ pub fn Group.awarded_hours(self, margin_percent: MarginPercent) -> Size {
 
 fn Group.record(edit self, event: Event, signature: Signature, note: Note? = none) {
   @history.push(Entry { event, by: signature.by, at: signature.at, note })
+}
+
+fn Group.record_if_sent_back(edit self, now: Moment) {
+  if @stage is :needs_trials {
+    @history.push(Entry { event: :sent_back, by: none, at: now })
+  }
 }
 
 fn wrong_stage(stage: Stage) -> error.Error {
