@@ -320,45 +320,52 @@ pub fn Group.review(edit self, verdict: Verdict, round: Round, signature: Signat
     :set_aside(given) => succeeds == may_set_aside(old self, given)
   }
 
-  // An applicant who never answers mustn't hold up the panel, but has until the round closes.
-  ends_the_wait = verdict is :reject(_) and not round.is_open and @stage.is_under_review()
-  corrects_trials = verdict is :set_aside(_) and @stage is :needs_trials
-  if @stage is not :in_review and not ends_the_wait and not corrects_trials {
-    fail wrong_stage(@stage)
-  }
-
   match verdict {
-    :accept => {
-      @stage = :passed(Approval {
-        estimated_hours: pricing.price_plan(@counted_trials(), @runs(), round.machine),
-        submitted_hours: @submitted_hours(),
-      })
-
-      @record(:accepted, signature)
-    }
-    :request_trials(Reason { reason }) => {
-      @check_room_for(1)
-      @stage = :needs_trials
-      @record(:trials_requested, signature, reason)
-    }
-    :propose_setup(offer) => {
-      priced = pricing.price_offer(@current_plan(), offer, round.machine)
-      @stage = :setup_proposed(Approval { ..priced, submitted_hours: @submitted_hours() })
-      @record(:setup_proposed, signature, offer.reason)
-    }
-    :reject(Reason { reason }) => {
-      @stage = :failed(reason)
-      @record(:rejected, signature, reason)
-    }
-    :set_aside(given) => {
-      set_aside.check_numbers(given.trials, @plan.trials.size, @set_aside)
-      verdicts = @set_aside + [given]
-      @stage = @stage_after_correction(set_aside.counted(@plan.trials, verdicts), @runs())
-      @set_aside = verdicts
-      @record(:trials_set_aside, signature, given.reason)
-      @record_if_sent_back(signature.at)
-    }
+    :accept => @accept(round.machine, signature)
+    :request_trials(given) => @request_trials(given.reason, signature)
+    :propose_setup(offer) => @propose_setup(offer, round.machine, signature)
+    :reject(given) => @reject(given.reason, round, signature)
+    :set_aside(given) => @set_trials_aside(given, signature)
   }
+}
+
+fn Group.accept(edit self, machine: Machine, signature: Signature) {
+  if @stage is not :in_review { fail wrong_stage(@stage) }
+  estimated_hours = pricing.price_plan(@counted_trials(), @runs(), machine)
+  @stage = :passed(Approval { estimated_hours, submitted_hours: @submitted_hours() })
+  @record(:accepted, signature)
+}
+
+fn Group.request_trials(edit self, reason: Note, signature: Signature) {
+  if @stage is not :in_review { fail wrong_stage(@stage) }
+  @check_room_for(1)
+  @stage = :needs_trials
+  @record(:trials_requested, signature, reason)
+}
+
+fn Group.propose_setup(edit self, offer: Offer, machine: Machine, signature: Signature) {
+  if @stage is not :in_review { fail wrong_stage(@stage) }
+  priced = pricing.price_offer(@current_plan(), offer, machine)
+  @stage = :setup_proposed(Approval { ..priced, submitted_hours: @submitted_hours() })
+  @record(:setup_proposed, signature, offer.reason)
+}
+
+fn Group.reject(edit self, reason: Note, round: Round, signature: Signature) {
+  // An applicant who never answers mustn't hold up the panel, but has until the round closes.
+  may_reject = if round.is_open { @stage is :in_review } else { @stage.is_under_review() }
+  if not may_reject { fail wrong_stage(@stage) }
+  @stage = :failed(reason)
+  @record(:rejected, signature, reason)
+}
+
+fn Group.set_trials_aside(edit self, given: SetAside, signature: Signature) {
+  if @stage is not :needs_trials | :in_review { fail wrong_stage(@stage) }
+  set_aside.check_numbers(given.trials, @plan.trials.size, @set_aside)
+  verdicts = @set_aside + [given]
+  @stage = @stage_after_correction(set_aside.counted(@plan.trials, verdicts), @runs())
+  @set_aside = verdicts
+  @record(:trials_set_aside, signature, given.reason)
+  @record_if_sent_back(signature.at)
 }
 
 // The submitted runs won't be run, so they needn't fit the machine.
