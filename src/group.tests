@@ -2,7 +2,8 @@ import ./advice
 import ./approval { Setup }
 import ./round { Machine }
 import ./samples {
-  closed, dft_plan, far_plan, kept, plan_of, revision_to, run, signed, spring, trial,
+  closed, dft_plan, far_plan, kept, plan_of, revision_to, run, signed, spring, superlinear_plan,
+  trial,
 }
 import ./units { Processors }
 
@@ -246,14 +247,9 @@ test "a setup for a job that scales perfectly costs the same hours as the plan" 
     and approval.hours() == hours
 }
 
-// Size 100 scales better than any curve: ten take 1,778 hours on 16 processors, and 1,509 on
-// others.
-fn superlinear(runs: plan.Runs) -> Plan {
-  Plan { ..dft_plan(), trials: [trial(100, 16, 40_000.0), trial(100, 64, 7_200.0)], runs }
-}
-
 test "an offer that costs more is refused after one that's out of reach, even if it doesn't fit" {
-  var group = submitted(superlinear([run(100, 64, count: 10), run(100, 64)]))
+  var group =
+    submitted(Plan { ..superlinear_plan(), runs: [run(100, 64, count: 10), run(100, 64)] })
   refusals: List<(List<Processors>, Text)> = [
     ([16, 7], "out_of_reach"),
     ([16, 64], "not_leaner"),
@@ -287,7 +283,7 @@ test "a stored approval or offer keeps its hours, though its run's own trial cal
 
   setup = Setup { runs: [run(100, 16, count: 10)], hours: 1_509, reason: "It needs fewer." }
   var offered = Group {
-    plan: superlinear([run(100, 64, count: 10)]),
+    plan: superlinear_plan(),
     stage: :setup_proposed(Approval { estimated_hours: 1_509, leaner: setup }),
   }
 

@@ -8,114 +8,29 @@ import server/two_worlds
 import ./plan { Plan, Run, Trial }
 import ./proposal { Choices, Declined, Draft, Plans }
 import ./revision { KeptRun }
-import ./samples { dft_plan, draft, far_plan, kept, plan_of, plan_with_trials, run, trial }
+import ./samples {
+  dft_plan, draft, far_plan, kept, plan_of, plan_with_trials, run, superlinear_plan, ten_runs,
+  trial, usual_plan, usual_trials,
+}
+import ./scenes/helpers {
+  accept, appoint, change_password, expect_in_review, expect_refusal, first_run, fund_first, join,
+  lines_of, listed_paths, log_in, open_round, propose, reject, request_trials, review, reviewed,
+  revise, round_body, set_aside, submit, trials_body, try_join, try_log_in, with_server,
+  write_draft,
+}
 import ./units { MoleculeSize }
 
-fn with_server(scene: fn()) {
-  scenarios.run(main, settings: ["ADMIN_NAME=admin", "ADMIN_PASSWORD=admin password"], scene)
-}
+test "a member may join and log in with JSON, as well as with a form" with scenarios {
+  with_server(() => {
+    for route in ["/join", "/login"] {
+      reply = anonymous().post(route, `{"name":"ann","password":"ann password"}`)
+      expect as_user("ann").with_login(reply).get("/proposals").status() == 200
+    }
 
-fn sign_up(name: Str) -> TestClient {
-  as_user(name).with_login(anonymous().post("/join", "name={name}&password={name}+password", :form))
-}
-
-fn log_in(name: Str) -> TestClient {
-  as_user(name)
-    .with_login(anonymous().post("/login", "name={name}&password={name}+password", :form))
-}
-
-fn appoint(admin: TestClient, name: Str, duty: Str) -> TestClient {
-  member = sign_up(name)
-  expect admin.put("/staff/{name}", json.object().put("duty", duty).finish()).status() == 200
-  member
-}
-
-fn round_body(hours: Str) -> Text {
-  machine = `{"processors":4096,"memory_mb_per_processor":4000}`
-  "\{\"name\":\"Spring\",\"machine\":{machine},\"available_hours\":{hours}}"
-}
-
-fn open_round(admin: TestClient, hours: Int) -> Text {
-  admin.post("/rounds", round_body("{hours}")).text_at("id")
-}
-
-// Saves a draft, and returns its path.
-fn write_draft(applicant: TestClient, round: Str, groups: Plans) -> Text {
-  body = json.encode(Draft { ..draft(groups), title: "Catalysts by {applicant.name}" })
-  "/proposals/{applicant.post("/rounds/{round}/proposals", body).text_at("id")}"
-}
-
-fn submit(applicant: TestClient, round: Str, groups: Plans) -> Text {
-  path = write_draft(applicant, round, groups)
-  expect applicant.post("{path}/submit", "").status() == 200
-  path
-}
-
-// More trials of one size, which follow the same law as `dft_trials`.
-fn trials_body(size: MoleculeSize, counts: List<units.Processors> = [64]) -> Text {
-  trials = counts.map(processors => {
-    seconds = 3_600.0 * (1.0 + 64.0 / F64(processors)) * (F64(size) / 100.0).powi(3)
-    trial(size, processors, seconds, (1 + 64 / processors) * size * size / 100)
+    expect log_in("ann").get("/proposals").status() == 200
+    expect anonymous().post("/login", `{"name":"ann","password":"a wrong guess"}`).status() == 401
+    expect anonymous().post("/join", `{"name":"bo","password":"short"}`).status() == 400
   })
-
-  json.object().put("trials", trials).finish()
-}
-
-// Gives a verdict on a group as it is now. `fields` is the inside of a JSON object.
-fn review(staff: TestClient, path: Str, number: Int, fields: Str) -> Reply {
-  revision = staff.get(path).int_at("groups.{number - 1}.revision")
-  staff.post("{path}/groups/{number}/review", "\{\"revision\":{revision},{fields}}")
-}
-
-fn revise(
-  applicant: TestClient,
-  path: Str,
-  runs: List<KeptRun>,
-  reason: Str = "We planned it badly.",
-  number: Int = 1,
-) -> Reply {
-  body = json.object().put("runs", runs).put("reason", reason).finish()
-  applicant.post("{path}/groups/{number}/revise", body)
-}
-
-fn expect_refusal(reply: Reply, code: Str) {
-  expect reply.status() == 409 and reply.text_at("error") == code
-}
-
-const accept = `"verdict":"accept"`
-const reject = `"verdict":"reject","reason":"The method can't describe this system."`
-const propose_32 = `"verdict":"propose_setup","processors":[32],"reason":"It scales badly."`
-const request_trials = `"verdict":"request_trials","reason":"Try a larger cluster."`
-
-fn propose(processors: Int) -> Text {
-  `"verdict":"propose_setup","reason":"It needs fewer.",` + "\"processors\":[{processors}]"
-}
-
-fn set_aside(trials: List<Int>, reason: Str = "It's mistyped.") -> Text {
-  `"verdict":"set_aside",` + "\"trials\":{json.encode(trials)},\"reason\":{json.quote(reason)}"
-}
-
-const fund_first = `{"fund":[1]}`
-
-// Returns the path of a proposal that awaits the panel. Its first group has passed for 1,920 hours,
-// and its second has failed.
-fn reviewed(applicant: TestClient, support: TestClient, round: Str) -> Text {
-  path = submit(applicant, round, [dft_plan(), dft_plan()])
-  expect review(support, path, 1, accept).status() == 200
-  expect review(support, path, 2, reject).status() == 200
-  path
-}
-
-fn try_join(name: Str, password: Str) -> Reply {
-  anonymous().post("/join", json.object().put("name", name).put("password", password).finish())
-}
-
-fn try_log_in(name: Str, password: Str) -> Reply {
-  anonymous().post("/login", json.object().put("name", name).put("password", password).finish())
-}
-
-fn change_password(member: TestClient, from: Str, to: Str) -> Reply {
-  member.post("/password", json.object().put("old_password", from).put("new_password", to).finish())
 }
 
 test "the administrator replaces a leaked password, and a restart doesn't bring it back"
@@ -169,7 +84,7 @@ test "only the latest password works, and only the tokens that were given since 
   steps: AccountSteps,
 ) with scenarios {
   with_server(() => {
-    var tokens: List<TestClient> = [sign_up("ann")], first_live = 0, current = 0
+    var tokens: List<TestClient> = [join("ann")], first_live = 0, current = 0
     for step in steps {
       match step {
         :log_in(tried) => {
@@ -253,7 +168,7 @@ test "a password isn't replaced by itself, however its accents are typed" with s
 
 test "of two changes of a password that race, only one is saved" with scenarios {
   with_server(() => {
-    clients = [sign_up("ann"), log_in("ann")]
+    clients = [join("ann"), log_in("ann")]
     replies = simulate(only: [], () => tasks.map_index(2, i => {
       change_password(clients[i], passwords[0], passwords[i + 1])
     }))
@@ -269,7 +184,7 @@ test "of two changes of a password that race, only one is saved" with scenarios 
 test "a thief who logs in while the password is being changed gets no token that lasts"
     with scenarios {
   with_server(() => {
-    ann = sign_up("ann")
+    ann = join("ann")
     replies = simulate(only: [], () => tasks.map_index(2, i => {
       if i == 0 { return change_password(ann, passwords[0], passwords[1]) }
       try_log_in("ann", passwords[0])
@@ -290,14 +205,14 @@ test "only the administrator opens a round, and its hours are whole" with scenar
       expect admin.post("/rounds", round_body(hours)).status() == 400
     }
 
-    expect sign_up("ann").post("/rounds", round_body("5000")).status() == 403
+    expect join("ann").post("/rounds", round_body("5000")).status() == 403
     expect anonymous().post("/rounds", round_body("5000")).status() == 401
   })
 }
 
 test "every member sees the rounds, and the administrator resizes and closes them" with scenarios {
   with_server(() => {
-    (admin, ann) = (log_in("admin"), sign_up("ann"))
+    (admin, ann) = (log_in("admin"), join("ann"))
     (first, second) = (open_round(admin, 10), open_round(admin, 20))
     newest = ann.get("/rounds?limit=1")
     expect newest.text_at("items.0.id") == second
@@ -313,7 +228,7 @@ test "every member sees the rounds, and the administrator resizes and closes the
 
 test "an applicant writes, rewrites and deletes a draft that nobody else sees" with scenarios {
   with_server(() => {
-    (admin, ann, bo) = (log_in("admin"), sign_up("ann"), sign_up("bo"))
+    (admin, ann, bo) = (log_in("admin"), join("ann"), join("bo"))
     path = write_draft(ann, open_round(admin, 5000), [dft_plan()])
     expect ann.get("/proposals").int_at("items.0.requested_hours") == 3000
     expect ann.put(path, json.encode(draft([dft_plan(), dft_plan()]))).status() == 200
@@ -330,7 +245,7 @@ test "an applicant writes, rewrites and deletes a draft that nobody else sees" w
 
 test "a bad draft is refused, with the field that's at fault" with scenarios {
   with_server(() => {
-    (round, ann) = (open_round(log_in("admin"), 5000), sign_up("ann"))
+    (round, ann) = (open_round(log_in("admin"), 5000), join("ann"))
     good = json.encode(draft([dft_plan()]))
     faults = [
       (`"seconds":7200`, `"seconds":0`, "groups[0].trials[1].seconds"),
@@ -348,7 +263,7 @@ test "a bad draft is refused, with the field that's at fault" with scenarios {
 
 test "a round takes 100 proposals from an applicant, and none once it's closed" with scenarios {
   with_server(() => {
-    (admin, ann, body) = (log_in("admin"), sign_up("ann"), json.encode(draft([dft_plan()])))
+    (admin, ann, body) = (log_in("admin"), join("ann"), json.encode(draft([dft_plan()])))
     (full, other) = (open_round(admin, 5000), open_round(admin, 5000))
     for _ in 0..100 {
       expect ann.post("/rounds/{full}/proposals", body).status() == 201
@@ -364,7 +279,7 @@ test "a round takes 100 proposals from an applicant, and none once it's closed" 
 
 test "a draft shows each group's estimate, or the trial that it lacks" with scenarios {
   with_server(() => {
-    (round, ann) = (open_round(log_in("admin"), 5000), sign_up("ann"))
+    (round, ann) = (open_round(log_in("admin"), 5000), join("ann"))
     shown = ann.get(write_draft(ann, round, [dft_plan(), far_plan()]))
     expect shown.int_at("groups.0.estimate.hours") == 1920
     expect shown.int_at("groups.0.estimate.wasted_hours") == 1120
@@ -384,7 +299,7 @@ test "a draft shows each group's estimate, or the trial that it lacks" with scen
 test "a submitted proposal is fixed, except that a far estimate goes back for trials"
     with scenarios {
   with_server(() => {
-    (admin, ann) = (log_in("admin"), sign_up("ann"))
+    (admin, ann) = (log_in("admin"), join("ann"))
     round = open_round(admin, 5000)
     (path, late) =
       (submit(ann, round, [dft_plan(), far_plan()]), write_draft(ann, round, [dft_plan()]))
@@ -411,7 +326,7 @@ test "a submitted proposal is fixed, except that a far estimate goes back for tr
 
 test "an applicant withdraws a proposal group by group" with scenarios {
   with_server(() => {
-    ann = sign_up("ann")
+    ann = join("ann")
     path = submit(ann, open_round(log_in("admin"), 5000), [dft_plan(), far_plan()])
     for number in [0, 3] {
       expect ann.post("{path}/groups/{number}/withdraw", "").status() == 404
@@ -428,7 +343,7 @@ test "an applicant withdraws a proposal group by group" with scenarios {
 
 test "staff see submitted proposals but no drafts, until they're dismissed" with scenarios {
   with_server(() => {
-    (admin, ann) = (log_in("admin"), sign_up("ann"))
+    (admin, ann) = (log_in("admin"), join("ann"))
     (sam, round) = (appoint(admin, "sam", "support"), open_round(admin, 5000))
     expect admin.get("/staff").json_at("items") == `[{"name":"sam","duty":"support"}]`
 
@@ -454,7 +369,7 @@ test "staff see submitted proposals but no drafts, until they're dismissed" with
 
 test "a member who joined under an email address can be appointed and dismissed" with scenarios {
   with_server(() => {
-    (admin, ann) = (log_in("admin"), sign_up("ann"))
+    (admin, ann) = (log_in("admin"), join("ann"))
     path = submit(ann, open_round(admin, 5000), [dft_plan()])
     kim = appoint(admin, "kim@example.org", each("support", "panel"))
     expect admin.get("/staff").text_at("items.0.name") == "kim@example.org"
@@ -468,7 +383,7 @@ test "a member who joined under an email address can be appointed and dismissed"
 
 test "a proposal reaches the panel once support staff have judged every group" with scenarios {
   with_server(() => {
-    (admin, ann) = (log_in("admin"), sign_up("ann"))
+    (admin, ann) = (log_in("admin"), join("ann"))
     (sam, pat) = (appoint(admin, "sam", "support"), appoint(admin, "pat", "panel"))
     path = submit(ann, open_round(admin, 5000), [dft_plan(), far_plan()])
     for other in [ann, pat] {
@@ -489,7 +404,7 @@ test "a proposal reaches the panel once support staff have judged every group" w
 test "a verdict is refused if it's on old trials, or on the reviewer's own proposal"
     with scenarios {
   with_server(() => {
-    (admin, ann) = (log_in("admin"), sign_up("ann"))
+    (admin, ann) = (log_in("admin"), join("ann"))
     (sam, round) = (appoint(admin, "sam", "support"), open_round(admin, 5000))
     path = submit(ann, round, [dft_plan()])
     expect review(sam, path, 1, request_trials).text_at("history.1.note") == "Try a larger cluster."
@@ -503,10 +418,10 @@ test "a verdict is refused if it's on old trials, or on the reviewer's own propo
 
 test "an applicant sees what a leaner setup would need, and declines or agrees" with scenarios {
   with_server(() => {
-    (admin, ann) = (log_in("admin"), sign_up("ann"))
+    (admin, ann) = (log_in("admin"), join("ann"))
     sam = appoint(admin, "sam", "support")
     path = submit(ann, open_round(admin, 5000), [dft_plan()])
-    expect review(sam, path, 1, propose_32).text_at("stage") == "setup_proposed"
+    expect review(sam, path, 1, propose([32])).text_at("stage") == "setup_proposed"
     shown = ann.get(path)
     expect shown.text_at("status") == "technical_review"
     expect shown.int_at("groups.0.leaner_setup.hours") == 960
@@ -515,7 +430,7 @@ test "an applicant sees what a leaner setup would need, and declines or agrees" 
     expect ann.post("{path}/groups/1/decline", `{"reason":"Too slow."}`).text_at("stage")
       == "in_review"
 
-    _ = review(sam, path, 1, propose_32)
+    _ = review(sam, path, 1, propose([32]))
     expect ann.post("{path}/groups/1/agree", "").int_at("approved_hours") == 960
   })
 }
@@ -523,7 +438,7 @@ test "an applicant sees what a leaner setup would need, and declines or agrees" 
 // As in molecular dynamics, where one step is timed and a billion are planned.
 test "many short calculations get the hours that their trials measured" with scenarios {
   with_server(() => {
-    (admin, ann) = (log_in("admin"), sign_up("ann"))
+    (admin, ann) = (log_in("admin"), join("ann"))
     steps = Plan {
       ..dft_plan(),
       trials: [trial(50_000, 32, 0.0028), trial(50_000, 64, 0.0014)],
@@ -539,7 +454,7 @@ test "many short calculations get the hours that their trials measured" with sce
 
 test "staff can offer the suggested setup for a job that scales perfectly" with scenarios {
   with_server(() => {
-    (admin, ann) = (log_in("admin"), sign_up("ann"))
+    (admin, ann) = (log_in("admin"), join("ann"))
     too_wide = Plan {
       ..dft_plan(),
       trials: [trial(900, 2_048, 3_137.0), trial(900, 4_096, 1_531.0)],
@@ -548,14 +463,13 @@ test "staff can offer the suggested setup for a job that scales perfectly" with 
 
     path = submit(ann, open_round(admin, 5000), [too_wide])
     expect ann.get(path).int_at("groups.0.estimate.runs.0.suggested_processors") == 4_096
-    offer = `"verdict":"propose_setup","processors":[4096],"reason":"The machine has no more."`
-    expect review(appoint(admin, "sam", "support"), path, 1, offer).status() == 200
+    expect review(appoint(admin, "sam", "support"), path, 1, propose([4_096])).status() == 200
   })
 }
 
 test "a small molecule's scaling doesn't vouch for a large one" with scenarios {
   with_server(() => {
-    (round, ann) = (open_round(log_in("admin"), 5000), sign_up("ann"))
+    (round, ann) = (open_round(log_in("admin"), 5000), join("ann"))
     trials: List<Trial> = [
       trial(200, 16, 3_200.0),
       trial(200, 64, 800.0),
@@ -570,26 +484,17 @@ test "a small molecule's scaling doesn't vouch for a large one" with scenarios {
 }
 
 // Only size 100 is timed on two processor counts.
-fn scaled_at_100() -> List<Trial> {
-  [
-    trial(100, 16, 18_000.0, 500),
-    trial(100, 64, 7_200.0, 500),
-    trial(200, 64, 57_600.0, 500),
-    trial(400, 64, 460_800.0, 500),
-  ]
-}
-
-fn expect_in_review(shown: Reply, hours: Int) {
-  expect shown.text_at("groups.0.stage") == "in_review"
-  expect shown.int_at("groups.0.estimate.hours") == hours
-}
+fn trials_up_to_400() -> List<Trial> { usual_trials() + [trial(400, 64, 460_800.0, 500)] }
 
 test "a run's scaling has to be timed at a quarter of its size or more" with scenarios {
   with_server(() => {
-    (round, ann) = (open_round(log_in("admin"), 5000), sign_up("ann"))
-    expect_in_review(ann.get(submit(ann, round, [plan_of(scaled_at_100(), run(400, 64))])), 8_192)
+    (round, ann) = (open_round(log_in("admin"), 5000), join("ann"))
+    expect_in_review(
+      ann.get(submit(ann, round, [plan_of(trials_up_to_400(), run(400, 64))])),
+      8_192,
+    )
 
-    path = submit(ann, round, [plan_of(scaled_at_100(), run(401, 64))])
+    path = submit(ann, round, [plan_of(trials_up_to_400(), run(401, 64))])
     expect ann.get(path).text_at("groups.0.stage") == "needs_trials"
     expect json.decode<List<Text>>(ann.get(path).json_at("groups.0.trials_needed")) == [
       "Run 1 needs its scaling timed at size 101 or more. Time one such size on two processor "
@@ -604,8 +509,8 @@ test "a run's scaling has to be timed at a quarter of its size or more" with sce
 
 test "a run's processors have to be in reach of its near trials" with scenarios {
   with_server(() => {
-    (round, ann) = (open_round(log_in("admin"), 5000), sign_up("ann"))
-    trials = scaled_at_100() + [trial(200, 32, 86_400.0, 500)]
+    (round, ann) = (open_round(log_in("admin"), 5000), join("ann"))
+    trials = trials_up_to_400() + [trial(200, 32, 86_400.0, 500)]
     expect_in_review(ann.get(submit(ann, round, [plan_of(trials, run(800, 16))])), 40_960)
     expect_in_review(ann.get(submit(ann, round, [plan_of(trials, run(400, 8))])), 4_608)
 
@@ -620,7 +525,7 @@ test "a run's processors have to be in reach of its near trials" with scenarios 
 
 test "a leaner setup, offered or suggested, rests on the run's near trials" with scenarios {
   with_server(() => {
-    (admin, ann) = (log_in("admin"), sign_up("ann"))
+    (admin, ann) = (log_in("admin"), join("ann"))
     sam = appoint(admin, "sam", "support")
     trials: List<Trial> = [
       trial(100, 16, 18_000.0, 500),
@@ -632,8 +537,8 @@ test "a leaner setup, offered or suggested, rests on the run's near trials" with
     path = submit(ann, open_round(admin, 5000), [plan_of(trials, run(800, 256))])
     expect_in_review(ann.get(path), 163_840)
     expect ann.get(path).int_at("groups.0.estimate.runs.0.suggested_processors") == 128
-    expect_refusal(review(sam, path, 1, propose(32)), "out_of_reach")
-    expect review(sam, path, 1, propose(64)).int_at("leaner_setup.hours") == 65_536
+    expect_refusal(review(sam, path, 1, propose([32])), "out_of_reach")
+    expect review(sam, path, 1, propose([64])).int_at("leaner_setup.hours") == 65_536
   })
 }
 
@@ -645,34 +550,34 @@ fn wider_than_machine() -> Plan {
 test "a run on more processors than the machine has passes only in a setup that fits"
     with scenarios {
   with_server(() => {
-    (admin, ann) = (log_in("admin"), sign_up("ann"))
+    (admin, ann) = (log_in("admin"), join("ann"))
     sam = appoint(admin, "sam", "support")
     path = submit(ann, open_round(admin, 5000), [wider_than_machine()])
     submitted = ann.get(path)
     expect submitted.text_at("groups.0.stage") == "in_review"
     expect submitted.json_at("groups.0.estimate.runs.0.warnings")
       == `["more_processors_than_machine"]`
-    for verdict in ["{accept}", propose(4_097)] {
+    for verdict in ["{accept}", propose([4_097])] {
       expect_refusal(review(sam, path, 1, verdict), "does_not_fit")
       expect ann.get(path).body == submitted.body
     }
 
-    expect review(sam, path, 1, propose(4_096)).int_at("leaner_setup.hours") == 20_480
+    expect review(sam, path, 1, propose([4_096])).int_at("leaner_setup.hours") == 20_480
   })
 }
 
 test "a setup may need all of the machine's memory, and no more" with scenarios {
   with_server(() => {
-    (admin, ann) = (log_in("admin"), sign_up("ann"))
+    (admin, ann) = (log_in("admin"), join("ann"))
     sam = appoint(admin, "sam", "support")
     trials: List<Trial> = [trial(100, 16, 18_000.0, 8_000), trial(100, 64, 7_200.0, 2_000)]
     path = submit(ann, open_round(admin, 5000), [plan_of(trials, run(100, 64, count: 10))])
-    refused = review(sam, path, 1, propose(31))
+    refused = review(sam, path, 1, propose([31]))
     expect_refusal(refused, "does_not_fit")
     expect refused.text_at("message")
       == "run 1 needs 31 processors with 4129 MB each, and the machine has 4096 with 4000 MB each"
 
-    taken = review(sam, path, 1, propose(32))
+    taken = review(sam, path, 1, propose([32]))
     expect taken.int_at("leaner_setup.estimate.runs.0.memory_mb_per_processor") == 4_000
     expect taken.int_at("leaner_setup.hours") == 960
   })
@@ -681,13 +586,13 @@ test "a setup may need all of the machine's memory, and no more" with scenarios 
 test "a run is held to its own round's machine, and gets no suggestion that wouldn't fit"
     with scenarios {
   with_server(() => {
-    (admin, ann) = (log_in("admin"), sign_up("ann"))
+    (admin, ann) = (log_in("admin"), join("ann"))
     _ = open_round(admin, 5000)
     small = admin.post("/rounds", round_body("5000").replace("4096", "1024")).text_at("id")
     path = submit(ann, small, [wider_than_machine()])
     expect not ann.get(path).json_at("groups.0.estimate.runs.0").contains("suggested_processors")
     expect_refusal(
-      review(appoint(admin, "sam", "support"), path, 1, propose(2_048)),
+      review(appoint(admin, "sam", "support"), path, 1, propose([2_048])),
       "does_not_fit",
     )
   })
@@ -695,7 +600,7 @@ test "a run is held to its own round's machine, and gets no suggestion that woul
 
 test "a job that's only timed where it no longer scales gets a warning" with scenarios {
   with_server(() => {
-    (round, ann) = (open_round(log_in("admin"), 5000), sign_up("ann"))
+    (round, ann) = (open_round(log_in("admin"), 5000), join("ann"))
     (warned, none_given) = (`["try_fewer_processors"]`, "[]")
 
     // At 2,880 s, half as many would save exactly 30%.
@@ -721,7 +626,7 @@ test "a job that's only timed where it no longer scales gets a warning" with sce
 
 test "a job that slows down on more processors gets a warning, and can still pass" with scenarios {
   with_server(() => {
-    (admin, ann) = (log_in("admin"), sign_up("ann"))
+    (admin, ann) = (log_in("admin"), join("ann"))
     trials: List<Trial> = [trial(100, 16, 10_000.0, 500), trial(100, 64, 14_000.0, 500)]
     plans: Plans = [
       plan_of(trials, run(100, 64, count: 10)),
@@ -740,7 +645,7 @@ test "a job that slows down on more processors gets a warning, and can still pas
 
 test "staff can ask for a trial only if the group has room for one" with scenarios {
   with_server(() => {
-    (admin, ann) = (log_in("admin"), sign_up("ann"))
+    (admin, ann) = (log_in("admin"), join("ann"))
     sam = appoint(admin, "sam", "support")
     path = submit(ann, open_round(admin, 5000), [plan_with_trials(200), plan_with_trials(199)])
     expect_refusal(review(sam, path, 1, request_trials), "too_many_trials")
@@ -748,18 +653,6 @@ test "staff can ask for a trial only if the group has room for one" with scenari
 
     expect review(sam, path, 2, request_trials).text_at("stage") == "needs_trials"
     expect ann.post("{path}/groups/2/trials", trials_body(200)).text_at("stage") == "in_review"
-  })
-}
-
-fn usual_trials() -> List<Trial> {
-  [trial(100, 16, 18_000.0, 500), trial(100, 64, 7_200.0, 500), trial(200, 64, 57_600.0, 500)]
-}
-
-// The cause and the hours of each line that a letter has for the group at this position.
-fn lines_of(letter: Reply, at: Int = 0) -> List<(Text, Int)> {
-  List.filled_by(letter.int_at("groups.{at}.differences.size"), i => {
-    line = "groups.{at}.differences.{i}"
-    (letter.text_at("{line}.cause"), letter.int_at("{line}.hours"))
   })
 }
 
@@ -771,7 +664,7 @@ fn mistyped_plan() -> Plan {
 
 test "a mistyped trial is set aside, and keeps its place beside the right one" with scenarios {
   with_server(() => {
-    (admin, ann) = (log_in("admin"), sign_up("ann"))
+    (admin, ann) = (log_in("admin"), join("ann"))
     (sam, round) = (appoint(admin, "sam", "support"), open_round(admin, 10_000))
     path = submit(ann, round, [mistyped_plan()])
     expect_in_review(ann.get(path), 819_200)
@@ -817,7 +710,7 @@ test "a mistyped trial is set aside, and keeps its place beside the right one" w
 
 test "a trial that's set aside counts for no warning, waste, suggestion or offer" with scenarios {
   with_server(() => {
-    (admin, ann) = (log_in("admin"), sign_up("ann"))
+    (admin, ann) = (log_in("admin"), join("ann"))
     sam = appoint(admin, "sam", "support")
     trials = [trial(100, 4, 1_000.0, 500)] + usual_trials()[..2]
     path = submit(ann, open_round(admin, 5000), [plan_of(trials, run(100, 64, count: 10))])
@@ -828,8 +721,8 @@ test "a trial that's set aside counts for no warning, waste, suggestion or offer
     expect shown.json_at("estimate.warnings") == "[]"
     expect shown.json_at("estimate.runs.0.waste_percent") == "37.5"
     expect shown.int_at("estimate.runs.0.suggested_processors") == 32
-    expect_refusal(review(sam, path, 1, propose(4)), "out_of_reach")
-    expect review(sam, path, 1, propose_32).int_at("leaner_setup.estimate.hours") == 960
+    expect_refusal(review(sam, path, 1, propose([4])), "out_of_reach")
+    expect review(sam, path, 1, propose([32])).int_at("leaner_setup.estimate.hours") == 960
     expect ann.post("{path}/groups/1/decline", `{"reason":"Too slow."}`).status() == 200
 
     emptied = review(sam, path, 1, set_aside([3, 2], "Old."))
@@ -847,7 +740,7 @@ fn full_plan() -> Plan {
 
 test "a group isn't corrected if it would need a 201st" with scenarios {
   with_server(() => {
-    (admin, ann) = (log_in("admin"), sign_up("ann"))
+    (admin, ann) = (log_in("admin"), join("ann"))
     sam = appoint(admin, "sam", "support")
     path = submit(ann, open_round(admin, 5000), [full_plan()])
     submitted = ann.get(path)
@@ -861,14 +754,10 @@ test "a group isn't corrected if it would need a 201st" with scenarios {
   })
 }
 
-fn usual_plan(requested_hours: units.Hours, runs: plan.Runs) -> Plan {
-  Plan { ..dft_plan(), requested_hours, trials: usual_trials(), runs }
-}
-
 test "a molecule that's too large to time is dropped, even after the round has closed"
     with scenarios {
   with_server(() => {
-    (admin, ann) = (log_in("admin"), sign_up("ann"))
+    (admin, ann) = (log_in("admin"), join("ann"))
     (sam, round) = (appoint(admin, "sam", "support"), open_round(admin, 5000))
     small = Run { name: "small", size: 100, processors: 64, count: 10 }
     runs: plan.Runs = [small, Run { name: "big", size: 1_000, processors: 64 }]
@@ -899,14 +788,14 @@ test "a molecule that's too large to time is dropped, even after the round has c
 
 test "a run that needs more processors for its memory is revised to have them" with scenarios {
   with_server(() => {
-    (admin, ann) = (log_in("admin"), sign_up("ann"))
+    (admin, ann) = (log_in("admin"), join("ann"))
     sam = appoint(admin, "sam", "support")
     trials: List<Trial> = [trial(100, 16, 18_000.0, 8_000), trial(100, 64, 7_200.0, 2_000)]
     planned = Plan { ..plan_of(trials, run(100, 16, count: 10)), requested_hours: 1_000 }
     path = submit(ann, open_round(admin, 5000), [planned])
     expect_refusal(review(sam, path, 1, accept), "does_not_fit")
     expect revise(ann, path, [kept(1, 100, 64, count: 10)]).int_at("estimate.hours") == 1_280
-    expect review(sam, path, 1, propose_32).status() == 200
+    expect review(sam, path, 1, propose([32])).status() == 200
     expect ann.post("{path}/groups/1/agree", "").int_at("approved_hours") == 960
 
     letter = appoint(admin, "pat", "panel").post("{path}/decision", fund_first)
@@ -926,7 +815,7 @@ test "a run that needs more processors for its memory is revised to have them" w
 test "a revision that costs no hours is in the letter, unless the group isn't funded"
     with scenarios {
   with_server(() => {
-    (admin, ann) = (log_in("admin"), sign_up("ann"))
+    (admin, ann) = (log_in("admin"), join("ann"))
     (sam, pat) = (appoint(admin, "sam", "support"), appoint(admin, "pat", "panel"))
     trials: List<Trial> = [trial(100, 16, 3_600.0, 500), trial(100, 64, 900.0, 500)]
     planned = Plan { ..plan_of(trials, run(100, 64, count: 10)), requested_hours: 160 }
@@ -944,7 +833,7 @@ test "a revision that costs no hours is in the letter, unless the group isn't fu
 
 test "a revision numbers the runs as they were submitted, and never adds work" with scenarios {
   with_server(() => {
-    (admin, ann) = (log_in("admin"), sign_up("ann"))
+    (admin, ann) = (log_in("admin"), join("ann"))
     sam = appoint(admin, "sam", "support")
     planned = usual_plan(3_328, [run(100, 64, count: 10), run(200, 64, count: 2)])
     path = submit(ann, open_round(admin, 5000), [planned])
@@ -967,7 +856,7 @@ test "a revision numbers the runs as they were submitted, and never adds work" w
     expect ann.get(path).body == submitted.body
 
     expect revise(ann, path, [kept(2, 200, 64)]).int_at("estimate.hours") == 1_024
-    expect review(sam, path, 1, propose_32).json_at("leaner_setup.processors") == "[32]"
+    expect review(sam, path, 1, propose([32])).json_at("leaner_setup.processors") == "[32]"
     expect revise(ann, path, [first, second]).int_at("estimate.hours") == 3_328
     expect review(sam, path, 1, accept).status() == 200
     expect lines_of(appoint(admin, "pat", "panel").post("{path}/decision", fund_first)) == []
@@ -976,10 +865,10 @@ test "a revision numbers the runs as they were submitted, and never adds work" w
 
 test "an offer lapses with a revision, and each correction is for one side alone" with scenarios {
   with_server(() => {
-    (admin, ann) = (log_in("admin"), sign_up("ann"))
+    (admin, ann) = (log_in("admin"), join("ann"))
     (sam, pat) = (appoint(admin, "sam", "support"), appoint(admin, "pat", "panel"))
     path = submit(ann, open_round(admin, 5000), [usual_plan(3_000, [run(100, 64, count: 10)])])
-    expect review(sam, path, 1, propose_32).int_at("revision") == 2
+    expect review(sam, path, 1, propose([32])).int_at("revision") == 2
     expect_refusal(review(sam, path, 1, set_aside([3])), "wrong_stage")
 
     expect not revise(ann, path, [kept(1, 100, 64, count: 5)]).contains("leaner_setup")
@@ -995,7 +884,7 @@ test "an offer lapses with a revision, and each correction is for one side alone
       expect revise(staff, path, fewer).text_at("error") == "not_applicant"
     }
 
-    expect revise(sign_up("bo"), path, fewer).status() == 404
+    expect revise(join("bo"), path, fewer).status() == 404
     for other in [ann, pat] {
       expect review(other, path, 1, set_aside([3])).text_at("error") == "wrong_duty"
     }
@@ -1011,7 +900,7 @@ test "an offer lapses with a revision, and each correction is for one side alone
 
 test "the panel funds work that passed, up to the round's last hour" with scenarios {
   with_server(() => {
-    (admin, ann) = (log_in("admin"), sign_up("ann"))
+    (admin, ann) = (log_in("admin"), join("ann"))
     (sam, pat) = (appoint(admin, "sam", "support"), appoint(admin, "pat", "panel"))
     round = open_round(admin, 3839)
     (first, second) = (reviewed(ann, sam, round), reviewed(ann, sam, round))
@@ -1041,7 +930,7 @@ fn Cast.new(available_hours: Int = 100_000) -> Cast {
   admin = log_in("admin")
   Cast {
     round: open_round(admin, available_hours),
-    ann: sign_up("ann"),
+    ann: join("ann"),
     sam: appoint(admin, "sam", "support"),
     pat: appoint(admin, "pat", "panel"),
   }
@@ -1055,11 +944,6 @@ fn Cast.accepted(self, groups: Plans) -> Text {
 }
 
 fn Cast.round_total(self) -> Int { @ann.get("/rounds/{@round}").int_at("awarded_hours") }
-
-// This needs 1,280 hours.
-fn ten_runs(requested_hours: units.Hours) -> Plan {
-  usual_plan(requested_hours, [run(100, 64, count: 10)])
-}
 
 test "a margin is in every awarded total, and changes no estimate, approval or run" with scenarios {
   with_server(() => {
@@ -1106,7 +990,7 @@ test "a margin is on the hours after a revision and a leaner setup, and outlasts
     cast = Cast()
     path = submit(cast.ann, cast.round, [usual_plan(3_000, [run(100, 128, count: 20)])])
     expect revise(cast.ann, path, [kept(1, 100, 128, count: 10)]).status() == 200
-    expect review(cast.sam, path, 1, propose_32).status() == 200
+    expect review(cast.sam, path, 1, propose([32])).status() == 200
     expect cast.ann.post("{path}/groups/1/agree", "").status() == 200
 
     letter = cast.pat.post("{path}/decision", `{"fund":[1],"margin_percent":10}`)
@@ -1217,8 +1101,6 @@ fn Cast.submit_ten(self, trials: plan.Trials, processors: units.Processors) -> T
   submit(@ann, @round, [plan_of(trials, run(100, processors, count: 10))])
 }
 
-const first_run = "groups.0.estimate.runs.0"
-
 test "a run doesn't fit while a trial of its own used more memory than the machine has"
     with scenarios {
   with_server(() => {
@@ -1255,32 +1137,26 @@ test "a count whose own trial used too much memory isn't suggested, and can't be
     expect_in_review(shown, 2_489)
     expect shown.int_at("{first_run}.memory_mb_per_processor") == 995
     expect shown.int_at("{first_run}.suggested_processors") == 32
-    refused = review(cast.sam, path, 1, propose(16))
+    refused = review(cast.sam, path, 1, propose([16]))
     expect_refusal(refused, "does_not_fit")
     expect refused.text_at("message").contains("16 processors with 4400 MB each")
 
-    taken = review(cast.sam, path, 1, propose(32))
+    taken = review(cast.sam, path, 1, propose([32]))
     expect taken.int_at("leaner_setup.hours") == 1_363
     expect taken.int_at("leaner_setup.estimate.runs.0.memory_mb_per_processor") == 1_990
   })
-}
-
-// No curve scales this well. The nearest gives 1,509 hours on any count, but 16 is timed at 1,778.
-fn better_than_perfect() -> Plan {
-  trials: List<Trial> = [trial(100, 16, 40_000.0, 500), trial(100, 64, 7_200.0, 500)]
-  Plan { ..plan_of(trials, run(100, 64, count: 10)), requested_hours: 1_509 }
 }
 
 test "a count that was timed to cost more isn't leaner, and is awarded its hours if it's chosen"
     with scenarios {
   with_server(() => {
     cast = Cast()
-    path = submit(cast.ann, cast.round, [better_than_perfect()])
+    path = submit(cast.ann, cast.round, [superlinear_plan()])
     submitted = cast.ann.get(path)
     expect_in_review(submitted, 1_509)
-    expect_refusal(review(cast.sam, path, 1, propose(16)), "not_leaner")
+    expect_refusal(review(cast.sam, path, 1, propose([16])), "not_leaner")
     expect cast.ann.get(path).body == submitted.body
-    expect review(cast.sam, path, 1, propose(32)).int_at("leaner_setup.hours") == 1_509
+    expect review(cast.sam, path, 1, propose([32])).int_at("leaner_setup.hours") == 1_509
 
     revised = revise(cast.ann, path, [kept(1, 100, 16, count: 10)])
     expect revised.json_at("estimate.runs.0.seconds_each") == "40000"
@@ -1292,9 +1168,9 @@ test "a count that was timed to cost more isn't leaner, and is awarded its hours
 
 test "a count isn't suggested if it would cost more hours than the run" with scenarios {
   with_server(() => {
-    (admin, ann) = (log_in("admin"), sign_up("ann"))
+    (admin, ann) = (log_in("admin"), join("ann"))
     small = admin.post("/rounds", round_body("5000").replace("4096", "16")).text_at("id")
-    path = submit(ann, small, [better_than_perfect()])
+    path = submit(ann, small, [superlinear_plan()])
     expect not ann.get(path).json_at(first_run).contains("suggested_processors")
   })
 }
@@ -1302,7 +1178,7 @@ test "a count isn't suggested if it would cost more hours than the run" with sce
 test "a run takes as long as the quickest of its own trials that isn't set aside" with scenarios {
   with_server(() => {
     cast = Cast()
-    path = cast.submit_ten(better_than_perfect().trials + [trial(100, 16, 38_000.0, 500)], 16)
+    path = cast.submit_ten(superlinear_plan().trials + [trial(100, 16, 38_000.0, 500)], 16)
     shown = cast.ann.get(path)
     expect_in_review(shown, 1_689)
     expect shown.json_at("{first_run}.seconds_each") == "38000"
@@ -1358,7 +1234,7 @@ test "a body is refused where it wouldn't be read, unless it's an empty object" 
     expect cast.ann.get(path).body == drafted.body
     expect cast.ann.post("{path}/submit", `{}`).text_at("status") == "technical_review"
 
-    expect review(cast.sam, path, 1, propose_32).status() == 200
+    expect review(cast.sam, path, 1, propose([32])).status() == 200
     offered = cast.ann.get(path)
     expect cast.ann.post("{path}/groups/1/agree", `{"revision": 77}`).status() == 400
     expect cast.ann.post("{path}/groups/1/withdraw", `{"reason": "Not needed."}`).status() == 400
@@ -1375,7 +1251,7 @@ test "no route that writes ignores what it's sent" with scenarios {
   with_server(() => {
     (cast, admin) = (Cast(), log_in("admin"))
     offered = submit(cast.ann, cast.round, [dft_plan()])
-    expect review(cast.sam, offered, 1, propose_32).status() == 200
+    expect review(cast.sam, offered, 1, propose([32])).status() == 200
 
     (empty, empty_type) =
       each(("", BodyType.json), (`{}`, :json), (" \{\n} ", :json), (`{}`, :form))
@@ -1421,7 +1297,7 @@ test "no route that writes ignores what it's sent" with scenarios {
 
 test "the panel can decline twenty groups with the longest reasons" with scenarios {
   with_server(() => {
-    (admin, ann) = (log_in("admin"), sign_up("ann"))
+    (admin, ann) = (log_in("admin"), join("ann"))
     (sam, pat) = (appoint(admin, "sam", "support"), appoint(admin, "pat", "panel"))
     path = submit(ann, open_round(admin, 0), List.filled(20, dft_plan()))
     for number in 1..=20 { _ = review(sam, path, number, accept) }
@@ -1436,7 +1312,7 @@ test "the panel can decline twenty groups with the longest reasons" with scenari
 test "panel members who decide at once can't overspend the round, or fund a proposal twice"
     with scenarios {
   with_server(() => {
-    (admin, ann) = (log_in("admin"), sign_up("ann"))
+    (admin, ann) = (log_in("admin"), join("ann"))
     (sam, pat, pia) = (
       appoint(admin, "sam", "support"),
       appoint(admin, "pat", "panel"),
@@ -1457,7 +1333,7 @@ test "panel members who decide at once can't overspend the round, or fund a prop
 // This is short enough to be run in more orders than the one above.
 test "of two awards that race for the round's last hours, only one is saved" with scenarios {
   with_server(() => {
-    (admin, ann) = (log_in("admin"), sign_up("ann"))
+    (admin, ann) = (log_in("admin"), join("ann"))
     (sam, pat) = (appoint(admin, "sam", "support"), appoint(admin, "pat", "panel"))
     round = open_round(admin, 1920)
     paths = List.filled_by(2, _ => reviewed(ann, sam, round))
@@ -1471,7 +1347,7 @@ test "of two awards that race for the round's last hours, only one is saved" wit
 
 test "of an award and a cut or a withdrawal that race, only one is saved" with scenarios {
   with_server(() => {
-    (admin, ann) = (log_in("admin"), sign_up("ann"))
+    (admin, ann) = (log_in("admin"), join("ann"))
     (sam, pat) = (appoint(admin, "sam", "support"), appoint(admin, "pat", "panel"))
     round = open_round(admin, 4000)
     (path, is_cut) = (reviewed(ann, sam, round), each(true, false))
@@ -1492,11 +1368,11 @@ test "of an award and a cut or a withdrawal that race, only one is saved" with s
 
 test "of a revision and an approval that race, only one is saved" with scenarios {
   with_server(() => {
-    (admin, ann) = (log_in("admin"), sign_up("ann"))
+    (admin, ann) = (log_in("admin"), join("ann"))
     sam = appoint(admin, "sam", "support")
     path = submit(ann, open_round(admin, 5000), [dft_plan()])
     is_offered = each(true, false)
-    if is_offered { expect review(sam, path, 1, propose_32).status() == 200 }
+    if is_offered { expect review(sam, path, 1, propose([32])).status() == 200 }
     statuses = simulate(only: [], () => tasks.map_index(2, i => {
       if i == 0 { return revise(ann, path, [kept(1, 100, 64)]).status() }
       if is_offered { return ann.post("{path}/groups/1/agree", "").status() }
@@ -1514,7 +1390,7 @@ test "of a revision and an approval that race, only one is saved" with scenarios
 test "whatever fails, an acknowledged award is kept and a retry doesn't count it twice"
     with scenarios {
   with_server(() => {
-    (admin, ann) = (log_in("admin"), sign_up("ann"))
+    (admin, ann) = (log_in("admin"), join("ann"))
     (sam, round) = (appoint(admin, "sam", "support"), open_round(admin, 5000))
     pat = appoint(admin, "pat", "panel").with_header("idempotency-key", "first")
     path = reviewed(ann, sam, round)
@@ -1532,7 +1408,7 @@ test "whatever fails, an acknowledged award is kept and a retry doesn't count it
 test "nobody else can tell that Ann has a draft" with scenarios {
   set_time_limit(5m)
   two_worlds.run(with_server, worlds => {
-    (admin, ann, bo) = (log_in("admin"), sign_up("ann"), sign_up("bo"))
+    (admin, ann, bo) = (log_in("admin"), join("ann"), join("bo"))
     (sam, round) = (appoint(admin, "sam", "support"), open_round(admin, 5000))
     body = json.encode(draft([dft_plan()]))
     created = worlds.secretly(owner: ann, outsiders: [bo, sam, anonymous()], () => {
@@ -1557,7 +1433,7 @@ fn try_writes(outsider: TestClient, path: Str) {
 test "no other applicant can tell that Ann's proposals were reviewed or declined" with scenarios {
   set_time_limit(5m)
   two_worlds.run(with_server, worlds => {
-    (admin, ann, bo) = (log_in("admin"), sign_up("ann"), sign_up("bo"))
+    (admin, ann, bo) = (log_in("admin"), join("ann"), join("bo"))
     (sam, pat) = (appoint(admin, "sam", "support"), appoint(admin, "pat", "panel"))
     round = open_round(admin, 5000)
     shown = worlds.secretly(owner: ann, outsiders: [bo, anonymous()], () => {
@@ -1583,7 +1459,7 @@ test "no other applicant can tell that Ann's proposals were reviewed or declined
 
 test "a dismissed reviewer can't see a proposal by repeating an old verdict" with scenarios {
   with_server(() => {
-    (admin, ann) = (log_in("admin"), sign_up("ann"))
+    (admin, ann) = (log_in("admin"), join("ann"))
     sam = appoint(admin, "sam", "support").with_header("idempotency-key", "first")
     route = "{submit(ann, open_round(admin, 5000), [dft_plan()])}/groups/1/review"
     verdict = `{"revision":1,"verdict":"accept"}`
@@ -1598,7 +1474,7 @@ test "a dismissed reviewer can't see a proposal by repeating an old verdict" wit
 fn take_every_step(applicant: TestClient, support: TestClient, round: Str) {
   two_runs = Plan { ..dft_plan(), runs: [run(100, 128), run(200, 128)] }
   path = submit(applicant, round, [two_runs, far_plan(), dft_plan()])
-  offer = `"verdict":"propose_setup","processors":[32,64],"reason":"It scales badly."`
+  offer = propose([32, 64])
   replies = [
     review(support, path, 1, request_trials),
     applicant.post("{path}/groups/1/trials", trials_body(300)),
@@ -1617,7 +1493,7 @@ fn take_every_step(applicant: TestClient, support: TestClient, round: Str) {
 test "the applicant gets a letter once the panel has decided, and no other applicant does"
     with scenarios {
   with_server(() => {
-    (admin, ann) = (log_in("admin"), sign_up("ann"))
+    (admin, ann) = (log_in("admin"), join("ann"))
     path = reviewed(ann, appoint(admin, "sam", "support"), open_round(admin, 5000))
     expect ann.get("{path}/letter").status() == 404
 
@@ -1628,7 +1504,7 @@ test "the applicant gets a letter once the panel has decided, and no other appli
     expect letter.int_at("groups.0.differences.0.hours") == -1080
     expect letter.text_at("groups.1.differences.0.cause") == "failed_review"
     expect ann.get("{path}/letter.txt").contains("6,000 processor hours, and are awarded 1,920.")
-    expect sign_up("bo").get("{path}/letter.txt").status() == 404
+    expect join("bo").get("{path}/letter.txt").status() == 404
   })
 }
 
@@ -1787,7 +1663,7 @@ fn send_step(
   match step {
     :accept => review(support, path, number, accept)
     :request_trials => review(support, path, number, request_trials)
-    :propose => review(support, path, number, propose_32)
+    :propose => review(support, path, number, propose([32]))
     :reject => review(support, path, number, reject)
     :add_small => applicant.post("{route}/trials", trials_body(200, [32]))
     :add_large => applicant.post("{route}/trials", trials_body(300))
@@ -1847,7 +1723,7 @@ test "the server agrees with the model when every group is withdrawn" with scena
 
 fn compare_with_model(actions: Actions, funds: [Bool; 3], margin_percent: units.MarginPercent) {
   with_server(() => {
-    (admin, ann) = (log_in("admin"), sign_up("ann"))
+    (admin, ann) = (log_in("admin"), join("ann"))
     (sam, pat) = (appoint(admin, "sam", "support"), appoint(admin, "pat", "panel"))
     round = open_round(admin, 1_000_000)
     var model = [
@@ -1912,10 +1788,10 @@ fn compare_with_model(actions: Actions, funds: [Bool; 3], margin_percent: units.
 test "staff can reject a group that waits on its applicant only once the round has closed"
     with scenarios {
   with_server(() => {
-    (admin, ann) = (log_in("admin"), sign_up("ann"))
+    (admin, ann) = (log_in("admin"), join("ann"))
     (sam, round) = (appoint(admin, "sam", "support"), open_round(admin, 5000))
     path = submit(ann, round, [dft_plan(), far_plan()])
-    expect review(sam, path, 1, propose_32).status() == 200
+    expect review(sam, path, 1, propose([32])).status() == 200
     for number in [1, 2] {
       expect review(sam, path, number, reject).text_at("error") == "wrong_stage"
     }
@@ -1931,7 +1807,7 @@ test "staff can reject a group that waits on its applicant only once the round h
 fn set_up_customer(name: Str) -> Customer {
   // The password is changed back, so that the first change can be replayed.
   (usual, other) = ("{name} password", "a fresh secret")
-  changed = as_user(name).with_login(change_password(sign_up(name), usual, other))
+  changed = as_user(name).with_login(change_password(join(name), usual, other))
   owner = as_user(name).with_login(change_password(changed, other, usual))
   (spare, admin) = (log_in(name), log_in("admin"))
   support = appoint(admin, "{name}-support", "support")
@@ -1977,7 +1853,7 @@ test "no sequence of requests breaks a rule" (seed: request_search.Seed) with sc
 test "someone who is moved from support to the panel has one duty, and may fund what they reviewed"
     with scenarios {
   with_server(() => {
-    (admin, ann) = (log_in("admin"), sign_up("ann"))
+    (admin, ann) = (log_in("admin"), join("ann"))
     (sam, round) = (appoint(admin, "sam", "support"), open_round(admin, 5000))
     planned = plan_of(copy usual_trials()[..2], run(100, 64, count: 10))
     (first, second) = (submit(ann, round, [planned]), submit(ann, round, [planned]))
@@ -1994,11 +1870,6 @@ test "someone who is moved from support to the panel has one duty, and may fund 
     expect listed_paths(sam.get("{list}?status=technical_review")) == [second]
     expect listed_paths(sam.get("{list}?status=awaiting_panel")) == []
   })
-}
-
-// The path of each proposal on a page of a list.
-fn listed_paths(page: Reply) -> List<Text> {
-  List.filled_by(page.int_at("items.size"), at => "/proposals/{page.text_at("items.{at}.id")}")
 }
 
 test "a group that no machine could run goes back, until it's revised" with scenarios {
@@ -2082,7 +1953,7 @@ test "a body of over 64 KiB is too large, even for a route that takes none" with
 
 test "a logout ignores its body, and ends only its own token" with scenarios {
   with_server(() => {
-    (leaving, staying) = (sign_up("ann"), log_in("ann"))
+    (leaving, staying) = (join("ann"), log_in("ann"))
     expect leaving.post("/logout", `{"stray": 1}`).status() == 204
     expect leaving.get("/proposals").status() == 401 and staying.get("/proposals").status() == 200
   })
@@ -2090,7 +1961,7 @@ test "a logout ignores its body, and ends only its own token" with scenarios {
 
 test "a new ADMIN_NAME adds a second administrator, unless a member has that name" with scenarios {
   with_server(() => {
-    (admin, ann) = (log_in("admin"), sign_up("ann"))
+    (admin, ann) = (log_in("admin"), join("ann"))
     scenarios.start(["ADMIN_NAME=deputy"])
     deputy = as_user("deputy").with_login(try_log_in("deputy", "admin password"))
     for client in [admin, deputy] { expect client.get("/staff").status() == 200 }

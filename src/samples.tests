@@ -58,6 +58,26 @@ pub fn plan_with_trials(count: Size) -> Plan {
   Plan { ..dft_plan(), trials: List.filled_by(count, at => dft_trials()[at % 3]) }
 }
 
+// These take as long as `dft_trials`, but need 500 MB at any size and on any count.
+pub fn usual_trials() -> List<Trial> {
+  dft_trials().map(timed => Trial { ..timed, memory_mb_per_processor: 500 })
+}
+
+pub fn usual_plan(requested_hours: units.Hours, runs: plan.Runs) -> Plan {
+  Plan { ..dft_plan(), requested_hours, trials: usual_trials(), runs }
+}
+
+// This needs 1,280 hours.
+pub fn ten_runs(requested_hours: units.Hours) -> Plan {
+  usual_plan(requested_hours, [run(100, 64, count: 10)])
+}
+
+// No curve scales this well. The nearest gives 1,509 hours on any count, but 16 is timed at 1,778.
+pub fn superlinear_plan() -> Plan {
+  trials: List<Trial> = [trial(100, 16, 40_000.0, 500), trial(100, 64, 7_200.0, 500)]
+  Plan { ..plan_of(trials, run(100, 64, count: 10)), requested_hours: 1_509 }
+}
+
 pub const spring = Round {
   name: "Spring",
   machine: Machine { processors: 4096, memory_mb_per_processor: 4000 },
