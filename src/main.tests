@@ -269,11 +269,11 @@ test "a round takes 100 proposals from an applicant, and none once it's closed" 
       expect ann.post("/rounds/{full}/proposals", body).status() == 201
     }
 
-    expect ann.post("/rounds/{full}/proposals", body).text_at("error") == "too_many_proposals"
+    expect_refusal(ann.post("/rounds/{full}/proposals", body), 409, "too_many_proposals")
     expect ann.post("/rounds/{other}/proposals", body).status() == 201
 
     _ = admin.post("/rounds/{other}/close", "")
-    expect ann.post("/rounds/{other}/proposals", body).text_at("error") == "round_closed"
+    expect_refusal(ann.post("/rounds/{other}/proposals", body), 409, "round_closed")
   })
 }
 
@@ -312,12 +312,12 @@ test "a submitted proposal is fixed, except that a far estimate goes back for tr
       ann.delete(path),
       ann.post("{path}/submit", ""),
     ] {
-      expect reply.text_at("error") == "submitted"
+      expect_refusal(reply, 409, "submitted")
     }
 
     // Closing the round stops new submissions, but not the ones that are under way.
     _ = admin.post("/rounds/{round}/close", "")
-    expect ann.post("{late}/submit", "").text_at("error") == "round_closed"
+    expect_refusal(ann.post("{late}/submit", ""), 409, "round_closed")
     expect ann.get(late).text_at("status") == "draft"
     expect ann.post("{path}/groups/2/trials", trials_body(1000, [32, 64])).text_at("stage")
       == "in_review"
@@ -337,7 +337,7 @@ test "an applicant withdraws a proposal group by group" with scenarios {
     }
 
     expect ann.get(path).text_at("status") == "withdrawn"
-    expect ann.post("{path}/groups/2/trials", trials_body(1000)).text_at("error") == "wrong_stage"
+    expect_refusal(ann.post("{path}/groups/2/trials", trials_body(1000)), 409, "wrong_stage")
   })
 }
 
@@ -349,7 +349,7 @@ test "staff see submitted proposals but no drafts, until they're dismissed" with
 
     (sent, unsent) = (submit(ann, round, [dft_plan()]), write_draft(ann, round, [dft_plan()]))
     expect sam.get(sent).status() == 200 and sam.get(unsent).status() == 404
-    expect sam.post("{sent}/groups/1/withdraw", "").text_at("error") == "not_applicant"
+    expect_refusal(sam.post("{sent}/groups/1/withdraw", ""), 403, "not_applicant")
     list = "/rounds/{round}/proposals"
     for (query, size) in [
       ("", 1),
@@ -387,11 +387,11 @@ test "a proposal reaches the panel once support staff have judged every group" w
     (sam, pat) = (appoint(admin, "sam", "support"), appoint(admin, "pat", "panel"))
     path = submit(ann, open_round(admin, 5000), [dft_plan(), far_plan()])
     for other in [ann, pat] {
-      expect review(other, path, 1, accept).text_at("error") == "wrong_duty"
+      expect_refusal(review(other, path, 1, accept), 403, "wrong_duty")
     }
 
     expect review(sam, path, 1, accept).int_at("approved_hours") == 1920
-    expect review(sam, path, 2, accept).text_at("error") == "wrong_stage"
+    expect_refusal(review(sam, path, 2, accept), 409, "wrong_stage")
     expect ann.get(path).text_at("status") == "technical_review"
 
     _ = ann.post("{path}/groups/2/trials", trials_body(1000, [32, 64]))
@@ -409,10 +409,12 @@ test "a verdict is refused if it's on old trials, or on the reviewer's own propo
     path = submit(ann, round, [dft_plan()])
     expect review(sam, path, 1, request_trials).text_at("history.1.note") == "Try a larger cluster."
     _ = ann.post("{path}/groups/1/trials", trials_body(300))
-    expect sam.post("{path}/groups/1/review", `{"revision":1,"verdict":"accept"}`).text_at("error")
-      == "stale_revision"
-    expect review(sam, submit(sam, round, [dft_plan()]), 1, accept).text_at("error")
-      == "own_proposal"
+    expect_refusal(
+      sam.post("{path}/groups/1/review", `{"revision":1,"verdict":"accept"}`),
+      409,
+      "stale_revision",
+    )
+    expect_refusal(review(sam, submit(sam, round, [dft_plan()]), 1, accept), 403, "own_proposal")
   })
 }
 
@@ -426,7 +428,7 @@ test "an applicant sees what a leaner setup would need, and declines or agrees" 
     expect shown.text_at("status") == "technical_review"
     expect shown.int_at("groups.0.leaner_setup.hours") == 960
     expect shown.int_at("groups.0.leaner_setup.estimate.runs.0.memory_mb_per_processor") == 300
-    expect sam.post("{path}/groups/1/agree", "").text_at("error") == "not_applicant"
+    expect_refusal(sam.post("{path}/groups/1/agree", ""), 403, "not_applicant")
     expect ann.post("{path}/groups/1/decline", `{"reason":"Too slow."}`).text_at("stage")
       == "in_review"
 
@@ -537,7 +539,7 @@ test "a leaner setup, offered or suggested, rests on the run's near trials" with
     path = submit(ann, open_round(admin, 5000), [plan_of(trials, run(800, 256))])
     expect_in_review(ann.get(path), 163_840)
     expect ann.get(path).int_at("groups.0.estimate.runs.0.suggested_processors") == 128
-    expect_refusal(review(sam, path, 1, propose([32])), "out_of_reach")
+    expect_refusal(review(sam, path, 1, propose([32])), 409, "out_of_reach")
     expect review(sam, path, 1, propose([64])).int_at("leaner_setup.hours") == 65_536
   })
 }
@@ -558,7 +560,7 @@ test "a run on more processors than the machine has passes only in a setup that 
     expect submitted.json_at("groups.0.estimate.runs.0.warnings")
       == `["more_processors_than_machine"]`
     for verdict in ["{accept}", propose([4_097])] {
-      expect_refusal(review(sam, path, 1, verdict), "does_not_fit")
+      expect_refusal(review(sam, path, 1, verdict), 409, "does_not_fit")
       expect ann.get(path).body == submitted.body
     }
 
@@ -573,7 +575,7 @@ test "a setup may need all of the machine's memory, and no more" with scenarios 
     trials: List<Trial> = [trial(100, 16, 18_000.0, 8_000), trial(100, 64, 7_200.0, 2_000)]
     path = submit(ann, open_round(admin, 5000), [plan_of(trials, run(100, 64, count: 10))])
     refused = review(sam, path, 1, propose([31]))
-    expect_refusal(refused, "does_not_fit")
+    expect_refusal(refused, 409, "does_not_fit")
     expect refused.text_at("message")
       == "run 1 needs 31 processors with 4129 MB each, and the machine has 4096 with 4000 MB each"
 
@@ -593,6 +595,7 @@ test "a run is held to its own round's machine, and gets no suggestion that woul
     expect not ann.get(path).json_at("groups.0.estimate.runs.0").contains("suggested_processors")
     expect_refusal(
       review(appoint(admin, "sam", "support"), path, 1, propose([2_048])),
+      409,
       "does_not_fit",
     )
   })
@@ -648,7 +651,7 @@ test "staff can ask for a trial only if the group has room for one" with scenari
     (admin, ann) = (log_in("admin"), join("ann"))
     sam = appoint(admin, "sam", "support")
     path = submit(ann, open_round(admin, 5000), [plan_with_trials(200), plan_with_trials(199)])
-    expect_refusal(review(sam, path, 1, request_trials), "too_many_trials")
+    expect_refusal(review(sam, path, 1, request_trials), 409, "too_many_trials")
     expect sam.post("{path}/groups/1/review", `{"revision":1,"verdict":"accept"}`).status() == 200
 
     expect review(sam, path, 2, request_trials).text_at("stage") == "needs_trials"
@@ -689,8 +692,8 @@ test "a mistyped trial is set aside, and keeps its place beside the right one" w
       == json.encode(mistyped_plan().trials + [usual_trials()[2]])
     expect shown.json_at("groups.0.set_aside") == `[{"trial":3,"reason":"It's mistyped."}]`
 
-    expect_refusal(review(sam, path, 1, set_aside([1, 3])), "already_set_aside")
-    expect_refusal(review(sam, path, 1, set_aside([3])), "already_set_aside")
+    expect_refusal(review(sam, path, 1, set_aside([1, 3])), 409, "already_set_aside")
+    expect_refusal(review(sam, path, 1, set_aside([3])), 409, "already_set_aside")
     bad_lists: List<List<Int>> = [[5], [], [0], [-1], [1, 1], [3, 5]]
     for trials in bad_lists {
       expect review(sam, path, 1, set_aside(trials)).status() == 400
@@ -721,7 +724,7 @@ test "a trial that's set aside counts for no warning, waste, suggestion or offer
     expect shown.json_at("estimate.warnings") == "[]"
     expect shown.json_at("estimate.runs.0.waste_percent") == "37.5"
     expect shown.int_at("estimate.runs.0.suggested_processors") == 32
-    expect_refusal(review(sam, path, 1, propose([4])), "out_of_reach")
+    expect_refusal(review(sam, path, 1, propose([4])), 409, "out_of_reach")
     expect review(sam, path, 1, propose([32])).int_at("leaner_setup.estimate.hours") == 960
     expect ann.post("{path}/groups/1/decline", `{"reason":"Too slow."}`).status() == 200
 
@@ -744,13 +747,13 @@ test "a group isn't corrected if it would need a 201st" with scenarios {
     sam = appoint(admin, "sam", "support")
     path = submit(ann, open_round(admin, 5000), [full_plan()])
     submitted = ann.get(path)
-    expect_refusal(review(sam, path, 1, set_aside([200])), "too_many_trials")
-    expect_refusal(revise(ann, path, [kept(1, 100, 256)]), "too_many_trials")
+    expect_refusal(review(sam, path, 1, set_aside([200])), 409, "too_many_trials")
+    expect_refusal(revise(ann, path, [kept(1, 100, 256)]), 409, "too_many_trials")
     expect ann.get(path).body == submitted.body
 
     expect review(sam, path, 1, set_aside([1])).status() == 200
     expect_in_review(ann.get(path), 128)
-    expect_refusal(review(sam, path, 1, request_trials), "too_many_trials")
+    expect_refusal(review(sam, path, 1, request_trials), 409, "too_many_trials")
   })
 }
 
@@ -793,7 +796,7 @@ test "a run that needs more processors for its memory is revised to have them" w
     trials: List<Trial> = [trial(100, 16, 18_000.0, 8_000), trial(100, 64, 7_200.0, 2_000)]
     planned = Plan { ..plan_of(trials, run(100, 16, count: 10)), requested_hours: 1_000 }
     path = submit(ann, open_round(admin, 5000), [planned])
-    expect_refusal(review(sam, path, 1, accept), "does_not_fit")
+    expect_refusal(review(sam, path, 1, accept), 409, "does_not_fit")
     expect revise(ann, path, [kept(1, 100, 64, count: 10)]).int_at("estimate.hours") == 1_280
     expect review(sam, path, 1, propose([32])).status() == 200
     expect ann.post("{path}/groups/1/agree", "").int_at("approved_hours") == 960
@@ -840,7 +843,7 @@ test "a revision numbers the runs as they were submitted, and never adds work" w
     (submitted, first, second) =
       (ann.get(path), kept(1, 100, 64, count: 10), kept(2, 200, 64, count: 2))
     for more in [kept(1, 100, 64, count: 11), kept(1, 101, 64, count: 10)] {
-      expect_refusal(revise(ann, path, [more]), "more_work")
+      expect_refusal(revise(ann, path, [more]), 409, "more_work")
     }
 
     bad_lists: List<List<KeptRun>> = [
@@ -852,7 +855,7 @@ test "a revision numbers the runs as they were submitted, and never adds work" w
       [kept(1, 101, 64), kept(3, 100, 64)],
     ]
     for runs in bad_lists { expect revise(ann, path, runs).status() == 400 }
-    expect_refusal(revise(ann, path, [first, second]), "unchanged")
+    expect_refusal(revise(ann, path, [first, second]), 409, "unchanged")
     expect ann.get(path).body == submitted.body
 
     expect revise(ann, path, [kept(2, 200, 64)]).int_at("estimate.hours") == 1_024
@@ -869,32 +872,32 @@ test "an offer lapses with a revision, and each correction is for one side alone
     (sam, pat) = (appoint(admin, "sam", "support"), appoint(admin, "pat", "panel"))
     path = submit(ann, open_round(admin, 5000), [usual_plan(3_000, [run(100, 64, count: 10)])])
     expect review(sam, path, 1, propose([32])).int_at("revision") == 2
-    expect_refusal(review(sam, path, 1, set_aside([3])), "wrong_stage")
+    expect_refusal(review(sam, path, 1, set_aside([3])), 409, "wrong_stage")
 
     expect not revise(ann, path, [kept(1, 100, 64, count: 5)]).contains("leaner_setup")
     expect_in_review(ann.get(path), 640)
-    expect_refusal(ann.post("{path}/groups/1/agree", ""), "wrong_stage")
+    expect_refusal(ann.post("{path}/groups/1/agree", ""), 409, "wrong_stage")
     for verdict in ["{accept}", set_aside([3])] {
       stale = sam.post("{path}/groups/1/review", "\{\"revision\":2,{verdict}}")
-      expect_refusal(stale, "stale_revision")
+      expect_refusal(stale, 409, "stale_revision")
     }
 
     fewer: List<KeptRun> = [kept(1, 100, 64)]
     for staff in [sam, pat] {
-      expect revise(staff, path, fewer).text_at("error") == "not_applicant"
+      expect_refusal(revise(staff, path, fewer), 403, "not_applicant")
     }
 
     expect revise(join("bo"), path, fewer).status() == 404
     for other in [ann, pat] {
-      expect review(other, path, 1, set_aside([3])).text_at("error") == "wrong_duty"
+      expect_refusal(review(other, path, 1, set_aside([3])), 403, "wrong_duty")
     }
 
     expect admin.put("/staff/ann", `{"duty":"support"}`).status() == 200
-    expect review(ann, path, 1, set_aside([3])).text_at("error") == "own_proposal"
+    expect_refusal(review(ann, path, 1, set_aside([3])), 403, "own_proposal")
 
     expect review(sam, path, 1, accept).status() == 200
-    expect_refusal(revise(ann, path, fewer), "wrong_stage")
-    expect_refusal(review(sam, path, 1, set_aside([3])), "wrong_stage")
+    expect_refusal(revise(ann, path, fewer), 409, "wrong_stage")
+    expect_refusal(review(sam, path, 1, set_aside([3])), 409, "wrong_stage")
   })
 }
 
@@ -907,16 +910,22 @@ test "the panel funds work that passed, up to the round's last hour" with scenar
     expect pat.get("/rounds/{round}/proposals?status=awaiting_panel")
         .int_at("items.1.fundable_hours")
       == 1920
-    expect sam.post("{first}/decision", fund_first).text_at("error") == "wrong_duty"
-    expect pat.post("{reviewed(pat, sam, round)}/decision", fund_first).text_at("error")
-      == "own_proposal"
-    expect pat.post("{first}/decision", `{"fund":[1,2]}`).text_at("error") == "not_passed"
+    expect_refusal(sam.post("{first}/decision", fund_first), 403, "wrong_duty")
+    expect_refusal(
+      pat.post("{reviewed(pat, sam, round)}/decision", fund_first),
+      403,
+      "own_proposal",
+    )
+    expect_refusal(pat.post("{first}/decision", `{"fund":[1,2]}`), 409, "not_passed")
     expect pat.post("{first}/decision", fund_first).int_at("awarded_hours") == 1920
 
-    expect pat.post("{second}/decision", fund_first).text_at("error") == "over_budget"
+    expect_refusal(pat.post("{second}/decision", fund_first), 409, "over_budget")
     expect ann.get(second).text_at("status") == "awaiting_panel"
-    expect admin.put("/rounds/{round}/hours", `{"available_hours":1919}`).text_at("error")
-      == "over_budget"
+    expect_refusal(
+      admin.put("/rounds/{round}/hours", `{"available_hours":1919}`),
+      409,
+      "over_budget",
+    )
     _ = admin.put("/rounds/{round}/hours", `{"available_hours":3840}`)
     expect pat.post("{second}/decision", fund_first).status() == 200
     expect ann.get("/rounds/{round}").int_at("remaining_hours") == 0
@@ -1062,6 +1071,7 @@ test "a margin has to fit in the round too, to the hour" with scenarios {
     passed = cast.ann.get(path)
     expect_refusal(
       cast.pat.post("{path}/decision", `{"fund":[1],"margin_percent":26}`),
+      409,
       "over_budget",
     )
     expect cast.ann.get(path).body == passed.body and cast.round_total() == 0
@@ -1077,6 +1087,7 @@ test "a margin that takes a group past a trillion hours is over any budget" with
     path = cast.accepted([usual_plan(0, [run(200, 64, count: 900_000_000)])])
     expect_refusal(
       cast.pat.post("{path}/decision", `{"fund":[1],"margin_percent":50}`),
+      409,
       "over_budget",
     )
     expect cast.pat.post("{path}/decision", `{"fund":[1],"margin_percent":8}`).status() == 200
@@ -1117,7 +1128,7 @@ test "a run doesn't fit while a trial of its own used more memory than the machi
     expect shown.int_at("{first_run}.memory_mb_per_processor") == 4_500
     expect shown.json_at("{first_run}.warnings") == `["wasteful","more_memory_than_machine"]`
     refused = review(cast.sam, path, 1, accept)
-    expect_refusal(refused, "does_not_fit")
+    expect_refusal(refused, 409, "does_not_fit")
     expect refused.text_at("message")
       == "run 1 needs 64 processors with 4500 MB each, and the machine has 4096 with 4000 MB each"
 
@@ -1138,7 +1149,7 @@ test "a count whose own trial used too much memory isn't suggested, and can't be
     expect shown.int_at("{first_run}.memory_mb_per_processor") == 995
     expect shown.int_at("{first_run}.suggested_processors") == 32
     refused = review(cast.sam, path, 1, propose([16]))
-    expect_refusal(refused, "does_not_fit")
+    expect_refusal(refused, 409, "does_not_fit")
     expect refused.text_at("message").contains("16 processors with 4400 MB each")
 
     taken = review(cast.sam, path, 1, propose([32]))
@@ -1154,7 +1165,7 @@ test "a count that was timed to cost more isn't leaner, and is awarded its hours
     path = submit(cast.ann, cast.round, [superlinear_plan()])
     submitted = cast.ann.get(path)
     expect_in_review(submitted, 1_509)
-    expect_refusal(review(cast.sam, path, 1, propose([16])), "not_leaner")
+    expect_refusal(review(cast.sam, path, 1, propose([16])), 409, "not_leaner")
     expect cast.ann.get(path).body == submitted.body
     expect review(cast.sam, path, 1, propose([32])).int_at("leaner_setup.hours") == 1_509
 
@@ -1466,7 +1477,7 @@ test "a dismissed reviewer can't see a proposal by repeating an old verdict" wit
     for _ in 0..2 { expect sam.post(route, verdict).text_at("name") == "DFT" }
 
     expect admin.delete("/staff/sam").status() == 204
-    expect sam.post(route, verdict).text_at("error") == "already_done"
+    expect_refusal(sam.post(route, verdict), 409, "already_done")
   })
 }
 
@@ -1774,7 +1785,7 @@ fn compare_with_model(actions: Actions, funds: [Bool; 3], margin_percent: units.
 
     decided = pat.post("{path}/decision", json.encode(choices))
     if model.all(group => group.stage == "withdrawn") {
-      expect decided.status() == 409
+      expect_refusal(decided, 409, "wrong_status")
       return
     }
 
@@ -1793,7 +1804,7 @@ test "staff can reject a group that waits on its applicant only once the round h
     path = submit(ann, round, [dft_plan(), far_plan()])
     expect review(sam, path, 1, propose([32])).status() == 200
     for number in [1, 2] {
-      expect review(sam, path, number, reject).text_at("error") == "wrong_stage"
+      expect_refusal(review(sam, path, number, reject), 409, "wrong_stage")
     }
 
     _ = admin.post("/rounds/{round}/close", "")
@@ -1862,7 +1873,7 @@ test "someone who is moved from support to the panel has one duty, and may fund 
     expect admin.put("/staff/sam", `{"duty":"panel"}`).status() == 200
     expect admin.get("/staff").json_at("items") == `[{"name":"sam","duty":"panel"}]`
     refused = review(sam, second, 1, accept)
-    expect refused.status() == 403 and refused.text_at("error") == "wrong_duty"
+    expect_refusal(refused, 403, "wrong_duty")
     expect sam.post("{first}/decision", fund_first).int_at("awarded_hours") == 1_280
 
     list = "/rounds/{round}/proposals"
@@ -1946,7 +1957,7 @@ test "a body of over 64 KiB is too large, even for a route that takes none" with
     body = json.object().put("stray", "x".repeat(69_988)).finish()
     expect body.size == 70_000
     refused = cast.ann.post("{path}/submit", body)
-    expect refused.status() == 413 and refused.text_at("error") == "too_large"
+    expect_refusal(refused, 413, "too_large")
     expect cast.ann.get(path).text_at("status") == "draft"
   })
 }

@@ -118,8 +118,8 @@ pub const fund_first = `{"fund":[1]}`
 
 // Reading replies
 
-pub fn expect_refusal(reply: Reply, code: Str) {
-  expect reply.status() == 409 and reply.text_at("error") == code
+pub fn expect_refusal(reply: Reply, status: Int, code: Str) {
+  expect reply.status() == status and reply.text_at("error") == code
 }
 
 pub fn expect_in_review(shown: Reply, hours: Int) {
