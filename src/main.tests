@@ -9,14 +9,14 @@ import ./plan { Plan, Run, Trial }
 import ./proposal { Choices, Declined, Draft, Plans }
 import ./revision { KeptRun }
 import ./samples {
-  dft_plan, draft, far_plan, kept, plan_of, plan_with_trials, run, superlinear_plan, ten_runs,
-  trial, usual_plan, usual_trials,
+  dft_plan, draft, far_plan, kept, plan_of, plan_with_trials, run, superlinear_plan, ten_on,
+  usual_ten, trial, usual_plan, usual_trials,
 }
 import ./scenes/helpers {
-  accept, appoint, change_password, expect_in_review, expect_refusal, first_run, fund_first, join,
-  lines_of, listed_paths, log_in, open_round, propose, reject, request_trials, review, reviewed,
-  revise, round_body, set_aside, submit, trials_body, try_join, try_log_in, with_server,
-  write_draft,
+  Cast, accept, appoint, change_password, expect_in_review, expect_refusal, first_run, fund_first,
+  join, lines_of, listed_paths, log_in, open_round, propose, reject, request_trials, review,
+  reviewed, revise, round_body, round_total, set_aside, submit, trials_body, try_join, try_log_in,
+  with_server, write_draft,
 }
 import ./units { MoleculeSize }
 
@@ -61,14 +61,14 @@ test "the administrator replaces a leaked password, and a restart doesn't bring 
 test "a new password keeps a member's proposals and duty, and signs nobody else out"
     with scenarios {
   with_server(() => {
-    cast = Cast()
-    path = submit(cast.ann, cast.round, [dft_plan()])
-    ann = as_user("ann").with_login(change_password(cast.ann, "ann password", "a fresh secret"))
-    expect ann.get("/proposals").int_at("items.size") == 1
-    for member in [ann, cast.sam, cast.pat] { expect member.get(path).status() == 200 }
+    Cast { ann, sam, pat, round, .. } = Cast()
+    path = submit(ann, round, [dft_plan()])
+    new_ann = as_user("ann").with_login(change_password(ann, "ann password", "a fresh secret"))
+    expect new_ann.get("/proposals").int_at("items.size") == 1
+    for member in [new_ann, sam, pat] { expect member.get(path).status() == 200 }
 
-    sam = as_user("sam").with_login(change_password(cast.sam, "sam password", "another secret"))
-    expect review(sam, path, 1, accept).status() == 200
+    new_sam = as_user("sam").with_login(change_password(sam, "sam password", "another secret"))
+    expect review(new_sam, path, 1, accept).status() == 200
   })
 }
 
@@ -228,8 +228,9 @@ test "every member sees the rounds, and the administrator resizes and closes the
 
 test "an applicant writes, rewrites and deletes a draft that nobody else sees" with scenarios {
   with_server(() => {
-    (admin, ann, bo) = (log_in("admin"), join("ann"), join("bo"))
-    path = write_draft(ann, open_round(admin, 5000), [dft_plan()])
+    Cast { admin, ann, round, .. } = Cast()
+    bo = join("bo")
+    path = write_draft(ann, round, [dft_plan()])
     expect ann.get("/proposals").int_at("items.0.requested_hours") == 3000
     expect ann.put(path, json.encode(draft([dft_plan(), dft_plan()]))).status() == 200
     expect ann.get(path).int_at("requested_hours") == 6000
@@ -245,7 +246,7 @@ test "an applicant writes, rewrites and deletes a draft that nobody else sees" w
 
 test "a bad draft is refused, with the field that's at fault" with scenarios {
   with_server(() => {
-    (round, ann) = (open_round(log_in("admin"), 5000), join("ann"))
+    Cast { ann, round, .. } = Cast()
     good = json.encode(draft([dft_plan()]))
     faults = [
       (`"seconds":7200`, `"seconds":0`, "groups[0].trials[1].seconds"),
@@ -263,13 +264,14 @@ test "a bad draft is refused, with the field that's at fault" with scenarios {
 
 test "a round takes 100 proposals from an applicant, and none once it's closed" with scenarios {
   with_server(() => {
-    (admin, ann, body) = (log_in("admin"), join("ann"), json.encode(draft([dft_plan()])))
-    (full, other) = (open_round(admin, 5000), open_round(admin, 5000))
+    Cast { admin, ann, round, .. } = Cast()
+    body = json.encode(draft([dft_plan()]))
+    other = open_round(admin, 5000)
     for _ in 0..100 {
-      expect ann.post("/rounds/{full}/proposals", body).status() == 201
+      expect ann.post("/rounds/{round}/proposals", body).status() == 201
     }
 
-    expect_refusal(ann.post("/rounds/{full}/proposals", body), 409, "too_many_proposals")
+    expect_refusal(ann.post("/rounds/{round}/proposals", body), 409, "too_many_proposals")
     expect ann.post("/rounds/{other}/proposals", body).status() == 201
 
     _ = admin.post("/rounds/{other}/close", "")
@@ -279,7 +281,7 @@ test "a round takes 100 proposals from an applicant, and none once it's closed" 
 
 test "a draft shows each group's estimate, or the trial that it lacks" with scenarios {
   with_server(() => {
-    (round, ann) = (open_round(log_in("admin"), 5000), join("ann"))
+    Cast { ann, round, .. } = Cast()
     shown = ann.get(write_draft(ann, round, [dft_plan(), far_plan()]))
     expect shown.int_at("groups.0.estimate.hours") == 1920
     expect shown.int_at("groups.0.estimate.wasted_hours") == 1120
@@ -299,8 +301,7 @@ test "a draft shows each group's estimate, or the trial that it lacks" with scen
 test "a submitted proposal is fixed, except that a far estimate goes back for trials"
     with scenarios {
   with_server(() => {
-    (admin, ann) = (log_in("admin"), join("ann"))
-    round = open_round(admin, 5000)
+    Cast { admin, ann, round, .. } = Cast()
     (path, late) =
       (submit(ann, round, [dft_plan(), far_plan()]), write_draft(ann, round, [dft_plan()]))
     shown = ann.get(path)
@@ -326,8 +327,8 @@ test "a submitted proposal is fixed, except that a far estimate goes back for tr
 
 test "an applicant withdraws a proposal group by group" with scenarios {
   with_server(() => {
-    ann = join("ann")
-    path = submit(ann, open_round(log_in("admin"), 5000), [dft_plan(), far_plan()])
+    Cast { ann, round, .. } = Cast()
+    path = submit(ann, round, [dft_plan(), far_plan()])
     for number in [0, 3] {
       expect ann.post("{path}/groups/{number}/withdraw", "").status() == 404
     }
@@ -341,11 +342,17 @@ test "an applicant withdraws a proposal group by group" with scenarios {
   })
 }
 
+// The JSON of each member of staff, in order of name.
+fn listed_staff(admin: TestClient) -> List<Text> {
+  page = admin.get("/staff")
+  List.filled_by(page.int_at("items.size"), at => page.json_at("items.{at}")).sorted()
+}
+
 test "staff see submitted proposals but no drafts, until they're dismissed" with scenarios {
   with_server(() => {
-    (admin, ann) = (log_in("admin"), join("ann"))
-    (sam, round) = (appoint(admin, "sam", "support"), open_round(admin, 5000))
-    expect admin.get("/staff").json_at("items") == `[{"name":"sam","duty":"support"}]`
+    Cast { admin, ann, sam, round, .. } = Cast()
+    expect listed_staff(admin)
+      == [`{"name":"pat","duty":"panel"}`, `{"name":"sam","duty":"support"}`]
 
     (sent, unsent) = (submit(ann, round, [dft_plan()]), write_draft(ann, round, [dft_plan()]))
     expect sam.get(sent).status() == 200 and sam.get(unsent).status() == 404
@@ -369,10 +376,10 @@ test "staff see submitted proposals but no drafts, until they're dismissed" with
 
 test "a member who joined under an email address can be appointed and dismissed" with scenarios {
   with_server(() => {
-    (admin, ann) = (log_in("admin"), join("ann"))
-    path = submit(ann, open_round(admin, 5000), [dft_plan()])
+    Cast { admin, ann, round, .. } = Cast()
+    path = submit(ann, round, [dft_plan()])
     kim = appoint(admin, "kim@example.org", each("support", "panel"))
-    expect admin.get("/staff").text_at("items.0.name") == "kim@example.org"
+    expect listed_staff(admin)[0].starts_with(`{"name":"kim@example.org",`)
     expect kim.get(path).status() == 200
 
     expect admin.delete("/staff/kim@example.org").status() == 204
@@ -383,9 +390,8 @@ test "a member who joined under an email address can be appointed and dismissed"
 
 test "a proposal reaches the panel once support staff have judged every group" with scenarios {
   with_server(() => {
-    (admin, ann) = (log_in("admin"), join("ann"))
-    (sam, pat) = (appoint(admin, "sam", "support"), appoint(admin, "pat", "panel"))
-    path = submit(ann, open_round(admin, 5000), [dft_plan(), far_plan()])
+    Cast { ann, sam, pat, round, .. } = Cast()
+    path = submit(ann, round, [dft_plan(), far_plan()])
     for other in [ann, pat] {
       expect_refusal(review(other, path, 1, accept), 403, "wrong_duty")
     }
@@ -404,25 +410,20 @@ test "a proposal reaches the panel once support staff have judged every group" w
 test "a verdict is refused if it's on old trials, or on the reviewer's own proposal"
     with scenarios {
   with_server(() => {
-    (admin, ann) = (log_in("admin"), join("ann"))
-    (sam, round) = (appoint(admin, "sam", "support"), open_round(admin, 5000))
+    Cast { ann, sam, round, .. } = Cast()
     path = submit(ann, round, [dft_plan()])
     expect review(sam, path, 1, request_trials).text_at("history.1.note") == "Try a larger cluster."
     _ = ann.post("{path}/groups/1/trials", trials_body(300))
-    expect_refusal(
-      sam.post("{path}/groups/1/review", `{"revision":1,"verdict":"accept"}`),
-      409,
-      "stale_revision",
-    )
+    stale = sam.post("{path}/groups/1/review", `{"revision":1,"verdict":"accept"}`)
+    expect_refusal(stale, 409, "stale_revision")
     expect_refusal(review(sam, submit(sam, round, [dft_plan()]), 1, accept), 403, "own_proposal")
   })
 }
 
 test "an applicant sees what a leaner setup would need, and declines or agrees" with scenarios {
   with_server(() => {
-    (admin, ann) = (log_in("admin"), join("ann"))
-    sam = appoint(admin, "sam", "support")
-    path = submit(ann, open_round(admin, 5000), [dft_plan()])
+    Cast { ann, sam, round, .. } = Cast()
+    path = submit(ann, round, [dft_plan()])
     expect review(sam, path, 1, propose([32])).text_at("stage") == "setup_proposed"
     shown = ann.get(path)
     expect shown.text_at("status") == "technical_review"
@@ -440,15 +441,15 @@ test "an applicant sees what a leaner setup would need, and declines or agrees" 
 // As in molecular dynamics, where one step is timed and a billion are planned.
 test "many short calculations get the hours that their trials measured" with scenarios {
   with_server(() => {
-    (admin, ann) = (log_in("admin"), join("ann"))
+    Cast { ann, sam, round, .. } = Cast()
     steps = Plan {
       ..dft_plan(),
       trials: [trial(50_000, 32, 0.0028), trial(50_000, 64, 0.0014)],
       runs: [run(50_000, 64, count: 1_000_000_000)],
     }
 
-    path = submit(ann, open_round(admin, 5000), [steps])
-    accepted = review(appoint(admin, "sam", "support"), path, 1, accept)
+    path = submit(ann, round, [steps])
+    accepted = review(sam, path, 1, accept)
     expect accepted.int_at("approved_hours") == 24_889
     expect accepted.json_at("estimate.runs.0.seconds_each") == "0.0014"
   })
@@ -456,22 +457,22 @@ test "many short calculations get the hours that their trials measured" with sce
 
 test "staff can offer the suggested setup for a job that scales perfectly" with scenarios {
   with_server(() => {
-    (admin, ann) = (log_in("admin"), join("ann"))
+    Cast { ann, sam, round, .. } = Cast()
     too_wide = Plan {
       ..dft_plan(),
       trials: [trial(900, 2_048, 3_137.0), trial(900, 4_096, 1_531.0)],
       runs: [run(900, 8_192, count: 1_000)],
     }
 
-    path = submit(ann, open_round(admin, 5000), [too_wide])
+    path = submit(ann, round, [too_wide])
     expect ann.get(path).int_at("groups.0.estimate.runs.0.suggested_processors") == 4_096
-    expect review(appoint(admin, "sam", "support"), path, 1, propose([4_096])).status() == 200
+    expect review(sam, path, 1, propose([4_096])).status() == 200
   })
 }
 
 test "a small molecule's scaling doesn't vouch for a large one" with scenarios {
   with_server(() => {
-    (round, ann) = (open_round(log_in("admin"), 5000), join("ann"))
+    Cast { ann, round, .. } = Cast()
     trials: List<Trial> = [
       trial(200, 16, 3_200.0),
       trial(200, 64, 800.0),
@@ -490,7 +491,7 @@ fn trials_up_to_400() -> List<Trial> { usual_trials() + [trial(400, 64, 460_800.
 
 test "a run's scaling has to be timed at a quarter of its size or more" with scenarios {
   with_server(() => {
-    (round, ann) = (open_round(log_in("admin"), 5000), join("ann"))
+    Cast { ann, round, .. } = Cast()
     expect_in_review(
       ann.get(submit(ann, round, [plan_of(trials_up_to_400(), run(400, 64))])),
       8_192,
@@ -511,7 +512,7 @@ test "a run's scaling has to be timed at a quarter of its size or more" with sce
 
 test "a run's processors have to be in reach of its near trials" with scenarios {
   with_server(() => {
-    (round, ann) = (open_round(log_in("admin"), 5000), join("ann"))
+    Cast { ann, round, .. } = Cast()
     trials = trials_up_to_400() + [trial(200, 32, 86_400.0, 500)]
     expect_in_review(ann.get(submit(ann, round, [plan_of(trials, run(800, 16))])), 40_960)
     expect_in_review(ann.get(submit(ann, round, [plan_of(trials, run(400, 8))])), 4_608)
@@ -527,8 +528,7 @@ test "a run's processors have to be in reach of its near trials" with scenarios 
 
 test "a leaner setup, offered or suggested, rests on the run's near trials" with scenarios {
   with_server(() => {
-    (admin, ann) = (log_in("admin"), join("ann"))
-    sam = appoint(admin, "sam", "support")
+    Cast { ann, sam, round, .. } = Cast()
     trials: List<Trial> = [
       trial(100, 16, 18_000.0, 500),
       trial(100, 64, 7_200.0, 500),
@@ -536,7 +536,7 @@ test "a leaner setup, offered or suggested, rests on the run's near trials" with
       trial(800, 256, 2_304_000.0, 500),
     ]
 
-    path = submit(ann, open_round(admin, 5000), [plan_of(trials, run(800, 256))])
+    path = submit(ann, round, [plan_of(trials, run(800, 256))])
     expect_in_review(ann.get(path), 163_840)
     expect ann.get(path).int_at("groups.0.estimate.runs.0.suggested_processors") == 128
     expect_refusal(review(sam, path, 1, propose([32])), 409, "out_of_reach")
@@ -546,15 +546,14 @@ test "a leaner setup, offered or suggested, rests on the run's near trials" with
 
 fn wider_than_machine() -> Plan {
   trials: List<Trial> = [trial(100, 2_048, 3_600.0, 500), trial(100, 4_096, 1_800.0, 500)]
-  plan_of(trials, run(100, 8_192, count: 10))
+  ten_on(8_192, trials)
 }
 
 test "a run on more processors than the machine has passes only in a setup that fits"
     with scenarios {
   with_server(() => {
-    (admin, ann) = (log_in("admin"), join("ann"))
-    sam = appoint(admin, "sam", "support")
-    path = submit(ann, open_round(admin, 5000), [wider_than_machine()])
+    Cast { ann, sam, round, .. } = Cast()
+    path = submit(ann, round, [wider_than_machine()])
     submitted = ann.get(path)
     expect submitted.text_at("groups.0.stage") == "in_review"
     expect submitted.json_at("groups.0.estimate.runs.0.warnings")
@@ -570,10 +569,9 @@ test "a run on more processors than the machine has passes only in a setup that 
 
 test "a setup may need all of the machine's memory, and no more" with scenarios {
   with_server(() => {
-    (admin, ann) = (log_in("admin"), join("ann"))
-    sam = appoint(admin, "sam", "support")
+    Cast { ann, sam, round, .. } = Cast()
     trials: List<Trial> = [trial(100, 16, 18_000.0, 8_000), trial(100, 64, 7_200.0, 2_000)]
-    path = submit(ann, open_round(admin, 5000), [plan_of(trials, run(100, 64, count: 10))])
+    path = submit(ann, round, [ten_on(64, trials)])
     refused = review(sam, path, 1, propose([31]))
     expect_refusal(refused, 409, "does_not_fit")
     expect refused.text_at("message")
@@ -588,22 +586,17 @@ test "a setup may need all of the machine's memory, and no more" with scenarios 
 test "a run is held to its own round's machine, and gets no suggestion that wouldn't fit"
     with scenarios {
   with_server(() => {
-    (admin, ann) = (log_in("admin"), join("ann"))
-    _ = open_round(admin, 5000)
-    small = admin.post("/rounds", round_body("5000").replace("4096", "1024")).text_at("id")
+    Cast { admin, ann, sam, .. } = Cast()
+    small = open_round(admin, 5_000, processors: 1024)
     path = submit(ann, small, [wider_than_machine()])
     expect not ann.get(path).json_at("groups.0.estimate.runs.0").contains("suggested_processors")
-    expect_refusal(
-      review(appoint(admin, "sam", "support"), path, 1, propose([2_048])),
-      409,
-      "does_not_fit",
-    )
+    expect_refusal(review(sam, path, 1, propose([2_048])), 409, "does_not_fit")
   })
 }
 
 test "a job that's only timed where it no longer scales gets a warning" with scenarios {
   with_server(() => {
-    (round, ann) = (open_round(log_in("admin"), 5000), join("ann"))
+    Cast { ann, round, .. } = Cast()
     (warned, none_given) = (`["try_fewer_processors"]`, "[]")
 
     // At 2,880 s, half as many would save exactly 30%.
@@ -616,7 +609,7 @@ test "a job that's only timed where it no longer scales gets a warning" with sce
     ]
     for (seconds, warnings) in cases {
       trials: List<Trial> = [trial(100, 1_024, 3_600.0, 500), trial(100, 2_048, seconds, 500)]
-      shown = ann.get(submit(ann, round, [plan_of(trials, run(100, 1_024, count: 10))]))
+      shown = ann.get(submit(ann, round, [ten_on(1_024, trials)]))
       expect shown.json_at("groups.0.estimate.warnings") == warnings
       expect_in_review(shown, 10_240)
       expect shown.int_at("groups.0.estimate.wasted_hours") == 0
@@ -629,28 +622,23 @@ test "a job that's only timed where it no longer scales gets a warning" with sce
 
 test "a job that slows down on more processors gets a warning, and can still pass" with scenarios {
   with_server(() => {
-    (admin, ann) = (log_in("admin"), join("ann"))
+    Cast { ann, sam, round, .. } = Cast()
     trials: List<Trial> = [trial(100, 16, 10_000.0, 500), trial(100, 64, 14_000.0, 500)]
-    plans: Plans = [
-      plan_of(trials, run(100, 64, count: 10)),
-      plan_of(trials, run(100, 32, count: 10)),
-    ]
-    path = submit(ann, open_round(admin, 5000), plans)
+    plans: Plans = [ten_on(64, trials), ten_on(32, trials)]
+    path = submit(ann, round, plans)
     shown = ann.get(path)
     expect shown.json_at("groups.0.estimate.warnings")
       == `["try_fewer_processors","slower_on_more_processors"]`
     expect shown.json_at("groups.0.estimate.runs.0.waste_percent") == "75"
     expect shown.int_at("groups.1.estimate.hours") == 1_052
-    expect review(appoint(admin, "sam", "support"), path, 1, accept).int_at("approved_hours")
-      == 2_489
+    expect review(sam, path, 1, accept).int_at("approved_hours") == 2_489
   })
 }
 
 test "staff can ask for a trial only if the group has room for one" with scenarios {
   with_server(() => {
-    (admin, ann) = (log_in("admin"), join("ann"))
-    sam = appoint(admin, "sam", "support")
-    path = submit(ann, open_round(admin, 5000), [plan_with_trials(200), plan_with_trials(199)])
+    Cast { ann, sam, round, .. } = Cast()
+    path = submit(ann, round, [plan_with_trials(200), plan_with_trials(199)])
     expect_refusal(review(sam, path, 1, request_trials), 409, "too_many_trials")
     expect sam.post("{path}/groups/1/review", `{"revision":1,"verdict":"accept"}`).status() == 200
 
@@ -667,8 +655,7 @@ fn mistyped_plan() -> Plan {
 
 test "a mistyped trial is set aside, and keeps its place beside the right one" with scenarios {
   with_server(() => {
-    (admin, ann) = (log_in("admin"), join("ann"))
-    (sam, round) = (appoint(admin, "sam", "support"), open_round(admin, 10_000))
+    Cast { admin, ann, sam, pat, round } = Cast(hours: 10_000)
     path = submit(ann, round, [mistyped_plan()])
     expect_in_review(ann.get(path), 819_200)
     expect ann.get(path).json_at("groups.0.set_aside") == "[]"
@@ -702,7 +689,7 @@ test "a mistyped trial is set aside, and keeps its place beside the right one" w
     expect ann.get(path).body == shown.body
     expect review(sam, path, 1, accept).int_at("approved_hours") == 8_192
 
-    letter = appoint(admin, "pat", "panel").post("{path}/decision", fund_first)
+    letter = pat.post("{path}/decision", fund_first)
     expect lines_of(letter) == [("trials_set_aside", 0), ("benchmarks", 192)]
     funded = ann.get(path)
     scenarios.kill()
@@ -713,10 +700,9 @@ test "a mistyped trial is set aside, and keeps its place beside the right one" w
 
 test "a trial that's set aside counts for no warning, waste, suggestion or offer" with scenarios {
   with_server(() => {
-    (admin, ann) = (log_in("admin"), join("ann"))
-    sam = appoint(admin, "sam", "support")
+    Cast { ann, sam, round, .. } = Cast()
     trials = [trial(100, 4, 1_000.0, 500)] + usual_trials()[..2]
-    path = submit(ann, open_round(admin, 5000), [plan_of(trials, run(100, 64, count: 10))])
+    path = submit(ann, round, [ten_on(64, trials)])
     expect ann.get(path).json_at("groups.0.estimate.warnings").contains("slower_on_more_processors")
 
     shown = review(sam, path, 1, set_aside([1]))
@@ -743,9 +729,8 @@ fn full_plan() -> Plan {
 
 test "a group isn't corrected if it would need a 201st" with scenarios {
   with_server(() => {
-    (admin, ann) = (log_in("admin"), join("ann"))
-    sam = appoint(admin, "sam", "support")
-    path = submit(ann, open_round(admin, 5000), [full_plan()])
+    Cast { ann, sam, round, .. } = Cast()
+    path = submit(ann, round, [full_plan()])
     submitted = ann.get(path)
     expect_refusal(review(sam, path, 1, set_aside([200])), 409, "too_many_trials")
     expect_refusal(revise(ann, path, [kept(1, 100, 256)]), 409, "too_many_trials")
@@ -760,8 +745,7 @@ test "a group isn't corrected if it would need a 201st" with scenarios {
 test "a molecule that's too large to time is dropped, even after the round has closed"
     with scenarios {
   with_server(() => {
-    (admin, ann) = (log_in("admin"), join("ann"))
-    (sam, round) = (appoint(admin, "sam", "support"), open_round(admin, 5000))
+    Cast { admin, ann, sam, pat, round } = Cast()
     small = Run { name: "small", size: 100, processors: 64, count: 10 }
     runs: plan.Runs = [small, Run { name: "big", size: 1_000, processors: 64 }]
     path = submit(ann, round, [usual_plan(3_000, runs)])
@@ -779,7 +763,7 @@ test "a molecule that's too large to time is dropped, even after the round has c
       and revised.text_at("history.2.note") == "We planned it badly."
     expect review(sam, path, 1, accept).int_at("approved_hours") == 1_280
 
-    letter = appoint(admin, "pat", "panel").post("{path}/decision", fund_first)
+    letter = pat.post("{path}/decision", fund_first)
     expect lines_of(letter) == [("revised", -1_720)]
     expect letter.json_at("groups.0.funded_runs") == "[{json.encode(small)}]"
     expect letter.text_at("groups.0.differences.0.explanation")
@@ -791,17 +775,16 @@ test "a molecule that's too large to time is dropped, even after the round has c
 
 test "a run that needs more processors for its memory is revised to have them" with scenarios {
   with_server(() => {
-    (admin, ann) = (log_in("admin"), join("ann"))
-    sam = appoint(admin, "sam", "support")
+    Cast { ann, sam, pat, round, .. } = Cast()
     trials: List<Trial> = [trial(100, 16, 18_000.0, 8_000), trial(100, 64, 7_200.0, 2_000)]
-    planned = Plan { ..plan_of(trials, run(100, 16, count: 10)), requested_hours: 1_000 }
-    path = submit(ann, open_round(admin, 5000), [planned])
+    planned = Plan { ..ten_on(16, trials), requested_hours: 1_000 }
+    path = submit(ann, round, [planned])
     expect_refusal(review(sam, path, 1, accept), 409, "does_not_fit")
     expect revise(ann, path, [kept(1, 100, 64, count: 10)]).int_at("estimate.hours") == 1_280
     expect review(sam, path, 1, propose([32])).status() == 200
     expect ann.post("{path}/groups/1/agree", "").int_at("approved_hours") == 960
 
-    letter = appoint(admin, "pat", "panel").post("{path}/decision", fund_first)
+    letter = pat.post("{path}/decision", fund_first)
     expect lines_of(letter) == [("benchmarks", -200), ("revised", 480), ("leaner_setup", -320)]
     expect letter.int_at("awarded_hours") == 960
     expect letter.text_at("groups.0.differences.1.explanation").contains("from 16 processors to 64")
@@ -818,11 +801,10 @@ test "a run that needs more processors for its memory is revised to have them" w
 test "a revision that costs no hours is in the letter, unless the group isn't funded"
     with scenarios {
   with_server(() => {
-    (admin, ann) = (log_in("admin"), join("ann"))
-    (sam, pat) = (appoint(admin, "sam", "support"), appoint(admin, "pat", "panel"))
+    Cast { ann, sam, pat, round, .. } = Cast()
     trials: List<Trial> = [trial(100, 16, 3_600.0, 500), trial(100, 64, 900.0, 500)]
-    planned = Plan { ..plan_of(trials, run(100, 64, count: 10)), requested_hours: 160 }
-    path = submit(ann, open_round(admin, 5000), [planned, planned])
+    planned = Plan { ..ten_on(64, trials), requested_hours: 160 }
+    path = submit(ann, round, [planned, planned])
     for number in [1, 2] {
       expect revise(ann, path, [kept(1, 100, 32, count: 10)], number: number).status() == 200
       expect review(sam, path, number, accept).status() == 200
@@ -836,10 +818,9 @@ test "a revision that costs no hours is in the letter, unless the group isn't fu
 
 test "a revision numbers the runs as they were submitted, and never adds work" with scenarios {
   with_server(() => {
-    (admin, ann) = (log_in("admin"), join("ann"))
-    sam = appoint(admin, "sam", "support")
+    Cast { ann, sam, pat, round, .. } = Cast()
     planned = usual_plan(3_328, [run(100, 64, count: 10), run(200, 64, count: 2)])
-    path = submit(ann, open_round(admin, 5000), [planned])
+    path = submit(ann, round, [planned])
     (submitted, first, second) =
       (ann.get(path), kept(1, 100, 64, count: 10), kept(2, 200, 64, count: 2))
     for more in [kept(1, 100, 64, count: 11), kept(1, 101, 64, count: 10)] {
@@ -862,15 +843,14 @@ test "a revision numbers the runs as they were submitted, and never adds work" w
     expect review(sam, path, 1, propose([32])).json_at("leaner_setup.processors") == "[32]"
     expect revise(ann, path, [first, second]).int_at("estimate.hours") == 3_328
     expect review(sam, path, 1, accept).status() == 200
-    expect lines_of(appoint(admin, "pat", "panel").post("{path}/decision", fund_first)) == []
+    expect lines_of(pat.post("{path}/decision", fund_first)) == []
   })
 }
 
 test "an offer lapses with a revision, and each correction is for one side alone" with scenarios {
   with_server(() => {
-    (admin, ann) = (log_in("admin"), join("ann"))
-    (sam, pat) = (appoint(admin, "sam", "support"), appoint(admin, "pat", "panel"))
-    path = submit(ann, open_round(admin, 5000), [usual_plan(3_000, [run(100, 64, count: 10)])])
+    Cast { admin, ann, sam, pat, round } = Cast()
+    path = submit(ann, round, [usual_ten(3_000)])
     expect review(sam, path, 1, propose([32])).int_at("revision") == 2
     expect_refusal(review(sam, path, 1, set_aside([3])), 409, "wrong_stage")
 
@@ -903,72 +883,49 @@ test "an offer lapses with a revision, and each correction is for one side alone
 
 test "the panel funds work that passed, up to the round's last hour" with scenarios {
   with_server(() => {
-    (admin, ann) = (log_in("admin"), join("ann"))
-    (sam, pat) = (appoint(admin, "sam", "support"), appoint(admin, "pat", "panel"))
-    round = open_round(admin, 3839)
+    Cast { admin, ann, sam, pat, round } = Cast(hours: 3_839)
     (first, second) = (reviewed(ann, sam, round), reviewed(ann, sam, round))
     expect pat.get("/rounds/{round}/proposals?status=awaiting_panel")
         .int_at("items.1.fundable_hours")
       == 1920
     expect_refusal(sam.post("{first}/decision", fund_first), 403, "wrong_duty")
-    expect_refusal(
-      pat.post("{reviewed(pat, sam, round)}/decision", fund_first),
-      403,
-      "own_proposal",
-    )
+    on_own = pat.post("{reviewed(pat, sam, round)}/decision", fund_first)
+    expect_refusal(on_own, 403, "own_proposal")
     expect_refusal(pat.post("{first}/decision", `{"fund":[1,2]}`), 409, "not_passed")
     expect pat.post("{first}/decision", fund_first).int_at("awarded_hours") == 1920
 
     expect_refusal(pat.post("{second}/decision", fund_first), 409, "over_budget")
     expect ann.get(second).text_at("status") == "awaiting_panel"
-    expect_refusal(
-      admin.put("/rounds/{round}/hours", `{"available_hours":1919}`),
-      409,
-      "over_budget",
-    )
+    refused = admin.put("/rounds/{round}/hours", `{"available_hours":1919}`)
+    expect_refusal(refused, 409, "over_budget")
     _ = admin.put("/rounds/{round}/hours", `{"available_hours":3840}`)
     expect pat.post("{second}/decision", fund_first).status() == 200
     expect ann.get("/rounds/{round}").int_at("remaining_hours") == 0
   })
 }
 
-// A round, with an applicant, a reviewer and a panel member.
-data Cast { round: Text, ann: TestClient, sam: TestClient, pat: TestClient }
-
-fn Cast.new(available_hours: Int = 100_000) -> Cast {
-  admin = log_in("admin")
-  Cast {
-    round: open_round(admin, available_hours),
-    ann: join("ann"),
-    sam: appoint(admin, "sam", "support"),
-    pat: appoint(admin, "pat", "panel"),
-  }
-}
-
 // Returns the path of a proposal whose groups have all been accepted.
-fn Cast.accepted(self, groups: Plans) -> Text {
-  path = submit(@ann, @round, groups)
-  for number in 1..=groups.size { expect review(@sam, path, number, accept).status() == 200 }
+fn all_accepted(applicant: TestClient, support: TestClient, round: Str, groups: Plans) -> Text {
+  path = submit(applicant, round, groups)
+  for number in 1..=groups.size { expect review(support, path, number, accept).status() == 200 }
   path
 }
 
-fn Cast.round_total(self) -> Int { @ann.get("/rounds/{@round}").int_at("awarded_hours") }
-
 test "a margin is in every awarded total, and changes no estimate, approval or run" with scenarios {
   with_server(() => {
-    cast = Cast()
-    path = cast.accepted([ten_runs(1_472)])
-    passed = cast.ann.get(path)
+    Cast { ann, sam, pat, round, .. } = Cast()
+    path = all_accepted(ann, sam, round, [usual_ten(1_472)])
+    passed = ann.get(path)
     expect passed.int_at("fundable_hours") == 1_280
 
-    letter = cast.pat.post("{path}/decision", `{"fund":[1],"margin_percent":15}`)
+    letter = pat.post("{path}/decision", `{"fund":[1],"margin_percent":15}`)
     expect lines_of(letter) == [("benchmarks", -192), ("margin", 192)]
-    expect cast.ann.get("{path}/letter.txt")
+    expect ann.get("{path}/letter.txt")
       .contains("+192  The panel added a margin of 15% for failed jobs.\n")
-    funded = cast.ann.get(path)
+    funded = ann.get(path)
     expect letter.int_at("awarded_hours") == 1_472 and funded.int_at("awarded_hours") == 1_472
-    expect cast.round_total() == 1_472
-    for list in [cast.ann.get("/proposals"), cast.pat.get("/rounds/{cast.round}/proposals")] {
+    expect round_total(ann, round) == 1_472
+    for list in [ann.get("/proposals"), pat.get("/rounds/{round}/proposals")] {
       expect list.int_at("items.0.awarded_hours") == 1_472
     }
 
@@ -982,9 +939,9 @@ test "a margin is in every awarded total, and changes no estimate, approval or r
 
 test "each group's margin is rounded up by itself" with scenarios {
   with_server(() => {
-    cast = Cast()
-    path = cast.accepted(List.filled(2, usual_plan(128, [run(100, 64)])))
-    letter = cast.pat.post("{path}/decision", `{"fund":[1,2],"margin_percent":1}`)
+    Cast { ann, sam, pat, round, .. } = Cast()
+    path = all_accepted(ann, sam, round, List.filled(2, usual_plan(128, [run(100, 64)])))
+    letter = pat.post("{path}/decision", `{"fund":[1,2],"margin_percent":1}`)
     expect letter.int_at("awarded_hours") == 260
     for at in 0..2 {
       expect lines_of(letter, at) == [("margin", 2)]
@@ -996,47 +953,48 @@ test "each group's margin is rounded up by itself" with scenarios {
 test "a margin is on the hours after a revision and a leaner setup, and outlasts a restart"
     with scenarios {
   with_server(() => {
-    cast = Cast()
-    path = submit(cast.ann, cast.round, [usual_plan(3_000, [run(100, 128, count: 20)])])
-    expect revise(cast.ann, path, [kept(1, 100, 128, count: 10)]).status() == 200
-    expect review(cast.sam, path, 1, propose([32])).status() == 200
-    expect cast.ann.post("{path}/groups/1/agree", "").status() == 200
+    Cast { ann, sam, pat, round, .. } = Cast()
+    path = submit(ann, round, [usual_plan(3_000, [run(100, 128, count: 20)])])
+    expect revise(ann, path, [kept(1, 100, 128, count: 10)]).status() == 200
+    expect review(sam, path, 1, propose([32])).status() == 200
+    expect ann.post("{path}/groups/1/agree", "").status() == 200
 
-    letter = cast.pat.post("{path}/decision", `{"fund":[1],"margin_percent":10}`)
+    letter = pat.post("{path}/decision", `{"fund":[1],"margin_percent":10}`)
     expect lines_of(letter)
       == [("benchmarks", 840), ("revised", -1_920), ("leaner_setup", -960), ("margin", 96)]
     expect letter.int_at("awarded_hours") == 1_056
 
     scenarios.kill()
     scenarios.start([])
-    expect cast.ann.get("{path}/letter").body == letter.body and cast.round_total() == 1_056
+    expect ann.get("{path}/letter").body == letter.body and round_total(ann, round) == 1_056
   })
 }
 
 // In floats, 1,600 * 0.07 is just over 112.
 test "a margin that's a whole number of hours isn't rounded up" with scenarios {
   with_server(() => {
-    cast = Cast()
+    Cast { ann, sam, pat, round, .. } = Cast()
     trials: List<Trial> = [trial(100, 16, 3_600.0, 500), trial(100, 64, 900.0, 500)]
     planned = Plan { ..plan_of(trials, run(100, 64, count: 100)), requested_hours: 1_600 }
-    letter = cast.pat.post("{cast.accepted([planned])}/decision", `{"fund":[1],"margin_percent":7}`)
+    path = all_accepted(ann, sam, round, [planned])
+    letter = pat.post("{path}/decision", `{"fund":[1],"margin_percent":7}`)
     expect lines_of(letter) == [("margin", 112)] and letter.int_at("awarded_hours") == 1_712
   })
 }
 
 test "a group that's declined, rejected or withdrawn gets no margin" with scenarios {
   with_server(() => {
-    cast = Cast()
-    path = submit(cast.ann, cast.round, List.filled(4, ten_runs(1_280)))
+    Cast { ann, sam, pat, round, .. } = Cast()
+    path = submit(ann, round, List.filled(4, usual_ten(1_280)))
     for at, verdict in [accept, accept, reject] {
-      expect review(cast.sam, path, at + 1, verdict).status() == 200
+      expect review(sam, path, at + 1, verdict).status() == 200
     }
 
-    expect cast.ann.post("{path}/groups/4/withdraw", "").status() == 200
+    expect ann.post("{path}/groups/4/withdraw", "").status() == 200
     choices = `{"fund":[1],"decline":[{"group":2,"reason":"No."}],"margin_percent":50}`
-    letter = cast.pat.post("{path}/decision", choices)
+    letter = pat.post("{path}/decision", choices)
     expect letter.int_at("groups.0.awarded_hours") == 1_920
-    expect cast.ann.get(path).int_at("awarded_hours") == 1_920
+    expect ann.get(path).int_at("awarded_hours") == 1_920
     expect lines_of(letter, 1) == [("not_funded", -1_280)]
     expect lines_of(letter, 2) == [("failed_review", -1_280)]
     expect lines_of(letter, 3) == [("withdrawn", -1_280)]
@@ -1045,19 +1003,22 @@ test "a group that's declined, rejected or withdrawn gets no margin" with scenar
 
 test "a margin is a whole number from 0 to 50, and is 0 if it's left out" with scenarios {
   with_server(() => {
-    cast = Cast()
-    (first, second) = (cast.accepted([ten_runs(1_280)]), cast.accepted([ten_runs(1_280)]))
-    passed = cast.ann.get(first)
+    Cast { ann, sam, pat, round, .. } = Cast()
+    (first, second) = (
+      all_accepted(ann, sam, round, [usual_ten(1_280)]),
+      all_accepted(ann, sam, round, [usual_ten(1_280)]),
+    )
+    passed = ann.get(first)
     expect passed.text_at("status") == "awaiting_panel"
     for margin in ["51", "-1", "2.5"] {
-      refused = cast.pat.post("{first}/decision", "\{\"fund\":[1],\"margin_percent\":{margin}}")
+      refused = pat.post("{first}/decision", "\{\"fund\":[1],\"margin_percent\":{margin}}")
       expect refused.status() == 400 and refused.text_at("field") == "margin_percent"
-      expect cast.ann.get(first).body == passed.body and cast.round_total() == 0
+      expect ann.get(first).body == passed.body and round_total(ann, round) == 0
     }
 
     for letter in [
-      cast.pat.post("{first}/decision", `{"fund":[1],"margin_percent":0}`),
-      cast.pat.post("{second}/decision", fund_first),
+      pat.post("{first}/decision", `{"fund":[1],"margin_percent":0}`),
+      pat.post("{second}/decision", fund_first),
     ] {
       expect letter.int_at("awarded_hours") == 1_280 and lines_of(letter) == []
     }
@@ -1066,93 +1027,83 @@ test "a margin is a whole number from 0 to 50, and is 0 if it's left out" with s
 
 test "a margin has to fit in the round too, to the hour" with scenarios {
   with_server(() => {
-    cast = Cast()
-    path = cast.accepted([usual_plan(80_000, [run(100, 64, count: 625)])])
-    passed = cast.ann.get(path)
-    expect_refusal(
-      cast.pat.post("{path}/decision", `{"fund":[1],"margin_percent":26}`),
-      409,
-      "over_budget",
-    )
-    expect cast.ann.get(path).body == passed.body and cast.round_total() == 0
+    Cast { ann, sam, pat, round, .. } = Cast(hours: 100_000)
+    path = all_accepted(ann, sam, round, [usual_plan(80_000, [run(100, 64, count: 625)])])
+    passed = ann.get(path)
+    refused = pat.post("{path}/decision", `{"fund":[1],"margin_percent":26}`)
+    expect_refusal(refused, 409, "over_budget")
+    expect ann.get(path).body == passed.body and round_total(ann, round) == 0
 
-    expect cast.pat.post("{path}/decision", `{"fund":[1],"margin_percent":25}`).status() == 200
-    expect cast.round_total() == 100_000
+    expect pat.post("{path}/decision", `{"fund":[1],"margin_percent":25}`).status() == 200
+    expect round_total(ann, round) == 100_000
   })
 }
 
 test "a margin that takes a group past a trillion hours is over any budget" with scenarios {
   with_server(() => {
-    cast = Cast(units.max_hours)
-    path = cast.accepted([usual_plan(0, [run(200, 64, count: 900_000_000)])])
-    expect_refusal(
-      cast.pat.post("{path}/decision", `{"fund":[1],"margin_percent":50}`),
-      409,
-      "over_budget",
-    )
-    expect cast.pat.post("{path}/decision", `{"fund":[1],"margin_percent":8}`).status() == 200
+    Cast { ann, sam, pat, round, .. } = Cast(hours: units.max_hours)
+    path = all_accepted(ann, sam, round, [usual_plan(0, [run(200, 64, count: 900_000_000)])])
+    refused = pat.post("{path}/decision", `{"fund":[1],"margin_percent":50}`)
+    expect_refusal(refused, 409, "over_budget")
+    expect pat.post("{path}/decision", `{"fund":[1],"margin_percent":8}`).status() == 200
   })
 }
 
 test "of two awards that race for a round with room for one margin, only one is saved"
     with scenarios {
   with_server(() => {
-    cast = Cast(1_472 + 1_280)
-    paths = List.filled_by(2, _ => cast.accepted([ten_runs(1_472)]))
+    Cast { ann, sam, pat, round, .. } = Cast(hours: 1_472 + 1_280)
+    paths = List.filled_by(2, _ => all_accepted(ann, sam, round, [usual_ten(1_472)]))
     statuses = simulate(only: [], () => tasks.map(paths, path => {
-      cast.pat.post("{path}/decision", `{"fund":[1],"margin_percent":15}`).status()
+      pat.post("{path}/decision", `{"fund":[1],"margin_percent":15}`).status()
     }))
 
-    expect statuses.sorted() == [200, 409] and cast.round_total() == 1_472
+    expect statuses.sorted() == [200, 409] and round_total(ann, round) == 1_472
   })
-}
-
-// Submits ten calculations of size 100, and returns the proposal's path.
-fn Cast.submit_ten(self, trials: plan.Trials, processors: units.Processors) -> Text {
-  submit(@ann, @round, [plan_of(trials, run(100, processors, count: 10))])
 }
 
 test "a run doesn't fit while a trial of its own used more memory than the machine has"
     with scenarios {
   with_server(() => {
-    cast = Cast()
+    Cast { ann, sam, round, .. } = Cast()
     trials: plan.Trials = [
       trial(100, 16, 18_000.0, 3_500),
       trial(100, 64, 7_200.0, 4_500),
       trial(100, 64, 7_200.0, 4_000),
     ]
 
-    path = cast.submit_ten(trials, 64)
-    shown = cast.ann.get(path)
+    path = submit(ann, round, [ten_on(64, trials)])
+    shown = ann.get(path)
     expect_in_review(shown, 1_280)
     expect shown.int_at("{first_run}.memory_mb_per_processor") == 4_500
     expect shown.json_at("{first_run}.warnings") == `["wasteful","more_memory_than_machine"]`
-    refused = review(cast.sam, path, 1, accept)
+    refused = review(sam, path, 1, accept)
     expect_refusal(refused, 409, "does_not_fit")
     expect refused.text_at("message")
       == "run 1 needs 64 processors with 4500 MB each, and the machine has 4096 with 4000 MB each"
 
-    corrected = review(cast.sam, path, 1, set_aside([2]))
+    corrected = review(sam, path, 1, set_aside([2]))
     expect corrected.int_at("estimate.runs.0.memory_mb_per_processor") == 4_000
     expect corrected.json_at("estimate.runs.0.warnings") == `["wasteful"]`
-    expect review(cast.sam, path, 1, accept).int_at("approved_hours") == 1_280
+    expect review(sam, path, 1, accept).int_at("approved_hours") == 1_280
   })
 }
 
 test "a count whose own trial used too much memory isn't suggested, and can't be offered"
     with scenarios {
   with_server(() => {
-    cast = Cast()
-    path = cast.submit_ten([trial(100, 16, 18_000.0, 4_400), trial(100, 64, 14_000.0, 900)], 64)
-    shown = cast.ann.get(path)
+    Cast { ann, sam, round, .. } = Cast()
+    trials: plan.Trials = [trial(100, 16, 18_000.0, 4_400), trial(100, 64, 14_000.0, 900)]
+    path = submit(ann, round, [ten_on(64, trials)])
+    shown = ann.get(path)
     expect_in_review(shown, 2_489)
     expect shown.int_at("{first_run}.memory_mb_per_processor") == 995
     expect shown.int_at("{first_run}.suggested_processors") == 32
-    refused = review(cast.sam, path, 1, propose([16]))
+    refused = review(sam, path, 1, propose([16]))
     expect_refusal(refused, 409, "does_not_fit")
     expect refused.text_at("message").contains("16 processors with 4400 MB each")
 
-    taken = review(cast.sam, path, 1, propose([32]))
+    taken = review(sam, path, 1, propose([32]))
     expect taken.int_at("leaner_setup.hours") == 1_363
     expect taken.int_at("leaner_setup.estimate.runs.0.memory_mb_per_processor") == 1_990
   })
@@ -1161,26 +1112,26 @@ test "a count whose own trial used too much memory isn't suggested, and can't be
 test "a count that was timed to cost more isn't leaner, and is awarded its hours if it's chosen"
     with scenarios {
   with_server(() => {
-    cast = Cast()
-    path = submit(cast.ann, cast.round, [superlinear_plan()])
-    submitted = cast.ann.get(path)
+    Cast { ann, sam, pat, round, .. } = Cast()
+    path = submit(ann, round, [superlinear_plan()])
+    submitted = ann.get(path)
     expect_in_review(submitted, 1_509)
-    expect_refusal(review(cast.sam, path, 1, propose([16])), 409, "not_leaner")
-    expect cast.ann.get(path).body == submitted.body
-    expect review(cast.sam, path, 1, propose([32])).int_at("leaner_setup.hours") == 1_509
+    expect_refusal(review(sam, path, 1, propose([16])), 409, "not_leaner")
+    expect ann.get(path).body == submitted.body
+    expect review(sam, path, 1, propose([32])).int_at("leaner_setup.hours") == 1_509
 
-    revised = revise(cast.ann, path, [kept(1, 100, 16, count: 10)])
+    revised = revise(ann, path, [kept(1, 100, 16, count: 10)])
     expect revised.json_at("estimate.runs.0.seconds_each") == "40000"
     expect revised.int_at("estimate.hours") == 1_778
-    expect review(cast.sam, path, 1, accept).status() == 200
-    expect lines_of(cast.pat.post("{path}/decision", fund_first)) == [("revised", 269)]
+    expect review(sam, path, 1, accept).status() == 200
+    expect lines_of(pat.post("{path}/decision", fund_first)) == [("revised", 269)]
   })
 }
 
 test "a count isn't suggested if it would cost more hours than the run" with scenarios {
   with_server(() => {
-    (admin, ann) = (log_in("admin"), join("ann"))
-    small = admin.post("/rounds", round_body("5000").replace("4096", "16")).text_at("id")
+    Cast { admin, ann, .. } = Cast()
+    small = open_round(admin, 5_000, processors: 16)
     path = submit(ann, small, [superlinear_plan()])
     expect not ann.get(path).json_at(first_run).contains("suggested_processors")
   })
@@ -1188,13 +1139,14 @@ test "a count isn't suggested if it would cost more hours than the run" with sce
 
 test "a run takes as long as the quickest of its own trials that isn't set aside" with scenarios {
   with_server(() => {
-    cast = Cast()
-    path = cast.submit_ten(superlinear_plan().trials + [trial(100, 16, 38_000.0, 500)], 16)
-    shown = cast.ann.get(path)
+    Cast { ann, sam, round, .. } = Cast()
+    trials: plan.Trials = superlinear_plan().trials + [trial(100, 16, 38_000.0, 500)]
+    path = submit(ann, round, [ten_on(16, trials)])
+    shown = ann.get(path)
     expect_in_review(shown, 1_689)
     expect shown.json_at("{first_run}.seconds_each") == "38000"
 
-    corrected = review(cast.sam, path, 1, set_aside([3]))
+    corrected = review(sam, path, 1, set_aside([3]))
     expect corrected.int_at("estimate.hours") == 1_778
     expect corrected.json_at("estimate.runs.0.seconds_each") == "40000"
   })
@@ -1202,17 +1154,17 @@ test "a run takes as long as the quickest of its own trials that isn't set aside
 
 test "waste of exactly 30% is efficient, and a little more isn't" with scenarios {
   with_server(() => {
-    cast = Cast()
+    Cast { ann, round, .. } = Cast()
     trials: plan.Trials = [trial(100, 32, 5_040.0, 500), trial(100, 64, 3_600.0, 500)]
-    at_limit = cast.ann.get(cast.submit_ten(trials, 64))
+    at_limit = ann.get(submit(ann, round, [ten_on(64, trials)]))
     expect_in_review(at_limit, 640)
     expect at_limit.json_at("{first_run}.warnings") == "[]"
     expect at_limit.json_at("groups.0.estimate.warnings") == "[]"
     expect not at_limit.contains("suggested_processors")
-    wider = cast.ann.get(cast.submit_ten(trials, 128))
+    wider = ann.get(submit(ann, round, [ten_on(128, trials)]))
     expect wider.int_at("{first_run}.suggested_processors") == 64
 
-    over = cast.ann.get(cast.submit_ten([trial(100, 32, 5_039.0, 500), trials[1]], 64))
+    over = ann.get(submit(ann, round, [ten_on(64, [trial(100, 32, 5_039.0, 500), trials[1]])]))
     expect over.json_at("{first_run}.warnings") == `["wasteful"]`
     expect over.int_at("{first_run}.suggested_processors") == 32
   })
@@ -1220,49 +1172,47 @@ test "waste of exactly 30% is efficient, and a little more isn't" with scenarios
 
 test "a miss of exactly 20% gets no warning, and a little more does" with scenarios {
   with_server(() => {
-    cast = Cast()
-    at_limit = cast.ann.get(
-      cast.submit_ten([trial(100, 16, 2_880.0, 500), trial(100, 32, 1_000.0, 720)], 32)
-    )
+    Cast { ann, round, .. } = Cast()
+    exact: plan.Trials = [trial(100, 16, 2_880.0, 500), trial(100, 32, 1_000.0, 720)]
+    at_limit = ann.get(submit(ann, round, [ten_on(32, exact)]))
     expect_in_review(at_limit, 107)
     expect at_limit.int_at("{first_run}.memory_mb_per_processor") == 720
     expect at_limit.json_at("groups.0.estimate.warnings") == "[]"
 
-    over = cast.ann.get(
-      cast.submit_ten([trial(100, 16, 2_881.0, 500), trial(100, 32, 1_000.0, 721)], 32)
-    )
+    worse: plan.Trials = [trial(100, 16, 2_881.0, 500), trial(100, 32, 1_000.0, 721)]
+    over = ann.get(submit(ann, round, [ten_on(32, worse)]))
     expect over.json_at("groups.0.estimate.warnings") == `["poor_time_fit","poor_memory_fit"]`
   })
 }
 
 test "a body is refused where it wouldn't be read, unless it's an empty object" with scenarios {
   with_server(() => {
-    (cast, admin) = (Cast(), log_in("admin"))
-    path = write_draft(cast.ann, cast.round, [ten_runs(3_000)])
-    drafted = cast.ann.get(path)
+    Cast { admin, ann, sam, round, .. } = Cast()
+    path = write_draft(ann, round, [usual_ten(3_000)])
+    drafted = ann.get(path)
     corrected = draft([usual_plan(3_000, [run(100, 64, count: 20)])])
-    expect cast.ann.post("{path}/submit", json.encode(corrected)).status() == 400
-    expect cast.ann.get(path).body == drafted.body
-    expect cast.ann.post("{path}/submit", `{}`).text_at("status") == "technical_review"
+    expect ann.post("{path}/submit", json.encode(corrected)).status() == 400
+    expect ann.get(path).body == drafted.body
+    expect ann.post("{path}/submit", `{}`).text_at("status") == "technical_review"
 
-    expect review(cast.sam, path, 1, propose([32])).status() == 200
-    offered = cast.ann.get(path)
-    expect cast.ann.post("{path}/groups/1/agree", `{"revision": 77}`).status() == 400
-    expect cast.ann.post("{path}/groups/1/withdraw", `{"reason": "Not needed."}`).status() == 400
-    expect cast.ann.get(path).body == offered.body
-    expect cast.ann.post("{path}/groups/1/agree", "").text_at("stage") == "passed"
+    expect review(sam, path, 1, propose([32])).status() == 200
+    offered = ann.get(path)
+    expect ann.post("{path}/groups/1/agree", `{"revision": 77}`).status() == 400
+    expect ann.post("{path}/groups/1/withdraw", `{"reason": "Not needed."}`).status() == 400
+    expect ann.get(path).body == offered.body
+    expect ann.post("{path}/groups/1/agree", "").text_at("stage") == "passed"
 
-    expect admin.post("/rounds/{cast.round}/close", `{"at": "2027-06-01"}`).status() == 400
-    expect admin.get("/rounds/{cast.round}").json_at("is_open") == "true"
+    expect admin.post("/rounds/{round}/close", `{"at": "2027-06-01"}`).status() == 400
+    expect admin.get("/rounds/{round}").json_at("is_open") == "true"
   })
 }
 
 // This finds the routes by itself, so it covers any that's added. A logout is never refused.
 test "no route that writes ignores what it's sent" with scenarios {
   with_server(() => {
-    (cast, admin) = (Cast(), log_in("admin"))
-    offered = submit(cast.ann, cast.round, [dft_plan()])
-    expect review(cast.sam, offered, 1, propose([32])).status() == 200
+    Cast { admin, ann, sam, round, .. } = Cast()
+    offered = submit(ann, round, [dft_plan()])
+    expect review(sam, offered, 1, propose([32])).status() == 200
 
     (empty, empty_type) =
       each(("", BodyType.json), (`{}`, :json), (" \{\n} ", :json), (`{}`, :form))
@@ -1273,7 +1223,7 @@ test "no route that writes ignores what it's sent" with scenarios {
       proposal = if pattern.contains("groups") {
         offered
       } else {
-        write_draft(cast.ann, cast.round, [dft_plan()])
+        write_draft(ann, round, [dft_plan()])
       }
 
       path = pattern
@@ -1281,7 +1231,7 @@ test "no route that writes ignores what it's sent" with scenarios {
         .replace(":id", open_round(admin, 5_000))
         .replace(":number", "1")
         .replace(":name", "pat")
-      client = if is_applicants { cast.ann } else { admin }
+      client = if is_applicants { ann } else { admin }
 
       rows = scenarios.stored_rows()
       for body in [`{"stray":1}`, `{"stray":null}`, "[]", "null", `""`, `{`, `{}{}`, " "] {
@@ -1308,9 +1258,8 @@ test "no route that writes ignores what it's sent" with scenarios {
 
 test "the panel can decline twenty groups with the longest reasons" with scenarios {
   with_server(() => {
-    (admin, ann) = (log_in("admin"), join("ann"))
-    (sam, pat) = (appoint(admin, "sam", "support"), appoint(admin, "pat", "panel"))
-    path = submit(ann, open_round(admin, 0), List.filled(20, dft_plan()))
+    Cast { ann, sam, pat, round, .. } = Cast(hours: 0)
+    path = submit(ann, round, List.filled(20, dft_plan()))
     for number in 1..=20 { _ = review(sam, path, number, accept) }
     decline = List.filled_by(20, at => Declined { group: at + 1, reason: "𝛼".repeat(2000) })
     expect pat.post("{path}/decision", json.encode(Choices { decline })).int_at("awarded_hours")
@@ -1323,13 +1272,8 @@ test "the panel can decline twenty groups with the longest reasons" with scenari
 test "panel members who decide at once can't overspend the round, or fund a proposal twice"
     with scenarios {
   with_server(() => {
-    (admin, ann) = (log_in("admin"), join("ann"))
-    (sam, pat, pia) = (
-      appoint(admin, "sam", "support"),
-      appoint(admin, "pat", "panel"),
-      appoint(admin, "pia", "panel"),
-    )
-    round = open_round(admin, 4000)
+    Cast { admin, ann, sam, pat, round } = Cast(hours: 4_000)
+    pia = appoint(admin, "pia", "panel")
     paths = List.filled_by(3, _ => reviewed(ann, sam, round))
     statuses = simulate(only: [], () => tasks.map_index(6, i => {
       (if i < 3 { pat } else { pia }).post("{paths[i % 3]}/decision", fund_first).status()
@@ -1337,16 +1281,14 @@ test "panel members who decide at once can't overspend the round, or fund a prop
 
     expect statuses.sorted() == [200, 200, 409, 409, 409, 409]
     expect paths.sum(path => ann.get(path).int_at("awarded_hours")) == 3840
-    expect ann.get("/rounds/{round}").int_at("awarded_hours") == 3840
+    expect round_total(ann, round) == 3840
   })
 }
 
 // This is short enough to be run in more orders than the one above.
 test "of two awards that race for the round's last hours, only one is saved" with scenarios {
   with_server(() => {
-    (admin, ann) = (log_in("admin"), join("ann"))
-    (sam, pat) = (appoint(admin, "sam", "support"), appoint(admin, "pat", "panel"))
-    round = open_round(admin, 1920)
+    Cast { ann, sam, pat, round, .. } = Cast(hours: 1_920)
     paths = List.filled_by(2, _ => reviewed(ann, sam, round))
     statuses = simulate(
       only: [],
@@ -1358,9 +1300,7 @@ test "of two awards that race for the round's last hours, only one is saved" wit
 
 test "of an award and a cut or a withdrawal that race, only one is saved" with scenarios {
   with_server(() => {
-    (admin, ann) = (log_in("admin"), join("ann"))
-    (sam, pat) = (appoint(admin, "sam", "support"), appoint(admin, "pat", "panel"))
-    round = open_round(admin, 4000)
+    Cast { admin, ann, sam, pat, round } = Cast(hours: 4_000)
     (path, is_cut) = (reviewed(ann, sam, round), each(true, false))
     statuses = simulate(only: [], () => tasks.map_index(2, i => {
       if i == 0 { return pat.post("{path}/decision", fund_first).status() }
@@ -1372,16 +1312,14 @@ test "of an award and a cut or a withdrawal that race, only one is saved" with s
     }))
 
     expect statuses.sorted() == [200, 409]
-    expect ann.get("/rounds/{round}").int_at("awarded_hours")
-      == if statuses[0] == 200 { 1920 } else { 0 }
+    expect round_total(ann, round) == if statuses[0] == 200 { 1920 } else { 0 }
   })
 }
 
 test "of a revision and an approval that race, only one is saved" with scenarios {
   with_server(() => {
-    (admin, ann) = (log_in("admin"), join("ann"))
-    sam = appoint(admin, "sam", "support")
-    path = submit(ann, open_round(admin, 5000), [dft_plan()])
+    Cast { ann, sam, round, .. } = Cast()
+    path = submit(ann, round, [dft_plan()])
     is_offered = each(true, false)
     if is_offered { expect review(sam, path, 1, propose([32])).status() == 200 }
     statuses = simulate(only: [], () => tasks.map_index(2, i => {
@@ -1401,17 +1339,15 @@ test "of a revision and an approval that race, only one is saved" with scenarios
 test "whatever fails, an acknowledged award is kept and a retry doesn't count it twice"
     with scenarios {
   with_server(() => {
-    (admin, ann) = (log_in("admin"), join("ann"))
-    (sam, round) = (appoint(admin, "sam", "support"), open_round(admin, 5000))
-    pat = appoint(admin, "pat", "panel").with_header("idempotency-key", "first")
+    Cast { ann, sam, pat, round, .. } = Cast()
+    keyed = pat.with_header("idempotency-key", "first")
     path = reviewed(ann, sam, round)
-    reply = simulate(() => pat.post("{path}/decision", fund_first))
+    reply = simulate(() => keyed.post("{path}/decision", fund_first))
     if reply.end is :status(200) { expect ann.get("{path}/letter").body == reply.body }
-    expect ann.get("/rounds/{round}").int_at("awarded_hours")
-      == ann.get(path).int_at("awarded_hours")
+    expect round_total(ann, round) == ann.get(path).int_at("awarded_hours")
 
-    expect pat.post("{path}/decision", fund_first).status() == 200
-    expect ann.get("/rounds/{round}").int_at("awarded_hours") == 1920
+    expect keyed.post("{path}/decision", fund_first).status() == 200
+    expect round_total(ann, round) == 1920
   })
 }
 
@@ -1419,8 +1355,8 @@ test "whatever fails, an acknowledged award is kept and a retry doesn't count it
 test "nobody else can tell that Ann has a draft" with scenarios {
   set_time_limit(5m)
   two_worlds.run(with_server, worlds => {
-    (admin, ann, bo) = (log_in("admin"), join("ann"), join("bo"))
-    (sam, round) = (appoint(admin, "sam", "support"), open_round(admin, 5000))
+    Cast { ann, sam, round, .. } = Cast()
+    bo = join("bo")
     body = json.encode(draft([dft_plan()]))
     created = worlds.secretly(owner: ann, outsiders: [bo, sam, anonymous()], () => {
       ann.post("/rounds/{round}/proposals", body)
@@ -1444,9 +1380,8 @@ fn try_writes(outsider: TestClient, path: Str) {
 test "no other applicant can tell that Ann's proposals were reviewed or declined" with scenarios {
   set_time_limit(5m)
   two_worlds.run(with_server, worlds => {
-    (admin, ann, bo) = (log_in("admin"), join("ann"), join("bo"))
-    (sam, pat) = (appoint(admin, "sam", "support"), appoint(admin, "pat", "panel"))
-    round = open_round(admin, 5000)
+    Cast { admin, ann, sam, pat, round } = Cast()
+    bo = join("bo")
     shown = worlds.secretly(owner: ann, outsiders: [bo, anonymous()], () => {
       (_, declined) = (reviewed(ann, sam, round), reviewed(ann, sam, round))
       expect pat.post("{declined}/decision", `{"decline":[{"group":1,"reason":"No."}]}`).status()
@@ -1470,14 +1405,14 @@ test "no other applicant can tell that Ann's proposals were reviewed or declined
 
 test "a dismissed reviewer can't see a proposal by repeating an old verdict" with scenarios {
   with_server(() => {
-    (admin, ann) = (log_in("admin"), join("ann"))
-    sam = appoint(admin, "sam", "support").with_header("idempotency-key", "first")
-    route = "{submit(ann, open_round(admin, 5000), [dft_plan()])}/groups/1/review"
+    Cast { admin, ann, sam, round, .. } = Cast()
+    keyed = sam.with_header("idempotency-key", "first")
+    route = "{submit(ann, round, [dft_plan()])}/groups/1/review"
     verdict = `{"revision":1,"verdict":"accept"}`
-    for _ in 0..2 { expect sam.post(route, verdict).text_at("name") == "DFT" }
+    for _ in 0..2 { expect keyed.post(route, verdict).text_at("name") == "DFT" }
 
     expect admin.delete("/staff/sam").status() == 204
-    expect_refusal(sam.post(route, verdict), 409, "already_done")
+    expect_refusal(keyed.post(route, verdict), 409, "already_done")
   })
 }
 
@@ -1504,11 +1439,11 @@ fn take_every_step(applicant: TestClient, support: TestClient, round: Str) {
 test "the applicant gets a letter once the panel has decided, and no other applicant does"
     with scenarios {
   with_server(() => {
-    (admin, ann) = (log_in("admin"), join("ann"))
-    path = reviewed(ann, appoint(admin, "sam", "support"), open_round(admin, 5000))
+    Cast { ann, sam, pat, round, .. } = Cast()
+    path = reviewed(ann, sam, round)
     expect ann.get("{path}/letter").status() == 404
 
-    decided = appoint(admin, "pat", "panel").post("{path}/decision", fund_first)
+    decided = pat.post("{path}/decision", fund_first)
     letter = ann.get("{path}/letter")
     expect letter.body == decided.body
     expect letter.int_at("requested_hours") == 6000 and letter.int_at("awarded_hours") == 1920
@@ -1734,9 +1669,7 @@ test "the server agrees with the model when every group is withdrawn" with scena
 
 fn compare_with_model(actions: Actions, funds: [Bool; 3], margin_percent: units.MarginPercent) {
   with_server(() => {
-    (admin, ann) = (log_in("admin"), join("ann"))
-    (sam, pat) = (appoint(admin, "sam", "support"), appoint(admin, "pat", "panel"))
-    round = open_round(admin, 1_000_000)
+    Cast { admin, ann, sam, pat, round } = Cast(hours: 1_000_000)
     var model = [
       Modeled { size: 100, requested: 1_920 },
       Modeled { size: 200, requested: 20_000 },
@@ -1792,15 +1725,14 @@ fn compare_with_model(actions: Actions, funds: [Bool; 3], margin_percent: units.
     expect decided.text_at("comment") == "Good luck."
     expect_groups(ann.get(path), model)
     expect_letter(ann.get("{path}/letter"), model)
-    expect ann.get("/rounds/{round}").int_at("awarded_hours") == model.sum(group => group.awarded())
+    expect round_total(ann, round) == model.sum(group => group.awarded())
   })
 }
 
 test "staff can reject a group that waits on its applicant only once the round has closed"
     with scenarios {
   with_server(() => {
-    (admin, ann) = (log_in("admin"), join("ann"))
-    (sam, round) = (appoint(admin, "sam", "support"), open_round(admin, 5000))
+    Cast { admin, ann, sam, round, .. } = Cast()
     path = submit(ann, round, [dft_plan(), far_plan()])
     expect review(sam, path, 1, propose([32])).status() == 200
     for number in [1, 2] {
@@ -1864,14 +1796,13 @@ test "no sequence of requests breaks a rule" (seed: request_search.Seed) with sc
 test "someone who is moved from support to the panel has one duty, and may fund what they reviewed"
     with scenarios {
   with_server(() => {
-    (admin, ann) = (log_in("admin"), join("ann"))
-    (sam, round) = (appoint(admin, "sam", "support"), open_round(admin, 5000))
-    planned = plan_of(copy usual_trials()[..2], run(100, 64, count: 10))
+    Cast { admin, ann, sam, round, .. } = Cast()
+    planned = ten_on(64, copy usual_trials()[..2])
     (first, second) = (submit(ann, round, [planned]), submit(ann, round, [planned]))
     expect review(sam, first, 1, accept).status() == 200
 
     expect admin.put("/staff/sam", `{"duty":"panel"}`).status() == 200
-    expect admin.get("/staff").json_at("items") == `[{"name":"sam","duty":"panel"}]`
+    expect listed_staff(admin) == [`{"name":"pat","duty":"panel"}`, `{"name":"sam","duty":"panel"}`]
     refused = review(sam, second, 1, accept)
     expect_refusal(refused, 403, "wrong_duty")
     expect sam.post("{first}/decision", fund_first).int_at("awarded_hours") == 1_280
@@ -1885,23 +1816,23 @@ test "someone who is moved from support to the panel has one duty, and may fund 
 
 test "a group that no machine could run goes back, until it's revised" with scenarios {
   with_server(() => {
-    cast = Cast()
-    path = submit(cast.ann, cast.round, [usual_plan(3_000, [run(400, 128, count: 1_000_000_000)])])
-    shown = cast.ann.get(path)
+    Cast { ann, round, .. } = Cast()
+    path = submit(ann, round, [usual_plan(3_000, [run(400, 128, count: 1_000_000_000)])])
+    shown = ann.get(path)
     expect shown.text_at("groups.0.stage") == "needs_trials"
     expect not shown.json_at("groups.0").contains("estimate")
     expect json.decode<List<Text>>(shown.json_at("groups.0.trials_needed"))
       == ["These trials predict more time or memory than any machine has. Check them and the runs."]
 
-    expect revise(cast.ann, path, [kept(1, 400, 128, count: 10)]).status() == 200
-    expect_in_review(cast.ann.get(path), 122_880)
+    expect revise(ann, path, [kept(1, 400, 128, count: 10)]).status() == 200
+    expect_in_review(ann.get(path), 122_880)
   })
 }
 
 test "a run with no count is done once, and its letter speaks of one hour and one processor"
     with scenarios {
   with_server(() => {
-    cast = Cast()
+    Cast { ann, sam, pat, round, .. } = Cast()
     water = Run { name: "Water", size: 5, processors: 1 }
     planned = Plan {
       ..plan_of([trial(5, 1, 2.0, 500), trial(5, 2, 1.0, 500)], water),
@@ -1910,12 +1841,12 @@ test "a run with no count is done once, and its letter speaks of one hour and on
 
     body = json.encode(draft([planned])).replace(`,"count":1`, "")
     expect not body.contains("count")
-    path = "/proposals/{cast.ann.post("/rounds/{cast.round}/proposals", body).text_at("id")}"
-    expect cast.ann.post("{path}/submit", "").status() == 200
-    expect review(cast.sam, path, 1, accept).status() == 200
-    expect cast.pat.post("{path}/decision", fund_first).status() == 200
+    path = "/proposals/{ann.post("/rounds/{round}/proposals", body).text_at("id")}"
+    expect ann.post("{path}/submit", "").status() == 200
+    expect review(sam, path, 1, accept).status() == 200
+    expect pat.post("{path}/decision", fund_first).status() == 200
 
-    letter = cast.ann.get("{path}/letter.txt")
+    letter = ann.get("{path}/letter.txt")
     expect letter.body.contains("You requested 1 processor hour, and are awarded 1.\n")
     expect letter.body.contains("1 x \"Water\", size 5, on 1 processor\n")
   })
@@ -1923,11 +1854,10 @@ test "a run with no count is done once, and its letter speaks of one hour and on
 
 test "each copy of a trial counts in the curves, with no warning" with scenarios {
   with_server(() => {
-    cast = Cast()
+    Cast { ann, round, .. } = Cast()
     for (copies, hours) in [(1, 14_703), (20, 15_872)] {
       trials = List.filled(copies, trial(100, 16, 36_000.0, 500)) + [trial(100, 64, 7_600.0, 500)]
-      shown =
-        cast.ann.get(submit(cast.ann, cast.round, [plan_of(trials, run(100, 64, count: 100))]))
+      shown = ann.get(submit(ann, round, [plan_of(trials, run(100, 64, count: 100))]))
       expect_in_review(shown, hours)
       expect shown.json_at("groups.0.estimate.warnings") == "[]"
     }
@@ -1937,28 +1867,28 @@ test "each copy of a trial counts in the curves, with no warning" with scenarios
 test "an applicant's proposals come newest first, 50 to a page unless they ask for 1 to 200"
     with scenarios {
   with_server(() => {
-    cast = Cast()
-    paths = List.filled_by(51, _ => write_draft(cast.ann, cast.round, [dft_plan()]))
-    first = cast.ann.get("/proposals")
+    Cast { ann, round, .. } = Cast()
+    paths = List.filled_by(51, _ => write_draft(ann, round, [dft_plan()]))
+    first = ann.get("/proposals")
     expect listed_paths(first) == paths[1..].reversed()
-    last = cast.ann.get("/proposals?from={first.text_at("next")}")
+    last = ann.get("/proposals?from={first.text_at("next")}")
     expect listed_paths(last) == [paths[0]] and last.json_at("next") == "null"
 
     for (limit, status) in [(0, 400), (1, 200), (200, 200), (201, 400)] {
-      expect cast.ann.get("/proposals?limit={limit}").status() == status
+      expect ann.get("/proposals?limit={limit}").status() == status
     }
   })
 }
 
 test "a body of over 64 KiB is too large, even for a route that takes none" with scenarios {
   with_server(() => {
-    cast = Cast()
-    path = write_draft(cast.ann, cast.round, [dft_plan()])
+    Cast { ann, round, .. } = Cast()
+    path = write_draft(ann, round, [dft_plan()])
     body = json.object().put("stray", "x".repeat(69_988)).finish()
     expect body.size == 70_000
-    refused = cast.ann.post("{path}/submit", body)
+    refused = ann.post("{path}/submit", body)
     expect_refusal(refused, 413, "too_large")
-    expect cast.ann.get(path).text_at("status") == "draft"
+    expect ann.get(path).text_at("status") == "draft"
   })
 }
 

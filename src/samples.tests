@@ -53,6 +53,11 @@ pub fn plan_of(trials: plan.Trials, planned: Run) -> Plan {
   Plan { ..dft_plan(), trials, runs: [planned] }
 }
 
+// Ten calculations of size 100.
+pub fn ten_on(processors: Processors, trials: plan.Trials) -> Plan {
+  plan_of(trials, run(100, processors, count: 10))
+}
+
 // Repeats `dft_plan`'s trials until there are this many.
 pub fn plan_with_trials(count: Size) -> Plan {
   Plan { ..dft_plan(), trials: List.filled_by(count, at => dft_trials()[at % 3]) }
@@ -68,14 +73,14 @@ pub fn usual_plan(requested_hours: units.Hours, runs: plan.Runs) -> Plan {
 }
 
 // This needs 1,280 hours.
-pub fn ten_runs(requested_hours: units.Hours) -> Plan {
+pub fn usual_ten(requested_hours: units.Hours) -> Plan {
   usual_plan(requested_hours, [run(100, 64, count: 10)])
 }
 
 // No curve scales this well. The nearest gives 1,509 hours on any count, but 16 is timed at 1,778.
 pub fn superlinear_plan() -> Plan {
   trials: List<Trial> = [trial(100, 16, 40_000.0, 500), trial(100, 64, 7_200.0, 500)]
-  Plan { ..plan_of(trials, run(100, 64, count: 10)), requested_hours: 1_509 }
+  Plan { ..ten_on(64, trials), requested_hours: 1_509 }
 }
 
 pub const spring = Round {

@@ -12,6 +12,21 @@ pub fn with_server(scene: fn()) {
   scenarios.run(main.main, settings: ["ADMIN_NAME=admin", "ADMIN_PASSWORD=admin password"], scene)
 }
 
+// An open round, and the people in most scenes. Ann applies, Sam is on the support staff, and Pat
+// is on the panel.
+pub data Cast { admin: TestClient, ann: TestClient, sam: TestClient, pat: TestClient, round: Text }
+
+pub fn Cast.new(hours: Int = 5_000) -> Cast {
+  admin = log_in("admin")
+  Cast {
+    admin,
+    ann: join("ann"),
+    sam: appoint(admin, "sam", "support"),
+    pat: appoint(admin, "pat", "panel"),
+    round: open_round(admin, hours),
+  }
+}
+
 // Members
 
 pub fn try_join(name: Str, password: Str) -> Reply { send_password("/join", name, password) }
@@ -41,13 +56,14 @@ pub fn appoint(admin: TestClient, name: Str, duty: Str) -> TestClient {
   member
 }
 
-pub fn round_body(hours: Str) -> Text {
-  machine = `{"processors":4096,"memory_mb_per_processor":4000}`
+pub fn round_body(hours: Str, processors: Int = 4_096) -> Text {
+  machine =
+    json.object().put("processors", processors).put("memory_mb_per_processor", 4_000).finish()
   "\{\"name\":\"Spring\",\"machine\":{machine},\"available_hours\":{hours}}"
 }
 
-pub fn open_round(admin: TestClient, hours: Int) -> Text {
-  admin.post("/rounds", round_body("{hours}")).text_at("id")
+pub fn open_round(admin: TestClient, hours: Int, processors: Int = 4_096) -> Text {
+  admin.post("/rounds", round_body("{hours}", processors)).text_at("id")
 }
 
 // What an applicant does
@@ -140,4 +156,8 @@ pub fn lines_of(letter: Reply, at: Int = 0) -> List<(Text, Int)> {
 // The path of each proposal on a page of a list.
 pub fn listed_paths(page: Reply) -> List<Text> {
   List.filled_by(page.int_at("items.size"), at => "/proposals/{page.text_at("items.{at}.id")}")
+}
+
+pub fn round_total(member: TestClient, round: Str) -> Int {
+  member.get("/rounds/{round}").int_at("awarded_hours")
 }
