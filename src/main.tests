@@ -1,8 +1,6 @@
 // These tests run the real server on a simulated network, disk and clock.
 import json
-import tasks
-import server/scenarios { BodyType, TestClient, anonymous, as_user }
-import server/two_worlds
+import server/scenarios { BodyType, TestClient, anonymous }
 import ./plan { Plan, Run, Trial }
 import ./proposal { Choices, Declined, Plans }
 import ./revision { KeptRun }
@@ -12,187 +10,10 @@ import ./samples {
 }
 import ./units
 import ./scenes/helpers {
-  Cast, accept, appoint, change_password, expect_in_review, expect_refusal, first_run, fund_first,
+  Cast, accept, all_accepted, appoint, expect_in_review, expect_refusal, first_run, fund_first,
   join, lines_of, listed_paths, log_in, open_round, propose, reject, request_trials, review,
-  reviewed, revise, round_body, round_total, set_aside, submit, trials_body, try_join, try_log_in,
-  with_server, write_draft,
-}
-
-test "a member may join and log in with JSON, as well as with a form" with scenarios {
-  with_server(() => {
-    for route in ["/join", "/login"] {
-      reply = anonymous().post(route, `{"name":"ann","password":"ann password"}`)
-      expect as_user("ann").with_login(reply).get("/proposals").status() == 200
-    }
-
-    expect log_in("ann").get("/proposals").status() == 200
-    expect anonymous().post("/login", `{"name":"ann","password":"a wrong guess"}`).status() == 401
-    expect anonymous().post("/join", `{"name":"bo","password":"short"}`).status() == 400
-  })
-}
-
-test "the administrator replaces a leaked password, and a restart doesn't bring it back"
-    with scenarios {
-  with_server(() => {
-    earlier = [log_in("admin"), log_in("admin")]
-    expect change_password(earlier[0], "a wrong guess", "a fresh secret").status() == 403
-    expect change_password(earlier[0], "a wrong guess", "short").status() == 403
-    expect change_password(earlier[0], "admin password", "short").status() == 400
-    expect change_password(anonymous(), "admin password", "a fresh secret").status() == 401
-    for client in earlier { expect client.get("/staff").status() == 200 }
-
-    changed = change_password(earlier[0], "admin password", "a fresh secret")
-    expect changed.status() == 200
-    admin = as_user("admin").with_login(changed)
-    if each(false, true) {
-      scenarios.kill()
-      scenarios.start([])
-    }
-
-    for client in earlier { expect client.get("/rounds").status() == 401 }
-    expect try_log_in("admin", "admin password").status() == 401
-    expect try_log_in("admin", "a fresh secret").status() == 200
-    expect admin.post("/rounds", round_body("5000")).status() == 201
-  })
-}
-
-test "a new password keeps a member's proposals and duty, and signs nobody else out"
-    with scenarios {
-  with_server(() => {
-    Cast { ann, sam, pat, round, .. } = Cast()
-    path = submit(ann, round, [dft_plan()])
-    new_ann = as_user("ann").with_login(change_password(ann, "ann password", "a fresh secret"))
-    expect new_ann.get("/proposals").int_at("items.size") == 1
-    for member in [new_ann, sam, pat] { expect member.get(path).status() == 200 }
-
-    new_sam = as_user("sam").with_login(change_password(sam, "sam password", "another secret"))
-    expect review(new_sam, path, 1, accept).status() == 200
-  })
-}
-
-// Joining would refuse the last two.
-const passwords = ["ann password", "a fresh secret", "another secret", "short", "password"]
-
-type Choice = Int where 0 <= it < 5
-type AccountStep = log_in(Choice) | change(token: Choice, from: Choice, to: Choice) | restart
-
-type AccountSteps = List<AccountStep> where it.size <= 12
-
-test "only the latest password works, and only the tokens that were given since it was set" (
-  steps: AccountSteps,
-) with scenarios {
-  with_server(() => {
-    var tokens: List<TestClient> = [join("ann")], first_live = 0, current = 0
-    for step in steps {
-      match step {
-        :log_in(tried) => {
-          reply = try_log_in("ann", passwords[tried])
-          expect reply.status() == if tried == current { 200 } else { 401 }
-          if tried == current { tokens.push(as_user("ann").with_login(reply)) }
-        }
-        :change(token, from, to) => {
-          at = token % tokens.size
-          reply = change_password(tokens[at], passwords[from], passwords[to])
-          expect reply.status()
-            == status_of_change(at >= first_live, from == current, to < 3 and to != current)
-          if reply.status() == 200 {
-            current = to
-            first_live = tokens.size
-            tokens.push(as_user("ann").with_login(reply))
-          }
-        }
-        :restart => {
-          scenarios.power_loss()
-          scenarios.start([])
-        }
-      }
-
-      for at, client in tokens {
-        expect client.get("/proposals").status() == if at >= first_live { 200 } else { 401 }
-      }
-
-      scenarios.wait(1m)  // or the library would slow a run of wrong guesses down
-    }
-  })
-}
-
-table status_of_change(has_live_token: Bool, knows_password: Bool, is_good_and_new: Bool) -> Int {
-  false | _     | _     => 401
-  true  | false | _     => 403
-  true  | true  | false => 400
-  true  | true  | true  => 200
-}
-
-test "a new password is refused exactly if joining would refuse it" with scenarios {
-  (name, password) = each(
-    ("ann", "7 chars"),
-    ("ann", "8 chars."),
-    ("ann", "ILoveYou"),
-    ("ann", "has a \u{0} in it"),
-    ("rosalind.f", "rosalind.f"),
-    ("rosalind.f", " Rosalind.F "),
-    ("rosalind.f", "rosalind.f\u{a0}"),
-    ("rosalind.f", "rosalind.f."),
-    ("rosalind.f", "ｒosalind.f"),
-    ("rosalind.f", "roſalind.f"),
-    ("rosa lind", "rosa  lind"),
-    ("Émilie.du.C", "e\u{301}milie.du.c"),
-    ("straßmann", "strassmann"),
-    ("İrfan.Acar", "irfan.acar"),
-    ("irfan.acar", "I\u{307}rfan.acar"),
-    ("irfan.acar", "ırfan.acar"),
-    ("δημόκριτος", "ΔΗΜΌΚΡΙΤΟΣ"),
-    ("kim.lee.x@example.org", "KIM.lee.x@example.org"),
-    ("kim.lee.x@example.org", "kim.lee.x"),
-  )
-
-  var is_refused = false
-  with_server(() => is_refused = try_join(name, password).status() == 400)
-  with_server(() => {
-    member = as_user(name).with_login(try_join(name, "a fresh secret"))
-    expect change_password(member, "a fresh secret", password).status()
-      == if is_refused { 400 } else { 200 }
-  })
-}
-
-test "a password isn't replaced by itself, however its accents are typed" with scenarios {
-  with_server(() => {
-    ann = as_user("ann").with_login(try_join("ann", "café au lait"))
-    expect change_password(ann, "café au lait", "cafe\u{301} au lait").status() == 400
-    expect change_password(ann, "café au lait", "Café au lait").status() == 200
-    expect try_log_in("ann", "café au lait").status() == 401
-  })
-}
-
-test "of two changes of a password that race, only one is saved" with scenarios {
-  with_server(() => {
-    clients = [join("ann"), log_in("ann")]
-    replies = simulate(only: [], () => tasks.map_index(2, i => {
-      change_password(clients[i], passwords[0], passwords[i + 1])
-    }))
-
-    expect replies.count(reply => reply.status() == 200) == 1
-    for i, reply in replies {
-      expect try_log_in("ann", passwords[i + 1]).status()
-        == if reply.status() == 200 { 200 } else { 401 }
-    }
-  })
-}
-
-test "a thief who logs in while the password is being changed gets no token that lasts"
-    with scenarios {
-  with_server(() => {
-    ann = join("ann")
-    replies = simulate(only: [], () => tasks.map_index(2, i => {
-      if i == 0 { return change_password(ann, passwords[0], passwords[1]) }
-      try_log_in("ann", passwords[0])
-    }))
-
-    expect replies[0].status() == 200
-    if replies[1].status() == 200 {
-      expect as_user("thief").with_login(replies[1]).get("/proposals").status() == 401
-    }
-  })
+  reviewed, revise, round_body, round_total, set_aside, submit, trials_body, with_server,
+  write_draft,
 }
 
 test "only the administrator opens a round, and its hours are whole" with scenarios {
@@ -902,13 +723,6 @@ test "the panel funds work that passed, up to the round's last hour" with scenar
   })
 }
 
-// Returns the path of a proposal whose groups have all been accepted.
-fn all_accepted(applicant: TestClient, support: TestClient, round: Str, groups: Plans) -> Text {
-  path = submit(applicant, round, groups)
-  for number in 1..=groups.size { expect review(support, path, number, accept).status() == 200 }
-  path
-}
-
 test "a margin is in every awarded total, and changes no estimate, approval or run" with scenarios {
   with_server(() => {
     Cast { ann, sam, pat, round, .. } = Cast()
@@ -1044,19 +858,6 @@ test "a margin that takes a group past a trillion hours is over any budget" with
     refused = pat.post("{path}/decision", `{"fund":[1],"margin_percent":50}`)
     expect_refusal(refused, 409, "over_budget")
     expect pat.post("{path}/decision", `{"fund":[1],"margin_percent":8}`).status() == 200
-  })
-}
-
-test "of two awards that race for a round with room for one margin, only one is saved"
-    with scenarios {
-  with_server(() => {
-    Cast { ann, sam, pat, round, .. } = Cast(hours: 1_472 + 1_280)
-    paths = List.filled_by(2, _ => all_accepted(ann, sam, round, [usual_ten(1_472)]))
-    statuses = simulate(only: [], () => tasks.map(paths, path => {
-      pat.post("{path}/decision", `{"fund":[1],"margin_percent":15}`).status()
-    }))
-
-    expect statuses.sorted() == [200, 409] and round_total(ann, round) == 1_472
   })
 }
 
@@ -1266,154 +1067,6 @@ test "the panel can decline twenty groups with the longest reasons" with scenari
   })
 }
 
-// `simulate(only: [])` runs many times with no faults, and changes the order of the server's tasks.
-test "panel members who decide at once can't overspend the round, or fund a proposal twice"
-    with scenarios {
-  with_server(() => {
-    Cast { admin, ann, sam, pat, round } = Cast(hours: 4_000)
-    pia = appoint(admin, "pia", "panel")
-    paths = List.filled_by(3, _ => reviewed(ann, sam, round))
-    statuses = simulate(only: [], () => tasks.map_index(6, i => {
-      (if i < 3 { pat } else { pia }).post("{paths[i % 3]}/decision", fund_first).status()
-    }))
-
-    expect statuses.sorted() == [200, 200, 409, 409, 409, 409]
-    expect paths.sum(path => ann.get(path).int_at("awarded_hours")) == 3840
-    expect round_total(ann, round) == 3840
-  })
-}
-
-// This is short enough to be run in more orders than the one above.
-test "of two awards that race for the round's last hours, only one is saved" with scenarios {
-  with_server(() => {
-    Cast { ann, sam, pat, round, .. } = Cast(hours: 1_920)
-    paths = List.filled_by(2, _ => reviewed(ann, sam, round))
-    statuses = simulate(
-      only: [],
-      () => tasks.map(paths, path => pat.post("{path}/decision", fund_first).status()),
-    )
-    expect statuses.sorted() == [200, 409]
-  })
-}
-
-test "of an award and a cut or a withdrawal that race, only one is saved" with scenarios {
-  with_server(() => {
-    Cast { admin, ann, sam, pat, round } = Cast(hours: 4_000)
-    (path, is_cut) = (reviewed(ann, sam, round), each(true, false))
-    statuses = simulate(only: [], () => tasks.map_index(2, i => {
-      if i == 0 { return pat.post("{path}/decision", fund_first).status() }
-      if is_cut {
-        return admin.put("/rounds/{round}/hours", `{"available_hours":1000}`).status()
-      }
-
-      ann.post("{path}/groups/1/withdraw", "").status()
-    }))
-
-    expect statuses.sorted() == [200, 409]
-    expect round_total(ann, round) == if statuses[0] == 200 { 1920 } else { 0 }
-  })
-}
-
-test "of a revision and an approval that race, only one is saved" with scenarios {
-  with_server(() => {
-    Cast { ann, sam, round, .. } = Cast()
-    path = submit(ann, round, [dft_plan()])
-    is_offered = each(true, false)
-    if is_offered { expect review(sam, path, 1, propose([32])).status() == 200 }
-    statuses = simulate(only: [], () => tasks.map_index(2, i => {
-      if i == 0 { return revise(ann, path, [kept(1, 100, 64)]).status() }
-      if is_offered { return ann.post("{path}/groups/1/agree", "").status() }
-      sam.post("{path}/groups/1/review", `{"revision":1,"verdict":"accept"}`).status()
-    }))
-
-    expect statuses.sorted() == [200, 409]
-    shown = ann.get(path)
-    expect (shown.text_at("groups.0.stage"), shown.int_at("groups.0.runs.0.count"))
-      == if statuses[0] == 200 { ("in_review", 1) } else { ("passed", 10) }
-  })
-}
-
-// Each run has a different fault: a crash, a power loss, a full disk or a failed sync.
-test "whatever fails, an acknowledged award is kept and a retry doesn't count it twice"
-    with scenarios {
-  with_server(() => {
-    Cast { ann, sam, pat, round, .. } = Cast()
-    keyed = pat.with_header("idempotency-key", "first")
-    path = reviewed(ann, sam, round)
-    reply = simulate(() => keyed.post("{path}/decision", fund_first))
-    if reply.end is :status(200) { expect ann.get("{path}/letter").body == reply.body }
-    expect round_total(ann, round) == ann.get(path).int_at("awarded_hours")
-
-    expect keyed.post("{path}/decision", fund_first).status() == 200
-    expect round_total(ann, round) == 1920
-  })
-}
-
-// This runs in two worlds, and Ann writes her draft in only one. The others then try every route.
-test "nobody else can tell that Ann has a draft" with scenarios {
-  set_time_limit(5m)
-  two_worlds.run(with_server, worlds => {
-    Cast { ann, sam, round, .. } = Cast()
-    bo = join("bo")
-    body = json.encode(draft([dft_plan()]))
-    created = worlds.secretly(owner: ann, outsiders: [bo, sam, anonymous()], () => {
-      ann.post("/rounds/{round}/proposals", body)
-    })
-
-    for outsider in [bo, sam] { try_writes(outsider, "/proposals/{created.text_at("id")}") }
-  })
-}
-
-// These writes have bodies that a two-worlds test can't make up by itself.
-fn try_writes(outsider: TestClient, path: Str) {
-  _ = outsider.put(path, json.encode(draft([dft_plan()])))
-  _ = outsider.post("{path}/groups/1/trials", trials_body(300))
-  _ = revise(outsider, path, [kept(1, 100, 64)])
-  _ = outsider.post("{path}/groups/1/agree", "")
-  _ = outsider.post("{path}/groups/1/decline", `{"reason":"No."}`)
-  _ = outsider.post("{path}/groups/1/review", `{"revision":0,"verdict":"accept"}`)
-}
-
-// Neither proposal is funded, since every member may see a round's total.
-test "no other applicant can tell that Ann's proposals were reviewed or declined" with scenarios {
-  set_time_limit(5m)
-  two_worlds.run(with_server, worlds => {
-    Cast { admin, ann, sam, pat, round } = Cast()
-    bo = join("bo")
-    shown = worlds.secretly(owner: ann, outsiders: [bo, anonymous()], () => {
-      (_, declined) = (reviewed(ann, sam, round), reviewed(ann, sam, round))
-      expect pat.post("{declined}/decision", `{"decline":[{"group":1,"reason":"No."}]}`).status()
-        == 200
-      ann.get(declined)
-    })
-
-    path = "/proposals/{shown.text_at("id")}"
-    try_writes(bo, path)
-    _ = bo.delete(path)
-    _ = submit(bo, round, [dft_plan()])
-
-    // Nor can the administrator, short of taking a duty.
-    for route in [path, "{path}/letter", "{path}/letter.txt"] {
-      expect admin.get(route).status() == 404
-    }
-
-    expect admin.get("/rounds/{round}/proposals").status() == 403
-  })
-}
-
-test "a dismissed reviewer can't see a proposal by repeating an old verdict" with scenarios {
-  with_server(() => {
-    Cast { admin, ann, sam, round, .. } = Cast()
-    keyed = sam.with_header("idempotency-key", "first")
-    route = "{submit(ann, round, [dft_plan()])}/groups/1/review"
-    verdict = `{"revision":1,"verdict":"accept"}`
-    for _ in 0..2 { expect keyed.post(route, verdict).text_at("name") == "DFT" }
-
-    expect admin.delete("/staff/sam").status() == 204
-    expect_refusal(keyed.post(route, verdict), 409, "already_done")
-  })
-}
-
 test "the applicant gets a letter once the panel has decided, and no other applicant does"
     with scenarios {
   with_server(() => {
@@ -1545,25 +1198,5 @@ test "a body of over 64 KiB is too large, even for a route that takes none" with
     refused = ann.post("{path}/submit", body)
     expect_refusal(refused, 413, "too_large")
     expect ann.get(path).text_at("status") == "draft"
-  })
-}
-
-test "a logout ignores its body, and ends only its own token" with scenarios {
-  with_server(() => {
-    (leaving, staying) = (join("ann"), log_in("ann"))
-    expect leaving.post("/logout", `{"stray": 1}`).status() == 204
-    expect leaving.get("/proposals").status() == 401 and staying.get("/proposals").status() == 200
-  })
-}
-
-test "a new ADMIN_NAME adds a second administrator, unless a member has that name" with scenarios {
-  with_server(() => {
-    (admin, ann) = (log_in("admin"), join("ann"))
-    scenarios.start(["ADMIN_NAME=deputy"])
-    deputy = as_user("deputy").with_login(try_log_in("deputy", "admin password"))
-    for client in [admin, deputy] { expect client.get("/staff").status() == 200 }
-
-    scenarios.start(["ADMIN_NAME=ann"])
-    for client in [ann, log_in("ann")] { expect client.get("/staff").status() == 403 }
   })
 }

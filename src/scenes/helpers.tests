@@ -130,6 +130,13 @@ pub fn reviewed(applicant: TestClient, support: TestClient, round: Str) -> Text 
   path
 }
 
+// Returns the path of a proposal whose groups have all been accepted.
+pub fn all_accepted(applicant: TestClient, support: TestClient, round: Str, groups: Plans) -> Text {
+  path = submit(applicant, round, groups)
+  for number in 1..=groups.size { expect review(support, path, number, accept).status() == 200 }
+  path
+}
+
 pub const fund_first = `{"fund":[1]}`
 
 // Reading replies
