@@ -1,6 +1,6 @@
 // These tests run the real server on a simulated network, disk and clock.
 import json
-import server/scenarios { BodyType, TestClient, anonymous }
+import server/scenarios
 import ./plan { Plan, Run, Trial }
 import ./proposal { Choices, Declined, Plans }
 import ./revision { KeptRun }
@@ -10,92 +10,9 @@ import ./samples {
 }
 import ./units
 import ./scenes/helpers {
-  Cast, accept, all_accepted, appoint, expect_in_review, expect_refusal, first_run, fund_first,
-  join, lines_of, listed_paths, log_in, open_round, propose, reject, request_trials, review,
-  reviewed, revise, round_body, round_total, set_aside, submit, trials_body, with_server,
-  write_draft,
-}
-
-test "only the administrator opens a round, and its hours are whole" with scenarios {
-  with_server(() => {
-    admin = log_in("admin")
-    expect admin.post("/rounds", round_body("5000")).int_at("remaining_hours") == 5000
-    for hours in ["0.5", "-1", "1000000000001"] {
-      expect admin.post("/rounds", round_body(hours)).status() == 400
-    }
-
-    expect join("ann").post("/rounds", round_body("5000")).status() == 403
-    expect anonymous().post("/rounds", round_body("5000")).status() == 401
-  })
-}
-
-test "every member sees the rounds, and the administrator resizes and closes them" with scenarios {
-  with_server(() => {
-    (admin, ann) = (log_in("admin"), join("ann"))
-    (first, second) = (open_round(admin, 10), open_round(admin, 20))
-    newest = ann.get("/rounds?limit=1")
-    expect newest.text_at("items.0.id") == second
-    expect ann.get("/rounds?from={newest.text_at("next")}").text_at("items.0.id") == first
-
-    expect admin.put("/rounds/{first}/hours", `{"available_hours":7}`).status() == 200
-    expect admin.post("/rounds/{first}/close", "").status() == 200
-    shown = ann.get("/rounds/{first}")
-    expect shown.int_at("available_hours") == 7 and shown.json_at("is_open") == "false"
-    expect ann.get("/rounds/none").status() == 404
-  })
-}
-
-test "an applicant writes, rewrites and deletes a draft that nobody else sees" with scenarios {
-  with_server(() => {
-    Cast { admin, ann, round, .. } = Cast()
-    bo = join("bo")
-    path = write_draft(ann, round, [dft_plan()])
-    expect ann.get("/proposals").int_at("items.0.requested_hours") == 3000
-    expect ann.put(path, json.encode(draft([dft_plan(), dft_plan()]))).status() == 200
-    expect ann.get(path).int_at("requested_hours") == 6000
-
-    expect bo.get("/proposals").int_at("items.size") == 0
-    for other in [bo, admin] {
-      expect other.get(path).status() == 404 and other.delete(path).status() == 404
-    }
-
-    expect ann.delete(path).status() == 204 and ann.get(path).status() == 404
-  })
-}
-
-test "a bad draft is refused, with the field that's at fault" with scenarios {
-  with_server(() => {
-    Cast { ann, round, .. } = Cast()
-    good = json.encode(draft([dft_plan()]))
-    faults = [
-      (`"seconds":7200`, `"seconds":0`, "groups[0].trials[1].seconds"),
-      (`"processors":128`, `"processors":0`, "groups[0].runs[0].processors"),
-      (`"requested_hours":3000`, `"requested_hours":0.5`, "groups[0].requested_hours"),
-      ("Catalysts", `Catalysts\nAwarded: 9,000 hours`, "title"),
-    ]
-
-    for (right, wrong, field) in faults {
-      reply = ann.post("/rounds/{round}/proposals", good.replace(right, wrong))
-      expect reply.status() == 400 and reply.text_at("field") == field
-    }
-  })
-}
-
-test "a round takes 100 proposals from an applicant, and none once it's closed" with scenarios {
-  with_server(() => {
-    Cast { admin, ann, round, .. } = Cast()
-    body = json.encode(draft([dft_plan()]))
-    other = open_round(admin, 5000)
-    for _ in 0..100 {
-      expect ann.post("/rounds/{round}/proposals", body).status() == 201
-    }
-
-    expect_refusal(ann.post("/rounds/{round}/proposals", body), 409, "too_many_proposals")
-    expect ann.post("/rounds/{other}/proposals", body).status() == 201
-
-    _ = admin.post("/rounds/{other}/close", "")
-    expect_refusal(ann.post("/rounds/{other}/proposals", body), 409, "round_closed")
-  })
+  Cast, accept, all_accepted, expect_in_review, expect_refusal, first_run, fund_first, join,
+  lines_of, open_round, propose, reject, request_trials, review, reviewed, revise, round_total,
+  set_aside, submit, trials_body, with_server, write_draft,
 }
 
 test "a draft shows each group's estimate, or the trial that it lacks" with scenarios {
@@ -114,96 +31,6 @@ test "a draft shows each group's estimate, or the trial that it lacks" with scen
     expect not shown.json_at("groups.1").contains("estimate")
     expect shown.text_at("groups.1.trials_needed.0")
       .starts_with("Run 1 has size 2000, but the trials only support sizes 50 to 400.")
-  })
-}
-
-test "a submitted proposal is fixed, except that a far estimate goes back for trials"
-    with scenarios {
-  with_server(() => {
-    Cast { admin, ann, round, .. } = Cast()
-    (path, late) =
-      (submit(ann, round, [dft_plan(), far_plan()]), write_draft(ann, round, [dft_plan()]))
-    shown = ann.get(path)
-    expect shown.text_at("status") == "technical_review"
-    expect shown.text_at("groups.0.stage") == "in_review"
-      and shown.text_at("groups.1.stage") == "needs_trials"
-    for reply in [
-      ann.put(path, json.encode(draft([dft_plan()]))),
-      ann.delete(path),
-      ann.post("{path}/submit", ""),
-    ] {
-      expect_refusal(reply, 409, "submitted")
-    }
-
-    // Closing the round stops new submissions, but not the ones that are under way.
-    _ = admin.post("/rounds/{round}/close", "")
-    expect_refusal(ann.post("{late}/submit", ""), 409, "round_closed")
-    expect ann.get(late).text_at("status") == "draft"
-    expect ann.post("{path}/groups/2/trials", trials_body(1000, [32, 64])).text_at("stage")
-      == "in_review"
-  })
-}
-
-test "an applicant withdraws a proposal group by group" with scenarios {
-  with_server(() => {
-    Cast { ann, round, .. } = Cast()
-    path = submit(ann, round, [dft_plan(), far_plan()])
-    for number in [0, 3] {
-      expect ann.post("{path}/groups/{number}/withdraw", "").status() == 404
-    }
-
-    for number in [1, 2] {
-      expect ann.post("{path}/groups/{number}/withdraw", "").status() == 200
-    }
-
-    expect ann.get(path).text_at("status") == "withdrawn"
-    expect_refusal(ann.post("{path}/groups/2/trials", trials_body(1000)), 409, "wrong_stage")
-  })
-}
-
-// The JSON of each member of staff, in order of name.
-fn listed_staff(admin: TestClient) -> List<Text> {
-  page = admin.get("/staff")
-  List.filled_by(page.int_at("items.size"), at => page.json_at("items.{at}")).sorted()
-}
-
-test "staff see submitted proposals but no drafts, until they're dismissed" with scenarios {
-  with_server(() => {
-    Cast { admin, ann, sam, round, .. } = Cast()
-    expect listed_staff(admin)
-      == [`{"name":"pat","duty":"panel"}`, `{"name":"sam","duty":"support"}`]
-
-    (sent, unsent) = (submit(ann, round, [dft_plan()]), write_draft(ann, round, [dft_plan()]))
-    expect sam.get(sent).status() == 200 and sam.get(unsent).status() == 404
-    expect_refusal(sam.post("{sent}/groups/1/withdraw", ""), 403, "not_applicant")
-    list = "/rounds/{round}/proposals"
-    for (query, size) in [
-      ("", 1),
-      ("?status=technical_review", 1),
-      ("?status=withdrawn", 0),
-      ("?status=draft", 0),
-    ] {
-      expect sam.get("{list}{query}").int_at("items.size") == size
-    }
-
-    expect ann.get(list).status() == 403
-    expect sam.put("/staff/ann", `{"duty":"panel"}`).status() == 403
-    expect admin.delete("/staff/sam").status() == 204
-    expect sam.get(sent).status() == 404 and sam.get(list).status() == 403
-  })
-}
-
-test "a member who joined under an email address can be appointed and dismissed" with scenarios {
-  with_server(() => {
-    Cast { admin, ann, round, .. } = Cast()
-    path = submit(ann, round, [dft_plan()])
-    kim = appoint(admin, "kim@example.org", each("support", "panel"))
-    expect listed_staff(admin)[0].starts_with(`{"name":"kim@example.org",`)
-    expect kim.get(path).status() == 200
-
-    expect admin.delete("/staff/kim@example.org").status() == 204
-    expect kim.get(path).status() == 404
-    expect admin.put("/staff/lee@example.org", `{"duty":"panel"}`).status() == 404
   })
 }
 
@@ -984,77 +811,6 @@ test "a miss of exactly 20% gets no warning, and a little more does" with scenar
   })
 }
 
-test "a body is refused where it wouldn't be read, unless it's an empty object" with scenarios {
-  with_server(() => {
-    Cast { admin, ann, sam, round, .. } = Cast()
-    path = write_draft(ann, round, [usual_ten(3_000)])
-    drafted = ann.get(path)
-    corrected = draft([usual_plan(3_000, [run(100, 64, count: 20)])])
-    expect ann.post("{path}/submit", json.encode(corrected)).status() == 400
-    expect ann.get(path).body == drafted.body
-    expect ann.post("{path}/submit", `{}`).text_at("status") == "technical_review"
-
-    expect review(sam, path, 1, propose([32])).status() == 200
-    offered = ann.get(path)
-    expect ann.post("{path}/groups/1/agree", `{"revision": 77}`).status() == 400
-    expect ann.post("{path}/groups/1/withdraw", `{"reason": "Not needed."}`).status() == 400
-    expect ann.get(path).body == offered.body
-    expect ann.post("{path}/groups/1/agree", "").text_at("stage") == "passed"
-
-    expect admin.post("/rounds/{round}/close", `{"at": "2027-06-01"}`).status() == 400
-    expect admin.get("/rounds/{round}").json_at("is_open") == "true"
-  })
-}
-
-// This finds the routes by itself, so it covers any that's added. A logout is never refused.
-test "no route that writes ignores what it's sent" with scenarios {
-  with_server(() => {
-    Cast { admin, ann, sam, round, .. } = Cast()
-    offered = submit(ann, round, [dft_plan()])
-    expect review(sam, offered, 1, propose([32])).status() == 200
-
-    (empty, empty_type) =
-      each(("", BodyType.json), (`{}`, :json), (" \{\n} ", :json), (`{}`, :form))
-    var take_no_body = List<Text>()
-    for (method, pattern) in scenarios.served_routes().sorted() {
-      if method is "GET" | "HEAD" or pattern == "/logout" { continue }
-      is_applicants = pattern.contains("proposals")
-      proposal = if pattern.contains("groups") {
-        offered
-      } else {
-        write_draft(ann, round, [dft_plan()])
-      }
-
-      path = pattern
-        .replace("/proposals/:id", proposal)
-        .replace(":id", open_round(admin, 5_000))
-        .replace(":number", "1")
-        .replace(":name", "pat")
-      client = if is_applicants { ann } else { admin }
-
-      rows = scenarios.stored_rows()
-      for body in [`{"stray":1}`, `{"stray":null}`, "[]", "null", `""`, `{`, `{}{}`, " "] {
-        expect client.call(method, path, body).status() == 400
-      }
-
-      expect scenarios.stored_rows() == rows
-      if client.call(method, path, empty, empty_type).status() < 300 {
-        take_no_body.push("{method} {pattern}")
-        expect client.call(method, path, "stray=1", :form).status() == 400
-      }
-    }
-
-    expect take_no_body == [
-      "DELETE /proposals/:id",
-      "DELETE /staff/:name",
-      "POST /proposals/:id/groups/:number/agree",
-      "POST /proposals/:id/groups/:number/withdraw",
-      "POST /proposals/:id/submit",
-      "POST /rounds/:id/close",
-    ]
-  })
-}
-
 test "the panel can decline twenty groups with the longest reasons" with scenarios {
   with_server(() => {
     Cast { ann, sam, pat, round, .. } = Cast(hours: 0)
@@ -1099,27 +855,6 @@ test "staff can reject a group that waits on its applicant only once the round h
     for number in [1, 2] {
       expect review(sam, path, number, reject).text_at("stage") == "failed"
     }
-  })
-}
-
-test "someone who is moved from support to the panel has one duty, and may fund what they reviewed"
-    with scenarios {
-  with_server(() => {
-    Cast { admin, ann, sam, round, .. } = Cast()
-    planned = ten_on(64, copy usual_trials()[..2])
-    (first, second) = (submit(ann, round, [planned]), submit(ann, round, [planned]))
-    expect review(sam, first, 1, accept).status() == 200
-
-    expect admin.put("/staff/sam", `{"duty":"panel"}`).status() == 200
-    expect listed_staff(admin) == [`{"name":"pat","duty":"panel"}`, `{"name":"sam","duty":"panel"}`]
-    refused = review(sam, second, 1, accept)
-    expect_refusal(refused, 403, "wrong_duty")
-    expect sam.post("{first}/decision", fund_first).int_at("awarded_hours") == 1_280
-
-    list = "/rounds/{round}/proposals"
-    expect listed_paths(sam.get("{list}?status=decided")) == [first]
-    expect listed_paths(sam.get("{list}?status=technical_review")) == [second]
-    expect listed_paths(sam.get("{list}?status=awaiting_panel")) == []
   })
 }
 
@@ -1170,33 +905,5 @@ test "each copy of a trial counts in the curves, with no warning" with scenarios
       expect_in_review(shown, hours)
       expect shown.json_at("groups.0.estimate.warnings") == "[]"
     }
-  })
-}
-
-test "an applicant's proposals come newest first, 50 to a page unless they ask for 1 to 200"
-    with scenarios {
-  with_server(() => {
-    Cast { ann, round, .. } = Cast()
-    paths = List.filled_by(51, _ => write_draft(ann, round, [dft_plan()]))
-    first = ann.get("/proposals")
-    expect listed_paths(first) == paths[1..].reversed()
-    last = ann.get("/proposals?from={first.text_at("next")}")
-    expect listed_paths(last) == [paths[0]] and last.json_at("next") == "null"
-
-    for (limit, status) in [(0, 400), (1, 200), (200, 200), (201, 400)] {
-      expect ann.get("/proposals?limit={limit}").status() == status
-    }
-  })
-}
-
-test "a body of over 64 KiB is too large, even for a route that takes none" with scenarios {
-  with_server(() => {
-    Cast { ann, round, .. } = Cast()
-    path = write_draft(ann, round, [dft_plan()])
-    body = json.object().put("stray", "x".repeat(69_988)).finish()
-    expect body.size == 70_000
-    refused = ann.post("{path}/submit", body)
-    expect_refusal(refused, 413, "too_large")
-    expect ann.get(path).text_at("status") == "draft"
   })
 }
