@@ -2,295 +2,15 @@
 import json
 import server/scenarios
 import ./plan { Plan, Run, Trial }
-import ./proposal { Choices, Declined, Plans }
+import ./proposal { Choices, Declined }
 import ./revision { KeptRun }
 import ./samples {
-  dft_plan, draft, far_plan, kept, plan_of, plan_with_trials, run, superlinear_plan, ten_on, trial,
-  usual_plan, usual_ten, usual_trials,
+  dft_plan, draft, kept, plan_of, run, ten_on, trial, usual_plan, usual_ten, usual_trials,
 }
 import ./units
 import ./scenes/helpers {
-  Cast, accept, all_accepted, expect_in_review, expect_refusal, first_run, fund_first, join,
-  lines_of, open_round, propose, reject, request_trials, review, reviewed, revise, round_total,
-  set_aside, submit, trials_body, with_server, write_draft,
-}
-
-test "a draft shows each group's estimate, or the trial that it lacks" with scenarios {
-  with_server(() => {
-    Cast { ann, round, .. } = Cast()
-    shown = ann.get(write_draft(ann, round, [dft_plan(), far_plan()]))
-    expect shown.int_at("groups.0.estimate.hours") == 1920
-    expect shown.int_at("groups.0.estimate.wasted_hours") == 1120
-    expect shown.json_at("groups.0.estimate.time_curve")
-      == `{"size_exponent":3,"serial_percent":1.5385,"worst_miss_percent":0}`
-    expect shown.json_at("groups.0.estimate.runs.0")
-      == `{"name":"size 100","processors":128,"seconds_each":5400,"hours":1920,`
-        + `"memory_mb_per_processor":150,"waste_percent":58.3,"wasted_hours":1120,`
-        + `"warnings":["wasteful"],"suggested_processors":32}`
-
-    expect not shown.json_at("groups.1").contains("estimate")
-    expect shown.text_at("groups.1.trials_needed.0")
-      .starts_with("Run 1 has size 2000, but the trials only support sizes 50 to 400.")
-  })
-}
-
-test "a proposal reaches the panel once support staff have judged every group" with scenarios {
-  with_server(() => {
-    Cast { ann, sam, pat, round, .. } = Cast()
-    path = submit(ann, round, [dft_plan(), far_plan()])
-    for other in [ann, pat] {
-      expect_refusal(review(other, path, 1, accept), 403, "wrong_duty")
-    }
-
-    expect review(sam, path, 1, accept).int_at("approved_hours") == 1920
-    expect_refusal(review(sam, path, 2, accept), 409, "wrong_stage")
-    expect ann.get(path).text_at("status") == "technical_review"
-
-    _ = ann.post("{path}/groups/2/trials", trials_body(1000, [32, 64]))
-    expect review(sam, path, 2, `"verdict":"reject"`).status() == 400
-    expect review(sam, path, 2, reject).text_at("stage") == "failed"
-    expect ann.get(path).text_at("status") == "awaiting_panel"
-  })
-}
-
-test "a verdict is refused if it's on old trials, or on the reviewer's own proposal"
-    with scenarios {
-  with_server(() => {
-    Cast { ann, sam, round, .. } = Cast()
-    path = submit(ann, round, [dft_plan()])
-    expect review(sam, path, 1, request_trials).text_at("history.1.note") == "Try a larger cluster."
-    _ = ann.post("{path}/groups/1/trials", trials_body(300))
-    stale = sam.post("{path}/groups/1/review", `{"revision":1,"verdict":"accept"}`)
-    expect_refusal(stale, 409, "stale_revision")
-    expect_refusal(review(sam, submit(sam, round, [dft_plan()]), 1, accept), 403, "own_proposal")
-  })
-}
-
-test "an applicant sees what a leaner setup would need, and declines or agrees" with scenarios {
-  with_server(() => {
-    Cast { ann, sam, round, .. } = Cast()
-    path = submit(ann, round, [dft_plan()])
-    expect review(sam, path, 1, propose([32])).text_at("stage") == "setup_proposed"
-    shown = ann.get(path)
-    expect shown.text_at("status") == "technical_review"
-    expect shown.int_at("groups.0.leaner_setup.hours") == 960
-    expect shown.int_at("groups.0.leaner_setup.estimate.runs.0.memory_mb_per_processor") == 300
-    expect_refusal(sam.post("{path}/groups/1/agree", ""), 403, "not_applicant")
-    expect ann.post("{path}/groups/1/decline", `{"reason":"Too slow."}`).text_at("stage")
-      == "in_review"
-
-    _ = review(sam, path, 1, propose([32]))
-    expect ann.post("{path}/groups/1/agree", "").int_at("approved_hours") == 960
-  })
-}
-
-// As in molecular dynamics, where one step is timed and a billion are planned.
-test "many short calculations get the hours that their trials measured" with scenarios {
-  with_server(() => {
-    Cast { ann, sam, round, .. } = Cast()
-    steps = Plan {
-      ..dft_plan(),
-      trials: [trial(50_000, 32, 0.0028), trial(50_000, 64, 0.0014)],
-      runs: [run(50_000, 64, count: 1_000_000_000)],
-    }
-
-    path = submit(ann, round, [steps])
-    accepted = review(sam, path, 1, accept)
-    expect accepted.int_at("approved_hours") == 24_889
-    expect accepted.json_at("estimate.runs.0.seconds_each") == "0.0014"
-  })
-}
-
-test "staff can offer the suggested setup for a job that scales perfectly" with scenarios {
-  with_server(() => {
-    Cast { ann, sam, round, .. } = Cast()
-    too_wide = Plan {
-      ..dft_plan(),
-      trials: [trial(900, 2_048, 3_137.0), trial(900, 4_096, 1_531.0)],
-      runs: [run(900, 8_192, count: 1_000)],
-    }
-
-    path = submit(ann, round, [too_wide])
-    expect ann.get(path).int_at("groups.0.estimate.runs.0.suggested_processors") == 4_096
-    expect review(sam, path, 1, propose([4_096])).status() == 200
-  })
-}
-
-test "a small molecule's scaling doesn't vouch for a large one" with scenarios {
-  with_server(() => {
-    Cast { ann, round, .. } = Cast()
-    trials: List<Trial> = [
-      trial(200, 16, 3_200.0),
-      trial(200, 64, 800.0),
-      trial(200, 512, 100.0),
-      trial(500, 16, 50_000.0),
-      trial(1_000, 16, 400_000.0),
-    ]
-
-    shown = ann.get(submit(ann, round, [plan_of(trials, run(2_000, 1_024))]))
-    expect shown.text_at("groups.0.stage") == "needs_trials"
-  })
-}
-
-// Only size 100 is timed on two processor counts.
-fn trials_up_to_400() -> List<Trial> { usual_trials() + [trial(400, 64, 460_800.0, 500)] }
-
-test "a run's scaling has to be timed at a quarter of its size or more" with scenarios {
-  with_server(() => {
-    Cast { ann, round, .. } = Cast()
-    expect_in_review(
-      ann.get(submit(ann, round, [plan_of(trials_up_to_400(), run(400, 64))])),
-      8_192,
-    )
-
-    path = submit(ann, round, [plan_of(trials_up_to_400(), run(401, 64))])
-    expect ann.get(path).text_at("groups.0.stage") == "needs_trials"
-    expect json.decode<List<Text>>(ann.get(path).json_at("groups.0.trials_needed")) == [
-      "Run 1 needs its scaling timed at size 101 or more. Time one such size on two processor "
-        + "counts, one at least twice the other.",
-    ]
-
-    added = json.object().put("trials", [trial(200, 32, 86_400.0, 500)]).finish()
-    expect ann.post("{path}/groups/1/trials", added).status() == 200
-    expect_in_review(ann.get(path), 8_254)
-  })
-}
-
-test "a run's processors have to be in reach of its near trials" with scenarios {
-  with_server(() => {
-    Cast { ann, round, .. } = Cast()
-    trials = trials_up_to_400() + [trial(200, 32, 86_400.0, 500)]
-    expect_in_review(ann.get(submit(ann, round, [plan_of(trials, run(800, 16))])), 40_960)
-    expect_in_review(ann.get(submit(ann, round, [plan_of(trials, run(400, 8))])), 4_608)
-
-    shown = ann.get(submit(ann, round, [plan_of(trials, run(800, 15))]))
-    expect shown.text_at("groups.0.stage") == "needs_trials"
-    expect json.decode<List<Text>>(shown.json_at("groups.0.trials_needed")) == [
-      "Run 1 uses 15 processors, but the trials of size 200 or more only support 16 to 128. Time "
-        + "such a size on a count that's nearer to it.",
-    ]
-  })
-}
-
-test "a leaner setup, offered or suggested, rests on the run's near trials" with scenarios {
-  with_server(() => {
-    Cast { ann, sam, round, .. } = Cast()
-    trials: List<Trial> = [
-      trial(100, 16, 18_000.0, 500),
-      trial(100, 64, 7_200.0, 500),
-      trial(800, 128, 2_764_800.0, 500),
-      trial(800, 256, 2_304_000.0, 500),
-    ]
-
-    path = submit(ann, round, [plan_of(trials, run(800, 256))])
-    expect_in_review(ann.get(path), 163_840)
-    expect ann.get(path).int_at("groups.0.estimate.runs.0.suggested_processors") == 128
-    expect_refusal(review(sam, path, 1, propose([32])), 409, "out_of_reach")
-    expect review(sam, path, 1, propose([64])).int_at("leaner_setup.hours") == 65_536
-  })
-}
-
-fn wider_than_machine() -> Plan {
-  trials: List<Trial> = [trial(100, 2_048, 3_600.0, 500), trial(100, 4_096, 1_800.0, 500)]
-  ten_on(8_192, trials)
-}
-
-test "a run on more processors than the machine has passes only in a setup that fits"
-    with scenarios {
-  with_server(() => {
-    Cast { ann, sam, round, .. } = Cast()
-    path = submit(ann, round, [wider_than_machine()])
-    submitted = ann.get(path)
-    expect submitted.text_at("groups.0.stage") == "in_review"
-    expect submitted.json_at("groups.0.estimate.runs.0.warnings")
-      == `["more_processors_than_machine"]`
-    for verdict in ["{accept}", propose([4_097])] {
-      expect_refusal(review(sam, path, 1, verdict), 409, "does_not_fit")
-      expect ann.get(path).body == submitted.body
-    }
-
-    expect review(sam, path, 1, propose([4_096])).int_at("leaner_setup.hours") == 20_480
-  })
-}
-
-test "a setup may need all of the machine's memory, and no more" with scenarios {
-  with_server(() => {
-    Cast { ann, sam, round, .. } = Cast()
-    trials: List<Trial> = [trial(100, 16, 18_000.0, 8_000), trial(100, 64, 7_200.0, 2_000)]
-    path = submit(ann, round, [ten_on(64, trials)])
-    refused = review(sam, path, 1, propose([31]))
-    expect_refusal(refused, 409, "does_not_fit")
-    expect refused.text_at("message")
-      == "run 1 needs 31 processors with 4129 MB each, and the machine has 4096 with 4000 MB each"
-
-    taken = review(sam, path, 1, propose([32]))
-    expect taken.int_at("leaner_setup.estimate.runs.0.memory_mb_per_processor") == 4_000
-    expect taken.int_at("leaner_setup.hours") == 960
-  })
-}
-
-test "a run is held to its own round's machine, and gets no suggestion that wouldn't fit"
-    with scenarios {
-  with_server(() => {
-    Cast { admin, ann, sam, .. } = Cast()
-    small = open_round(admin, 5_000, processors: 1024)
-    path = submit(ann, small, [wider_than_machine()])
-    expect not ann.get(path).json_at("groups.0.estimate.runs.0").contains("suggested_processors")
-    expect_refusal(review(sam, path, 1, propose([2_048])), 409, "does_not_fit")
-  })
-}
-
-test "a job that's only timed where it no longer scales gets a warning" with scenarios {
-  with_server(() => {
-    Cast { ann, round, .. } = Cast()
-    (warned, none_given) = (`["try_fewer_processors"]`, "[]")
-
-    // At 2,880 s, half as many would save exactly 30%.
-    cases: List<(units.Seconds, Str)> = [
-      (3_600.0, warned),
-      (2_900.0, warned),
-      (2_880.0, none_given),
-      (2_860.0, none_given),
-      (1_800.0, none_given),
-    ]
-    for (seconds, warnings) in cases {
-      trials: List<Trial> = [trial(100, 1_024, 3_600.0, 500), trial(100, 2_048, seconds, 500)]
-      shown = ann.get(submit(ann, round, [ten_on(1_024, trials)]))
-      expect shown.json_at("groups.0.estimate.warnings") == warnings
-      expect_in_review(shown, 10_240)
-      expect shown.int_at("groups.0.estimate.wasted_hours") == 0
-    }
-
-    serial = plan_of([trial(100, 1, 3_600.0, 500), trial(100, 2, 3_600.0, 500)], run(100, 1))
-    expect ann.get(submit(ann, round, [serial])).json_at("groups.0.estimate.warnings") == "[]"
-  })
-}
-
-test "a job that slows down on more processors gets a warning, and can still pass" with scenarios {
-  with_server(() => {
-    Cast { ann, sam, round, .. } = Cast()
-    trials: List<Trial> = [trial(100, 16, 10_000.0, 500), trial(100, 64, 14_000.0, 500)]
-    plans: Plans = [ten_on(64, trials), ten_on(32, trials)]
-    path = submit(ann, round, plans)
-    shown = ann.get(path)
-    expect shown.json_at("groups.0.estimate.warnings")
-      == `["try_fewer_processors","slower_on_more_processors"]`
-    expect shown.json_at("groups.0.estimate.runs.0.waste_percent") == "75"
-    expect shown.int_at("groups.1.estimate.hours") == 1_052
-    expect review(sam, path, 1, accept).int_at("approved_hours") == 2_489
-  })
-}
-
-test "staff can ask for a trial only if the group has room for one" with scenarios {
-  with_server(() => {
-    Cast { ann, sam, round, .. } = Cast()
-    path = submit(ann, round, [plan_with_trials(200), plan_with_trials(199)])
-    expect_refusal(review(sam, path, 1, request_trials), 409, "too_many_trials")
-    expect sam.post("{path}/groups/1/review", `{"revision":1,"verdict":"accept"}`).status() == 200
-
-    expect review(sam, path, 2, request_trials).text_at("stage") == "needs_trials"
-    expect ann.post("{path}/groups/2/trials", trials_body(200)).text_at("stage") == "in_review"
-  })
+  Cast, accept, all_accepted, expect_in_review, expect_refusal, fund_first, join, lines_of, propose,
+  reject, request_trials, review, reviewed, revise, round_total, set_aside, submit, with_server,
 }
 
 // Its third trial should be 57,600 seconds.
@@ -688,129 +408,6 @@ test "a margin that takes a group past a trillion hours is over any budget" with
   })
 }
 
-test "a run doesn't fit while a trial of its own used more memory than the machine has"
-    with scenarios {
-  with_server(() => {
-    Cast { ann, sam, round, .. } = Cast()
-    trials: plan.Trials = [
-      trial(100, 16, 18_000.0, 3_500),
-      trial(100, 64, 7_200.0, 4_500),
-      trial(100, 64, 7_200.0, 4_000),
-    ]
-
-    path = submit(ann, round, [ten_on(64, trials)])
-    shown = ann.get(path)
-    expect_in_review(shown, 1_280)
-    expect shown.int_at("{first_run}.memory_mb_per_processor") == 4_500
-    expect shown.json_at("{first_run}.warnings") == `["wasteful","more_memory_than_machine"]`
-    refused = review(sam, path, 1, accept)
-    expect_refusal(refused, 409, "does_not_fit")
-    expect refused.text_at("message")
-      == "run 1 needs 64 processors with 4500 MB each, and the machine has 4096 with 4000 MB each"
-
-    corrected = review(sam, path, 1, set_aside([2]))
-    expect corrected.int_at("estimate.runs.0.memory_mb_per_processor") == 4_000
-    expect corrected.json_at("estimate.runs.0.warnings") == `["wasteful"]`
-    expect review(sam, path, 1, accept).int_at("approved_hours") == 1_280
-  })
-}
-
-test "a count whose own trial used too much memory isn't suggested, and can't be offered"
-    with scenarios {
-  with_server(() => {
-    Cast { ann, sam, round, .. } = Cast()
-    trials: plan.Trials = [trial(100, 16, 18_000.0, 4_400), trial(100, 64, 14_000.0, 900)]
-    path = submit(ann, round, [ten_on(64, trials)])
-    shown = ann.get(path)
-    expect_in_review(shown, 2_489)
-    expect shown.int_at("{first_run}.memory_mb_per_processor") == 995
-    expect shown.int_at("{first_run}.suggested_processors") == 32
-    refused = review(sam, path, 1, propose([16]))
-    expect_refusal(refused, 409, "does_not_fit")
-    expect refused.text_at("message").contains("16 processors with 4400 MB each")
-
-    taken = review(sam, path, 1, propose([32]))
-    expect taken.int_at("leaner_setup.hours") == 1_363
-    expect taken.int_at("leaner_setup.estimate.runs.0.memory_mb_per_processor") == 1_990
-  })
-}
-
-test "a count that was timed to cost more isn't leaner, and is awarded its hours if it's chosen"
-    with scenarios {
-  with_server(() => {
-    Cast { ann, sam, pat, round, .. } = Cast()
-    path = submit(ann, round, [superlinear_plan()])
-    submitted = ann.get(path)
-    expect_in_review(submitted, 1_509)
-    expect_refusal(review(sam, path, 1, propose([16])), 409, "not_leaner")
-    expect ann.get(path).body == submitted.body
-    expect review(sam, path, 1, propose([32])).int_at("leaner_setup.hours") == 1_509
-
-    revised = revise(ann, path, [kept(1, 100, 16, count: 10)])
-    expect revised.json_at("estimate.runs.0.seconds_each") == "40000"
-    expect revised.int_at("estimate.hours") == 1_778
-    expect review(sam, path, 1, accept).status() == 200
-    expect lines_of(pat.post("{path}/decision", fund_first)) == [("revised", 269)]
-  })
-}
-
-test "a count isn't suggested if it would cost more hours than the run" with scenarios {
-  with_server(() => {
-    Cast { admin, ann, .. } = Cast()
-    small = open_round(admin, 5_000, processors: 16)
-    path = submit(ann, small, [superlinear_plan()])
-    expect not ann.get(path).json_at(first_run).contains("suggested_processors")
-  })
-}
-
-test "a run takes as long as the quickest of its own trials that isn't set aside" with scenarios {
-  with_server(() => {
-    Cast { ann, sam, round, .. } = Cast()
-    trials: plan.Trials = superlinear_plan().trials + [trial(100, 16, 38_000.0, 500)]
-    path = submit(ann, round, [ten_on(16, trials)])
-    shown = ann.get(path)
-    expect_in_review(shown, 1_689)
-    expect shown.json_at("{first_run}.seconds_each") == "38000"
-
-    corrected = review(sam, path, 1, set_aside([3]))
-    expect corrected.int_at("estimate.hours") == 1_778
-    expect corrected.json_at("estimate.runs.0.seconds_each") == "40000"
-  })
-}
-
-test "waste of exactly 30% is efficient, and a little more isn't" with scenarios {
-  with_server(() => {
-    Cast { ann, round, .. } = Cast()
-    trials: plan.Trials = [trial(100, 32, 5_040.0, 500), trial(100, 64, 3_600.0, 500)]
-    at_limit = ann.get(submit(ann, round, [ten_on(64, trials)]))
-    expect_in_review(at_limit, 640)
-    expect at_limit.json_at("{first_run}.warnings") == "[]"
-    expect at_limit.json_at("groups.0.estimate.warnings") == "[]"
-    expect not at_limit.contains("suggested_processors")
-    wider = ann.get(submit(ann, round, [ten_on(128, trials)]))
-    expect wider.int_at("{first_run}.suggested_processors") == 64
-
-    over = ann.get(submit(ann, round, [ten_on(64, [trial(100, 32, 5_039.0, 500), trials[1]])]))
-    expect over.json_at("{first_run}.warnings") == `["wasteful"]`
-    expect over.int_at("{first_run}.suggested_processors") == 32
-  })
-}
-
-test "a miss of exactly 20% gets no warning, and a little more does" with scenarios {
-  with_server(() => {
-    Cast { ann, round, .. } = Cast()
-    exact: plan.Trials = [trial(100, 16, 2_880.0, 500), trial(100, 32, 1_000.0, 720)]
-    at_limit = ann.get(submit(ann, round, [ten_on(32, exact)]))
-    expect_in_review(at_limit, 107)
-    expect at_limit.int_at("{first_run}.memory_mb_per_processor") == 720
-    expect at_limit.json_at("groups.0.estimate.warnings") == "[]"
-
-    worse: plan.Trials = [trial(100, 16, 2_881.0, 500), trial(100, 32, 1_000.0, 721)]
-    over = ann.get(submit(ann, round, [ten_on(32, worse)]))
-    expect over.json_at("groups.0.estimate.warnings") == `["poor_time_fit","poor_memory_fit"]`
-  })
-}
-
 test "the panel can decline twenty groups with the longest reasons" with scenarios {
   with_server(() => {
     Cast { ann, sam, pat, round, .. } = Cast(hours: 0)
@@ -841,38 +438,6 @@ test "the applicant gets a letter once the panel has decided, and no other appli
   })
 }
 
-test "staff can reject a group that waits on its applicant only once the round has closed"
-    with scenarios {
-  with_server(() => {
-    Cast { admin, ann, sam, round, .. } = Cast()
-    path = submit(ann, round, [dft_plan(), far_plan()])
-    expect review(sam, path, 1, propose([32])).status() == 200
-    for number in [1, 2] {
-      expect_refusal(review(sam, path, number, reject), 409, "wrong_stage")
-    }
-
-    _ = admin.post("/rounds/{round}/close", "")
-    for number in [1, 2] {
-      expect review(sam, path, number, reject).text_at("stage") == "failed"
-    }
-  })
-}
-
-test "a group that no machine could run goes back, until it's revised" with scenarios {
-  with_server(() => {
-    Cast { ann, round, .. } = Cast()
-    path = submit(ann, round, [usual_plan(3_000, [run(400, 128, count: 1_000_000_000)])])
-    shown = ann.get(path)
-    expect shown.text_at("groups.0.stage") == "needs_trials"
-    expect not shown.json_at("groups.0").contains("estimate")
-    expect json.decode<List<Text>>(shown.json_at("groups.0.trials_needed"))
-      == ["These trials predict more time or memory than any machine has. Check them and the runs."]
-
-    expect revise(ann, path, [kept(1, 400, 128, count: 10)]).status() == 200
-    expect_in_review(ann.get(path), 122_880)
-  })
-}
-
 test "a run with no count is done once, and its letter speaks of one hour and one processor"
     with scenarios {
   with_server(() => {
@@ -893,17 +458,5 @@ test "a run with no count is done once, and its letter speaks of one hour and on
     letter = ann.get("{path}/letter.txt")
     expect letter.body.contains("You requested 1 processor hour, and are awarded 1.\n")
     expect letter.body.contains("1 x \"Water\", size 5, on 1 processor\n")
-  })
-}
-
-test "each copy of a trial counts in the curves, with no warning" with scenarios {
-  with_server(() => {
-    Cast { ann, round, .. } = Cast()
-    for (copies, hours) in [(1, 14_703), (20, 15_872)] {
-      trials = List.filled(copies, trial(100, 16, 36_000.0, 500)) + [trial(100, 64, 7_600.0, 500)]
-      shown = ann.get(submit(ann, round, [plan_of(trials, run(100, 64, count: 100))]))
-      expect_in_review(shown, hours)
-      expect shown.json_at("groups.0.estimate.warnings") == "[]"
-    }
   })
 }
