@@ -44,11 +44,10 @@
 - Staff can reject a group that's waiting on its applicant only after the round has closed.
 - `does_not_fit` comes after every other refusal of a verdict.
 - A leaner setup may cost the same hours as its plan, and one of its runs may cost more.
-- A verdict on an old `revision` of a group is refused. Agreeing names none, and takes the current offer.
+- Agreeing to a setup names no `revision`, and takes the current offer.
 - An applicant may withdraw a group until it has failed or the panel has decided.
 
 ### Corrections
-- A correction sends a group to review if it can be estimated, even if staff had asked for a trial.
 - A revision is `unchanged` if it keeps the same submitted runs with the same figures. So it may swap
   a run for another that looks the same.
 - A correction is checked for its stage, then for its numbers (400), then for `more_work`,
@@ -69,6 +68,6 @@
   corrected, rejected, or sent back if it has room for a trial.
 
 ### Requests
-- An applicant may have 100 proposals in a round, each of 20 groups, each of 200 trials and 100
-  runs. Names are one line of 200 characters, reasons one line of 2,000, and a science case 20,000.
+- An applicant may have 100 proposals in a round. Names are one line of 200 characters, reasons one
+  line of 2,000, and a science case 20,000.
 - A route that takes no body answers one of over 64 KiB with 413. `logout` ignores its body.

@@ -1,7 +1,11 @@
 # Chemistry Computing Proposal Review
 
-An HTTP service that tests chemists' requests for supercomputer time against their own benchmarks,
-before technical staff and a science panel may approve them.
+Chemists often ask for far more processors than their calculations can use well. This HTTP service
+tests their requests for supercomputer time against their own benchmarks, before technical staff and
+a science panel may approve them.
+
+An administrator opens a **round**, which offers some processor hours on one machine. Each proposal
+then goes through four steps.
 
 1. An **applicant** submits groups of calculations, each with trial timings and planned runs.
 2. The service fits scaling curves, and estimates each run's hours, memory and wasted capacity. A
@@ -17,19 +21,17 @@ before technical staff and a science panel may approve them.
     ADMIN_NAME=admin ADMIN_PASSWORD='a long password' tmp/main
 
 It listens on `HOST` (127.0.0.1) and `PORT` (8080), and keeps its data in the folder `DATA` (data).
-The two `ADMIN_` settings create the administrator, who opens rounds and appoints staff. Anyone may
-join as an applicant, under any name that's free. Nothing checks a name, even if it's an email
-address, so ask someone which account is theirs before you appoint them.
-
+The two `ADMIN_` settings create the administrator, who opens rounds and appoints staff.
 `ADMIN_PASSWORD` only sets the first password, and a new value is ignored. Any member, including the
-administrator, changes theirs with `POST /password`. **A forgotten password can't be reset.**
+administrator, changes theirs with `POST /password`.
 
-**Serve only a trusted network.** Joining is open and there's no quota in bytes, so anyone who can
-reach the service can fill its memory and disk with drafts, which only they can delete. Revisions
-are unlimited too, and each stays in its group's history, so an applicant can grow a proposal that's
-under review without end.
+Anyone may join as an applicant, so **serve only a trusted network**. Read the
+[known limits](#known-limits) before you rely on the service.
 
 ## From request to letter
+
+With the server running on an empty data folder, paste this into another Bash shell. It needs curl
+and Python 3. Ann applies, Sam offers her a leaner setup, and Pat funds it.
 
 ```sh
 api() { curl -s "127.0.0.1:8080$3" -X "$2" -H "Authorization: Bearer $1" ${4:+--json} ${4:+"$4"}; }
@@ -70,6 +72,27 @@ The letter ends:
                960  Awarded
                     10 x "Fe4 clusters", size 100, on 32 processors
 
+## What goes in a draft
+
+A draft has a `title`, a `science_case` and 1 to 20 `groups`. A **group** is a set of calculations
+that share a program and a method, and it's reviewed and funded as a whole.
+
+| In each | Field | What it is |
+|-|-|-|
+| Group | `name` | What the letter calls it |
+| | `requested_hours` | The whole processor hours that the applicant asks for |
+| | `trials` | Up to 200 benchmarks that they have timed |
+| | `runs` | 1 to 100 calculations that they plan |
+| Trial | `size` | The molecule's size, in basis functions, atoms or any other unit that the group keeps to |
+| | `processors` | How many it ran on |
+| | `seconds` | Its wall time, which may have a fraction |
+| | `memory_mb_per_processor` | Its peak memory on each processor |
+| Run | `name` | What the letter calls it |
+| | `size`, `processors` | The molecule's size, and how many processors it's to run on |
+| | `count` | How many times it's to be run |
+
+Every field is required except `count`, which is 1 if it's left out.
+
 ## Routes
 
 | Who | Route | Body, or what it does |
@@ -97,9 +120,12 @@ The letter ends:
 | Support | `POST /proposals/:id/groups/:number/review` | `revision` and a `verdict`: `accept`, `request_trials`, `propose_setup`, `set_aside` or `reject`. All but `accept` need a `reason`, `propose_setup` needs `processors` for each run, and `set_aside` needs `trials` |
 | Panel | `POST /proposals/:id/decision` | `fund`: group numbers, `decline`: `[{group, reason}]`, and optionally `comment` and `margin_percent` |
 
-Groups are numbered from 1. A list returns `items` and `next`, and takes `limit` and `from`, which is
-the last page's `next`. A refusal is `{"error": code, "message": …}`. A write that's repeated with the
-same `idempotency-key` header is done once.
+Groups are numbered from 1. A group's `revision` goes up with every step, and not only when its runs
+are revised. A verdict that names an old one gets 409 `stale_revision`.
+
+A list returns `items` and `next`. It takes `limit`, which is 1 to 200 and 50 by default, and `from`,
+which is the last page's `next`. A refusal is `{"error": code, "message": …}`. A write that's repeated
+with the same `idempotency-key` header is done once.
 
 `submit`, `agree`, `withdraw`, `close` and both `DELETE` routes take no body. They allow an empty JSON
 object, and refuse any other body with 400, changing nothing.
@@ -114,10 +140,9 @@ Wall time, and memory per processor, are each fitted by least squares on their l
 
     value = scale * size^exponent * (serial + (1 - serial) / processors)
 
-`size` is in basis functions, atoms or any other unit that the group keeps to. A run's hours are its
-wall time, times its processors and its count, rounded up. So that the fit's own error can't add an
-hour, a millionth of the total is let off first, up to half an hour. Its waste is the share of those
-hours that it wouldn't need on the fewest processors that any trial used.
+A run's hours are its wall time, times its processors and its count, rounded up. So that the fit's own
+error can't add an hour, a millionth of the total is let off first, up to half an hour. Its waste is
+the share of those hours that it wouldn't need on the fewest processors that any trial used.
 
 A run's **own trials** are those with just its size and processors, less any that are set aside. Its
 memory is the curve's, or the most that any of them used, whichever is greater. Its wall time is the
@@ -135,11 +160,6 @@ size is at least a quarter of the run's.
 Otherwise `trials_needed` names the run, and what to time. The curves and the waste use every trial
 that isn't set aside.
 
-Estimates have two limits.
-- A run with no trial of its own goes by the curve alone, which a tiny trial or a much larger molecule
-  can mislead.
-- Each copy of a trial counts in the curves.
-
 An estimate's `warnings` are about the fit. They come in this order, and block nothing.
 
 | Warning | When |
@@ -155,9 +175,9 @@ A run's own `warnings` are `wasteful`, for over 30% waste, `more_processors_than
 A figure that's exactly at its limit gets no warning, and 30% waste counts as efficient. A thousandth
 of a percentage point is allowed for the fit's own error.
 
-## What staff can't do
+## Technical review
 
-They can't accept a plan or offer a setup if one of its runs needs more processors than the round's
+Staff can't accept a plan or offer a setup if one of its runs needs more processors than the round's
 machine has, or more memory per processor, as the estimate shows it. That gets 409 `does_not_fit`,
 which names the first such run. Such a plan still reaches them with its warnings, and they may offer
 a setup that fits.
@@ -167,8 +187,6 @@ An offer that costs more hours in all than its plan gets 409 `not_leaner`. That 
 
 A group can have at most 200 trials. Once it has that many, staff can't ask for another, and get 409
 `too_many_trials`.
-
-Staff can't take back an acceptance or a rejection.
 
 ## Correcting a group
 
@@ -211,44 +229,74 @@ the trials that count when staff approve, and are fixed then.
 | `leaner_setup` | The setup's estimate, less that of the runs as revised |
 | `margin` | The panel's margin, with its percentage. It's left out if that's 0 hours |
 
+## Known limits
+
+**Accounts**
+- Nothing checks a name, even if it's an email address. Ask someone which account is theirs before
+  you appoint them.
+- "Their own proposal" goes by account. A member of staff who joins under a second name can review or
+  fund what they submit under it.
+- A forgotten password can't be reset.
+- A new `ADMIN_NAME` adds a second administrator, and the first can't be removed. If a member already
+  has that name, they aren't made an administrator.
+- Every member can see a round's awarded total, and so the size of each award as it's made.
+
+**Storage**
+- There's no quota in bytes, so anyone who can reach the service can fill its memory and disk with
+  drafts, which only they can delete.
+- Revisions are unlimited, and each stays in its group's history, so an applicant can grow a proposal
+  that's under review without end.
+- Each revision rewrites the whole proposal on disk, so it costs far more than its size. In one test,
+  1,505 revisions of 8 KB each grew the data folder to 14 GB, and the next start took 51 seconds.
+
+**Estimates**
+- A run with no trial of its own goes by the curve alone, so it may need more hours or memory than
+  it's estimated to. A tiny trial that's all startup time can mislead the curve, and a much larger
+  molecule can vouch for a run's scaling. Neither need get a warning.
+- Each copy of a trial counts in the curves, so repeating one can move an award, with no warning.
+  Sending the same trials twice without an `idempotency-key` adds copies too, if the group is still
+  sent back.
+
+**Technical review**
+- Staff can't take back an acceptance or a rejection, even before the panel decides. If a mistyped
+  trial is noticed after an acceptance, the panel can only fund all of those hours, or none.
+- A correction sends a group to review if it can be estimated, even if staff had asked for a trial
+  and none was added. They can ask again.
+
 ## What's proved, and what's only tested
 
-The proofs take the library's store and sign-in on trust.
+`stet prove --thorough` proves the claims, and `stet test --thorough --scripts` runs the tests. The
+proofs take the library's store and sign-in on trust.
 
 ### Proved of each step
-Two gaps apply to all of these rules.
-- **The curves are only tested.** The proofs use whatever curve the fit gives, good or bad. So a run
-  with no trial of its own may need more hours or memory than it's estimated to.
-- **The routes are only tested.** Each step is proved, but not that its route takes it on the right
-  group, with what the caller sent and the proposal's own round.
+These proofs use whatever curve the fit gives, good or bad, since **the curves are only tested**. They
+cover each step, but **it's only tested that its route takes that step** on the right group, with what
+the caller sent and the proposal's own round.
 
 Here a group's trials are those that aren't set aside, and its runs are as last revised.
 
 **Estimates**
 - A group can be estimated exactly when its trials support its runs, and its hours, times and memory
   aren't absurd (NOTES.md).
-- A run's hours are its processor time on the curve or in its quickest own trial, whichever is
-  greater, rounded up as described above. A group's hours are the sum of its runs'.
-- A run's memory is the curve's or the most that its own trials used, whichever is greater.
+- A run's hours and memory follow from the curves and its own trials, as "How estimates are made"
+  says. A group's hours are the sum of its runs'.
 - When a group is submitted, corrected, gets more trials or has a setup declined, it goes to the staff
   if it can be estimated, and back for trials if it can't.
 - A suggested processor count is under the run's own, is supported by the trials, and fits the machine.
   It costs no more hours than the run, and none of its own trials used more memory than the machine has.
 
 **Technical review**
-- Staff can't approve runs that the trials don't support, or that don't fit the round's machine. An
-  offer of a leaner setup counts as approved when it's made, and isn't judged again when it's agreed to.
-- The approved hours are the estimate from that group's trials, with or without a leaner setup.
-- Staff can't approve a run if one of its own trials used more memory than the machine has.
-- A new approval has at least the hours that its runs' quickest own trials call for.
+- Each verdict moves the group to the stage that it should. Staff can always reject a group that's in
+  review, and can ask it for trials exactly when it has under 200, counting any that are set aside.
+- They can accept it exactly when it can be estimated and fits the round's machine.
+- They can offer a setup exactly when that's leaner, costs no more hours in all and fits the machine,
+  and both it and the plan can be estimated. An offer counts as approved when it's made, and isn't
+  judged again when it's agreed to.
 - A leaner setup keeps every run's name, size and count, on the processors that staff offered. No run
   gets more processors, and at least one gets fewer.
-- Each verdict moves the group to the stage that it should. While a group is in review, staff can:
-  - always reject it
-  - accept it exactly when it can be estimated and fits the machine
-  - ask for trials exactly when it has under 200, counting any that are set aside
-  - offer a setup exactly when that's leaner, costs no more hours in all and fits the machine, and both
-    it and the plan can be estimated
+- A new approval's hours are the estimate from the group's trials, with or without a leaner setup.
+- Whatever the curves say, a new approval has at least the hours that its runs' quickest own trials
+  call for, and no approved run has an own trial that used more memory than the machine has.
 
 **Corrections**
 - A revision gives the runs just the figures that were sent. Each is a different submitted run, with
@@ -262,70 +310,64 @@ Here a group's trials are those that aren't set aside, and its runs are as last 
   Any such decision is valid, though its hours still have to fit in the round.
 - A decision funds the groups that the panel chose, and declines the others that passed, with the
   panel's reasons. It changes no group's trials, runs or approval.
-- A funded group is awarded its approved hours plus the panel's margin, rounded up for that group. So
-  it never gets less than was approved, or more than half as much again, rounded up. Other groups get
-  nothing.
 - A round refuses an award, or a cut in its hours, exactly when it would then have awarded more than
   it has available.
 
 **Letters**
-
-These are about the letter's data. Writing that out, as JSON or as `letter.txt`, is only tested.
 - The requested hours plus the listed differences equal the awarded hours, for each group and in all.
-- Each cause that applied has one line, which names it, has its hours and quotes any reason. The
-  numbers and reasons of trials that were set aside are only tested, and so are the figures inside
-  any line's sentence.
+- Each cause that applied has one line, which names it and has its hours. The line quotes the reason
+  for a revision, a leaner setup, a rejection or the panel's refusal.
 - For a revised group, the `benchmarks` line goes by the estimate of the runs as submitted. There's no
   such line if the trials didn't support those.
 - The runs that are listed are the ones that were funded. None has a greater size or count than was
   submitted.
 
 ### Proved of the stored data, for every route
-These are also checked at each change. "Their own" goes by account, so it doesn't stop a member of
-staff who applies under a second name.
+These are also checked at each change.
 - Only the administrator appoints staff or sets up a round. A round is never removed or reopened,
   and nothing is submitted to a closed one.
 - Only its applicant can change a draft. Only they, support staff and the panel can change a
   submitted proposal.
 - A submitted proposal's round, submitted runs and requested hours never change. Its trials are only
   added to, by the applicant, and only while the group is sent back.
-- Only the applicant revises a group's runs, and only while it's under review. Any offer then lapses.
-- Only support staff set a trial aside, never on their own proposal, and only while the group is in
-  review or sent back. It stays set aside, with its reason.
-- Only the applicant withdraws a group, or agrees to a leaner setup.
-- Only support staff approve or reject a group, and only the panel decides. Neither can do so for
-  their own proposal.
-- Only a group that has passed is funded, as part of a decision, and for exactly its approved hours
-  plus that decision's margin.
+- Only the applicant withdraws a group, agrees to a leaner setup or revises the runs. Runs are only
+  revised while the group is under review, and any offer then lapses.
+- Only support staff approve or reject a group or set a trial aside, and only the panel decides.
+  Neither can do so for their own proposal.
+- A trial is only set aside while its group is in review or sent back. It stays so, with its reason.
+- Only a group that has passed is funded, and only as part of a decision. It's awarded its approved
+  hours plus that decision's margin, rounded up for that group. So it never gets less than was approved,
+  or more than half as much again, rounded up. Other groups get nothing.
 - A group that has failed or is withdrawn stays so, and a decided proposal never changes.
 - A round's awarded hours are the sum of its awards.
 
 ### Proved of privacy
+These are proved of the code that looks a proposal up by its id. Nothing covers how long a reply takes.
 - A proposal is only opened for its applicant or, once it's submitted, for support staff and the panel.
 - Anyone else who asks for it or its letter, or tries to change it, gets the same answer whether or
   not it exists, and whatever is in it.
 
-That's proved of the code that looks a proposal up by its id. These are only tested: that each route
-uses that code, that the lists hide the same proposals, and that someone who's dismissed can't see one
-by repeating an old request. Nothing covers how long a reply takes. Every member can see a round's
-awarded total, and so the size of each award as it's made.
-
 ### Checked at run time
-- A round's awarded hours are never over what it has available. That's checked whenever it's changed
-  or read from disk.
+A round's awarded hours are never over what it has available. That's checked whenever it's changed or
+read from disk.
 
 ### Only tested
-- The curve fits, and so the estimated times, memory and waste. They're tested against known scaling
-  laws and a grid search, and not against real chemistry programs.
-- That the wall time which a run shows is no less than its quickest own trial's.
-- The warnings, whether a count is suggested and which, the wording of `trials_needed`, and which
-  refusal a verdict or a revision gets.
-- That the estimate which a group shows goes by its revised runs and the trials that count.
-- That people who may use a route are let in, and that agreeing and withdrawing take effect.
-- That only someone who knows a password can change it, and that it and earlier tokens then stop working.
-- That a route which takes no body refuses one.
-- That a submitted proposal's title and science case can't be rewritten.
-- A group's `history`, and the refusal of a verdict on an old `revision`.
-- The routes from submission to letter, against a plain model.
-- The rest of the letter's wording, and the JSON that's sent.
-- Races between callers, crashes and disk faults, and the largest proposal that the limits allow.
+- **Estimates.** The curve fits, and so the estimated times, memory and waste, are tested against known
+  scaling laws and a grid search, and not against real chemistry programs. Tests also check that a
+  group shows the estimate for its revised runs and the trials that count, and that a run's wall time
+  is no less than its quickest own trial's.
+- **Advice.** Tests check the warnings, whether a count is suggested and which, and the wording of
+  `trials_needed`.
+- **Routes.** Those from submission to letter are compared with a plain model. Tests also check that
+  people who may use a route are let in, that one which takes no body refuses one, and what JSON is sent.
+- **Steps.** Tests check that agreeing and withdrawing take effect, what goes in a group's `history`,
+  and which refusal a verdict or a revision gets, including that of an old `revision`. They also check
+  that a submitted proposal's title and science case can't be rewritten.
+- **Letters.** The proofs are about a letter's data. Tests check how that's written out, as JSON or as
+  `letter.txt`, the figures inside each sentence, and the numbers and reasons of trials that were set aside.
+- **Passwords.** Tests check that only someone who knows a password can change it, and that it and
+  earlier tokens then stop working.
+- **Privacy.** Tests check that each route uses the proved lookup, that the lists hide the same
+  proposals, and that someone who's dismissed can't see one by repeating an old request.
+- **Faults and size.** Tests try races between callers, crashes, disk faults, and the largest proposal
+  that the limits allow.
