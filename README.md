@@ -310,6 +310,9 @@ Here a group's trials are those that aren't set aside, and its runs are as last 
   Any such decision is valid, though its hours still have to fit in the round.
 - A decision funds the groups that the panel chose, and declines the others that passed, with the
   panel's reasons. It changes no group's trials, runs or approval.
+- A funded group is awarded its approved hours plus the panel's margin, rounded up for that group. So
+  it never gets less than was approved, or more than half as much again, rounded up. Other groups get
+  nothing.
 - A round refuses an award, or a cut in its hours, exactly when it would then have awarded more than
   it has available.
 
@@ -335,9 +338,7 @@ These are also checked at each change.
 - Only support staff approve or reject a group or set a trial aside, and only the panel decides.
   Neither can do so for their own proposal.
 - A trial is only set aside while its group is in review or sent back. It stays so, with its reason.
-- Only a group that has passed is funded, and only as part of a decision. It's awarded its approved
-  hours plus that decision's margin, rounded up for that group. So it never gets less than was approved,
-  or more than half as much again, rounded up. Other groups get nothing.
+- Only a group that has passed is funded, and only as part of a decision.
 - A group that has failed or is withdrawn stays so, and a decided proposal never changes.
 - A round's awarded hours are the sum of its awards.
 
